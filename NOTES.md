@@ -1,0 +1,21 @@
+# Notes
+
+## Open questions about the spec
+- **Does a second visit count?** In a loop, a line can come after its own fact, or after a later
+  line's. A route may repeat lines here, so such a fact is *possible*, and not *impossible*.
+- **Can a choice depend on a fact, or a fact be forgotten?** The spec has neither, so every choice
+  is always open. If the game does lock choices, *certain* and *impossible* still hold, but an
+  example route may be one that the game wouldn't allow.
+- **What of a fact that the story never names?** It's most likely a typo, so the question is refused
+  rather than answered with *impossible*.
+
+## Rules that must always hold
+1. A fact is called certain exactly when every route from the opening reveals it before that line.
+2. A fact is called impossible exactly when no route reveals it before that line.
+3. An example route starts at the opening, follows real choices to the line, and misses or reveals
+   the fact as it says.
+4. A line that no route reaches is labeled unreachable, and what it reveals counts for nothing.
+5. Each line stores only what differs from its dominator, and a lookup never has to read a long
+   chain of differences.
+6. A damaged index is refused, and never gives a wrong verdict.
+7. Indexing never overwrites the story, or leaves half an index behind.
