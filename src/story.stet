@@ -1,0 +1,196 @@
+// Reads a story's text into a graph.
+//
+//     == mill                    a scene's heading. The first scene is the opening
+//     The wheel has stopped.     prose
+//       + wheel_stopped          the facts that the line above reveals
+//     -> inn: Run for help       a choice, which leads to another scene
+//     # a comment
+//
+// Headings, prose and choices are the story's *lines*. The graph's nodes are *passages*: runs of
+// lines that are always played together, of which only the last can reveal anything. So the player
+// knows the same at every line of a passage. Lines, passages, scenes and facts are all numbered
+// from 0, in the order of the text, and passage 0 is the opening.
+import unicode
+import ./groups { Groups }
+
+// `number` is the line's place in the file, from 1, as an editor shows it.
+pub data Line { number: Int, text: Str }
+
+pub data Story {
+  lines: List<Line>,
+  scene_names: List<Str>,
+  scene_starts: List<Int>,  // each scene's first line
+  fact_names: List<Str>,
+  passage_starts: List<Int>,  // each passage's first line
+  exits: Groups,              // for each passage, the passages that can come next
+  revealers: Groups,          // for each fact, the passages that reveal it
+}
+
+pub data Mistake { line_number: Int, problem: Problem }
+
+pub type Problem =
+  | not_utf8
+  | no_scene
+  | bad_heading
+  | bad_name(Text)
+  | no_facts
+  | repeated_scene(Text)
+  | unknown_scene(Text)
+  | prose_after_choice
+
+Problem is Shown {
+  fn text(self) -> Text {
+    match self {
+      :not_utf8 => "this isn't UTF-8 text"
+      :no_scene => "a story has to begin with a heading, such as \"== opening\""
+      :bad_heading => "a heading has to begin with ==, and a choice with ->"
+      :bad_name(name) => "\"{name}\" isn't a name: use one word of letters, digits, _ - and . that starts with a letter"
+      :no_facts => "+ has to be followed by the names of facts"
+      :repeated_scene(name) => "there's already a scene named {name}"
+      :unknown_scene(name) => "there's no scene named {name}"
+      :prose_after_choice => "prose can't follow a scene's choices, so give it a heading"
+    }
+  }
+}
+
+// Fails with a `Mistake` if the text isn't a story.
+pub fn parse(source: [u8]) -> Story {
+  text = source.utf8() else {
+    bad_byte = source.find_invalid_utf8() else panic("the source isn't UTF-8")
+    line_number = 1 + source[..bad_byte].count(byte => byte == '\n')
+    fail Mistake { line_number, problem: :not_utf8 }
+  }
+
+  var draft = Draft {}
+  for index, untrimmed in text.lines() {
+    line = Line { number: index + 1, text: unicode.trim(untrimmed) }
+    draft.add(line) catch problem { fail Mistake { line_number: line.number, problem } }
+  }
+
+  draft.finish()
+}
+
+// A story as far as it has been read.
+type Draft {
+  lines: List<Line> = [],
+  scenes: Map<Str, Int> = Map(),  // each scene's first passage
+  facts: Map<Str, ()> = Map(),
+  passage_starts: List<Int> = [],
+  exits: List<(Int, Int)> = [],    // (passage, next passage)
+  reveals: List<(Int, Int)> = [],  // (fact, passage)
+  choices: List<(Int, Str)> = [],  // (passage, scene), since the scene may be further down
+  scene_tail: Int = 0,             // the passage that this scene's choices follow
+}
+
+fn Draft.add(edit self, line: Line) {
+  from line
+
+  if line.text.is_empty() or line.text.starts_with("#") { return }
+
+  if line.text.strip_prefix("==") is some(name) {
+    @add_heading(line, checked_name(name))
+  } else if @scenes.is_empty() {
+    fail Problem.no_scene
+  } else if line.text.strip_prefix("->") is some(choice) {
+    @add_choice(line, checked_name(choice.cut(':').0))
+  } else if line.text.strip_prefix("+") is some(names) {
+    @add_reveals(names)
+  } else if line.text.starts_with("=") {
+    // Reading a mistyped "= inn" or "=> inn" as prose would silently change the routes.
+    fail Problem.bad_heading
+  } else {
+    @add_prose(line)
+  }
+}
+
+fn Draft.add_heading(edit self, line: Line, name: Str) {
+  from line, name
+
+  @scene_tail = @start_passage(line)
+  if @scenes.put(name, @scene_tail) is not none { fail Problem.repeated_scene(name) }
+}
+
+fn Draft.add_choice(edit self, line: Line, scene: Str) {
+  from line, scene
+
+  passage = @start_passage(line)
+  @exits.push((@scene_tail, passage))
+  @choices.push((passage, scene))
+}
+
+fn Draft.add_prose(edit self, line: Line) {
+  from line
+
+  if @last_passage() != @scene_tail { fail Problem.prose_after_choice }
+
+  if @reveals.last() is some((_, revealer)) and revealer == @scene_tail {
+    passage = @start_passage(line)
+    @exits.push((@scene_tail, passage))
+    @scene_tail = passage
+  } else {
+    @lines.push(line)
+  }
+}
+
+fn Draft.add_reveals(edit self, names: Str) {
+  from names
+
+  if names.is_empty() { fail Problem.no_facts }
+
+  for name in names.words() {
+    fact = @facts.position_or_insert(checked_name(name), ())
+    @reveals.push((fact, @last_passage()))
+  }
+}
+
+fn Draft.start_passage(edit self, line: Line) -> Int {
+  from line
+
+  @passage_starts.push(@lines.size)
+  @lines.push(line)
+  @last_passage()
+}
+
+fn Draft.last_passage(self) -> Int { @passage_starts.size - 1 }
+
+fn Draft.finish(take self) -> Story {
+  if @scenes.is_empty() { fail Mistake { line_number: 1, problem: :no_scene } }
+
+  for (passage, scene) in @choices {
+    target = @scenes.get(scene) else {
+      line_number = @lines[@passage_starts[passage]].number
+      fail Mistake { line_number, problem: :unknown_scene(scene) }
+    }
+
+    @exits.push((passage, target))
+  }
+
+  Story {
+    scene_names: @scenes.keys(),
+    scene_starts: @scenes.map((_, passage) => @passage_starts[passage]),
+    fact_names: @facts.keys(),
+    exits: Groups.of_pairs(@passage_starts.size, @exits),
+    revealers: Groups.of_pairs(@facts.size, @reveals),
+    passage_starts: @passage_starts,
+    lines: @lines,
+  }
+}
+
+// A name can't start with a digit or hold a colon, so "12" and "mill:2" can each mean one line.
+fn checked_name(untrimmed: Str) -> Str {
+  name = unicode.trim(untrimmed)
+  if name.is_empty() or name[0] is '0'..='9' | '_' | '-' | '.' or not name.chars.all(is_name_char) {
+    fail Problem.bad_name(name)
+  }
+
+  name
+}
+
+// Beyond ASCII, any visible character will do, since many scripts need more than letters.
+fn is_name_char(char: Char) -> Bool {
+  if Int(char) < 128 {
+    char is 'a'..='z' | 'A'..='Z' | '0'..='9' | '_' | '-' | '.'
+  } else {
+    not char.is_space() and not char.is_unsafe_to_print()
+  }
+}
