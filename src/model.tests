@@ -1,0 +1,83 @@
+// Random stories, and what the spec says about them. This works on single lines, one fact at a
+// time, and calls none of the program's code.
+import random
+import ./verdicts { Verdict }
+
+// `next` has the lines that can follow this one, and `facts` the numbers of those that it reveals.
+pub data Line { text: Text, facts: List<Int>, next: List<Int> }
+
+// Fact n is named "f{n}", and facts are numbered in the order of their first mention.
+pub data Model { lines: List<Line> = [], fact_count: Int = 0 }
+
+// A line that reveals anything reveals up to `max_facts` facts, most of them for the first time.
+pub fn random_story(seed: Int, max_facts: Int = 2) -> Model {
+  var rng = random.new(seed), model = Model {}
+  var headings = List<Int>(), choices = List<(Int, Int)>()
+  scene_count = 1 + rng.below(9)
+  for scene in 0..scene_count {
+    headings.push(model.lines.size)
+    var tail = model.add_line("== s{scene}", none, edit rng, max_facts)
+    for _ in 0..rng.below(3) { tail = model.add_line("Prose.", tail, edit rng, max_facts) }
+    for _ in 0..rng.between(if scene == 0 { 1 } else { 0 }, 3) {
+      is_near = scene + 1 < scene_count and rng.chance(0.6)
+      target = if is_near {
+        min(scene + 1 + rng.below(2), scene_count - 1)
+      } else {
+        rng.below(scene_count)
+      }
+
+      choices.push((model.add_line("-> s{target}: Go", tail, edit rng, max_facts), target))
+    }
+  }
+
+  for (choice, target) in choices { model.lines[choice].next.push(headings[target]) }
+  model
+}
+
+fn Model.add_line(edit self, text: Str, after: Int?, edit rng: random.Rng, max_facts: Int) -> Int {
+  var facts = List<Int>()
+  for _ in 0..if rng.chance(0.4) { 1 + rng.below(max_facts) } else { 0 } {
+    if @fact_count > 0 and rng.chance(0.4) {
+      facts.push(rng.below(@fact_count))
+    } else {
+      facts.push(@fact_count)
+      @fact_count += 1
+    }
+  }
+
+  if after is some(previous) { @lines[previous].next.push(@lines.size) }
+  @lines.push(Line { text, facts, next: [] })
+  @lines.size - 1
+}
+
+// Line n is at line 2n + 1 of the text, and is followed by its facts or a blank line.
+pub fn Model.source(self) -> Text {
+  var source = ""
+  for line in @lines {
+    names = line.facts.map(fact => " f{fact}").join("")
+    source.add("{line.text}\n{if names.is_empty() { "" } else { "+" }}{names}\n")
+  }
+
+  source
+}
+
+// Returns the verdict on a fact at each line, or none for a line that's unreachable. It follows
+// every route, and notes at each line whether one has arrived with the fact, and one without.
+pub fn Model.verdicts(self, fact: Int) -> List<Verdict?> {
+  var arrived = List.filled(@lines.size, [false, false])
+  var waiting: List<(Int, Bool)> = [(0, false)]
+  while waiting.pop() is some((line, knows)) {
+    if replace(edit arrived[line][Int(knows)], true) { continue }
+    knows_after = knows or @lines[line].facts.has(fact)
+    for next in @lines[line].next { waiting.push((next, knows_after)) }
+  }
+
+  arrived.map(ways => verdict_of(some_miss: ways[0], some_reveal: ways[1]))
+}
+
+table verdict_of(some_miss: Bool, some_reveal: Bool) -> Verdict? {
+  false | false => none
+  false | true  => :certain
+  true  | true  => :possible
+  true  | false => :impossible
+}
