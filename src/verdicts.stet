@@ -12,6 +12,7 @@
 must only panic explicitly
 
 import leb128
+import ./damage { Damaged }
 
 pub type Verdict = impossible | possible | certain
 
@@ -21,9 +22,6 @@ pub data Run { start: Size, end: Size, is_certain: Bool } where start < end
 pub fn Run.verdict(self) -> Verdict {
   if @is_certain { :certain } else { :possible }
 }
-
-// The bytes of an index aren't what was written.
-pub type Damaged {}
 
 pub type DeltaWriter {
   bytes: List<u8> = [],
