@@ -1,0 +1,159 @@
+// The index file: a set of *columns*, each a list of numbers that can be read one at a time. A
+// column's numbers all take as many bytes as its largest needs. All are little-endian.
+//
+//     8 bytes     "knows", a zero, the format's version and a line feed
+//     7 bytes     the size of all this, which the module `pages` then divides into pages
+//     15 each     for each column, where it starts (7), how many numbers it has (7), their width (1)
+//     the rest    the columns
+must only panic explicitly
+
+import io
+import ./damage { Damaged }
+import ./pages { Pages }
+
+pub type Column =
+  | line_numbers  // each line's number in the story's file, rising
+  | line_text_starts
+  | line_texts
+  | scene_starts  // each scene's first line, rising
+  | scene_name_starts
+  | scene_names
+  | scenes_by_name  // the scenes, sorted by the bytes of their names
+  | fact_name_starts
+  | fact_names
+  | facts_by_name
+
+// A list of byte strings. String i is the bytes from `starts[i]` up to `starts[i + 1]`.
+pub table Strings | starts: Column     | bytes: Column {
+  line_texts      | :line_text_starts  | :line_texts
+  scene_names     | :scene_name_starts | :scene_names
+  fact_names      | :fact_name_starts  | :fact_names
+}
+
+// The file isn't an index, or is one in another version of the format.
+pub data NotAnIndex {}
+
+const magic = "knows\u{0}\u{1}\n"
+
+// Seven bytes hold any size or position.
+const max_width = 7
+const entry_size = 2 * max_width + 1
+const entries_start = magic.size + max_width
+const header_size = entries_start + Column.all.size * entry_size
+
+type Width = Int where 1 <= it <= max_width
+
+data Entry { start: Size = 0, count: Size = 0, width: Width = 1 }
+
+// Columns can be added in any order. One that isn't added is empty.
+pub type Writer {
+  contents: List<u8> = [0; header_size],
+  entries: [Entry; Column.all.size] = [Entry {}; Column.all.size],
+}
+
+pub fn Writer.new() -> Writer { Writer {} }
+
+pub fn Writer.add_numbers(edit self, column: Column, numbers: [Int]) {
+  largest = u64.of(numbers.max() else 0) else panic("a column has no negative numbers")
+  width = Width.of(max(largest.bit_width().ceil_div(8), 1)) else panic("a number fits in 7 bytes")
+  @entries[Int(column)] = Entry { start: @contents.size, count: numbers.size, width }
+  for number in numbers { put_number(edit @contents, number, width) }
+}
+
+pub fn Writer.add_strings(edit self, strings: Strings, items: [[u8]]) {
+  start = @contents.size
+  var starts: List<Int> = [0]
+  for item in items {
+    @contents.extend(item)
+    starts.push(@contents.size - start)
+  }
+
+  @entries[Int(strings.bytes)] = Entry { start, count: @contents.size - start }
+  @add_numbers(strings.starts, starts)
+}
+
+// Returns the file's contents, for `pages.write`.
+pub fn Writer.finish(take self) -> List<u8> {
+  var header = copy magic.bytes
+  put_number(edit header, @contents.size, max_width)
+  for entry in @entries {
+    put_number(edit header, entry.start, max_width)
+    put_number(edit header, entry.count, max_width)
+    put_number(edit header, entry.width, 1)
+  }
+
+  if header.size > @contents.size { panic("room was left for the header") }
+  @contents[..header.size].copy_from(header)
+  @contents
+}
+
+inline fn put_number(edit bytes: List<u8>, number: Int, width: Width) {
+  word = u64.of(number) else panic("a column has no negative numbers")
+  bytes.extend(word.le_bytes()[..width])
+}
+
+fn to_number(bytes: [u8]) -> Size {
+  Size.of(bytes.load_le64_padded()) else panic("a number has at most 7 bytes")
+}
+
+// Every read fails with `Damaged` if it's outside its column, since one column's numbers are the
+// positions in another.
+pub type Reader { pages: Pages, entries: [Entry; Column.all.size] }
+
+pub fn Reader.open(take file: io.File) -> Reader {
+  if file.read_exact(0, magic.size) != magic.bytes { fail NotAnIndex {} }
+
+  var pages = Pages.open(file), entries = [Entry {}; Column.all.size]
+  if to_number(pages.read(magic.size, max_width)) != pages.size { fail Damaged {} }
+
+  for column in 0..entries.size {
+    bytes = pages.read(entries_start + column * entry_size, entry_size)
+    entry = Entry {
+      start: to_number(bytes[..max_width]),
+      count: to_number(bytes[max_width..2 * max_width]),
+      width: Width.of(bytes[2 * max_width]) else fail Damaged {},
+    }
+
+    if entry.start + entry.count * entry.width > pages.size { fail Damaged {} }
+    entries[column] = entry
+  }
+
+  Reader { pages, entries }
+}
+
+pub fn Reader.count(self, column: Column) -> Size { @entries[Int(column)].count }
+
+pub fn Reader.number(edit self, column: Column, position: Size) -> Size {
+  to_number(@bytes(column, position, position + 1))
+}
+
+pub fn Reader.string(edit self, strings: Strings, position: Size) -> List<u8> {
+  next = Size.of(position + 1) else fail Damaged {}
+  @bytes(strings.bytes, @number(strings.starts, position), @number(strings.starts, next))
+}
+
+// Counts the numbers before the first for which `is_before` is false, by a binary search.
+pub fn Reader.partition_point<E>(
+  edit self,
+  column: Column,
+  is_before: fn(edit Reader, Size) -> Bool fails E,
+) -> Size {
+  var low: Size = 0, high = @count(column)
+  while low < high {
+    middle = low + (high - low) / 2
+    number = @number(column, middle)
+    if is_before(edit self, number) { low = middle + 1 } else { high = middle }
+  }
+
+  low
+}
+
+// Returns the bytes of a column's numbers from `start` up to `end`.
+fn Reader.bytes(edit self, column: Column, start: Int, end: Int) -> List<u8> {
+  entry = @entries[Int(column)]
+  if not 0 <= start <= end <= entry.count { fail Damaged {} }
+
+  at = Size.of(entry.start + start * entry.width) else panic("`open` checked the column")
+  size = Size.of((end - start) * entry.width) else panic("`open` checked the column")
+  @pages.read(at, size)
+}
