@@ -22,12 +22,18 @@ pub type Column =
   | fact_name_starts
   | fact_names
   | facts_by_name
+  | passage_starts   // each passage's first line, rising
+  | passage_records  // 1 more than each passage's record, or 0 if it's unreachable
+  | record_bases     // the earlier record that each one's delta is added to, and 0 for record 0
+  | delta_starts
+  | deltas
 
 // A list of byte strings. String i is the bytes from `starts[i]` up to `starts[i + 1]`.
 pub table Strings | starts: Column     | bytes: Column {
   line_texts      | :line_text_starts  | :line_texts
   scene_names     | :scene_name_starts | :scene_names
   fact_names      | :fact_name_starts  | :fact_names
+  deltas          | :delta_starts      | :deltas
 }
 
 // The file isn't an index, or is one in another version of the format.

@@ -1,0 +1,104 @@
+// Answers questions from an index file, reading only the few pages that each one needs. Any call
+// may fail with `Damaged`.
+must only panic explicitly
+
+import io
+import ./columns { Column, Reader, Strings }
+import ./damage { Damaged }
+import ./verdicts { Run, Verdict, read_delta }
+
+pub type Index { columns: Reader }
+
+// A line as its writer knows it. `position` counts from the scene's heading, which has 0.
+pub data Line { number: Size, scene: Text, position: Size, text: Text }
+
+pub fn Index.open(path: Path) -> Index { Index { columns: Reader.open(io.open(path)) } }
+
+pub fn Index.line_count(self) -> Size { @columns.count(:line_numbers) }
+
+pub fn Index.fact_count(self) -> Size { @columns.count(:facts_by_name) }
+
+pub fn Index.line(edit self, line: Size) -> Line {
+  scene = @part_with(:scene_starts, line)
+  Line {
+    number: @columns.number(:line_numbers, line),
+    scene: @text(:scene_names, scene),
+    position: Size.of(line - @columns.number(:scene_starts, scene)) else fail Damaged {},
+    text: @text(:line_texts, line),
+  }
+}
+
+pub fn Index.find_fact(edit self, name: Str) -> Size? {
+  @find_name(:fact_names, :facts_by_name, name)
+}
+
+// Finds a line by its number in the story's file, or as "mill:2", or as "mill" for the heading.
+pub fn Index.find_line(edit self, reference: Str) -> Size? {
+  if reference.parse_digits(10) is some(wanted) {
+    line = @columns.partition_point(:line_numbers, (edit _, number) => number < wanted)
+    is_found = line < @line_count() and @columns.number(:line_numbers, line) == wanted
+    return if is_found { line } else { none }
+  }
+
+  (name, digits) = reference.cut(':')
+  position = try Size.of(try (digits else "0").parse_digits(10))
+  scene = try @find_name(:scene_names, :scenes_by_name, name)
+  line = try Size.of(@columns.number(:scene_starts, scene) + position)
+  if line < @line_count() and @part_with(:scene_starts, line) == scene { line } else { none }
+}
+
+// What the player knows of a fact just before a line, or none if the line is unreachable.
+pub fn Index.verdict(edit self, line: Size, fact: Size) -> Verdict? {
+  var record = try @record_of(@passage_with(line))
+
+  // The nearest change is the one that stands.
+  loop {
+    if @delta(record).first_where(run => run.start <= fact < run.end) is some(run) {
+      return run.verdict()
+    }
+
+    record = @base_of(record) else return :impossible
+  }
+}
+
+fn Index.passage_with(edit self, line: Size) -> Size { @part_with(:passage_starts, line) }
+
+// Returns none if the passage is unreachable.
+fn Index.record_of(edit self, passage: Size) -> Size? {
+  Size.of(@columns.number(:passage_records, passage) - 1)
+}
+
+fn Index.base_of(edit self, record: Size) -> Size? {
+  // So a walk toward the opening ends, whatever the file says.
+  claim if succeeds and result is some(base) { base < record }
+
+  if record == 0 { return none }
+  base = @columns.number(:record_bases, record)
+  if base >= record { fail Damaged {} }
+  base
+}
+
+fn Index.delta(edit self, record: Size) -> List<Run> {
+  read_delta(@columns.string(:deltas, record), @fact_count())
+}
+
+// Finds the scene or the passage that has a line, given the column of their first lines.
+fn Index.part_with(edit self, starts: Column, line: Size) -> Size {
+  started = @columns.partition_point(starts, (edit _, start) => start <= line)
+  Size.of(started - 1) else fail Damaged {}
+}
+
+fn Index.find_name(edit self, names: Strings, by_name: Column, name: Str) -> Size? {
+  position = @columns.partition_point(
+    by_name,
+    (edit reader, named) => reader.string(names, named).less(name),
+  )
+  if position == @columns.count(by_name) { return none }
+
+  named = @columns.number(by_name, position)
+  if @columns.string(names, named) == name.bytes { named } else { none }
+}
+
+fn Index.text(edit self, strings: Strings, position: Size) -> Text {
+  @columns.string(strings, position).into_text() else fail Damaged {}
+}

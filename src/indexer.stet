@@ -1,0 +1,58 @@
+// Makes a story's index. The module `index` reads it.
+import ./analysis
+import ./columns { Column, Strings, Writer }
+import ./flow { Flow }
+import ./records { Records }
+import ./story { Story }
+
+// `contents` is for `pages.write`, and the rest is for the person who asked.
+pub data Built { contents: List<u8>, unreachable_lines: Int, delta_bytes: Int }
+
+pub fn build(story: Story) -> Built {
+  flow = Flow.of(story.exits)
+  records = Records.of(flow, analysis.find_deltas(flow, story.revealers))
+
+  var writer = Writer.new()
+  add_text(edit writer, story)
+  add_records(edit writer, flow, records)
+  Built {
+    contents: writer.finish(),
+    unreachable_lines: count_unreachable_lines(story, flow),
+    delta_bytes: records.deltas.sum(delta => delta.size),
+  }
+}
+
+fn add_text(edit writer: Writer, story: Story) {
+  writer.add_numbers(:line_numbers, story.lines.map(line => line.number))
+  writer.add_strings(:line_texts, story.lines.map(line => line.text.bytes))
+  writer.add_numbers(:scene_starts, story.scene_starts)
+  writer.add_numbers(:passage_starts, story.passage_starts)
+  add_names(edit writer, :scene_names, :scenes_by_name, story.scene_names)
+  add_names(edit writer, :fact_names, :facts_by_name, story.fact_names)
+}
+
+fn add_names(edit writer: Writer, strings: Strings, by_name: Column, names: [Str]) {
+  writer.add_strings(strings, names.map(name => name.bytes))
+  writer.add_numbers(by_name, List.filled_by(names.size, n => n).sorted_by(n => names[n]))
+}
+
+fn add_records(edit writer: Writer, flow: Flow, records: Records) {
+  writer.add_numbers(:passage_records, flow.places.map(place => if place is some(found) {
+    records.of_place[found] + 1
+  } else {
+    0
+  }))
+
+  writer.add_numbers(:record_bases, records.bases)
+  writer.add_strings(:deltas, records.deltas.map(delta => delta[..]))
+}
+
+fn count_unreachable_lines(story: Story, flow: Flow) -> Int {
+  var count = 0
+  for passage, start in story.passage_starts {
+    end = story.passage_starts.get(passage + 1) else story.lines.size
+    if flow.places[passage] is none { count += end - start }
+  }
+
+  count
+}
