@@ -1,0 +1,36 @@
+// Words the program's answers.
+import printf
+import ./index { Line }
+import ./indexer { Built }
+import ./story { Story }
+import ./verdicts { Verdict }
+
+pub fn summary(story: Story, built: Built) -> Text {
+  lines = story.lines.size.with_noun("line", "lines")
+  scenes = story.scene_names.size.with_noun("scene", "scenes")
+  facts = story.fact_names.size.with_noun("fact", "facts")
+  changes = built.delta_bytes.with_noun("byte", "bytes")
+  "{lines} ({built.unreachable_lines} unreachable), {scenes}, {facts}\n{changes} of changes\n"
+}
+
+// The first word is the verdict, for scripts. `verdict` is none if the line is unreachable.
+pub fn answer(line: Line, fact: Str, verdict: Verdict?) -> Text {
+  headline = match verdict {
+    some(:certain) => "certain: every route reveals {fact} before this line"
+    some(:possible) => "possible: only some routes reveal {fact} before this line"
+    some(:impossible) => "impossible: no route reveals {fact} before this line"
+    none => "unreachable: no route leads to this line"
+  }
+
+  "{headline}\n{quoted(line)}\n"
+}
+
+// Shows a line with both of the names that a command takes for it.
+fn quoted(line: Line) -> Text {
+  number = "{line.number}".pad_start(6)
+  "{number}  {label(line).pad_end(12)}  {printf.replace_control_chars(line.text)}"
+}
+
+fn label(line: Line) -> Text {
+  if line.position == 0 { line.scene } else { "{line.scene}:{line.position}" }
+}
