@@ -27,6 +27,8 @@ pub type Column =
   | record_bases     // the earlier record that each one's delta is added to, and 0 for record 0
   | delta_starts
   | deltas
+  | snapshot_starts
+  | snapshots  // each record's, which for most is empty
 
 // A list of byte strings. String i is the bytes from `starts[i]` up to `starts[i + 1]`.
 pub table Strings | starts: Column     | bytes: Column {
@@ -34,6 +36,7 @@ pub table Strings | starts: Column     | bytes: Column {
   scene_names     | :scene_name_starts | :scene_names
   fact_names      | :fact_name_starts  | :fact_names
   deltas          | :delta_starts      | :deltas
+  snapshots       | :snapshot_starts   | :snapshots
 }
 
 // The file isn't an index, or is one in another version of the format.
@@ -134,8 +137,14 @@ pub fn Reader.number(edit self, column: Column, position: Size) -> Size {
 }
 
 pub fn Reader.string(edit self, strings: Strings, position: Size) -> List<u8> {
+  (start, end) = @bounds(strings, position)
+  @bytes(strings.bytes, start, end)
+}
+
+// Returns where a string starts and ends in its column of bytes.
+pub fn Reader.bounds(edit self, strings: Strings, position: Size) -> (Size, Size) {
   next = Size.of(position + 1) else fail Damaged {}
-  @bytes(strings.bytes, @number(strings.starts, position), @number(strings.starts, next))
+  (@number(strings.starts, position), @number(strings.starts, next))
 }
 
 // Counts the numbers before the first for which `is_before` is false, by a binary search.

@@ -5,6 +5,7 @@ must only panic explicitly
 import io
 import ./columns { Column, Reader, Strings }
 import ./damage { Damaged }
+import ./snapshot
 import ./verdicts { Run, Verdict, read_delta }
 
 pub type Index { columns: Reader }
@@ -53,6 +54,12 @@ pub fn Index.verdict(edit self, line: Size, fact: Size) -> Verdict? {
 
   // The nearest change is the one that stands.
   loop {
+    if @snapshot_start(record) is some(start) {
+      at = Size.of(start + fact / snapshot.facts_per_byte) else fail Damaged {}
+      byte = u8.of(@columns.number(:snapshots, at)) else fail Damaged {}
+      return snapshot.verdict_in(byte, fact)
+    }
+
     if @delta(record).first_where(run => run.start <= fact < run.end) is some(run) {
       return run.verdict()
     }
@@ -76,6 +83,14 @@ fn Index.base_of(edit self, record: Size) -> Size? {
   base = @columns.number(:record_bases, record)
   if base >= record { fail Damaged {} }
   base
+}
+
+// Returns where a record's snapshot is in the column of snapshots, if it has one.
+fn Index.snapshot_start(edit self, record: Size) -> Size? {
+  (start, end) = @columns.bounds(:snapshots, record)
+  if start == end { return none }
+  if end - start != snapshot.size_for(@fact_count()) { fail Damaged {} }
+  start
 }
 
 fn Index.delta(edit self, record: Size) -> List<Run> {

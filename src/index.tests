@@ -13,11 +13,15 @@ fn open(contents: [u8]) -> Index {
   Index.open("index")
 }
 
-fn index_of(source: Str) -> Index { open(indexer.build(story.parse(source)).contents) }
+type SmallLimit = Int where 0 <= it <= 8
 
-test "every lookup agrees with the model" (seed: Int) {
+fn index_of(source: Str, max_deltas: Size = 64) -> Index {
+  open(indexer.build(story.parse(source), max_deltas).contents)
+}
+
+test "every lookup agrees with the model" (seed: Int, max_deltas: SmallLimit) {
   model = random_story(seed)
-  var index = index_of(model.source())
+  var index = index_of(model.source(), max_deltas)
   expect index.line_count() == model.lines.size and index.fact_count() == model.fact_count
   for fact in 0..model.fact_count {
     expect index.find_fact("f{fact}") == fact
@@ -47,4 +51,17 @@ test "what isn't in the story isn't found" {
 
   expect index.find_line("mill:99999999999999999999") is none
   for name in ["", "a", "Key", "keys", "mill"] { expect index.find_fact(name) is none }
+}
+
+test "a lookup doesn't read the deltas above a snapshot" {
+  var source = "== long\n"
+  for fact in 0..100 { source.add("A line.\n+ f{fact}\n") }
+
+  // The first fact's delta is one byte, which comes just before the second's. Spoil it.
+  var contents = indexer.build(story.parse(source), 9).contents
+  at = try contents.find_bytes([0b0_10, 0b1_10, 0b10_10])
+  contents[at] = 0x80
+  var index = open(contents)
+  for line in 2..2 + 9 { expect index.verdict(line, 0) fails Damaged {} }
+  for line in 2 + 9..=100 { expect index.verdict(line, 0) == :certain }
 }

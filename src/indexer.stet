@@ -6,19 +6,30 @@ import ./records { Records }
 import ./story { Story }
 
 // `contents` is for `pages.write`, and the rest is for the person who asked.
-pub data Built { contents: List<u8>, unreachable_lines: Int, delta_bytes: Int }
+pub data Built {
+  contents: List<u8>,
+  unreachable_lines: Int,
+  delta_bytes: Int,
+  snapshot_count: Int,
+  snapshot_bytes: Int,
+}
 
-pub fn build(story: Story) -> Built {
+// No lookup in the index will read more than `max_deltas` deltas.
+pub fn build(story: Story, max_deltas: Size) -> Built {
   flow = Flow.of(story.exits)
   records = Records.of(flow, analysis.find_deltas(flow, story.revealers))
+  snapshots = records.snapshots(story.fact_names.size, max_deltas)
 
   var writer = Writer.new()
   add_text(edit writer, story)
   add_records(edit writer, flow, records)
+  writer.add_strings(:snapshots, snapshots.map(snapshot => snapshot[..]))
   Built {
     contents: writer.finish(),
     unreachable_lines: count_unreachable_lines(story, flow),
     delta_bytes: records.deltas.sum(delta => delta.size),
+    snapshot_count: snapshots.count(snapshot => not snapshot.is_empty()),
+    snapshot_bytes: snapshots.sum(snapshot => snapshot.size),
   }
 }
 

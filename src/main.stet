@@ -17,7 +17,8 @@ type Command =
   | ask(index: cli.File, line: Text, fact: Text)  // say whether a fact is known before a line
 
 data Indexing {
-  out: cli.File,  // where to save the index
+  out: cli.File,          // where to save the index
+  max_deltas: Size = 64,  // add snapshots so that no lookup reads more lines' changes than this
 }
 
 Command is cli.Cli
@@ -42,12 +43,13 @@ fn main() -> u8 {
 // Returns the exit code.
 fn run(command: Command) -> u8 {
   match command {
-    :index(story_file, options) => save_index(story_file, options.out.path())
+    :index(story_file, options) => save_index(story_file, options)
     :ask(file, line, fact) => with_index(file, (edit index) => ask(edit index, line, fact))
   }
 }
 
-fn save_index(story_file: cli.File, out: Path) -> u8 {
+fn save_index(story_file: cli.File, options: Indexing) -> u8 {
+  out = options.out.path()
   if io.is_same_file(story_file.path(), out) {
     fail Refused { message: "the index would overwrite the story" }
   }
@@ -57,7 +59,7 @@ fn save_index(story_file: cli.File, out: Path) -> u8 {
     fail Refused { message: "{story_file.text()}:{mistake.line_number}: {mistake.problem}" }
   }
 
-  built = indexer.build(parsed)
+  built = indexer.build(parsed, options.max_deltas)
   io.save_with(out, add => pages.write(built.contents, bytes => add(bytes)))
   io.write_stdout(report.summary(parsed, built))
   0

@@ -24,10 +24,17 @@ test "indexing says what it found" with scenarios {
     expect run_command("index story -o index") == CommandResult {
       stdout: """
         22 lines (3 unreachable), 6 scenes, 4 facts
-        11 bytes of changes
+        11 bytes of changes, and 0 bytes in 0 snapshots
 
         """,
     }
+  })
+}
+
+test "a lower limit on deltas adds snapshots" with scenarios {
+  with_tool(() => {
+    expect run_command("index story -o index --max-deltas 0").stdout.ends_with(" in 9 snapshots\n")
+    expect run_command("index story -o index --max-deltas -1").exit_code == 2
   })
 }
 

@@ -10,7 +10,13 @@ pub fn summary(story: Story, built: Built) -> Text {
   scenes = story.scene_names.size.with_noun("scene", "scenes")
   facts = story.fact_names.size.with_noun("fact", "facts")
   changes = built.delta_bytes.with_noun("byte", "bytes")
-  "{lines} ({built.unreachable_lines} unreachable), {scenes}, {facts}\n{changes} of changes\n"
+  snapshots = built.snapshot_count.with_noun("snapshot", "snapshots")
+  snapshot_bytes = built.snapshot_bytes.with_noun("byte", "bytes")
+  """
+    {lines} ({built.unreachable_lines.with_commas()} unreachable), {scenes}, {facts}
+    {changes} of changes, and {snapshot_bytes} in {snapshots}
+
+    """
 }
 
 // The first word is the verdict, for scripts. `verdict` is none if the line is unreachable.
