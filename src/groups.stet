@@ -23,6 +23,8 @@ pub fn Groups.key_count(self) -> Int { @starts.size - 1 }
 
 pub fn Groups.at(self, key: Int) -> [Int] { @items[@starts[key]..@starts[key + 1]] }
 
+pub fn Groups.links(self, key: Int, item: Int) -> Bool { @at(key).has(item) }
+
 test "each key has its items, in order" (small_pairs: List<(u8, Int)>) {
   pairs = small_pairs.map(((key, item)) => (Int(key) % 4, item))
   groups = Groups.of_pairs(4, pairs)
