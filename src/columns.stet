@@ -29,6 +29,10 @@ pub type Column =
   | deltas
   | snapshot_starts
   | snapshots  // each record's, which for most is empty
+  | exit_starts
+  | exits  // for each passage, the passages that can come next
+  | revealer_starts
+  | revealers  // for each fact, the passages that reveal it
 
 // A list of byte strings. String i is the bytes from `starts[i]` up to `starts[i + 1]`.
 pub table Strings | starts: Column     | bytes: Column {
@@ -134,6 +138,15 @@ pub fn Reader.count(self, column: Column) -> Size { @entries[Int(column)].count 
 
 pub fn Reader.number(edit self, column: Column, position: Size) -> Size {
   to_number(@bytes(column, position, position + 1))
+}
+
+pub fn Reader.numbers(edit self, column: Column, start: Size, end: Size) -> List<Int> {
+  bytes = @bytes(column, start, end)
+  bytes.chunks(@entries[Int(column)].width).map(chunk => Int(to_number(chunk)))
+}
+
+pub fn Reader.all_numbers(edit self, column: Column) -> List<Int> {
+  @numbers(column, 0, @count(column))
 }
 
 pub fn Reader.string(edit self, strings: Strings, position: Size) -> List<u8> {

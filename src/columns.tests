@@ -25,6 +25,7 @@ test "numbers read back, at the edges of every width" {
   var reader = open(contents)
   expect reader.count(:line_numbers) == 3 and reader.count(:scene_starts) == 0
   for position, number in numbers { expect reader.number(:line_numbers, position) == number }
+  expect reader.all_numbers(:line_numbers) == numbers
   expect reader.number(:line_numbers, 3) fails Damaged {}
 }
 

@@ -3,6 +3,7 @@
 
 // The items of key k are `items[starts[k]..starts[k + 1]]`.
 pub type Groups { pub readonly starts: List<Int>, pub readonly items: List<Int> }
+  where starts.size > 0
 
 // Groups (key, item) pairs by a counting sort. Each key's items keep their order.
 pub fn Groups.of_pairs(key_count: Size, pairs: [(Int, Int)]) -> Groups {
@@ -19,7 +20,16 @@ pub fn Groups.of_pairs(key_count: Size, pairs: [(Int, Int)]) -> Groups {
   Groups { starts, items }
 }
 
-pub fn Groups.key_count(self) -> Int { @starts.size - 1 }
+// Rebuilds a graph from a file's copy of its fields. Returns none unless they make one.
+pub fn Groups.of_saved_graph(take starts: List<Int>, take items: List<Int>) -> Groups? {
+  is_graph = starts.first() == 0
+    and starts.last() == items.size
+    and starts.is_sorted()
+    and items.all(item => 0 <= item < starts.size - 1)
+  if is_graph { Groups { starts, items } } else { none }
+}
+
+pub fn Groups.key_count(self) -> Size { @starts.size - 1 }
 
 pub fn Groups.at(self, key: Int) -> [Int] { @items[@starts[key]..@starts[key + 1]] }
 

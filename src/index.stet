@@ -5,6 +5,8 @@ must only panic explicitly
 import io
 import ./columns { Column, Reader, Strings }
 import ./damage { Damaged }
+import ./groups { Groups }
+import ./routes { Goal }
 import ./snapshot
 import ./verdicts { Run, Verdict, read_delta }
 
@@ -12,6 +14,9 @@ pub type Index { columns: Reader }
 
 // A line as its writer knows it. `position` counts from the scene's heading, which has 0.
 pub data Line { number: Size, scene: Text, position: Size, text: Text }
+
+// A line along a route, and whether it reveals the fact that was asked about.
+pub data Step { line: Size, reveals: Bool = false }
 
 pub fn Index.open(path: Path) -> Index { Index { columns: Reader.open(io.open(path)) } }
 
@@ -66,6 +71,65 @@ pub fn Index.verdict(edit self, line: Size, fact: Size) -> Verdict? {
 
     record = @base_of(record) else return :impossible
   }
+}
+
+// Returns a shortest route to a line that reveals a fact on the way, or one that doesn't. It lists
+// the opening, each choice, each line that reveals the fact, and the line itself. Unlike a lookup,
+// this reads all of the story's choices.
+pub fn Index.route(edit self, line: Size, fact: Size, with_fact: Bool) -> List<Step>? {
+  exits = @exits()
+  reveals = @revealers(fact, exits.key_count())
+  passages = try routes.find(exits, Goal { reveals, passage: @passage_with(line), with_fact })
+
+  var steps = List<Step>()
+  for i in 1..passages.size {
+    passage = Size.of(passages[i - 1]) else panic("a route has the graph's passages")
+    step = Step { line: @last_line_of(passage), reveals: reveals.get(passage) == true }
+
+    // Only a choice leads to a heading.
+    next = Size.of(passages[i]) else panic("a route has the graph's passages")
+    is_choice = @is_heading(@columns.number(:passage_starts, next))
+    if is_choice or step.reveals { steps.push(step) }
+  }
+
+  steps.push(Step { line })
+  if steps[0].line != 0 { steps.insert(0, Step { line: 0 }) }
+  steps
+}
+
+fn Index.exits(edit self) -> Groups {
+  starts = @columns.all_numbers(:exit_starts)
+  if starts.size < 2 { fail Damaged {} }
+  Groups.of_saved_graph(starts, @columns.all_numbers(:exits)) else fail Damaged {}
+}
+
+// Says of each passage whether it reveals a fact.
+fn Index.revealers(edit self, fact: Size, passage_count: Size) -> List<Bool> {
+  start = @columns.number(:revealer_starts, fact)
+  end = @columns.number(:revealer_starts, Size.of(fact + 1) else fail Damaged {})
+
+  var reveals = List.filled(passage_count, false)
+  for passage in @columns.numbers(:revealers, start, end) {
+    if not 0 <= passage < reveals.size { fail Damaged {} }
+    reveals[passage] = true
+  }
+
+  reveals
+}
+
+fn Index.is_heading(edit self, line: Size) -> Bool {
+  @columns.number(:scene_starts, @part_with(:scene_starts, line)) == line
+}
+
+fn Index.last_line_of(edit self, passage: Size) -> Size {
+  next = passage + 1
+  end = if next < @columns.count(:passage_starts) {
+    @columns.number(:passage_starts, next)
+  } else {
+    @line_count()
+  }
+
+  Size.of(end - 1) else fail Damaged {}
 }
 
 fn Index.passage_with(edit self, line: Size) -> Size { @part_with(:passage_starts, line) }

@@ -65,3 +65,47 @@ test "a lookup doesn't read the deltas above a snapshot" {
   for line in 2..2 + 9 { expect index.verdict(line, 0) fails Damaged {} }
   for line in 2 + 9..=100 { expect index.verdict(line, 0) == :certain }
 }
+
+// Plays the model's story from its opening, taking the route's choices. Returns the steps that a
+// route should list, up to the route's last line.
+fn play(model: Model, steps: [Step], fact: Int) -> List<Step> {
+  var choices =
+    steps[..steps.size - 1].filter(step => model.lines[step.line].text.starts_with("->"))
+  var played = List<Step>(), line: Size = 0
+  loop {
+    if choices.is_empty() and line == steps[steps.size - 1].line { return played + [Step { line }] }
+
+    here = model.lines[line]
+    reveals = here.facts.has(fact)
+    if played.is_empty() or reveals or here.text.starts_with("->") {
+      played.push(Step { line, reveals })
+    }
+
+    if here.text.starts_with("->") { expect choices.remove(0).line == line }
+    if model.lines[here.next[0]].text.starts_with("->") {
+      line = if choices.is_empty() { steps[steps.size - 1].line } else { choices[0].line }
+      expect here.next.has(line)
+    } else {
+      line = here.next[0]
+    }
+  }
+}
+
+test "a route can be played, and exists just when the verdict says so" (seed: Int, pick: u8) {
+  model = random_story(seed)
+  if model.fact_count == 0 { return }
+
+  var index = index_of(model.source())
+  fact = Int(pick) % model.fact_count
+  for line, verdict in model.verdicts(fact) {
+    missing = index.route(line, fact, with_fact: false)
+    revealing = index.route(line, fact, with_fact: true)
+    expect (missing is not none) == (verdict is some(:possible | :impossible))
+    expect (revealing is not none) == (verdict is some(:possible | :certain))
+    for (route, with_fact) in [(missing, false), (revealing, true)] {
+      steps = route else continue
+      expect steps == play(model, steps, fact) and steps[steps.size - 1].line == line
+      expect steps.any(step => step.reveals) == with_fact
+    }
+  }
+}

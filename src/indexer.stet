@@ -22,6 +22,7 @@ pub fn build(story: Story, max_deltas: Size) -> Built {
 
   var writer = Writer.new()
   add_text(edit writer, story)
+  add_graph(edit writer, story)
   add_records(edit writer, flow, records)
   writer.add_strings(:snapshots, snapshots.map(snapshot => snapshot[..]))
   Built {
@@ -45,6 +46,14 @@ fn add_text(edit writer: Writer, story: Story) {
 fn add_names(edit writer: Writer, strings: Strings, by_name: Column, names: [Str]) {
   writer.add_strings(strings, names.map(name => name.bytes))
   writer.add_numbers(by_name, List.filled_by(names.size, n => n).sorted_by(n => names[n]))
+}
+
+// Only example routes need these columns.
+fn add_graph(edit writer: Writer, story: Story) {
+  writer.add_numbers(:exit_starts, story.exits.starts)
+  writer.add_numbers(:exits, story.exits.items)
+  writer.add_numbers(:revealer_starts, story.revealers.starts)
+  writer.add_numbers(:revealers, story.revealers.items)
 }
 
 fn add_records(edit writer: Writer, flow: Flow, records: Records) {

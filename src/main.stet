@@ -13,15 +13,21 @@ import ./story { Mistake }
 // Says which of a branching story's facts are certain, possible or impossible at each line. A LINE
 // is a line number in the story's file, or SCENE:N for the Nth line below a scene's heading.
 type Command =
-  | index(story: cli.File, Indexing)              // index a story
-  | ask(index: cli.File, line: Text, fact: Text)  // say whether a fact is known before a line
+  | index(story: cli.File, Indexing)  // index a story
+  // say whether a fact is known before a line
+  | ask(index: cli.File, line: Text, fact: Text, Asking)
 
 data Indexing {
   out: cli.File,          // where to save the index
   max_deltas: Size = 64,  // add snapshots so that no lookup reads more lines' changes than this
 }
 
+data Asking {
+  route: Bool,  // show a route that misses the fact, and one that reveals it, if they exist
+}
+
 Command is cli.Cli
+Asking is cli.Cli { route as "-r --route" }
 Indexing is cli.Cli { out as "-o --out INDEX" }
 
 const not_certain: u8 = 1
@@ -44,7 +50,8 @@ fn main() -> u8 {
 fn run(command: Command) -> u8 {
   match command {
     :index(story_file, options) => save_index(story_file, options)
-    :ask(file, line, fact) => with_index(file, (edit index) => ask(edit index, line, fact))
+    :ask(file, line, fact, options) =>
+      with_index(file, (edit index) => ask(edit index, line, fact, options))
   }
 }
 
@@ -82,11 +89,19 @@ fn with_index(file: cli.File, use: fn(edit Index) -> u8 fails Damaged | Refused 
   }
 }
 
-fn ask(edit index: Index, reference: Str, name: Str) -> u8 {
+fn ask(edit index: Index, reference: Str, name: Str, options: Asking) -> u8 {
   line = line_named(edit index, reference)
   fact = index.find_fact(name) else fail Refused { message: "no line reveals a fact named {name}" }
   verdict = index.verdict(line, fact)
-  io.write_stdout(report.answer(index.line(line), name, verdict))
+  var answer = report.answer(index.line(line), name, verdict)
+  if options.route {
+    for with_fact in [false, true] {
+      steps = index.route(line, fact, with_fact) else continue
+      answer.add(report.route(edit index, steps, name, with_fact))
+    }
+  }
+
+  io.write_stdout(answer)
   if verdict is some(:certain) { 0 } else { not_certain }
 }
 

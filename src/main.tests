@@ -77,6 +77,31 @@ test "each verdict, and its exit code" with scenarios {
   })
 }
 
+test "the routes behind a verdict" with scenarios {
+  with_tool(() => {
+    expect run_command("ask index inn:2 miller_dead --route").stdout == """
+      possible: only some routes reveal miller_dead before this line
+          23  inn:2         "So you've seen what they did to the miller."
+
+      A route that misses it:
+           3  road          == road
+           8  road:4        -> inn: Head for the lights of the inn
+          23  inn:2         "So you've seen what they did to the miller."
+
+      A route that reveals it:
+           3  road          == road
+           7  road:3        -> mill: Go down to the mill
+          11  mill:1        The miller lies among the flour sacks, murdered.  [+ miller_dead]
+          13  mill:2        -> inn: Run for help
+          23  inn:2         "So you've seen what they did to the miller."
+
+      """
+    expect not run_command("ask index square:2 miller_dead -r").stdout.contains("misses")
+    expect run_command("ask index cellar miller_dead -r")
+      == run_command("ask index cellar miller_dead")
+  })
+}
+
 test "a line doesn't know the fact that it reveals, unless a loop brings it round" with scenarios {
   with_tool(() => {
     expect run_command("ask index road:2 wheel_stopped").stdout.starts_with("impossible:")

@@ -1,6 +1,6 @@
 // Words the program's answers.
 import printf
-import ./index { Line }
+import ./index { Index, Line, Step }
 import ./indexer { Built }
 import ./story { Story }
 import ./verdicts { Verdict }
@@ -29,6 +29,15 @@ pub fn answer(line: Line, fact: Str, verdict: Verdict?) -> Text {
   }
 
   "{headline}\n{quoted(line)}\n"
+}
+
+pub fn route(edit index: Index, steps: [Step], fact: Str, with_fact: Bool) -> Text {
+  var text = "\nA route that {if with_fact { "reveals" } else { "misses" }} it:\n"
+  for step in steps {
+    text.add("{quoted(index.line(step.line))}{if step.reveals { "  [+ {fact}]" } else { "" }}\n")
+  }
+
+  text
 }
 
 // Shows a line with both of the names that a command takes for it.
