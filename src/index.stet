@@ -34,6 +34,8 @@ pub fn Index.line(edit self, line: Size) -> Line {
   }
 }
 
+pub fn Index.fact_name(edit self, fact: Size) -> Text { @text(:fact_names, fact) }
+
 pub fn Index.find_fact(edit self, name: Str) -> Size? {
   @find_name(:fact_names, :facts_by_name, name)
 }
@@ -71,6 +73,29 @@ pub fn Index.verdict(edit self, line: Size, fact: Size) -> Verdict? {
 
     record = @base_of(record) else return :impossible
   }
+}
+
+// Like `verdict`, for all of the facts at once.
+pub fn Index.verdicts(edit self, line: Size) -> List<Verdict>? {
+  var next = @record_of(@passage_with(line))
+  if next is none { return none }
+
+  fact_count = @fact_count()
+  var packed = List.filled(snapshot.size_for(fact_count), u8(0)), runs = List<Run>()
+  while next is some(record) {
+    saved = @columns.string(:snapshots, record)
+    if not saved.is_empty() {
+      if saved.size != packed.size { fail Damaged {} }
+      packed = saved
+      break
+    }
+
+    runs.append(read_delta(@columns.string(:deltas, record), fact_count))
+    next = @base_of(record)
+  }
+
+  snapshot.add_delta(edit packed, runs)
+  snapshot.unpack(packed, fact_count)
 }
 
 // Returns a shortest route to a line that reveals a fact on the way, or one that doesn't. It lists

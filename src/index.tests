@@ -29,6 +29,16 @@ test "every lookup agrees with the model" (seed: Int, max_deltas: SmallLimit) {
   }
 }
 
+test "so do all of a line's verdicts at once" (seed: Int, max_deltas: SmallLimit) {
+  model = random_story(seed)
+  var index = index_of(model.source(), max_deltas)
+  by_fact = List.filled_by(model.fact_count, fact => model.verdicts(fact))
+  for line, reached in model.verdicts(0) {
+    expected = reached.map(_ => by_fact.filter_map(verdicts => verdicts[line]))
+    expect index.verdicts(line) == expected
+  }
+}
+
 test "every line is found by its number, and by its scene" (seed: Int) {
   model = random_story(seed)
   var index = index_of(model.source()), scene = "", position: Size = 0

@@ -16,6 +16,7 @@ type Command =
   | index(story: cli.File, Indexing)  // index a story
   // say whether a fact is known before a line
   | ask(index: cli.File, line: Text, fact: Text, Asking)
+  | facts(index: cli.File, line: Text)  // list every fact's verdict before a line
 
 data Indexing {
   out: cli.File,          // where to save the index
@@ -52,6 +53,7 @@ fn run(command: Command) -> u8 {
     :index(story_file, options) => save_index(story_file, options)
     :ask(file, line, fact, options) =>
       with_index(file, (edit index) => ask(edit index, line, fact, options))
+    :facts(file, line) => with_index(file, (edit index) => list_facts(edit index, line))
   }
 }
 
@@ -103,6 +105,12 @@ fn ask(edit index: Index, reference: Str, name: Str, options: Asking) -> u8 {
 
   io.write_stdout(answer)
   if verdict is some(:certain) { 0 } else { not_certain }
+}
+
+fn list_facts(edit index: Index, reference: Str) -> u8 {
+  line = line_named(edit index, reference)
+  io.write_stdout(report.facts(edit index, line))
+  0
 }
 
 fn line_named(edit index: Index, reference: Str) -> Size {

@@ -102,6 +102,23 @@ test "the routes behind a verdict" with scenarios {
   })
 }
 
+test "all of the facts at a line" with scenarios {
+  with_tool(() => {
+    expect run_command("facts index square:2") == CommandResult {
+      stdout: """
+        certain     wheel_stopped
+        certain     miller_dead
+        possible    brass_key
+        impossible  constable_guilty
+
+        """,
+    }
+
+    expect run_command("facts index cellar:1")
+      == CommandResult { stdout: "unreachable: no route leads to this line\n" }
+  })
+}
+
 test "a line doesn't know the fact that it reveals, unless a loop brings it round" with scenarios {
   with_tool(() => {
     expect run_command("ask index road:2 wheel_stopped").stdout.starts_with("impossible:")

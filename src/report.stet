@@ -5,6 +5,8 @@ import ./indexer { Built }
 import ./story { Story }
 import ./verdicts { Verdict }
 
+const unreachable = "unreachable: no route leads to this line"
+
 pub fn summary(story: Story, built: Built) -> Text {
   lines = story.lines.size.with_noun("line", "lines")
   scenes = story.scene_names.size.with_noun("scene", "scenes")
@@ -25,10 +27,26 @@ pub fn answer(line: Line, fact: Str, verdict: Verdict?) -> Text {
     some(:certain) => "certain: every route reveals {fact} before this line"
     some(:possible) => "possible: only some routes reveal {fact} before this line"
     some(:impossible) => "impossible: no route reveals {fact} before this line"
-    none => "unreachable: no route leads to this line"
+    none => unreachable
   }
 
   "{headline}\n{quoted(line)}\n"
+}
+
+// Lists every fact's verdict at a line, from the certain ones down.
+pub fn facts(edit index: Index, line: Size) -> Text {
+  verdicts = index.verdicts(line) else return "{unreachable}\n"
+
+  var text = ""
+  for wanted in reverse Verdict.all {
+    for fact, verdict in verdicts {
+      if verdict == wanted {
+        text.add("{verdict.name.pad_end(10)}  {index.fact_name(fact)}\n")
+      }
+    }
+  }
+
+  text
 }
 
 pub fn route(edit index: Index, steps: [Step], fact: Str, with_fact: Bool) -> Text {

@@ -27,6 +27,12 @@ pub fn add_delta(edit snapshot: [u8], runs: [Run]) {
   }
 }
 
+pub fn unpack(snapshot: [u8], fact_count: Size) -> List<Verdict> {
+  require fact_count <= snapshot.size * facts_per_byte
+
+  List.filled_by(fact_count, fact => verdict_in(snapshot[fact / facts_per_byte], fact))
+}
+
 fn raised(byte: u8, fact: Size, to_certain: Bool) -> u8 {
   // A fact only becomes certain if that's asked for, and its neighbors are left alone.
   claim verdict_in(result, fact)
@@ -46,6 +52,5 @@ test "the format, worked by hand" {
   add_delta(edit snapshot, [Run { start: 3, end: 5, is_certain: true }])
   add_delta(edit snapshot, [Run { start: 1, end: 4, is_certain: false }])
   expect snapshot == [0b11_01_01_00, 0b11]
-  expect List.filled_by(4, fact => verdict_in(snapshot[0], fact))
-    == [:impossible, :possible, :possible, :certain]
+  expect unpack(snapshot, 5) == [:impossible, :possible, :possible, :certain, :certain]
 }
