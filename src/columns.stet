@@ -22,9 +22,10 @@ pub type Column =
   | fact_name_starts
   | fact_names
   | facts_by_name
-  | passage_starts   // each passage's first line, rising
-  | passage_records  // 1 more than each passage's record, or 0 if it's unreachable
-  | record_bases     // the earlier record that each one's delta is added to, and 0 for record 0
+  | passage_starts      // each passage's first line, rising
+  | passage_records     // 1 more than each passage's record, or 0 if it's unreachable
+  | passage_dominators  // the line that dominates each one's first, or 0 if it has none
+  | record_bases        // the earlier record that each one's delta is added to, and 0 for record 0
   | delta_starts
   | deltas
   | snapshot_starts

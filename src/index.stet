@@ -15,6 +15,10 @@ pub type Index { columns: Reader }
 // A line as its writer knows it. `position` counts from the scene's heading, which has 0.
 pub data Line { number: Size, scene: Text, position: Size, text: Text }
 
+// What the index stores for a line: its dominator, and the facts whose verdicts differ from those
+// just before that line. Only the opening has no dominator.
+pub data Changes { dominator: Size?, runs: List<Run> }
+
 // A line along a route, and whether it reveals the fact that was asked about.
 pub data Step { line: Size, reveals: Bool = false }
 
@@ -96,6 +100,20 @@ pub fn Index.verdicts(edit self, line: Size) -> List<Verdict>? {
 
   snapshot.add_delta(edit packed, runs)
   snapshot.unpack(packed, fact_count)
+}
+
+// Returns none if the line is unreachable.
+pub fn Index.changes(edit self, line: Size) -> Changes? {
+  passage = @passage_with(line)
+  record = try @record_of(passage)
+  if line == 0 { return Changes { dominator: none, runs: @delta(record) } }
+  if line > @columns.number(:passage_starts, passage) {
+    return Changes { dominator: line - 1, runs: [] }
+  }
+
+  dominator = @columns.number(:passage_dominators, passage)
+  shares_record = @record_of(@passage_with(dominator)) == record
+  Changes { dominator, runs: if shares_record { [] } else { @delta(record) } }
 }
 
 // Returns a shortest route to a line that reveals a fact on the way, or one that doesn't. It lists

@@ -39,6 +39,28 @@ test "so do all of a line's verdicts at once" (seed: Int, max_deltas: SmallLimit
   }
 }
 
+test "a line stores just what differs from its dominator" (seed: Int) {
+  model = random_story(seed)
+  var index = index_of(model.source())
+  by_fact = List.filled_by(model.fact_count, fact => model.verdicts(fact))
+  for line, reached in model.verdicts(0) {
+    expect (index.changes(line) is none) == (reached is none)
+    changes = index.changes(line) else continue
+    expect changes.dominator == model.dominator(line)
+    for fact, verdicts in by_fact {
+      before = if changes.dominator is some(above) {
+        verdicts[above]
+      } else {
+        some(Verdict.impossible)
+      }
+
+      stored =
+        changes.runs.first_where(run => run.start <= fact < run.end).map(run => run.verdict())
+      expect stored == if verdicts[line] == before { none } else { verdicts[line] }
+    }
+  }
+}
+
 test "every line is found by its number, and by its scene" (seed: Int) {
   model = random_story(seed)
   var index = index_of(model.source()), scene = "", position: Size = 0

@@ -23,6 +23,7 @@ pub fn build(story: Story, max_deltas: Size) -> Built {
   var writer = Writer.new()
   add_text(edit writer, story)
   add_graph(edit writer, story)
+  add_dominators(edit writer, story, flow)
   add_records(edit writer, flow, records)
   writer.add_strings(:snapshots, snapshots.map(snapshot => snapshot[..]))
   Built {
@@ -56,6 +57,15 @@ fn add_graph(edit writer: Writer, story: Story) {
   writer.add_numbers(:revealers, story.revealers.items)
 }
 
+fn add_dominators(edit writer: Writer, story: Story, flow: Flow) {
+  var lines = List.filled(flow.places.size, 0)
+  for place in 1..flow.passages.size {
+    lines[flow.passages[place]] = story.passage_end(flow.passages[flow.dominators[place]]) - 1
+  }
+
+  writer.add_numbers(:passage_dominators, lines)
+}
+
 fn add_records(edit writer: Writer, flow: Flow, records: Records) {
   writer.add_numbers(:passage_records, flow.places.map(place => if place is some(found) {
     records.of_place[found] + 1
@@ -70,8 +80,7 @@ fn add_records(edit writer: Writer, flow: Flow, records: Records) {
 fn count_unreachable_lines(story: Story, flow: Flow) -> Int {
   var count = 0
   for passage, start in story.passage_starts {
-    end = story.passage_starts.get(passage + 1) else story.lines.size
-    if flow.places[passage] is none { count += end - start }
+    if flow.places[passage] is none { count += story.passage_end(passage) - start }
   }
 
   count

@@ -17,6 +17,7 @@ type Command =
   // say whether a fact is known before a line
   | ask(index: cli.File, line: Text, fact: Text, Asking)
   | facts(index: cli.File, line: Text)  // list every fact's verdict before a line
+  | lines(index: cli.File)  // list every line, with what has changed since its dominator
 
 data Indexing {
   out: cli.File,          // where to save the index
@@ -54,6 +55,7 @@ fn run(command: Command) -> u8 {
     :ask(file, line, fact, options) =>
       with_index(file, (edit index) => ask(edit index, line, fact, options))
     :facts(file, line) => with_index(file, (edit index) => list_facts(edit index, line))
+    :lines(file) => with_index(file, (edit index) => list_lines(edit index))
   }
 }
 
@@ -110,6 +112,11 @@ fn ask(edit index: Index, reference: Str, name: Str, options: Asking) -> u8 {
 fn list_facts(edit index: Index, reference: Str) -> u8 {
   line = line_named(edit index, reference)
   io.write_stdout(report.facts(edit index, line))
+  0
+}
+
+fn list_lines(edit index: Index) -> u8 {
+  io.with_stdout(add => for line in 0..index.line_count() { add(report.listed(edit index, line)) })
   0
 }
 

@@ -119,6 +119,33 @@ test "all of the facts at a line" with scenarios {
   })
 }
 
+test "every line, with its changes" with scenarios {
+  with_tool(() => {
+    write_file("loop", "== a\n+ x\n-> b\n-> c\n== b\n+ y z\n-> c\n== c\n-> a\n== d\n+ w\n-> a")
+    expect run_command("index loop -o index").exit_code == 0
+    expect run_command("lines index").stdout == """
+           1  a             == a
+                              [on a return here: possible x y z]
+           3  a:1           -> b
+                              [since a: certain x]
+           4  a:2           -> c
+                              [since a: certain x]
+           5  b             == b
+           7  b:1           -> c
+                              [since b: certain y z]
+           8  c             == c
+                              [since a: certain x]
+           9  c:1           -> a
+          10  d             == d  [unreachable]
+          12  d:1           -> a  [unreachable]
+
+      """
+    expect run_command("index story -o index").exit_code == 0
+    expect run_command("lines index").stdout
+      .contains("[since road:2: certain wheel_stopped; possible miller_dead brass_key]")
+  })
+}
+
 test "a line doesn't know the fact that it reveals, unless a loop brings it round" with scenarios {
   with_tool(() => {
     expect run_command("ask index road:2 wheel_stopped").stdout.starts_with("impossible:")

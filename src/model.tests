@@ -75,6 +75,26 @@ pub fn Model.verdicts(self, fact: Int) -> List<Verdict?> {
   arrived.map(ways => verdict_of(some_miss: ways[0], some_reveal: ways[1]))
 }
 
+// Says whether a route reaches `line` without passing `avoiding` on the way.
+pub fn Model.reaches(self, line: Int, avoiding: Int) -> Bool {
+  var seen = Set<Int>(), waiting: List<Int> = [0]
+  while waiting.pop() is some(here) {
+    if here == line { return true }
+    if here == avoiding or seen.has(here) { continue }
+    seen.add(here)
+    waiting.extend(@lines[here].next)
+  }
+
+  false
+}
+
+// The last line that every route to a reachable line has to pass, which is the one that can't be
+// reached without each of the others.
+pub fn Model.dominator(self, line: Int) -> Int? {
+  needed = List.filled_by(@lines.size, n => n).filter(other => not @reaches(line, avoiding: other))
+  needed.first_where(last => needed.all(other => other == last or not @reaches(last, other)))
+}
+
 table verdict_of(some_miss: Bool, some_reveal: Bool) -> Verdict? {
   false | false => none
   false | true  => :certain

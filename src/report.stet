@@ -1,9 +1,13 @@
 // Words the program's answers.
 import printf
-import ./index { Index, Line, Step }
+import ./index { Changes, Index, Line, Step }
 import ./indexer { Built }
 import ./story { Story }
 import ./verdicts { Verdict }
+
+const number_width = 6
+const label_width = 12
+const text_column = number_width + 2 + label_width + 2
 
 const unreachable = "unreachable: no route leads to this line"
 
@@ -49,6 +53,31 @@ pub fn facts(edit index: Index, line: Size) -> Text {
   text
 }
 
+// Shows a line, and below it how what's known there differs from its dominator.
+pub fn listed(edit index: Index, line: Size) -> Text {
+  shown = quoted(index.line(line))
+  changes = index.changes(line) else return "{shown}  [unreachable]\n"
+  if changes.runs.is_empty() { return "{shown}\n" }
+
+  "{shown}\n{" ".repeat(text_column + 2)}[{described(edit index, changes)}]\n"
+}
+
+fn described(edit index: Index, changes: Changes) -> Text {
+  var parts = List<Text>()
+  for verdict in [Verdict.certain, Verdict.possible] {
+    var names = ""
+    for run in changes.runs {
+      if run.verdict() != verdict { continue }
+      for fact in run.start..run.end { names.add(" {index.fact_name(fact)}") }
+    }
+
+    if not names.is_empty() { parts.push("{verdict.name}{names}") }
+  }
+
+  dominator = changes.dominator else return "on a return here: {parts.join("; ")}"
+  "since {label(index.line(dominator))}: {parts.join("; ")}"
+}
+
 pub fn route(edit index: Index, steps: [Step], fact: Str, with_fact: Bool) -> Text {
   var text = "\nA route that {if with_fact { "reveals" } else { "misses" }} it:\n"
   for step in steps {
@@ -60,8 +89,8 @@ pub fn route(edit index: Index, steps: [Step], fact: Str, with_fact: Bool) -> Te
 
 // Shows a line with both of the names that a command takes for it.
 fn quoted(line: Line) -> Text {
-  number = "{line.number}".pad_start(6)
-  "{number}  {label(line).pad_end(12)}  {printf.replace_control_chars(line.text)}"
+  number = "{line.number}".pad_start(number_width)
+  "{number}  {label(line).pad_end(label_width)}  {printf.replace_control_chars(line.text)}"
 }
 
 fn label(line: Line) -> Text {

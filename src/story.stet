@@ -26,6 +26,11 @@ pub data Story {
   revealers: Groups,          // for each fact, the passages that reveal it
 }
 
+// Returns the line after a passage's last.
+pub fn Story.passage_end(self, passage: Int) -> Int {
+  if passage + 1 < @passage_starts.size { @passage_starts[passage + 1] } else { @lines.size }
+}
+
 pub data Mistake { line_number: Int, problem: Problem }
 
 pub type Problem =
