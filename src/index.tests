@@ -141,3 +141,32 @@ test "a route can be played, and exists just when the verdict says so" (seed: In
     }
   }
 }
+
+// Asks every kind of question, and carries on past those that are refused.
+fn ask_everything(contents: [u8]) {
+  var index = open(contents) catch _ { return }
+  _ = index.find_line("b:1") catch _ { none }
+  _ = index.find_fact("y") catch _ { none }
+  for line in 0..min(index.line_count(), 8) {
+    { _ = index.line(line) } catch _ {}
+    _ = index.verdict(line, 1) catch _ { none }
+    _ = index.verdicts(line) catch _ { none }
+    _ = index.changes(line) catch _ { none }
+    _ = index.route(line, 1, with_fact: line % 2 == 0) catch _ { none }
+  }
+}
+
+test "wrong bytes behind a good checksum can't crash or hang a lookup" {
+  set_time_limit(120s)
+  source = "== a\n+ x\n-> b\n-> c\n== b\n+ y z\n-> c\n== c\n-> b\n== d"
+  var contents = indexer.build(story.parse(source), 1).contents
+  for at in 0..contents.size {
+    original = contents[at]
+    for wrong in [original ^ 1, original ^ 6, original ^ 0xff] {
+      contents[at] = wrong
+      ask_everything(contents)
+    }
+
+    contents[at] = original
+  }
+}
