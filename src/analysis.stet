@@ -61,17 +61,17 @@ simd fn sweep(flow: Flow, batch: Batch, edit known: [Knowledge], edit writers: [
     start = flow.region_starts[region]
     end = flow.region_starts[region + 1]
 
-    // Each fact starts as certain, and loses that when a route is found that misses it.
     possible = possible_in_region(flow, batch, known, start, end)
-    known[start..end].fill(Knowledge { certain: all_facts, possible })
     for place in start..end {
-      narrow(flow, batch, edit known, edit queue, place, swept_to: place)
+      known[place] = Knowledge {
+        certain: certain_on_entry(flow, batch, known, start, place),
+        possible,
+      }
+
+      if not flow.loop_exits.at(place).is_empty() { queue.push(place) }
     }
 
-    while queue.pop() is some(place) {
-      narrow(flow, batch, edit known, edit queue, place, swept_to: end)
-    }
-
+    narrow_around_loops(flow, batch, edit known, edit queue)
     for place in start..end {
       // The opening has no dominator, but a loop back to it can make facts possible there.
       above = if place == 0 { Knowledge {} } else { known[flow.dominators[place]] }
@@ -99,28 +99,50 @@ inline fn possible_in_region(
   possible
 }
 
-// Keeps as certain at `place` only what's certain on every way in. If that changes anything, it
-// queues the places that it leads to, apart from those after `swept_to`, whose turn is coming.
-inline fn narrow(
+// What's certain on every way into `place` from before its region, which begins at `start`. That's
+// every fact if there's no such way.
+inline fn certain_on_entry(
+  flow: Flow,
+  batch: Batch,
+  known: [Knowledge],
+  start: Int,
+  place: Int,
+) -> FactSet {
+  var certain = if place == 0 { no_facts } else { all_facts }
+  for source in flow.entrances.at(place) {
+    if source < start {
+      certain = intersection(certain, certain_after(batch, known, source))
+    }
+  }
+
+  certain
+}
+
+// Takes a fact's certainty away wherever a route that misses it can get to, within a region.
+//
+// A change is pushed along the edges that leave its place, so each edge is followed at most once
+// for each fact that's lost. Working out a place again from all of its entrances would be quadratic
+// for a hub that every room leads back to.
+inline fn narrow_around_loops(
   flow: Flow,
   batch: Batch,
   edit known: [Knowledge],
   edit queue: Queue,
-  place: Int,
-  swept_to: Int,
 ) {
-  // Nothing is certain at the opening, even if a loop leads back to it.
-  var certain = if place == 0 { no_facts } else { all_facts }
-  for source in flow.entrances.at(place) {
-    certain = intersection(certain, union(known[source].certain, batch.revealed_at(source)))
+  while queue.pop() is some(place) {
+    leaving = certain_after(batch, known, place)
+    for next in flow.loop_exits.at(place) {
+      narrowed = intersection(known[next].certain, leaving)
+      if differ(narrowed, known[next].certain) {
+        known[next].certain = narrowed
+        queue.push(next)
+      }
+    }
   }
+}
 
-  if not differ(certain, known[place].certain) { return }
-
-  known[place].certain = certain
-  for next in flow.loop_exits.at(place) {
-    if next <= swept_to { queue.push(next) }
-  }
+inline fn certain_after(batch: Batch, known: [Knowledge], place: Int) -> FactSet {
+  union(known[place].certain, batch.revealed_at(place))
 }
 
 // Adds the facts whose verdict is higher in `here` than in `above`.

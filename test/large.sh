@@ -75,3 +75,21 @@ expect_verdict unreachable r250_7 clue0_0
 "$PROGRAM" facts index r499_399 > facts
 expect_count 2 '^certain' facts
 expect_count 399 '^impossible' facts
+
+# A corridor that's entered from both ends, where every room leads back to one map. The route that
+# misses the key is found one room at a time, and this takes minutes if each step revisits the map.
+awk 'BEGIN {
+  last = 250000
+  print "== start"; print "-> r0"; print "+ key"; print "-> r" last
+  print "== map"; print "-> r" last
+  for (n = 0; n <= last; n++) {
+    print "== r" n
+    if (n < last) print "-> r" n + 1
+    if (n > 0) print "-> r" n - 1
+    print "-> map"
+  }
+}' > story
+started=$(date +%s)
+"$PROGRAM" index story -o index > summary
+[ $(($(date +%s) - started)) -lt 60 ] || fail "the corridor took over a minute to index"
+expect_verdict possible r0 key
