@@ -41,6 +41,10 @@ test "so they do with several batches of facts" {
   for model in models { check_against(model) }
 }
 
+test "and in large tangles of loops" {
+  for seed in 0..20 { check_against(random_story(seed, max_scenes: 80)) }
+}
+
 test "a route that misses a fact is found when it enters a loop from the far end" {
   parsed = story.parse("""
     == start

@@ -142,31 +142,35 @@ test "a route can be played, and exists just when the verdict says so" (seed: In
   }
 }
 
-// Asks every kind of question, and carries on past those that are refused.
-fn ask_everything(contents: [u8]) {
-  var index = open(contents) catch _ { return }
-  _ = index.find_line("b:1") catch _ { none }
-  _ = index.find_fact("y") catch _ { none }
-  for line in 0..min(index.line_count(), 8) {
-    { _ = index.line(line) } catch _ {}
-    _ = index.verdict(line, 1) catch _ { none }
-    _ = index.verdicts(line) catch _ { none }
-    _ = index.changes(line) catch _ { none }
-    _ = index.route(line, 1, with_fact: line % 2 == 0) catch _ { none }
-  }
+// Asks every kind of question about a line, and returns how many were refused.
+fn count_refusals(contents: [u8], line: Size) -> Int {
+  var index = open(contents) catch _ { return 1 }
+  var refusals = 0
+  _ = index.find_line("b:1") catch _ { refusals += 1 }
+  _ = index.find_fact("y") catch _ { refusals += 1 }
+  _ = index.line(line) catch _ { refusals += 1 }
+  _ = index.verdict(line, 1) catch _ { refusals += 1 }
+  _ = index.verdicts(line) catch _ { refusals += 1 }
+  _ = index.changes(line) catch _ { refusals += 1 }
+  _ = index.route(line, 1, with_fact: line % 2 == 0) catch _ { refusals += 1 }
+  refusals
 }
 
 test "wrong bytes behind a good checksum can't crash or hang a lookup" {
   set_time_limit(120s)
   source = "== a\n+ x\n-> b\n-> c\n== b\n+ y z\n-> c\n== c\n-> b\n== d"
-  var contents = indexer.build(story.parse(source), 1).contents
+  var contents = indexer.build(story.parse(source), 1).contents, refusals = 0
+  for line in 0..8 { expect count_refusals(contents, line) == 0 }
+
   for at in 0..contents.size {
     original = contents[at]
     for wrong in [original ^ 1, original ^ 6, original ^ 0xff] {
       contents[at] = wrong
-      ask_everything(contents)
+      for line in 0..8 { refusals += count_refusals(contents, line) }
     }
 
     contents[at] = original
   }
+
+  expect refusals > 0
 }

@@ -10,10 +10,10 @@ pub data Line { text: Text, facts: List<Int>, next: List<Int> }
 pub data Model { lines: List<Line> = [], fact_count: Int = 0 }
 
 // A line that reveals anything reveals up to `max_facts` facts, most of them for the first time.
-pub fn random_story(seed: Int, max_facts: Int = 2) -> Model {
+pub fn random_story(seed: Int, max_facts: Int = 2, max_scenes: Int = 9) -> Model {
   var rng = random.new(seed), model = Model {}
   var headings = List<Int>(), choices = List<(Int, Int)>()
-  scene_count = 1 + rng.below(9)
+  scene_count = 1 + rng.below(max_scenes)
   for scene in 0..scene_count {
     headings.push(model.lines.size)
     var tail = model.add_line("== s{scene}", none, edit rng, max_facts)
