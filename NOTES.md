@@ -19,3 +19,17 @@
    chain of differences.
 6. A damaged index is refused, and never gives a wrong verdict.
 7. Indexing never overwrites the story, or leaves half an index behind.
+
+## Other rules
+- A line doesn't know its own facts: they count from the next line on.
+- A name is one word of letters, digits, `_`, `-` and `.` that starts with a letter. Any visible
+  character beyond ASCII counts as a letter. Names are compared byte for byte, so case matters.
+- A line that starts with a single `=` is refused, as it's likely a mistyped heading or choice.
+- Indexing stops at the first mistake in a story, and keeps the old index.
+- `SCENE:N` counts prose and choices, but not facts, comments or blank lines. The line numbers of
+  those three are refused.
+- An example route is a shortest one, counting each heading, each choice, and each line of prose
+  that follows a reveal.
+- A lookup only notices damage in the pages that it reads, so one question may be refused while
+  another is answered. `lines` may have printed some lines before it's refused.
+- Control characters in a story's text, tabs included, are shown as U+FFFD.
