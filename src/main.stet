@@ -2,13 +2,14 @@
 import cli
 import io
 import system
-import ./columns { NotAnIndex }
+import ./v1/columns { NotAnIndex }
 import ./damage { Damaged }
-import ./index { Index }
-import ./indexer
-import ./pages
-import ./report
-import ./story { Mistake }
+import ./v1/index { Index }
+import ./v1/indexer
+import ./v1/pages
+import ./v1/report
+import ./v1/story
+import ./mistakes
 
 // Says which of a branching story's facts are certain, possible or impossible at each line. A LINE
 // is a line number in the story's file, or SCENE:N for the Nth line below a scene's heading.
@@ -66,7 +67,7 @@ fn save_index(story_file: cli.File, options: Indexing) -> u8 {
   }
 
   source = io.read(story_file.path())
-  parsed = story.parse(source) catch Mistake(mistake) {
+  parsed = story.parse(source) catch mistakes.Mistake(mistake) {
     fail Refused { message: "{story_file.text()}:{mistake.line_number}: {mistake.problem}" }
   }
 

@@ -1,6 +1,6 @@
 import system { FakeDisk }
 import ./indexer
-import ./model { Model, random_story }
+import ../model { Model, random_story }
 import ./pages
 import ./story
 

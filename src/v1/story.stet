@@ -12,6 +12,7 @@
 // from 0, in the order of the text, and passage 0 is the opening.
 import unicode
 import ./groups { Groups }
+import ../mistakes
 
 // `number` is the line's place in the file, from 1, as an editor shows it.
 pub data Line { number: Int, text: Str }
@@ -31,45 +32,18 @@ pub fn Story.passage_end(self, passage: Int) -> Int {
   if passage + 1 < @passage_starts.size { @passage_starts[passage + 1] } else { @lines.size }
 }
 
-pub data Mistake { line_number: Int, problem: Problem }
-
-pub type Problem =
-  | not_utf8
-  | no_scene
-  | bad_heading
-  | bad_name(Text)
-  | no_facts
-  | repeated_scene(Text)
-  | unknown_scene(Text)
-  | prose_after_choice
-
-Problem is Shown {
-  fn text(self) -> Text {
-    match self {
-      :not_utf8 => "this isn't UTF-8 text"
-      :no_scene => "a story has to begin with a heading, such as \"== opening\""
-      :bad_heading => "a heading has to begin with ==, and a choice with ->"
-      :bad_name(name) => "\"{name}\" isn't a name: use one word of letters, digits, _ - and . that starts with a letter"
-      :no_facts => "+ has to be followed by the names of facts"
-      :repeated_scene(name) => "there's already a scene named {name}"
-      :unknown_scene(name) => "there's no scene named {name}"
-      :prose_after_choice => "prose can't follow a scene's choices, so give it a heading"
-    }
-  }
-}
-
 // Fails with a `Mistake` if the text isn't a story.
 pub fn parse(source: [u8]) -> Story {
   text = source.utf8() else {
     bad_byte = source.find_invalid_utf8() else panic("the source isn't UTF-8")
     line_number = 1 + source[..bad_byte].count(byte => byte == '\n')
-    fail Mistake { line_number, problem: :not_utf8 }
+    fail mistakes.Mistake { line_number, problem: :not_utf8 }
   }
 
   var draft = Draft {}
   for index, untrimmed in text.lines() {
     line = Line { number: index + 1, text: unicode.trim(untrimmed) }
-    draft.add(line) catch problem { fail Mistake { line_number: line.number, problem } }
+    draft.add(line) catch problem { fail mistakes.Mistake { line_number: line.number, problem } }
   }
 
   draft.finish()
@@ -95,14 +69,14 @@ fn Draft.add(edit self, line: Line) {
   if line.text.strip_prefix("==") is some(name) {
     @add_heading(line, checked_name(name))
   } else if @scenes.is_empty() {
-    fail Problem.no_scene
+    fail mistakes.Problem.no_scene
   } else if line.text.strip_prefix("->") is some(choice) {
     @add_choice(line, checked_name(choice.cut(':').0))
   } else if line.text.strip_prefix("+") is some(names) {
     @add_reveals(names)
   } else if line.text.starts_with("=") {
     // Reading a mistyped "= inn" or "=> inn" as prose would silently change the routes.
-    fail Problem.bad_heading
+    fail mistakes.Problem.bad_heading
   } else {
     @add_prose(line)
   }
@@ -112,7 +86,7 @@ fn Draft.add_heading(edit self, line: Line, name: Str) {
   from line, name
 
   @scene_tail = @start_passage(line)
-  if @scenes.put(name, @scene_tail) is not none { fail Problem.repeated_scene(name) }
+  if @scenes.put(name, @scene_tail) is not none { fail mistakes.Problem.repeated_scene(name) }
 }
 
 fn Draft.add_choice(edit self, line: Line, scene: Str) {
@@ -126,7 +100,7 @@ fn Draft.add_choice(edit self, line: Line, scene: Str) {
 fn Draft.add_prose(edit self, line: Line) {
   from line
 
-  if @last_passage() != @scene_tail { fail Problem.prose_after_choice }
+  if @last_passage() != @scene_tail { fail mistakes.Problem.prose_after_choice }
 
   if @reveals.last() is some((_, revealer)) and revealer == @scene_tail {
     passage = @start_passage(line)
@@ -140,7 +114,7 @@ fn Draft.add_prose(edit self, line: Line) {
 fn Draft.add_reveals(edit self, names: Str) {
   from names
 
-  if names.is_empty() { fail Problem.no_facts }
+  if names.is_empty() { fail mistakes.Problem.no_facts }
 
   for name in names.words() {
     fact = @facts.position_or_insert(checked_name(name), ())
@@ -159,12 +133,12 @@ fn Draft.start_passage(edit self, line: Line) -> Int {
 fn Draft.last_passage(self) -> Int { @passage_starts.size - 1 }
 
 fn Draft.finish(take self) -> Story {
-  if @scenes.is_empty() { fail Mistake { line_number: 1, problem: :no_scene } }
+  if @scenes.is_empty() { fail mistakes.Mistake { line_number: 1, problem: :no_scene } }
 
   for (passage, scene) in @choices {
     target = @scenes.get(scene) else {
       line_number = @lines[@passage_starts[passage]].number
-      fail Mistake { line_number, problem: :unknown_scene(scene) }
+      fail mistakes.Mistake { line_number, problem: :unknown_scene(scene) }
     }
 
     @exits.push((passage, target))
@@ -185,7 +159,7 @@ fn Draft.finish(take self) -> Story {
 fn checked_name(untrimmed: Str) -> Str {
   name = unicode.trim(untrimmed)
   if name.is_empty() or name[0] is '0'..='9' | '_' | '-' | '.' or not name.chars.all(is_name_char) {
-    fail Problem.bad_name(name)
+    fail mistakes.Problem.bad_name(name)
   }
 
   name

@@ -4,11 +4,11 @@ must only panic explicitly
 
 import io
 import ./columns { Column, Reader, Strings }
-import ./damage { Damaged }
+import ../damage { Damaged }
 import ./groups { Groups }
 import ./routes { Goal }
-import ./snapshot
-import ./verdicts { Run, Verdict, read_delta }
+import ../snapshot
+import ../verdicts { Run, Verdict, read_delta }
 
 pub type Index { columns: Reader }
 

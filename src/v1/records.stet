@@ -4,8 +4,8 @@
 // where something changed. Record 0 is the opening's, and is added to a state where nothing is
 // known. A few records also have a snapshot, at which a lookup can stop.
 import ./flow { Flow }
-import ./snapshot
-import ./verdicts { read_delta }
+import ../snapshot
+import ../verdicts { read_delta }
 
 pub data Records {
   of_place: List<Int>,  // the record of each place in the flow

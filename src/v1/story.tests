@@ -1,3 +1,5 @@
+import ../mistakes
+
 fn lists(groups: Groups) -> List<List<Int>> {
   List.filled_by(groups.key_count(), key => copy groups.at(key))
 }
@@ -32,9 +34,9 @@ test "text from a word processor is read as it looks" {
   expect story.scene_names == ["château"] and story.fact_names == ["秘密"]
 }
 
-fn expect_mistake(source: [u8], line_number: Int, problem: Problem) {
+fn expect_mistake(source: [u8], line_number: Int, problem: mistakes.Problem) {
   _ = parse(source) catch mistake {
-    expect mistake == Mistake { line_number, problem }
+    expect mistake == mistakes.Mistake { line_number, problem }
     return
   }
 

@@ -7,7 +7,7 @@ must only panic explicitly
 
 import crc
 import io
-import ./damage { Damaged }
+import ../damage { Damaged }
 
 const page_size = 4096
 const checksum_size = 4

@@ -8,7 +8,7 @@
 must only panic explicitly
 
 import io
-import ./damage { Damaged }
+import ../damage { Damaged }
 import ./pages { Pages }
 
 pub type Column =

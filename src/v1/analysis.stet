@@ -5,7 +5,7 @@
 // that a set of them fills one cache line, and each batch takes one sweep through the story.
 import ./flow { Flow }
 import ./groups { Groups }
-import ./verdicts { DeltaWriter, Run }
+import ../verdicts { DeltaWriter, Run }
 
 const set_words = 8
 const batch_size = 64 * set_words

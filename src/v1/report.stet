@@ -3,7 +3,7 @@ import printf
 import ./index { Changes, Index, Line, Step }
 import ./indexer { Built }
 import ./story { Story }
-import ./verdicts { Verdict }
+import ../verdicts { Verdict }
 
 const number_width = 6
 const label_width = 12

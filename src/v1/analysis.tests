@@ -1,6 +1,6 @@
-import ./model { Model, random_story }
+import ../model { Model, random_story }
 import ./story
-import ./verdicts { Verdict, read_delta }
+import ../verdicts { Verdict, read_delta }
 
 // Returns every verdict at every passage, by applying each delta to its dominator's verdicts.
 fn replay(parsed: story.Story) -> List<List<Verdict>?> {

@@ -1,0 +1,28 @@
+// The ways in which a text can fail to be a story.
+
+pub data Mistake { line_number: Int, problem: Problem }
+
+pub type Problem =
+  | not_utf8
+  | no_scene
+  | bad_heading
+  | bad_name(Text)
+  | no_facts
+  | repeated_scene(Text)
+  | unknown_scene(Text)
+  | prose_after_choice
+
+Problem is Shown {
+  fn text(self) -> Text {
+    match self {
+      :not_utf8 => "this isn't UTF-8 text"
+      :no_scene => "a story has to begin with a heading, such as \"== opening\""
+      :bad_heading => "a heading has to begin with ==, and a choice with ->"
+      :bad_name(name) => "\"{name}\" isn't a name: use one word of letters, digits, _ - and . that starts with a letter"
+      :no_facts => "+ has to be followed by the names of facts"
+      :repeated_scene(name) => "there's already a scene named {name}"
+      :unknown_scene(name) => "there's no scene named {name}"
+      :prose_after_choice => "prose can't follow a scene's choices, so give it a heading"
+    }
+  }
+}
