@@ -1,0 +1,30 @@
+test "names are numbered as a Map would number them" (words: List<List<u8>>) {
+  var names = Names.new(), plain = Map<List<u8>, ()>()
+  for word in words + words {
+    number = names.number_of(word)
+    expect number == plain.position_or_insert(word, ()) and names.at(number) == word
+  }
+
+  expect names.count() == plain.size
+}
+
+test "names that are much alike don't crowd into the same slots" {
+  prefix = each("", "scene_", "a_long_name_for_a_chapter.")
+  suffix = each("", ".after_the_miller_is_found")
+  var names = Names.new(), probes = 0
+  for n in 0..5000 { expect names.number_of("{prefix}{n}{suffix}") == n }
+  for n in 0..5000 {
+    var slot = first_slot(names.at(n), names.slots.size)
+    while names.slots[slot].entry != n + 1 {
+      slot = next_slot(slot, names.slots.size)
+      probes += 1
+    }
+  }
+
+  expect probes < 2500
+}
+
+test "the hash is the one that saved indexes have" {
+  expect ["inn", "miller_dead", "the_constable_is_guilty"].map(name => hash_of(name))
+    == [2_516_435_891, 206_011_334, 2_543_515_977]
+}
