@@ -1,0 +1,32 @@
+// Lists of numbers, one for each key from 0 up, packed end to end. A graph's edges are kept this
+// way, so that following them reads consecutive memory.
+
+// The items of key k are `items[starts[k]..starts[k + 1]]`.
+pub data Groups { starts: List<u32>, items: List<u32> }
+
+// Groups (key, item) pairs by a counting sort. Each key's items keep their order.
+pub fn Groups.of_pairs(key_count: Size, pairs: [(u32, u32)]) -> Groups {
+  var starts = List.filled(key_count + 1, u32(0)), items = List.filled(pairs.size, u32(0))
+  for (key, _) in pairs { starts[key] += 1 }
+  for key in 0..key_count { starts[key + 1] += starts[key] }
+
+  // Each group is filled from its end, which leaves its entry in `starts` at its beginning.
+  for (key, item) in reverse pairs {
+    starts[key] -= 1
+    items[starts[key]] = item
+  }
+
+  Groups { starts, items }
+}
+
+pub fn Groups.key_count(self) -> Size { @starts.size - 1 }
+
+pub inline fn Groups.at(self, key: Int) -> [u32] { @items[@starts[key]..@starts[key + 1]] }
+
+test "each key has its items, in order" (small_pairs: List<(u8, u32)>) {
+  pairs = small_pairs.map(((key, item)) => (u32(key) % 4, item))
+  groups = Groups.of_pairs(4, pairs)
+  for key in 0..groups.key_count() {
+    expect groups.at(key) == pairs.filter(pair => pair.0 == key).map(pair => pair.1)
+  }
+}

@@ -1,0 +1,122 @@
+import random
+import ./v1/story as plain
+
+test "scenes, choices and reveals are numbered in the order of the text" {
+  story = parse("""
+    # A comment
+    == road
+    It rains.
+      + rain cold
+    A fork.
+
+    -> mill: Go left
+      + left
+    -> road
+    == mill
+      + cold
+    """)
+
+  expect story.scenes.map(scene => (scene.number, scene.body_size)) == [(2, 3), (10, 1)]
+  expect story.choices == Groups { starts: [0, 2, 2], items: [1, 0] }
+  expect story.reveals_in(0).map(found => (found.position, Int(found.fact)))
+    == [(1, 0), (1, 1), (3, 2)]
+  expect story.reveals_in(1) == [Reveal { position: 0, scene: 1, fact: 1 }]
+}
+
+test "a long scene has marks, which say where its lines are" {
+  source = "\u{feff}== a\n" + "Some prose.\n\n".repeat(400) + "-> a: Again\n".repeat(400)
+  story = parse(source)
+  expect story.scenes[0].offset == 3 and story.marks.size == source.size / mark_spacing
+  for mark in story.marks {
+    expect mark.number == 1 + count_breaks(source[..mark.offset])
+    expect mark.position == source[..mark.offset].lines().count(line => not line.is_empty())
+  }
+}
+
+test "every line feed is found" (dense: List<Bool>, copies: u8) {
+  block = dense.map(is_break => if is_break { u8('\n') } else { 'a' }).repeat(copies % 32)
+  var breaks = [u16(0); block_size + 64]
+  count = find_breaks(block.first_items(block_size), edit breaks)
+  expect breaks[..count].map(at => Int(at)) == block.first_items(block_size).find_all_bytes("\n")
+  expect find_breaks([u8('\n'); block_size], edit breaks) == block_size
+}
+
+// What both parsers find, in the same terms.
+type Reading = story(scenes: List<(Text, Int, Int)>, facts: List<Text>) | mistake(Mistake)
+
+fn read_plainly(source: [u8]) -> Reading {
+  story = plain.parse(source) catch mistake { return :mistake(mistake) }
+  var scenes = List<(Text, Int, Int)>()
+  for scene, start in story.scene_starts {
+    end = story.scene_starts.get(scene + 1) else story.lines.size
+    scenes.push((story.scene_names[scene], story.lines[start].number, end - start))
+  }
+
+  :story(scenes, story.fact_names.map(name => "{name}"))
+}
+
+fn read_in_pieces(source: [u8], piece_size: Int) -> Reading {
+  story = {
+    var parser = Parser.new()
+    for piece in source.chunks(piece_size) { parser.add(piece) }
+    parser.finish()
+  } catch mistake {
+    return :mistake(mistake)
+  }
+
+  scenes = List.filled_by(story.scenes.size, n => {
+    scene = story.scenes[n]
+    (story.scene_names.at(scene.name).utf8_lossy(), scene.number, story.scene_size(n))
+  })
+
+  facts = story.fact_names
+  :story(scenes, List.filled_by(facts.count(), fact => facts.at(fact).utf8_lossy()))
+}
+
+const good_lines: List<Text> = [
+  "",
+  "# c",
+  "Prose.",
+  "- dash",
+  "“Été”",
+  "+ x",
+  "+y é\tz",
+  "\u{feff}",
+]
+
+const odd_lines: List<Text> = [
+  "==",
+  "== a",
+  "==b",
+  "== 1",
+  "=",
+  "=> a",
+  "->",
+  "-> a",
+  "->b:",
+  "-> c : d",
+  "-> a b",
+  "+",
+  "+ 2",
+  "+ x \u{a0} y",
+  "+ x\u{b}y",
+  "+ \u{2003}x",
+  "-",
+]
+
+const spaces: List<Text> = ["", "", " ", "\t", "\r", "\u{b}", "\u{a0}", " \u{3000}"]
+
+test "stories and mistakes are read as the plain parser reads them" (seed: Int) {
+  var rng = random.new(seed)
+  for _ in 0..20 {
+    var source = copy ["", "== a\n", "\u{feff}== a\n"][rng.below(3)].bytes
+    for _ in 0..rng.below(9) {
+      lines = if rng.chance(0.3) { odd_lines[..] } else { good_lines[..] }
+      source.extend("{try rng.choice(spaces)}{try rng.choice(lines)}{try rng.choice(spaces)}\n")
+    }
+
+    if rng.chance(0.3) { source.truncate(rng.below(source.size + 1)) }
+    if rng.chance(0.1) { source.insert(rng.below(source.size + 1), 0xff) }
+    expect read_in_pieces(source, 1 + rng.below(40)) == read_plainly(source)
+  }
+}

@@ -1,0 +1,70 @@
+// The rules for a single line of a story's file. An index keeps the text as it was written, so
+// lookups need them too.
+must only panic explicitly
+
+// Removes the white space around a line or a name, as `unicode.trim` does for text.
+pub inline fn trimmed(bytes: [u8]) -> [u8] {
+  if bytes.size > 0 and is_visible_ascii(bytes[0]) and is_visible_ascii(bytes[bytes.size - 1]) {
+    bytes
+  } else {
+    trimmed_end(trimmed_start(bytes))
+  }
+}
+
+// Says whether trimmed text is a heading, prose or a choice, and not facts, a comment or a blank.
+pub inline fn is_line(text: [u8]) -> Bool { text.size > 0 and text[0] is not '#' | '+' }
+
+// A name can't start with a digit or hold a colon, so "12" and "mill:2" can each mean one line.
+pub fn is_name(name: [u8]) -> Bool {
+  if name.is_empty() or name[0] is '0'..='9' | '_' | '-' | '.' { return false }
+
+  // Beyond ASCII, any visible character will do, since many scripts need more than letters.
+  rest = name[name.skip(0, ascii_in_names)..]
+  if rest.is_empty() { return true }
+  text = rest.utf8() else return false
+  text.chars.all(char => if Int(char) < 128 {
+    ascii_in_names.has(u8(Int(char)))
+  } else {
+    not char.is_space() and not char.is_unsafe_to_print()
+  })
+}
+
+const ascii_in_names =
+  ascii_set_where(c => c is 'a'..='z' | 'A'..='Z' | '0'..='9' | '_' | '-' | '.')
+
+inline fn is_visible_ascii(byte: u8) -> Bool { byte is '!'..='~' }
+
+inline fn is_ascii_space(byte: u8) -> Bool { byte is ' ' | '\t'..='\r' }
+
+fn trimmed_start(bytes: [u8]) -> [u8] {
+  var rest = bytes
+  while rest.size > 0 {
+    if is_ascii_space(rest[0]) {
+      rest = rest[1..]
+    } else if rest[0] >= 0x80 and rest.decode_char(0) is some((char, size)) and char.is_space() {
+      rest = rest[size..]
+    } else {
+      break
+    }
+  }
+
+  rest
+}
+
+fn trimmed_end(bytes: [u8]) -> [u8] {
+  var rest = bytes
+  while rest.size > 0 {
+    var last = rest.size - 1
+    if rest[last] < 0x80 {
+      if not is_ascii_space(rest[last]) { break }
+    } else {
+      while last > 0 and rest[last] & 0xc0 == 0x80 { last -= 1 }
+      (char, _) = rest.decode_char(last) else break
+      if not char.is_space() { break }
+    }
+
+    rest = rest[..last]
+  }
+
+  rest
+}
