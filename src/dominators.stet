@@ -1,0 +1,174 @@
+// Finds each node's dominator: the last node that every route to it has to pass. Routes start at
+// node 0. Nothing here recurses, since a story can be a million scenes deep.
+import ./groups { Groups }
+
+// Stands for no node, rank or edge.
+pub const nothing = u32.max_value()
+
+// A depth-first search gives each node that it reaches a *rank*, in the order that it enters them.
+// A *region* is a strongly connected component: nodes that can all lead to one another, or a single
+// one that's in no loop.
+pub data Survey {
+  ranks: List<u32>,  // each node's, or `nothing` if it can't be reached
+  ranked: List<Ranked>,
+
+  // The ranks, a region at a time, so that no edge leads back to an earlier region. Within a region
+  // they're in reverse postorder, which makes most edges point forward.
+  order: List<u32>,
+}
+
+pub data Ranked {
+  node: u32,
+  dominator: u32,         // its rank, and 0 for rank 0, which has none
+  region: u32 = nothing,  // the region's lowest rank, which is also its first in `order`
+  only_way_in: u32,       // the edge by which every route first arrives, or `nothing`
+}
+
+pub fn Survey.of(exits: Groups) -> Survey {
+  var search = Search.new(exits.key_count())
+  search.explore(exits)
+  search.find_dominators()
+  Survey { ranks: search.ranks, ranked: search.ranked, order: search.order }
+}
+
+type Search {
+  ranks: List<u32>,
+  ranked: List<Ranked> = [],
+  order: List<u32> = [],
+  forest: List<Link> = [],
+  back_edges: List<BackEdge> = [],
+}
+
+// A rank's part in the search's tree, whose paths are compressed as they're used.
+data Link {
+  ancestor: u32,
+  lowest: u32,  // who has the lowest semidominator, from this rank up to just below its ancestor
+  semidominator: u32,
+  last_back_edge: u32 = nothing,
+}
+
+// The edges that lead to a rank from higher ones are a linked list.
+data BackEdge { source: u32, previous: u32 }
+
+// `reach` is the lowest rank in an unfinished region that the search has led to from here.
+data Frame { rank: u32, reach: u32, next_edge: u32, end_edge: u32 }
+
+fn Search.new(node_count: Size) -> Search { Search { ranks: List.filled(node_count, nothing) } }
+
+// This is Tarjan's algorithm for the regions, which it finishes from last to first.
+fn Search.explore(edit self, exits: Groups) {
+  var stack = List<Frame>(), unfinished = List<u32>()
+  var frame = @enter(exits, 0, parent: 0, edge: nothing)
+  loop {
+    if frame.next_edge < frame.end_edge {
+      node = exits.items[frame.next_edge]
+      frame.next_edge += 1
+      rank = @ranks[node]
+      if rank == nothing {
+        stack.push(frame)
+        frame = @enter(exits, node, parent: frame.rank, edge: frame.next_edge - 1)
+      } else {
+        @note_edge(frame.rank, rank)
+        if @ranked[rank].region == nothing { frame.reach = min(frame.reach, rank) }
+      }
+    } else {
+      unfinished.push(frame.rank)
+      if frame.reach == frame.rank { @finish_region(frame.rank, edit unfinished) }
+      parent = stack.pop() else break
+      frame = Frame { ..parent, reach: min(parent.reach, frame.reach) }
+    }
+  }
+
+  @order.reverse()
+}
+
+inline fn Search.enter(edit self, exits: Groups, node: u32, parent: u32, edge: u32) -> Frame {
+  rank = u32(@ranked.size)
+  @ranks[node] = rank
+  @ranked.push(Ranked { node, dominator: 0, only_way_in: edge })
+  @forest.push(Link { ancestor: parent, lowest: rank, semidominator: parent })
+  Frame { rank, reach: rank, next_edge: exits.starts[node], end_edge: exits.starts[node + 1] }
+}
+
+// Notes an edge that isn't in the search's tree.
+inline fn Search.note_edge(edit self, source: u32, target: u32) {
+  edit link = @forest[target]
+  if source < target {
+    link.semidominator = min(link.semidominator, source)
+    @ranked[target].only_way_in = nothing
+  } else if source > target {
+    @back_edges.push(BackEdge { source, previous: link.last_back_edge })
+    link.last_back_edge = u32(@back_edges.size - 1)
+  }
+}
+
+inline fn Search.finish_region(edit self, first: u32, edit unfinished: List<u32>) {
+  var start = unfinished.size - 1
+  while start > 0 and unfinished[start - 1] > first { start -= 1 }
+  for rank in unfinished[start..] {
+    @ranked[rank].region = first
+    @order.push(rank)
+  }
+
+  unfinished.truncate(start)
+}
+
+// This is Lengauer and Tarjan's algorithm, which takes O(edges × log nodes) whatever the shape.
+fn Search.find_dominators(edit self) {
+  size = @ranked.size
+
+  // A rank's bucket is a linked list of the ranks whose semidominator it is.
+  var buckets = List.filled(size, nothing), next_in_bucket = List.filled(size, nothing)
+  var path = List<u32>()
+  for index in reverse 0..size {
+    rank = u32(index)
+    var waiting = buckets[rank]
+    while waiting != nothing {
+      lowest = lowest_above(edit @forest, waiting, rank, edit path)
+      @ranked[waiting].dominator = if @forest[lowest].semidominator < rank { lowest } else { rank }
+      waiting = next_in_bucket[waiting]
+    }
+
+    var semidominator = @forest[rank].semidominator, edge = @forest[rank].last_back_edge
+    while edge != nothing {
+      lowest = lowest_above(edit @forest, @back_edges[edge].source, rank, edit path)
+      candidate = @forest[lowest].semidominator
+      semidominator = min(semidominator, candidate)
+
+      // Otherwise this rank dominates the edge's source, so no route first arrives by that edge.
+      if candidate < rank { @ranked[rank].only_way_in = nothing }
+      edge = @back_edges[edge].previous
+    }
+
+    @forest[rank].semidominator = semidominator
+    next_in_bucket[rank] = replace(edit buckets[semidominator], rank)
+  }
+
+  // Any entry that isn't the semidominator names a lower rank that has the same dominator.
+  for rank in 1..size {
+    dominator = @ranked[rank].dominator
+    if dominator != @forest[rank].semidominator {
+      @ranked[rank].dominator = @ranked[dominator].dominator
+    }
+  }
+}
+
+// Of `start` and its ancestors that rank above `limit`, returns one with the lowest semidominator.
+// `limit` can't rise from one call to the next, and `path` is scratch space.
+inline fn lowest_above(edit forest: [Link], start: u32, limit: u32, edit path: List<u32>) -> u32 {
+  var top = start
+  while forest[top].ancestor > limit {
+    path.push(top)
+    top = forest[top].ancestor
+  }
+
+  root = forest[top].ancestor
+  var lowest = forest[top].lowest
+  while path.pop() is some(rank) {
+    own = forest[rank].lowest
+    if forest[own].semidominator <= forest[lowest].semidominator { lowest = own }
+    (forest[rank].ancestor, forest[rank].lowest) = (root, lowest)
+  }
+
+  lowest
+}
