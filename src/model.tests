@@ -10,7 +10,13 @@ pub data Line { text: Text, facts: List<Int>, next: List<Int> }
 pub data Model { lines: List<Line> = [], fact_count: Int = 0 }
 
 // A line that reveals anything reveals up to `max_facts` facts, most of them for the first time.
-pub fn random_story(seed: Int, max_facts: Int = 2, max_scenes: Int = 9) -> Model {
+// `near_chance` is how likely a choice is to lead to one of the next two scenes.
+pub fn random_story(
+  seed: Int,
+  max_facts: Int = 2,
+  max_scenes: Int = 9,
+  near_chance: F64 = 0.6,
+) -> Model {
   var rng = random.new(seed), model = Model {}
   var headings = List<Int>(), choices = List<(Int, Int)>()
   scene_count = 1 + rng.below(max_scenes)
@@ -19,7 +25,7 @@ pub fn random_story(seed: Int, max_facts: Int = 2, max_scenes: Int = 9) -> Model
     var tail = model.add_line("== s{scene}", none, edit rng, max_facts)
     for _ in 0..rng.below(3) { tail = model.add_line("Prose.", tail, edit rng, max_facts) }
     for _ in 0..rng.between(if scene == 0 { 1 } else { 0 }, 3) {
-      is_near = scene + 1 < scene_count and rng.chance(0.6)
+      is_near = scene + 1 < scene_count and rng.chance(near_chance)
       target = if is_near {
         min(scene + 1 + rng.below(2), scene_count - 1)
       } else {

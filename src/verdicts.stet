@@ -48,6 +48,14 @@ pub fn DeltaWriter.finish(take self) -> List<u8> {
   @bytes
 }
 
+// Adds the delta to the end of `out`, and starts a new one.
+pub fn DeltaWriter.move_to(edit self, edit out: List<u8>) {
+  @flush()
+  out.extend(@bytes)
+  @bytes.clear()
+  @written_to = 0
+}
+
 fn DeltaWriter.flush(edit self) {
   claim @pending is none
 

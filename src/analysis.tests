@@ -1,0 +1,50 @@
+import ./model { Model, random_story }
+import ./story
+import ./v1/analysis as plain_analysis
+import ./v1/flow as plain_flow
+import ./v1/story as plain_story
+
+// Checks each heading's delta against the plain analysis, and each reveal against the model.
+fn check_against(model: Model) {
+  source = model.source()
+  parsed = story.parse(source)
+  flow = Flow.of(parsed.choices)
+  analysis = analyze(parsed, flow)
+
+  plain = plain_story.parse(source)
+  passages = plain_flow.Flow.of(plain.exits)
+  plain_deltas = plain_analysis.find_deltas(passages, plain.revealers)
+  for place, here in flow.places {
+    heading = plain.scene_starts[here.scene]
+    passage = plain.passage_starts.partition_point(start => start < heading)
+    expect passages.places[passage].map(found => plain_deltas[found][..])
+      == analysis.delta_at(place)
+  }
+
+  for number, found in parsed.reveals {
+    if found.position >= parsed.scenes[found.scene].body_size { continue }
+    before = model.verdicts(found.fact)[plain.scene_starts[found.scene] + found.position]
+    is_repeat = parsed.reveals[..number].has(found)
+    expect analysis.is_news[number] == (before is some(:impossible | :possible) and not is_repeat)
+  }
+}
+
+test "the deltas are those of the plain analysis" (seed: Int) { check_against(random_story(seed)) }
+
+test "so they are with several batches of facts" {
+  set_time_limit(120s)
+  models = List.filled_by(12, seed => random_story(seed, max_facts: 300))
+  expect models.any(model => model.fact_count > 2 * batch_size)
+  for model in models { check_against(model) }
+}
+
+test "and in large tangles of loops" {
+  for seed in 0..20 { check_against(random_story(seed, max_scenes: 80)) }
+}
+
+test "and in long stories with many chapters" {
+  set_time_limit(120s)
+  models = List.filled_by(60, seed => random_story(seed, max_scenes: 60, near_chance: 0.95))
+  expect models.count(model => Flow.of(story.parse(model.source()).choices).gates.size > 3) > 10
+  for model in models { check_against(model) }
+}
