@@ -1,0 +1,176 @@
+// Turns the dominator tree into the tree of *records* that an index stores.
+//
+// A line with no changes shares its dominator's record, so a lookup only visits the dominators
+// where something changed. Record 0 is the opening's, and is added to a state where nothing is
+// known. A few records also have a snapshot, at which a lookup can stop.
+import ./analysis { Analysis }
+import ./dominators { nothing }
+import ./flow { Flow, Place }
+import ./snapshot
+import ./story { Story }
+import ./verdicts { DeltaWriter, Run, read_delta }
+
+pub data Records { records: List<Record>, of_scene: List<SceneRecords>, deltas: List<u8> }
+
+// `base` is the earlier record that the delta is added to, and `position` is that of the record's
+// line in its scene.
+pub data Record { delta_start: Int, delta_size: Int, position: Int, base: u32 }
+
+// The records of the lines below a heading are those from `first` up to `end`.
+pub data SceneRecords {
+  heading: u32 = nothing,  // `nothing` if the scene is unreachable
+  first: u32 = 0,
+  first_choice: u32 = 0,  // each choice has a record from here, unless this is `end`
+  end: u32 = 0,
+}
+
+pub fn Records.of(story: Story, flow: Flow, take analysis: Analysis) -> Records {
+  var all = Records {
+    records: [],
+    of_scene: List.filled(story.scenes.size, SceneRecords {}),
+    deltas: take analysis.deltas,
+  }
+
+  var news = News {}, delta_start = 0
+  for place, here in flow.places {
+    delta_size = analysis.delta_ends[place] - delta_start
+    base = if place == 0 { u32(0) } else { all.above_heading(story, flow, here) }
+    has_record = place == 0 or delta_size > 0
+    heading = if has_record {
+      all.add(Record { delta_start, delta_size, position: 0, base })
+    } else {
+      base
+    }
+
+    all.add_scene(story, here.scene, heading, analysis.is_news, edit news)
+    delta_start += delta_size
+  }
+
+  all
+}
+
+// The facts that one line makes certain.
+type News { facts: List<u32> = [], writer: DeltaWriter = DeltaWriter.new() }
+
+// Adds the records of the lines below a heading. What a line reveals is news to the next line of
+// prose, or else to each choice.
+inline fn Records.add_scene(
+  edit self,
+  story: Story,
+  scene: Int,
+  heading: u32,
+  is_news: [Bool],
+  edit news: News,
+) {
+  first = u32(@records.size)
+  var base = heading, first_choice = first
+  reveals = story.reveals_in(scene)
+  for number, found in reveals {
+    if is_news[story.scenes[scene].first_reveal + number] { news.facts.push(found.fact) }
+    if news.facts.is_empty() or reveals.get(number + 1)?.position == found.position { continue }
+
+    news.facts.sort()
+    next = found.position + 1
+    if next < story.scenes[scene].body_size {
+      base = @add_news(edit news, next, base)
+      first_choice = base + 1
+    } else {
+      for position in next..story.scene_size(scene) { _ = @add_news(edit news, position, base) }
+    }
+
+    news.facts.clear()
+  }
+
+  @of_scene[scene] = SceneRecords { heading, first, first_choice, end: u32(@records.size) }
+}
+
+fn Records.add_news(edit self, edit news: News, position: Int, base: u32) -> u32 {
+  delta_start = @deltas.size
+  for fact in news.facts {
+    news.writer.add(Run { start: fact, end: Int(fact) + 1, is_certain: true })
+  }
+
+  news.writer.move_to(edit @deltas)
+  @add(Record { delta_start, delta_size: @deltas.size - delta_start, position, base })
+}
+
+inline fn Records.add(edit self, record: Record) -> u32 {
+  @records.push(record)
+  u32(@records.size - 1)
+}
+
+// Returns the record of the line that dominates a heading.
+inline fn Records.above_heading(self, story: Story, flow: Flow, place: Place) -> u32 {
+  scene = flow.places[place.dominator].scene
+  own = @of_scene[scene]
+  if place.only_way_in != nothing and own.first_choice < own.end {
+    own.first_choice + (place.only_way_in - story.choices.starts[scene])
+  } else if own.first < own.first_choice {
+    own.first_choice - 1
+  } else {
+    own.heading
+  }
+}
+
+pub data Snapshots {
+  numbers: List<u32>,  // for each record, 1 more than the number of its snapshot, or 0 for none
+  bytes: List<u8> = [],
+  count: u32 = 0,
+}
+
+// Makes the snapshots that are needed for no lookup to read more than `max_deltas` deltas.
+pub fn Records.snapshots(self, fact_count: Size, max_deltas: Size) -> Snapshots {
+  var snapshots = Snapshots { numbers: List.filled(@records.size, 0) }
+  if fact_count == 0 { return snapshots }
+
+  for record in choose_snapshots(@records, max_deltas) {
+    @add_snapshot(record, fact_count, edit snapshots)
+  }
+
+  snapshots
+}
+
+// Works from the leaves up, and chooses a record only when a chain below it would be too long. So
+// there's at most one snapshot for every `max_deltas + 1` records. Choosing by depth would be
+// simpler, but could give one to each of a hub's thousand choices.
+fn choose_snapshots(records: [Record], max_deltas: Size) -> List<Int> {
+  // The most deltas that a lookup has read by the time that it gets to each record.
+  var deltas_read = List.filled(records.size, u32(0)), chosen = List<Int>()
+  for number, record in reverse records {
+    if deltas_read[number] == max_deltas {
+      chosen.push(number)
+    } else {
+      deltas_read[record.base] = max(deltas_read[record.base], deltas_read[number] + 1)
+    }
+  }
+
+  chosen.reverse()
+  chosen
+}
+
+// Makes a record's snapshot, from its chain of deltas and the nearest of the earlier snapshots.
+fn Records.add_snapshot(self, record: Int, fact_count: Size, edit snapshots: Snapshots) {
+  size = snapshot.size_for(fact_count)
+  start = snapshots.bytes.size
+  snapshots.bytes.grow_by(size, 0)
+
+  var runs = List<Run>(), link = record
+  loop {
+    if snapshots.numbers[link] > 0 {
+      snapshots.bytes.copy_items((Int(snapshots.numbers[link]) - 1) * size, start, size)
+      break
+    }
+
+    runs.append(read_delta(@delta(link), fact_count) catch _ { panic("a new delta can be read") })
+    if link == 0 { break }
+    link = @records[link].base
+  }
+
+  snapshot.add_delta(edit snapshots.bytes[start..], runs)
+  snapshots.count += 1
+  snapshots.numbers[record] = snapshots.count
+}
+
+fn Records.delta(self, record: Int) -> [u8] {
+  @deltas[@records[record].delta_start..].first_items(@records[record].delta_size)
+}
