@@ -16,9 +16,9 @@ pub data Records { records: List<Record>, of_scene: List<SceneRecords>, deltas: 
 // line in its scene.
 pub data Record { delta_start: Int, delta_size: Int, position: Int, base: u32 }
 
-// The records of the lines below a heading are those from `first` up to `end`.
+// The records that belong to a scene's own lines are those from `first` up to `end`.
 pub data SceneRecords {
-  heading: u32 = nothing,  // `nothing` if the scene is unreachable
+  heading: u32 = nothing,  // maybe its dominator's, and `nothing` if the scene is unreachable
   first: u32 = 0,
   first_choice: u32 = 0,  // each choice has a record from here, unless this is `end`
   end: u32 = 0,
@@ -35,13 +35,7 @@ pub fn Records.of(story: Story, flow: Flow, take analysis: Analysis) -> Records 
   for place, here in flow.places {
     delta_size = analysis.delta_ends[place] - delta_start
     base = if place == 0 { u32(0) } else { all.above_heading(story, flow, here) }
-    has_record = place == 0 or delta_size > 0
-    heading = if has_record {
-      all.add(Record { delta_start, delta_size, position: 0, base })
-    } else {
-      base
-    }
-
+    heading = Record { delta_start, delta_size, position: 0, base }
     all.add_scene(story, here.scene, heading, analysis.is_news, edit news)
     delta_start += delta_size
   }
@@ -52,18 +46,19 @@ pub fn Records.of(story: Story, flow: Flow, take analysis: Analysis) -> Records 
 // The facts that one line makes certain.
 type News { facts: List<u32> = [], writer: DeltaWriter = DeltaWriter.new() }
 
-// Adds the records of the lines below a heading. What a line reveals is news to the next line of
+// Adds the records of a scene's lines. What a line reveals is news to the next line of
 // prose, or else to each choice.
 inline fn Records.add_scene(
   edit self,
   story: Story,
   scene: Int,
-  heading: u32,
+  at_heading: Record,
   is_news: [Bool],
   edit news: News,
 ) {
   first = u32(@records.size)
-  var base = heading, first_choice = first
+  heading = if first == 0 or at_heading.delta_size > 0 { @add(at_heading) } else { at_heading.base }
+  var base = heading, first_choice = u32(@records.size)
   reveals = story.reveals_in(scene)
   for number, found in reveals {
     if is_news[story.scenes[scene].first_reveal + number] { news.facts.push(found.fact) }

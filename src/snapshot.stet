@@ -27,6 +27,13 @@ pub fn add_delta(edit snapshot: [u8], runs: [Run]) {
   }
 }
 
+// Raises each verdict to the one in another snapshot.
+pub fn add(edit snapshot: [u8], other: [u8]) {
+  require other.size == snapshot.size
+
+  for at in 0..snapshot.size { snapshot[at] |= other[at] }
+}
+
 pub fn unpack(snapshot: [u8], fact_count: Size) -> List<Verdict> {
   require fact_count <= snapshot.size * facts_per_byte
 

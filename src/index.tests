@@ -1,0 +1,132 @@
+import system { FakeDisk }
+import ./indexes { file_of, index_of, open }
+import ./model { Model, random_story }
+import ./pages
+
+with Fs, Disk, FileInfo, FileControl = FakeDisk.new()
+
+type SmallLimit = Int where 0 <= it <= 8
+
+// Finds one of a model's lines, which count from 0 through the whole story.
+fn Index.model_line(edit self, line: Int) -> Line {
+  @find_line("{2 * line + 1}") else panic("a model's lines have the odd numbers")
+}
+
+fn Index.text(edit self, line: Line) -> Text {
+  script.with_text(edit @columns, line, text => text.utf8_lossy())
+}
+
+test "every lookup agrees with the model" (seed: Int, max_deltas: SmallLimit) {
+  model = random_story(seed)
+  var index = index_of(model.source(), max_deltas)
+  lines = List.filled_by(model.lines.size, line => index.model_line(line))
+  expect index.fact_count() == model.fact_count
+  for fact in 0..model.fact_count {
+    expect index.find_fact("f{fact}") == fact
+    expect lines.map(line => index.verdict(line, fact)) == model.verdicts(fact)
+  }
+}
+
+test "so do all of a line's verdicts at once" (seed: Int, max_deltas: SmallLimit) {
+  model = random_story(seed)
+  var index = index_of(model.source(), max_deltas)
+  by_fact = List.filled_by(model.fact_count, fact => model.verdicts(fact))
+  for number, reached in model.verdicts(0) {
+    line = index.model_line(number)
+    expect index.verdicts(line)
+      == reached.map(_ => by_fact.filter_map(verdicts => verdicts[number]))
+  }
+}
+
+test "a line stores just what differs from its dominator" (seed: Int) {
+  model = random_story(seed)
+  var index = index_of(model.source())
+  lines = List.filled_by(model.lines.size, line => index.model_line(line))
+  by_fact = List.filled_by(model.fact_count, fact => model.verdicts(fact))
+  for number, reached in model.verdicts(0) {
+    line = lines[number]
+    expect index.is_reachable(line.scene) == (reached is not none)
+    if reached is none { continue }
+
+    dominator = model.dominator(number)
+    expect index.dominator(line)
+      == dominator.map(above => Spot { scene: lines[above].scene, position: lines[above].position })
+
+    var runs = List<Run>()
+    (first, end) = index.records_in(line.scene)
+    for record in first..end {
+      if index.position_of(record) == line.position { runs.append(index.delta(record)) }
+    }
+
+    for fact, verdicts in by_fact {
+      before = if dominator is some(above) { verdicts[above] } else { some(Verdict.impossible) }
+      stored = runs.first_where(run => run.start <= fact < run.end).map(run => run.verdict())
+      expect stored == if verdicts[number] == before { none } else { verdicts[number] }
+    }
+  }
+}
+
+test "every line is found by its number, and by its scene" (seed: Int, indent: u8) {
+  // Indenting the lines gives the scenes marks, and makes some lines longer than a page.
+  model = random_story(seed)
+  var index = index_of(model.source().replace("\n", "\n" + "     ".repeat(indent)))
+  var scene = "", position: Size = 0
+  for number, written in model.lines {
+    if written.text.strip_prefix("== ") is some(name) { (scene, position) = (name, 0) }
+    line = index.model_line(number)
+    expect line.position == position and index.text(line) == written.text
+    expect index.find_line("{scene}:{position}") == line
+    expect index.find_line("{2 * number + 2}") is none
+    position += 1
+  }
+}
+
+test "what isn't in the story isn't found" {
+  var index = index_of("== mill\nQuiet.\n+ key\n== église\n== Inn")
+  expect ["mill", "église", "Inn"].map(name => index.find_line(name)?.number) == [1, 4, 5]
+  for reference in ["", "0", "6", "mil", "zoo", "mill:", "mill:2", "mill:-1", "Inn:1", "key"] {
+    expect index.find_line(reference) is none
+  }
+
+  expect index.find_line("mill:99999999999999999999") is none
+  for name in ["", "a", "Key", "keys", "mill"] { expect index.find_fact(name) is none }
+}
+
+test "a lookup in a long scene doesn't read the lines far above it" {
+  var file = file_of("== long\n" + "A line of prose.\n".repeat(1000))
+  file[3 * pages.page_size] ^= 1
+  var index = open(file)
+  expect index.find_line("long:900")?.number == 901 and index.find_line("901")?.position == 900
+  expect index.find_line("long:200") fails Damaged {}
+}
+
+// Returns a file without its checksums.
+fn contents_of(file: [u8]) -> List<u8> {
+  copy file[..file.size - 4 * file.size.ceil_div(pages.page_size + 4)]
+}
+
+fn open_forged(contents: [u8]) -> Index {
+  var file = List<u8>(), writer = pages.Writer.new()
+  writer.add(contents, bytes => file.extend(bytes))
+  writer.finish(bytes => file.extend(bytes))
+  open(file)
+}
+
+test "a lookup doesn't read the deltas above a snapshot" {
+  var source = "== long\n"
+  for fact in 0..100 { source.add("A line.\n+ f{fact}\n") }
+
+  // The first fact's delta is one byte, which comes just before the second's. Spoil it.
+  var contents = contents_of(file_of(source, 9))
+  at = try contents.find_last_bytes([0b0_10, 0b1_10, 0b10_10])
+  contents[at] = 0x80
+  var index = open_forged(contents)
+  for position in 2..=100 {
+    line = try index.find_line("long:{position}")
+    if position < 2 + 9 {
+      expect index.verdict(line, 0) fails Damaged {}
+    } else {
+      expect index.verdict(line, 0) == :certain
+    }
+  }
+}

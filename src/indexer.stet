@@ -1,0 +1,180 @@
+// Makes a story's index as the story is read. The module `index` reads it.
+import ./analysis
+import ./columns { Column, Writer }
+import ./dominators { nothing }
+import ./flow { Flow }
+import ./groups { Groups }
+import ./names { Names }
+import ./records { Records, Snapshots }
+import ./story { Parser, Story }
+
+// What to tell the person who asked for an index.
+pub data Summary {
+  lines: Int,
+  unreachable_lines: Int,
+  scenes: Int,
+  facts: Int,
+  delta_bytes: Int,
+  snapshots: Int,
+  snapshot_bytes: Int,
+}
+
+// Each call passes any bytes that are ready for the file to `out`, and may fail with a `Mistake`.
+pub type Indexer { parser: Parser, writer: Writer }
+
+pub fn Indexer.new<E>(out: fn([u8]) fails E) -> Indexer {
+  Indexer { parser: Parser.new(), writer: Writer.new(out) }
+}
+
+// Adding this many bytes next is quickest.
+pub fn Indexer.room(self) -> Size { @writer.room() }
+
+// Adds the next bytes of the story's file.
+pub fn Indexer.add<E>(edit self, piece: [u8], out: fn([u8]) fails E) {
+  @parser.add(piece)
+  @writer.add_bytes(:text, piece, out)
+}
+
+// No lookup in the index will read more than `max_deltas` deltas.
+pub fn Indexer.finish<E>(take self, max_deltas: Size, out: fn([u8]) fails E) -> Summary {
+  Indexer { parser, writer: started } = take self
+  var writer = started, story = parser.finish()
+  add_scenes(edit writer, story, out)
+  add_facts(edit writer, story, out)
+  add_marks(edit writer, story, out)
+
+  // The scenes' names are in the file now, and the analysis can use their memory.
+  story.scene_names = Names.new()
+  flow = Flow.of(story.choices)
+  add_dominators(edit writer, story, flow, out)
+
+  records = Records.of(story, flow, analysis.analyze(story, flow))
+  snapshots = records.snapshots(story.fact_names.count(), max_deltas)
+  add_records(edit writer, records, snapshots, out)
+  writer.finish(out)
+
+  var lines = 0, unreachable_lines = 0
+  for scene, place in flow.scene_places {
+    lines += story.scene_size(scene)
+    if place == nothing { unreachable_lines += story.scene_size(scene) }
+  }
+
+  Summary {
+    lines,
+    unreachable_lines,
+    scenes: story.scenes.size,
+    facts: story.fact_names.count(),
+    delta_bytes: records.deltas.size,
+    snapshots: snapshots.count,
+    snapshot_bytes: snapshots.bytes.size,
+  }
+}
+
+fn add_scenes<E>(edit writer: Writer, story: Story, out: fn([u8]) fails E) {
+  scenes = story.scenes
+  add_each(edit writer, :scene_offsets, scenes, scene => scene.offset, out)
+  add_each(edit writer, :scene_numbers, scenes, scene => scene.number, out)
+  add_each(edit writer, :body_sizes, scenes, scene => scene.body_size, out)
+  add_list(edit writer, :passage_counts, count_passages(story), out)
+  add_list(edit writer, :choice_starts, story.choices.starts, out)
+  add_list(edit writer, :choice_targets, story.choices.items, out)
+
+  names = story.scene_names
+  add_each(edit writer, :scene_name_starts, scenes, scene => names.starts[scene.name], out)
+  add_each(edit writer, :scene_name_sizes, scenes, scene => names.at(scene.name).size, out)
+  writer.add_bytes(:scene_names, names.bytes, out)
+
+  // A free slot has entry 0, so looking the entries up in this list needs no branch.
+  entries = [u32(0)] + story.named_scenes.map(scene => scene + 1)
+  add_each(edit writer, :scene_slots, names.slots, slot => entries[slot.entry], out)
+}
+
+// A *passage* is a run of lines of which only the last can reveal anything.
+fn count_passages(story: Story) -> List<u32> {
+  var counts = List.filled(story.scenes.size, u32(1))
+  for number, found in story.reveals {
+    is_repeat = story.reveals.get(number - 1) is some(last)
+      and last.scene == found.scene
+      and last.position == found.position
+    if not is_repeat and found.position + 1 < story.scenes[found.scene].body_size {
+      counts[found.scene] += 1
+    }
+  }
+
+  counts
+}
+
+fn add_facts<E>(edit writer: Writer, story: Story, out: fn([u8]) fails E) {
+  names = story.fact_names
+  writer.add_numbers(:fact_name_starts, names.count(), fact => names.starts[fact], out)
+  writer.add_numbers(:fact_name_sizes, names.count(), fact => names.at(fact).size, out)
+  writer.add_bytes(:fact_names, names.bytes, out)
+  add_each(edit writer, :fact_slots, names.slots, slot => slot.entry, out)
+
+  reveals = story.reveals
+  by_fact =
+    Groups.of_pairs(names.count(), List.filled_by(reveals.size, n => (reveals[n].fact, u32(n))))
+  add_list(edit writer, :reveal_starts, by_fact.starts, out)
+  add_each(edit writer, :reveal_scenes, by_fact.items, n => reveals[n].scene, out)
+  add_each(edit writer, :reveal_positions, by_fact.items, n => reveals[n].position, out)
+}
+
+fn add_marks<E>(edit writer: Writer, story: Story, out: fn([u8]) fails E) {
+  add_each(edit writer, :mark_scenes, story.marks, mark => mark.scene, out)
+  add_each(edit writer, :mark_positions, story.marks, mark => mark.position, out)
+  add_each(edit writer, :mark_offsets, story.marks, mark => mark.offset, out)
+  add_each(edit writer, :mark_numbers, story.marks, mark => mark.number, out)
+}
+
+// A heading's dominator is its one way in, or else the last line in the body of its scene's.
+fn add_dominators<E>(edit writer: Writer, story: Story, flow: Flow, out: fn([u8]) fails E) {
+  var scenes = List.filled(story.scenes.size, u32(0)), positions = List.filled(story.scenes.size, 0)
+  for place in flow.places[1..] {
+    above = flow.places[place.dominator].scene
+    choice = if place.only_way_in == nothing {
+      -1
+    } else {
+      Int(place.only_way_in) - story.choices.starts[above]
+    }
+
+    scenes[place.scene] = above
+    positions[place.scene] = story.scenes[above].body_size + choice
+  }
+
+  add_list(edit writer, :dominator_scenes, scenes, out)
+  add_each(edit writer, :dominator_positions, positions, position => position, out)
+}
+
+fn add_records<E>(edit writer: Writer, all: Records, snapshots: Snapshots, out: fn([u8]) fails E) {
+  scenes = all.of_scene
+  add_each(
+    edit writer,
+    :heading_records,
+    scenes,
+    own => if own.heading == nothing { 0 } else { own.heading + 1 },
+    out,
+  )
+  add_each(edit writer, :first_records, scenes, own => own.first, out)
+  add_each(edit writer, :record_counts, scenes, own => own.end - own.first, out)
+  add_each(edit writer, :record_bases, all.records, record => record.base, out)
+  add_each(edit writer, :record_positions, all.records, record => record.position, out)
+  add_list(edit writer, :record_snapshots, snapshots.numbers, out)
+  add_each(edit writer, :delta_starts, all.records, record => record.delta_start, out)
+  add_each(edit writer, :delta_sizes, all.records, record => record.delta_size, out)
+  writer.add_bytes(:deltas, all.deltas, out)
+  writer.add_bytes(:snapshots, snapshots.bytes, out)
+}
+
+fn add_list<E>(edit writer: Writer, column: Column, numbers: [u32], out: fn([u8]) fails E) {
+  add_each(edit writer, column, numbers, number => number, out)
+}
+
+inline fn add_each<T, E>(
+  edit writer: Writer,
+  column: Column,
+  items: [T],
+  number_of: fn(T) -> Int,
+  out: fn([u8]) fails E,
+) {
+  writer.add_numbers(column, items.size, n => number_of(items[n]), out)
+}
