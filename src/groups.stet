@@ -19,6 +19,14 @@ pub fn Groups.of_pairs(key_count: Size, pairs: [(u32, u32)]) -> Groups {
   Groups { starts, items }
 }
 
+// Says whether a file's copy of these fields makes a graph, whose items are all keys.
+pub fn Groups.is_graph(self) -> Bool {
+  @starts.first() == 0
+    and @starts.last().map(last => Int(last)) == @items.size
+    and @starts.is_sorted()
+    and (@items.max() else 0) < @starts.size - 1
+}
+
 pub fn Groups.key_count(self) -> Size { @starts.size - 1 }
 
 pub inline fn Groups.at(self, key: Int) -> [u32] { @items[@starts[key]..@starts[key + 1]] }

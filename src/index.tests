@@ -130,3 +130,50 @@ test "a lookup doesn't read the deltas above a snapshot" {
     }
   }
 }
+
+// Plays the model's story from its opening, taking the route's choices. A step is a model's line,
+// and whether it reveals the fact. Returns the steps that a route should list, up to its last line.
+fn play(model: Model, steps: [(Int, Bool)], fact: Int) -> List<(Int, Bool)> {
+  goal = steps[steps.size - 1].0
+  var choices = steps[..steps.size - 1].filter(step => model.lines[step.0].text.starts_with("->"))
+  var played = List<(Int, Bool)>(), line = 0
+  loop {
+    if choices.is_empty() and line == goal { return played + [(line, false)] }
+
+    here = model.lines[line]
+    reveals = here.facts.has(fact)
+    if played.is_empty() or reveals or here.text.starts_with("->") { played.push((line, reveals)) }
+    if here.text.starts_with("->") { expect choices.remove(0).0 == line }
+    if model.lines[here.next[0]].text.starts_with("->") {
+      line = if choices.is_empty() { goal } else { choices[0].0 }
+      expect here.next.has(line)
+    } else {
+      line = here.next[0]
+    }
+  }
+}
+
+test "a route can be played, and exists just when the verdict says so" (seed: Int, pick: u8) {
+  model = random_story(seed)
+  if model.fact_count == 0 { return }
+
+  var index = index_of(model.source())
+  fact = Int(pick) % model.fact_count
+  for number, verdict in model.verdicts(fact) {
+    line = index.model_line(number)
+    found = index.routes(line, fact)
+    expect found.missing.is_empty() == (verdict is none | some(:certain))
+    expect found.revealing.is_empty() == (verdict is none | some(:impossible))
+    for (route, with_fact) in [(found.missing, false), (found.revealing, true)] {
+      if route.is_empty() { continue }
+
+      steps = route.map(step => {
+        listed = script.line_at(edit index.columns, step.spot.scene, step.spot.position)
+        (listed.number / 2, step.reveals)
+      })
+
+      expect steps == play(model, steps, fact) and steps[steps.size - 1].0 == number
+      expect steps.any(step => step.1) == with_fact
+    }
+  }
+}
