@@ -17,6 +17,8 @@ pub type Index { pub columns: Reader }
 // Which line is meant. `position` counts from the scene's heading, which has 0.
 pub data Spot { scene: Size, position: Size }
 
+Spot is Ordered
+
 // A line along a route, and whether it reveals the fact that was asked about.
 pub data Step { spot: Spot, reveals: Bool = false }
 

@@ -1,0 +1,66 @@
+import io
+import system { FakeDisk }
+import ./indexes { index_of }
+import ./model { random_story }
+import ./v1/index as plain_index
+import ./v1/indexer as plain_indexer
+import ./v1/pages as plain_pages
+import ./v1/report as plain_report
+import ./v1/story as plain_story
+
+with Fs, Disk, FileInfo, FileControl = FakeDisk.new()
+
+const miller: [u8] = embed "../examples/miller.story"
+
+fn plain_index_of(source: [u8]) -> plain_index.Index {
+  built = plain_indexer.build(plain_story.parse(source), 3)
+  io.save_with("plain", add => plain_pages.write(built.contents, bytes => add(bytes)))
+  plain_index.Index.open("plain")
+}
+
+// Asks both designs everything about a story, and expects the same words, and so the same routes.
+fn compare_with_plain(source: [u8], max_facts: Int = 3) {
+  var index = index_of(source, 3), plain = plain_index_of(source)
+  var listed = List<u8>(), plainly_listed = ""
+  lines(edit index, bytes => listed.extend(bytes))
+  for number in 0..plain.line_count() {
+    plainly_listed.add(plain_report.listed(edit plain, number))
+    line = index.find_line("{plain.line(number).number}") else panic("both have the same lines")
+    expect facts(edit index, line).join("") == plain_report.facts(edit plain, number)
+
+    for fact in 0..min(plain.fact_count(), max_facts) {
+      name = plain.fact_name(fact)
+      verdict = index.verdict(line, fact)
+      expect answer(edit index, line, name, verdict)
+        == plain_report.answer(plain.line(number), name, plain.verdict(number, fact))
+
+      found = index.routes(line, fact)
+      for n, shown in routes(edit index, found, name) {
+        steps = plain.route(number, fact, with_fact: n == 1)
+        expect shown == (steps.map(it => plain_report.route(edit plain, it, name, n == 1)) else "")
+      }
+    }
+  }
+
+  expect listed.utf8_lossy() == plainly_listed
+}
+
+test "the example reads as it does in the plain design" { compare_with_plain(miller, max_facts: 4) }
+
+test "so do random stories" (seed: Int) { compare_with_plain(random_story(seed).source()) }
+
+test "and larger ones, where many routes are equally short" {
+  set_time_limit(120s)
+  for seed in 0..6 {
+    compare_with_plain(random_story(seed, max_scenes: 40, near_chance: 0.9).source(), max_facts: 2)
+  }
+}
+
+test "and unusual text" {
+  long_name = "a_scene_with_a_name_that_is_much_longer_than_its_column"
+  compare_with_plain(concat([
+    "\u{feff}==château\r\n\u{a0} “Été”\u{3000}\r\n\t+ 秘密 秘密 b\r\nA\ttab, \u{7f} and \u{202e}.\n",
+    "# {"long ".repeat(1000)}\n{"Long. ".repeat(1000)}\n{"Short.\n".repeat(105)}  + c\n",
+    "-> {long_name}\u{a0}: Go\n+ b\n== {long_name}\n-> château",
+  ]))
+}
