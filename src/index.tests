@@ -2,6 +2,7 @@ import system { FakeDisk }
 import ./indexes { file_of, index_of, open }
 import ./model { Model, random_story }
 import ./pages
+import ./report
 
 with Fs, Disk, FileInfo, FileControl = FakeDisk.new()
 
@@ -176,4 +177,48 @@ test "a route can be played, and exists just when the verdict says so" (seed: In
       expect steps.any(step => step.1) == with_fact
     }
   }
+}
+
+// Asks every kind of question, and returns how many were refused.
+fn count_refusals(contents: [u8]) -> Int {
+  var index = open_forged(contents) catch _ { return 1 }
+  var refusals = 0
+  report.lines(edit index, _ => {}) catch _ { refusals += 1 }
+  _ = index.find_fact("y") catch _ { refusals += 1 }
+  for reference in ["a", "a:1", "4", "b", "b:1", "c", "9", "d"] {
+    line = (index.find_line(reference) catch _ { none }) else {
+      refusals += 1
+      continue
+    }
+
+    _ = index.verdict(line, 1) catch _ { refusals += 1 }
+    _ = report.facts(edit index, line) catch _ { refusals += 1 }
+    {
+      found = index.routes(line, 1)
+      _ = report.routes(edit index, found, "y")
+    } catch _ {
+      refusals += 1
+    }
+  }
+
+  refusals
+}
+
+test "wrong bytes behind a good checksum can't crash or hang a lookup" {
+  set_time_limit(120s)
+  source = "== a\n+ x\n-> b\n-> c\n== b\n+ y z\n-> c\n== c\n-> b\n== d"
+  var contents = contents_of(file_of(source, 1)), refusals = 0
+  expect count_refusals(contents) == 0
+
+  for at in 0..contents.size {
+    original = contents[at]
+    for wrong in [original ^ 1, original ^ 6, original ^ 0xff] {
+      contents[at] = wrong
+      refusals += count_refusals(contents)
+    }
+
+    contents[at] = original
+  }
+
+  expect refusals > 0
 }

@@ -19,7 +19,7 @@ pub data Summary {
   snapshot_bytes: Int,
 }
 
-// Each call passes any bytes that are ready for the file to `out`, and may fail with a `Mistake`.
+// Each call passes any bytes that are ready for the file to `out`.
 pub type Indexer { parser: Parser, writer: Writer }
 
 pub fn Indexer.new<E>(out: fn([u8]) fails E) -> Indexer {
@@ -35,7 +35,8 @@ pub fn Indexer.add<E>(edit self, piece: [u8], out: fn([u8]) fails E) {
   @writer.add_bytes(:text, piece, out)
 }
 
-// No lookup in the index will read more than `max_deltas` deltas.
+// No lookup in the index will read more than `max_deltas` deltas. Fails with a `Mistake` if the
+// text isn't a story.
 pub fn Indexer.finish<E>(take self, max_deltas: Size, out: fn([u8]) fails E) -> Summary {
   Indexer { parser, writer: started } = take self
   var writer = started, story = parser.finish()

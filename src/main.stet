@@ -2,14 +2,18 @@
 import cli
 import io
 import system
-import ./v1/columns { NotAnIndex }
+import ./columns
 import ./damage { Damaged }
-import ./v1/index { Index }
-import ./v1/indexer
-import ./v1/pages
-import ./v1/report
-import ./v1/story
-import ./mistakes
+import ./index { Index }
+import ./indexer { Indexer, Summary }
+import ./mistakes { Mistake }
+import ./pages
+import ./refusals { Refused }
+import ./report
+import ./story
+import ./v1/columns as v1_columns { NotAnIndex }
+import ./v1/commands as v1
+import ./verdicts { Verdict }
 
 // Says which of a branching story's facts are certain, possible or impossible at each line. A LINE
 // is a line number in the story's file, or SCENE:N for the Nth line below a scene's heading.
@@ -36,9 +40,6 @@ Indexing is cli.Cli { out as "-o --out INDEX" }
 const not_certain: u8 = 1
 const trouble: u8 = 2
 
-// The command can't be carried out, for a reason that's worded for the user.
-type Refused { message: Text }
-
 fn main() -> u8 {
   command = cli.read<Command>("knows") catch e { return cli.report(e) }
   run(command) catch failure {
@@ -53,36 +54,78 @@ fn main() -> u8 {
 fn run(command: Command) -> u8 {
   match command {
     :index(story_file, options) => save_index(story_file, options)
-    :ask(file, line, fact, options) =>
-      with_index(file, (edit index) => ask(edit index, line, fact, options))
-    :facts(file, line) => with_index(file, (edit index) => list_facts(edit index, line))
-    :lines(file) => with_index(file, (edit index) => list_lines(edit index))
-  }
-}
-
-fn save_index(story_file: cli.File, options: Indexing) -> u8 {
-  out = options.out.path()
-  if io.is_same_file(story_file.path(), out) {
-    fail Refused { message: "the index would overwrite the story" }
+    :ask(file, line, fact, options) => {
+      verdict = blaming(file, () => ask(file.path(), line, fact, options))
+      if verdict is not some(:certain) { return not_certain }
+    }
+    :facts(file, line) => blaming(file, () => list_facts(file.path(), line))
+    :lines(file) => blaming(file, () => list_lines(file.path()))
   }
 
-  source = io.read(story_file.path())
-  parsed = story.parse(source) catch mistakes.Mistake(mistake) {
-    fail Refused { message: "{story_file.text()}:{mistake.line_number}: {mistake.problem}" }
-  }
-
-  built = indexer.build(parsed, options.max_deltas)
-  io.save_with(out, add => pages.write(built.contents, bytes => add(bytes)))
-  io.write_stdout(report.summary(parsed, built))
   0
 }
 
-// Opens an index for `use`, and words any failure that's the file's fault.
-fn with_index(file: cli.File, use: fn(edit Index) -> u8 fails Damaged | Refused | io.Error) -> u8 {
-  {
-    var index = Index.open(file.path())
-    use(edit index)
-  } catch failure {
+fn save_index(story_file: cli.File, options: Indexing) {
+  path = story_file.path()
+  if io.is_same_file(path, options.out.path()) {
+    fail Refused { message: "the index would overwrite the story" }
+  }
+
+  summary = (index_in_pieces(path, options)
+      else index_whole(path, options)) catch Mistake(mistake) {
+    fail Refused { message: "{story_file.text()}:{mistake.line_number}: {mistake.problem}" }
+  }
+
+  io.write_stdout(report.summary(summary))
+}
+
+// Indexes a story as it's read. Returns none if it isn't a plain file, or changes meanwhile.
+fn index_in_pieces(path: Path, options: Indexing) -> Summary? {
+  stat = try io.stat(path)
+  if stat.kind is not :file or stat.size == 0 { return none }
+
+  file = io.open(path)
+  save_from(options, (edit indexer, add) => file.fail_if_changed(() => {
+    var buffer = List.filled(pages.piece_size, u8(0)), at = 0
+    loop {
+      size = file.read_at(at, edit buffer[..indexer.room()])
+      if size == 0 { break }
+      indexer.add(buffer[..size], add)
+      at += size
+    }
+  })) catch io.Error(e) {
+    if e.reason is :changed { return none }
+
+    // A mistake in the story is reported ahead of any trouble with saving its index.
+    _ = story.parse(io.read(path))
+    fail e
+  }
+}
+
+fn index_whole(path: Path, options: Indexing) -> Summary {
+  source = io.read(path)
+  _ = story.parse(source)
+  save_from(options, (edit indexer, add) => indexer.add(source, add))
+}
+
+// Saves the index of the story that `read_story` gives to an indexer.
+fn save_from(
+  options: Indexing,
+  read_story: fn(edit Indexer, fn([u8]) fails io.Error) fails io.Error,
+) -> Summary {
+  var summary: Summary? = none
+  io.save_with(options.out.path(), add => {
+    var indexer = Indexer.new(add)
+    read_story(edit indexer, add)
+    summary = indexer.finish(options.max_deltas, add)
+  })
+
+  summary else panic("a save that succeeds has been filled")
+}
+
+// Words any failure of `use` that's the fault of an index file.
+fn blaming<T>(file: cli.File, use: fn() -> T fails NotAnIndex | Damaged | Refused | io.Error) -> T {
+  use() catch failure {
     match failure {
       NotAnIndex(_) => fail Refused {
         message: "{file.text()} isn't an index: make one with `knows index`",
@@ -94,34 +137,46 @@ fn with_index(file: cli.File, use: fn(edit Index) -> u8 fails Damaged | Refused 
   }
 }
 
-fn ask(edit index: Index, reference: Str, name: Str, options: Asking) -> u8 {
-  line = line_named(edit index, reference)
-  fact = index.find_fact(name) else fail Refused { message: "no line reveals a fact named {name}" }
+// Returns none if the file isn't in the current format.
+fn open_index(path: Path) -> Index? {
+  file = io.open(path)
+  if file.read_exact(0, columns.magic.size) == columns.magic.bytes {
+    Index.open(file)
+  } else {
+    none
+  }
+}
+
+fn ask(path: Path, reference: Str, name: Str, options: Asking) -> Verdict? {
+  var index = open_index(path) else return v1.ask(path, reference, name, options.route)
+  line = index.find_line(reference) else fail refusals.unknown_line(reference)
+  fact = index.find_fact(name) else fail refusals.unknown_fact(name)
   verdict = index.verdict(line, fact)
-  var answer = report.answer(index.line(line), name, verdict)
-  if options.route {
-    for with_fact in [false, true] {
-      steps = index.route(line, fact, with_fact) else continue
-      answer.add(report.route(edit index, steps, name, with_fact))
-    }
+  answer = report.answer(edit index, line, name, verdict)
+  routes = if options.route {
+    found = index.routes(line, fact)
+    report.routes(edit index, found, name)
+  } else {
+    ["", ""]
   }
 
-  io.write_stdout(answer)
-  if verdict is some(:certain) { 0 } else { not_certain }
+  print_all([answer, routes[0], routes[1]])
+  verdict
 }
 
-fn list_facts(edit index: Index, reference: Str) -> u8 {
-  line = line_named(edit index, reference)
-  io.write_stdout(report.facts(edit index, line))
-  0
+fn list_facts(path: Path, reference: Str) {
+  var index = open_index(path) else return v1.list_facts(path, reference)
+  line = index.find_line(reference) else fail refusals.unknown_line(reference)
+  print_all(report.facts(edit index, line).map(text => text[..]))
 }
 
-fn list_lines(edit index: Index) -> u8 {
-  io.with_stdout(add => for line in 0..index.line_count() { add(report.listed(edit index, line)) })
-  0
+fn list_lines(path: Path) {
+  var index = open_index(path) else return v1.list_lines(path)
+  io.with_stdout(add => report.lines(edit index, add))
 }
 
-fn line_named(edit index: Index, reference: Str) -> Size {
-  index.find_line(reference)
-    else fail Refused { message: "{reference} isn't a heading, a line of prose or a choice" }
+fn print_all(texts: [Str]) {
+  for text in texts {
+    if not text.is_empty() { io.write_stdout(text) }
+  }
 }

@@ -166,6 +166,29 @@ test "a question that has no answer is refused" with scenarios {
   })
 }
 
+const first_format: [u8] = embed "v1/miller.index"
+
+test "an index in the first format gives the same answers" with scenarios {
+  with_tool(() => {
+    write_file("old", first_format)
+    for question in [
+      "ask INDEX inn:2 miller_dead --route",
+      "ask INDEX 29 miller_dead",
+      "ask INDEX cellar brass_key",
+      "ask INDEX inn key",
+      "ask INDEX inn:9 key",
+      "facts INDEX square:2",
+      "lines INDEX",
+    ] {
+      expect run_command(question.replace("INDEX", "old"))
+        == run_command(question.replace("INDEX", "index"))
+    }
+
+    write_file("old", first_format[..first_format.size - 1])
+    expect run_command("lines old") == refusal("old is damaged: index the story again")
+  })
+}
+
 test "a damaged index is refused" with scenarios {
   with_tool(() => {
     var bytes = read_file_bytes("index") else panic("with_tool makes the index")
@@ -193,6 +216,8 @@ test "a mistake in the story leaves the old index alone" with scenarios {
     write_file("draft", "== a\n-> b\n")
     expect run_command("index draft -o index") == refusal("draft:2: there's no scene named b")
     expect read_file_bytes("index") == before
+    expect run_command("index draft -o nowhere/index")
+      == refusal("draft:2: there's no scene named b")
   })
 }
 

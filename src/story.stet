@@ -76,8 +76,8 @@ type Named = scene(u32) | first_chosen_at(Int)
 
 pub fn Parser.new() -> Parser { Parser {} }
 
-// Reads the next bytes of the file, which may end anywhere. Only text that isn't UTF-8 fails here.
-// Any other mistake waits for `finish`, since bad text further down is reported ahead of it.
+// Reads the next bytes of the file, which may end anywhere. A mistake waits for `finish`, since
+// text that isn't UTF-8 is reported ahead of any other, even from further down.
 pub fn Parser.add(edit self, piece: [u8]) {
   last_break = piece.find_last('\n') else {
     @unfinished_line.extend(piece)
@@ -122,9 +122,11 @@ pub fn Parser.finish(take self) -> Story {
 }
 
 fn Parser.add_whole_lines(edit self, text: [u8]) {
+  if @mistake?.problem is some(:not_utf8) { return }
+
   if text.utf8() is none {
     bad_byte = text.find_invalid_utf8() else panic("the text isn't UTF-8")
-    fail Mistake { line_number: @number + count_breaks(text[..bad_byte]), problem: :not_utf8 }
+    @mistake = Mistake { line_number: @number + count_breaks(text[..bad_byte]), problem: :not_utf8 }
   }
 
   if @mistake is none {
