@@ -17,16 +17,27 @@ pub fn Names.count(self) -> Size { @starts.size - 1 }
 
 pub fn Names.at(self, number: Int) -> [u8] { @bytes[@starts[number]..@starts[number + 1]] }
 
-// Returns a name's number, which is the old count if the name is new.
-pub inline fn Names.number_of(edit self, name: [u8]) -> u32 {
+// Returns a name's hash for `number_of`, and starts to fetch its slot from memory.
+pub inline fn Names.prepare(self, name: [u8]) -> u32 {
   hash = hash_of(name)
+  @slots.prefetch(slot_for(hash, @slots.size))
+  hash
+}
+
+// Returns a name's number, which is the old count if the name is new.
+pub inline fn Names.number_of(edit self, name: [u8], hash: u32) -> u32 {
   var at = slot_for(hash, @slots.size)
   loop {
     slot = @slots[at]
     if slot.entry == 0 { return @add(name, hash, at) }
-    if slot.hash == hash and @at(slot.entry - 1) == name { return slot.entry - 1 }
+    if slot.hash == hash and is_same(@at(slot.entry - 1), name) { return slot.entry - 1 }
     at = next_slot(at, @slots.size)
   }
+}
+
+inline fn is_same(a: [u8], b: [u8]) -> Bool {
+  if a.size != b.size or not 8 <= a.size <= 16 { return a == b }
+  (a.load_le64(0) == b.load_le64(0)) & (a.load_le64(a.size - 8) == b.load_le64(a.size - 8))
 }
 
 fn Names.add(edit self, name: [u8], hash: u32, at: Int) -> u32 {

@@ -16,7 +16,7 @@ import ./names { Names }
 import ./syntax
 
 // `offset` is where the heading is in the file, and `number` its line there, as an editor shows it.
-pub data Scene { offset: Int, number: Int, body_size: Int = 0, name: u32, first_reveal: u32 }
+pub data Scene { offset: Int, number: Int, body_size: Int = 0, name: u32 = 0, first_reveal: u32 }
 
 pub data Reveal { position: Int, scene: u32, fact: u32 }
 
@@ -67,8 +67,11 @@ pub type Parser {
   named: List<Named> = [],
   fact_names: Names = Names.new(),
   scene_size: Int = 0,  // the lines so far in the last scene
-  takes_prose: Bool = false,
+  is_in_body: Bool = false,
+  choice_count: u32 = 0,  // including those that are still to be looked up
+  reveal_count: u32 = 0,
   next_mark: Int = 0,
+  plain_prose_until: Int = 0,  // prose before this offset is allowed, and needs no mark
 }
 
 // What's known so far of a scene's name.
@@ -133,10 +136,7 @@ fn Parser.add_whole_lines(edit self, text: [u8]) {
     first_number = @number
     lines = if @offset == 0 { text.strip_prefix("\u{feff}") else text } else { text }
     @offset += text.size - lines.size
-    @add_lines(lines) catch problem {
-      @mistake = Mistake { line_number: @number, problem }
-      @number = first_number
-    }
+    @add_lines(lines) catch mistake { (@mistake, @number) = (mistake, first_number) }
   }
 
   if @mistake is not none { @number += count_breaks(text) }
@@ -146,22 +146,45 @@ fn count_breaks(text: [u8]) -> Int { text.count(byte => byte == '\n') }
 
 const block_size = 4096
 
-fn Parser.add_lines(edit self, text: [u8]) {
-  var breaks = [u16(0); block_size + 64], start = 0
+// A name in a line. Looking one up has to wait for memory, so a block's are looked up together.
+data Mention { name: [u8], number: Int, hash: u32, kind: MentionKind }
+
+type MentionKind = heading(scene: u32) | choice | fact(position: Int, scene: u32)
+
+simd fn Parser.add_lines(edit self, text: [u8]) {
+  var breaks = [u16(0); block_size + 64], mentions = List<Mention>()
+  var start = 0, number = @number
+  first_offset = @offset
   for block in 0..text.size by block_size {
     count = find_breaks(text[block..].first_items(block_size), edit breaks)
     for at in breaks[..count] {
       end = block + at
-      @add_line(syntax.trimmed(text[start..end]))
-      @offset += end + 1 - start
-      @number += 1
-      start = end + 1
+      if is_plain_prose[text[start]] and first_offset + start < @plain_prose_until {
+        @scene_size += 1
+      } else if start < end {
+        (@offset, @number) = (first_offset + start, number)
+        @add_line(text[start..], end - start, edit mentions) catch problem {
+          @look_up(mentions)
+          fail Mistake { line_number: number, problem }
+        }
+      }
+
+      (start, number) = (end + 1, number + 1)
     }
+
+    @look_up(mentions)
+    mentions.clear()
   }
+
+  (@offset, @number) = (first_offset + start, number)
 }
 
+// Says of each byte whether a line that begins with it has to be prose.
+const is_plain_prose: List<Bool> =
+  List.filled_by(256, byte => '!' <= u8(byte) <= '~' and u8(byte) is not '#' | '=' | '-' | '+')
+
 // Lists where a block's line feeds are, and returns their count.
-simd fn find_breaks(block: [u8], edit breaks: [u16; block_size + 64]) -> Size {
+inline fn find_breaks(block: [u8], edit breaks: [u16; block_size + 64]) -> Size {
   require block.size <= block_size
 
   var count: Size = 0, at: Size = 0
@@ -191,65 +214,89 @@ simd fn find_breaks(block: [u8], edit breaks: [u16; block_size + 64]) -> Size {
   count
 }
 
-inline fn Parser.add_line(edit self, text: [u8]) {
-  match text.first() else return {
-    '#' => {}
-    '=' => @add_heading(text)
-    '-' if text.starts_with("->") => @add_choice(text[2..])
-    '+' => @add_reveals(text[1..])
-    else => {
-      if not @takes_prose { fail @unless_before_scenes(:prose_after_choice) }
-      @count_line()
+// The line is the first `size` bytes of `rest`.
+inline fn Parser.add_line(edit self, rest: [u8], size: Size, edit mentions: List<Mention>) {
+  from rest
+
+  if usual_name_size(rest) is some(name_size) and not @scenes.is_empty() {
+    name = rest[3..3 + name_size]
+    if rest[0] == '-' {
+      @add_choice(name, edit mentions)
+    } else {
+      @add_heading(name, edit mentions)
     }
+
+    return
+  }
+
+  text = syntax.trimmed(rest[..size])
+  if text.is_empty() or text[0] == '#' { return }
+
+  if text.strip_prefix("==") is some(name) {
+    @add_heading(syntax.trimmed(name), edit mentions)
+  } else if @scenes.is_empty() {
+    fail Problem.no_scene
+  } else if text.strip_prefix("->") is some(choice) {
+    @add_choice(syntax.trimmed(choice.cut(':').0), edit mentions)
+  } else if text.strip_prefix("+") is some(names) {
+    @add_reveals(names, edit mentions)
+  } else if text[0] == '=' {
+    // Reading a mistyped "= inn" or "=> inn" as prose would silently change the routes.
+    fail Problem.bad_heading
+  } else if @is_in_body {
+    @count_line()
+  } else {
+    fail Problem.prose_after_choice
   }
 }
 
-fn Parser.add_heading(edit self, text: [u8]) {
-  // Reading a mistyped "= inn" or "=> inn" as prose would silently change the routes.
-  written = text.strip_prefix("==") else fail @unless_before_scenes(:bad_heading)
-  name = @scene_name(written)
-  if @named[name] is :scene(_) {
-    fail Problem.repeated_scene(@scene_names.at(name).utf8_lossy())
-  }
+// If text begins with a line like "== inn", "-> inn" or "-> inn: Go", returns the name's size.
+inline fn usual_name_size(text: [u8]) -> Size? {
+  if text.size < 3 + 32 + 1 { return none }
+
+  opening = text.load_le32(0) & 0xff_ffff
+  is_choice = opening == "-> ".bytes.load_le64_padded()
+  if not is_choice and opening != "== ".bytes.load_le64_padded() { return none }
+
+  size = masks.bitmask_x32(k => text[3 + k] == ':' or text[3 + k] is not '!'..='~').trailing_zeros()
+  after = text[3 + size]
+  if after == '\n' or (after == ':' and is_choice) { size } else { none }
+}
+
+inline fn Parser.add_heading(edit self, name: [u8], edit mentions: List<Mention>) {
+  from name
 
   @end_body()
-  @named[name] = :scene(u32(@scenes.size))
-  @scenes.push(Scene { offset: @offset, number: @number, name, first_reveal: u32(@reveals.size) })
-  @choice_starts.push(u32(@targets.size))
-  (@scene_size, @takes_prose, @next_mark) = (1, true, @offset + mark_spacing)
+  hash = @scene_names.prepare(name)
+  mentions.push(Mention { name, number: @number, hash, kind: :heading(u32(@scenes.size)) })
+  @scenes.push(Scene { offset: @offset, number: @number, first_reveal: @reveal_count })
+  @choice_starts.push(@choice_count)
+  @scene_size = 1
+  @is_in_body = true
+  @next_mark = @offset + mark_spacing
+  @plain_prose_until = @next_mark
 }
 
-fn Parser.add_choice(edit self, text: [u8]) {
-  if @scenes.is_empty() { fail Problem.no_scene }
+inline fn Parser.add_choice(edit self, name: [u8], edit mentions: List<Mention>) {
+  from name
 
-  name = @scene_name(text.cut(':').0)
-  @targets.push(name)
+  mentions.push(Mention { name, number: @number, hash: @scene_names.prepare(name), kind: :choice })
+  @choice_count += 1
   @end_body()
   @count_line()
 }
 
-fn Parser.add_reveals(edit self, names: [u8]) {
-  if @scenes.is_empty() { fail Problem.no_scene }
+fn Parser.add_reveals(edit self, names: [u8], edit mentions: List<Mention>) {
+  from names
+
   if names.is_empty() { fail Problem.no_facts }
 
   for word in names.words() {
     name = syntax.trimmed(word)
-    check_name(name)
-    fact = @fact_names.number_of(name)
-    @reveals.push(Reveal { position: @scene_size - 1, scene: u32(@scenes.size - 1), fact })
+    kind = MentionKind.fact(@scene_size - 1, u32(@scenes.size - 1))
+    mentions.push(Mention { name, number: @number, hash: @fact_names.prepare(name), kind })
+    @reveal_count += 1
   }
-}
-
-// Returns the number of the name in a heading or a choice.
-inline fn Parser.scene_name(edit self, written: [u8]) -> u32 {
-  name = syntax.trimmed(written.strip_prefix(" ") else written)
-  number = @scene_names.number_of(name)
-  if number == @named.size {
-    check_name(name)
-    @named.push(:first_chosen_at(@number))
-  }
-
-  number
 }
 
 inline fn Parser.count_line(edit self) {
@@ -257,20 +304,57 @@ inline fn Parser.count_line(edit self) {
     scene = @scenes.size - 1
     @marks.push(Mark { scene, position: @scene_size, offset: @offset, number: @number })
     @next_mark = @offset + mark_spacing
+    if @is_in_body { @plain_prose_until = @next_mark }
   }
 
   @scene_size += 1
 }
 
 inline fn Parser.end_body(edit self) {
-  if @takes_prose { @scenes[@scenes.size - 1].body_size = @scene_size }
-  @takes_prose = false
+  if @is_in_body { @scenes[@scenes.size - 1].body_size = @scene_size }
+  (@is_in_body, @plain_prose_until) = (false, 0)
 }
 
-fn Parser.unless_before_scenes(self, problem: Problem) -> Problem {
-  if @scenes.is_empty() { :no_scene } else { problem }
+fn Parser.look_up(edit self, mentions: [Mention]) {
+  for mention in mentions {
+    match mention.kind {
+      :choice => {
+        name = @scene_name(mention)
+        @targets.push(name)
+      }
+      :heading(scene) => {
+        name = @scene_name(mention)
+        if replace(edit @named[name], :scene(scene)) is :scene(_) {
+          fail Mistake {
+            line_number: mention.number,
+            problem: :repeated_scene(mention.name.utf8_lossy()),
+          }
+        }
+
+        @scenes[scene].name = name
+      }
+      :fact(position, scene) => {
+        old_count = @fact_names.count()
+        fact = @fact_names.number_of(mention.name, mention.hash)
+        if fact == old_count { check_name(mention) }
+        @reveals.push(Reveal { position, scene, fact })
+      }
+    }
+  }
 }
 
-fn check_name(name: [u8]) {
-  if not syntax.is_name(name) { fail Problem.bad_name(name.utf8_lossy()) }
+inline fn Parser.scene_name(edit self, mention: Mention) -> u32 {
+  name = @scene_names.number_of(mention.name, mention.hash)
+  if name == @named.size {
+    check_name(mention)
+    @named.push(:first_chosen_at(mention.number))
+  }
+
+  name
+}
+
+fn check_name(mention: Mention) {
+  if not syntax.is_name(mention.name) {
+    fail Mistake { line_number: mention.number, problem: :bad_name(mention.name.utf8_lossy()) }
+  }
 }

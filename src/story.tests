@@ -96,6 +96,15 @@ const odd_lines: List<Text> = [
   "->b:",
   "-> c : d",
   "-> a b",
+  "-> a: Go",
+  "== b",
+  "== b:",
+  "-> b",
+  "== ",
+  "-> :",
+  "-> a_name_that_has_thirty_two_bytes: Go",
+  "== a_name_that_has_thirty_two_bytes",
+  "== a_name_of_more_than_thirty_two_bytes",
   "+",
   "+ 2",
   "+ x \u{a0} y",
@@ -115,8 +124,14 @@ test "stories and mistakes are read as the plain parser reads them" (seed: Int) 
       source.extend("{try rng.choice(spaces)}{try rng.choice(lines)}{try rng.choice(spaces)}\n")
     }
 
+    // The parser has a quicker way with lines that aren't near the end of a piece.
+    if rng.chance(0.5) {
+      source.extend("# This comment is here to keep the last line from the end.\n")
+    }
+
     if rng.chance(0.3) { source.truncate(rng.below(source.size + 1)) }
     if rng.chance(0.1) { source.insert(rng.below(source.size + 1), 0xff) }
-    expect read_in_pieces(source, 1 + rng.below(40)) == read_plainly(source)
+    expect read_in_pieces(source, 1 + rng.below(if rng.chance(0.5) { 40 } else { 400 }))
+      == read_plainly(source)
   }
 }
