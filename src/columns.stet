@@ -10,6 +10,7 @@ must only panic explicitly
 import arrays
 import io
 import ./damage { Damaged }
+import ./output
 import ./pages { Pages, Window, page_size }
 
 // A column whose comment begins "its" has a number for each of the things that its group is about.
@@ -232,6 +233,41 @@ pub inline fn Reader.with_string<T: Owned, E>(
   start = @number(strings.starts, position)
   size = @number(strings.sizes, position)
   @with_bytes(strings.bytes, start, size, use)
+}
+
+// Adds bytes to `out`, and is quickest if there are at most `usual_size` of them.
+pub inline fn Reader.copy_bytes(
+  edit self,
+  column: Column,
+  start: Size,
+  size: Size,
+  usual_size: Size,
+  edit out: List<u8>,
+) {
+  @with_bytes_from(
+    column,
+    start,
+    size,
+    bytes => output.add_first(edit out, bytes, size, usual_size),
+  )
+}
+
+pub inline fn Reader.copy_name(edit self, names: Strings, position: Int, edit out: List<u8>) {
+  start = @number(names.starts, position)
+  size = @number(names.sizes, position)
+  @copy_bytes(names.bytes, start, size, 32, edit out)
+}
+
+// Reads and checks the whole of a list's columns, so that no later read of them can find damage.
+pub fn Reader.load_all(edit self, strings: Strings) {
+  for column in [strings.starts, strings.sizes, strings.bytes] {
+    edit view = @views[Int(column)]
+    view.load(
+      edit @pages,
+      view.entry.start,
+      view.entry.start + view.entry.count * view.entry.width + 8,
+    )
+  }
 }
 
 // Finds the first position from `start` up to `end` for which `is_before` is false, by a binary

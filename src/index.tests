@@ -192,7 +192,7 @@ fn count_refusals(contents: [u8]) -> Int {
     }
 
     _ = index.verdict(line, 1) catch _ { refusals += 1 }
-    _ = report.facts(edit index, line) catch _ { refusals += 1 }
+    report.facts(edit index, line, _ => {}) catch _ { refusals += 1 }
     {
       found = index.routes(line, 1)
       _ = report.routes(edit index, found, "y")

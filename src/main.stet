@@ -153,30 +153,27 @@ fn ask(path: Path, reference: Str, name: Str, options: Asking) -> Verdict? {
   fact = index.find_fact(name) else fail refusals.unknown_fact(name)
   verdict = index.verdict(line, fact)
   answer = report.answer(edit index, line, name, verdict)
-  routes = if options.route {
+  var routes: [Text; 2] = ["", ""]
+  if options.route {
     found = index.routes(line, fact)
-    report.routes(edit index, found, name)
-  } else {
-    ["", ""]
+    routes = report.routes(edit index, found, name)
   }
 
-  print_all([answer, routes[0], routes[1]])
+  io.write_stdout(answer)
+  for route in routes {
+    if not route.is_empty() { io.write_stdout(route) }
+  }
+
   verdict
 }
 
 fn list_facts(path: Path, reference: Str) {
   var index = open_index(path) else return v1.list_facts(path, reference)
   line = index.find_line(reference) else fail refusals.unknown_line(reference)
-  print_all(report.facts(edit index, line).map(text => text[..]))
+  report.facts(edit index, line, bytes => io.write_stdout(bytes))
 }
 
 fn list_lines(path: Path) {
   var index = open_index(path) else return v1.list_lines(path)
   io.with_stdout(add => report.lines(edit index, add))
-}
-
-fn print_all(texts: [Str]) {
-  for text in texts {
-    if not text.is_empty() { io.write_stdout(text) }
-  }
 }

@@ -3,6 +3,7 @@ import printf
 import ./damage { Damaged }
 import ./index { Index, Routes, Spot, Step }
 import ./indexer { Summary }
+import ./output
 import ./script { Line }
 import ./verdicts { Run, Verdict }
 
@@ -36,19 +37,20 @@ pub fn answer(edit index: Index, line: Line, fact: Str, verdict: Verdict?) -> Te
     none => unreachable
   })
 
-  add_quoted(edit out, edit index, line)
+  var quoter = Quoter {}
+  quoter.add(edit out, edit index, line)
   out.push('\n')
   checked(out)
 }
 
 // Shows the route that misses a fact and the one that reveals it. A missing route has no text.
-pub fn routes(edit index: Index, found: Routes, fact: Str) -> [Text; 2] {
+pub simd fn routes(edit index: Index, found: Routes, fact: Str) -> [Text; 2] {
   var missing = Listing.new(found.missing, "misses")
   var revealing = Listing.new(found.revealing, "reveals")
 
   // Both routes mostly run down the story's text and share their lines, so listing them side by
   // side reads that text once.
-  var quoted = List<u8>()
+  var quoted = List<u8>(), quoter = Quoter {}
   loop {
     first = missing.rest.first()?.spot
     second = revealing.rest.first()?.spot
@@ -59,11 +61,8 @@ pub fn routes(edit index: Index, found: Routes, fact: Str) -> [Text; 2] {
     }
 
     quoted.clear()
-    add_quoted(
-      edit quoted,
-      edit index,
-      script.line_at(edit index.columns, spot.scene, spot.position),
-    )
+    line = script.line_at(edit index.columns, spot.scene, spot.position)
+    quoter.add(edit quoted, edit index, line)
     missing.add_if_next(spot, quoted, fact)
     revealing.add_if_next(spot, quoted, fact)
   }
@@ -92,35 +91,46 @@ inline fn Listing.add_if_next(edit self, spot: Spot, quoted: [u8], fact: Str) {
   @rest = @rest[1..]
 }
 
-// Lists every fact's verdict at a line, from the certain ones down.
-pub fn facts(edit index: Index, line: Line) -> List<Text> {
-  verdicts = index.verdicts(line) else return [unreachable]
+// Lists every fact's verdict at a line, from the certain ones down. If the index is damaged, that's
+// found before anything is printed.
+pub fn facts<E>(edit index: Index, line: Line, print: fn([u8]) fails E) {
+  verdicts = index.verdicts(line) else return print(unreachable)
+  index.columns.load_all(:fact_names)
 
-  var lists = [List<u8>(), List<u8>(), List<u8>()]
-  for fact, verdict in verdicts {
-    edit out = lists[Int(verdict)]
-    out.extend(verdict_labels[Int(verdict)])
-    index.columns.with_string(:fact_names, fact, name => out.extend(name))
-    out.push('\n')
+  var out = List<u8>()
+  out.reserve(print_size + 1024)
+  for wanted in reverse Verdict.all {
+    label = wanted.name.pad_end(16)
+    for fact, verdict in verdicts {
+      if verdict != wanted { continue }
+
+      output.add_first(edit out, label, 12, 16)
+      index.columns.copy_name(:fact_names, fact, edit out)
+      out.push('\n')
+      if out.size >= print_size { flush(edit out, print) }
+    }
   }
 
-  List.filled_by(lists.size, n => checked(lists[lists.size - 1 - n].take()))
+  flush(edit out, print)
 }
 
-const verdict_labels: List<Text> = Verdict.all.map(verdict => verdict.name.pad_end(12))
+const print_size = 60 * 1024
 
-const print_size = 64 * 1024
+fn flush<E>(edit out: List<u8>, print: fn([u8]) fails E) {
+  print(out.utf8() else fail Damaged {})
+  out.clear()
+}
 
 // Shows every line, and below it how what's known there differs from its dominator.
-pub fn lines<E>(edit index: Index, print: fn([u8]) fails E) {
-  var out = List<u8>()
+pub simd fn lines<E>(edit index: Index, print: fn([u8]) fails E) {
+  var out = List<u8>(), quoter = Quoter {}
   for scene in 0..index.scene_count() {
     is_reachable = index.is_reachable(scene)
     size = script.scene_size(edit index.columns, scene)
     (first_record, end) = index.records_in(scene)
     var record = first_record, line = script.heading(edit index.columns, scene)
     loop {
-      add_quoted(edit out, edit index, line)
+      quoter.add(edit out, edit index, line)
       if not is_reachable { out.extend("  [unreachable]") }
       out.push('\n')
       if record < end and index.position_of(record) == line.position {
@@ -128,26 +138,23 @@ pub fn lines<E>(edit index: Index, print: fn([u8]) fails E) {
         record += 1
       }
 
-      if out.size >= print_size {
-        print(out.utf8() else fail Damaged {})
-        out.clear()
-      }
-
+      if out.size >= print_size { flush(edit out, print) }
       if line.position + 1 >= size { break }
       line = script.next(edit index.columns, line)
     }
   }
 
-  print(checked(out))
+  flush(edit out, print)
 }
 
 fn add_changes(edit out: List<u8>, edit index: Index, line: Line, runs: [Run]) {
   if runs.is_empty() { return }
 
-  out.grow_by(text_column + 2, ' ')
+  out.extend([u8(' '); text_column + 2])
   if index.dominator(line) is some(dominator) {
     out.extend("[since ")
-    add_label(edit out, edit index, dominator)
+    index.columns.copy_name(:scene_names, dominator.scene, edit out)
+    add_position(edit out, dominator.position)
   } else {
     out.extend("[on a return here")
   }
@@ -162,7 +169,7 @@ fn add_changes(edit out: List<u8>, edit index: Index, line: Line, runs: [Run]) {
       if run.verdict() != verdict { continue }
       for fact in run.start..run.end {
         out.push(' ')
-        index.columns.with_string(:fact_names, fact, name => out.extend(name))
+        index.columns.copy_name(:fact_names, fact, edit out)
       }
     }
   }
@@ -170,37 +177,47 @@ fn add_changes(edit out: List<u8>, edit index: Index, line: Line, runs: [Run]) {
   out.extend("]\n")
 }
 
-// Shows a line with both of the names that a command takes for it.
-fn add_quoted(edit out: List<u8>, edit index: Index, line: Line) {
-  var limit = 10
-  for _ in 1..number_width {
-    if line.number < limit { out.push(' ') }
-    limit *= 10
-  }
+// Shows lines with both of the names that a command takes for them. It remembers the last one's
+// scene, whose name is followed by padding here, and how many characters that name has.
+type Quoter { scene: Size? = none, name: List<u8> = [], name_size: Size = 0, name_width: Int = 0 }
 
-  out.extend_number(line.number, 10)
+inline fn Quoter.add(edit self, edit out: List<u8>, edit index: Index, line: Line) {
+  if @scene != line.scene { @enter(edit index, line.scene) }
+
+  output.add_number(edit out, line.number, number_width)
   out.extend("  ")
+  output.add_first(edit out, @name, @name_size, 32)
+  name_end = out.size
+  add_position(edit out, line.position)
+  output.add_spaces(edit out, max(label_width - @name_width - (out.size - name_end), 0) + 2)
+  if line.is_plain {
+    index.columns.copy_bytes(:text, line.offset, line.size, 96, edit out)
+  } else {
+    add_text(edit out, edit index, line)
+  }
+}
 
-  label_start = out.size
-  add_label(edit out, edit index, Spot { scene: line.scene, position: line.position })
-  width = out[label_start..].count(byte => byte & 0xc0 != 0x80)
-  out.grow_by(max(label_width - width, 0) + 2, ' ')
+inline fn Quoter.enter(edit self, edit index: Index, scene: Size) {
+  @name.clear()
+  index.columns.copy_name(:scene_names, scene, edit @name)
+  (@scene, @name_size) = (scene, @name.size)
+  @name_width = @name.first_items(4 * label_width).count(byte => byte & 0xc0 != 0x80)
+  @name.extend([u8(0); 32])
+}
 
-  script.with_text(edit index.columns, line, text => if text.skip(0, printable) == text.size {
+inline fn add_position(edit out: List<u8>, position: Size) {
+  if position > 0 {
+    out.push(':')
+    output.add_number(edit out, position, 1)
+  }
+}
+
+fn add_text(edit out: List<u8>, edit index: Index, line: Line) {
+  script.with_text(edit index.columns, line, text => if script.is_printable(text) {
     out.extend(text)
   } else {
     out.extend(printf.replace_control_chars(text.utf8() else fail Damaged {}))
   })
-}
-
-const printable = ascii_set_where(byte => byte is ' '..='~')
-
-inline fn add_label(edit out: List<u8>, edit index: Index, spot: Spot) {
-  index.columns.with_string(:scene_names, spot.scene, name => out.extend(name))
-  if spot.position > 0 {
-    out.push(':')
-    out.extend_number(spot.position, 10)
-  }
 }
 
 fn checked(take bytes: List<u8>) -> Text { bytes.into_text() else fail Damaged {} }

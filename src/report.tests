@@ -26,7 +26,9 @@ fn compare_with_plain(source: [u8], max_facts: Int = 3) {
   for number in 0..plain.line_count() {
     plainly_listed.add(plain_report.listed(edit plain, number))
     line = index.find_line("{plain.line(number).number}") else panic("both have the same lines")
-    expect facts(edit index, line).join("") == plain_report.facts(edit plain, number)
+    var listed_facts = List<u8>()
+    facts(edit index, line, bytes => listed_facts.extend(bytes))
+    expect listed_facts.utf8_lossy() == plain_report.facts(edit plain, number)
 
     for fact in 0..min(plain.fact_count(), max_facts) {
       name = plain.fact_name(fact)

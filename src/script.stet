@@ -2,6 +2,7 @@
 // places saved, so any other line is found by reading on from the nearest one above it.
 must only panic explicitly
 
+import masks
 import ./columns { Reader }
 import ./damage { Damaged }
 import ./story { mark_spacing }
@@ -9,12 +10,19 @@ import ./syntax
 
 // `position` counts from the scene's heading, which has 0, and `number` is as an editor shows it.
 // `offset` and `size` give the line in the text, with its indentation but not its line feed.
-pub data Line { scene: Size, position: Size, number: Size, offset: Size, size: Size }
+pub data Line {
+  scene: Size,
+  position: Size,
+  number: Size,
+  offset: Size,
+  size: Size,
+  is_plain: Bool,  // it's all printable ASCII, with no space at either end
+}
 
 pub fn heading(edit columns: Reader, scene: Size) -> Line {
   offset = columns.number(:scene_offsets, scene)
   number = columns.number(:scene_numbers, scene)
-  Line { scene, position: 0, number, offset, size: measure(edit columns, offset).0 }
+  line_from(edit columns, scene, 0, number, offset)
 }
 
 // Counts a scene's lines.
@@ -66,17 +74,29 @@ pub fn numbered(edit columns: Reader, number: Int) -> Line? {
 
 // Returns the line after one that isn't its scene's last.
 pub inline fn next(edit columns: Reader, line: Line) -> Line {
-  var number = line.number, end = line.offset + line.size
+  position = Size.of(line.position + 1) else fail Damaged {}
+  line_from(edit columns, line.scene, position, line.number + 1, line.offset + line.size + 1)
+}
+
+// Returns the first line that's at or after an offset, given the file's line number there.
+inline fn line_from(
+  edit columns: Reader,
+  scene: Size,
+  position: Size,
+  first_number: Int,
+  first_offset: Int,
+) -> Line {
+  var number = Size.of(first_number) else fail Damaged {}
+  var offset = Size.of(first_offset) else fail Damaged {}
   loop {
-    number = Size.of(number + 1) else fail Damaged {}
-    offset = Size.of(end + 1) else fail Damaged {}
-    (size, is_line) = measure(edit columns, offset)
-    if is_line {
-      position = Size.of(line.position + 1) else fail Damaged {}
-      return Line { scene: line.scene, position, number, offset, size }
+    found = columns.with_bytes_from(:text, offset, 1, bytes => measure_short(bytes))
+      else measure(edit columns, offset)
+    if found.is_line {
+      return Line { scene, position, number, offset, size: found.size, is_plain: found.is_plain }
     }
 
-    end = offset + size
+    number = Size.of(number + 1) else fail Damaged {}
+    offset = Size.of(offset + found.size + 1) else fail Damaged {}
   }
 }
 
@@ -89,20 +109,49 @@ pub inline fn with_text<T: Owned, E>(
   columns.with_bytes(:text, line.offset, line.size, bytes => use(syntax.trimmed(bytes)))
 }
 
-// Returns the size of the file's line at an offset, and whether it's one of the story's lines.
-inline fn measure(edit columns: Reader, offset: Size) -> (Size, Bool) {
+// One of the file's lines, which may not be one of the story's.
+data Measured { size: Size, is_line: Bool, is_plain: Bool }
+
+// Measures the line that `bytes` begin with, if it's printable ASCII and well before their end.
+inline fn measure_short(bytes: [u8]) -> Measured? {
+  var at: Size = 0
+  loop {
+    block = try bytes.slice(at, at + 64)
+    unprintable = masks.bitmask_x64(k => block[k] is not ' '..='~')
+    if unprintable != 0 {
+      size = at + unprintable.trailing_zeros()
+      if bytes.get(size) != '\n' { return none }
+
+      text = syntax.trimmed(bytes[..size])
+      return Measured { size, is_line: syntax.is_line(text), is_plain: text.size == size }
+    }
+
+    at += 64
+  }
+}
+
+fn measure(edit columns: Reader, offset: Size) -> Measured {
   left = Size.of(columns.count(:text) - offset) else fail Damaged {}
   var wanted: Size = 1
   loop {
-    (size, is_whole, is_line) = columns.with_bytes_from(:text, offset, wanted, bytes => {
+    (found, is_whole) = columns.with_bytes_from(:text, offset, wanted, bytes => {
       size = bytes.find_or_end('\n')
-      (size, size < bytes.size or size == left, syntax.is_line(syntax.trimmed(bytes[..size])))
+      text = syntax.trimmed(bytes[..size])
+      is_plain = text.size == size and is_printable(text)
+      (
+        Measured { size, is_line: syntax.is_line(text), is_plain },
+        size < bytes.size or size == left,
+      )
     })
 
-    if is_whole { return (size, is_line) }
-    wanted = min(2 * size, left)
+    if is_whole { return found }
+    wanted = min(2 * found.size, left)
   }
 }
+
+pub inline fn is_printable(text: [u8]) -> Bool { text.skip(0, printable) == text.size }
+
+const printable = ascii_set_where(byte => byte is ' '..='~')
 
 // Says whether a heading's scene may have marks.
 fn is_long(edit columns: Reader, heading: Line) -> Bool {
@@ -123,5 +172,5 @@ fn last_mark(edit columns: Reader, count: Size, scene: Size) -> Line? {
   position = columns.number(:mark_positions, count - 1)
   number = columns.number(:mark_numbers, count - 1)
   offset = columns.number(:mark_offsets, count - 1)
-  Line { scene, position, number, offset, size: measure(edit columns, offset).0 }
+  line_from(edit columns, scene, position, number, offset)
 }
