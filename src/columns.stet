@@ -20,6 +20,8 @@ pub type Column =
   | scene_offsets        // where in the text its heading is
   | scene_numbers        // its heading's line number, rising
   | body_sizes           // its heading and prose, in lines
+  | bytes_to_choices     // from its heading to its first choice, or 0 if that isn't saved
+  | numbers_to_choices   // the same in lines of the file
   | passage_counts       // 1 more than its lines of prose that follow a reveal
   | choice_starts        // its first choice, and then the number of choices
   | heading_records      // 1 more than the record at its heading, or 0 if it's unreachable

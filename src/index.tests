@@ -101,6 +101,14 @@ test "a lookup in a long scene doesn't read the lines far above it" {
   expect index.find_line("long:200") fails Damaged {}
 }
 
+test "choices are found, however far below their heading they are" {
+  prose_size = each(0, 300, 5000)
+  var index = index_of("== a\n" + "A line of prose.\n".repeat(prose_size) + "-> a\n\n".repeat(900))
+  for choice in [0, 1, 500, 899] {
+    expect index.find_line("a:{1 + prose_size + choice}")?.number == 2 + prose_size + 2 * choice
+  }
+}
+
 // Returns a file without its checksums.
 fn contents_of(file: [u8]) -> List<u8> {
   copy file[..file.size - 4 * file.size.ceil_div(pages.page_size + 4)]

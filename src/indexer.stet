@@ -76,6 +76,8 @@ fn add_scenes<E>(edit writer: Writer, story: Story, out: fn([u8]) fails E) {
   add_each(edit writer, :scene_offsets, scenes, scene => scene.offset, out)
   add_each(edit writer, :scene_numbers, scenes, scene => scene.number, out)
   add_each(edit writer, :body_sizes, scenes, scene => scene.body_size, out)
+  add_each(edit writer, :bytes_to_choices, scenes, scene => scene.bytes_to_choices, out)
+  add_each(edit writer, :numbers_to_choices, scenes, scene => scene.numbers_to_choices, out)
   add_list(edit writer, :passage_counts, count_passages(story), out)
   add_list(edit writer, :choice_starts, story.choices.starts, out)
   add_list(edit writer, :choice_targets, story.choices.items, out)
@@ -139,7 +141,7 @@ fn add_dominators<E>(edit writer: Writer, story: Story, flow: Flow, out: fn([u8]
     }
 
     scenes[place.scene] = above
-    positions[place.scene] = story.scenes[above].body_size + choice
+    positions[place.scene] = choice + story.scenes[above].body_size
   }
 
   add_list(edit writer, :dominator_scenes, scenes, out)

@@ -77,6 +77,7 @@ fn Listing.new(steps: [Step], verb: Str) -> Listing {
   from steps
 
   var text = List<u8>()
+  text.reserve(steps.size * 128)
   if not steps.is_empty() { text.extend("\nA route that {verb} it:\n") }
   Listing { text, rest: steps }
 }

@@ -25,17 +25,18 @@ pub fn Graph.leads(self, hop: Hop, target: u32) -> Bool {
 // A *state* is twice a scene's number, plus 1 if the fact is known there.
 pub type Search {
   came_from: List<u32>,  // for each state, 1 more than the one that first led to it, or 0
-  visits: List<Visit>,   // those that are the same distance from the opening
-  next_visits: List<Visit> = [],
+  queue: List<Visit>,    // only the visits from `head` up to `tail` are in use
+  head: Size = 0,
+  tail: Size = 1,
 }
 
 // A state, and how many of its scene's passages are left before the choices.
-data Visit { state: u32, passages_left: u32 }
+data Visit { state: u32 = 0, passages_left: u32 = 0 }
 
 pub fn Search.new(graph: Graph) -> Search {
   var came_from = List.filled(2 * graph.passage_counts.size, u32(0))
   came_from[0] = 1
-  Search { came_from, visits: [Visit { state: 0, passages_left: graph.passage_counts[0] }] }
+  Search { came_from, queue: [Visit { state: 0, passages_left: graph.passage_counts[0] }] }
 }
 
 // Returns the hops of a shortest route to a scene's heading, if there is one.
@@ -78,34 +79,59 @@ fn is_route(graph: Graph, route: [Hop], goal: u32, with_fact: Bool) -> Bool {
 fn Search.search(edit self, graph: Graph, goal: u32, with_fact: Bool) -> List<Hop>? {
   state = state_of(goal, with_fact)
   while @came_from[state] == 0 {
-    if @visits.is_empty() { return none }
-    @advance(graph)
+    if @head == @tail { return none }
+
+    @make_room(graph)
+    (@head, @tail) = advance(graph, edit @came_from, edit @queue, @head, @tail)
   }
 
   @trace_back(graph, state)
 }
 
-// Moves every visit one step on. They keep their order, which decides between routes that are
-// equally short: the one with the earlier choice wins.
-inline fn Search.advance(edit self, graph: Graph) {
-  @next_visits.clear()
-  for visit in @visits {
+// Moves the visits to the front of the queue, and leaves room for at least the first one's choices.
+fn Search.make_room(edit self, graph: Graph) {
+  size = @tail - @head
+  @queue.copy_items(@head, 0, size)
+  @queue.grow_to(2 * size + graph.choices.at(@queue[0].state / 2).size + 1024, Visit {})
+  (@head, @tail) = (0, size)
+}
+
+// Moves visits on by one step each, until the queue is empty or full, and returns its new bounds.
+// They keep their order, which decides between routes that are equally short: the one with the
+// earlier choice wins.
+fn advance(
+  graph: Graph,
+  edit came_from: [u32],
+  edit queue: [Visit],
+  first: Size,
+  end: Size,
+) -> (Size, Size) {
+  var head: Size = first, tail: Size = end
+  while head < tail {
+    visit = queue[head]
+    first_choice = Int(graph.choices.starts[visit.state / 2])
+    end_choice = Int(graph.choices.starts[visit.state / 2 + 1])
+    if tail + end_choice - first_choice >= queue.size { break }
+
+    head += 1
     if visit.passages_left > 0 {
-      @next_visits.push(Visit { ..visit, passages_left: visit.passages_left - 1 })
+      queue[tail] = Visit { ..visit, passages_left: visit.passages_left - 1 }
+      tail += 1
       continue
     }
 
-    scene = visit.state / 2
-    for choice in graph.choices.starts[scene]..graph.choices.starts[scene + 1] {
+    // Whether a state is new can't be predicted, so it's written either way.
+    for choice in first_choice..end_choice {
       state = state_after(graph, visit.state, choice)
-      if @came_from[state] == 0 {
-        @came_from[state] = visit.state + 1
-        @next_visits.push(Visit { state, passages_left: graph.passage_counts[state / 2] })
-      }
+      before = came_from[state]
+      is_new = Int(before == 0)
+      came_from[state] = before | ((visit.state + 1) * u32(is_new))
+      queue[tail] = Visit { state, passages_left: graph.passage_counts[state / 2] }
+      tail += is_new
     }
   }
 
-  swap(edit @visits, edit @next_visits)
+  (head, tail)
 }
 
 fn Search.trace_back(self, graph: Graph, last: u32) -> List<Hop> {

@@ -46,3 +46,17 @@ test "a route may have to pass its goal and come back" {
   expect search.find(ring, 1, true).map(route => route.map(hop => hop.scene)) == [0, 1, 2]
   expect search.find(ring, 1, false) == [Hop { scene: 0, choice: 0 }]
 }
+
+test "a hub can have more choices than the queue had room for" {
+  size = 5000
+  edges = List.filled_by(size - 2, n => (0, n + 1)) + [(size - 2, size - 1)]
+  hub = Graph {
+    choices: graph_of(size, edges),
+    passage_counts: List.filled(size, 2),
+    reveals: List.filled(edges.size, false),
+  }
+
+  var search = Search.new(hub)
+  expect search.find(hub, u32(size - 1), false).map(route => route.map(hop => hop.scene))
+    == [0, u32(size - 2)]
+}

@@ -1,11 +1,12 @@
-// Finds lines in the copy of the story's text that an index has. Only headings and marks have their
-// places saved, so any other line is found by reading on from the nearest one above it.
+// Finds lines in the copy of the story's text that an index has. Only headings, first choices and
+// marks have their places saved, so any other line is found by reading on from the nearest one
+// above it.
 must only panic explicitly
 
 import masks
 import ./columns { Reader }
 import ./damage { Damaged }
-import ./story { mark_spacing }
+import ./story { Mark, mark_spacing }
 import ./syntax
 
 // `position` counts from the scene's heading, which has 0, and `number` is as an editor shows it.
@@ -19,10 +20,14 @@ pub data Line {
   is_plain: Bool,  // it's all printable ASCII, with no space at either end
 }
 
-pub fn heading(edit columns: Reader, scene: Size) -> Line {
+pub inline fn heading(edit columns: Reader, scene: Size) -> Line {
+  start = heading_start(edit columns, scene)
+  line_from(edit columns, start)
+}
+
+inline fn heading_start(edit columns: Reader, scene: Size) -> Mark {
   offset = columns.number(:scene_offsets, scene)
-  number = columns.number(:scene_numbers, scene)
-  line_from(edit columns, scene, 0, number, offset)
+  Mark { scene, position: 0, offset, number: columns.number(:scene_numbers, scene) }
 }
 
 // Counts a scene's lines.
@@ -33,18 +38,27 @@ pub fn scene_size(edit columns: Reader, scene: Size) -> Size {
 }
 
 // The scene has to have a line at this position.
-pub fn line_at(edit columns: Reader, scene: Size, position: Size) -> Line {
-  var line = heading(edit columns, scene)
-  if position > 0 and is_long(edit columns, line) {
+pub simd fn line_at(edit columns: Reader, scene: Size, position: Size) -> Line {
+  var start = heading_start(edit columns, scene)
+  may_have_marks = is_long(edit columns, start)
+  body_size = columns.number(:body_sizes, scene)
+  bytes = if position >= body_size { columns.number(:bytes_to_choices, scene) } else { 0 }
+  if bytes > 0 {
+    number = start.number + columns.number(:numbers_to_choices, scene)
+    start = Mark { scene, position: body_size, offset: start.offset + bytes, number }
+  }
+
+  if may_have_marks and start.position < position {
     passed = columns.partition_point(
       0,
       columns.count(:mark_scenes),
       (edit it, mark) => (it.number(:mark_scenes, mark), it.number(:mark_positions, mark))
         <= (scene, position),
     )
-    line = last_mark(edit columns, passed, scene) else line
+    start = later_mark(edit columns, passed, start)
   }
 
+  var line = line_from(edit columns, start)
   while line.position < position { line = next(edit columns, line) }
   line
 }
@@ -57,16 +71,17 @@ pub fn numbered(edit columns: Reader, number: Int) -> Line? {
     (edit it, scene) => it.number(:scene_numbers, scene) <= number,
   )
   scene = try Size.of(begun - 1)
-  var line = heading(edit columns, scene)
-  if is_long(edit columns, line) {
+  var start = heading_start(edit columns, scene)
+  if is_long(edit columns, start) {
     passed = columns.partition_point(
       0,
       columns.count(:mark_numbers),
       (edit it, mark) => it.number(:mark_numbers, mark) <= number,
     )
-    line = last_mark(edit columns, passed, scene) else line
+    start = later_mark(edit columns, passed, start)
   }
 
+  var line = line_from(edit columns, start)
   size = scene_size(edit columns, scene)
   while line.number < number and line.position + 1 < size { line = next(edit columns, line) }
   if line.number == number { line } else { none }
@@ -74,20 +89,20 @@ pub fn numbered(edit columns: Reader, number: Int) -> Line? {
 
 // Returns the line after one that isn't its scene's last.
 pub inline fn next(edit columns: Reader, line: Line) -> Line {
-  position = Size.of(line.position + 1) else fail Damaged {}
-  line_from(edit columns, line.scene, position, line.number + 1, line.offset + line.size + 1)
+  line_from(edit columns, Mark {
+    scene: line.scene,
+    position: line.position + 1,
+    offset: line.offset + line.size + 1,
+    number: line.number + 1,
+  })
 }
 
-// Returns the first line that's at or after an offset, given the file's line number there.
-inline fn line_from(
-  edit columns: Reader,
-  scene: Size,
-  position: Size,
-  first_number: Int,
-  first_offset: Int,
-) -> Line {
-  var number = Size.of(first_number) else fail Damaged {}
-  var offset = Size.of(first_offset) else fail Damaged {}
+// Returns the first line at or after a mark, passing over any facts, comments and blanks.
+inline fn line_from(edit columns: Reader, start: Mark) -> Line {
+  scene = Size.of(start.scene) else fail Damaged {}
+  position = Size.of(start.position) else fail Damaged {}
+  var number = Size.of(start.number) else fail Damaged {}
+  var offset = Size.of(start.offset) else fail Damaged {}
   loop {
     found = columns.with_bytes_from(:text, offset, 1, bytes => measure_short(bytes))
       else measure(edit columns, offset)
@@ -154,7 +169,7 @@ pub inline fn is_printable(text: [u8]) -> Bool { text.skip(0, printable) == text
 const printable = ascii_set_where(byte => byte is ' '..='~')
 
 // Says whether a heading's scene may have marks.
-fn is_long(edit columns: Reader, heading: Line) -> Bool {
+inline fn is_long(edit columns: Reader, heading: Mark) -> Bool {
   is_last = heading.scene + 1 == columns.count(:scene_offsets)
   end = if is_last {
     columns.count(:text)
@@ -165,12 +180,13 @@ fn is_long(edit columns: Reader, heading: Line) -> Bool {
   end - heading.offset > mark_spacing
 }
 
-// Returns the line at the last of the first `count` marks, if that's in this scene.
-fn last_mark(edit columns: Reader, count: Size, scene: Size) -> Line? {
-  if count == 0 or columns.number(:mark_scenes, count - 1) != scene { return none }
+// Returns the last of the first `count` marks, if that's further down the same scene than `start`.
+fn later_mark(edit columns: Reader, count: Size, start: Mark) -> Mark {
+  if count == 0 or columns.number(:mark_scenes, count - 1) != start.scene { return start }
 
   position = columns.number(:mark_positions, count - 1)
-  number = columns.number(:mark_numbers, count - 1)
+  if position <= start.position { return start }
+
   offset = columns.number(:mark_offsets, count - 1)
-  line_from(edit columns, scene, position, number, offset)
+  Mark { scene: start.scene, position, offset, number: columns.number(:mark_numbers, count - 1) }
 }

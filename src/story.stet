@@ -16,7 +16,17 @@ import ./names { Names }
 import ./syntax
 
 // `offset` is where the heading is in the file, and `number` its line there, as an editor shows it.
-pub data Scene { offset: Int, number: Int, body_size: Int = 0, name: u32 = 0, first_reveal: u32 }
+pub data Scene {
+  offset: Int,
+  number: Int,
+  body_size: u32 = 0,
+  name: u32 = 0,
+  first_reveal: u32,
+
+  // How far below the heading the first choice is, or 0 if there's none or it's too far for these.
+  bytes_to_choices: u16 = 0,
+  numbers_to_choices: u16 = 0,
+}
 
 pub data Reveal { position: Int, scene: u32, fact: u32 }
 
@@ -43,7 +53,7 @@ pub inline fn Story.reveals_in(self, scene: Int) -> [Reveal] {
 
 // Counts a scene's lines.
 pub fn Story.scene_size(self, scene: Int) -> Int {
-  @scenes[scene].body_size + @choices.at(scene).size
+  Int(@scenes[scene].body_size) + @choices.at(scene).size
 }
 
 // Fails with a `Mistake` if the text isn't a story.
@@ -282,6 +292,11 @@ inline fn Parser.add_choice(edit self, name: [u8], edit mentions: List<Mention>)
 
   mentions.push(Mention { name, number: @number, hash: @scene_names.prepare(name), kind: :choice })
   @choice_count += 1
+  edit scene = @scenes[@scenes.size - 1]
+  if @is_in_body and u16.of(@offset - scene.offset) is some(bytes) {
+    (scene.bytes_to_choices, scene.numbers_to_choices) = (bytes, u16(@number - scene.number))
+  }
+
   @end_body()
   @count_line()
 }
@@ -311,7 +326,7 @@ inline fn Parser.count_line(edit self) {
 }
 
 inline fn Parser.end_body(edit self) {
-  if @is_in_body { @scenes[@scenes.size - 1].body_size = @scene_size }
+  if @is_in_body { @scenes[@scenes.size - 1].body_size = u32(@scene_size) }
   (@is_in_body, @plain_prose_until) = (false, 0)
 }
 
