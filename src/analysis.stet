@@ -21,57 +21,62 @@ const all_facts: FactSet = [u64.max_value(); set_words]
 // What has been revealed before a heading. `certain` leaves out what was certain at the gate.
 data Knowledge { certain: FactSet, possible: FactSet }
 
-pub data Analysis {
-  deltas: List<u8>,       // the headings' deltas, in the order of their places
-  delta_ends: List<Int>,  // where each one ends
-
+// Chapters are only analyzed as their places are asked for, so one chapter's deltas are held at
+// most.
+pub type Analysis {
   // For each reveal in a scene's body, whether its fact was short of certain until then.
-  is_news: List<Bool>,
+  pub readonly is_news: List<Bool>,
+  loop_facts: Groups,
+  at_gate: List<Verdict>,  // each fact's verdict at the next chapter's gate
+  next_chapter: Size = 0,
+  gate: Size = 0,  // this chapter's
+  chapter: Chapter,
+  sweep: Sweep = Sweep {},
+  writers: List<DeltaWriter>,  // for each of the chapter's nodes
 }
 
-pub fn analyze(story: Story, flow: Flow) -> Analysis {
+pub fn Analysis.new(story: Story, flow: Flow) -> Analysis {
   loop_facts = find_loop_facts(story, flow)
-  var analysis = Analysis {
-    deltas: [],
-    delta_ends: [],
-    is_news: List.filled(story.reveals.size, false),
-  }
 
   // The opening has no dominator, but a loop back to it can make facts possible there.
-  var at_gate = List.filled(story.fact_names.count(), Verdict.impossible)
+  var at_gate = List.filled(story.fact_count, Verdict.impossible), opening = DeltaWriter.new()
   for fact in loop_facts.at(0) { at_gate[fact] = :possible }
-
-  var opening = DeltaWriter.new()
   for fact, verdict in at_gate {
     if verdict is :possible {
       opening.add(Run { start: fact, end: fact + 1, is_certain: false })
     }
   }
 
-  analysis.add_delta(edit opening)
-
-  var chapter = Chapter { bits: List.filled(at_gate.size, nothing) }, sweep = Sweep {}
-  var writers = List<DeltaWriter>()
-  for number, gate in flow.gates {
-    chapter.load(story, flow, loop_facts, gate, flow.gates.get(number + 1), at_gate)
-    writers.grow_to(chapter.size(), DeltaWriter.new())
-    for batch in 0..chapter.facts.size.ceil_div(batch_size) {
-      sweep.run(chapter, batch, edit at_gate, edit analysis.is_news, edit writers)
-    }
-
-    for edit writer in writers[1..chapter.size()] { analysis.add_delta(edit writer) }
+  Analysis {
+    is_news: List.filled(story.reveals.size, false),
+    loop_facts,
+    at_gate,
+    chapter: Chapter { bits: List.filled(story.fact_count, nothing) },
+    writers: [opening],
   }
-
-  analysis
 }
 
-pub fn Analysis.delta_at(self, place: Int) -> [u8] {
-  @deltas[if place == 0 { 0 } else { @delta_ends[place - 1] }..@delta_ends[place]]
+// Adds the delta of a place's heading to `deltas`, and settles `is_news` for its body. Each place
+// has to be visited once, in order.
+pub inline fn Analysis.visit(
+  edit self,
+  story: Story,
+  flow: Flow,
+  place: Size,
+  edit deltas: List<u8>,
+) {
+  @writers[place - @gate].move_to(edit deltas)
+  if flow.gates.get(@next_chapter) == u32(place) { @analyze_next_chapter(story, flow) }
 }
 
-fn Analysis.add_delta(edit self, edit writer: DeltaWriter) {
-  writer.move_to(edit @deltas)
-  @delta_ends.push(@deltas.size)
+fn Analysis.analyze_next_chapter(edit self, story: Story, flow: Flow) {
+  gate = flow.gates[@next_chapter]
+  (@gate, @next_chapter) = (gate, @next_chapter + 1)
+  @chapter.load(story, flow, @loop_facts, gate, flow.gates.get(@next_chapter), @at_gate)
+  @writers.grow_to(@chapter.size(), DeltaWriter.new())
+  for batch in 0..@chapter.facts.size.ceil_div(batch_size) {
+    @sweep.run(@chapter, batch, edit @at_gate, edit @is_news, edit @writers)
+  }
 }
 
 // A route can go all around a loop before any of its lines, so whatever the loop reveals is
@@ -82,7 +87,7 @@ fn find_loop_facts(story: Story, flow: Flow) -> Groups {
     place = flow.scene_places[found.scene]
     if place == nothing { continue }
 
-    choice = found.position - story.scenes[found.scene].body_size
+    choice = Int(found.position) - story.scenes[found.scene].body_size
     targets = story.choices.at(found.scene)
     ways_on = if choice < 0 { targets } else { targets[choice..choice + 1] }
     region = flow.places[place].region
@@ -152,7 +157,7 @@ fn Chapter.load(
 
     scene = story.scenes[place.scene]
     for offset, found in story.reveals_in(place.scene) {
-      choice = found.position - scene.body_size
+      choice = Int(found.position) - scene.body_size
       @events.push(Event {
         kind: if choice >= 0 {
           :choice

@@ -7,18 +7,19 @@ import ./v1/story as plain_story
 // Checks each heading's delta against the plain analysis, and each reveal against the model.
 fn check_against(model: Model) {
   source = model.source()
-  parsed = story.parse(source)
+  (parsed, _) = story.parse(source)
   flow = Flow.of(parsed.choices)
-  analysis = analyze(parsed, flow)
+  var analysis = Analysis.new(parsed, flow)
 
   plain = plain_story.parse(source)
   passages = plain_flow.Flow.of(plain.exits)
   plain_deltas = plain_analysis.find_deltas(passages, plain.revealers)
   for place, here in flow.places {
+    var delta = List<u8>()
+    analysis.visit(parsed, flow, place, edit delta)
     heading = plain.scene_starts[here.scene]
     passage = plain.passage_starts.partition_point(start => start < heading)
-    expect passages.places[passage].map(found => plain_deltas[found][..])
-      == analysis.delta_at(place)
+    expect passages.places[passage].map(found => plain_deltas[found][..]) == delta[..]
   }
 
   for number, found in parsed.reveals {
@@ -45,6 +46,6 @@ test "and in large tangles of loops" {
 test "and in long stories with many chapters" {
   set_time_limit(120s)
   models = List.filled_by(60, seed => random_story(seed, max_scenes: 60, near_chance: 0.95))
-  expect models.count(model => Flow.of(story.parse(model.source()).choices).gates.size > 3) > 10
+  expect models.count(model => Flow.of(story.parse(model.source()).0.choices).gates.size > 3) > 10
   for model in models { check_against(model) }
 }

@@ -1,12 +1,10 @@
 // Makes a story's index as the story is read. The module `index` reads it.
-import ./analysis
 import ./columns { Column, Writer }
 import ./dominators { nothing }
 import ./flow { Flow }
 import ./groups { Groups }
-import ./names { Names }
 import ./records { Records, Snapshots }
-import ./story { Parser, Story }
+import ./story { Outline, Parser, Story }
 
 // What to tell the person who asked for an index.
 pub data Summary {
@@ -39,18 +37,16 @@ pub fn Indexer.add<E>(edit self, piece: [u8], out: fn([u8]) fails E) {
 // text isn't a story.
 pub fn Indexer.finish<E>(take self, max_deltas: Size, out: fn([u8]) fails E) -> Summary {
   Indexer { parser, writer: started } = take self
-  var writer = started, story = parser.finish()
-  add_scenes(edit writer, story, out)
-  add_facts(edit writer, story, out)
-  add_marks(edit writer, story, out)
+  var writer = started
+  (story, outline) = parser.finish()
+  add_outline(edit writer, outline, out)
+  add_graph(edit writer, story, out)
 
-  // The scenes' names are in the file now, and the analysis can use their memory.
-  story.scene_names = Names.new()
   flow = Flow.of(story.choices)
   add_dominators(edit writer, story, flow, out)
 
-  records = Records.of(story, flow, analysis.analyze(story, flow))
-  snapshots = records.snapshots(story.fact_names.count(), max_deltas)
+  records = Records.of(story, flow)
+  snapshots = records.snapshots(story.fact_count, max_deltas)
   add_records(edit writer, records, snapshots, out)
   writer.finish(out)
 
@@ -64,32 +60,53 @@ pub fn Indexer.finish<E>(take self, max_deltas: Size, out: fn([u8]) fails E) -> 
     lines,
     unreachable_lines,
     scenes: story.scenes.size,
-    facts: story.fact_names.count(),
+    facts: story.fact_count,
     delta_bytes: records.deltas.size,
     snapshots: snapshots.count,
     snapshot_bytes: snapshots.bytes.size,
   }
 }
 
-fn add_scenes<E>(edit writer: Writer, story: Story, out: fn([u8]) fails E) {
-  scenes = story.scenes
-  add_each(edit writer, :scene_offsets, scenes, scene => scene.offset, out)
-  add_each(edit writer, :scene_numbers, scenes, scene => scene.number, out)
-  add_each(edit writer, :body_sizes, scenes, scene => scene.body_size, out)
-  add_each(edit writer, :bytes_to_choices, scenes, scene => scene.bytes_to_choices, out)
-  add_each(edit writer, :numbers_to_choices, scenes, scene => scene.numbers_to_choices, out)
+// This takes the outline, so that the analysis can have its memory.
+fn add_outline<E>(edit writer: Writer, take outline: Outline, out: fn([u8]) fails E) {
+  headings = outline.headings
+  add_each(edit writer, :scene_offsets, headings, heading => heading.offset, out)
+  add_each(edit writer, :scene_numbers, headings, heading => heading.number, out)
+  add_each(edit writer, :bytes_to_choices, headings, heading => heading.bytes_to_choices, out)
+  add_each(edit writer, :numbers_to_choices, headings, heading => heading.numbers_to_choices, out)
+
+  add_each(edit writer, :mark_scenes, outline.marks, mark => mark.scene, out)
+  add_each(edit writer, :mark_positions, outline.marks, mark => mark.position, out)
+  add_each(edit writer, :mark_offsets, outline.marks, mark => mark.offset, out)
+  add_each(edit writer, :mark_numbers, outline.marks, mark => mark.number, out)
+
+  // A free slot has entry 0, so looking the entries up in this list needs no branch.
+  outline.named_scenes.insert(0, 0)
+  scenes = outline.scene_names
+  add_each(edit writer, :scene_slots, scenes.slots, slot => outline.named_scenes[slot.entry], out)
+  add_each(edit writer, :scene_name_starts, headings, heading => scenes.starts[heading.name], out)
+  add_each(edit writer, :scene_name_sizes, headings, heading => scenes.at(heading.name).size, out)
+  writer.add_bytes(:scene_names, scenes.bytes, out)
+
+  facts = outline.fact_names
+  add_each(edit writer, :fact_slots, facts.slots, slot => slot.entry, out)
+  writer.add_numbers(:fact_name_starts, facts.count(), fact => facts.starts[fact], out)
+  writer.add_numbers(:fact_name_sizes, facts.count(), fact => facts.at(fact).size, out)
+  writer.add_bytes(:fact_names, facts.bytes, out)
+}
+
+fn add_graph<E>(edit writer: Writer, story: Story, out: fn([u8]) fails E) {
+  add_each(edit writer, :body_sizes, story.scenes, scene => scene.body_size, out)
   add_list(edit writer, :passage_counts, count_passages(story), out)
   add_list(edit writer, :choice_starts, story.choices.starts, out)
   add_list(edit writer, :choice_targets, story.choices.items, out)
 
-  names = story.scene_names
-  add_each(edit writer, :scene_name_starts, scenes, scene => names.starts[scene.name], out)
-  add_each(edit writer, :scene_name_sizes, scenes, scene => names.at(scene.name).size, out)
-  writer.add_bytes(:scene_names, names.bytes, out)
-
-  // A free slot has entry 0, so looking the entries up in this list needs no branch.
-  entries = [u32(0)] + story.named_scenes.map(scene => scene + 1)
-  add_each(edit writer, :scene_slots, names.slots, slot => entries[slot.entry], out)
+  reveals = story.reveals
+  by_fact =
+    Groups.of_pairs(story.fact_count, List.filled_by(reveals.size, n => (reveals[n].fact, u32(n))))
+  add_list(edit writer, :reveal_starts, by_fact.starts, out)
+  add_each(edit writer, :reveal_scenes, by_fact.items, n => reveals[n].scene, out)
+  add_each(edit writer, :reveal_positions, by_fact.items, n => reveals[n].position, out)
 }
 
 // A *passage* is a run of lines of which only the last can reveal anything.
@@ -107,45 +124,22 @@ fn count_passages(story: Story) -> List<u32> {
   counts
 }
 
-fn add_facts<E>(edit writer: Writer, story: Story, out: fn([u8]) fails E) {
-  names = story.fact_names
-  writer.add_numbers(:fact_name_starts, names.count(), fact => names.starts[fact], out)
-  writer.add_numbers(:fact_name_sizes, names.count(), fact => names.at(fact).size, out)
-  writer.add_bytes(:fact_names, names.bytes, out)
-  add_each(edit writer, :fact_slots, names.slots, slot => slot.entry, out)
-
-  reveals = story.reveals
-  by_fact =
-    Groups.of_pairs(names.count(), List.filled_by(reveals.size, n => (reveals[n].fact, u32(n))))
-  add_list(edit writer, :reveal_starts, by_fact.starts, out)
-  add_each(edit writer, :reveal_scenes, by_fact.items, n => reveals[n].scene, out)
-  add_each(edit writer, :reveal_positions, by_fact.items, n => reveals[n].position, out)
-}
-
-fn add_marks<E>(edit writer: Writer, story: Story, out: fn([u8]) fails E) {
-  add_each(edit writer, :mark_scenes, story.marks, mark => mark.scene, out)
-  add_each(edit writer, :mark_positions, story.marks, mark => mark.position, out)
-  add_each(edit writer, :mark_offsets, story.marks, mark => mark.offset, out)
-  add_each(edit writer, :mark_numbers, story.marks, mark => mark.number, out)
-}
-
 // A heading's dominator is its one way in, or else the last line in the body of its scene's.
 fn add_dominators<E>(edit writer: Writer, story: Story, flow: Flow, out: fn([u8]) fails E) {
-  var scenes = List.filled(story.scenes.size, u32(0)), positions = List.filled(story.scenes.size, 0)
+  var lines = List.filled(story.scenes.size, (u32(0), u32(0)))
   for place in flow.places[1..] {
     above = flow.places[place.dominator].scene
-    choice = if place.only_way_in == nothing {
-      -1
+    past_body = if place.only_way_in == nothing {
+      0
     } else {
-      Int(place.only_way_in) - story.choices.starts[above]
+      place.only_way_in + 1 - story.choices.starts[above]
     }
 
-    scenes[place.scene] = above
-    positions[place.scene] = choice + story.scenes[above].body_size
+    lines[place.scene] = (above, story.scenes[above].body_size - 1 + past_body)
   }
 
-  add_list(edit writer, :dominator_scenes, scenes, out)
-  add_each(edit writer, :dominator_positions, positions, position => position, out)
+  add_each(edit writer, :dominator_scenes, lines, line => line.0, out)
+  add_each(edit writer, :dominator_positions, lines, line => line.1, out)
 }
 
 fn add_records<E>(edit writer: Writer, all: Records, snapshots: Snapshots, out: fn([u8]) fails E) {
@@ -162,8 +156,8 @@ fn add_records<E>(edit writer: Writer, all: Records, snapshots: Snapshots, out: 
   add_each(edit writer, :record_bases, all.records, record => record.base, out)
   add_each(edit writer, :record_positions, all.records, record => record.position, out)
   add_list(edit writer, :record_snapshots, snapshots.numbers, out)
-  add_each(edit writer, :delta_starts, all.records, record => record.delta_start, out)
-  add_each(edit writer, :delta_sizes, all.records, record => record.delta_size, out)
+  writer.add_numbers(:delta_starts, all.records.size, record => all.delta_start(record), out)
+  writer.add_numbers(:delta_sizes, all.records.size, record => all.delta(record).size, out)
   writer.add_bytes(:deltas, all.deltas, out)
   writer.add_bytes(:snapshots, snapshots.bytes, out)
 }

@@ -12,9 +12,9 @@ import ./verdicts { DeltaWriter, Run, read_delta }
 
 pub data Records { records: List<Record>, of_scene: List<SceneRecords>, deltas: List<u8> }
 
-// `base` is the earlier record that the delta is added to, and `position` is that of the record's
-// line in its scene.
-pub data Record { delta_start: Int, delta_size: Int, position: Int, base: u32 }
+// Its delta begins where the last record's ends, and is added to the earlier record `base`.
+// `position` is that of its line in its scene.
+pub data Record { delta_end: Int, position: u32, base: u32 }
 
 // The records that belong to a scene's own lines are those from `first` up to `end`.
 pub data SceneRecords {
@@ -24,20 +24,27 @@ pub data SceneRecords {
   end: u32 = 0,
 }
 
-pub fn Records.of(story: Story, flow: Flow, take analysis: Analysis) -> Records {
+pub fn Records.of(story: Story, flow: Flow) -> Records {
   var all = Records {
     records: [],
     of_scene: List.filled(story.scenes.size, SceneRecords {}),
-    deltas: take analysis.deltas,
+    deltas: [],
   }
 
-  var news = News {}, delta_start = 0
+  var analysis = Analysis.new(story, flow), news = News {}
   for place, here in flow.places {
-    delta_size = analysis.delta_ends[place] - delta_start
+    first = u32(all.records.size)
+    delta_start = all.deltas.size
+    analysis.visit(story, flow, place, edit all.deltas)
     base = if place == 0 { u32(0) } else { all.above_heading(story, flow, here) }
-    heading = Record { delta_start, delta_size, position: 0, base }
-    all.add_scene(story, here.scene, heading, analysis.is_news, edit news)
-    delta_start += delta_size
+    heading = if place == 0 or all.deltas.size > delta_start { all.add(0, base) } else { base }
+    first_choice = all.add_below_heading(story, here.scene, heading, analysis.is_news, edit news)
+    all.of_scene[here.scene] = SceneRecords {
+      heading,
+      first,
+      first_choice,
+      end: u32(all.records.size),
+    }
   }
 
   all
@@ -46,18 +53,16 @@ pub fn Records.of(story: Story, flow: Flow, take analysis: Analysis) -> Records 
 // The facts that one line makes certain.
 type News { facts: List<u32> = [], writer: DeltaWriter = DeltaWriter.new() }
 
-// Adds the records of a scene's lines. What a line reveals is news to the next line of
-// prose, or else to each choice.
-inline fn Records.add_scene(
+// What a line reveals is news to the next line of prose, or else to each choice. Adds those lines'
+// records, and returns where the choices' begin.
+inline fn Records.add_below_heading(
   edit self,
   story: Story,
   scene: Int,
-  at_heading: Record,
+  heading: u32,
   is_news: [Bool],
   edit news: News,
-) {
-  first = u32(@records.size)
-  heading = if first == 0 or at_heading.delta_size > 0 { @add(at_heading) } else { at_heading.base }
+) -> u32 {
   var base = heading, first_choice = u32(@records.size)
   reveals = story.reveals_in(scene)
   for number, found in reveals {
@@ -70,27 +75,29 @@ inline fn Records.add_scene(
       base = @add_news(edit news, next, base)
       first_choice = base + 1
     } else {
-      for position in next..story.scene_size(scene) { _ = @add_news(edit news, position, base) }
+      for position in next..u32(story.scene_size(scene)) {
+        _ = @add_news(edit news, position, base)
+      }
     }
 
     news.facts.clear()
   }
 
-  @of_scene[scene] = SceneRecords { heading, first, first_choice, end: u32(@records.size) }
+  first_choice
 }
 
-fn Records.add_news(edit self, edit news: News, position: Int, base: u32) -> u32 {
-  delta_start = @deltas.size
+fn Records.add_news(edit self, edit news: News, position: u32, base: u32) -> u32 {
   for fact in news.facts {
     news.writer.add(Run { start: fact, end: Int(fact) + 1, is_certain: true })
   }
 
   news.writer.move_to(edit @deltas)
-  @add(Record { delta_start, delta_size: @deltas.size - delta_start, position, base })
+  @add(position, base)
 }
 
-inline fn Records.add(edit self, record: Record) -> u32 {
-  @records.push(record)
+// Adds the record of the delta that has just been added.
+inline fn Records.add(edit self, position: u32, base: u32) -> u32 {
+  @records.push(Record { delta_end: @deltas.size, position, base })
   u32(@records.size - 1)
 }
 
@@ -166,6 +173,10 @@ fn Records.add_snapshot(self, record: Int, fact_count: Size, edit snapshots: Sna
   snapshots.numbers[record] = snapshots.count
 }
 
-fn Records.delta(self, record: Int) -> [u8] {
-  @deltas[@records[record].delta_start..].first_items(@records[record].delta_size)
+pub inline fn Records.delta_start(self, record: Int) -> Int {
+  if record == 0 { 0 } else { @records[record - 1].delta_end }
+}
+
+pub inline fn Records.delta(self, record: Int) -> [u8] {
+  @deltas[@delta_start(record)..@records[record].delta_end]
 }

@@ -1,4 +1,3 @@
-import ./analysis
 import ./model { random_story }
 import ./story
 import ./v1/indexer as plain_indexer
@@ -11,8 +10,7 @@ fn chain_length(bases: [Int], chosen: [Int], start: Int) -> Int {
 }
 
 fn choose(bases: [Int], max_deltas: Size) -> List<Int> {
-  records =
-    bases.map(base => Record { delta_start: 0, delta_size: 0, position: 0, base: u32(base) })
+  records = bases.map(base => Record { delta_end: 0, position: 0, base: u32(base) })
   choose_snapshots(records, max_deltas)
 }
 
@@ -34,10 +32,10 @@ test "a hub's choices share one snapshot" {
 
 test "as much is stored as the plain indexer stores" (seed: Int, max_deltas: SmallLimit) {
   source = random_story(seed, max_scenes: 30).source()
-  parsed = story.parse(source)
+  (parsed, _) = story.parse(source)
   flow = Flow.of(parsed.choices)
-  records = Records.of(parsed, flow, analysis.analyze(parsed, flow))
-  snapshots = records.snapshots(parsed.fact_names.count(), max_deltas)
+  records = Records.of(parsed, flow)
+  snapshots = records.snapshots(parsed.fact_count, max_deltas)
 
   plain = plain_indexer.build(plain_story.parse(source), max_deltas)
   expect records.deltas.size == plain.delta_bytes

@@ -15,20 +15,20 @@ import ./mistakes { Mistake, Problem }
 import ./names { Names }
 import ./syntax
 
-// `offset` is where the heading is in the file, and `number` its line there, as an editor shows it.
-pub data Scene {
+pub data Scene { body_size: u32 = 0, first_reveal: u32 }
+
+// `offset` is where a heading is in the file, and `number` its line there, as an editor shows it.
+pub data Heading {
   offset: Int,
   number: Int,
-  body_size: u32 = 0,
   name: u32 = 0,
-  first_reveal: u32,
 
-  // How far below the heading the first choice is, or 0 if there's none or it's too far for these.
+  // How far below it the first choice is, or 0 if there's none or it's too far for these.
   bytes_to_choices: u16 = 0,
   numbers_to_choices: u16 = 0,
 }
 
-pub data Reveal { position: Int, scene: u32, fact: u32 }
+pub data Reveal { position: u32, scene: u32, fact: u32 }
 
 // Where a line of a long scene is, so that a lookup doesn't have to read on from the heading.
 pub data Mark { scene: Int, position: Int, offset: Int, number: Int }
@@ -36,13 +36,20 @@ pub data Mark { scene: Int, position: Int, offset: Int, number: Int }
 // Every line begins within this many bytes of a heading or a mark.
 pub const mark_spacing = 2048
 
+// What the analysis needs.
 pub data Story {
   scenes: List<Scene>,
   choices: Groups,  // for each scene, the scenes that its choices lead to
   reveals: List<Reveal>,
+  fact_count: Size,
+}
+
+// What a lookup needs, to find a line or a name.
+pub data Outline {
+  headings: List<Heading>,
   marks: List<Mark>,
   scene_names: Names,       // numbered by their first mention, which may be in a choice
-  named_scenes: List<u32>,  // the scene that has each of those names
+  named_scenes: List<u32>,  // 1 more than the scene that has each of those names
   fact_names: Names,
 }
 
@@ -57,7 +64,7 @@ pub fn Story.scene_size(self, scene: Int) -> Int {
 }
 
 // Fails with a `Mistake` if the text isn't a story.
-pub fn parse(source: [u8]) -> Story {
+pub fn parse(source: [u8]) -> (Story, Outline) {
   var parser = Parser.new()
   parser.add(source)
   parser.finish()
@@ -69,12 +76,14 @@ pub type Parser {
   number: Int = 1,  // and its number
   mistake: Mistake? = none,
   scenes: List<Scene> = [],
+  headings: List<Heading> = [],
   choice_starts: List<u32> = [],
   targets: List<u32> = [],  // names, since the scene may be further down
   reveals: List<Reveal> = [],
   marks: List<Mark> = [],
   scene_names: Names = Names.new(),
-  named: List<Named> = [],
+  named_scenes: List<u32> = [],    // 0 until the name's heading is found
+  first_mentions: List<Int> = [],  // each name's line number
   fact_names: Names = Names.new(),
   scene_size: Int = 0,  // the lines so far in the last scene
   is_in_body: Bool = false,
@@ -83,9 +92,6 @@ pub type Parser {
   next_mark: Int = 0,
   plain_prose_until: Int = 0,  // prose before this offset is allowed, and needs no mark
 }
-
-// What's known so far of a scene's name.
-type Named = scene(u32) | first_chosen_at(Int)
 
 pub fn Parser.new() -> Parser { Parser {} }
 
@@ -104,34 +110,35 @@ pub fn Parser.add(edit self, piece: [u8]) {
   @unfinished_line.extend(piece[last_break + 1..])
 }
 
-pub fn Parser.finish(take self) -> Story {
+pub fn Parser.finish(take self) -> (Story, Outline) {
   @add("\n")
   if @mistake is some(mistake) { fail mistake }
   if @scenes.is_empty() { fail Mistake { line_number: 1, problem: :no_scene } }
   @end_body()
 
-  var named_scenes = List.filled(@named.size, u32(0))
-  for name, named in @named {
-    named_scenes[name] = match named {
-      :scene(scene) => scene
-      :first_chosen_at(line_number) => fail Mistake {
-        line_number,
-        problem: :unknown_scene(@scene_names.at(name).utf8_lossy()),
-      }
-    }
+  if @named_scenes.find(0) is some(name) {
+    problem = Problem.unknown_scene(@scene_names.at(name).utf8_lossy())
+    fail Mistake { line_number: @first_mentions[name], problem }
   }
 
-  for edit target in @targets { target = named_scenes[target] }
+  for edit target in @targets { target = @named_scenes[target] - 1 }
   @choice_starts.push(u32(@targets.size))
-  Story {
+  story = Story {
     scenes: @scenes,
     choices: Groups { starts: @choice_starts, items: @targets },
     reveals: @reveals,
+    fact_count: @fact_names.count(),
+  }
+
+  outline = Outline {
+    headings: @headings,
     marks: @marks,
     scene_names: @scene_names,
-    named_scenes,
+    named_scenes: @named_scenes,
     fact_names: @fact_names,
   }
+
+  (story, outline)
 }
 
 fn Parser.add_whole_lines(edit self, text: [u8]) {
@@ -159,7 +166,7 @@ const block_size = 4096
 // A name in a line. Looking one up has to wait for memory, so a block's are looked up together.
 data Mention { name: [u8], number: Int, hash: u32, kind: MentionKind }
 
-type MentionKind = heading(scene: u32) | choice | fact(position: Int, scene: u32)
+type MentionKind = heading(scene: u32) | choice | fact(position: u32, scene: u32)
 
 simd fn Parser.add_lines(edit self, text: [u8]) {
   var breaks = [u16(0); block_size + 64], mentions = List<Mention>()
@@ -279,7 +286,8 @@ inline fn Parser.add_heading(edit self, name: [u8], edit mentions: List<Mention>
   @end_body()
   hash = @scene_names.prepare(name)
   mentions.push(Mention { name, number: @number, hash, kind: :heading(u32(@scenes.size)) })
-  @scenes.push(Scene { offset: @offset, number: @number, first_reveal: @reveal_count })
+  @scenes.push(Scene { first_reveal: @reveal_count })
+  @headings.push(Heading { offset: @offset, number: @number })
   @choice_starts.push(@choice_count)
   @scene_size = 1
   @is_in_body = true
@@ -292,9 +300,9 @@ inline fn Parser.add_choice(edit self, name: [u8], edit mentions: List<Mention>)
 
   mentions.push(Mention { name, number: @number, hash: @scene_names.prepare(name), kind: :choice })
   @choice_count += 1
-  edit scene = @scenes[@scenes.size - 1]
-  if @is_in_body and u16.of(@offset - scene.offset) is some(bytes) {
-    (scene.bytes_to_choices, scene.numbers_to_choices) = (bytes, u16(@number - scene.number))
+  edit heading = @headings[@headings.size - 1]
+  if @is_in_body and u16.of(@offset - heading.offset) is some(bytes) {
+    (heading.bytes_to_choices, heading.numbers_to_choices) = (bytes, u16(@number - heading.number))
   }
 
   @end_body()
@@ -308,7 +316,7 @@ fn Parser.add_reveals(edit self, names: [u8], edit mentions: List<Mention>) {
 
   for word in names.words() {
     name = syntax.trimmed(word)
-    kind = MentionKind.fact(@scene_size - 1, u32(@scenes.size - 1))
+    kind = MentionKind.fact(u32(@scene_size - 1), u32(@scenes.size - 1))
     mentions.push(Mention { name, number: @number, hash: @fact_names.prepare(name), kind })
     @reveal_count += 1
   }
@@ -339,14 +347,14 @@ fn Parser.look_up(edit self, mentions: [Mention]) {
       }
       :heading(scene) => {
         name = @scene_name(mention)
-        if replace(edit @named[name], :scene(scene)) is :scene(_) {
+        if replace(edit @named_scenes[name], scene + 1) != 0 {
           fail Mistake {
             line_number: mention.number,
             problem: :repeated_scene(mention.name.utf8_lossy()),
           }
         }
 
-        @scenes[scene].name = name
+        @headings[scene].name = name
       }
       :fact(position, scene) => {
         old_count = @fact_names.count()
@@ -360,9 +368,10 @@ fn Parser.look_up(edit self, mentions: [Mention]) {
 
 inline fn Parser.scene_name(edit self, mention: Mention) -> u32 {
   name = @scene_names.number_of(mention.name, mention.hash)
-  if name == @named.size {
+  if name == @named_scenes.size {
     check_name(mention)
-    @named.push(:first_chosen_at(mention.number))
+    @named_scenes.push(0)
+    @first_mentions.push(mention.number)
   }
 
   name

@@ -2,7 +2,7 @@ import random
 import ./v1/story as plain
 
 test "scenes, choices and reveals are numbered in the order of the text" {
-  story = parse("""
+  (story, outline) = parse("""
     # A comment
     == road
     It rains.
@@ -16,18 +16,18 @@ test "scenes, choices and reveals are numbered in the order of the text" {
       + cold
     """)
 
-  expect story.scenes.map(scene => (scene.number, scene.body_size)) == [(2, 3), (10, 1)]
+  expect outline.headings.map(heading => heading.number) == [2, 10]
+  expect story.scenes.map(scene => scene.body_size) == [3, 1]
   expect story.choices == Groups { starts: [0, 2, 2], items: [1, 0] }
-  expect story.reveals_in(0).map(found => (found.position, Int(found.fact)))
-    == [(1, 0), (1, 1), (3, 2)]
+  expect story.reveals_in(0).map(found => (found.position, found.fact)) == [(1, 0), (1, 1), (3, 2)]
   expect story.reveals_in(1) == [Reveal { position: 0, scene: 1, fact: 1 }]
 }
 
 test "a long scene has marks, which say where its lines are" {
   source = "\u{feff}== a\n" + "Some prose.\n\n".repeat(400) + "-> a: Again\n".repeat(400)
-  story = parse(source)
-  expect story.scenes[0].offset == 3 and story.marks.size == source.size / mark_spacing
-  for mark in story.marks {
+  (_, outline) = parse(source)
+  expect outline.headings[0].offset == 3 and outline.marks.size == source.size / mark_spacing
+  for mark in outline.marks {
     expect mark.number == 1 + count_breaks(source[..mark.offset])
     expect mark.position == source[..mark.offset].lines().count(line => not line.is_empty())
   }
@@ -56,7 +56,7 @@ fn read_plainly(source: [u8]) -> Reading {
 }
 
 fn read_in_pieces(source: [u8], piece_size: Int) -> Reading {
-  story = {
+  (story, outline) = {
     var parser = Parser.new()
     for piece in source.chunks(piece_size) { parser.add(piece) }
     parser.finish()
@@ -65,11 +65,11 @@ fn read_in_pieces(source: [u8], piece_size: Int) -> Reading {
   }
 
   scenes = List.filled_by(story.scenes.size, n => {
-    scene = story.scenes[n]
-    (story.scene_names.at(scene.name).utf8_lossy(), scene.number, story.scene_size(n))
+    heading = outline.headings[n]
+    (outline.scene_names.at(heading.name).utf8_lossy(), heading.number, story.scene_size(n))
   })
 
-  facts = story.fact_names
+  facts = outline.fact_names
   :story(scenes, List.filled_by(facts.count(), fact => facts.at(fact).utf8_lossy()))
 }
 
