@@ -53,7 +53,13 @@ data BackEdge { source: u32, previous: u32 }
 // `reach` is the lowest rank in an unfinished region that the search has led to from here.
 data Frame { rank: u32, reach: u32, next_edge: u32, end_edge: u32 }
 
-fn Search.new(node_count: Size) -> Search { Search { ranks: List.filled(node_count, nothing) } }
+fn Search.new(node_count: Size) -> Search {
+  var search = Search { ranks: List.filled(node_count, nothing) }
+  search.ranked.reserve_exact(node_count)
+  search.order.reserve_exact(node_count)
+  search.forest.reserve_exact(node_count)
+  search
+}
 
 // This is Tarjan's algorithm for the regions, which it finishes from last to first.
 fn Search.explore(edit self, exits: Groups) {

@@ -49,10 +49,15 @@ fn Names.add(edit self, name: [u8], hash: u32, at: Int) -> u32 {
 }
 
 fn Names.grow(edit self) {
-  var slots = List.filled(2 * @slots.size, Slot {})
-  for slot in @slots {
-    if slot.entry == 0 { continue }
+  // Which slots are free can't be predicted, so the rest are first packed with no branch.
+  var used = 0
+  for at in 0..@slots.size {
+    @slots[used] = @slots[at]
+    used += Int(@slots[used].entry != 0)
+  }
 
+  var slots = List.filled(2 * @slots.size, Slot {})
+  for slot in @slots[..used] {
     var at = slot_for(slot.hash, slots.size)
     while slots[at].entry != 0 { at = next_slot(at, slots.size) }
     slots[at] = slot

@@ -3,7 +3,7 @@
 //
 // The file has the contents, and then the CRC-32C of each 1,024 bytes of them, little-endian. The
 // last page may be shorter. A checksum starts from its page's number, so a page in the wrong place
-// is caught too. Keeping them apart lets the contents be written and read with no copying.
+// is caught too. Keeping them apart lets the contents be written and read in place.
 must only panic explicitly
 
 import crc
@@ -13,8 +13,8 @@ import ./damage { Damaged }
 pub const page_size = 1024
 const checksum_size = 4
 
-// The bytes that go to the file at once. `io.save_with` doesn't copy a piece as large as this.
-pub const piece_size = 256 * page_size
+// The bytes that go to the file at once. A piece stays in the cache from its read to its write.
+pub const piece_size = 64 * page_size
 
 // Each call passes any bytes that are ready for the file to `out`. `size` counts the contents.
 pub type Writer { pub readonly size: Size = 0, pending: List<u8> = [], checksums: List<u8> = [] }
