@@ -9,6 +9,7 @@
 // Headings, prose and choices are the story's *lines*, and a line's *position* counts from its
 // scene's heading, which has 0. The heading and the prose are the scene's *body*. Scenes, choices
 // and facts are numbered from 0, in the order of the text.
+import hint
 import masks
 import ./groups { Groups }
 import ./mistakes { Mistake, Problem }
@@ -201,8 +202,10 @@ const is_plain_prose: List<Bool> =
   List.filled_by(256, byte => '!' <= u8(byte) <= '~' and u8(byte) is not '#' | '=' | '-' | '+')
 
 // Lists where a block's line feeds are, and returns their count.
-inline fn find_breaks(block: [u8], edit breaks: [u16; block_size + 64]) -> Size {
+simd fn find_breaks(block: [u8], edit breaks: [u16; block_size + 64]) -> Size {
   require block.size <= block_size
+
+  hint.no_inline()  // By itself, it gets a version for AVX-512.
 
   var count: Size = 0, at: Size = 0
   while at + 64 <= block.size {
