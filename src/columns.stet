@@ -7,7 +7,6 @@
 //     the rest    the checksums that the module `pages` adds
 must only panic explicitly
 
-import arrays
 import io
 import ./damage { Damaged }
 import ./output
@@ -147,8 +146,9 @@ pub fn Reader.open(take file: io.File) -> Reader {
   directory = window.bytes.last_items(directory_size)
   if directory.size != directory_size { panic("a window has what was loaded") }
 
-  views = arrays.map(Column.all, column => {
-    at = Int(column) * entry_size
+  var views = [View { entry: Entry {} }; Column.all.size]
+  for column in 0..views.size {
+    at = column * entry_size
     entry = Entry {
       start: to_size(directory.load_le64(at), max_width),
       count: to_size(directory.load_le64(at + max_width), max_width),
@@ -156,8 +156,8 @@ pub fn Reader.open(take file: io.File) -> Reader {
     }
 
     if entry.start + entry.count * entry.width > directory_start { fail Damaged {} }
-    View { entry }
-  })
+    views[column].entry = entry
+  }
 
   Reader { pages, views }
 }

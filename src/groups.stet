@@ -21,6 +21,8 @@ pub fn Groups.of_pairs(key_count: Size, pairs: [(u32, u32)]) -> Groups {
 
 // Says whether a file's copy of these fields makes a graph, whose items are all keys.
 pub fn Groups.is_graph(self) -> Bool {
+  claim never panics
+
   @starts.first() == 0
     and @starts.last().map(last => Int(last)) == @items.size
     and @starts.is_sorted()

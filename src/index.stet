@@ -173,6 +173,10 @@ fn Index.graph(edit self, reveals: [Spot]) -> Graph {
   passage_counts = @columns.all_numbers(:passage_counts)
   if not choices.is_graph() or passage_counts.size != choices.starts.size - 1 { fail Damaged {} }
 
+  // The search takes a step for each passage, and all but a scene's first follow a reveal.
+  passages = passage_counts.sum(count => i128(count))
+  if passages > passage_counts.size + @columns.count(:reveal_scenes) { fail Damaged {} }
+
   var is_revealing = List.filled(choices.items.size, false)
   var last_body: Size? = none
   for spot in reveals {

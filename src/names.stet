@@ -67,7 +67,11 @@ fn Names.grow(edit self) {
 }
 
 // Returns where the search for a name begins.
-pub fn first_slot(name: [u8], slot_count: Size) -> Size { slot_for(hash_of(name), slot_count) }
+pub fn first_slot(name: [u8], slot_count: Size) -> Size {
+  claim never panics  // The count comes from a file.
+
+  slot_for(hash_of(name), slot_count)
+}
 
 pub inline fn next_slot(slot: Size, slot_count: Size) -> Size {
   if slot + 1 < slot_count { slot + 1 } else { 0 }

@@ -1,4 +1,6 @@
 // Words the program's answers. Each is checked to be UTF-8, as its parts come from a file.
+must only panic explicitly
+
 import printf
 import ./damage { Damaged }
 import ./index { Index, Routes, Spot, Step }

@@ -9,7 +9,6 @@
 // Headings, prose and choices are the story's *lines*, and a line's *position* counts from its
 // scene's heading, which has 0. The heading and the prose are the scene's *body*. Scenes, choices
 // and facts are numbered from 0, in the order of the text.
-import hint
 import masks
 import ./groups { Groups }
 import ./mistakes { Mistake, Problem }
@@ -169,7 +168,7 @@ data Mention { name: [u8], number: Int, hash: u32, kind: MentionKind }
 
 type MentionKind = heading(scene: u32) | choice | fact(position: u32, scene: u32)
 
-simd fn Parser.add_lines(edit self, text: [u8]) {
+fn Parser.add_lines(edit self, text: [u8]) {
   var breaks = [u16(0); block_size + 64], mentions = List<Mention>()
   var start = 0, number = @number
   first_offset = @offset
@@ -204,8 +203,6 @@ const is_plain_prose: List<Bool> =
 // Lists where a block's line feeds are, and returns their count.
 simd fn find_breaks(block: [u8], edit breaks: [u16; block_size + 64]) -> Size {
   require block.size <= block_size
-
-  hint.no_inline()  // By itself, it gets a version for AVX-512.
 
   var count: Size = 0, at: Size = 0
   while at + 64 <= block.size {

@@ -25,6 +25,15 @@ expect_text out 'certain:'
 expect_exit 1 "$PROGRAM" ask index inn dead
 expect_text out 'possible:'
 
+# A story that isn't a plain file can't be read in pieces, and gives the same index.
+mkfifo pipe
+cat story > pipe &
+expect_exit 0 "$PROGRAM" index pipe -o piped
+cmp index piped
+
+expect_exit 0 "$PROGRAM" index story -o /dev/null
+expect_text out '3 scenes'
+
 ln -s story link
 expect_exit 2 "$PROGRAM" index story -o link
 expect_text err 'would overwrite the story'
