@@ -29,7 +29,12 @@
 - `SCENE:N` counts prose and choices, but not facts, comments or blank lines. The line numbers of
   those three are refused.
 - An example route is a shortest one, counting each heading, each choice, and each line of prose
-  that follows a reveal.
+  that follows a reveal. Of two that are equally short, it's the one with the earlier choice where
+  they part.
 - A lookup only notices damage in the pages that it reads, so one question may be refused while
   another is answered. `lines` may have printed some lines before it's refused.
+- A story can have up to about two billion scenes, and four billion choices, reveals, or lines in one
+  scene. Past that, the program panics.
+- An index in the first format gives the same answers as a new one. Earlier versions of the program
+  say that a new one isn't an index.
 - Control characters in a story's text, tabs included, are shown as U+FFFD.

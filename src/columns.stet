@@ -3,7 +3,7 @@
 //
 //     8 bytes     "knows", a zero, the format's version and a line feed
 //     most        the columns, starting with the story's text
-//     15 each     for each column, where it starts (7), how many numbers it has (7), their width (1)
+//     15 each     for each column, where it starts (7), its count of numbers (7), their width (1)
 //     the rest    the checksums that the module `pages` adds
 must only panic explicitly
 

@@ -1,4 +1,6 @@
 // The command line of `knows`. README.md describes it.
+//
+// Nothing here uses threads or tasks, since linking them in makes every `ask` start more slowly.
 import cli
 import io
 import system

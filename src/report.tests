@@ -61,7 +61,8 @@ test "and larger ones, where many routes are equally short" {
 test "and unusual text" {
   long_name = "a_scene_with_a_name_that_is_much_longer_than_its_column"
   compare_with_plain(concat([
-    "\u{feff}==château\r\n\u{a0} “Été”\u{3000}\r\n\t+ 秘密 秘密 b\r\nA\ttab, \u{7f} and \u{202e}.\n",
+    "\u{feff}==château\r\n\u{a0} “Été”\u{3000}\r\n\t+ 秘密 秘密 b\r\n",
+    "A\ttab, \u{7f} and \u{202e}.\n",
     "# {"long ".repeat(1000)}\n{"Long. ".repeat(1000)}\n{"Short.\n".repeat(105)}  + c\n",
     "-> {long_name}\u{a0}: Go\n+ b\n== {long_name}\n-> château",
   ]))
