@@ -8,7 +8,7 @@ import ./dominators { nothing }
 import ./flow { Flow, Place }
 import ./snapshot
 import ./story { Story }
-import ./verdicts { DeltaWriter, Run, read_delta }
+import ./verdicts { DeltaWriter, Run, Verdict, higher, read_delta, rise_in, rise_in_runs }
 
 pub data Records { records: List<Record>, of_scene: List<SceneRecords>, deltas: List<u8> }
 
@@ -22,6 +22,25 @@ pub data SceneRecords {
   first: u32 = 0,
   first_choice: u32 = 0,  // each choice has a record from here, unless this is `end`
   end: u32 = 0,
+}
+
+// The highest verdict that a fact has in a record's delta, or in those that it's added to.
+pub spec fn Records.verdict(self, record: Int, fact: Int) -> Verdict {
+  decreases record
+
+  if not 0 <= record < @records.size { return :impossible }
+
+  base = @records[record].base
+  higher(@rise(record, fact), if base < record { @verdict(base, fact) } else { :impossible })
+}
+
+// What a record's own delta says of a fact.
+pub spec fn Records.rise(self, record: Int, fact: Int) -> Verdict {
+  if not 0 <= record < @records.size { return :impossible }
+
+  start = if record == 0 { 0 } else { @records[record - 1].delta_end }
+  end = @records[record].delta_end
+  if 0 <= start <= end <= @deltas.size { rise_in(@deltas[start..end], fact) } else { :impossible }
 }
 
 pub fn Records.of(story: Story, flow: Flow) -> Records {
@@ -120,12 +139,56 @@ pub data Snapshots {
   count: u32 = 0,
 }
 
+// Says whether each snapshot has its record's verdict on every fact.
+spec fn Snapshots.agree_with(self, records: Records, fact_count: Size) -> Bool {
+  @numbers.size == records.records.size
+    and @bytes.size == @count * snapshot.size_for(fact_count)
+    and (every number in @numbers { number <= @count })
+    and every record, number in @numbers {
+      every fact in 0..fact_count {
+        if number > 0 {
+          @verdict(number - 1, fact_count, fact) == records.verdict(record, fact)
+        }
+      }
+    }
+}
+
+spec fn Snapshots.verdict(self, number: Int, fact_count: Size, fact: Int) -> Verdict {
+  start = number * snapshot.size_for(fact_count)
+  snapshot.verdict_of(@bytes, start * snapshot.facts_per_byte + fact)
+}
+
+// Counts the deltas from a record up to the nearest one that has a snapshot, or else the opening.
+spec fn chain_length(records: [Record], has_snapshot: [Bool], record: Int) -> Int {
+  decreases record
+
+  if not 0 <= record < records.size or has_snapshot.get(record) == true { return 0 }
+
+  base = records[record].base
+  if base < record { 1 + chain_length(records, has_snapshot, base) } else { 1 }
+}
+
 // Makes the snapshots that are needed for no lookup to read more than `max_deltas` deltas.
 pub fn Records.snapshots(self, fact_count: Size, max_deltas: Size) -> Snapshots {
+  require every record in 1..@records.size { @records[record].base < record }
+
+  claim result.agree_with(self, fact_count)
+
+  // No lookup reads a long chain, and that takes few snapshots.
+  claim every record in 0..@records.size {
+    fact_count == 0 or chain_length(@records, result.numbers.map(n => n > 0), record) <= max_deltas
+  }
+
+  claim result.count * (max_deltas + 1) <= @records.size
+
   var snapshots = Snapshots { numbers: List.filled(@records.size, 0) }
   if fact_count == 0 { return snapshots }
 
-  for record in choose_snapshots(@records, max_deltas) {
+  chosen = choose_snapshots(@records, max_deltas)
+  for done, record in chosen {
+    invariant snapshots.agree_with(self, fact_count) and snapshots.count == done
+    invariant every earlier in chosen[..done] { snapshots.numbers[earlier] > 0 }
+
     @add_snapshot(record, fact_count, edit snapshots)
   }
 
@@ -136,13 +199,44 @@ pub fn Records.snapshots(self, fact_count: Size, max_deltas: Size) -> Snapshots 
 // there's at most one snapshot for every `max_deltas + 1` records. Choosing by depth would be
 // simpler, but could give one to each of a hub's thousand choices.
 fn choose_snapshots(records: [Record], max_deltas: Size) -> List<Int> {
+  proved require every record in 1..records.size { records[record].base < record }
+  claim every record in result { 0 <= record < records.size }
+  claim every has_snapshot: List<Bool> {
+    if every record in result { has_snapshot.get(record) == true } {
+      every record in 0..records.size { chain_length(records, has_snapshot, record) <= max_deltas }
+    }
+  }
+
+  claim result.size * (max_deltas + 1) <= records.size
+
   // The most deltas that a lookup has read by the time that it gets to each record.
   var deltas_read = List.filled(records.size, u32(0)), chosen = List<Int>()
   for number, record in reverse records {
+    invariant every count in deltas_read { count <= max_deltas }
+    invariant every other in chosen { 0 <= other < records.size }
+    invariant every other in number..records.size {
+      chosen.has(other)
+        or if other == 0 {
+          deltas_read[0] < max_deltas
+        } else {
+          deltas_read[records[other].base] > deltas_read[other]
+        }
+    }
+
+    invariant deltas_read[..number].sum() + chosen.size * (max_deltas + 1) <= records.size - number
+
     if deltas_read[number] == max_deltas {
       chosen.push(number)
-    } else {
+    } else if number > 0 {
       deltas_read[record.base] = max(deltas_read[record.base], deltas_read[number] + 1)
+    }
+  }
+
+  prove every has_snapshot: List<Bool> {
+    if every record in chosen { has_snapshot.get(record) == true } {
+      every record in 0..records.size {
+        chain_length(records, has_snapshot, record) + deltas_read[record] <= max_deltas
+      }
     }
   }
 
@@ -152,12 +246,23 @@ fn choose_snapshots(records: [Record], max_deltas: Size) -> List<Int> {
 
 // Makes a record's snapshot, from its chain of deltas and the nearest of the earlier snapshots.
 fn Records.add_snapshot(self, record: Int, fact_count: Size, edit snapshots: Snapshots) {
+  proved require snapshots.agree_with(self, fact_count)
+  proved require every other in 1..@records.size { @records[other].base < other }
+  claim snapshots.agree_with(self, fact_count) and snapshots.count == old snapshots.count + 1
+  claim snapshots.numbers == (old snapshots.numbers).with_item_at(record, snapshots.count)
+
   size = snapshot.size_for(fact_count)
   start = snapshots.bytes.size
   snapshots.bytes.grow_by(size, 0)
 
   var runs = List<Run>(), link = record
+  spec blank = snapshots
   loop {
+    invariant identical(snapshots, blank)
+    invariant every fact in 0..fact_count {
+      higher(rise_in_runs(runs, fact), @verdict(link, fact)) == @verdict(record, fact)
+    }
+
     if snapshots.numbers[link] > 0 {
       snapshots.bytes.copy_items((Int(snapshots.numbers[link]) - 1) * size, start, size)
       break
@@ -168,7 +273,24 @@ fn Records.add_snapshot(self, record: Int, fact_count: Size, edit snapshots: Sna
     link = @records[link].base
   }
 
+  prove every fact in 0..fact_count {
+    higher(snapshot.verdict_of(snapshots.bytes[start..], fact), rise_in_runs(runs, fact))
+      == @verdict(record, fact)
+  }
+
   snapshot.add_delta(edit snapshots.bytes[start..], runs)
+  prove snapshots.bytes[..start] == old snapshots.bytes
+  prove every fact in 0..fact_count {
+    snapshots.verdict(snapshots.count, fact_count, fact) == @verdict(record, fact)
+  }
+
+  prove every number in 0..snapshots.count {
+    every fact in 0..fact_count {
+      snapshots.verdict(number, fact_count, fact)
+        == (old snapshots).verdict(number, fact_count, fact)
+    }
+  }
+
   snapshots.count += 1
   snapshots.numbers[record] = snapshots.count
 }

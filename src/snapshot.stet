@@ -3,7 +3,7 @@
 // and deltas can be added in any order.
 must only panic explicitly
 
-import ./verdicts { Run, Verdict }
+import ./verdicts { Run, Verdict, higher, rise_in_runs }
 
 // A fact's verdict is in byte `fact / facts_per_byte`.
 pub const facts_per_byte = 4
@@ -16,11 +16,35 @@ pub fn verdict_in(byte: u8, fact: Size) -> Verdict {
   if bits & 0b10 != 0 { :certain } else if bits & 0b01 != 0 { :possible } else { :impossible }
 }
 
+// What a snapshot says of a fact.
+pub spec fn verdict_of(snapshot: [u8], fact: Int) -> Verdict {
+  if not 0 <= fact < snapshot.size * facts_per_byte { return :impossible }
+  verdict_in(snapshot[fact / facts_per_byte], fact % facts_per_byte)
+}
+
 pub fn add_delta(edit snapshot: [u8], runs: [Run]) {
   require every run in runs { run.end <= snapshot.size * facts_per_byte }
+  claim every fact: Int {
+    verdict_of(snapshot, fact) == higher(verdict_of(old snapshot, fact), rise_in_runs(runs, fact))
+  }
 
-  for run in runs {
+  for done, run in runs {
+    invariant every fact: Int {
+      verdict_of(snapshot, fact)
+        == higher(verdict_of(old snapshot, fact), rise_in_runs(runs[..done], fact))
+    }
+
+    spec before = snapshot
     for fact in run.start..run.end {
+      invariant every other: Int {
+        verdict_of(snapshot, other)
+          == if run.start <= other < fact {
+            higher(verdict_of(before, other), run.verdict())
+          } else {
+            verdict_of(before, other)
+          }
+      }
+
       edit byte = snapshot[fact / facts_per_byte]
       byte = raised(byte, fact, run.is_certain)
     }
@@ -30,12 +54,17 @@ pub fn add_delta(edit snapshot: [u8], runs: [Run]) {
 // Raises each verdict to the one in another snapshot.
 pub fn add(edit snapshot: [u8], other: [u8]) {
   require other.size == snapshot.size
+  claim every fact: Int {
+    verdict_of(snapshot, fact) == higher(verdict_of(old snapshot, fact), verdict_of(other, fact))
+  }
 
   for at in 0..snapshot.size { snapshot[at] |= other[at] }
 }
 
 pub fn unpack(snapshot: [u8], fact_count: Size) -> List<Verdict> {
   require fact_count <= snapshot.size * facts_per_byte
+  claim result.size == fact_count
+  claim every fact, verdict in result { verdict == verdict_of(snapshot, fact) }
 
   List.filled_by(fact_count, fact => verdict_in(snapshot[fact / facts_per_byte], fact))
 }
