@@ -19,13 +19,39 @@ pub fn Groups.of_pairs(key_count: Size, pairs: [(u32, u32)]) -> Groups {
   Groups { starts, items }
 }
 
+// Says whether `items[at]` is one of a key's items.
+pub spec fn Groups.has(self, key: Int, at: Int) -> Bool {
+  0 <= key < @starts.size - 1 and @starts[key] <= at < @starts[key + 1] and at < @items.size
+}
+
+// Every item is in exactly one group.
+pub spec fn Groups.is_packed(self) -> Bool {
+  @starts.size > 0
+    and @starts[0] == 0
+    and @starts[@starts.size - 1] == @items.size
+    and every later in 0..@starts.size {
+      every earlier in 0..later { @starts[earlier] <= @starts[later] }
+    }
+}
+
+// Twice a node's number has to fit in 32 bits.
+pub const max_nodes = (1 << 31) - 1
+
+pub spec fn Groups.forms_graph(self) -> Bool {
+  @is_packed()
+    and 1 < @starts.size <= max_nodes + 1
+    and every item in @items { item < @starts.size - 1 }
+}
+
 // Says whether a file's copy of these fields makes a graph, whose items are all keys.
 pub fn Groups.is_graph(self) -> Bool {
   claim never panics
+  claim result == @forms_graph()
 
   @starts.first() == 0
     and @starts.last().map(last => Int(last)) == @items.size
     and @starts.is_sorted()
+    and @starts.size - 1 <= max_nodes
     and (@items.max() else 0) < @starts.size - 1
 }
 

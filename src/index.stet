@@ -7,10 +7,11 @@ import ./columns { Column, Reader, Strings }
 import ./damage { Damaged }
 import ./groups { Groups }
 import ./names
-import ./routes { Graph, Hop, Search }
+import ./routes { Graph, Search }
 import ./script { Line }
 import ./snapshot
 import ./verdicts { Run, Verdict, read_delta }
+import ./walks { Hop }
 
 pub type Index { pub columns: Reader }
 
