@@ -7,25 +7,12 @@ import ./columns { Column, Reader, Strings }
 import ./damage { Damaged }
 import ./groups { Groups }
 import ./names
-import ./routes { Graph, Search }
+import ./playing { Plot, Routes, Spot }
 import ./script { Line }
 import ./snapshot
 import ./verdicts { Run, Verdict, read_delta }
-import ./walks { Hop }
 
 pub type Index { pub columns: Reader }
-
-// Which line is meant. `position` counts from the scene's heading, which has 0.
-pub data Spot { scene: Size, position: Size }
-
-Spot is Ordered
-
-// A line along a route, and whether it reveals the fact that was asked about.
-pub data Step { spot: Spot, reveals: Bool = false }
-
-// A shortest route to a line that misses a fact, and one that reveals it. Each lists the opening,
-// each choice, each line that reveals the fact, and the line itself, or is empty if there's none.
-pub data Routes { missing: List<Step> = [], revealing: List<Step> = [] }
 
 // The file has to begin with `columns.magic`.
 pub fn Index.open(take file: io.File) -> Index { Index { columns: Reader.open(file) } }
@@ -128,27 +115,21 @@ pub fn Index.delta(edit self, record: Size) -> List<Run> {
 // Unlike a lookup, this reads all of the story's choices.
 pub fn Index.routes(edit self, line: Line, fact: Size) -> Routes {
   verdict = @verdict(line, fact) else return Routes {}
-  goal = Spot { scene: line.scene, position: line.position }
-  reveals = @reveals_of(fact)
-
-  // If the line's own scene reveals the fact above it, then every route does, by any way there.
-  body_size = @columns.number(:body_sizes, goal.scene)
-  is_given =
-    reveals.any(spot => spot.scene == goal.scene and spot.position < min(goal.position, body_size))
-  graph = @graph(if is_given { [] } else { reveals[..] })
-  scene = u32.of(goal.scene) else fail Damaged {}
-  if scene >= graph.passage_counts.size { fail Damaged {} }
-
-  var search = Search.new(graph), found = Routes {}
-  if verdict is not :certain and search.find(graph, scene, false) is some(hops) {
-    found.missing = @steps(graph, hops, goal, [])
+  plot = Plot {
+    choices: Groups {
+      starts: @columns.all_numbers(:choice_starts),
+      items: @columns.all_numbers(:choice_targets),
+    },
+    body_sizes: @columns.all_numbers(:body_sizes),
+    reveals: @reveals_of(fact),
   }
 
-  if verdict is not :impossible and search.find(graph, scene, not is_given) is some(hops) {
-    found.revealing = @steps(graph, hops, goal, reveals)
-  }
+  // The search takes a step for each passage, and all but a scene's first follow a reveal.
+  passage_counts = @columns.all_numbers(:passage_counts)
+  passages = passage_counts.sum(count => i128(count))
+  if passages > passage_counts.size + @columns.count(:reveal_scenes) { fail Damaged {} }
 
-  found
+  plot.routes(passage_counts, Spot { scene: line.scene, position: line.position }, verdict)
 }
 
 // Returns the lines that reveal a fact, in the order of the text.
@@ -163,73 +144,6 @@ fn Index.reveals_of(edit self, fact: Size) -> List<Spot> {
 
   spots.dedup()
   spots
-}
-
-fn Index.graph(edit self, reveals: [Spot]) -> Graph {
-  choices = Groups {
-    starts: @columns.all_numbers(:choice_starts),
-    items: @columns.all_numbers(:choice_targets),
-  }
-
-  passage_counts = @columns.all_numbers(:passage_counts)
-  if not choices.is_graph() or passage_counts.size != choices.starts.size - 1 { fail Damaged {} }
-
-  // The search takes a step for each passage, and all but a scene's first follow a reveal.
-  passages = passage_counts.sum(count => i128(count))
-  if passages > passage_counts.size + @columns.count(:reveal_scenes) { fail Damaged {} }
-
-  var is_revealing = List.filled(choices.items.size, false)
-  var last_body: Size? = none
-  for spot in reveals {
-    first = choices.starts.get(spot.scene) else fail Damaged {}
-    end = choices.starts.get(spot.scene + 1) else fail Damaged {}
-    if not first <= end <= is_revealing.size { fail Damaged {} }
-
-    choice = spot.position - @columns.number(:body_sizes, spot.scene)
-    if choice >= 0 {
-      edit flag = is_revealing[first..end].get(choice) else fail Damaged {}
-      flag = true
-    } else if replace(edit last_body, spot.scene) != spot.scene {
-      is_revealing[first..end].fill(true)
-    }
-  }
-
-  Graph { choices, passage_counts, reveals: is_revealing }
-}
-
-fn Index.steps(edit self, graph: Graph, hops: [Hop], goal: Spot, reveals: [Spot]) -> List<Step> {
-  var steps = List<Step>()
-  steps.reserve(hops.size + 2)
-  for hop in hops {
-    body_size = @columns.number(:body_sizes, hop.scene)
-    first = graph.choices.starts.get(hop.scene) else panic("a route has the graph's scenes")
-    position = Size.of(body_size + hop.choice - first) else fail Damaged {}
-    here = reveals_in(reveals, hop.scene)
-    add_reveals(edit steps, here, body_size)
-    steps.push(Step {
-      spot: Spot { scene: hop.scene, position },
-      reveals: here.any(spot => spot.position == position),
-    })
-  }
-
-  body_size = @columns.number(:body_sizes, goal.scene)
-  add_reveals(edit steps, reveals_in(reveals, goal.scene), min(goal.position, body_size))
-  steps.push(Step { spot: goal })
-
-  opening = Spot { scene: 0, position: 0 }
-  if steps[0].spot != opening { steps.insert(0, Step { spot: opening }) }
-  steps
-}
-
-inline fn reveals_in(reveals: [Spot], scene: Size) -> [Spot] {
-  rest = reveals[reveals.partition_point(spot => spot.scene < scene)..]
-  rest[..rest.partition_point(spot => spot.scene == scene)]
-}
-
-inline fn add_reveals(edit steps: List<Step>, reveals: [Spot], end_position: Size) {
-  for spot in reveals {
-    if spot.position < end_position { steps.push(Step { spot, reveals: true }) }
-  }
 }
 
 // Returns none if the line is unreachable.

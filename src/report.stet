@@ -3,9 +3,10 @@ must only panic explicitly
 
 import printf
 import ./damage { Damaged }
-import ./index { Index, Routes, Spot, Step }
+import ./index { Index }
 import ./indexer { Summary }
 import ./output
+import ./playing { Routes, Spot, Step }
 import ./script { Line }
 import ./verdicts { Run, Verdict }
 

@@ -6,7 +6,7 @@ import ./walks { Bound, Hop, arrives, is_walk, takes_mark }
 
 // A route's length counts its choices, and the passages of the scenes that it leaves.
 pub data Graph {
-  choices: Groups,
+  choices: read Groups,
   passage_counts: List<u32>,  // for each scene
   reveals: List<Bool>,        // for each choice, whether it or its scene's body reveals the fact
 }

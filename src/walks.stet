@@ -50,16 +50,23 @@ pub proof fn arrives_at_the_start(choices: Groups, marks: [Bool]) {
   arrives_by(choices, marks, Walk { hops: [] }, 0)
 }
 
-pub proof fn arrives_one_hop_on(
-  choices: Groups,
-  marks: [Bool],
-  scene: Int,
-  choice: Int,
-  had: Bool,
-) {
-  require choices.has(scene, choice)
-    and scene <= u32.max_value()
-    and arrives(choices, marks, scene, had)
+pub proof fn arrives_one_hop_on(choices: Groups, marks: [Bool], scene: Int, choice: Int) {
+  require choices.has(scene, choice) and scene <= u32.max_value()
+  claim if arrives(choices, marks, scene, false) {
+    arrives(choices, marks, choices.items[choice], is_marked(marks, choice))
+  }
+
+  claim if arrives(choices, marks, scene, true) {
+    arrives(choices, marks, choices.items[choice], true)
+  }
+
+  if arrives(choices, marks, scene, false) { one_hop_on(choices, marks, scene, choice, false) }
+  if arrives(choices, marks, scene, true) { one_hop_on(choices, marks, scene, choice, true) }
+}
+
+proof fn one_hop_on(choices: Groups, marks: [Bool], scene: Int, choice: Int, had: Bool) {
+  require choices.has(scene, choice) and scene <= u32.max_value()
+  require arrives(choices, marks, scene, had)
   claim arrives(choices, marks, choices.items[choice], had or is_marked(marks, choice))
 
   prove every walk: Walk {
