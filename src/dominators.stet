@@ -1,6 +1,9 @@
 // Finds each node's dominator: the last node that every route to it has to pass. Routes start at
 // node 0. Nothing here recurses, since a story can be a million scenes deep.
+part proofs/search
+
 import ./groups { Groups }
+import ./walks
 
 // Stands for no node, rank or edge.
 pub const nothing = u32.max_value()
@@ -25,8 +28,13 @@ pub data Ranked {
 }
 
 pub fn Survey.of(exits: Groups) -> Survey {
+  require exits.is_graph()
+  claim result.ranks.size == exits.starts.size - 1
+  claim every node, rank in result.ranks { (rank != nothing) == walks.is_reachable(exits, node) }
+
   var search = Search.new(exits.key_count())
   search.explore(exits)
+  proof ranked_are_reachable(exits, search.trace.tree, search.ranks)
   search.find_dominators()
   Survey { ranks: search.ranks, ranked: search.ranked, order: search.order }
 }
@@ -37,6 +45,8 @@ type Search {
   order: List<u32> = [],
   forest: List<Link> = [],
   back_edges: List<BackEdge> = [],
+  trace: ProofOnly<Trace> =
+    proof_only(Trace { tree: Tree { vertices: [], arcs: [] }, back: [], positions: [] }),
 }
 
 // A rank's part in the search's tree, whose paths are compressed as they're used.
@@ -54,6 +64,8 @@ data BackEdge { source: u32, previous: u32 }
 data Frame { rank: u32, reach: u32, next_edge: u32, end_edge: u32 }
 
 fn Search.new(node_count: Size) -> Search {
+  claim result.ranks.size == node_count and result.is_new()
+
   var search = Search { ranks: List.filled(node_count, nothing) }
   search.ranked.reserve_exact(node_count)
   search.order.reserve_exact(node_count)
@@ -63,41 +75,88 @@ fn Search.new(node_count: Size) -> Search {
 
 // This is Tarjan's algorithm for the regions, which it finishes from last to first.
 fn Search.explore(edit self, exits: Groups) {
+  proved require exits.forms_graph() and @ranks.size == exits.starts.size - 1 and @is_new()
+  claim @trace.tree.is_whole(exits, @ranks) and @has_notes(@trace.tree, @trace.back)
+  claim regions_of(@ranked, @trace.positions).are_whole(exits, @trace.tree, @order.reversed())
+
+  @trace = proof_only(Trace.before(exits))
   var stack = List<Frame>(), unfinished = List<u32>()
   var frame = @enter(exits, 0, parent: 0, edge: nothing)
+  proof walks.feeding_itself(exits, 0)
   loop {
+    invariant @progress(stack + [frame], unfinished).holds(exits, @ranks)
+    invariant @has_notes(@trace.tree, @trace.back)
+    invariant @ranks.count(rank => rank == nothing) + @ranked.size == @ranks.size
+
+    spec (now, ranks) = (@progress(stack + [frame], unfinished), @ranks)
+    proof before_an_edge(exits, ranks, now)
+    prove now.top() == frame and now.below() == stack
     if frame.next_edge < frame.end_edge {
       node = exits.items[frame.next_edge]
       frame.next_edge += 1
       rank = @ranks[node]
       if rank == nothing {
+        spec moved = frame
         stack.push(frame)
         frame = @enter(exits, node, parent: frame.rank, edge: frame.next_edge - 1)
+        proof entering(exits, ranks, now, moved, frame, @progress(stack + [frame], unfinished))
       } else {
-        @note_edge(frame.rank, rank)
+        @note_edge(frame.rank, rank, proof_only(frame.next_edge - 1))
         if @ranked[rank].region == nothing { frame.reach = min(frame.reach, rank) }
+        proof crossing(exits, ranks, now, rank, frame, @progress(stack + [frame], unfinished))
       }
     } else {
+      proof leaving(exits, ranks, now)
+      @trace = proof_only(Trace { ..@trace, tree: @trace.tree.leaving(frame.rank) })
+      prove @has_notes(@trace.tree, @trace.back)
       unfinished.push(frame.rank)
-      if frame.reach == frame.rank { @finish_region(frame.rank, edit unfinished) }
+      if frame.reach == frame.rank {
+        @finish_region(frame.rank, edit unfinished)
+        proof finishing(exits, ranks, now, @order[now.order.size..], @progress(stack, unfinished))
+      }
+
       parent = stack.pop() else break
       frame = Frame { ..parent, reach: min(parent.reach, frame.reach) }
+      prove if now.top().reach != now.top().rank {
+        @progress(stack + [frame], unfinished).holds(exits, ranks)
+      } by {
+        returning(exits, ranks, now, frame, @progress(stack + [frame], unfinished))
+      }
+
+      prove if now.top().reach == now.top().rank { stack + [frame] == now.below() }
     }
   }
 
+  spec last_first = @order
   @order.reverse()
+  prove @order.reversed() == last_first
 }
 
 inline fn Search.enter(edit self, exits: Groups, node: u32, parent: u32, edge: u32) -> Frame {
+  claim if (old self).can_follow(edge, parent) and old @ranked.size < nothing {
+    @has_notes(@trace.tree, @trace.back)
+  } by {
+    prove every rank in 0..old @ranked.size { @has_note(@trace.tree, rank) }
+    prove @trace.tree.arc(edge) == Arc { source: parent, target: old @ranked.size }
+    prove @has_note(@trace.tree, old @ranked.size)
+  }
+
   rank = u32(@ranked.size)
   @ranks[node] = rank
   @ranked.push(Ranked { node, dominator: 0, only_way_in: edge })
   @forest.push(Link { ancestor: parent, lowest: rank, semidominator: parent })
+  @trace = proof_only(@trace.with_child(node, parent, edge))
   Frame { rank, reach: rank, next_edge: exits.starts[node], end_edge: exits.starts[node + 1] }
 }
 
 // Notes an edge that isn't in the search's tree.
-inline fn Search.note_edge(edit self, source: u32, target: u32) {
+inline fn Search.note_edge(edit self, source: u32, target: u32, edge: ProofOnly<Int>) {
+  proved require @can_follow(edge, source) and target < @ranked.size
+  claim @has_notes(@trace.tree, @trace.back)
+  claim @trace.tree == (old @trace.tree).with_arc(edge, source, target)
+  claim regions_of(@ranked, @trace.positions) == regions_of(old @ranked, old @trace.positions)
+
+  @trace = proof_only(@trace.with_arc(edge, source, target))
   edit link = @forest[target]
   if source < target {
     link.semidominator = min(link.semidominator, source)
@@ -106,16 +165,64 @@ inline fn Search.note_edge(edit self, source: u32, target: u32) {
     @back_edges.push(BackEdge { source, previous: link.last_back_edge })
     link.last_back_edge = u32(@back_edges.size - 1)
   }
+
+  prove @trace.tree.arc(edge) == Arc { source, target }
+  prove @has_note(@trace.tree, target)
+  prove every rank in 0..@ranked.size { @has_note(@trace.tree, rank) }
 }
 
 inline fn Search.finish_region(edit self, first: u32, edit unfinished: List<u32>) {
+  proved require @has_notes(@trace.tree, @trace.back) and @trace.tree.is_nested()
+  proved require regions_of(@ranked, @trace.positions).has_pending(@trace.tree, unfinished)
+  proved require unfinished.last() == first and @trace.tree.at(first).end == @ranked.size
+  proved require every rank in 0..@ranked.size {
+    if @trace.tree.is_open(rank) { rank < first }
+  }
+
+  claim @has_notes(@trace.tree, @trace.back) and @trace.tree == old @trace.tree
+  claim (old @order).is_prefix_of(@order)
+    and unfinished + @order[old @order.size..] == old unfinished
+  claim every rank in unfinished { rank < first }
+  claim regions_of(old @ranked, old @trace.positions).is_finished_as(
+    regions_of(@ranked, @trace.positions),
+    first,
+    @order[old @order.size..],
+    old @order.size,
+  )
+
   var start = unfinished.size - 1
-  while start > 0 and unfinished[start - 1] > first { start -= 1 }
-  for rank in unfinished[start..] {
+  while start > 0 and unfinished[start - 1] > first {
+    invariant 0 <= start < unfinished.size and every rank in unfinished[start..] { rank >= first }
+
+    start -= 1
+  }
+
+  prove every i in 0..start { @trace.tree.is_left_before(unfinished[i], first) }
+  prove every i in 0..start { unfinished[i] < first }
+  for done, rank in unfinished[start..] {
+    invariant @order == old @order + unfinished[start..start + done]
+    invariant @trace.tree == old @trace.tree and @trace.back == old @trace.back
+    invariant @ranked.size == @trace.positions.size == old @ranked.size
+    invariant every i in 0..done {
+      @trace.positions[unfinished[start + i]] == old @order.size + i
+    }
+
+    invariant every other in 0..@ranked.size {
+      if unfinished[start..start + done].has(u32.wrap(other)) {
+        @ranked[other] == Ranked { ..old @ranked[other], region: first }
+      } else {
+        @ranked[other] == old @ranked[other]
+          and @trace.positions[other] == old @trace.positions[other]
+      }
+    }
+
     @ranked[rank].region = first
+    @trace =
+      proof_only(Trace { ..@trace, positions: @trace.positions.with_item_at(rank, @order.size) })
     @order.push(rank)
   }
 
+  prove @order[old @order.size..] == unfinished[start..]
   unfinished.truncate(start)
 }
 

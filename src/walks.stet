@@ -4,6 +4,8 @@
 // every walk is put by
 // *marking* some choices, such as those that reveal a fact, and asking whether a walk can
 // arrive having taken one, or having taken none.
+part proofs/walks
+
 import ./groups { Groups }
 
 // A walk leaves `scene` by a choice, which leads to `choices.items[choice]`.
@@ -42,95 +44,52 @@ pub spec fn arrives(choices: Groups, marks: [Bool], scene: Int, with_mark: Bool)
 
 pub spec fn is_reachable(choices: Groups, scene: Int) -> Bool { arrives(choices, [], scene, false) }
 
-// The lemmas below are all that other proofs need to know about `arrives`.
+// Says whether every walk to a scene has to pass another. Each scene dominates itself.
+pub spec fn dominates(choices: Groups, passed: Int, scene: Int) -> Bool {
+  opaque
 
-pub proof fn arrives_at_the_start(choices: Groups, marks: [Bool]) {
-  claim arrives(choices, marks, 0, false)
-
-  arrives_by(choices, marks, Walk { hops: [] }, 0)
+  passed == scene or not arrives(choices, leaving(choices, passed), scene, false)
 }
 
-pub proof fn arrives_one_hop_on(choices: Groups, marks: [Bool], scene: Int, choice: Int) {
-  require choices.has(scene, choice) and scene <= u32.max_value()
-  claim if arrives(choices, marks, scene, false) {
-    arrives(choices, marks, choices.items[choice], is_marked(marks, choice))
-  }
+// Marks the choices of one scene.
+spec fn leaving(choices: Groups, scene: Int) -> [Bool] {
+  claim every choice: Int { is_marked(result, choice) == choices.has(scene, choice) }
 
-  claim if arrives(choices, marks, scene, true) {
-    arrives(choices, marks, choices.items[choice], true)
-  }
-
-  if arrives(choices, marks, scene, false) { one_hop_on(choices, marks, scene, choice, false) }
-  if arrives(choices, marks, scene, true) { one_hop_on(choices, marks, scene, choice, true) }
+  range_list(0, choices.items.size).map(choice => choices.has(scene, choice))
 }
 
-proof fn one_hop_on(choices: Groups, marks: [Bool], scene: Int, choice: Int, had: Bool) {
-  require choices.has(scene, choice) and scene <= u32.max_value()
-  require arrives(choices, marks, scene, had)
-  claim arrives(choices, marks, choices.items[choice], had or is_marked(marks, choice))
-
-  prove every walk: Walk {
-    if is_walk(choices, walk.hops, scene) and takes_mark(marks, walk.hops) == had {
-      arrives(choices, marks, choices.items[choice], had or is_marked(marks, choice))
+// Says whether `passed` is the last scene that every walk to another has to pass.
+pub spec fn is_dominator(choices: Groups, passed: Int, scene: Int) -> Bool {
+  passed != scene
+    and dominates(choices, passed, scene)
+    and every other in 0..choices.starts.size - 1 {
+      if other != scene and dominates(choices, other, scene) { dominates(choices, other, passed) }
     }
-  } by {
-    longer = Walk { hops: walk.hops + [Hop { scene: u32(scene), choice: u32(choice) }] }
-    prove takes_mark(marks, longer.hops) == (had or is_marked(marks, choice))
-    arrives_by(choices, marks, longer, choices.items[choice])
+}
+
+// Says whether a walk can take a choice to arrive at a scene for the first time.
+pub spec fn is_way_in(choices: Groups, choice: Int, scene: Int) -> Bool {
+  any source in 0..choices.starts.size - 1 {
+    choices.has(source, choice)
+      and choices.items[choice] == scene
+      and not dominates(choices, scene, source)
   }
 }
 
-pub proof fn arrives_by(choices: Groups, marks: [Bool], walk: Walk, end: Int) {
-  require is_walk(choices, walk.hops, end)
-  claim arrives(choices, marks, end, takes_mark(marks, walk.hops))
-}
-
-// Some scenes where a walk might be without a mark, and some where it might be with one.
-pub spec data Bound { without_mark: List<Bool>, with_mark: List<Bool> }
-
-pub spec fn Bound.has(self, scene: Int, with_mark: Bool) -> Bool {
-  if with_mark { is_marked(@with_mark, scene) } else { is_marked(@without_mark, scene) }
-}
-
-// No choice leads out of it.
-pub spec fn Bound.is_closed(self, choices: Groups, marks: [Bool]) -> Bool {
-  @has(0, false) and every scene in 0..choices.starts.size {
-    every choice in 0..choices.items.size {
-      if choices.has(scene, choice) {
-        (if @has(scene, false) { @has(choices.items[choice], is_marked(marks, choice)) })
-          and (if @has(scene, true) { @has(choices.items[choice], true) })
-      }
-    }
+// Says whether that's true of one choice alone.
+pub spec fn is_only_way_in(choices: Groups, choice: Int, scene: Int) -> Bool {
+  is_way_in(choices, choice, scene) and every other in 0..choices.items.size {
+    if is_way_in(choices, other, scene) { other == choice }
   }
 }
 
-pub proof fn arrives_only_within(choices: Groups, marks: [Bool], bound: Bound) {
-  require bound.is_closed(choices, marks)
-  claim every scene: Int {
-    if arrives(choices, marks, scene, false) { bound.has(scene, false) }
-  }
+pub spec data Marks { of: List<Bool> }
 
-  claim every scene: Int {
-    if arrives(choices, marks, scene, true) { bound.has(scene, true) }
-  }
+// Whatever can have been marked on the way to one scene can have been on the way to the other.
+pub spec fn feeds(choices: Groups, source: Int, target: Int) -> Bool {
+  opaque
 
-  prove every scene: Int {
-    every walk: Walk {
-      if is_walk(choices, walk.hops, scene) { bound.has(scene, takes_mark(marks, walk.hops)) }
-    }
-  } by {
-    ends_within(choices, marks, bound, walk.hops, scene)
-  }
-}
-
-proof fn ends_within(choices: Groups, marks: [Bool], bound: Bound, hops: [Hop], end: Int) {
-  require bound.is_closed(choices, marks) and is_walk(choices, hops, end)
-  claim bound.has(end, takes_mark(marks, hops))
-  decreases hops.size
-
-  if hops.last() is some(last) {
-    earlier = hops[..hops.size - 1]
-    ends_within(choices, marks, bound, earlier, last.scene)
-    prove takes_mark(marks, hops) == (takes_mark(marks, earlier) or is_marked(marks, last.choice))
+  every marks: Marks {
+    if arrives(choices, marks.of, source, true) { arrives(choices, marks.of, target, true) }
   }
 }
