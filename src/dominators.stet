@@ -1,6 +1,6 @@
 // Finds each node's dominator: the last node that every route to it has to pass. Routes start at
 // node 0. Nothing here recurses, since a story can be a million scenes deep.
-part proofs/search
+part proofs/search, proofs/dominators
 
 import ./groups { Groups }
 import ./walks
@@ -27,15 +27,24 @@ pub data Ranked {
   only_way_in: u32,       // the edge by which every route first arrives, or `nothing`
 }
 
+// Says whether a rank's `dominator` and `only_way_in` are what they're meant to be.
+pub spec fn has_dominator(exits: Groups, ranked: [Ranked], rank: Int) -> Bool {
+  if not 0 <= rank < ranked.size or ranked[rank].dominator >= rank { return false }
+
+  here = ranked[rank]
+  walks.is_entered_by(exits, ranked[here.dominator].node, here.only_way_in, here.node)
+}
+
 pub fn Survey.of(exits: Groups) -> Survey {
   require exits.is_graph()
   claim result.ranks.size == exits.starts.size - 1
   claim every node, rank in result.ranks { (rank != nothing) == walks.is_reachable(exits, node) }
+  claim every rank in 1..result.ranked.size { has_dominator(exits, result.ranked, rank) }
 
   var search = Search.new(exits.key_count())
   search.explore(exits)
   proof ranked_are_reachable(exits, search.trace.tree, search.ranks)
-  search.find_dominators()
+  search.find_dominators(proof_only(exits))
   Survey { ranks: search.ranks, ranked: search.ranked, order: search.order }
 }
 
@@ -227,60 +236,172 @@ inline fn Search.finish_region(edit self, first: u32, edit unfinished: List<u32>
 }
 
 // This is Lengauer and Tarjan's algorithm, which takes O(edges × log nodes) whatever the shape.
-fn Search.find_dominators(edit self) {
+fn Search.find_dominators(edit self, exits: ProofOnly<Groups>) {
+  proved require @trace.tree.is_whole(exits, @ranks) and @has_notes(@trace.tree, @trace.back)
+  claim is_kept(@forest, @ranked, old @forest, old @ranked, 0)
+  claim every rank in 1..@ranked.size { has_dominator(exits, @ranked, rank) }
+
   size = @ranked.size
+  spec (tree, back) = (@trace.tree, @trace.back)
+  proof all_dominators_are_above(exits, tree)
 
   // A rank's bucket is a linked list of the ranks whose semidominator it is.
   var buckets = List.filled(size, nothing), next_in_bucket = List.filled(size, nothing)
   var path = List<u32>()
   for index in reverse 0..size {
+    invariant path.is_empty() and is_kept(@forest, @ranked, old @forest, old @ranked, index)
+    invariant tree.is_compressed(@forest, index - 1)
+    invariant tree.has_semis(exits, semis_of(@forest), index - 1)
+    invariant tree.has_ways_in(exits, semis_of(@forest), @ranked, index)
+    invariant tree.has_hints(semis_of(@forest), @ranked, index - 1, 0)
+    invariant are_buckets(semis_of(@forest), buckets, next_in_bucket, index)
+
     rank = u32(index)
+    spec semis = semis_of(@forest)
+    prove (old self).has_note(tree, rank)
     var waiting = buckets[rank]
     while waiting != nothing {
-      lowest = lowest_above(edit @forest, waiting, rank, edit path)
+      invariant path.is_empty() and is_kept(@forest, @ranked, old @forest, old @ranked, index + 1)
+      invariant tree.is_compressed(@forest, rank) and semis_of(@forest) == semis
+      invariant tree.has_ways_in(exits, semis, @ranked, index + 1)
+      invariant tree.has_hints(semis, @ranked, rank, waiting)
+      invariant waiting == nothing or (rank < waiting < size and semis[waiting] == rank)
+
+      lowest = lowest_above(edit @forest, waiting, rank, edit path, proof_only(tree))
       @ranked[waiting].dominator = if @forest[lowest].semidominator < rank { lowest } else { rank }
+      prove tree.is_semi(exits, semis, rank, waiting)
+      prove tree.is_hint(semis, @ranked[waiting].dominator, waiting)
       waiting = next_in_bucket[waiting]
     }
 
     var semidominator = @forest[rank].semidominator, edge = @forest[rank].last_back_edge
+    prove if rank > 0 {
+      tree.is_above(semidominator, rank)
+        and tree.covers(exits, semidominator, rank)
+        and (@ranked[rank].only_way_in != nothing or tree.has_second_way(exits, rank))
+    } by {
+      starting_a_semi(exits, tree, semidominator, rank)
+    }
+
+    prove is_last_into(tree, back, rank, edge, back.size)
     while edge != nothing {
-      lowest = lowest_above(edit @forest, @back_edges[edge].source, rank, edit path)
+      invariant path.is_empty() and is_kept(@forest, @ranked, old @forest, old @ranked, index)
+      invariant tree.is_compressed(@forest, rank) and semis_of(@forest) == semis
+      invariant tree.has_ways_in(exits, semis, @ranked, index + 1)
+      invariant tree.has_hints(semis, @ranked, rank, nothing)
+      invariant edge == nothing or (edge < back.size and tree.arc(back[edge]).target == rank)
+      invariant semidominator <= semis[rank]
+      invariant rank == 0
+        or (tree.is_above(semidominator, rank) and tree.covers(exits, semidominator, rank))
+      invariant rank == 0
+        or if @ranked[rank].only_way_in == nothing {
+          tree.has_second_way(exits, rank)
+        } else {
+          @ranked[rank].only_way_in == old @ranked[rank].only_way_in
+        }
+
+      invariant every i, arc in back {
+        if tree.arc(arc).target == rank and (edge == nothing or i > edge) {
+          tree.allows(semis, semidominator, arc)
+            and tree.is_settled(semis, @ranked[rank].only_way_in, arc)
+        }
+      }
+
+      lowest =
+        lowest_above(edit @forest, @back_edges[edge].source, rank, edit path, proof_only(tree))
+      proof following_a_back_edge(exits, tree, semis, back[edge], lowest)
       candidate = @forest[lowest].semidominator
       semidominator = min(semidominator, candidate)
 
       // Otherwise this rank dominates the edge's source, so no route first arrives by that edge.
       if candidate < rank { @ranked[rank].only_way_in = nothing }
+      prove is_last_into(tree, back, rank, @back_edges[edge].previous, edge)
       edge = @back_edges[edge].previous
     }
 
+    prove rank == 0 or tree.is_semi(exits, semis, semidominator, rank)
+    prove rank == 0 or tree.has_way_in(exits, semis, @ranked[rank].only_way_in, rank)
+    proof settling_a_semi(exits, tree, @forest, rank, semidominator)
+    proof keeping_hints(exits, tree, semis, @ranked, rank, semidominator)
+    proof filling_a_bucket(semis, buckets, next_in_bucket, rank, semidominator)
     @forest[rank].semidominator = semidominator
+    prove semis_of(@forest) == semis.with_item_at(rank, semidominator)
     next_in_bucket[rank] = replace(edit buckets[semidominator], rank)
   }
 
   // Any entry that isn't the semidominator names a lower rank that has the same dominator.
+  spec (semis, hinted) = (semis_of(@forest), @ranked)
   for rank in 1..size {
+    invariant @ranked.size == size and @ranked[0] == hinted[0]
+    invariant every other in 1..size {
+      if other < rank {
+        @ranked[other] == Ranked { ..hinted[other], dominator: @ranked[other].dominator }
+          and tree.is_dominator(exits, semis, @ranked[other].dominator, other)
+      } else {
+        @ranked[other] == hinted[other]
+      }
+    }
+
     dominator = @ranked[rank].dominator
+    prove tree.is_hint(semis, dominator, rank) and tree.is_semi(exits, semis, semis[rank], rank)
     if dominator != @forest[rank].semidominator {
+      proof following_a_hint(exits, tree, semis, rank, dominator, @ranked[dominator].dominator)
       @ranked[rank].dominator = @ranked[dominator].dominator
     }
+  }
+
+  prove every rank in 1..size { has_dominator(exits, @ranked, rank) } by {
+    here = @ranked[rank]
+    prove (old self).has_note(tree, rank) and (old self).has_note(tree, here.dominator)
+    a_dominator_is_right(exits, tree, @ranks, semis, here.dominator, rank)
+    a_way_in_is_right(exits, tree, @ranks, semis, here.only_way_in, here.dominator, rank)
   }
 }
 
 // Of `start` and its ancestors that rank above `limit`, returns one with the lowest semidominator.
 // `limit` can't rise from one call to the next, and `path` is scratch space.
-inline fn lowest_above(edit forest: [Link], start: u32, limit: u32, edit path: List<u32>) -> u32 {
+inline fn lowest_above(
+  edit forest: [Link],
+  start: u32,
+  limit: u32,
+  edit path: List<u32>,
+  tree: ProofOnly<Tree>,
+) -> u32 {
+  proved require tree.is_nested() and tree.is_compressed(forest, limit)
+  proved require limit < start < forest.size and path.is_empty()
+  claim tree.is_lowest(semis_of(forest), limit, start, result)
+  claim tree.is_compressed(forest, limit) and path.is_empty()
+  claim semis_of(forest) == semis_of(old forest)
+  claim every rank, link in forest { link.last_back_edge == (old forest)[rank].last_back_edge }
+
   var top = start
   while forest[top].ancestor > limit {
+    invariant limit < top < forest.size and is_path(forest, path, start, top)
+
     path.push(top)
     top = forest[top].ancestor
   }
 
   root = forest[top].ancestor
   var lowest = forest[top].lowest
+  spec semis = semis_of(forest)
+  spec var below = top
   while path.pop() is some(rank) {
+    invariant tree.is_compressed(forest, limit) and semis_of(forest) == semis
+    invariant every other, link in forest {
+      link.last_back_edge == (old forest)[other].last_back_edge
+    }
+
+    invariant limit < below < forest.size and is_path(forest, path, start, below)
+    invariant tree.is_linked(semis, limit, below, root, lowest)
+
     own = forest[rank].lowest
+    prove tree.is_linked(semis, limit, rank, below, own)
     if forest[own].semidominator <= forest[lowest].semidominator { lowest = own }
+    prove tree.is_linked(semis, limit, rank, root, lowest)
     (forest[rank].ancestor, forest[rank].lowest) = (root, lowest)
+    prove semis_of(forest) == semis
+    spec below = rank
   }
 
   lowest

@@ -83,6 +83,18 @@ pub spec fn is_only_way_in(choices: Groups, choice: Int, scene: Int) -> Bool {
   }
 }
 
+// `passed` is a scene's dominator. `way_in` is its only way in, which is one of the dominator's
+// choices, or else is the largest u32 and there are several.
+pub spec fn is_entered_by(choices: Groups, passed: Int, way_in: u32, scene: Int) -> Bool {
+  opaque
+
+  is_dominator(choices, passed, scene)
+    and (way_in == u32.max_value() or choices.has(passed, way_in))
+    and every choice in 0..choices.items.size {
+      is_only_way_in(choices, choice, scene) == (choice == way_in)
+    }
+}
+
 pub spec data Marks { of: List<Bool> }
 
 // Whatever can have been marked on the way to one scene can have been on the way to the other.
