@@ -1,6 +1,6 @@
 // Finds each node's dominator: the last node that every route to it has to pass. Routes start at
 // node 0. Nothing here recurses, since a story can be a million scenes deep.
-part proofs/search, proofs/dominators
+part proofs/search, proofs/dominators, proofs/survey
 
 import ./groups { Groups }
 import ./walks
@@ -18,6 +18,7 @@ pub data Survey {
   // The ranks, a region at a time, so that no edge leads back to an earlier region. Within a region
   // they're in reverse postorder, which makes most edges point forward.
   order: List<u32>,
+  positions: ProofOnly<Positions>,
 }
 
 pub data Ranked {
@@ -40,12 +41,23 @@ pub fn Survey.of(exits: Groups) -> Survey {
   claim result.ranks.size == exits.starts.size - 1
   claim every node, rank in result.ranks { (rank != nothing) == walks.is_reachable(exits, node) }
   claim every rank in 1..result.ranked.size { has_dominator(exits, result.ranked, rank) }
+  claim result.is_of(exits)
 
   var search = Search.new(exits.key_count())
   search.explore(exits)
   proof ranked_are_reachable(exits, search.trace.tree, search.ranks)
+  spec (tree, regions) = (search.trace.tree, regions_of(search.ranked, search.trace.positions))
+  prove every rank in 0..search.ranked.size { search.has_note(tree, rank) }
   search.find_dominators(proof_only(exits))
-  Survey { ranks: search.ranks, ranked: search.ranked, order: search.order }
+  survey = Survey {
+    ranks: search.ranks,
+    ranked: search.ranked,
+    order: search.order,
+    positions: proof_only(Positions { of: regions.positions.map(it => regions.of.size - 1 - it) }),
+  }
+
+  proof surveying(exits, tree, regions, survey)
+  survey
 }
 
 type Search {

@@ -42,6 +42,12 @@ pub spec fn arrives(choices: Groups, marks: [Bool], scene: Int, with_mark: Bool)
   }
 }
 
+pub spec fn leads(choices: Groups, source: Int, target: Int) -> Bool {
+  any choice in 0..choices.items.size {
+    choices.has(source, choice) and choices.items[choice] == target
+  }
+}
+
 pub spec fn is_reachable(choices: Groups, scene: Int) -> Bool { arrives(choices, [], scene, false) }
 
 // Says whether every walk to a scene has to pass another. Each scene dominates itself.

@@ -234,3 +234,32 @@ pub proof fn feeding_a_mark(choices: Groups, marks: Marks, source: Int, target: 
   require feeds(choices, source, target)
   claim if arrives(choices, marks.of, source, true) { arrives(choices, marks.of, target, true) }
 }
+
+pub proof fn following_a_choice(choices: Groups, source: Int, target: Int) {
+  require choices.forms_graph() and leads(choices, source, target)
+  claim feeds(choices, source, target)
+  claim every passed: Int {
+    if passed != target and dominates(choices, passed, target) {
+      dominates(choices, passed, source)
+    }
+  }
+
+  if range_list(0, choices.items.size)
+        .first_where(it => choices.has(source, it) and choices.items[it] == target)
+      is some(choice) {
+    feeding_a_target(choices, source, choice)
+    prove every passed: Int {
+      if passed != target and dominates(choices, passed, target) {
+        dominates(choices, passed, source)
+      }
+    } by {
+      dominating_a_source(choices, passed, source, choice)
+    }
+  }
+}
+
+pub proof fn what_enters(choices: Groups, passed: Int, way_in: u32, scene: Int) {
+  require is_entered_by(choices, passed, way_in, scene)
+  claim is_dominator(choices, passed, scene)
+    and (way_in == u32.max_value() or choices.has(passed, way_in))
+}
