@@ -3,11 +3,15 @@
 //
 // Within a chapter, only the facts that it reveals can change, so each chapter is swept with just
 // those. They're taken in batches of 512, so that a set of them fills one cache line.
+part proofs/chapters, proofs/sweep, proofs/deltas
+
 import ./dominators { nothing }
 import ./flow { Flow }
 import ./groups { Groups }
-import ./story { Story }
+import ./story { Reveal, Story }
+import ./truth
 import ./verdicts { DeltaWriter, Run, Verdict }
+import ./walks
 
 const set_words = 8
 const batch_size = 64 * set_words
@@ -36,24 +40,91 @@ pub type Analysis {
 }
 
 pub fn Analysis.new(story: Story, flow: Flow) -> Analysis {
+  proved require story.is_whole() and flow.is_of(story.choices)
+  claim result.is_at(story, flow, 0)
+
   loop_facts = find_loop_facts(story, flow)
+  spec scope = Scope { story, flow }
 
   // The opening has no dominator, but a loop back to it can make facts possible there.
   var at_gate = List.filled(story.fact_count, Verdict.impossible), opening = DeltaWriter.new()
-  for fact in loop_facts.at(0) { at_gate[fact] = :possible }
+  for done, fact in loop_facts.at(0) {
+    invariant at_gate.size == story.fact_count
+    invariant every other, verdict in at_gate {
+      verdict
+        == if any listed in loop_facts.items_of(0)[..done] { listed == other } {
+          Verdict.possible
+        } else {
+          :impossible
+        }
+    }
+
+    at_gate[fact] = :possible
+  }
+
+  prove every fact, verdict in at_gate { verdict == scope.at_heading(0, fact) } by {
+    at_the_opening(scope, loop_facts, fact)
+  }
+
   for fact, verdict in at_gate {
+    invariant every other in 0..at_gate.size {
+      opening.rise(other)
+        == if other < fact and at_gate[other] is :possible { Verdict.possible } else { :impossible }
+    }
+
     if verdict is :possible {
       opening.add(Run { start: fact, end: fact + 1, is_certain: false })
     }
+  }
+
+  prove every fact in 0..story.fact_count {
+    opening.rise(fact) == change_at(story, flow, 0, fact)
+  } by {
+    at_the_opening(scope, loop_facts, fact)
   }
 
   Analysis {
     is_news: List.filled(story.reveals.size, false),
     loop_facts,
     at_gate,
-    chapter: Chapter { bits: List.filled(story.fact_count, nothing) },
+    chapter: Chapter {
+      bits: List.filled(story.fact_count, nothing),
+      span: proof_only(Span { scope: Scope { story, flow }, gate: 0, end: 0 }),
+    },
     writers: [opening],
   }
+}
+
+// The line that dominates a place's heading is its only way in, or else the last in the body of the
+// scene that dominates it. This is that line's position.
+pub spec fn dominator_position(story: Story, flow: Flow, place: Int) -> Int {
+  here = flow.places.get(place) else return 0
+  scene = flow.scene(here.dominator)
+  if here.only_way_in == nothing {
+    truth.body_size(story, scene) - 1
+  } else {
+    truth.position_of(story, scene, here.only_way_in)
+  }
+}
+
+// The verdict just before that line. Nothing is known before the opening.
+pub spec fn verdict_above(story: Story, flow: Flow, place: Int, fact: Int) -> Verdict {
+  if not 0 < place < flow.places.size { return :impossible }
+  truth.verdict(
+    story,
+    flow.scene(flow.places[place].dominator),
+    dominator_position(story, flow, place),
+    fact,
+  )
+}
+
+pub spec fn change_at(story: Story, flow: Flow, place: Int, fact: Int) -> Verdict {
+  opaque
+
+  truth.change(
+    verdict_above(story, flow, place, fact),
+    truth.verdict(story, flow.scene(place), 0, fact),
+  )
 }
 
 // Adds the delta of a place's heading to `deltas`, and settles `is_news` for its body. Each place
@@ -65,25 +136,62 @@ pub inline fn Analysis.visit(
   place: Size,
   edit deltas: List<u8>,
 ) {
+  proved require @is_at(story, flow, place) and place < flow.places.size
+  claim @is_at(story, flow, place + 1) and (old deltas).is_prefix_of(deltas)
+  claim every fact in 0..story.fact_count {
+    verdicts.rise_in(deltas[old deltas.size..], fact) == change_at(story, flow, place, fact)
+  }
+
+  claim every number, found in story.reveals {
+    if found.scene == flow.scene(place) { @is_news.get(number) == truth.is_news(story, number) }
+  }
+
   @writers[place - @gate].move_to(edit deltas)
+  prove @has_writers(story, flow, place + 1)
   if flow.gates.get(@next_chapter) == u32(place) { @analyze_next_chapter(story, flow) }
 }
 
 fn Analysis.analyze_next_chapter(edit self, story: Story, flow: Flow) {
+  proved require @next_chapter < flow.gates.size and @has_state(story, flow)
+  proved require @has_writers(story, flow, flow.gates[@next_chapter] + 1)
+  claim @next_chapter == old @next_chapter + 1
+    and @is_at(story, flow, flow.gates[old @next_chapter] + 1)
+
   gate = flow.gates[@next_chapter]
   (@gate, @next_chapter) = (gate, @next_chapter + 1)
   @chapter.load(story, flow, @loop_facts, gate, flow.gates.get(@next_chapter), @at_gate)
   @writers.grow_to(@chapter.size(), DeltaWriter.new())
+  proof starting_a_chapter(@chapter, @at_gate, @is_news, @writers)
   for batch in 0..@chapter.facts.size.ceil_div(batch_size) {
+    invariant @sweep.is_idle() and @chapter.has_swept(batch, @at_gate, @is_news, @writers)
+
     @sweep.run(@chapter, batch, edit @at_gate, edit @is_news, edit @writers)
   }
+
+  proof ending_a_chapter(@chapter, @at_gate, @is_news, @writers)
 }
 
 // A route can go all around a loop before any of its lines, so whatever the loop reveals is
 // possible throughout. Returns those facts for the first place of each region.
 fn find_loop_facts(story: Story, flow: Flow) -> Groups {
+  claim if Scope { story, flow }.holds() { Scope { story, flow }.has_loop_facts(result) }
+
+  spec scope = Scope { story, flow }
   var pairs = List<(u32, u32)>()
-  for found in story.reveals {
+  for done, found in story.reveals {
+    invariant if scope.holds() {
+      every pair in pairs { scope.loops(pair.0, pair.1) }
+    }
+
+    invariant if scope.holds() {
+      every earlier in story.reveals[..done] {
+        own = scope.flow.region(scope.place(earlier.scene))
+        if scope.is_in_loop(earlier, own) {
+          any pair in pairs { pair.0 == own and pair.1 == earlier.fact }
+        }
+      }
+    }
+
     place = flow.scene_places[found.scene]
     if place == nothing { continue }
 
@@ -91,9 +199,27 @@ fn find_loop_facts(story: Story, flow: Flow) -> Groups {
     targets = story.choices.at(found.scene)
     ways_on = if choice < 0 { targets } else { targets[choice..choice + 1] }
     region = flow.places[place].region
+    spec first = story.choices.starts[found.scene] + max(choice, 0)
+    prove every edge in 0..story.choices.items.size {
+      if scope.holds() {
+        truth.passes(story, edge, found) == (first <= edge < first + ways_on.size)
+      }
+    }
+
+    prove every at, scene in ways_on { story.choices.items[first + at] == scene }
     if ways_on.any(scene => flow.places[flow.scene_places[scene]].region == region) {
       pairs.push((region, found.fact))
     }
+  }
+
+  prove every region in 0..flow.places.size {
+    every fact: u32 {
+      if scope.holds() {
+        groups.items_with(pairs, region).has(fact) == scope.loops(region, fact)
+      }
+    }
+  } by {
+    groups.items_come_from_pairs(pairs, region)
   }
 
   Groups.of_pairs(flow.places.size, pairs)
@@ -109,6 +235,7 @@ type Chapter {
   bits: List<u32>,        // each fact's position in `facts`, or `nothing`
   events: List<Event> = [],
   batch_events: Groups = Groups { starts: [], items: [] },
+  span: ProofOnly<Span>,
 }
 
 data Node { dominator: u32, region: u32, has_one_way_in: Bool }
@@ -129,11 +256,23 @@ fn Chapter.load(
   next_gate: u32?,
   at_gate: [Verdict],
 ) {
+  proved require span_of(story, flow, gate, next_gate).holds()
+  proved require Scope { story, flow }.has_loop_facts(loop_facts)
+  proved require Scope { story, flow }.are_verdicts(at_gate, gate) and are_bits(@bits, @facts)
+  claim @span == span_of(story, flow, gate, next_gate) and @is_ready()
+
+  spec span = span_of(story, flow, gate, next_gate)
+  @span = proof_only(span)
   @nodes.clear()
   @events.clear()
   @exits.starts.clear()
   @exits.items.clear()
   for index, place in flow.places[gate..(next_gate else u32(flow.places.size - 1)) + 1] {
+    invariant @nodes.size == @exits.starts.size == index
+    invariant every node, here in @nodes { span.is_node(node, here) }
+    invariant span.are_exits(widened(@exits.starts) + [@exits.items.size], @exits.items)
+    invariant span.has_loaded(@events, @exits.starts, index)
+
     node = u32(index)
     @nodes.push(Node {
       dominator: place.dominator.saturating_sub(gate),
@@ -141,22 +280,40 @@ fn Chapter.load(
       has_one_way_in: place.only_way_in != nothing,
     })
 
+    spec (earlier, starts, items) = (@events, @exits.starts, @exits.items)
     if node > 0 {
-      for fact in loop_facts.at(gate + node) {
+      for done, fact in loop_facts.at(gate + node) {
+        invariant @events == earlier + loop_events(loop_facts.items_of(gate + node)[..done], node)
+
         @events.push(Event { kind: :in_loop, at: node, fact })
       }
     }
 
     first_edge = @exits.items.size
     @exits.starts.push(u32(first_edge))
-    if next_gate == gate + node { break }
+    proof loading_loops(span, loop_facts, earlier, starts, u32(first_edge), node, @events)
+    if next_gate == gate + node {
+      proof loading_exits(span, starts, items, @exits.starts, @exits.items)
+      break
+    }
 
-    for scene in story.choices.at(place.scene) {
+    for done, scene in story.choices.at(place.scene) {
+      invariant @exits.items.size == first_edge + done and items.is_prefix_of(@exits.items)
+      invariant every edge in first_edge..first_edge + done {
+        @exits.items[edge]
+          == max(span.scope.target(span.first_choice(node) + edge - first_edge) - gate, 0)
+      }
+
       @exits.items.push(flow.scene_places[scene].saturating_sub(gate))
     }
 
+    proof loading_exits(span, starts, items, @exits.starts, @exits.items)
     scene = story.scenes[place.scene]
+    spec looped = @events
+    prove story.has_scene(place.scene)
     for offset, found in story.reveals_in(place.scene) {
+      invariant span.has_added(looped, @events, @exits.starts, scene.first_reveal, offset)
+
       choice = Int(found.position) - scene.body_size
       @events.push(Event {
         kind: if choice >= 0 {
@@ -171,26 +328,74 @@ fn Chapter.load(
         reveal_number: scene.first_reveal + u32(offset),
       })
     }
+
+    proof loading_reveals(span, looped, @events, @exits.starts, node)
   }
 
+  spec starts = @exits.starts
   @exits.starts.push(u32(@exits.items.size))
+  prove widened(@exits.starts) == widened(starts) + [@exits.items.size]
+  spec all = @events
   @events.retain(event => at_gate[event.fact] is not :certain)
+  proof leaving_out_the_certain(span, at_gate, all, @events, starts, @exits.starts)
   @number_facts()
 }
 
 fn Chapter.number_facts(edit self) {
-  for fact in @facts { @bits[fact] = nothing }
+  proved require are_bits(@bits, @facts)
+  claim @is_numbered()
+
+  for done, fact in @facts {
+    invariant @bits.size == old @bits.size
+    invariant every other, bit in @bits {
+      bit == nothing or (bit >= done and bit == (old @bits)[other])
+    }
+
+    @bits[fact] = nothing
+  }
+
   @facts.clear()
-  for event in @events {
+  for done, event in @events {
+    invariant @bits.size == old @bits.size
+    invariant every fact in @facts {
+      fact < @bits.size and @bits[fact] == 0 and @facts.count_of(fact) == 1
+    }
+
+    invariant every fact, bit in @bits {
+      bit == nothing or any listed in @facts { listed == fact }
+    }
+
+    invariant every earlier in @events[..done] { @facts.has(earlier.fact) }
+    invariant every fact in @facts {
+      any other in @events { other.fact == fact }
+    }
+
     if replace(edit @bits[event.fact], 0) == nothing { @facts.push(event.fact) }
   }
 
   @facts.sort()
-  for bit, fact in @facts { @bits[fact] = u32(bit) }
-  @batch_events = Groups.of_pairs(
-    @facts.size.ceil_div(batch_size),
-    List.filled_by(@events.size, n => (@bits[@events[n].fact] / batch_size, u32(n))),
-  )
+  proof sorted_once_each(@facts)
+  for bit, fact in @facts {
+    invariant @bits.size == old @bits.size
+    invariant every earlier in 0..bit { @bits[@facts[earlier]] == earlier }
+    invariant every other, own in @bits {
+      own == nothing or any listed in @facts { listed == other }
+    }
+
+    @bits[fact] = u32(bit)
+  }
+
+  batches = List.filled_by(@events.size, n => (@bits[@events[n].fact] / batch_size, u32(n)))
+  @batch_events = Groups.of_pairs(@facts.size.ceil_div(batch_size), batches)
+  prove every batch in 0..@batch_events.starts.size - 1 {
+    @is_batch(groups.items_with(batches, batch), batch)
+  } by {
+    groups.items_come_from_pairs(batches, batch)
+    groups.items_keep_their_order(batches, batch)
+    prove every number, event in @events {
+      batches[number].0 == @batch_of(event) and batches[number].1 == number
+    }
+  }
 }
 
 // The state of one batch's sweep through a chapter. Its lists are used again by the next.
@@ -204,6 +409,7 @@ type Sweep {
   sets: List<FactSet> = [],
   queue: Deque<u32> = Deque(),  // the nodes that need another look, each at most once
   is_queued: List<Bool> = [],
+  batch: ProofOnly<Int> = proof_only(0),
 }
 
 // Adds a batch's facts to each node's delta, and moves their verdicts in `at_gate` to the next
@@ -216,35 +422,101 @@ simd fn Sweep.run(
   edit is_news: [Bool],
   edit writers: [DeltaWriter],
 ) {
+  proved require @is_idle()
+    and chapter.is_ready()
+    and 0 <= batch < chapter.facts.size.ceil_div(batch_size)
+  proved require chapter.has_swept(batch, at_gate, is_news, writers)
+  claim @is_idle() and chapter.has_swept(batch + 1, at_gate, is_news, writers)
+
   facts = chapter.facts[batch * batch_size..].first_items(batch_size)
+  @batch = proof_only(batch)
   @reset(chapter)
+  proof starting_a_batch(chapter, batch, at_gate, is_news, writers)
+  proof walking_a_batch(chapter, batch)
+  prove every bit in 0..batch_size { chapter.fact(batch, bit) == (facts.get(bit) else -1) }
+  spec blank = self
   for bit, fact in facts {
+    invariant @known.size == blank.known.size and @certain(0) == blank.certain(0)
+    invariant every node in 1..@known.size { @known[node] == blank.known[node] }
+    invariant every other in 0..batch_size {
+      has(@possible(0), other) == (other < bit and chapter.reveals(0, chapter.fact(batch, other)))
+    }
+
     if at_gate[fact] is :possible { add_bit(edit @known[0].possible, bit) }
   }
 
-  for number in chapter.batch_events.at(batch) {
-    @add_event(chapter, chapter.events[number], edit is_news)
+  proof starting_the_events(chapter, self)
+  proof skipping_events(self, chapter, 0, chapter.next_event(batch, 0))
+  for done, number in chapter.batch_events.at(batch) {
+    invariant @is_idle() and @batch == batch
+    invariant @has_taken(chapter, chapter.events[..chapter.next_event(batch, done)])
+    invariant chapter.has_firsts(batch, chapter.next_event(batch, done), old is_news, is_news)
+
+    spec earlier_news = is_news
+    @add_event(chapter, number, edit is_news)
+    proof skipping_events(self, chapter, number + 1, chapter.next_event(batch, done + 1))
+    proof noting_a_first(
+      chapter,
+      batch,
+      number,
+      chapter.next_event(batch, done + 1),
+      old is_news,
+      earlier_news,
+      is_news,
+    )
   }
 
+  prove chapter.events[..chapter.events.size] == chapter.events
   @spread(chapter)
 
-  for number in chapter.batch_events.at(batch) {
+  spec firsts = is_news
+  for done, number in chapter.batch_events.at(batch) {
+    invariant chapter.has_news(batch, chapter.next_event(batch, done), firsts, is_news)
+
+    spec earlier_news = is_news
     event = chapter.events[number]
+    proof finding_a_bit(chapter, batch, event.fact)
     if event.kind is :before_last_prose | :last_prose
         and has_bit(@known[event.at].certain, chapter.bits[event.fact] % batch_size) {
       is_news[event.reveal_number] = false
     }
+
+    proof noting_news(
+      chapter,
+      batch,
+      number,
+      chapter.next_event(batch, done + 1),
+      firsts,
+      earlier_news,
+      is_news,
+    )
   }
 
   @write_deltas(chapter, facts, edit writers)
   last = @known[chapter.size() - 1]
   for bit, fact in facts {
+    invariant chapter.has_verdicts(batch * batch_size + bit, at_gate)
+
+    prove chapter.position(fact) == batch * batch_size + bit and chapter.fact(batch, bit) == fact
+    prove has(last.possible, bit) == chapter.reveals(chapter.nodes.size - 1, fact)
+    prove has(last.certain, bit) == not chapter.misses(chapter.nodes.size - 1, fact)
     if has_bit(last.possible, bit) { at_gate[fact] = :possible }
     if has_bit(last.certain, bit) { at_gate[fact] = :certain }
   }
+
+  proof ending_the_news(chapter, batch, old is_news, firsts, is_news)
 }
 
 inline fn Sweep.reset(edit self, chapter: Chapter) {
+  claim @known.size == chapter.nodes.size and @sets == [no_facts] and @is_idle() == old @is_idle()
+  claim every kind: EventKind {
+    every at: Int { @slot(kind, at) == 0 }
+  }
+
+  claim every node in 0..@known.size {
+    @certain(node) == (if node > 0 { all_facts } else { no_facts }) and @possible(node) == no_facts
+  }
+
   refill(edit @known, chapter.size(), Knowledge { certain: all_facts, possible: no_facts })
   @known[0].certain = no_facts
   refill(edit @before_last_prose, chapter.size(), 0)
@@ -259,8 +531,29 @@ inline fn refill<T: Plain>(edit items: List<T>, size: Size, item: T) {
   items.grow_to(size, item)
 }
 
-inline fn Sweep.add_event(edit self, chapter: Chapter, event: Event, edit is_news: [Bool]) {
+inline fn Sweep.add_event(edit self, chapter: Chapter, number: Size, edit is_news: [Bool]) {
+  proved require chapter.is_ready()
+    and number < chapter.events.size
+    and chapter.is_in(@batch, chapter.events[number].fact)
+  proved require @has_taken(chapter, chapter.events[..number])
+  claim @has_taken(chapter, chapter.events[..number + 1])
+  claim chapter.notes(
+    number,
+    chapter.span.scope.is_first(chapter.events[number].reveal_number),
+    old is_news,
+    is_news,
+  )
+
+  event = chapter.events[number]
   bit = chapter.bits[event.fact] % batch_size
+  proof finding_a_bit(chapter, @batch, event.fact)
+  prove if is_in_body(event) {
+    chapter.span.scope.is_first(event.reveal_number)
+      == not (has(@set(:before_last_prose, event.at), bit) or has(@set(:last_prose, event.at), bit))
+  } by {
+    being_first(chapter, number)
+  }
+
   match event.kind {
     :in_loop => add_bit(edit @known[event.at].possible, bit)
     :choice => add_to_set(edit @sets, edit @choice[event.at], bit)
@@ -276,9 +569,19 @@ inline fn Sweep.add_event(edit self, chapter: Chapter, event: Event, edit is_new
       add_to_set(edit @sets, edit slot, bit)
     }
   }
+
+  proof taking_an_event(chapter, old self, self, number, bit)
 }
 
 inline fn add_to_set(edit sets: List<FactSet>, edit slot: u32, bit: Size) {
+  proved require sets.first() == no_facts and slot < sets.size
+  claim slot == (if old slot == 0 { old sets.size } else { Int(old slot) })
+    and sets.size == max(old sets.size, slot + 1)
+  claim every other in 0..old sets.size { other == slot or sets[other] == (old sets)[other] }
+  claim every other in 0..batch_size {
+    has(sets[slot], other) == (other == bit or has((old sets)[old slot], other))
+  }
+
   if slot == 0 {
     slot = u32(sets.size)
     sets.push(no_facts)
@@ -290,23 +593,62 @@ inline fn add_to_set(edit sets: List<FactSet>, edit slot: u32, bit: Size) {
 // Pushes what's known along each edge. What's possible is gathered at a region's first node, before
 // which come all the ways into the region.
 inline fn Sweep.spread(edit self, chapter: Chapter) {
-  for node, here in chapter.nodes {
-    if here.region == node { @narrow_around_loops(chapter, node) }
+  proved require chapter.is_ready() and @is_idle() and @has_taken(chapter, chapter.events)
+  claim @is_right(chapter)
+    and @is_idle()
+    and @has_same_sets(old self)
+    and @has_sets(chapter, chapter.events)
 
+  proof a_batch_is_true(chapter, @batch)
+  proof starting_to_gather(chapter, self)
+  for node, here in chapter.nodes {
+    invariant @is_narrowing(chapter, node, -1)
+      and @is_gathering(chapter, node, chapter.exits.starts[node])
+
+    spec entered = self
+    if here.region == node { @narrow_around_loops(chapter, node) }
+    proof keeping_what_is_gathered(chapter, entered, self, node, chapter.exits.starts[node])
+
+    spec unshared = self
     @known[node].possible = @known[here.region].possible
+    proof sharing_a_region(chapter, unshared, self, node)
+    proof keeping_what_is_certain(chapter, unshared, self, node, -1, no_facts, 0)
+    spec own = @certain(node)
     body = @revealed_in_body(node)
     certain = union(@known[node].certain, body)
     possible = union(@known[node].possible, body)
     for edge in Int(chapter.exits.starts[node])..Int(chapter.exits.starts[node + 1]) {
+      invariant @is_pushing(chapter, node + 1, node, own, edge)
+        and @is_gathering(chapter, node + 1, edge)
+
+      spec before = self
       target = chapter.exits.items[edge]
       chosen = @sets[@choice[edge]]
       @narrow(target, union(certain, chosen), node + 1)
+      proof pushing_an_edge(
+        chapter,
+        before,
+        self,
+        node + 1,
+        node,
+        own,
+        edge,
+        union(certain, chosen),
+      )
+      spec narrowed = self
       edit gathered = @known[chapter.nodes[target].region].possible
       gathered = union(gathered, union(possible, chosen))
+      proof keeping_what_is_certain(chapter, narrowed, self, node + 1, node, own, edge + 1)
+      proof gathering_an_edge(chapter, before, self, node, edge)
     }
   }
 
+  spec spread = self
   @narrow_around_loops(chapter, chapter.size())
+  proof keeping_what_is_gathered(
+    chapter, spread, self, chapter.nodes.size, chapter.exits.items.size,
+  )
+  proof ending_a_spread(chapter, self, chapter.exits.items.size)
 }
 
 // Takes a fact's certainty away wherever a route that misses it can get to, from the nodes before
@@ -316,16 +658,38 @@ inline fn Sweep.spread(edit self, chapter: Chapter) {
 // each fact that's lost. Working out a node again from all of its entrances would be quadratic for
 // a hub that every room leads back to.
 inline fn Sweep.narrow_around_loops(edit self, chapter: Chapter, swept: Int) {
+  proved require chapter.is_true_in(@batch)
+    and @has_sets(chapter, chapter.events)
+    and @is_narrowing(chapter, swept, -1)
+  claim @is_narrowing(chapter, swept, -1) and @is_idle()
+  claim every node in 0..chapter.nodes.size { @possible(node) == (old self).possible(node) }
+
   while @queue.pop_front() is some(node) {
+    invariant @is_narrowing(chapter, swept, -1)
+    invariant every other in 0..chapter.nodes.size {
+      @possible(other) == (old self).possible(other)
+    }
+
     @is_queued[node] = false
+    spec own = @certain(node)
     certain = union(@known[node].certain, @revealed_in_body(node))
     for edge in Int(chapter.exits.starts[node])..Int(chapter.exits.starts[node + 1]) {
-      @narrow(chapter.exits.items[edge], union(certain, @sets[@choice[edge]]), swept)
+      invariant @is_pushing(chapter, swept, node, own, edge)
+      invariant every other in 0..chapter.nodes.size {
+        @possible(other) == (old self).possible(other)
+      }
+
+      spec before = self
+      arriving = union(certain, @sets[@choice[edge]])
+      @narrow(chapter.exits.items[edge], arriving, swept)
+      proof pushing_an_edge(chapter, before, self, swept, node, own, edge, arriving)
     }
   }
 }
 
 inline fn Sweep.narrow(edit self, node: u32, arriving: FactSet, swept: Int) {
+  claim (old self).narrows_to(self, node, arriving, swept)
+
   before = @known[node].certain
   narrowed = intersection(before, arriving)
   @known[node].certain = narrowed
@@ -335,29 +699,76 @@ inline fn Sweep.narrow(edit self, node: u32, arriving: FactSet, swept: Int) {
 }
 
 inline fn Sweep.revealed_in_body(self, node: Int) -> FactSet {
+  claim every bit in 0..batch_size {
+    has(result, bit)
+      == (has(@set(:before_last_prose, node), bit) or has(@set(:last_prose, node), bit))
+  }
+
   union(@sets[@before_last_prose[node]], @sets[@last_prose[node]])
 }
 
 // A heading's dominator is its one way in, or else the last line in the body of its node's
 // dominator.
 inline fn Sweep.write_deltas(self, chapter: Chapter, facts: [u32], edit writers: [DeltaWriter]) {
+  proved require chapter.is_ready()
+    and @is_right(chapter)
+    and @has_sets(chapter, chapter.events)
+    and @sets.first() == no_facts
+  proved require chapter.has_batch(@batch, facts)
+    and chapter.has_rises(@batch * batch_size, writers)
+  claim chapter.has_rises((@batch + 1) * batch_size, writers)
+
   var after_gaps = no_facts
   for bit in 1..facts.size {
+    invariant every other in 1..bit {
+      has(after_gaps, other) or facts[other] == facts[other - 1] + 1
+    }
+
     if facts[bit] != facts[bit - 1] + 1 { add_bit(edit after_gaps, bit) }
   }
 
   word_count = facts.size.ceil_div(64)
   for node in 1..chapter.size() {
+    invariant writers.size == old writers.size
+    invariant every other, writer in writers {
+      chapter.has_rise((@batch + Int(other < node)) * batch_size, other, writer)
+    }
+
     above = chapter.nodes[node].dominator
     early = @before_last_prose[above]
     late = if chapter.nodes[node].has_one_way_in { @last_prose[above] } else { 0 }
+    spec earlier = writers
+    proof finding_changes(chapter, self, node, early, late)
     for word in 0..word_count {
+      invariant writers.size == earlier.size
+      invariant every other, writer in writers {
+        other == node or identical(writer, earlier[other])
+      }
+
+      invariant chapter.has_rise(@batch * batch_size + 64 * word, node, writers[node])
+
       revealed = @sets[early][word] | @sets[late][word]
       to_certain = @known[node].certain[word] & ~(@known[above].certain[word] | revealed)
       to_possible =
         @known[node].possible[word] & ~(@known[above].possible[word] | revealed | to_certain)
+      proof changing_a_word(chapter, self, node, early, late, word, to_certain, to_possible)
+      proof checking_a_word(chapter, @batch, facts, node, word, after_gaps, to_certain, to_possible)
+      spec writer = writers[node]
       add_runs(edit writers[node], facts[64 * word..], after_gaps[word], to_certain, to_possible)
+      proof writing_a_word(
+        chapter,
+        @batch,
+        facts,
+        node,
+        word,
+        to_certain,
+        to_possible,
+        writer,
+        writers[node],
+      )
     }
+
+    prove chapter.has_rise((@batch + 1) * batch_size, node, writers[node])
   }
 }
 
@@ -369,12 +780,21 @@ inline fn add_runs(
   to_certain: u64,
   to_possible: u64,
 ) {
+  proved require are_runs(facts, after_gaps, to_certain, to_possible)
+  claim has_runs(old writer, writer, facts, to_certain, to_possible, 64)
+
   continued =
     ((to_certain & (to_certain <<% 1)) | (to_possible & (to_possible <<% 1))) & ~after_gaps
   var firsts = (to_certain | to_possible) & ~continued
   var lasts = (to_certain | to_possible) & ~(continued >> 1)
+  spec var done = 0
   while firsts != 0 {
+    invariant are_left(after_gaps, to_certain, to_possible, done, firsts, lasts)
+    invariant has_runs(old writer, writer, facts, to_certain, to_possible, done)
+
     first = firsts.trailing_zeros()
+    spec (end, before) = (lasts.trailing_zeros() + 1, writer)
+    proof the_next_run(after_gaps, to_certain, to_possible, done, firsts, lasts)
     start = Int(facts[first])
     writer.add(Run {
       start,
@@ -382,27 +802,56 @@ inline fn add_runs(
       is_certain: (to_certain >> first) & 1 == 1,
     })
 
+    proof adding_a_run(
+      old writer,
+      before,
+      writer,
+      facts,
+      after_gaps,
+      to_certain,
+      to_possible,
+      done,
+      first,
+      end,
+    )
     (firsts, lasts) = (firsts & (firsts - 1), lasts & (lasts -% 1))
+    spec done = end
   }
+
+  proof the_last_run(after_gaps, to_certain, to_possible, done, lasts)
 }
 
-inline fn add_bit(edit set: FactSet, bit: Size) { set[bit / 64] |= u64(1) << (bit % 64) }
+inline fn add_bit(edit set: FactSet, bit: Size) {
+  claim every other in 0..batch_size { has(set, other) == (other == bit or has(old set, other)) }
 
-inline fn has_bit(set: FactSet, bit: Size) -> Bool { (set[bit / 64] >> (bit % 64)) & 1 == 1 }
+  set[bit / 64] |= u64(1) << (bit % 64)
+}
+
+inline fn has_bit(set: FactSet, bit: Size) -> Bool {
+  claim result == has(set, bit)
+
+  (set[bit / 64] >> (bit % 64)) & 1 == 1
+}
 
 inline fn union(a: FactSet, b: FactSet) -> FactSet {
+  claim every bit in 0..batch_size { has(result, bit) == (has(a, bit) or has(b, bit)) }
+
   var either = no_facts
   for word in 0..set_words { either[word] = a[word] | b[word] }
   either
 }
 
 inline fn intersection(a: FactSet, b: FactSet) -> FactSet {
+  claim every bit in 0..batch_size { has(result, bit) == (has(a, bit) and has(b, bit)) }
+
   var both = no_facts
   for word in 0..set_words { both[word] = a[word] & b[word] }
   both
 }
 
 inline fn differ(a: FactSet, b: FactSet) -> Bool {
+  claim result == (a != b)
+
   var differences = u64(0)
   for word in 0..set_words { differences |= a[word] ^ b[word] }
   differences != 0

@@ -37,7 +37,7 @@ pub spec fn has_dominator(exits: Groups, ranked: [Ranked], rank: Int) -> Bool {
 }
 
 pub fn Survey.of(exits: Groups) -> Survey {
-  require exits.is_graph()
+  proved require exits.forms_graph()
   claim result.ranks.size == exits.starts.size - 1
   claim every node, rank in result.ranks { (rank != nothing) == walks.is_reachable(exits, node) }
   claim every rank in 1..result.ranked.size { has_dominator(exits, result.ranked, rank) }

@@ -129,6 +129,7 @@ pub spec fn Flow.is_gate(self, choices: Groups, gate: Int) -> Bool {
 }
 
 pub fn Flow.of(choices: Groups) -> Flow {
+  proved require choices.forms_graph()
   claim result.is_of(choices)
 
   var survey = Survey.of(choices)

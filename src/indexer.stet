@@ -39,6 +39,8 @@ pub fn Indexer.finish<E>(take self, max_deltas: Size, out: fn([u8]) fails E) -> 
   Indexer { parser, writer: started } = take self
   var writer = started
   (story, outline) = parser.finish()
+  if not story.check() { panic("the parser makes a whole story") }
+
   add_outline(edit writer, outline, out)
   add_graph(edit writer, story, out)
 

@@ -44,6 +44,8 @@ pub spec fn Records.rise(self, record: Int, fact: Int) -> Verdict {
 }
 
 pub fn Records.of(story: Story, flow: Flow) -> Records {
+  proved require story.is_whole() and flow.is_of(story.choices)
+
   var all = Records {
     records: [],
     of_scene: List.filled(story.scenes.size, SceneRecords {}),
@@ -52,6 +54,8 @@ pub fn Records.of(story: Story, flow: Flow) -> Records {
 
   var analysis = Analysis.new(story, flow), news = News {}
   for place, here in flow.places {
+    invariant analysis.is_at(story, flow, place)
+
     first = u32(all.records.size)
     delta_start = all.deltas.size
     analysis.visit(story, flow, place, edit all.deltas)

@@ -53,6 +53,80 @@ pub data Outline {
   fact_names: Names,
 }
 
+// What the analysis takes for granted.
+pub spec fn Story.is_whole(self) -> Bool {
+  @choices.forms_graph()
+    and @scenes.size == @choices.starts.size - 1
+    and (every scene in 0..@scenes.size { @has_scene(scene) })
+    and every number, found in @reveals {
+      found.scene < @scenes.size
+        and @first_reveal(found.scene) <= number < @first_reveal(found.scene + 1)
+    }
+}
+
+pub spec fn Story.first_reveal(self, scene: Int) -> Int {
+  @scenes.get(scene)?.first_reveal else @reveals.size
+}
+
+pub spec fn Story.has_scene(self, scene: Int) -> Bool {
+  (first, end) = (@first_reveal(scene), @first_reveal(scene + 1))
+  0 <= scene < min(@scenes.size, @choices.starts.size - 1)
+    and @scenes[scene].body_size > 0
+    and first <= end <= @reveals.size
+    and every number in first..end {
+      found = @reveals[number]
+      found.scene == scene
+        and found.fact < @fact_count
+        and found.position
+          < @scenes[scene].body_size + @choices.starts[scene + 1] - @choices.starts[scene]
+        and every earlier in first..number { @reveals[earlier].position <= found.position }
+    }
+}
+
+// The parser isn't proved, so this tests what it made.
+pub fn Story.check(self) -> Bool {
+  claim if result { @is_whole() }
+
+  if not @choices.is_graph() or @scenes.size != @choices.key_count() { return false }
+
+  var number: Size = 0
+  for scene, here in @scenes {
+    invariant number <= @reveals.size
+    invariant every earlier in 0..scene - 1 { @has_scene(earlier) }
+    invariant scene == 0 or if @first_reveal(scene) == number { @has_scene(scene - 1) }
+    invariant every earlier in 0..number {
+      own = @reveals[earlier].scene
+      own < scene
+        and @first_reveal(own) <= earlier
+        and (own + 1 == scene or earlier < @first_reveal(own + 1))
+    }
+
+    if here.body_size == 0 or here.first_reveal != number { return false }
+    var position = u32(0)
+    while @reveals.get(number) is some(found) and found.scene == scene {
+      invariant here.first_reveal <= number <= @reveals.size
+      invariant every passed in here.first_reveal..number {
+        own = @reveals[passed]
+        own.scene == scene
+          and own.fact < @fact_count
+          and own.position <= position
+          and own.position < here.body_size + @choices.starts[scene + 1] - @choices.starts[scene]
+          and every earlier in here.first_reveal..passed {
+            @reveals[earlier].position <= own.position
+          }
+      }
+
+      if found.fact >= @fact_count or not position <= found.position < @scene_size(scene) {
+        return false
+      }
+
+      (position, number) = (found.position, number + 1)
+    }
+  }
+
+  number == @reveals.size
+}
+
 pub inline fn Story.reveals_in(self, scene: Int) -> [Reveal] {
   end = if @scenes.get(scene + 1) is some(next) { Int(next.first_reveal) } else { @reveals.size }
   @reveals[@scenes[scene].first_reveal..end]
