@@ -3,12 +3,16 @@
 // A line with no changes shares its dominator's record, so a lookup only visits the dominators
 // where something changed. Record 0 is the opening's, and is added to a state where nothing is
 // known. A few records also have a snapshot, at which a lookup can stop.
-import ./analysis { Analysis }
+part proofs/records
+
+import ./analysis { Analysis, verdict_above }
 import ./dominators { nothing }
 import ./flow { Flow, Place }
 import ./snapshot
 import ./story { Story }
+import ./truth
 import ./verdicts { DeltaWriter, Run, Verdict, higher, read_delta, rise_in, rise_in_runs }
+import ./walks
 
 pub data Records { records: List<Record>, of_scene: List<SceneRecords>, deltas: List<u8> }
 
@@ -43,8 +47,80 @@ pub spec fn Records.rise(self, record: Int, fact: Int) -> Verdict {
   if 0 <= start <= end <= @deltas.size { rise_in(@deltas[start..end], fact) } else { :impossible }
 }
 
+// The record that a lookup starts from: the last of the scene's that isn't below the line, or else
+// its heading's.
+pub spec fn Records.last_record(self, own: SceneRecords, end: Int, position: Int) -> Int {
+  decreases end
+
+  if end <= own.first { return own.heading }
+  if @position(end - 1) <= position { end - 1 } else { @last_record(own, end - 1, position) }
+}
+
+// Each of a scene's lines has the verdicts that the rules give it.
+pub spec fn Records.has_verdicts(self, story: Story, scene: Int) -> Bool {
+  own = @of_scene.get(scene) else return false
+  every position in 0..truth.scene_size(story, scene) {
+    every fact in 0..story.fact_count {
+      @verdict(@last_record(own, own.end, position), fact)
+        == truth.verdict(story, scene, position, fact)
+    }
+  }
+}
+
+// A scene's records are in the order of its lines, and each stores just what differs from its
+// line's dominator. A line that has none doesn't differ.
+pub spec fn Records.has_changes(self, story: Story, flow: Flow, scene: Int) -> Bool {
+  own = @of_scene.get(scene) else return false
+  (every record in own.first + 1..own.end { @position(record - 1) < @position(record) })
+    and every position in 0..truth.scene_size(story, scene) {
+      every fact in 0..story.fact_count {
+        change = truth.change(
+          verdict_before(story, flow, scene, position, fact),
+          truth.verdict(story, scene, position, fact),
+        )
+        (every record in own.first..own.end {
+          if @position(record) == position { @rise(record, fact) == change }
+        })
+          and (change is :impossible
+            or any record in own.first..own.end { @position(record) == position })
+      }
+    }
+}
+
+// So a lookup can stop at the first delta that has its fact.
+pub spec fn Records.only_rise(self, fact_count: Int) -> Bool {
+  every record in 0..@records.size {
+    every fact in 0..fact_count {
+      @rise(record, fact) is :impossible or @rise(record, fact) == @verdict(record, fact)
+    }
+  }
+}
+
+// The verdict just before a line's dominator. Below a heading, that's the nearest line above it in
+// the scene's body.
+spec fn verdict_before(story: Story, flow: Flow, scene: Int, position: Int, fact: Int) -> Verdict {
+  if position == 0 {
+    return verdict_above(story, flow, flow.scene_places.get(scene) else 0, fact)
+  }
+
+  truth.verdict(story, scene, min(position, truth.body_size(story, scene)) - 1, fact)
+}
+
 pub fn Records.of(story: Story, flow: Flow) -> Records {
   proved require story.is_whole() and flow.is_of(story.choices)
+  claim every record in 1..result.records.size { result.records[record].base < record }
+  claim result.of_scene.size == story.scenes.size and result.only_rise(story.fact_count)
+  claim every scene, own in result.of_scene {
+    if walks.is_reachable(story.choices, scene) {
+      own.heading != nothing
+        and result.has_verdicts(story, scene)
+        and result.has_changes(story, flow, scene)
+    } else {
+      own.heading == nothing
+    }
+  } by {
+    if walks.is_reachable(story.choices, scene) { all_lines_are_right(story, flow, result, scene) }
+  }
 
   var all = Records {
     records: [],
@@ -54,20 +130,54 @@ pub fn Records.of(story: Story, flow: Flow) -> Records {
 
   var analysis = Analysis.new(story, flow), news = News {}
   for place, here in flow.places {
-    invariant analysis.is_at(story, flow, place)
+    invariant analysis.is_at(story, flow, place) and news.is_blank() and news.facts.is_empty()
+    invariant all.is_closed()
+      and (place == 0) == (all.records.size == 0)
+      and all.records.size <= nothing
+    invariant all.has_places(story, flow, place) and all.only_rise(story.fact_count)
 
+    spec earlier = all
     first = u32(all.records.size)
     delta_start = all.deltas.size
     analysis.visit(story, flow, place, edit all.deltas)
     base = if place == 0 { u32(0) } else { all.above_heading(story, flow, here) }
+    prove if place > 0 {
+      base < earlier.records.size and every fact in 0..story.fact_count {
+        earlier.verdict(base, fact) == verdict_above(story, flow, place, fact)
+      }
+    } by {
+      finding_a_base(story, flow, earlier, place, base)
+    }
+
     heading = if place == 0 or all.deltas.size > delta_start { all.add(0, base) } else { base }
-    first_choice = all.add_below_heading(story, here.scene, heading, analysis.is_news, edit news)
+    proof adding_keeps(earlier, all)
+    proof adding_a_heading(
+      story,
+      flow,
+      place,
+      earlier,
+      all,
+      base,
+      all.own(heading, first, u32.wrap(all.records.size)),
+    )
+    first_choice = all.add_below_heading(
+      story,
+      here.scene,
+      heading,
+      analysis.is_news,
+      edit news,
+      proof_only(flow),
+      proof_only(first),
+    )
+    spec later = all
     all.of_scene[here.scene] = SceneRecords {
       heading,
       first,
       first_choice,
       end: u32(all.records.size),
     }
+
+    proof adding_a_place(story, flow, place, earlier, later, all.of_scene[here.scene], all)
   }
 
   all
@@ -85,24 +195,85 @@ inline fn Records.add_below_heading(
   heading: u32,
   is_news: [Bool],
   edit news: News,
+  flow: ProofOnly<Flow>,
+  first: ProofOnly<u32>,
 ) -> u32 {
+  proved require story.is_whole()
+    and story.has_scene(scene)
+    and Setting { story, flow, scene }.has_flags(is_news)
+  proved require news.is_blank()
+    and news.facts.is_empty()
+    and @is_closed()
+    and @records.size <= nothing
+  proved require Setting { story, flow, scene }.has_lines(
+    self,
+    @own(heading, first, u32.wrap(@records.size)),
+    0,
+  )
+  proved require @own(heading, first, u32.wrap(@records.size)).last_in_body() == heading
+  claim news.is_blank() and news.facts.is_empty() and @is_closed() and @records.size <= nothing
+  claim (old @records).is_prefix_of(@records) and (old @deltas).is_prefix_of(@deltas)
+  claim Setting { story, flow, scene }.has_lines(
+    self,
+    @own(heading, first, result),
+    truth.scene_size(story, scene),
+  )
+
   var base = heading, first_choice = u32(@records.size)
   reveals = story.reveals_in(scene)
+  spec (setting, start) = (Setting { story, flow, scene }, story.first_reveal(scene))
+  prove reveals == story.reveals[start..story.first_reveal(scene + 1)]
+  proof skipping_lines(setting, self, @own(heading, first, first_choice), 0, setting.limit(start))
   for number, found in reveals {
+    invariant news.is_blank() and @is_closed() and @records.size <= nothing
+    invariant (old @records).is_prefix_of(@records) and (old @deltas).is_prefix_of(@deltas)
+    invariant setting.has_lines(
+      self,
+      @own(heading, first, first_choice),
+      setting.limit(start + number),
+    )
+    invariant base == @own(heading, first, first_choice).last_in_body()
+    invariant setting.are_news(news.facts, setting.limit(start + number), start + number)
+
+    spec (earlier, own, listed) = (self, @own(heading, first, first_choice), news.facts)
+    spec (limit, further) = (setting.limit(start + number), setting.limit(start + number + 1))
+    proof what_lines_give(setting, self, own, limit)
     if is_news[story.scenes[scene].first_reveal + number] { news.facts.push(found.fact) }
-    if news.facts.is_empty() or reveals.get(number + 1)?.position == found.position { continue }
+    proof passing_a_reveal(setting, start + number, listed, news.facts)
+    if news.facts.is_empty() or reveals.get(number + 1)?.position == found.position {
+      proof skipping_lines(setting, self, own, limit, further)
+      continue
+    }
 
     news.facts.sort()
+    prove setting.are_news(news.facts, limit, story.reveals.size) and limit == found.position
     next = found.position + 1
     if next < story.scenes[scene].body_size {
       base = @add_news(edit news, next, base)
       first_choice = base + 1
     } else {
       for position in next..u32(story.scene_size(scene)) {
+        invariant news.is_blank() and @is_closed() and @records.size <= nothing
+        invariant earlier.records.is_prefix_of(@records) and earlier.deltas.is_prefix_of(@deltas)
+        invariant @records.size == own.end + position - next
+          and setting.has_news(self, own.end, limit, base)
+
         _ = @add_news(edit news, position, base)
       }
     }
 
+    spec settled = if next < setting.body_size() { Int(next) } else { setting.size() }
+    proof adding_keeps(earlier, self)
+    proof adding_news(
+      setting,
+      earlier,
+      self,
+      own,
+      @own(heading, first, first_choice),
+      limit,
+      settled,
+    )
+    proof skipping_lines(setting, self, @own(heading, first, first_choice), settled, further)
     news.facts.clear()
   }
 
@@ -110,22 +281,43 @@ inline fn Records.add_below_heading(
 }
 
 fn Records.add_news(edit self, edit news: News, position: u32, base: u32) -> u32 {
-  for fact in news.facts {
+  proved require news.is_blank() and @is_closed() and base < @records.size
+  claim news.is_blank()
+    and news.facts == old news.facts
+    and @is_closed()
+    and @records.size <= nothing
+  claim (old self).is_kept_in(self) and (old @deltas).is_prefix_of(@deltas)
+  claim result == old @records.size and @records.size == result + 1
+  claim @position(result) == position and @records[result].base == base
+  claim every fact: Int {
+    @rise(result, fact) == if is_listed(news.facts, fact) { Verdict.certain } else { :impossible }
+  }
+
+  for done, fact in news.facts {
+    invariant every other: Int {
+      news.writer.rise(other)
+        == if is_listed(news.facts[..done], other) { Verdict.certain } else { :impossible }
+    }
+
     news.writer.add(Run { start: fact, end: Int(fact) + 1, is_certain: true })
   }
 
   news.writer.move_to(edit @deltas)
-  @add(position, base)
+  record = @add(position, base)
+  proof adding_keeps(old self, self)
+  record
 }
 
 // Adds the record of the delta that has just been added.
 inline fn Records.add(edit self, position: u32, base: u32) -> u32 {
   @records.push(Record { delta_end: @deltas.size, position, base })
-  u32(@records.size - 1)
+  u32(@records.size) - 1  // so that no record is `nothing`
 }
 
 // Returns the record of the line that dominates a heading.
 inline fn Records.above_heading(self, story: Story, flow: Flow, place: Place) -> u32 {
+  claim result == @record_above(story, flow, place)
+
   scene = flow.places[place.dominator].scene
   own = @of_scene[scene]
   if place.only_way_in != nothing and own.first_choice < own.end {
@@ -174,8 +366,7 @@ spec fn chain_length(records: [Record], has_snapshot: [Bool], record: Int) -> In
 
 // Makes the snapshots that are needed for no lookup to read more than `max_deltas` deltas.
 pub fn Records.snapshots(self, fact_count: Size, max_deltas: Size) -> Snapshots {
-  require every record in 1..@records.size { @records[record].base < record }
-
+  proved require every record in 1..@records.size { @records[record].base < record }
   claim result.agree_with(self, fact_count)
 
   // No lookup reads a long chain, and that takes few snapshots.
