@@ -75,14 +75,49 @@ type Width = Int where 1 <= it <= max_width
 
 data Entry { start: Size = 0, count: Size = 0, width: Width = 1 }
 
+// What an index's columns hold. The claims on writing an index and on reading one meet here.
+pub spec data Contents { columns: List<List<Int>> }
+
+pub spec fn Contents.all(self, column: Column) -> [Int] { @columns.get(Int(column)) else [] }
+
+pub spec fn Contents.at(self, column: Column, position: Int) -> Int {
+  @all(column).get(position) else -1
+}
+
+pub spec fn Contents.bytes(self, column: Column, start: Int, size: Int) -> [u8] {
+  if not 0 <= start <= start + size <= @all(column).size { return [] }
+  @all(column)[start..start + size].map(number => u8.wrap(number))
+}
+
+pub spec fn Contents.with_column(self, column: Column, numbers: [Int]) -> Contents {
+  opaque
+
+  claim every other: Column {
+    result.all(other) == if other == column { numbers } else { @all(other) }
+  }
+
+  Contents { columns: Column.all.map(other => if other == column { numbers } else { @all(other) }) }
+}
+
+pub spec fn Contents.differs_only_in(self, column: Column, earlier: Contents) -> Bool {
+  every other: Column { other == column or @all(other) == earlier.all(other) }
+}
+
+pub spec fn numbers_of(bytes: [u8]) -> [Int] { bytes.map(byte => Int(byte)) }
+
 // Columns can be added in any order. One that isn't added is empty. Each call passes any bytes that
 // are ready for the file to `out`.
 pub type Writer {
   pages: pages.Writer = pages.Writer.new(),
   entries: [Entry; Column.all.size] = [Entry {}; Column.all.size],
+  pub readonly added: ProofOnly<Contents> = proof_only(Contents { columns: [] }),
 }
 
 pub fn Writer.new<E>(out: fn([u8]) fails E) -> Writer {
+  claim if succeeds {
+    every column: Column { result.added.all(column) == [] }
+  }
+
   var writer = Writer {}
   writer.pages.add(magic, out)
   writer
@@ -93,6 +128,9 @@ pub fn Writer.room(self) -> Size { @pages.room() }
 
 // Adds a column of bytes, or more of the one that was added last.
 pub fn Writer.add_bytes<E>(edit self, column: Column, bytes: [u8], out: fn([u8]) fails E) {
+  claim @added == (old @added).with_column(column, (old @added).all(column) + numbers_of(bytes))
+
+  @added = proof_only(@added.with_column(column, @added.all(column) + numbers_of(bytes)))
   edit entry = @entries[Int(column)]
   if entry.count == 0 { entry.start = @pages.size }
   @pages.add(bytes, out)
@@ -108,8 +146,25 @@ pub inline fn Writer.add_numbers<E>(
   number_at: fn(Size) -> Int,
   out: fn([u8]) fails E,
 ) {
+  claim if succeeds {
+    @added.differs_only_in(column, old @added) and @added.all(column).size == count
+  }
+
+  claim if succeeds {
+    every n in 0..count { @added.at(column, n) == number_at(n) }
+  }
+
   var all_bits = u64(0)
-  for position in 0..count { all_bits |= u64.wrap(number_at(position)) }
+  spec var numbers: [Int] = []
+  for position in 0..count {
+    invariant numbers.size == position and every n in 0..position { numbers[n] == number_at(n) }
+
+    number = number_at(position)
+    all_bits |= u64.wrap(number)
+    spec numbers = numbers + [number]
+  }
+
+  @added = proof_only(@added.with_column(column, numbers))
   width = Width.of(max(all_bits.bit_width().ceil_div(8), 1)) else panic("a number fits in 7 bytes")
   @entries[Int(column)] = Entry { start: @pages.size, count, width }
 
@@ -133,7 +188,38 @@ pub fn Writer.finish<E>(take self, out: fn([u8]) fails E) {
 
 // Every read fails with `Damaged` if it's outside its column, since one column's numbers are the
 // positions in another.
-pub type Reader { pages: Pages, views: [View; Column.all.size] }
+pub type Reader { pages: Pages, views: [View; Column.all.size], reads: ProofOnly<Reads> }
+
+// All that a reader has given out.
+spec data Reads { all: List<Read> }
+
+spec data Read { column: Column, start: Int, numbers: List<Int> }
+
+spec fn Reads.with_read(self, column: Column, start: Int, numbers: [Int]) -> Reads {
+  Reads { all: @all + [Read { column, start, numbers }] }
+}
+
+// Says whether every read so far has agreed with some contents. That the file's bytes give back
+// what the writer was given is only tested, so claims about an index's answers suppose this.
+pub spec fn Reader.agrees_with(self, contents: Contents) -> Bool {
+  opaque
+
+  (every column: Column { @count(column) == contents.all(column).size })
+    and every one in @reads.all { contents.has(one.column, one.start, one.numbers) }
+}
+
+pub spec fn Contents.has(self, column: Column, start: Int, numbers: [Int]) -> Bool {
+  0 <= start <= @all(column).size - numbers.size
+    and @all(column)[start..start + numbers.size] == numbers
+}
+
+pub proof fn agreeing_on_counts(reader: Reader) {
+  claim every contents: Contents {
+    if reader.agrees_with(contents) {
+      every column: Column { reader.count(column) == contents.all(column).size }
+    }
+  }
+}
 
 // A column, and the part of it that was read last.
 type View { entry: Entry, window: Window = Window.new(), bytes_loaded: Size = 0 }
@@ -159,7 +245,7 @@ pub fn Reader.open(take file: io.File) -> Reader {
     views[column].entry = entry
   }
 
-  Reader { pages, views }
+  Reader { pages, views, reads: proof_only(Reads { all: [] }) }
 }
 
 inline fn to_size(word: u64, width: Width) -> Size {
@@ -170,6 +256,13 @@ pub inline fn Reader.count(self, column: Column) -> Size { @views[Int(column)].e
 
 // The directory comes after every column, so there are always eight bytes to read.
 pub inline fn Reader.number(edit self, column: Column, position: Int) -> Size {
+  claim every other: Column { @count(other) == (old self).count(other) }
+  claim every contents: Contents {
+    if succeeds and @agrees_with(contents) {
+      (old self).agrees_with(contents) and result == contents.at(column, position)
+    }
+  }
+
   edit view = @views[Int(column)]
   if not 0 <= position < view.entry.count { fail Damaged {} }
 
@@ -179,7 +272,9 @@ pub inline fn Reader.number(edit self, column: Column, position: Int) -> Size {
     view.window.bytes.le64(at - view.window.start) else panic("a window has what was loaded")
   }
 
-  to_size(word, view.entry.width)
+  number = to_size(word, view.entry.width)
+  @reads = proof_only(@reads.with_read(column, position, [number]))
+  number
 }
 
 // Returns all of a column whose numbers count scenes, choices or reveals.
@@ -223,7 +318,13 @@ pub inline fn Reader.with_bytes<T: Owned, E>(
   size: Size,
   use: fn([u8]) -> T fails E,
 ) -> T {
-  @with_bytes_from(column, start, size, bytes => use(bytes.first_items(size)))
+  edit view = @views[Int(column)]
+  if start + size > view.entry.count { fail Damaged {} }
+
+  at = view.reach(edit @pages, view.entry.start + start, size)
+  bytes = @views[Int(column)].window.bytes[at..at + size]
+  @reads = proof_only(@reads.with_read(column, start, numbers_of(bytes)))
+  use(bytes)
 }
 
 pub inline fn Reader.with_string<T: Owned, E>(

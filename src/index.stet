@@ -3,14 +3,18 @@
 must only panic explicitly
 
 import io
-import ./columns { Column, Reader, Strings }
+import ./columns { Column, Contents, Reader, Strings }
 import ./damage { Damaged }
 import ./groups { Groups }
 import ./names
 import ./playing { Plot, Routes, Spot }
+import ./saved
 import ./script { Line }
 import ./snapshot
-import ./verdicts { Run, Verdict, read_delta }
+import ./story { Story }
+import ./truth
+import ./verdicts { Run, Verdict, are_apart, higher, read_delta, rise_in_runs }
+import ./walks
 
 pub type Index { pub columns: Reader }
 
@@ -34,12 +38,38 @@ pub fn Index.find_line(edit self, reference: Str) -> Line? {
   script.line_at(edit @columns, scene, position)
 }
 
+// Supposes that a reader has been given back what the indexer wrote for a story, which has this
+// line.
+pub spec fn has_read(columns: Reader, contents: Contents, story: Story, line: Line) -> Bool {
+  columns.agrees_with(contents)
+    and saved.is_index_of(contents, story)
+    and line.scene < story.scenes.size
+    and line.position < truth.scene_size(story, line.scene)
+}
+
 // What the player knows of a fact just before a line, or none if the line is unreachable.
 pub fn Index.verdict(edit self, line: Line, fact: Size) -> Verdict? {
+  claim every contents: Contents {
+    every story: Story {
+      if succeeds and has_read(@columns, contents, story, line) and fact < story.fact_count {
+        result == truth.answer(story, line.scene, line.position, fact)
+      }
+    }
+  }
+
   var record = try @record_at(line)
 
   // The nearest change is the one that stands.
   loop {
+    invariant every contents: Contents {
+      if @columns.agrees_with(contents)
+          and saved.is_orderly(contents)
+          and fact < saved.fact_count(contents) {
+        saved.verdict_at(contents, line.scene, line.position, fact)
+          == saved.verdict(contents, record, fact)
+      }
+    }
+
     if @snapshot_start(record) is some(start) {
       byte = @columns.number(:snapshots, start + fact / snapshot.facts_per_byte)
       return snapshot.verdict_in(u8.of(byte) else fail Damaged {}, fact)
@@ -55,14 +85,36 @@ pub fn Index.verdict(edit self, line: Line, fact: Size) -> Verdict? {
 
 // Like `verdict`, for all of the facts at once.
 pub fn Index.verdicts(edit self, line: Line) -> List<Verdict>? {
+  claim every contents: Contents {
+    every story: Story {
+      if succeeds and has_read(@columns, contents, story, line) {
+        (result is none or result?.size == story.fact_count) and every fact in 0..story.fact_count {
+          result?.get(fact) == truth.answer(story, line.scene, line.position, fact)
+        }
+      }
+    }
+  }
+
   var next = @record_at(line)
   if next is none { return none }
 
   fact_count = @fact_count()
   var packed = List.filled(snapshot.size_for(fact_count), u8(0))
   while next is some(record) {
+    invariant packed.size == snapshot.size_for(fact_count) and @fact_count() == fact_count
+    invariant every contents: Contents {
+      every fact in 0..fact_count {
+        if @columns.agrees_with(contents) and saved.is_orderly(contents) {
+          saved.verdict_at(contents, line.scene, line.position, fact) == higher(
+            snapshot.verdict_of(packed, fact),
+            if next is some(left) { saved.verdict(contents, left, fact) } else { :impossible },
+          )
+        }
+      }
+    }
+
     if @snapshot_start(record) is some(start) {
-      @columns.with_bytes(:snapshots, start, packed.size, saved => snapshot.add(edit packed, saved))
+      @columns.with_bytes(:snapshots, start, packed.size, bytes => snapshot.add(edit packed, bytes))
       break
     }
 
@@ -70,10 +122,17 @@ pub fn Index.verdicts(edit self, line: Line) -> List<Verdict>? {
     next = @base_of(record)
   }
 
+  proof columns.agreeing_on_counts(@columns)
   snapshot.unpack(packed, fact_count)
 }
 
 pub fn Index.is_reachable(edit self, scene: Size) -> Bool {
+  claim every contents: Contents {
+    if succeeds and @columns.agrees_with(contents) {
+      result == (contents.at(:heading_records, scene) > 0)
+    }
+  }
+
   @columns.number(:heading_records, scene) > 0
 }
 
@@ -90,6 +149,19 @@ pub inline fn Index.position_of(edit self, record: Size) -> Size {
 
 // Returns the last line that all routes to a reachable line have to pass. The opening has none.
 pub fn Index.dominator(edit self, line: Line) -> Spot? {
+  claim every contents: Contents {
+    every story: Story {
+      if succeeds
+          and @columns.agrees_with(contents)
+          and saved.has_dominators(contents, story)
+          and line.position == 0
+          and 0 < line.scene < story.scenes.size
+          and walks.is_reachable(story.choices, line.scene) {
+        result is some(above) and truth.is_dominator(story, above.scene, above.position, line.scene)
+      }
+    }
+  }
+
   if line.position > 0 {
     before = min(line.position, @columns.number(:body_sizes, line.scene))
     return Spot { scene: line.scene, position: Size.of(before - 1) else fail Damaged {} }
@@ -105,7 +177,16 @@ pub fn Index.dominator(edit self, line: Line) -> Spot? {
 // Returns the facts whose verdicts at a record's line differ from those just before its dominator.
 pub fn Index.delta(edit self, record: Size) -> List<Run> {
   claim if succeeds {
-    every run in result { run.end <= old @fact_count() }
+    are_apart(result) and every run in result { run.end <= old @fact_count() }
+  }
+
+  claim @fact_count() == old @fact_count()
+  claim every contents: Contents {
+    if succeeds and @columns.agrees_with(contents) {
+      (old @columns).agrees_with(contents) and every fact: Int {
+        rise_in_runs(result, fact) == saved.rise(contents, record, fact)
+      }
+    }
   }
 
   fact_count = @fact_count()
@@ -148,15 +229,51 @@ fn Index.reveals_of(edit self, fact: Size) -> List<Spot> {
 
 // Returns none if the line is unreachable.
 fn Index.record_at(edit self, line: Line) -> Size? {
+  claim every contents: Contents {
+    if succeeds and @columns.agrees_with(contents) and saved.is_orderly(contents) {
+      if result is some(record) {
+        contents.at(:heading_records, line.scene) > 0
+          and record == saved.record_at(
+            contents,
+            line.scene,
+            saved.end_record(contents, line.scene),
+            line.position,
+          )
+      } else {
+        contents.at(:heading_records, line.scene) == 0
+      }
+    }
+  }
+
   at_heading = try Size.of(@columns.number(:heading_records, line.scene) - 1)
   (first, end) = @records_in(line.scene)
 
   // If one choice has a record then they all do, so this never finds another choice's.
-  passed = @columns.partition_point(
-    first,
-    end,
-    (edit it, record) => it.number(:record_positions, record) <= line.position,
-  )
+  spec before = @columns
+  var passed: Size = first, high: Size = end
+  while passed < high {
+    invariant first <= passed <= high <= end
+    invariant every contents: Contents {
+      if @columns.agrees_with(contents) and saved.is_orderly(contents) {
+        before.agrees_with(contents)
+          and (passed == first or contents.at(:record_positions, passed - 1) <= line.position)
+          and every record in high..end { contents.at(:record_positions, record) > line.position }
+      }
+    }
+
+    middle = passed + (high - passed) / 2
+    if @position_of(middle) <= line.position { passed = middle + 1 } else { high = middle }
+  }
+
+  prove every contents: Contents {
+    if @columns.agrees_with(contents) and saved.is_orderly(contents) {
+      saved.record_at(contents, line.scene, end, line.position)
+        == saved.record_at(contents, line.scene, passed, line.position)
+    }
+  } by {
+    saved.finding_a_record(contents, line.scene, end, line.position, passed)
+  }
+
   if passed > first { passed - 1 } else { at_heading }
 }
 
@@ -172,6 +289,21 @@ fn Index.base_of(edit self, record: Size) -> Size? {
 
 // Returns where a record's snapshot is in the column of snapshots, if it has one.
 fn Index.snapshot_start(edit self, record: Size) -> Size? {
+  claim @fact_count() == old @fact_count()
+  claim every contents: Contents {
+    if succeeds and @columns.agrees_with(contents) {
+      number = contents.at(:record_snapshots, record)
+      (old @columns).agrees_with(contents)
+        and number >= 0
+        and if result is some(start) {
+          number > 0 and start == (number - 1) * saved.snapshot_size(contents)
+        } else {
+          number == 0
+        }
+    }
+  }
+
+  proof columns.agreeing_on_counts(@columns)
   number = try Size.of(@columns.number(:record_snapshots, record) - 1)
   start = number.checked_mul(snapshot.size_for(@fact_count())) else fail Damaged {}
   Size.of(start) else fail Damaged {}
@@ -182,7 +314,7 @@ fn Index.find_name(edit self, strings: Strings, slots: Column, name: Str) -> Siz
   var slot = names.first_slot(name, slot_count)
   for _ in 0..slot_count {
     named = try Size.of(@columns.number(slots, slot) - 1)
-    if @columns.with_string(strings, named, saved => saved == name.bytes) { return named }
+    if @columns.with_string(strings, named, bytes => bytes == name.bytes) { return named }
     slot = names.next_slot(slot, slot_count)
   }
 

@@ -1,10 +1,17 @@
 // Makes a story's index as the story is read. The module `index` reads it.
-import ./columns { Column, Writer }
+part proofs/indexer
+
+import ./analysis
+import ./columns { Column, Contents, Writer }
 import ./dominators { nothing }
 import ./flow { Flow }
 import ./groups { Groups }
 import ./records { Records, Snapshots }
+import ./saved
+import ./snapshot
 import ./story { Outline, Parser, Story }
+import ./truth
+import ./walks
 
 // What to tell the person who asked for an index.
 pub data Summary {
@@ -19,6 +26,7 @@ pub data Summary {
 
 // Each call passes any bytes that are ready for the file to `out`.
 pub type Indexer { parser: Parser, writer: Writer }
+  claim has_no_records(@writer.added)
 
 pub fn Indexer.new<E>(out: fn([u8]) fails E) -> Indexer {
   Indexer { parser: Parser.new(), writer: Writer.new(out) }
@@ -43,14 +51,32 @@ pub fn Indexer.finish<E>(take self, max_deltas: Size, out: fn([u8]) fails E) -> 
 
   add_outline(edit writer, outline, out)
   add_graph(edit writer, story, out)
+  summary = add_analysis(edit writer, story, max_deltas, out)
+  writer.finish(out)
+  summary
+}
+
+fn add_analysis<E>(
+  edit writer: Writer,
+  story: Story,
+  max_deltas: Size,
+  out: fn([u8]) fails E,
+) -> Summary {
+  proved require story.is_whole() and has_no_records(writer.added)
+  proved require saved.fact_count(writer.added) == story.fact_count
+  claim if succeeds {
+    saved.is_index_of(writer.added, story) and saved.has_dominators(writer.added, story)
+  }
 
   flow = Flow.of(story.choices)
   add_dominators(edit writer, story, flow, out)
 
   records = Records.of(story, flow)
   snapshots = records.snapshots(story.fact_count, max_deltas)
+  spec before = writer.added
   add_records(edit writer, records, snapshots, out)
-  writer.finish(out)
+  proof saving_records(story, flow, records, snapshots, writer.added)
+  proof keeping_dominators(story, before, writer.added)
 
   var lines = 0, unreachable_lines = 0
   for scene, place in flow.scene_places {
@@ -71,6 +97,11 @@ pub fn Indexer.finish<E>(take self, max_deltas: Size, out: fn([u8]) fails E) -> 
 
 // This takes the outline, so that the analysis can have its memory.
 fn add_outline<E>(edit writer: Writer, take outline: Outline, out: fn([u8]) fails E) {
+  claim if succeeds and has_no_records(old writer.added) { has_no_records(writer.added) }
+  claim if succeeds {
+    saved.fact_count(writer.added) == old outline.fact_names.starts.size - 1
+  }
+
   headings = outline.headings
   add_each(edit writer, :scene_offsets, headings, heading => heading.offset, out)
   add_each(edit writer, :scene_numbers, headings, heading => heading.number, out)
@@ -98,6 +129,10 @@ fn add_outline<E>(edit writer: Writer, take outline: Outline, out: fn([u8]) fail
 }
 
 fn add_graph<E>(edit writer: Writer, story: Story, out: fn([u8]) fails E) {
+  claim if succeeds {
+    keeps(writer.added, old writer.added, [:deltas, :snapshots, :fact_name_starts])
+  }
+
   add_each(edit writer, :body_sizes, story.scenes, scene => scene.body_size, out)
   add_list(edit writer, :passage_counts, count_passages(story), out)
   add_list(edit writer, :choice_starts, story.choices.starts, out)
@@ -128,8 +163,21 @@ fn count_passages(story: Story) -> List<u32> {
 
 // A heading's dominator is its one way in, or else the last line in the body of its scene's.
 fn add_dominators<E>(edit writer: Writer, story: Story, flow: Flow, out: fn([u8]) fails E) {
+  proved require story.is_whole() and flow.is_of(story.choices)
+  claim if succeeds { saved.has_dominators(writer.added, story) }
+  claim if succeeds {
+    keeps(writer.added, old writer.added, [:deltas, :snapshots, :fact_name_starts])
+  }
+
   var lines = List.filled(story.scenes.size, (u32(0), u32(0)))
-  for place in flow.places[1..] {
+  for done, place in flow.places[1..] {
+    invariant lines.size == story.scenes.size
+    invariant every scene, at in flow.scene_places {
+      if 0 < at <= done {
+        truth.is_dominator(story, lines[scene].0, lines[scene].1, scene)
+      }
+    }
+
     above = flow.places[place.dominator].scene
     past_body = if place.only_way_in == nothing {
       0
@@ -138,6 +186,7 @@ fn add_dominators<E>(edit writer: Writer, story: Story, flow: Flow, out: fn([u8]
     }
 
     lines[place.scene] = (above, story.scenes[above].body_size - 1 + past_body)
+    proof placing_a_dominator(story, flow, done + 1)
   }
 
   add_each(edit writer, :dominator_scenes, lines, line => line.0, out)
@@ -145,6 +194,16 @@ fn add_dominators<E>(edit writer: Writer, story: Story, flow: Flow, out: fn([u8]
 }
 
 fn add_records<E>(edit writer: Writer, all: Records, snapshots: Snapshots, out: fn([u8]) fails E) {
+  proved require has_no_records(writer.added)
+  claim if succeeds { has_records(writer.added, all, snapshots) }
+  claim if succeeds {
+    keeps(writer.added, old writer.added, [
+      :dominator_scenes,
+      :dominator_positions,
+      :fact_name_starts,
+    ])
+  }
+
   scenes = all.of_scene
   add_each(
     edit writer,
@@ -165,6 +224,15 @@ fn add_records<E>(edit writer: Writer, all: Records, snapshots: Snapshots, out: 
 }
 
 fn add_list<E>(edit writer: Writer, column: Column, numbers: [u32], out: fn([u8]) fails E) {
+  claim if succeeds {
+    writer.added.differs_only_in(column, old writer.added)
+      and writer.added.all(column).size == numbers.size
+  }
+
+  claim if succeeds {
+    every n, number in numbers { writer.added.at(column, n) == number }
+  }
+
   add_each(edit writer, column, numbers, number => number, out)
 }
 

@@ -38,6 +38,8 @@ pub spec fn Records.verdict(self, record: Int, fact: Int) -> Verdict {
   higher(@rise(record, fact), if base < record { @verdict(base, fact) } else { :impossible })
 }
 
+pub spec fn Records.position(self, record: Int) -> Int { @records.get(record)?.position else -1 }
+
 // What a record's own delta says of a fact.
 pub spec fn Records.rise(self, record: Int, fact: Int) -> Verdict {
   if not 0 <= record < @records.size { return :impossible }
@@ -54,6 +56,23 @@ pub spec fn Records.last_record(self, own: SceneRecords, end: Int, position: Int
 
   if end <= own.first { return own.heading }
   if @position(end - 1) <= position { end - 1 } else { @last_record(own, end - 1, position) }
+}
+
+pub spec fn Records.are_of(self, story: Story, flow: Flow) -> Bool {
+  @of_scene.size == story.scenes.size
+    and (every record in 1..@records.size { @records[record].base < record })
+    and @only_rise(story.fact_count)
+    and every scene in 0..story.scenes.size { @has_scene(story, flow, scene) }
+}
+
+pub spec fn Records.has_scene(self, story: Story, flow: Flow, scene: Int) -> Bool {
+  own = @of_scene.get(scene) else return false
+  if not walks.is_reachable(story.choices, scene) { return own.heading == nothing }
+
+  own.heading < min(@records.size, nothing)
+    and own.first <= own.end <= @records.size
+    and @has_verdicts(story, scene)
+    and @has_changes(story, flow, scene)
 }
 
 // Each of a scene's lines has the verdicts that the rules give it.
@@ -108,18 +127,12 @@ spec fn verdict_before(story: Story, flow: Flow, scene: Int, position: Int, fact
 
 pub fn Records.of(story: Story, flow: Flow) -> Records {
   proved require story.is_whole() and flow.is_of(story.choices)
-  claim every record in 1..result.records.size { result.records[record].base < record }
-  claim result.of_scene.size == story.scenes.size and result.only_rise(story.fact_count)
-  claim every scene, own in result.of_scene {
-    if walks.is_reachable(story.choices, scene) {
-      own.heading != nothing
-        and result.has_verdicts(story, scene)
-        and result.has_changes(story, flow, scene)
-    } else {
-      own.heading == nothing
+  claim result.are_of(story, flow) by {
+    prove every scene in 0..story.scenes.size { result.has_scene(story, flow, scene) } by {
+      if walks.is_reachable(story.choices, scene) {
+        all_lines_are_right(story, flow, result, scene)
+      }
     }
-  } by {
-    if walks.is_reachable(story.choices, scene) { all_lines_are_right(story, flow, result, scene) }
   }
 
   var all = Records {
@@ -336,7 +349,7 @@ pub data Snapshots {
 }
 
 // Says whether each snapshot has its record's verdict on every fact.
-spec fn Snapshots.agree_with(self, records: Records, fact_count: Size) -> Bool {
+pub spec fn Snapshots.agree_with(self, records: Records, fact_count: Size) -> Bool {
   @numbers.size == records.records.size
     and @bytes.size == @count * snapshot.size_for(fact_count)
     and (every number in @numbers { number <= @count })
@@ -349,7 +362,7 @@ spec fn Snapshots.agree_with(self, records: Records, fact_count: Size) -> Bool {
     }
 }
 
-spec fn Snapshots.verdict(self, number: Int, fact_count: Size, fact: Int) -> Verdict {
+pub spec fn Snapshots.verdict(self, number: Int, fact_count: Size, fact: Int) -> Verdict {
   start = number * snapshot.size_for(fact_count)
   snapshot.verdict_of(@bytes, start * snapshot.facts_per_byte + fact)
 }

@@ -185,6 +185,8 @@ pub fn Parser.add(edit self, piece: [u8]) {
 }
 
 pub fn Parser.finish(take self) -> (Story, Outline) {
+  claim if succeeds { result.0.fact_count == result.1.fact_names.starts.size - 1 }
+
   @add("\n")
   if @mistake is some(mistake) { fail mistake }
   if @scenes.is_empty() { fail Mistake { line_number: 1, problem: :no_scene } }

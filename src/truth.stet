@@ -2,7 +2,12 @@
 // analysis and on the records are held to this, and none of it is part of the program.
 import ./story { Reveal, Story }
 import ./verdicts { Verdict }
-import ./walks { arrives, is_marked }
+import ./walks { arrives, is_marked, is_reachable }
+
+// What a lookup should answer, which is none if no route reaches the line.
+pub spec fn answer(story: Story, scene: Int, position: Int, fact: Int) -> Verdict? {
+  if is_reachable(story.choices, scene) { verdict(story, scene, position, fact) } else { none }
+}
 
 // The verdict on a fact just before a reachable line.
 pub spec fn verdict(story: Story, scene: Int, position: Int, fact: Int) -> Verdict {
@@ -60,6 +65,24 @@ pub spec fn body_size(story: Story, scene: Int) -> Int { story.scenes.get(scene)
 
 pub spec fn scene_size(story: Story, scene: Int) -> Int {
   position_of(story, scene, story.choices.starts.get(scene + 1) else 0)
+}
+
+// Says whether a line is the last that every route to a scene's heading has to pass. It's in the
+// last scene that they all pass, and is the choice by which they all first arrive, if there is one.
+// Otherwise it's the end of that scene's body.
+pub spec fn is_dominator(story: Story, above: Int, position: Int, scene: Int) -> Bool {
+  opaque
+
+  choices = story.choices
+  walks.is_dominator(choices, above, scene)
+    and if position < body_size(story, above) {
+      position == body_size(story, above) - 1 and every choice in 0..choices.items.size {
+        not walks.is_only_way_in(choices, choice, scene)
+      }
+    } else {
+      choice = (choices.starts.get(above) else 0) + position - body_size(story, above)
+      choices.has(above, choice) and walks.is_only_way_in(choices, choice, scene)
+    }
 }
 
 // What a line stores of a fact, given the verdicts at its dominator and at the line itself.

@@ -35,6 +35,12 @@ pub spec fn rise_in_runs(runs: [Run], fact: Int) -> Verdict {
   if any run in runs { run.start <= fact < run.end } { :possible } else { :impossible }
 }
 
+pub spec fn are_apart(runs: [Run]) -> Bool {
+  every later in 0..runs.size {
+    every earlier in 0..later { runs[earlier].end <= runs[later].start }
+  }
+}
+
 // The same for a delta's bytes.
 pub spec fn rise_in(delta: [u8], fact: Int) -> Verdict { rise_after(delta, fact, 0) }
 
@@ -160,6 +166,7 @@ pub fn read_delta(delta: [u8], fact_count: Size) -> List<Run> {
   }
 
   // With the writer's claims, these say that a delta reads back as it was written.
+  claim if succeeds { are_apart(result) }
   claim succeeds == (0 <= end_of(delta) <= fact_count)
   claim if succeeds {
     every fact: Int { rise_in_runs(result, fact) == rise_in(delta, fact) }
@@ -169,7 +176,7 @@ pub fn read_delta(delta: [u8], fact_count: Size) -> List<Run> {
   var end: Size = 0
   while at < delta.size {
     invariant 0 <= at <= delta.size and end <= fact_count
-    invariant every run in runs { run.end <= end }
+    invariant are_apart(runs) and every run in runs { run.end <= end }
     invariant end_after(delta[at..], end) == end_of(delta)
     invariant every fact: Int {
       rise_in(delta, fact)

@@ -1,7 +1,5 @@
 part of records
 
-spec fn Records.position(self, record: Int) -> Int { @records.get(record)?.position else -1 }
-
 spec fn Records.is_packed(self) -> Bool {
   (@records.last()?.delta_end else 0) <= @deltas.size
     and (every record in @records { 0 <= record.delta_end <= @deltas.size })
@@ -501,9 +499,8 @@ proof fn all_lines_are_right(story: Story, flow: Flow, all: Records, scene: Int)
     and flow.is_of(story.choices)
     and all.has_places(story, flow, flow.places.size)
   require 0 <= scene < story.scenes.size and walks.is_reachable(story.choices, scene)
-  claim all.has_verdicts(story, scene)
-    and all.has_changes(story, flow, scene)
-    and all.of_scene[scene].heading < all.records.size
+  require all.records.size <= nothing
+  claim all.has_scene(story, flow, scene)
 
   (setting, own) = (Setting { story, flow, scene }, all.of_scene[scene])
   prove story.has_scene(scene) and setting.has_lines(all, own, setting.size())
