@@ -420,5 +420,7 @@ fn View.load(edit self, edit pages: Pages, start: Int, end: Int) {
   }
 
   pages.load(edit @window, Size.of(from) else fail Damaged {}, Size.of(to) else fail Damaged {})
-  @bytes_loaded = Size.of(@bytes_loaded + @window.bytes.size) else panic("few bytes are loaded")
+
+  // This is only compared with twice the column's size, so it can stop at the largest Size.
+  @bytes_loaded = min(@bytes_loaded + @window.bytes.size, 1 << 56)
 }

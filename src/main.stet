@@ -150,6 +150,9 @@ fn open_index(path: Path) -> Index? {
 }
 
 fn ask(path: Path, reference: Str, name: Str, options: Asking) -> Verdict? {
+  // No bytes in an index can crash this or the other two commands, even behind good checksums.
+  claim never panics
+
   var index = open_index(path) else return v1.ask(path, reference, name, options.route)
   line = index.find_line(reference) else fail refusals.unknown_line(reference)
   fact = index.find_fact(name) else fail refusals.unknown_fact(name)
@@ -170,12 +173,16 @@ fn ask(path: Path, reference: Str, name: Str, options: Asking) -> Verdict? {
 }
 
 fn list_facts(path: Path, reference: Str) {
+  claim never panics
+
   var index = open_index(path) else return v1.list_facts(path, reference)
   line = index.find_line(reference) else fail refusals.unknown_line(reference)
   report.facts(edit index, line, bytes => io.write_stdout(bytes))
 }
 
 fn list_lines(path: Path) {
+  claim never panics
+
   var index = open_index(path) else return v1.list_lines(path)
   io.with_stdout(add => report.lines(edit index, add))
 }

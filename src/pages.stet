@@ -76,6 +76,10 @@ pub fn Window.new() -> Window { Window {} }
 // Moves a window to the pages that have the bytes from `start` up to `end`. Fails with `Damaged` if
 // those aren't all in the file, or aren't as they were written.
 pub fn Pages.load(edit self, edit window: Window, start: Size, end: Size) {
+  claim if succeeds {
+    window.start <= start and end <= window.start + window.bytes.size
+  }
+
   if not start <= end <= @size { fail Damaged {} }
 
   // The window is empty until its new bytes have passed.

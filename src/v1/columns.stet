@@ -113,6 +113,7 @@ fn to_number(bytes: [u8]) -> Size {
 // Every read fails with `Damaged` if it's outside its column, since one column's numbers are the
 // positions in another.
 pub type Reader { pages: Pages, entries: [Entry; Column.all.size] }
+  claim every entry in @entries { entry.start + entry.count * entry.width <= @pages.size }
 
 pub fn Reader.open(take file: io.File) -> Reader {
   if file.read_exact(0, magic.size) != magic.bytes { fail NotAnIndex {} }

@@ -20,8 +20,15 @@ pub fn Groups.of_pairs(key_count: Size, pairs: [(Int, Int)]) -> Groups {
   Groups { starts, items }
 }
 
+pub spec fn Groups.is_graph(self) -> Bool {
+  (every key in 0..@starts.size - 1 { 0 <= @starts[key] <= @starts[key + 1] <= @items.size })
+    and every item in @items { 0 <= item < @starts.size - 1 }
+}
+
 // Rebuilds a graph from a file's copy of its fields. Returns none unless they make one.
 pub fn Groups.of_saved_graph(take starts: List<Int>, take items: List<Int>) -> Groups? {
+  claim if result is some(graph) { graph.is_graph() and graph.starts == old starts }
+
   is_graph = starts.first() == 0
     and starts.last() == items.size
     and starts.is_sorted()
@@ -32,8 +39,6 @@ pub fn Groups.of_saved_graph(take starts: List<Int>, take items: List<Int>) -> G
 pub fn Groups.key_count(self) -> Size { @starts.size - 1 }
 
 pub fn Groups.at(self, key: Int) -> [Int] { @items[@starts[key]..@starts[key + 1]] }
-
-pub fn Groups.links(self, key: Int, item: Int) -> Bool { @at(key).has(item) }
 
 test "each key has its items, in order" (small_pairs: List<(u8, Int)>) {
   pairs = small_pairs.map(((key, item)) => (Int(key) % 4, item))

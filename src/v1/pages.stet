@@ -24,6 +24,9 @@ pub fn write<E>(contents: [u8], add: fn([u8]) fails E) {
 
 // `size` counts the contents alone.
 pub type Pages { file: io.File, pub readonly size: Size, checked: Map<Int, List<u8>> = Map() }
+  claim every number, page in @checked {
+    page.size == min(room_per_page, @size - number * room_per_page)
+  }
 
 pub fn Pages.open(take file: io.File) -> Pages {
   file_size = file.size()
@@ -51,6 +54,9 @@ pub fn Pages.read(edit self, start: Size, size: Size) -> List<u8> {
 
 fn load(file: io.File, contents_size: Size, number: Int) -> List<u8> {
   require 0 <= number <= contents_size / room_per_page
+  claim if succeeds {
+    result.size == min(room_per_page, contents_size - number * room_per_page)
+  }
 
   size = min(room_per_page, contents_size - number * room_per_page)
   var page = file.read_exact(number * page_size, size + checksum_size) else fail Damaged {}
