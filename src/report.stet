@@ -1,6 +1,8 @@
 // Words the program's answers. Each is checked to be UTF-8, as its parts come from a file.
 must only panic explicitly
 
+part proofs/report
+
 import printf
 import ./damage { Damaged }
 import ./index { Index }
@@ -47,14 +49,27 @@ pub fn answer(edit index: Index, line: Line, fact: Str, verdict: Verdict?) -> Te
 }
 
 // Shows the route that misses a fact and the one that reveals it. A missing route has no text.
-pub simd fn routes(edit index: Index, found: Routes, fact: Str) -> [Text; 2] {
+pub fn routes(edit index: Index, found: Routes, fact: Str) -> [Text; 2] {
+  var quoter = Quoter {}
+  list_routes(edit index, edit quoter, found, fact)
+}
+
+simd fn list_routes(edit index: Index, edit quoter: Quoter, found: Routes, fact: Str) -> [Text; 2] {
+  claim if succeeds {
+    is_listing(result[0], "misses", found.missing, fact, quoter.made)
+      and is_listing(result[1], "reveals", found.revealing, fact, quoter.made)
+  }
+
   var missing = Listing.new(found.missing, "misses")
   var revealing = Listing.new(found.revealing, "reveals")
 
   // Both routes mostly run down the story's text and share their lines, so listing them side by
   // side reads that text once.
-  var quoted = List<u8>(), quoter = Quoter {}
+  var quoted = List<u8>()
   loop {
+    invariant missing.is_of("misses", found.missing, fact, quoter.made)
+    invariant revealing.is_of("reveals", found.revealing, fact, quoter.made)
+
     first = missing.rest.first()?.spot
     second = revealing.rest.first()?.spot
     spot = if first is some(a) and second is some(b) {
@@ -65,16 +80,65 @@ pub simd fn routes(edit index: Index, found: Routes, fact: Str) -> [Text; 2] {
 
     quoted.clear()
     line = script.line_at(edit index.columns, spot.scene, spot.position)
+    spec (earlier, was_missing, was_revealing) = (quoter.made, missing, revealing)
     quoter.add(edit quoted, edit index, line)
     missing.add_if_next(spot, quoted, fact)
     revealing.add_if_next(spot, quoted, fact)
+    proof listing_a_step(was_missing, missing, "misses", found.missing, fact, earlier, Quote {
+      spot,
+      text: quoted,
+    })
+
+    proof listing_a_step(
+      was_revealing,
+      revealing,
+      "reveals",
+      found.revealing,
+      fact,
+      earlier,
+      Quote { spot, text: quoted },
+    )
   }
 
+  prove missing.quotes.all.size == found.missing.size
+    and revealing.quotes.all.size == found.revealing.size
   [checked(missing.text), checked(revealing.text)]
 }
 
+// How a `Quoter` showed a line.
+spec data Quote { spot: Spot, text: List<u8> }
+
+spec data Quotes { all: List<Quote> }
+
+// The text has each of a route's steps once, in order, as it was quoted, and nothing else.
+spec fn is_listing(text: [u8], verb: Str, steps: [Step], fact: Str, made: Quotes) -> Bool {
+  any quotes: Quotes {
+    quotes.all.size == steps.size
+      and are_quotes(quotes.all, steps, made)
+      and text == listed(verb, steps, quotes.all, fact)
+  }
+}
+
+spec fn are_quotes(quotes: [Quote], steps: [Step], made: Quotes) -> Bool {
+  every at, quote in quotes { made.all.has(quote) and steps.get(at)?.spot == quote.spot }
+}
+
+spec fn listed(verb: Str, steps: [Step], quotes: [Quote], fact: Str) -> [u8] {
+  decreases quotes.size
+
+  if steps.size == 0 { return [] }
+  last = quotes.last() else return "\nA route that ".bytes + verb.bytes + " it:\n".bytes
+  listed(verb, steps, quotes[..quotes.size - 1], fact)
+    + last.text
+    + ending(steps.get(quotes.size - 1)?.reveals == true, fact)
+}
+
+spec fn ending(reveals: Bool, fact: Str) -> [u8] {
+  if reveals { "  [+ ".bytes + fact.bytes + "]\n".bytes } else { "\n".bytes }
+}
+
 // A route's text so far, and the steps that are left.
-type Listing { text: List<u8>, rest: [Step] }
+type Listing { text: List<u8>, rest: [Step], quotes: ProofOnly<Quotes> }
 
 fn Listing.new(steps: [Step], verb: Str) -> Listing {
   from steps
@@ -82,10 +146,12 @@ fn Listing.new(steps: [Step], verb: Str) -> Listing {
   var text = List<u8>()
   text.reserve(steps.size * 128)
   if not steps.is_empty() { text.extend("\nA route that {verb} it:\n") }
-  Listing { text, rest: steps }
+  Listing { text, rest: steps, quotes: proof_only(Quotes { all: [] }) }
 }
 
 inline fn Listing.add_if_next(edit self, spot: Spot, quoted: [u8], fact: Str) {
+  claim (old self).becomes(self, Quote { spot, text: quoted }, fact)
+
   step = @rest.first() else return
   if step.spot != spot { return }
 
@@ -93,6 +159,7 @@ inline fn Listing.add_if_next(edit self, spot: Spot, quoted: [u8], fact: Str) {
   if step.reveals { @text.extend("  [+ {fact}]") }
   @text.push('\n')
   @rest = @rest[1..]
+  @quotes = proof_only(Quotes { all: @quotes.all + [Quote { spot, text: quoted }] })
 }
 
 // Lists every fact's verdict at a line, from the certain ones down. If the index is damaged, that's
@@ -183,9 +250,27 @@ fn add_changes(edit out: List<u8>, edit index: Index, line: Line, runs: [Run]) {
 
 // Shows lines with both of the names that a command takes for them. It remembers the last one's
 // scene, whose name is followed by padding here, and how many characters that name has.
-type Quoter { scene: Size? = none, name: List<u8> = [], name_size: Size = 0, name_width: Int = 0 }
+type Quoter {
+  scene: Size? = none,
+  name: List<u8> = [],
+  name_size: Size = 0,
+  name_width: Size = 0,
+  made: ProofOnly<Quotes> = proof_only(Quotes { all: [] }),
+}
 
 inline fn Quoter.add(edit self, edit out: List<u8>, edit index: Index, line: Line) {
+  claim if succeeds {
+    (old out).is_prefix_of(out)
+      and @made.all
+        == old @made.all + [
+          Quote {
+            spot: Spot { scene: line.scene, position: line.position },
+            text: out[old out.size..],
+          },
+        ]
+  }
+
+  spec start = out.size
   if @scene != line.scene { @enter(edit index, line.scene) }
 
   output.add_number(edit out, line.number, number_width)
@@ -199,6 +284,9 @@ inline fn Quoter.add(edit self, edit out: List<u8>, edit index: Index, line: Lin
   } else {
     add_text(edit out, edit index, line)
   }
+
+  spec spot = Spot { scene: line.scene, position: line.position }
+  @made = proof_only(Quotes { all: @made.all + [Quote { spot, text: out[start..] }] })
 }
 
 inline fn Quoter.enter(edit self, edit index: Index, scene: Size) {

@@ -39,6 +39,8 @@ pub fn scene_size(edit columns: Reader, scene: Size) -> Size {
 
 // The scene has to have a line at this position.
 pub simd fn line_at(edit columns: Reader, scene: Size, position: Size) -> Line {
+  claim if succeeds { result.scene == scene and result.position == position }
+
   var start = heading_start(edit columns, scene)
   may_have_marks = is_long(edit columns, start)
   body_size = columns.number(:body_sizes, scene)
@@ -60,6 +62,7 @@ pub simd fn line_at(edit columns: Reader, scene: Size, position: Size) -> Line {
 
   var line = line_from(edit columns, start)
   while line.position < position { line = next(edit columns, line) }
+  if line.position != position { fail Damaged {} }
   line
 }
 
