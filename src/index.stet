@@ -57,10 +57,27 @@ pub fn Index.verdict(edit self, line: Line, fact: Size) -> Verdict? {
     }
   }
 
+  // It reads no more deltas than the indexer allowed for.
+  claim every contents: Contents {
+    every limit: Size {
+      if succeeds and @columns.agrees_with(contents) and saved.has_short_chains(contents, limit) {
+        Index.delta.calls.size <= limit
+      }
+    }
+  }
+
   var record = try @record_at(line)
 
   // The nearest change is the one that stands.
   loop {
+    invariant every contents: Contents {
+      every limit: Size {
+        if @columns.agrees_with(contents) and saved.has_short_chains(contents, limit) {
+          Index.delta.calls.size + saved.chain_length(contents, record) <= limit
+        }
+      }
+    }
+
     invariant every contents: Contents {
       if @columns.agrees_with(contents)
           and saved.is_orderly(contents)
@@ -95,12 +112,31 @@ pub fn Index.verdicts(edit self, line: Line) -> List<Verdict>? {
     }
   }
 
+  // It reads no more deltas than the indexer allowed for.
+  claim every contents: Contents {
+    every limit: Size {
+      if succeeds and @columns.agrees_with(contents) and saved.has_short_chains(contents, limit) {
+        Index.delta.calls.size <= limit
+      }
+    }
+  }
+
   var next = @record_at(line)
   if next is none { return none }
 
   fact_count = @fact_count()
   var packed = List.filled(snapshot.size_for(fact_count), u8(0))
   while next is some(record) {
+    invariant every contents: Contents {
+      every limit: Size {
+        if @columns.agrees_with(contents) and saved.has_short_chains(contents, limit) {
+          Index.delta.calls.size
+              + (if next is some(left) { saved.chain_length(contents, left) } else { 0 })
+            <= limit
+        }
+      }
+    }
+
     invariant packed.size == snapshot.size_for(fact_count) and @fact_count() == fact_count
     invariant every contents: Contents {
       every fact in 0..fact_count {

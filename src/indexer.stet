@@ -6,7 +6,7 @@ import ./columns { Column, Contents, Writer }
 import ./dominators { nothing }
 import ./flow { Flow }
 import ./groups { Groups }
-import ./records { Records, Snapshots }
+import ./records { Records, Snapshots, chain_length }
 import ./saved
 import ./snapshot
 import ./story { Outline, Parser, Story }
@@ -68,6 +68,8 @@ fn add_analysis<E>(
     saved.is_index_of(writer.added, story) and saved.has_dominators(writer.added, story)
   }
 
+  claim if succeeds and story.fact_count > 0 { saved.has_short_chains(writer.added, max_deltas) }
+
   flow = Flow.of(story.choices)
   add_dominators(edit writer, story, flow, out)
 
@@ -76,6 +78,7 @@ fn add_analysis<E>(
   spec before = writer.added
   add_records(edit writer, records, snapshots, out)
   proof saving_records(story, flow, records, snapshots, writer.added)
+  proof saving_chains(records, snapshots, writer.added)
   proof keeping_dominators(story, before, writer.added)
 
   var lines = 0, unreachable_lines = 0

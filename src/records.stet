@@ -368,7 +368,7 @@ pub spec fn Snapshots.verdict(self, number: Int, fact_count: Size, fact: Int) ->
 }
 
 // Counts the deltas from a record up to the nearest one that has a snapshot, or else the opening.
-spec fn chain_length(records: [Record], has_snapshot: [Bool], record: Int) -> Int {
+pub spec fn chain_length(records: [Record], has_snapshot: [Bool], record: Int) -> Int {
   decreases record
 
   if not 0 <= record < records.size or has_snapshot.get(record) == true { return 0 }

@@ -72,6 +72,21 @@ pub spec fn verdict(contents: Contents, record: Int, fact: Int) -> Verdict {
   )
 }
 
+// Counts the deltas in that chain.
+pub spec fn chain_length(contents: Contents, record: Int) -> Int {
+  claim result >= 0
+  decreases record
+
+  if contents.at(:record_snapshots, record) != 0 { return 0 }
+
+  base = contents.at(:record_bases, record)
+  if 0 <= base < record { 1 + chain_length(contents, base) } else { 1 }
+}
+
+pub spec fn has_short_chains(contents: Contents, max_deltas: Int) -> Bool {
+  every record: Int { chain_length(contents, record) <= max_deltas }
+}
+
 pub spec fn rise(contents: Contents, record: Int, fact: Int) -> Verdict {
   rise_in(
     contents.bytes(:deltas, contents.at(:delta_starts, record), contents.at(:delta_sizes, record)),

@@ -171,3 +171,11 @@ proof fn saving_records(
     }
   }
 }
+
+proof fn saving_chains(all: Records, snapshots: Snapshots, contents: Contents) {
+  require has_records(contents, all, snapshots) and snapshots.numbers.size == all.records.size
+  claim every record in 0..all.records.size {
+    saved.chain_length(contents, record)
+      == chain_length(all.records, snapshots.numbers.map(n => n > 0), record)
+  }
+}
