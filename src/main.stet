@@ -68,6 +68,14 @@ fn run(command: Command) -> u8 {
 }
 
 fn save_index(story_file: cli.File, options: Indexing) {
+  // The only change to any file is one that's made whole or not at all, and isn't to the story.
+  claim never uses files except [files.read, io.save_with]
+  claim before io.save_with(out, is_durable, _) {
+    is_durable and any io.is_same_file(a, b) returned false {
+      a.display() == story_file.path().display() and b.display() == out.display()
+    }
+  }
+
   path = story_file.path()
   if io.is_same_file(path, options.out.path()) {
     fail Refused { message: "the index would overwrite the story" }
