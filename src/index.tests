@@ -187,6 +187,57 @@ test "a route can be played, and exists just when the verdict says so" (seed: In
   }
 }
 
+// Returns all that the commands print about a story whose first fact is "first".
+fn all_answers(file: [u8]) -> List<Text?> {
+  var index = open(file) catch Damaged(_) { return List.filled(4, none) }
+  List.filled_by(4, question => answer_to(edit index, question) catch Damaged(_) { none })
+}
+
+fn answer_to(edit index: Index, question: Int) -> Text? {
+  var out = List<u8>()
+  if question == 0 {
+    report.lines(edit index, bytes => out.extend(bytes))
+    return out.utf8_lossy()
+  }
+
+  line = index.find_line("end:1") else return "no such line"
+  fact = index.find_fact("first") else return "no such fact"
+  if question == 1 {
+    report.facts(edit index, line, bytes => out.extend(bytes))
+  } else if question == 2 {
+    verdict = index.verdict(line, fact)
+    out.extend(report.answer(edit index, line, "first", verdict))
+  } else {
+    found = index.routes(line, fact)
+    out.extend(report.routes(edit index, found, "first").join(""))
+  }
+
+  out.utf8_lossy()
+}
+
+test "wherever a file is damaged or cut short, an answer is refused or is still right" {
+  set_time_limit(120s)
+  var source = "== start\n-> end\n-> long\n== long\n+ first\n"
+  for fact in 0..40 { source.add("{"A line of prose. ".repeat(3)}\n+ f{fact}\n") }
+  source.add("-> end\n== end\nThe end.\n")
+  var file = file_of(source, 2), answered = 0
+  right = all_answers(file)
+  expect file.size > 3 * pages.page_size and right.all(answer => answer is not none)
+
+  for at in 0..file.size {
+    original = file[at]
+    file[at] ^= u8(1) << (at % 8)
+    answers = all_answers(file)
+    for question, answer in answers { expect answer is none or answer == right[question] }
+    answered += answers.count(answer => answer is not none)
+    file[at] = original
+    expect all_answers(file[..at]).all(answer => answer is none)
+  }
+
+  // Damage in a page that a question doesn't read is no reason to refuse it.
+  expect answered > 0
+}
+
 // Asks every kind of question, and returns how many were refused.
 fn count_refusals(contents: [u8]) -> Int {
   var index = open_forged(contents) catch _ { return 1 }

@@ -135,3 +135,21 @@ test "stories and mistakes are read as the plain parser reads them" (seed: Int) 
       == read_plainly(source)
   }
 }
+
+test "the check passes what the parser makes, and refuses what the analysis couldn't use" {
+  (whole, _) = parse("== a\n+ x\nProse.\n+ y\n-> b\n+ x\n== b\n== c\n+ y")
+  expect whole.check()
+
+  var broken = whole
+  match each(0..7) {
+    0 => broken.reveals.swap(0, 1)
+    1 => broken.reveals[2].position = 3
+    2 => broken.reveals[3].scene = 1
+    3 => broken.fact_count = 1
+    4 => broken.scenes[1].body_size = 0
+    5 => broken.scenes[1].first_reveal = 2
+    else => broken.choices.items[0] = 3
+  }
+
+  expect not broken.check()
+}
