@@ -159,6 +159,17 @@ pub fn Index.verdicts(edit self, line: Line) -> List<Verdict>? {
   }
 
   proof columns.agreeing_on_counts(@columns)
+
+  // Without this step, the proof only just passes.
+  prove every contents: Contents {
+    every fact in 0..fact_count {
+      if @columns.agrees_with(contents) and saved.is_orderly(contents) {
+        saved.verdict_at(contents, line.scene, line.position, fact)
+          == snapshot.verdict_of(packed, fact)
+      }
+    }
+  }
+
   snapshot.unpack(packed, fact_count)
 }
 
