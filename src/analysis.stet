@@ -49,7 +49,6 @@ pub fn Analysis.new(story: Story, flow: Flow) -> Analysis {
   // The opening has no dominator, but a loop back to it can make facts possible there.
   var at_gate = List.filled(story.fact_count, Verdict.impossible), opening = DeltaWriter.new()
   for done, fact in loop_facts.at(0) {
-    invariant at_gate.size == story.fact_count
     invariant every other, verdict in at_gate {
       verdict
         == if any listed in loop_facts.items_of(0)[..done] { listed == other } {
@@ -147,7 +146,6 @@ pub inline fn Analysis.visit(
   }
 
   @writers[place - @gate].move_to(edit deltas)
-  prove @has_writers(story, flow, place + 1)
   if flow.gates.get(@next_chapter) == u32(place) { @analyze_next_chapter(story, flow) }
 }
 
@@ -161,10 +159,7 @@ fn Analysis.analyze_next_chapter(edit self, story: Story, flow: Flow) {
   (@gate, @next_chapter) = (gate, @next_chapter + 1)
   @chapter.load(story, flow, @loop_facts, gate, flow.gates.get(@next_chapter), @at_gate)
   @writers.grow_to(@chapter.size(), DeltaWriter.new())
-  proof starting_a_chapter(@chapter, @at_gate, @is_news, @writers)
   for batch in 0..@chapter.facts.size.ceil_div(batch_size) {
-    invariant @sweep.is_idle() and @chapter.has_swept(batch, @at_gate, @is_news, @writers)
-
     @sweep.run(@chapter, batch, edit @at_gate, edit @is_news, edit @writers)
   }
 
@@ -269,7 +264,6 @@ fn Chapter.load(
   @exits.items.clear()
   for index, place in flow.places[gate..(next_gate else u32(flow.places.size - 1)) + 1] {
     invariant @nodes.size == @exits.starts.size == index
-    invariant every node, here in @nodes { span.is_node(node, here) }
     invariant span.are_exits(widened(@exits.starts) + [@exits.items.size], @exits.items)
     invariant span.has_loaded(@events, @exits.starts, index)
 
@@ -282,9 +276,7 @@ fn Chapter.load(
 
     spec (earlier, starts, items) = (@events, @exits.starts, @exits.items)
     if node > 0 {
-      for done, fact in loop_facts.at(gate + node) {
-        invariant @events == earlier + loop_events(loop_facts.items_of(gate + node)[..done], node)
-
+      for fact in loop_facts.at(gate + node) {
         @events.push(Event { kind: :in_loop, at: node, fact })
       }
     }
@@ -299,10 +291,6 @@ fn Chapter.load(
 
     for done, scene in story.choices.at(place.scene) {
       invariant @exits.items.size == first_edge + done and items.is_prefix_of(@exits.items)
-      invariant every edge in first_edge..first_edge + done {
-        @exits.items[edge]
-          == max(span.scope.target(span.first_choice(node) + edge - first_edge) - gate, 0)
-      }
 
       @exits.items.push(flow.scene_places[scene].saturating_sub(gate))
     }
@@ -310,7 +298,6 @@ fn Chapter.load(
     proof loading_exits(span, starts, items, @exits.starts, @exits.items)
     scene = story.scenes[place.scene]
     spec looped = @events
-    prove story.has_scene(place.scene)
     for offset, found in story.reveals_in(place.scene) {
       invariant span.has_added(looped, @events, @exits.starts, scene.first_reveal, offset)
 
@@ -345,18 +332,14 @@ fn Chapter.number_facts(edit self) {
   proved require are_bits(@bits, @facts)
   claim @is_numbered()
 
-  for done, fact in @facts {
+  for fact in @facts {
     invariant @bits.size == old @bits.size
-    invariant every other, bit in @bits {
-      bit == nothing or (bit >= done and bit == (old @bits)[other])
-    }
 
     @bits[fact] = nothing
   }
 
   @facts.clear()
   for done, event in @events {
-    invariant @bits.size == old @bits.size
     invariant every fact in @facts {
       fact < @bits.size and @bits[fact] == 0 and @facts.count_of(fact) == 1
     }
@@ -374,9 +357,7 @@ fn Chapter.number_facts(edit self) {
   }
 
   @facts.sort()
-  proof sorted_once_each(@facts)
   for bit, fact in @facts {
-    invariant @bits.size == old @bits.size
     invariant every earlier in 0..bit { @bits[@facts[earlier]] == earlier }
     invariant every other, own in @bits {
       own == nothing or any listed in @facts { listed == other }
@@ -392,9 +373,6 @@ fn Chapter.number_facts(edit self) {
   } by {
     groups.items_come_from_pairs(batches, batch)
     groups.items_keep_their_order(batches, batch)
-    prove every number, event in @events {
-      batches[number].0 == @batch_of(event) and batches[number].1 == number
-    }
   }
 }
 
@@ -600,19 +578,16 @@ inline fn Sweep.spread(edit self, chapter: Chapter) {
     and @has_sets(chapter, chapter.events)
 
   proof a_batch_is_true(chapter, @batch)
-  proof starting_to_gather(chapter, self)
   for node, here in chapter.nodes {
+    // Each earlier node has pushed all that it knows, unless it's in the queue.
     invariant @is_narrowing(chapter, node, -1)
       and @is_gathering(chapter, node, chapter.exits.starts[node])
 
-    spec entered = self
     if here.region == node { @narrow_around_loops(chapter, node) }
-    proof keeping_what_is_gathered(chapter, entered, self, node, chapter.exits.starts[node])
 
     spec unshared = self
     @known[node].possible = @known[here.region].possible
     proof sharing_a_region(chapter, unshared, self, node)
-    proof keeping_what_is_certain(chapter, unshared, self, node, -1, no_facts, 0)
     spec own = @certain(node)
     body = @revealed_in_body(node)
     certain = union(@known[node].certain, body)
@@ -635,19 +610,13 @@ inline fn Sweep.spread(edit self, chapter: Chapter) {
         edge,
         union(certain, chosen),
       )
-      spec narrowed = self
       edit gathered = @known[chapter.nodes[target].region].possible
       gathered = union(gathered, union(possible, chosen))
-      proof keeping_what_is_certain(chapter, narrowed, self, node + 1, node, own, edge + 1)
       proof gathering_an_edge(chapter, before, self, node, edge)
     }
   }
 
-  spec spread = self
   @narrow_around_loops(chapter, chapter.size())
-  proof keeping_what_is_gathered(
-    chapter, spread, self, chapter.nodes.size, chapter.exits.items.size,
-  )
   proof ending_a_spread(chapter, self, chapter.exits.items.size)
 }
 
@@ -666,18 +635,12 @@ inline fn Sweep.narrow_around_loops(edit self, chapter: Chapter, swept: Int) {
 
   while @queue.pop_front() is some(node) {
     invariant @is_narrowing(chapter, swept, -1)
-    invariant every other in 0..chapter.nodes.size {
-      @possible(other) == (old self).possible(other)
-    }
 
     @is_queued[node] = false
     spec own = @certain(node)
     certain = union(@known[node].certain, @revealed_in_body(node))
     for edge in Int(chapter.exits.starts[node])..Int(chapter.exits.starts[node + 1]) {
       invariant @is_pushing(chapter, swept, node, own, edge)
-      invariant every other in 0..chapter.nodes.size {
-        @possible(other) == (old self).possible(other)
-      }
 
       spec before = self
       arriving = union(certain, @sets[@choice[edge]])
@@ -720,16 +683,11 @@ inline fn Sweep.write_deltas(self, chapter: Chapter, facts: [u32], edit writers:
 
   var after_gaps = no_facts
   for bit in 1..facts.size {
-    invariant every other in 1..bit {
-      has(after_gaps, other) or facts[other] == facts[other - 1] + 1
-    }
-
     if facts[bit] != facts[bit - 1] + 1 { add_bit(edit after_gaps, bit) }
   }
 
   word_count = facts.size.ceil_div(64)
   for node in 1..chapter.size() {
-    invariant writers.size == old writers.size
     invariant every other, writer in writers {
       chapter.has_rise((@batch + Int(other < node)) * batch_size, other, writer)
     }
@@ -737,14 +695,8 @@ inline fn Sweep.write_deltas(self, chapter: Chapter, facts: [u32], edit writers:
     above = chapter.nodes[node].dominator
     early = @before_last_prose[above]
     late = if chapter.nodes[node].has_one_way_in { @last_prose[above] } else { 0 }
-    spec earlier = writers
     proof finding_changes(chapter, self, node, early, late)
     for word in 0..word_count {
-      invariant writers.size == earlier.size
-      invariant every other, writer in writers {
-        other == node or identical(writer, earlier[other])
-      }
-
       invariant chapter.has_rise(@batch * batch_size + 64 * word, node, writers[node])
 
       revealed = @sets[early][word] | @sets[late][word]
@@ -767,8 +719,6 @@ inline fn Sweep.write_deltas(self, chapter: Chapter, facts: [u32], edit writers:
         writers[node],
       )
     }
-
-    prove chapter.has_rise((@batch + 1) * batch_size, node, writers[node])
   }
 }
 
@@ -789,8 +739,9 @@ inline fn add_runs(
   var lasts = (to_certain | to_possible) & ~(continued >> 1)
   spec var done = 0
   while firsts != 0 {
+    // The runs below bit `done` have been added, and the two masks have the rest.
     invariant are_left(after_gaps, to_certain, to_possible, done, firsts, lasts)
-    invariant has_runs(old writer, writer, facts, to_certain, to_possible, done)
+      and has_runs(old writer, writer, facts, to_certain, to_possible, done)
 
     first = firsts.trailing_zeros()
     spec (end, before) = (lasts.trailing_zeros() + 1, writer)

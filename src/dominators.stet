@@ -45,9 +45,7 @@ pub fn Survey.of(exits: Groups) -> Survey {
 
   var search = Search.new(exits.key_count())
   search.explore(exits)
-  proof ranked_are_reachable(exits, search.trace.tree, search.ranks)
   spec (tree, regions) = (search.trace.tree, regions_of(search.ranked, search.trace.positions))
-  prove every rank in 0..search.ranked.size { search.has_note(tree, rank) }
   search.find_dominators(proof_only(exits))
   survey = Survey {
     ranks: search.ranks,
@@ -103,9 +101,7 @@ fn Search.explore(edit self, exits: Groups) {
   @trace = proof_only(Trace.before(exits))
   var stack = List<Frame>(), unfinished = List<u32>()
   var frame = @enter(exits, 0, parent: 0, edge: nothing)
-  proof walks.feeding_itself(exits, 0)
   loop {
-    invariant @progress(stack + [frame], unfinished).holds(exits, @ranks)
     invariant @has_notes(@trace.tree, @trace.back)
     invariant @ranks.count(rank => rank == nothing) + @ranked.size == @ranks.size
 
@@ -143,14 +139,10 @@ fn Search.explore(edit self, exits: Groups) {
       } by {
         returning(exits, ranks, now, frame, @progress(stack + [frame], unfinished))
       }
-
-      prove if now.top().reach == now.top().rank { stack + [frame] == now.below() }
     }
   }
 
-  spec last_first = @order
   @order.reverse()
-  prove @order.reversed() == last_first
 }
 
 inline fn Search.enter(edit self, exits: Groups, node: u32, parent: u32, edge: u32) -> Frame {
@@ -218,11 +210,9 @@ inline fn Search.finish_region(edit self, first: u32, edit unfinished: List<u32>
     start -= 1
   }
 
-  prove every i in 0..start { @trace.tree.is_left_before(unfinished[i], first) }
   prove every i in 0..start { unfinished[i] < first }
   for done, rank in unfinished[start..] {
     invariant @order == old @order + unfinished[start..start + done]
-    invariant @trace.tree == old @trace.tree and @trace.back == old @trace.back
     invariant @ranked.size == @trace.positions.size == old @ranked.size
     invariant every i in 0..done {
       @trace.positions[unfinished[start + i]] == old @order.size + i
@@ -261,7 +251,6 @@ fn Search.find_dominators(edit self, exits: ProofOnly<Groups>) {
   var buckets = List.filled(size, nothing), next_in_bucket = List.filled(size, nothing)
   var path = List<u32>()
   for index in reverse 0..size {
-    invariant path.is_empty() and is_kept(@forest, @ranked, old @forest, old @ranked, index)
     invariant tree.is_compressed(@forest, index - 1)
     invariant tree.has_semis(exits, semis_of(@forest), index - 1)
     invariant tree.has_ways_in(exits, semis_of(@forest), @ranked, index)
@@ -335,7 +324,6 @@ fn Search.find_dominators(edit self, exits: ProofOnly<Groups>) {
     prove rank == 0 or tree.has_way_in(exits, semis, @ranked[rank].only_way_in, rank)
     proof settling_a_semi(exits, tree, @forest, rank, semidominator)
     proof keeping_hints(exits, tree, semis, @ranked, rank, semidominator)
-    proof filling_a_bucket(semis, buckets, next_in_bucket, rank, semidominator)
     @forest[rank].semidominator = semidominator
     prove semis_of(@forest) == semis.with_item_at(rank, semidominator)
     next_in_bucket[rank] = replace(edit buckets[semidominator], rank)
@@ -344,7 +332,6 @@ fn Search.find_dominators(edit self, exits: ProofOnly<Groups>) {
   // Any entry that isn't the semidominator names a lower rank that has the same dominator.
   spec (semis, hinted) = (semis_of(@forest), @ranked)
   for rank in 1..size {
-    invariant @ranked.size == size and @ranked[0] == hinted[0]
     invariant every other in 1..size {
       if other < rank {
         @ranked[other] == Ranked { ..hinted[other], dominator: @ranked[other].dominator }
@@ -400,12 +387,8 @@ inline fn lowest_above(
   spec var below = top
   while path.pop() is some(rank) {
     invariant tree.is_compressed(forest, limit) and semis_of(forest) == semis
-    invariant every other, link in forest {
-      link.last_back_edge == (old forest)[other].last_back_edge
-    }
 
     invariant limit < below < forest.size and is_path(forest, path, start, below)
-    invariant tree.is_linked(semis, limit, below, root, lowest)
 
     own = forest[rank].lowest
     prove tree.is_linked(semis, limit, rank, below, own)

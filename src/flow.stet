@@ -149,7 +149,6 @@ pub fn Flow.of(choices: Groups) -> Flow {
   }
 
   for chapter in 1..gate_ranks.size {
-    invariant next_places.size == gate_ranks.size + 1
     invariant every other in 0..gate_ranks.size {
       next_places[other]
         == if other < chapter {
@@ -159,7 +158,6 @@ pub fn Flow.of(choices: Groups) -> Flow {
         }
     }
 
-    proof counting_a_chapter(cut, rest, chapter - 1)
     next_places[chapter] += next_places[chapter - 1]
   }
 
@@ -170,6 +168,7 @@ pub fn Flow.of(choices: Groups) -> Flow {
     List.filled(chapters.size, Place { scene: 0, dominator: 0, region: 0, only_way_in: nothing })
   proof starting_to_sort(choices, survey, cut, Sort { gates, next_places, rank_places, places })
   for done, rank in survey.order[1..] {
+    // The ranks so far are in their places, and each chapter has just enough room for the rest.
     invariant Sort { gates, next_places, rank_places, places }.has_placed(survey, cut, done + 1)
 
     spec before = Sort { gates, next_places, rank_places, places }
@@ -221,16 +220,10 @@ fn find_chapters(choices: Groups, survey: Survey) -> (List<u32>, List<u32>) {
   claim Cut { chapters: result.0, gates: result.1 }.is_of(choices, survey)
 
   spine = find_spine(survey)
-  prove every later in 0..spine.size {
-    every earlier in 0..later { spine[earlier] < spine[later] }
-  }
-
-  proof dominators.dominating_the_root(choices, survey)
 
   // A rank's depth is that of the last rank on the spine that dominates it, or is itself.
   var depths = List.filled(survey.ranked.size, u32(0))
   for rank in 1..depths.size {
-    invariant depths.size == survey.ranked.size
     invariant every other in 0..rank { has_depth(choices, survey, spine, other, depths[other]) }
 
     proof going_down_the_spine(choices, survey, spine, rank, depths[survey.ranked[rank].dominator])
@@ -241,7 +234,6 @@ fn find_chapters(choices: Groups, survey: Survey) -> (List<u32>, List<u32>) {
   // For each depth, the lowest that one of its edges leads to, leaving out edges to the spine.
   var lowest_exits = List.filled(spine.size, nothing)
   for rank, ranked in survey.ranked {
-    invariant lowest_exits.size == spine.size
     invariant every source in 0..rank {
       has_no_exit_below(choices, survey, spine, depths, source, lowest_exits[depths[source]])
     }
@@ -257,13 +249,11 @@ fn find_chapters(choices: Groups, survey: Survey) -> (List<u32>, List<u32>) {
       lowest = min(lowest, if spine[depth] == target { nothing } else { depth })
     }
 
-    prove has_no_exit_below(choices, survey, spine, depths, rank, lowest)
     lowest_exits[depths[rank]] = min(lowest_exits[depths[rank]], lowest)
   }
 
   spec own_exits = lowest_exits
   for depth in reverse 1..spine.size {
-    invariant lowest_exits.size == spine.size
     invariant every upper in 0..spine.size {
       every lower in upper..spine.size {
         if upper >= depth - 1 or upper == lower { lowest_exits[upper] <= own_exits[lower] }
@@ -298,11 +288,8 @@ fn find_chapters(choices: Groups, survey: Survey) -> (List<u32>, List<u32>) {
   proof choosing_gates(
     choices, survey, spine, rank_depths, gate_depths, depth_chapters, gate_ranks, homes,
   )
-  for done, rank in gate_ranks[1..] {
+  for rank in gate_ranks[1..] {
     invariant depths.size == homes.size
-    invariant every other, home in homes {
-      depths[other] == home - Int(0 < home <= done and gate_ranks[home] == other)
-    }
 
     depths[rank] -= 1
   }
@@ -323,7 +310,6 @@ fn find_spine(survey: Survey) -> List<u32> {
   var sizes = List.filled(size, u32(1)), largest_children = List.filled(size, u32(0))
   sizes[0] = 0  // Rank 0 is nobody's child, so here it stands for none.
   for rank in reverse 1..size {
-    invariant largest_children.size == size
     invariant every parent, child in largest_children {
       child == 0 or (child < size and survey.ranked[child].dominator == parent)
     }
@@ -336,8 +322,6 @@ fn find_spine(survey: Survey) -> List<u32> {
 
   var spine: List<u32> = [0]
   while largest_children[spine[spine.size - 1]] != 0 {
-    invariant is_spine(survey, spine)
-
     spine.push(largest_children[spine[spine.size - 1]])
   }
 

@@ -75,11 +75,9 @@ fn add_analysis<E>(
 
   records = Records.of(story, flow)
   snapshots = records.snapshots(story.fact_count, max_deltas)
-  spec before = writer.added
   add_records(edit writer, records, snapshots, out)
   proof saving_records(story, flow, records, snapshots, writer.added)
   proof saving_chains(records, snapshots, writer.added)
-  proof keeping_dominators(story, before, writer.added)
 
   var lines = 0, unreachable_lines = 0
   for scene, place in flow.scene_places {
@@ -174,7 +172,6 @@ fn add_dominators<E>(edit writer: Writer, story: Story, flow: Flow, out: fn([u8]
 
   var lines = List.filled(story.scenes.size, (u32(0), u32(0)))
   for done, place in flow.places[1..] {
-    invariant lines.size == story.scenes.size
     invariant every scene, at in flow.scene_places {
       if 0 < at <= done {
         truth.is_dominator(story, lines[scene].0, lines[scene].1, scene)

@@ -121,7 +121,6 @@ pub fn Plot.routes(self, take passage_counts: List<u32>, goal: Spot, verdict: Ve
   is_given = @reveals.any(spot => spot.scene == goal.scene and spot.position < above)
   marks = if is_given { List.filled(@choices.items.size, false) } else { @revealing_choices() }
   graph = Graph { choices: @choices, passage_counts, reveals: marks }
-  prove is_given == not @is_quiet(0, goal)
   proof routes_are_walks(self, graph.reveals, goal)
 
   var search = Search.new(graph), found = Routes {}
@@ -144,9 +143,6 @@ fn Plot.check(self) -> Bool {
   if @body_sizes.min() == 0 { return false }
 
   for at, spot in @reveals {
-    invariant is_in_order(@reveals[..at])
-    invariant every earlier in @reveals[..at] { @has_line(earlier) }
-
     if not @check_line(spot) or (at > 0 and @reveals[at - 1] >= spot) { return false }
   }
 
@@ -169,7 +165,6 @@ fn Plot.revealing_choices(self) -> List<Bool> {
   var marks = List.filled(@choices.items.size, false)
   var last_body: Size? = none
   for done, spot in @reveals {
-    invariant marks.size == @choices.items.size and @is_marking(marks, @reveals[..done])
     invariant if last_body is some(scene) {
       any earlier in @reveals[..done] { earlier.scene == scene and @is_in_body(earlier) }
     }
@@ -200,17 +195,11 @@ fn Plot.steps(self, hops: [Hop], goal: Spot) -> List<Step> {
     spot = Spot { scene: hop.scene, position }
     here = reveals_in(@reveals, hop.scene)
     @add_reveals(edit steps, here, spot)
-    spec before = steps
     steps.push(Step { spot, reveals: here.has(spot) })
-    prove has_mark(steps) == (has_mark(before) or @reveals.has(spot))
-    prove @is_revealed_by(@reveals, hop.scene, hop.choice)
-      == (not @is_quiet(0, spot) or @reveals.has(spot))
   }
 
   @add_reveals(edit steps, reveals_in(@reveals, goal.scene), goal)
-  spec before = steps
   steps.push(Step { spot: goal })
-  prove has_mark(steps) == has_mark(before)
   steps
 }
 

@@ -143,10 +143,7 @@ pub fn Records.of(story: Story, flow: Flow) -> Records {
 
   var analysis = Analysis.new(story, flow), news = News {}
   for place, here in flow.places {
-    invariant analysis.is_at(story, flow, place) and news.is_blank() and news.facts.is_empty()
-    invariant all.is_closed()
-      and (place == 0) == (all.records.size == 0)
-      and all.records.size <= nothing
+    // The earlier places have their records, and a place's dominator is one of them.
     invariant all.has_places(story, flow, place) and all.only_rise(story.fact_count)
 
     spec earlier = all
@@ -236,17 +233,10 @@ inline fn Records.add_below_heading(
   reveals = story.reveals_in(scene)
   spec (setting, start) = (Setting { story, flow, scene }, story.first_reveal(scene))
   prove reveals == story.reveals[start..story.first_reveal(scene + 1)]
-  proof skipping_lines(setting, self, @own(heading, first, first_choice), 0, setting.limit(start))
   for number, found in reveals {
     invariant news.is_blank() and @is_closed() and @records.size <= nothing
     invariant (old @records).is_prefix_of(@records) and (old @deltas).is_prefix_of(@deltas)
-    invariant setting.has_lines(
-      self,
-      @own(heading, first, first_choice),
-      setting.limit(start + number),
-    )
     invariant base == @own(heading, first, first_choice).last_in_body()
-    invariant setting.are_news(news.facts, setting.limit(start + number), start + number)
 
     spec (earlier, own, listed) = (self, @own(heading, first, first_choice), news.facts)
     spec (limit, further) = (setting.limit(start + number), setting.limit(start + number + 1))
@@ -266,8 +256,6 @@ inline fn Records.add_below_heading(
       first_choice = base + 1
     } else {
       for position in next..u32(story.scene_size(scene)) {
-        invariant news.is_blank() and @is_closed() and @records.size <= nothing
-        invariant earlier.records.is_prefix_of(@records) and earlier.deltas.is_prefix_of(@deltas)
         invariant @records.size == own.end + position - next
           and setting.has_news(self, own.end, limit, base)
 
@@ -276,7 +264,6 @@ inline fn Records.add_below_heading(
     }
 
     spec settled = if next < setting.body_size() { Int(next) } else { setting.size() }
-    proof adding_keeps(earlier, self)
     proof adding_news(
       setting,
       earlier,
@@ -317,7 +304,6 @@ fn Records.add_news(edit self, edit news: News, position: u32, base: u32) -> u32
 
   news.writer.move_to(edit @deltas)
   record = @add(position, base)
-  proof adding_keeps(old self, self)
   record
 }
 
@@ -421,7 +407,6 @@ fn choose_snapshots(records: [Record], max_deltas: Size) -> List<Int> {
   var deltas_read = List.filled(records.size, u32(0)), chosen = List<Int>()
   for number, record in reverse records {
     invariant every count in deltas_read { count <= max_deltas }
-    invariant every other in chosen { 0 <= other < records.size }
     invariant every other in number..records.size {
       chosen.has(other)
         or if other == 0 {
@@ -464,9 +449,7 @@ fn Records.add_snapshot(self, record: Int, fact_count: Size, edit snapshots: Sna
   snapshots.bytes.grow_by(size, 0)
 
   var runs = List<Run>(), link = record
-  spec blank = snapshots
   loop {
-    invariant identical(snapshots, blank)
     invariant every fact in 0..fact_count {
       higher(rise_in_runs(runs, fact), @verdict(link, fact)) == @verdict(record, fact)
     }
@@ -481,23 +464,7 @@ fn Records.add_snapshot(self, record: Int, fact_count: Size, edit snapshots: Sna
     link = @records[link].base
   }
 
-  prove every fact in 0..fact_count {
-    higher(snapshot.verdict_of(snapshots.bytes[start..], fact), rise_in_runs(runs, fact))
-      == @verdict(record, fact)
-  }
-
   snapshot.add_delta(edit snapshots.bytes[start..], runs)
-  prove snapshots.bytes[..start] == old snapshots.bytes
-  prove every fact in 0..fact_count {
-    snapshots.verdict(snapshots.count, fact_count, fact) == @verdict(record, fact)
-  }
-
-  prove every number in 0..snapshots.count {
-    every fact in 0..fact_count {
-      snapshots.verdict(number, fact_count, fact)
-        == (old snapshots).verdict(number, fact_count, fact)
-    }
-  }
 
   snapshots.count += 1
   snapshots.numbers[record] = snapshots.count

@@ -67,9 +67,6 @@ simd fn list_routes(edit index: Index, edit quoter: Quoter, found: Routes, fact:
   // side reads that text once.
   var quoted = List<u8>()
   loop {
-    invariant missing.is_of("misses", found.missing, fact, quoter.made)
-    invariant revealing.is_of("reveals", found.revealing, fact, quoter.made)
-
     first = missing.rest.first()?.spot
     second = revealing.rest.first()?.spot
     spot = if first is some(a) and second is some(b) {
@@ -100,8 +97,6 @@ simd fn list_routes(edit index: Index, edit quoter: Quoter, found: Routes, fact:
     )
   }
 
-  prove missing.quotes.all.size == found.missing.size
-    and revealing.quotes.all.size == found.revealing.size
   [checked(missing.text), checked(revealing.text)]
 }
 

@@ -62,7 +62,6 @@ pub fn Search.find(edit self, graph: Graph, goal: u32, with_fact: Bool) -> List<
 
   state = state_of(goal, with_fact)
   while @came_from[state] == 0 {
-    invariant @is_for(graph)
     decreases (unseen(@came_from), steps_left(@queue[@head..@tail]))
 
     if @head == @tail {
@@ -75,7 +74,6 @@ pub fn Search.find(edit self, graph: Graph, goal: u32, with_fact: Bool) -> List<
   }
 
   route = @trace_back(graph, state)
-  proof walks.arrives_by(graph.choices, graph.reveals, walks.Walk { hops: route }, goal)
   route
 }
 
@@ -112,9 +110,6 @@ fn advance(
 
   var head: Size = first, tail: Size = end
   while head < tail {
-    invariant first <= head <= tail <= queue.size
-    invariant is_traceable(graph, came_from, depths)
-    invariant is_frontier(graph, came_from, queue[head..tail])
     invariant if head == first {
       tail == end and queue == old queue and came_from == old came_from
     } else {
@@ -131,7 +126,6 @@ fn advance(
     if visit.passages_left > 0 {
       queue[tail] = Visit { ..visit, passages_left: visit.passages_left - 1 }
       tail += 1
-      prove queue[head..tail] == waiting[1..] + [queue[tail - 1]]
       proof waiting_longer(graph, came_from, waiting, queue[tail - 1])
       continue
     }
@@ -158,7 +152,6 @@ fn advance(
       tail += is_new
       if is_new == 1 {
         proof seeing_a_state(graph, came_earlier, depths, waited, choice, queue[tail - 1])
-        prove queue[head - 1..tail] == waited + [queue[tail - 1]]
         prove came_from == came_earlier.with_item_at(state, visit.state + 1)
         depths = proof_only(depths.with_step(visit.state, state))
       }
@@ -182,7 +175,6 @@ fn Search.trace_back(self, graph: Graph, last: u32) -> List<Hop> {
 
   var route = List<Hop>(), state = last
   while state != 0 {
-    invariant state < @came_from.size and @came_from[state] != 0
     invariant is_walk_back(graph, route, state / 2, last / 2)
     invariant (state % 2 == 1 or takes_mark(graph.reveals, route)) == (last % 2 == 1)
     decreases @depths.of[state]
@@ -190,7 +182,6 @@ fn Search.trace_back(self, graph: Graph, last: u32) -> List<Hop> {
     before = @came_from[state] - 1
     var choice = graph.choices.starts[before / 2]
     while state_after(graph, before, choice) != state {
-      invariant graph.choices.starts[before / 2] <= choice
       invariant any later in choice..graph.choices.starts[before / 2 + 1] {
         next_state(graph, before, later) == state
       }

@@ -91,7 +91,6 @@ pub fn Story.check(self) -> Bool {
 
   var number: Size = 0
   for scene, here in @scenes {
-    invariant number <= @reveals.size
     invariant every earlier in 0..scene - 1 { @has_scene(earlier) }
     invariant scene == 0 or if @first_reveal(scene) == number { @has_scene(scene - 1) }
     invariant every earlier in 0..number {
@@ -104,7 +103,6 @@ pub fn Story.check(self) -> Bool {
     if here.body_size == 0 or here.first_reveal != number { return false }
     var position = u32(0)
     while @reveals.get(number) is some(found) and found.scene == scene {
-      invariant here.first_reveal <= number <= @reveals.size
       invariant every passed in here.first_reveal..number {
         own = @reveals[passed]
         own.scene == scene

@@ -154,7 +154,6 @@ fn DeltaWriter.flush(edit self) {
     u64((run.start - @written_to) * 4 + Int(run.is_certain) * 2 + Int(is_long)),
   )
   if is_long { leb128.put(edit @bytes, u64(run.end - run.start - 2)) }
-  prove @bytes == old @bytes + run_bytes(run, @written_to)
   @pending = none
   @written_to = run.end
 }
@@ -183,7 +182,6 @@ pub fn read_delta(delta: [u8], fact_count: Size) -> List<Run> {
         == if fact < end { rise_in_runs(runs, fact) } else { rise_after(delta[at..], fact, end) }
     }
 
-    spec coded = first_run(delta[at..], end)
     head = leb128.read(delta, edit at) else fail Damaged {}
     start = end + Int(head >> 2)
     var size = 1
@@ -192,7 +190,6 @@ pub fn read_delta(delta: [u8], fact_count: Size) -> List<Run> {
       size = 2 + (Size.of(extra) else fail Damaged {})
     }
 
-    prove coded.start == start and coded.end == start + size and coded.size > 0
     if start + size > fact_count { fail Damaged {} }
     end = start + size
     runs.push(Run { start, end, is_certain: head & 2 == 2 })

@@ -110,15 +110,6 @@ proof fn the_basics(scope: Scope, fact: Int) {
       flow.scene(place),
     )
   }
-
-  prove every place in 0..flow.places.size {
-    every choice in 0..choices.items.size {
-      if scope.has(place, choice) { scope.is_followed(place, choice, fact) }
-    }
-  } by {
-    prove walks.is_passed_on(choices, marks, flow.scene(place), choice)
-    prove walks.is_reachable(choices, choices.items[choice])
-  }
 }
 
 // From a dominator down, a verdict can only rise.
@@ -164,15 +155,6 @@ proof fn revealing_in_a_region(scope: Scope, region: Int, fact: Int) {
 
   (choices, flow) = (scope.story.choices, scope.flow)
   the_basics(scope, fact)
-  prove every found in scope.story.reveals {
-    every choice in 0..choices.items.size {
-      if found.fact == fact
-          and scope.place(found.scene) != nothing
-          and truth.passes(scope.story, choice, found) {
-        scope.marks(choice, fact) and scope.is_followed(scope.place(found.scene), choice, fact)
-      }
-    }
-  }
 
   if not scope.loops(region, fact) and not scope.is_fed(region, fact) {
     bound = walks.Bound {
@@ -192,7 +174,6 @@ proof fn revealing_in_a_region(scope: Scope, region: Int, fact: Int) {
         }
       }
     } by {
-      walks.a_choice_has_one_scene(choices, scene, choice)
       prove scope.is_followed(scope.place(scene), choice, fact)
     }
 
@@ -245,9 +226,7 @@ proof fn missing_in_a_chapter(span: Span, nodes: [Bool], fact: Int) {
   scope = span.scope
   (choices, flow) = (scope.story.choices, scope.flow)
   the_basics(scope, fact)
-  prove every place in 0..flow.places.size { flow.dominates(choices, place, place) } by {
-    walks.dominating_the_start(choices, flow.scene(place))
-  }
+  prove every place in 0..flow.places.size { flow.dominates(choices, place, place) }
 
   bound = walks.Bound {
     without_mark: flow.scene_places.map(
@@ -271,7 +250,6 @@ proof fn missing_in_a_chapter(span: Span, nodes: [Bool], fact: Int) {
     prove span.has_dominators_in(nodes, target)
   }
 
-  prove span.has_dominators_in(nodes, 0)
   walks.arrives_only_within(choices, truth.revealing(scope.story, fact), bound)
 }
 
@@ -518,7 +496,6 @@ proof fn loading_loops(
   claim if span.gate + node == span.end { span.has_loaded(events, starts + [start], node + 1) }
 
   facts = loop_facts.items_of(span.gate + node)
-  prove every at, event in earlier { events[at] == event }
   prove if node > 0 {
     every at, fact in facts {
       events[earlier.size + at] == Event { kind: :in_loop, at: node, fact }
@@ -599,20 +576,6 @@ proof fn loading_reveals(span: Span, earlier: [Event], events: [Event], starts: 
   }
 }
 
-proof fn keeping_their_order(events: [Event], at_gate: [Verdict]) {
-  require are_in_order(events)
-  claim are_in_order(uncertain(events, at_gate))
-  decreases events.size
-
-  if events.last() is some(last) {
-    rest = events[..events.size - 1]
-    keeping_their_order(rest, at_gate)
-    prove events == rest + [last]
-    prove uncertain(events, at_gate) == uncertain(rest, at_gate) + uncertain([last], at_gate)
-    prove every event in uncertain(rest, at_gate) { rest.has(event) }
-  }
-}
-
 spec fn uncertain(events: [Event], at_gate: [Verdict]) -> [Event] {
   events.filter(event => at_gate.get(event.fact) is not some(:certain))
 }
@@ -641,28 +604,9 @@ proof fn leaving_out_the_certain(
     }
   }
 
-  keeping_their_order(all, at_gate)
   prove every found in span.scope.story.reveals {
     span.scope.story.has_scene(found.scene) and found.fact < at_gate.size
   }
 
   prove every event in all { event.fact < at_gate.size }
-  prove every event in all {
-    if span.scope.misses(span.gate, event.fact) { events.has(event) }
-  }
-
-  prove every event in events { all.has(event) }
-}
-
-proof fn sorted_once_each(numbers: [u32]) {
-  require numbers.is_sorted() and every number in numbers { numbers.count_of(number) == 1 }
-  claim is_rising(numbers)
-
-  prove every later in 0..numbers.size {
-    every earlier in 0..later { numbers[earlier] != numbers[later] }
-  } by {
-    prove numbers == numbers[..later] + numbers[later..]
-    prove numbers[..later].count_of(numbers[earlier]) > 0
-      and numbers[later..].count_of(numbers[later]) > 0
-  }
 }

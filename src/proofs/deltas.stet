@@ -78,12 +78,10 @@ proof fn the_next_run(gaps: u64, certain: u64, possible: u64, done: Int, firsts:
   the_lowest_bit(firsts)
   the_lowest_bit(lasts)
   (first, last) = (firsts.trailing_zeros(), lasts.trailing_zeros())
-  prove every bit in 0..64 { not (is_set(certain, bit) and is_set(possible, bit)) }
   prove every bit in done..first { not is_set(certain, bit) and not is_set(possible, bit) } by {
     prove not is_set(firsts, bit)
   }
 
-  prove first <= last
   prove every bit in first..min(last, 63) + 1 {
     is_set(certain, bit) == is_set(certain, first)
       and is_set(possible, bit) != is_set(certain, bit)
@@ -95,7 +93,6 @@ proof fn the_next_run(gaps: u64, certain: u64, possible: u64, done: Int, firsts:
   }
 
   prove last < 63 or is_set(lasts, 63)
-  prove is_set(lasts, last)
 }
 
 proof fn the_last_run(gaps: u64, certain: u64, possible: u64, done: Int, lasts: u64) {
@@ -255,12 +252,6 @@ pub proof fn headings_only_rise(story: Story, flow: Flow, place: Int) {
 proof fn dominating_within(span: Span, place: Int) {
   require span.holds() and span.gate < place <= span.last()
   claim span.gate <= span.scope.flow.places[place].dominator < place
-
-  (choices, flow) = (span.scope.story.choices, span.scope.flow)
-  here = flow.places[place]
-  walks.what_enters(choices, flow.scene(here.dominator), here.only_way_in, here.scene)
-  prove flow.dominates(choices, span.gate, place)
-    and flow.dominates(choices, span.gate, here.dominator)
 }
 
 // How `write_deltas` works out a change from the sweep's bits.
@@ -312,7 +303,6 @@ proof fn finding_changes(chapter: Chapter, sweep: Sweep, node: Int, early: Int, 
       and (fact >= 0 or chapter.change(node, fact) is :impossible)
   } by {
     own = chapter.fact(sweep.batch, bit)
-    prove chapter.is_true_of(own)
     the_basics(span.scope, own)
     bodies_are_events(chapter, above, own)
     rising_from_a_dominator(span.scope, span.gate + node, own)
@@ -361,15 +351,6 @@ proof fn changing_a_word(
         | (sweep.sets[early][word] | sweep.sets[late][word])
         | certain)
   claim chapter.has_words(sweep.batch, node, word, certain, possible)
-
-  above = chapter.nodes[node].dominator
-  prove every bit in 0..64 {
-    is_set(certain, bit) == (sweep.change(node, above, early, late, 64 * word + bit) is :certain)
-      and is_set(possible, bit)
-        == (sweep.change(node, above, early, late, 64 * word + bit) is :possible)
-  } by {
-    prove (64 * word + bit) / 64 == word and (64 * word + bit) % 64 == bit
-  }
 }
 
 proof fn checking_a_word(
@@ -386,10 +367,6 @@ proof fn checking_a_word(
   require chapter.has_words(batch, node, word, certain, possible)
   require every bit in 1..facts.size { has(gaps, bit) or facts[bit] == facts[bit - 1] + 1 }
   claim are_runs(facts[64 * word..], gaps[word], certain, possible)
-
-  prove every bit in 0..64 { has(gaps, 64 * word + bit) == is_set(gaps[word], bit) } by {
-    prove (64 * word + bit) / 64 == word and (64 * word + bit) % 64 == bit
-  }
 }
 
 proof fn writing_a_word(
@@ -413,22 +390,12 @@ proof fn writing_a_word(
   claim chapter.has_rise(batch * batch_size + 64 * (word + 1), node, after)
 
   (start, rest) = (batch * batch_size + 64 * word, facts[64 * word..])
-  prove every bit, fact in rest {
-    chapter.facts[start + bit] == fact and chapter.position(fact) == start + bit
-  }
 
   prove every fact in 0..chapter.span.scope.story.fact_count {
     bit = chapter.position(fact) - start
     is_listed(rest, certain, 64, fact) == (0 <= bit < 64 and chapter.change(node, fact) is :certain)
       and is_listed(rest, possible, 64, fact)
         == (0 <= bit < 64 and chapter.change(node, fact) is :possible)
-  } by {
-    own = chapter.position(fact) - start
-    if 0 <= own < 64 {
-      prove rest[own] == fact and chapter.fact(batch, 64 * word + own) == fact
-      prove is_set(certain, own) == (chapter.change(node, fact) is :certain)
-        and is_set(possible, own) == (chapter.change(node, fact) is :possible)
-    }
   }
 }
 
@@ -457,17 +424,6 @@ spec fn Chapter.has_news(self, batch: Int, count: Int, before: [Bool], after: [B
   }
 }
 
-proof fn touching_one_more(chapter: Chapter, batch: Int, at: Int, next: Int) {
-  require 0 <= at
-    and chapter.has_none_in(batch, at + 1, next)
-    and chapter.is_in(batch, chapter.events[at].fact)
-  claim every number: Int {
-    chapter.touches(batch, next, number)
-      == (chapter.touches(batch, at, number)
-        or (is_in_body(chapter.events[at]) and chapter.events[at].reveal_number == number))
-  }
-}
-
 proof fn noting_a_first(
   chapter: Chapter,
   batch: Int,
@@ -488,8 +444,6 @@ proof fn noting_a_first(
     after,
   )
   claim chapter.has_firsts(batch, next, start, after)
-
-  touching_one_more(chapter, batch, at, next)
 }
 
 proof fn noting_news(
@@ -513,13 +467,6 @@ proof fn noting_news(
   }
 
   claim chapter.has_news(batch, next, start, after)
-
-  event = chapter.events[at]
-  touching_one_more(chapter, batch, at, next)
-  prove chapter.span.is_event(chapter.exits.starts, event)
-  prove if is_in_body(event) {
-    chapter.is_missed(event.reveal_number) == chapter.misses(event.at, event.fact)
-  }
 }
 
 // `is_news` is settled for the earlier chapters, and for this one's first `count` facts.
@@ -602,9 +549,6 @@ proof fn starting_a_batch(
       verdicts_rise(chapter.span.scope, chapter.span.gate, chapter.span.last(), fact)
     }
   }
-
-  the_plain_sets()
-  nothing_reveals_a_spare_bit(chapter.span.scope, chapter.span.gate)
 }
 
 // `is_news` is settled for the places before `end`.
@@ -626,22 +570,6 @@ spec fn Scope.has_writers(self, gate: Int, start: Int, last: Int, writers: [Delt
         }
     }
   }
-}
-
-proof fn starting_a_chapter(
-  chapter: Chapter,
-  at_gate: [Verdict],
-  is_news: [Bool],
-  writers: [DeltaWriter],
-) {
-  require chapter.span.scope.are_verdicts(at_gate, chapter.span.gate)
-    and chapter.span.scope.has_flags(chapter.span.gate, is_news)
-  require writers.size >= chapter.nodes.size
-  require every writer in writers {
-    every fact in 0..chapter.span.scope.story.fact_count { writer.rise(fact) is :impossible }
-  }
-
-  claim chapter.has_swept(0, at_gate, is_news, writers)
 }
 
 // A fact that has no bit is the same all through the chapter.
@@ -719,8 +647,6 @@ proof fn ending_a_chapter(
     }
   } by {
     having_no_bit(chapter, fact)
-    prove scope.at_heading(span.gate + (chapter.nodes.size - 1), fact)
-      == scope.at_heading(span.gate, fact)
   }
 
   prove every number, found in scope.story.reveals {

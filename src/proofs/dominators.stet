@@ -180,7 +180,6 @@ proof fn dominators_are_above(exits: Groups, tree: Tree, passed: Int, rank: Int)
 
   decreases rank
 
-  walks.dominating_the_start(exits, tree.at(passed).node)
   if rank > 0 and passed != rank {
     an_edge_covers(exits, tree, tree.at(rank).entry)
     dominators_are_above(exits, tree, passed, tree.at(rank).parent)
@@ -231,17 +230,7 @@ proof fn crossing_a_rank(tree: Tree, semis: [u32], limit: Int, rank: Int, floor:
   decreases rank
 
   parent = tree.at(rank).parent
-  prove tree.is_above(rank, rank) and floor <= parent
   if parent > limit { crossing_a_rank(tree, semis, limit, parent, floor) }
-}
-
-proof fn semis_are_above_parents(exits: Groups, tree: Tree, semis: [u32], limit: Int) {
-  require tree.is_nested() and tree.has_semis(exits, semis, limit) and limit >= 0
-  claim every rank in limit + 1..tree.vertices.size {
-    semi(semis, rank) <= tree.at(rank).parent
-  } by {
-    prove tree.allows(semis, semis[rank], tree.at(rank).entry)
-  }
 }
 
 // Only a guard itself has edges into what it guards.
@@ -251,12 +240,7 @@ proof fn a_guard_keeps_out(exits: Groups, tree: Tree, semis: [u32], top: Int, ed
   claim tree.guards(semis, top, tree.arc(edge).source)
 
   Arc { source, target } = tree.arc(edge)
-  prove tree.is_above(target, target) and top <= semi(semis, target)
-  prove tree.allows(semis, semis[target], edge)
-  if source > target {
-    semis_are_above_parents(exits, tree, semis, 0)
-    crossing_a_rank(tree, semis, target, source, semis[target])
-  }
+  if source > target { crossing_a_rank(tree, semis, target, source, semis[target]) }
 }
 
 proof fn a_guard_dominates(
@@ -288,7 +272,6 @@ proof fn a_guard_dominates(
   }
 
   walks.dominating_the_rest(exits, tree.at(top).node, free)
-  walks.dominating_the_start(exits, tree.at(top).node)
 }
 
 // A rank has the same dominator as the lowest one on the path from its semidominator.
@@ -304,9 +287,6 @@ proof fn following_a_hint(
   require 0 < rank < semis.size and tree.is_lowest(semis, semis[rank], rank, hint)
   require tree.is_dominator(exits, semis, found, hint)
   claim tree.is_dominator(exits, semis, found, rank)
-
-  prove tree.is_above(hint, hint) and found <= semi(semis, hint)
-  prove tree.is_semi(exits, semis, semis[rank], rank)
 }
 
 // Giving a rank its final semidominator leaves what's known of the higher ones as it was.
@@ -321,25 +301,8 @@ proof fn settling_a_semi(exits: Groups, tree: Tree, forest: [Link], rank: Int, f
   claim tree.has_semis(exits, semis_of(forest).with_item_at(rank, found), rank - 1)
 
   semis = semis_of(forest).with_item_at(rank, found)
-  prove semis_of(forest.with_item_at(rank, Link { ..forest[rank], semidominator: found })) == semis
   prove every other in 1..forest.size {
     tree.is_linked(semis, rank - 1, other, forest[other].ancestor, forest[other].lowest)
-  } by {
-    prove tree.is_linked(
-      semis_of(forest),
-      rank,
-      other,
-      forest[other].ancestor,
-      forest[other].lowest,
-    )
-  }
-
-  prove every other in 1..forest.size {
-    if other >= rank { tree.is_semi(exits, semis, semis[other], other) }
-  } by {
-    if other >= rank {
-      prove tree.is_semi(exits, semis_of(forest), semis[other], other)
-    }
   }
 }
 
@@ -356,7 +319,6 @@ proof fn following_a_back_edge(exits: Groups, tree: Tree, semis: [u32], edge: In
   }
 
   an_edge_covers(exits, tree, edge)
-  prove tree.is_semi(exits, semis, semis[lowest], lowest)
 }
 
 // What `note_edge` left for a rank is right, as far as the edges from lower ranks go.
@@ -402,7 +364,6 @@ proof fn only_ranks_dominate(exits: Groups, tree: Tree, ranks: [u32], node: Int,
   claim not walks.dominates(exits, node, tree.at(rank).node)
   decreases rank
 
-  walks.dominating_the_start(exits, node)
   vertex = tree.at(rank)
   if rank > 0 and walks.dominates(exits, node, vertex.node) {
     walks.dominating_a_source(exits, node, tree.at(vertex.parent).node, vertex.entry)
@@ -422,8 +383,6 @@ proof fn ways_in_are_arcs(exits: Groups, tree: Tree, ranks: [u32], rank: Int) {
   ranked_are_reachable(exits, tree, ranks)
   prove every node, own in ranks {
     own != nothing or walks.dominates(exits, tree.at(rank).node, node)
-  } by {
-    walks.the_unreachable_are_dominated(exits, tree.at(rank).node, node)
   }
 }
 
@@ -449,7 +408,6 @@ proof fn a_way_in_is_right(
 
   all_dominators_are_above(exits, tree)
   ways_in_are_arcs(exits, tree, ranks, rank)
-  semis_are_above_parents(exits, tree, semis, 0)
   vertex = tree.at(rank)
   prove walks.is_way_in(exits, vertex.entry, vertex.node)
   if way_in != nothing {
@@ -460,7 +418,6 @@ proof fn a_way_in_is_right(
     } by {
       source = tree.arc(edge).source
       if edge != way_in and source >= 0 and tree.arc(edge).target == rank {
-        prove tree.is_settled(semis, way_in, edge) and tree.is_above(rank, rank)
         if source > rank { crossing_a_rank(tree, semis, rank, source, rank) }
         a_guard_dominates(exits, tree, ranks, semis, rank, source)
       }
@@ -493,13 +450,9 @@ proof fn one_way_in_dominates(exits: Groups, tree: Tree, ranks: [u32], rank: Int
       }
     }
   } by {
-    if exits.has(node, edge) and walks.is_marked(free, node) {
-      prove tree.arc(edge) == Arc { source: ranks[node], target: ranks[exits.items[edge]] }
-      an_edge_covers(exits, tree, edge)
-    }
+    if exits.has(node, edge) and walks.is_marked(free, node) { an_edge_covers(exits, tree, edge) }
   }
 
-  walks.dominating_the_start(exits, tree.at(rank).node)
   walks.dominating_the_rest(exits, tree.at(tree.at(rank).parent).node, free)
 }
 
@@ -564,14 +517,4 @@ proof fn keeping_hints(
     and tree.has_ways_in(exits, semis, ranked, rank)
   claim tree.has_hints(semis.with_item_at(rank, found), ranked, rank - 1, 0)
   claim tree.has_ways_in(exits, semis.with_item_at(rank, found), ranked, rank)
-}
-
-proof fn filling_a_bucket(semis: [u32], buckets: [u32], nexts: [u32], rank: u32, found: u32) {
-  require are_buckets(semis, buckets, nexts, rank + 1) and found <= rank < semis.size < nothing
-  claim are_buckets(
-    semis.with_item_at(rank, found),
-    buckets.with_item_at(found, rank),
-    nexts.with_item_at(rank, buckets[found]),
-    rank,
-  )
 }

@@ -38,18 +38,10 @@ proof fn going_down_the_spine(
 
   here = survey.ranked[rank]
   walks.what_enters(choices, survey.node(here.dominator), here.only_way_in, here.node)
-  dominators.dominating_the_root(choices, survey)
   prove every passed in spine {
     if survey.dominates(choices, passed, here.dominator) { survey.dominates(choices, passed, rank) }
   } by {
     walks.dominating_in_turn(choices, survey.node(passed), survey.node(here.dominator), here.node)
-  }
-
-  prove every at in 1..spine.size {
-    if spine[at] == rank { at == above + 1 }
-  } by {
-    prove survey.dominates(choices, spine[above], here.dominator) and spine[above] <= here.dominator
-    prove survey.dominates(choices, spine[at - 1], spine[at - 1])
   }
 }
 
@@ -145,7 +137,6 @@ proof fn choosing_gates(
 
   claim are_homes(choices, survey, gates, homes.map(home => Int(home)))
 
-  dominators.dominating_the_root(choices, survey)
   prove every at, rank in spine { depths[rank] == at } by {
     prove survey.dominates(choices, spine[depths[rank]], rank) and spine[depths[rank]] <= rank
   }
@@ -163,7 +154,6 @@ proof fn choosing_gates(
   } by {
     at = gate_depths[homes[source]]
     prove depths[target] < at <= depths[source]
-    prove is_exit_above(spine, depths, target, at)
   }
 }
 
@@ -273,24 +263,18 @@ proof fn starting_to_sort(choices: Groups, survey: Survey, cut: Cut, sort: Sort)
 
   (rest, count) = (survey.order[1..], cut.gates.size)
   prove every rank in rest { 0 <= cut.chapter(rank) <= cut.home(rank) < count }
-  prove cut.count_before(rest, count) == rest.size and cut.count_before(rest, 0) == 0
   prove every chapter in 0..count { sort.has_counted(survey, cut, 1, chapter) } by {
     counting_a_chapter(cut, rest, chapter)
     if chapter + 1 < count {
       prove rest[survey.position(cut.gate(chapter + 1)) - 1] == cut.gate(chapter + 1)
-      prove cut.count_in(rest, chapter) > 0
     }
   }
 
-  prove every chapter in 0..count { sort.start(chapter) < sort.start(chapter + 1) } by {
-    prove sort.has_counted(survey, cut, 1, chapter)
-  }
+  prove every chapter in 0..count { sort.start(chapter) < sort.start(chapter + 1) }
 
   prove every later in 0..count + 1 {
     every earlier in 0..later { sort.start(earlier) < sort.start(later) }
   }
-
-  prove cut.home(0) == 0 and survey.has_region(choices, 0) and sort.has_rank(survey, cut, 0)
 }
 
 proof fn placing(choices: Groups, survey: Survey, cut: Cut, count: Int, before: Sort, after: Sort) {
@@ -302,16 +286,12 @@ proof fn placing(choices: Groups, survey: Survey, cut: Cut, count: Int, before: 
   rank = survey.order[count]
   (chapter, home, place, size) =
     (cut.chapter(rank), cut.home(rank), after.place(rank), survey.ranked.size)
-  here = survey.ranked[rank]
   prove survey.position(rank) == count and rank > 0 and 0 <= chapter <= home < cut.gates.size
-  prove survey.order[count..] == [rank] + survey.order[count + 1..]
   prove every other in 0..cut.gates.size { after.has_counted(survey, cut, count + 1, other) } by {
-    prove before.has_counted(survey, cut, count, other)
     prove cut.count_in(survey.order[count..], other)
       == cut.count_in(survey.order[count + 1..], other) + Int(other == chapter)
     next_gate = cut.gate(other + 1)
     if other + 1 < cut.gates.size and survey.position(next_gate) > count {
-      prove survey.order[count + 1..][survey.position(next_gate) - count - 1] == next_gate
       prove cut.count_in(survey.order[count + 1..], other) > 0
     }
   }
@@ -325,7 +305,6 @@ proof fn placing(choices: Groups, survey: Survey, cut: Cut, count: Int, before: 
       and before.has_counted(survey, cut, count, cut.home(other))
   }
 
-  walks.what_enters(choices, survey.node(here.dominator), here.only_way_in, here.node)
   prove survey.has_region(choices, rank) and after.has_rank(survey, cut, rank)
   prove every other in 0..size {
     if survey.position(other) < count { after.has_rank(survey, cut, other) }
@@ -336,7 +315,6 @@ proof fn placing(choices: Groups, survey: Survey, cut: Cut, count: Int, before: 
       and ranked.region != rank
     if other > 0 {
       walks.what_enters(choices, survey.node(ranked.dominator), ranked.only_way_in, ranked.node)
-      prove survey.is_passed(choices, ranked.dominator, other)
     }
   }
 
@@ -344,7 +322,6 @@ proof fn placing(choices: Groups, survey: Survey, cut: Cut, count: Int, before: 
     if survey.position(other) < count and cut.home(other) == home { after.place(other) < place }
   } by {
     prove before.has_rank(survey, cut, other) and survey.dominates(choices, cut.gate(home), other)
-    prove survey.is_passed(choices, cut.gate(home), other)
   }
 
   prove after.is_filled(survey, count + 1, place)
@@ -410,9 +387,6 @@ proof fn ending_the_sort(choices: Groups, survey: Survey, cut: Cut, sort: Sort) 
   prove every chapter in 0..cut.gates.size {
     sort.place(cut.gate(chapter)) == sort.start(chapter)
       and sort.last(chapter) + 1 == sort.start(chapter + 1)
-  } by {
-    prove cut.home(cut.gate(chapter)) == chapter and sort.has_rank(survey, cut, cut.gate(chapter))
-    prove sort.has_counted(survey, cut, size, chapter)
   }
 
   prove every chapter in 0..cut.gates.size + 1 {
@@ -424,10 +398,6 @@ proof fn ending_the_sort(choices: Groups, survey: Survey, cut: Cut, sort: Sort) 
   }
 
   prove sort.start(cut.gates.size) == size
-  prove every rank in 0..size {
-    0 <= cut.home(rank) < cut.gates.size
-      and sort.start(cut.home(rank)) <= sort.place(rank) < sort.start(cut.home(rank) + 1)
-  }
 }
 
 // What a choice says of the homes at its ends.
@@ -512,9 +482,6 @@ proof fn sorting(choices: Groups, survey: Survey, cut: Cut, sort: Sort, flow: Fl
   } by {
     sorted_gate(choices, survey, cut, sort, flow, chapter)
   }
-
-  prove every chapter in 0..cut.gates.size { cut.home(cut.gate(chapter)) == chapter }
-  prove flow.has_gates(choices)
 }
 
 proof fn sorted_scenes(choices: Groups, survey: Survey, cut: Cut, sort: Sort, flow: Flow) {
@@ -531,12 +498,7 @@ proof fn sorted_scenes(choices: Groups, survey: Survey, cut: Cut, sort: Sort, fl
     0 <= sort.place(rank) < flow.places.size
       and flow.scene(sort.place(rank)) == survey.node(rank)
       and flow.region(sort.place(rank)) == sort.place(survey.region(rank))
-  } by {
-    prove sort.has_rank(survey, cut, rank)
   }
-
-  prove sort.has_rank(survey, cut, 0)
-  prove every place in 0..flow.places.size { sort.is_filled(survey, survey.ranked.size, place) }
 }
 
 proof fn sorted_dominators(choices: Groups, survey: Survey, cut: Cut, sort: Sort, flow: Flow) {
@@ -544,7 +506,6 @@ proof fn sorted_dominators(choices: Groups, survey: Survey, cut: Cut, sort: Sort
   require sort.is_sorted(survey, cut) and sort.makes(survey, flow)
   claim flow.has_reachable_scenes(choices) and flow.has_dominators(choices)
 
-  sorted_scenes(choices, survey, cut, sort, flow)
   prove every place in 0..flow.places.size {
     every passed in 0..flow.places.size {
       if flow.dominates(choices, passed, place) {
@@ -562,11 +523,7 @@ proof fn sorted_dominators(choices: Groups, survey: Survey, cut: Cut, sort: Sort
   } by {
     rank = sort.rank_at(survey, place)
     ranked = survey.ranked[rank]
-    prove rank > 0
-      and sort.has_rank(survey, cut, rank)
-      and dominators.has_dominator(choices, survey.ranked, rank)
     walks.what_enters(choices, survey.node(ranked.dominator), ranked.only_way_in, ranked.node)
-    prove flow.dominates(choices, sort.place(ranked.dominator), place)
   }
 }
 
@@ -586,12 +543,6 @@ proof fn sorted_regions(choices: Groups, survey: Survey, cut: Cut, sort: Sort, f
   } by {
     rank = sort.rank_at(survey, place)
     following_a_parent(choices, survey, cut, rank)
-    prove survey.has_region(choices, rank)
-    prove every parent in 0..rank {
-      if survey.leads(choices, parent, rank) and comes_before(survey, cut, parent, rank) {
-        0 <= sort.place(parent) < place and flow.leads(choices, sort.place(parent), place)
-      }
-    }
   }
 
   prove every source in 0..flow.places.size {
@@ -608,7 +559,6 @@ proof fn sorted_regions(choices: Groups, survey: Survey, cut: Cut, sort: Sort, f
       sort.rank_at(survey, source),
       sort.rank_at(survey, target),
     )
-    prove survey.has_region(choices, sort.rank_at(survey, target))
   }
 }
 

@@ -43,9 +43,6 @@ proof fn filling(pairs: [(u32, u32)], key_count: Int, at: Int, starts: [u32], it
     (own, item) = pairs[at]
     prove is_filled(pairs, at + 1, key, starts[key], items)
       and is_filled(pairs, at + 1, own, starts[own], items)
-    prove pairs[at..] == [pairs[at]] + pairs[at + 1..]
-      and pairs[..at + 1] == pairs[..at] + [pairs[at]]
-    prove items_with(pairs[..at + 1], own).size == items_with(pairs[..at], own).size + 1
     prove items_with(pairs[at..], key)
       == if key == own {
         [item] + items_with(pairs[at + 1..], key)
@@ -81,9 +78,5 @@ pub proof fn items_keep_their_order(pairs: [(u32, u32)], key: Int) {
   if pairs.last() is some(last) {
     rest = pairs[..pairs.size - 1]
     items_keep_their_order(rest, key)
-    items_come_from_pairs(rest, key)
-    prove pairs == rest + [last]
-    prove items_with(pairs, key)
-      == if last.0 == key { items_with(rest, key) + [last.1] } else { items_with(rest, key) }
   }
 }

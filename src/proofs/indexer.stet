@@ -18,16 +18,6 @@ proof fn placing_a_dominator(story: Story, flow: Flow, place: Int) {
   )
   claim flow.places[place].only_way_in == nothing
     or story.choices.has(flow.scene(flow.places[place].dominator), flow.places[place].only_way_in)
-
-  here = flow.places[place]
-  prove walks.is_entered_by(story.choices, flow.scene(here.dominator), here.only_way_in, here.scene)
-}
-
-proof fn keeping_dominators(story: Story, earlier: Contents, contents: Contents) {
-  require saved.has_dominators(earlier, story)
-  require contents.all(:dominator_scenes) == earlier.all(:dominator_scenes)
-    and contents.all(:dominator_positions) == earlier.all(:dominator_positions)
-  claim saved.has_dominators(contents, story)
 }
 
 // What `add_records` writes.
@@ -72,10 +62,6 @@ proof fn saving_a_record(
 
   decreases record
 
-  (start, end) = (contents.at(:delta_starts, record), all.records[record].delta_end)
-  prove contents.bytes(:deltas, start, end - start)
-    == if 0 <= start <= end <= all.deltas.size { all.deltas[start..end] } else { [] }
-  prove every fact in 0..fact_count { saved.rise(contents, record, fact) == all.rise(record, fact) }
   if all.records[record].base < record {
     saving_a_record(all, snapshots, contents, fact_count, all.records[record].base)
   }
@@ -85,11 +71,6 @@ proof fn saving_a_record(
     prove size == snapshot.size_for(fact_count)
       and 0 <= (number - 1) * size
       and number * size <= snapshots.bytes.size
-    prove saved.snapshot_of(contents, record) == snapshots.bytes[(number - 1) * size..number * size]
-    prove every fact in 0..fact_count {
-      snapshot.verdict_of(saved.snapshot_of(contents, record), fact)
-        == snapshots.verdict(number - 1, fact_count, fact)
-    }
   }
 }
 
@@ -156,7 +137,6 @@ proof fn saving_records(
     if own.heading != nothing { rising_positions(all, own.first, own.end) }
   }
 
-  prove saved.is_orderly(contents)
   prove every scene in 0..story.scenes.size {
     every position in 0..truth.scene_size(story, scene) {
       every fact in 0..story.fact_count {
@@ -165,7 +145,6 @@ proof fn saving_records(
       }
     }
   } by {
-    prove all.has_scene(story, flow, scene)
     if all.of_scene[scene].heading != nothing {
       saving_a_scene(all, snapshots, contents, scene, all.of_scene[scene].end, position)
     }

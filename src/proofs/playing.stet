@@ -100,19 +100,13 @@ proof fn a_trail_is_walked(plot: Plot, marks: [Bool], steps: [Step], end: Spot) 
   claim is_walked(plot, marks, steps, end)
   decreases steps.size
 
-  walks.arrives_at_the_start(plot.choices, marks)
   if steps.last() is some(last) {
     earlier = steps[..steps.size - 1]
     a_trail_is_walked(plot, marks, earlier, last.spot)
-    prove has_mark(steps) == (has_mark(earlier) or last.reveals)
     Spot { scene, position } = last.spot
     if not plot.is_in_body(last.spot) {
       choice = plot.choices.starts[scene] + position - plot.body_sizes[scene]
-      prove plot.is_revealed_by(plot.reveals, scene, choice)
-        == (not plot.is_quiet(0, last.spot) or last.reveals)
       walks.arrives_one_hop_on(plot.choices, marks, scene, choice)
-    } else {
-      prove plot.is_quiet(0, end) == (plot.is_quiet(0, last.spot) and not last.reveals)
     }
   }
 }

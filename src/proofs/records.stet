@@ -28,16 +28,6 @@ proof fn adding_keeps(earlier: Records, later: Records) {
 
   prove every record in 0..earlier.records.size {
     every fact: Int { later.rise(record, fact) == earlier.rise(record, fact) }
-  } by {
-    (start, end) = (
-      if record == 0 { 0 } else { earlier.records[record - 1].delta_end },
-      earlier.records[record].delta_end,
-    )
-    prove if start <= end { later.deltas[start..end] == earlier.deltas[start..end] }
-  }
-
-  prove every record in 0..earlier.records.size {
-    every fact: Int { later.verdict(record, fact) == earlier.verdict(record, fact) }
   }
 }
 
@@ -110,10 +100,6 @@ proof fn keeping_lines(
 ) {
   require setting.has_lines(earlier, own, limit) and earlier.is_kept_in(later)
   claim setting.has_lines(later, own, limit)
-
-  prove every record in 0..earlier.records.size {
-    later.position(record) == earlier.position(record)
-  }
 }
 
 // The facts that are news after a line, of the reveals before `end`.
@@ -127,29 +113,6 @@ spec fn Setting.is_news(self, position: Int, end: Int, fact: Int) -> Bool {
   }
 }
 
-// A fact that has been revealed in a scene was revealed there a first time.
-proof fn a_first_reveal(setting: Setting, number: Int) {
-  require setting.story.is_whole() and 0 <= number < setting.story.reveals.size
-  claim any first, found in setting.story.reveals {
-    own = setting.story.reveals[number]
-    found.scene == own.scene
-      and found.fact == own.fact
-      and found.position <= own.position
-      and truth.is_first(setting.story, first)
-  }
-
-  decreases number
-
-  own = setting.story.reveals[number]
-  prove setting.story.has_scene(own.scene)
-  if setting.story.reveals[..number].find_where(it => it.scene == own.scene and it.fact == own.fact)
-      is some(earlier) {
-    a_first_reveal(setting, earlier)
-  } else {
-    prove truth.is_first(setting.story, number)
-  }
-}
-
 proof fn the_next_line(setting: Setting, position: Int, fact: Int) {
   require setting.story.is_whole() and 0 <= position
   claim if setting.is_news(position, setting.story.reveals.size, fact) {
@@ -158,20 +121,6 @@ proof fn the_next_line(setting: Setting, position: Int, fact: Int) {
       and setting.now(position + 1, fact) is :certain
   } else {
     setting.now(position + 1, fact) == setting.now(position, fact)
-  }
-
-  story = setting.story
-  prove every found in story.reveals { story.has_scene(found.scene) }
-  if story.reveals.find_where(
-    it => it.scene == setting.scene and it.fact == fact and it.position == position
-  ) is some(number) {
-    a_first_reveal(setting, number)
-  }
-
-  prove every number, found in story.reveals {
-    every at, other in story.reveals {
-      if found.scene == other.scene and other.position < found.position { at < number }
-    }
   }
 }
 
@@ -201,10 +150,6 @@ proof fn skipping_lines(
     }
   } by {
     if position > limit { the_next_line(setting, position - 1, fact) }
-  }
-
-  prove every position in limit + 1..min(further + 1, setting.size()) {
-    setting.is_unchanged(position)
   }
 }
 
@@ -250,7 +195,6 @@ proof fn adding_news(
   claim setting.has_lines(later, more, limit)
 
   keeping_lines(setting, earlier, later, own, position)
-  prove own.first_choice == own.end and own.last_in_body() < own.end
   prove every record in own.end..more.end {
     every fact in 0..setting.story.fact_count {
       later.verdict(record, fact) == setting.now(later.position(record), fact)
@@ -261,8 +205,6 @@ proof fn adding_news(
     }
   } by {
     the_next_line(setting, position, fact)
-    prove later.verdict(own.last_in_body(), fact) == setting.now(position, fact)
-    prove setting.now(later.position(record), fact) == setting.now(position + 1, fact)
   }
 
   prove every line in position + 1..min(limit + 1, setting.size()) {
@@ -331,7 +273,6 @@ proof fn finding_a_base(story: Story, flow: Flow, all: Records, place: Int, base
   here = flow.places[place]
   setting = Setting { story, flow, scene: flow.scene(here.dominator) }
   (own, position) = (all.of_scene[setting.scene], analysis.dominator_position(story, flow, place))
-  walks.what_enters(story.choices, setting.scene, here.only_way_in, here.scene)
   prove setting.has_lines(all, own, setting.size()) and story.has_scene(setting.scene)
   if here.only_way_in != nothing {
     prove setting.body_size() <= position < setting.size()
@@ -388,7 +329,6 @@ proof fn adding_a_heading(
 
   setting = Setting { story, flow, scene: flow.scene(place) }
   analysis.headings_only_rise(story, flow, place)
-  prove story.has_scene(setting.scene) and flow.scene_places[setting.scene] == place
   prove every fact in 0..story.fact_count {
     later.verdict(own.heading, fact) == setting.now(0, fact)
       and if own.end == own.first {
@@ -396,14 +336,7 @@ proof fn adding_a_heading(
       } else {
         later.rise(own.first, fact) == truth.change(setting.before(0, fact), setting.now(0, fact))
       }
-  } by {
-    prove rise_in(later.deltas[earlier.deltas.size..], fact)
-      == analysis.change_at(story, flow, place, fact)
-    prove setting.before(0, fact) == earlier.verdict(base, fact)
   }
-
-  prove own.end == own.first
-    or (setting.has_record(later, own.first) and later.position(own.first) == 0)
 }
 
 proof fn adding_a_place(
@@ -434,7 +367,6 @@ proof fn adding_a_place(
   claim last.has_places(story, flow, place + 1) and last.only_rise(story.fact_count)
 
   adding_keeps(earlier, last)
-  adding_keeps(later, last)
   prove every record in own.first..own.end {
     Setting { story, flow, scene: flow.scene(place) }.has_record(later, record)
   }
@@ -482,15 +414,9 @@ proof fn looking_up_a_line(setting: Setting, all: Records, own: SceneRecords, po
   decreases position
 
   found = all.last_record(own, own.end, position)
-  finding_a_record(all, own, own.end, position)
   if position > 0 and not (own.first <= found < own.end and all.position(found) == position) {
     looking_up_a_line(setting, all, own, position - 1)
     finding_a_record(all, own, own.end, position - 1)
-    prove every record in own.first..own.end { all.position(record) != position }
-    prove found == all.last_record(own, own.end, position - 1) and setting.is_unchanged(position)
-    prove every fact in 0..setting.story.fact_count {
-      setting.now(position, fact) == setting.now(position - 1, fact)
-    }
   }
 }
 
@@ -548,17 +474,4 @@ proof fn passing_a_reveal(setting: Setting, number: Int, listed: [u32], facts: [
         }
       }
   }
-
-  own = setting.story.reveals[number]
-  prove every at, found in setting.story.reveals {
-    if found.scene == setting.scene {
-      if at <= number {
-        found.position <= own.position
-      } else {
-        setting.limit(number + 1) <= found.position or setting.body_size() <= found.position
-      }
-    }
-  }
-
-  prove if facts.size > 0 { is_listed(facts, facts[facts.size - 1]) }
 }

@@ -29,6 +29,4 @@ proof fn listing_a_step(
 ) {
   require before.is_of(verb, steps, fact, made) and before.becomes(after, quote, fact)
   claim after.is_of(verb, steps, fact, Quotes { all: made.all + [quote] })
-
-  prove after.quotes.all[..before.quotes.all.size] == before.quotes.all
 }

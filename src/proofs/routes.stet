@@ -104,8 +104,6 @@ proof fn waiting_longer(graph: Graph, came_from: [u32], waiting: [Visit], again:
   require again.state == waiting[0].state and again.passages_left < waiting[0].passages_left
   claim is_frontier(graph, came_from, waiting[1..] + [again])
   claim steps_left(waiting[1..] + [again]) < steps_left(waiting)
-
-  prove every visit in waiting { is_waiting(waiting[1..] + [again], visit.state) }
 }
 
 proof fn seeing_a_state(
@@ -130,10 +128,6 @@ proof fn seeing_a_state(
     came_from.with_item_at(found.state, waiting[0].state + 1),
     waiting + [found],
   )
-
-  prove has_step(graph, waiting[0].state, found.state)
-  prove every visit in waiting { is_waiting(waiting + [found], visit.state) }
-  prove is_waiting(waiting + [found], found.state)
 }
 
 proof fn leaving_a_state(graph: Graph, came_from: [u32], waiting: [Visit]) {
@@ -157,11 +151,6 @@ proof fn finds_all(graph: Graph, came_from: [u32]) {
   bound = Bound {
     without_mark: scenes.map(scene => is_seen(came_from, 2 * scene)),
     with_mark: scenes.map(scene => is_seen(came_from, 2 * scene + 1)),
-  }
-
-  prove every scene in 0..scenes.size {
-    (if bound.has(scene, false) { is_finished(graph, came_from, 2 * scene) })
-      and (if bound.has(scene, true) { is_finished(graph, came_from, 2 * scene + 1) })
   }
 
   walks.arrives_only_within(graph.choices, graph.reveals, bound)

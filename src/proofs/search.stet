@@ -362,25 +362,15 @@ proof fn entering(
   (edge, tree, rank) = (now.top().next_edge, now.tree, moved.rank)
   (source, node) = (tree.at(rank).node, exits.items[edge])
   before_an_edge(exits, ranks, now)
-  walks.a_choice_has_one_scene(exits, source, edge)
   walks.feeding_a_target(exits, source, edge)
-  walks.feeding_itself(exits, node)
   prove next.tree.is_nested()
   prove next.tree.is_part_of(exits, ranks.with_item_at(node, entered.rank))
-  prove every other in 0..exits.items.size {
-    if exits.has(node, other) { tree.arc(other).source == -1 }
-  }
 
   prove next.tree.has_frame(exits, entered) and next.tree.has_frame(exits, moved)
   prove every frame in now.below() { next.tree.has_frame(exits, frame) }
   prove next.tree.has_frames(exits, next.frames)
   prove next.regions.has_pending(next.tree, next.unfinished)
   prove now.regions.have_reach(exits, tree, rank, moved.reach, entered.rank)
-  prove every other in 0..entered.rank {
-    if now.regions.is_pending(other) { walks.feeds(exits, tree.at(other).node, node) }
-  } by {
-    walks.feeding_in_turn(exits, tree.at(other).node, source, node)
-  }
 
   prove next.regions.have_reach(exits, next.tree, entered.rank, entered.rank, entered.rank + 1)
   prove next.regions.have_reach(exits, next.tree, rank, moved.reach, entered.rank)
@@ -484,19 +474,14 @@ proof fn returning(exits: Groups, ranks: [u32], now: Progress, parent: Frame, ne
   (above, here, reach) =
     (tree.at(parent.rank).node, tree.at(top.rank).node, tree.at(top.reach).node)
   prove tree.at(top.rank).parent == parent.rank
-  walks.feeding_a_target(exits, above, tree.at(top.rank).entry)
   walks.feeding_in_turn(exits, above, here, reach)
-  walks.feeding_in_turn(exits, here, reach, above)
   prove every other in 0..now.regions.of.size {
     if now.regions.is_pending(other) { walks.feeds(exits, tree.at(other).node, above) }
-  } by {
-    walks.feeding_in_turn(exits, tree.at(other).node, here, above)
   }
 
   prove next.regions.have_reach(exits, next.tree, parent.rank, parent.reach, now.regions.of.size)
   prove next.regions.have_reaches(exits, next.tree, next.frames)
   prove next.tree.has_frame(exits, parent)
-  prove next.tree.has_frames(exits, next.frames)
 }
 
 proof fn finishing(exits: Groups, ranks: [u32], now: Progress, members: [u32], next: Progress) {
@@ -518,14 +503,7 @@ proof fn finishing(exits: Groups, ranks: [u32], now: Progress, members: [u32], n
   leaving(exits, ranks, now)
   before_an_edge(exits, ranks, now)
   (tree, first, all) = (next.tree, now.top().rank, now.unfinished + [now.top().rank])
-  prove every i, rank in members { all[next.unfinished.size + i] == rank }
-  prove every i, rank in next.unfinished { all[i] == rank }
   prove members.size > 0 and members[members.size - 1] == first
-  prove every rank in 0..tree.vertices.size {
-    if now.regions.is_pending(rank) and rank < first and not tree.is_open(rank) {
-      next.unfinished.has(u32.wrap(rank))
-    }
-  }
 
   prove next.regions.has_pending(tree, next.unfinished)
   prove every j in 0..members.size {

@@ -126,19 +126,15 @@ proof fn down_the_tree(exits: Groups, tree: Tree, regions: Regions, survey: Surv
 
   Vertex { node, parent, entry, .. } = tree.at(rank)
   prove regions.has_done(exits, tree, survey.order.reversed(), rank)
-  walks.feeding_itself(exits, node)
   if rank == 0 {
     prove every passed in 1..survey.ranked.size { not survey.dominates(exits, passed, 0) } by {
       walks.dominating_the_start(exits, survey.node(passed))
     }
   } else {
     down_the_tree(exits, tree, regions, survey, parent)
-    prove exits.has(survey.node(parent), entry) and survey.leads(exits, parent, rank)
     walks.following_a_choice(exits, survey.node(parent), node)
     prove every above in 0..survey.ranked.size {
       if survey.feeds(exits, above, parent) { survey.feeds(exits, above, rank) }
-    } by {
-      walks.feeding_in_turn(exits, survey.node(above), survey.node(parent), node)
     }
   }
 }
@@ -162,14 +158,10 @@ proof fn surveying(exits: Groups, tree: Tree, regions: Regions, survey: Survey) 
     down_the_tree(exits, tree, regions, survey, rank)
   }
 
-  prove every at, rank in survey.order { rank < size and survey.position(rank) == at } by {
-    prove survey.order.reversed()[size - 1 - at] == rank
-  }
+  prove every at, rank in survey.order { rank < size and survey.position(rank) == at }
 
   prove every rank in 0..size {
     survey.order.get(survey.position(rank)) is some(listed) and listed == rank
-  } by {
-    prove regions.has_done(exits, tree, survey.order.reversed(), rank)
   }
 
   prove survey.position(survey.order[0]) == 0

@@ -83,9 +83,6 @@ proof fn choices_are_edges(chapter: Chapter, place: Int, choice: Int) {
   require chapter.span.scope.has(place, choice)
   claim chapter.exits.has(place - chapter.span.gate, edge_of(chapter, place, choice))
   claim chapter.choice(place - chapter.span.gate, edge_of(chapter, place, choice)) == choice
-
-  starts = widened(chapter.exits.starts)
-  prove every at, start in chapter.exits.starts { starts[at] == start }
 }
 
 spec fn edge_of(chapter: Chapter, place: Int, choice: Int) -> Int {
@@ -104,10 +101,6 @@ proof fn bodies_are_events(chapter: Chapter, node: Int, fact: Int) {
 
   span = chapter.span
   prove span.has_events(chapter.events, chapter.nodes.size, fact)
-  prove every found in span.scope.story.reveals {
-    (span.scope.place(found.scene) == span.gate + node)
-      == (found.scene == span.scope.flow.scene(span.gate + node))
-  }
 }
 
 // The place's body reveals the fact, leaving out some of its last lines.
@@ -126,8 +119,6 @@ proof fn marks_are_events(chapter: Chapter, node: Int, edge: Int, fact: Int) {
   edges_are_choices(chapter, node, edge)
   bodies_are_events(chapter, node, fact)
   walks.a_choice_has_one_scene(story.choices, scene, choice)
-  walks.a_choice_has_one_scene(chapter.exits, node, edge)
-  prove span.has_events(chapter.events, chapter.nodes.size, fact)
   prove every event in chapter.events {
     if event.kind is :choice and event.at == edge {
       truth.passes(story, choice, story.reveals[event.reveal_number])
@@ -139,7 +130,6 @@ proof fn marks_are_events(chapter: Chapter, node: Int, edge: Int, fact: Int) {
       story.choices.starts[found.scene] + found.position - truth.body_size(story, found.scene),
     )
     prove story.has_scene(found.scene) and span.scope.has(place, own)
-    choices_are_edges(chapter, place, own)
   }
 
   prove every number, found in story.reveals {
@@ -181,7 +171,6 @@ proof fn a_chapter_is_true(chapter: Chapter, fact: Int) {
 
   (span, scope) = (chapter.span, chapter.span.scope)
   the_basics(scope, fact)
-  a_chapter_is_a_graph(chapter)
   prove every node in 0..chapter.nodes.size {
     chapter.region(node) == max(scope.flow.region(span.gate + node) - span.gate, 0)
   }
@@ -198,7 +187,6 @@ proof fn a_chapter_is_true(chapter: Chapter, fact: Int) {
 
   prove every node in 0..chapter.nodes.size { chapter.is_true_at(node, fact) } by {
     revealing_in_a_region(scope, span.gate + node, fact)
-    prove span.has_events(chapter.events, chapter.nodes.size, fact)
     prove every source in 0..span.gate + node {
       every choice in 0..scope.story.choices.items.size {
         if node > 0
@@ -209,10 +197,8 @@ proof fn a_chapter_is_true(chapter: Chapter, fact: Int) {
         }
       }
     } by {
-      prove scope.is_followed(source, choice, fact) and span.gate <= source
       choices_are_edges(chapter, source, choice)
       edges_are_choices(chapter, source - span.gate, edge_of(chapter, source, choice))
-      marks_are_events(chapter, source - span.gate, edge_of(chapter, source, choice), fact)
     }
   }
 }
@@ -352,22 +338,6 @@ proof fn skipping_events(sweep: Sweep, chapter: Chapter, start: Int, end: Int) {
   require chapter.is_ready() and sweep.batch >= 0 and chapter.has_none_in(sweep.batch, start, end)
   require sweep.has_taken(chapter, chapter.events[..start])
   claim sweep.has_taken(chapter, chapter.events[..end])
-
-  prove every bit in 0..batch_size {
-    every number in start..end {
-      chapter.events[number].fact != chapter.fact(sweep.batch, bit)
-    }
-  }
-
-  prove every kind: EventKind {
-    every at: Int {
-      every bit in 0..batch_size {
-        fact = chapter.fact(sweep.batch, bit)
-        has_event(chapter.events[..end], kind, at, fact)
-          == has_event(chapter.events[..start], kind, at, fact)
-      }
-    }
-  }
 }
 
 // Where a batch's next event is, or else the end of the events.
@@ -384,9 +354,6 @@ proof fn walking_a_batch(chapter: Chapter, batch: Int) {
   }
 
   prove chapter.is_batch(chapter.batch_events.items_of(batch), batch)
-  prove every event in chapter.events {
-    chapter.is_in(batch, event.fact) == (chapter.batch_of(event) == batch)
-  }
 }
 
 spec fn Scope.is_first(self, number: Int) -> Bool { truth.is_first(@story, number) }
@@ -415,18 +382,6 @@ proof fn being_first(chapter: Chapter, number: Int) {
     and span.has_events(chapter.events, chapter.nodes.size, event.fact)
   found = story.reveals[event.reveal_number]
   prove story.has_scene(found.scene)
-  prove every at, earlier in story.reveals {
-    if at < event.reveal_number and earlier.scene == found.scene and earlier.fact == found.fact {
-      has_reveal(chapter.events, at) and earlier.position <= found.position
-    }
-  }
-
-  prove every at, other in chapter.events {
-    if at < number and is_in_body(other) and other.at == event.at {
-      other.reveal_number < event.reveal_number
-        and story.reveals[other.reveal_number].scene == found.scene
-    }
-  }
 }
 
 // One of the first `count` events is in the batch, and is this reveal in a scene's body.
@@ -534,18 +489,6 @@ proof fn pushing_an_edge(
   }
 
   claim after.is_pushing(chapter, swept, node, certain, edge + 1)
-
-  prove every bit in 0..batch_size {
-    chapter.is_true_along(node, edge, chapter.fact(before.batch, bit))
-  }
-
-  prove every other in 0..before.known.size {
-    every bit in 0..batch_size {
-      if has(after.certain(other), bit) { has(before.certain(other), bit) }
-    }
-  }
-
-  prove after.is_sound(chapter)
 }
 
 // The edges before this one of `node` have brought what they make possible to their regions.
@@ -583,33 +526,6 @@ spec fn Sweep.is_gathering_bit(
     }
 }
 
-proof fn keeping_what_is_gathered(
-  chapter: Chapter,
-  before: Sweep,
-  after: Sweep,
-  done: Int,
-  next_edge: Int,
-) {
-  require chapter.is_graph()
-    and before.is_gathering(chapter, done, next_edge)
-    and after.batch == before.batch
-  require every node in 0..chapter.nodes.size { after.possible(node) == before.possible(node) }
-  claim after.is_gathering(chapter, done, next_edge)
-
-  prove every bit in 0..batch_size { after.is_gathering_bit(chapter, done, next_edge, bit) } by {
-    prove before.is_gathering_bit(chapter, done, next_edge, bit)
-  }
-}
-
-proof fn starting_to_gather(chapter: Chapter, sweep: Sweep) {
-  require chapter.is_true_in(sweep.batch) and sweep.has_taken(chapter, chapter.events)
-  claim sweep.is_gathering(chapter, 0, 0) and sweep.is_sound(chapter)
-
-  prove every bit in 0..batch_size { sweep.is_gathering_bit(chapter, 0, 0, bit) } by {
-    prove chapter.is_true_of(chapter.fact(sweep.batch, bit))
-  }
-}
-
 proof fn sharing_a_region(chapter: Chapter, before: Sweep, after: Sweep, node: Int) {
   require chapter.is_true_in(before.batch)
     and 0 <= node < chapter.nodes.size
@@ -623,17 +539,6 @@ proof fn sharing_a_region(chapter: Chapter, before: Sweep, after: Sweep, node: I
   claim after.is_gathering(chapter, node + 1, chapter.exits.starts[node])
   claim every bit in 0..batch_size {
     has(after.possible(node), bit) == chapter.reveals(node, chapter.fact(before.batch, bit))
-  } by {
-    prove after.is_gathering_bit(chapter, node + 1, chapter.exits.starts[node], bit)
-  }
-
-  prove every bit in 0..batch_size {
-    after.is_gathering_bit(chapter, node + 1, chapter.exits.starts[node], bit)
-  } by {
-    fact = chapter.fact(before.batch, bit)
-    prove before.is_gathering_bit(chapter, node, chapter.exits.starts[node], bit)
-    prove chapter.is_true_of(fact) and chapter.is_true_at(node, fact)
-    prove has(after.possible(node), bit) == chapter.reveals(node, fact)
   }
 }
 
@@ -655,13 +560,6 @@ proof fn gathering_an_edge(chapter: Chapter, before: Sweep, after: Sweep, node: 
   }
 
   claim after.is_gathering(chapter, node + 1, edge + 1)
-
-  walks.a_choice_has_one_scene(chapter.exits, node, edge)
-  prove every bit in 0..batch_size { after.is_gathering_bit(chapter, node + 1, edge + 1, bit) } by {
-    fact = chapter.fact(before.batch, bit)
-    prove before.is_gathering_bit(chapter, node + 1, edge, bit) and chapter.is_true_of(fact)
-    prove chapter.is_true_along(node, edge, fact) and chapter.is_true_at(chapter.target(edge), fact)
-  }
 }
 
 spec fn Sweep.is_right(self, chapter: Chapter) -> Bool {
@@ -686,7 +584,6 @@ proof fn ending_a_spread(chapter: Chapter, sweep: Sweep, edge_count: Int) {
         and has(sweep.possible(node), bit) == chapter.reveals(node, chapter.fact(sweep.batch, bit))
     }
   } by {
-    prove sweep.is_gathering_bit(chapter, chapter.nodes.size, edge_count, bit)
     missing_no_more(chapter, sweep, bit)
   }
 }
@@ -713,10 +610,8 @@ proof fn missing_no_more(chapter: Chapter, sweep: Sweep, bit: Int) {
     }
   } by {
     (node, edge) = (place - span.gate, edge_of(chapter, place, choice))
-    choices_are_edges(chapter, place, choice)
     edges_are_choices(chapter, node, edge)
     marks_are_events(chapter, node, edge, fact)
-    prove sweep.is_pushed(chapter, node, edge, sweep.certain(node))
   }
 
   missing_in_a_chapter(span, nodes, fact)
@@ -729,26 +624,6 @@ spec fn Sweep.has_same_sets(self, other: Sweep) -> Bool {
     and @before_last_prose == other.before_last_prose
     and @last_prose == other.last_prose
     and @choice == other.choice
-}
-
-proof fn keeping_what_is_certain(
-  chapter: Chapter,
-  before: Sweep,
-  after: Sweep,
-  swept: Int,
-  node: Int,
-  certain: FactSet,
-  next_edge: Int,
-) {
-  require chapter.is_graph()
-    and after.batch == before.batch
-    and after.known.size == before.known.size
-  require after.queue.items() == before.queue.items() and after.is_queued == before.is_queued
-  require every other in 0..before.known.size { after.certain(other) == before.certain(other) }
-  claim if before.is_narrowing(chapter, swept, node) { after.is_narrowing(chapter, swept, node) }
-  claim if before.is_pushing(chapter, swept, node, certain, next_edge) {
-    after.is_pushing(chapter, swept, node, certain, next_edge)
-  }
 }
 
 proof fn finding_a_bit(chapter: Chapter, batch: Int, fact: Int) {
@@ -832,16 +707,11 @@ proof fn taking_an_event(chapter: Chapter, before: Sweep, after: Sweep, number: 
             or (kind == event.kind and at == event.at and other == bit))
       }
     }
-  } by {
-    prove chapter.events[..number + 1][number] == event
   }
 
-  prove after.has_slots()
   prove every kind: EventKind {
     every at: Int {
       (kind == event.kind and at == event.at) or after.set(kind, at) == before.set(kind, at)
     }
   }
-
-  prove after.has_sets(chapter, chapter.events[..number + 1])
 }

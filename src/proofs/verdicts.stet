@@ -20,31 +20,10 @@ proof fn adding_a_run(delta: [u8], run: Run, after: Int) {
   decreases delta.size
 
   added = run_bytes(run, end_after(delta, after))
-  if delta.size == 0 {
-    a_run_reads_back(run, after)
-    prove delta + added == added
-  } else {
+  if delta.size == 0 {} else {
     first = first_run(delta, after)
     first_run_ignores(delta, added, after)
-    prove (delta + added)[first.size..] == delta[first.size..] + added
     adding_a_run(delta[first.size..], run, first.end)
-  }
-}
-
-proof fn a_run_reads_back(run: Run, after: Int) {
-  require 0 <= after <= run.start
-  claim first_run(run_bytes(run, after), after) == CodedRun {
-    start: run.start,
-    end: run.end,
-    is_certain: run.is_certain,
-    size: run_bytes(run, after).size,
-  }
-
-  bytes = run_bytes(run, after)
-  head = (run.start - after) * 4 + Int(run.is_certain) * 2 + Int(run.end - run.start > 1)
-  leb128.reads_back(bytes, u64(head))
-  if run.end - run.start > 1 {
-    leb128.reads_back(bytes[leb128.encoding(head).size..], u64(run.end - run.start - 2))
   }
 }
 
@@ -53,9 +32,6 @@ proof fn first_run_ignores(delta: [u8], more: [u8], after: Int) {
   claim first_run(delta + more, after) == first_run(delta, after)
 
   size = leb128.end(delta, 0)
-  end_ignores(delta, more, 0)
-  value_ignores(delta, more, size)
-  prove (delta + more)[size..] == delta[size..] + more
   end_ignores(delta[size..], more, 0)
   value_ignores(delta[size..], more, leb128.end(delta[size..], 0))
 }

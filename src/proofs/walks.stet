@@ -2,8 +2,6 @@ part of walks
 
 pub proof fn arrives_at_the_start(choices: Groups, marks: [Bool]) {
   claim arrives(choices, marks, 0, false)
-
-  arrives_by(choices, marks, Walk { hops: [] }, 0)
 }
 
 pub proof fn arrives_one_hop_on(choices: Groups, marks: [Bool], scene: Int, choice: Int) {
@@ -17,7 +15,6 @@ pub proof fn arrives_one_hop_on(choices: Groups, marks: [Bool], scene: Int, choi
   }
 
   if arrives(choices, marks, scene, false) { one_hop_on(choices, marks, scene, choice, false) }
-  if arrives(choices, marks, scene, true) { one_hop_on(choices, marks, scene, choice, true) }
 }
 
 proof fn one_hop_on(choices: Groups, marks: [Bool], scene: Int, choice: Int, had: Bool) {
@@ -32,7 +29,6 @@ proof fn one_hop_on(choices: Groups, marks: [Bool], scene: Int, choice: Int, had
   } by {
     longer = Walk { hops: walk.hops + [Hop { scene: u32(scene), choice: u32(choice) }] }
     prove takes_mark(marks, longer.hops) == (had or is_marked(marks, choice))
-    arrives_by(choices, marks, longer, choices.items[choice])
   }
 }
 
@@ -87,7 +83,6 @@ proof fn ends_within(choices: Groups, marks: [Bool], bound: Bound, hops: [Hop], 
   if hops.last() is some(last) {
     earlier = hops[..hops.size - 1]
     ends_within(choices, marks, bound, earlier, last.scene)
-    prove takes_mark(marks, hops) == (takes_mark(marks, earlier) or is_marked(marks, last.choice))
   }
 }
 
@@ -108,8 +103,6 @@ pub proof fn arrivals_are_closed(choices: Groups, marks: [Bool]) {
   } by {
     if choices.has(scene, choice) { arrives_one_hop_on(choices, marks, scene, choice) }
   }
-
-  arrives_at_the_start(choices, marks)
 }
 
 pub spec fn scenes_of(choices: Groups) -> [Int] { range_list(0, max(choices.starts.size - 1, 0)) }
@@ -128,20 +121,10 @@ pub proof fn marks_keep_reachability(choices: Groups, marks: [Bool]) {
     is_reachable(choices, scene)
       == (arrives(choices, marks, scene, false) or arrives(choices, marks, scene, true))
   }
-
-  arrivals_are_closed(choices, marks)
-  arrivals_are_closed(choices, [])
-  reached = scenes_of(choices).map(scene => is_reachable(choices, scene))
-  arrives_only_within(choices, marks, Bound { without_mark: reached, with_mark: reached })
-  either = scenes_of(choices)
-    .map(scene => arrives(choices, marks, scene, false) or arrives(choices, marks, scene, true))
-  arrives_only_within(choices, [], Bound { without_mark: either, with_mark: [] })
 }
 
 pub proof fn dominating_the_start(choices: Groups, passed: Int) {
   claim dominates(choices, passed, passed) and dominates(choices, passed, 0) == (passed == 0)
-
-  arrives_at_the_start(choices, leaving(choices, passed))
 }
 
 pub proof fn dominating_a_source(choices: Groups, passed: Int, scene: Int, choice: Int) {
@@ -149,7 +132,6 @@ pub proof fn dominating_a_source(choices: Groups, passed: Int, scene: Int, choic
   require passed != choices.items[choice] and dominates(choices, passed, choices.items[choice])
   claim dominates(choices, passed, scene)
 
-  a_choice_has_one_scene(choices, scene, choice)
   arrives_one_hop_on(choices, leaving(choices, passed), scene, choice)
 }
 
@@ -210,8 +192,6 @@ pub proof fn dominating_in_turn(choices: Groups, first: Int, second: Int, third:
 pub proof fn the_unreachable_are_dominated(choices: Groups, passed: Int, scene: Int) {
   require choices.forms_graph() and 0 <= scene < choices.starts.size - 1
   claim is_reachable(choices, scene) or dominates(choices, passed, scene)
-
-  marks_keep_reachability(choices, leaving(choices, passed))
 }
 
 pub proof fn feeding_itself(choices: Groups, scene: Int) { claim feeds(choices, scene, scene) }
@@ -248,13 +228,6 @@ pub proof fn following_a_choice(choices: Groups, source: Int, target: Int) {
         .first_where(it => choices.has(source, it) and choices.items[it] == target)
       is some(choice) {
     feeding_a_target(choices, source, choice)
-    prove every passed: Int {
-      if passed != target and dominates(choices, passed, target) {
-        dominates(choices, passed, source)
-      }
-    } by {
-      dominating_a_source(choices, passed, source, choice)
-    }
   }
 }
 

@@ -54,9 +54,6 @@ fn search(exits: Groups, goal: Goal) -> List<Int>? {
 
     has_fact = visit.has_fact or goal.reveals[visit.passage]
     for passage in exits.at(visit.passage) {
-      invariant at < visits.size and visits[at] == visit
-      invariant is_seen.size == goal.reveals.size and are_visits(exits, goal, visits)
-
       if not replace(edit is_seen[passage][Int(has_fact)], true) {
         visits.push(Visit { passage, has_fact, previous: at })
       }
@@ -95,24 +92,7 @@ fn trace_back(
       leads_on(exits, goal, route.reversed(), 0, false, visits[last].passage, visits[last].has_fact)
     }
 
-    spec later = [visits[at].passage] + route.reversed()
     route.push(visits[at].passage)
-    prove route.reversed() == later and is_visit(exits, goal, visits, at)
-    prove if visits[at].previous is some(earlier) {
-      leads_on(
-        exits,
-        goal,
-        [visits[earlier].passage] + later,
-        visits[earlier].passage,
-        visits[earlier].has_fact,
-        visits[last].passage,
-        visits[last].has_fact,
-      )
-    } by {
-      if visits[at].previous is some(earlier) {
-        prove every i, passage in later { ([visits[earlier].passage] + later)[i + 1] == passage }
-      }
-    }
 
     next = visits[at].previous
   }
