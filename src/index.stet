@@ -49,6 +49,7 @@ pub spec fn has_read(columns: Reader, contents: Contents, story: Story, line: Li
 
 // What the player knows of a fact just before a line, or none if the line is unreachable.
 pub fn Index.verdict(edit self, line: Line, fact: Size) -> Verdict? {
+  // The answer is the one that the rules give.
   claim every contents: Contents {
     every story: Story {
       if succeeds and has_read(@columns, contents, story, line) and fact < story.fact_count {

@@ -64,6 +64,8 @@ fn add_analysis<E>(
 ) -> Summary {
   proved require story.is_whole() and has_no_records(writer.added)
   proved require saved.fact_count(writer.added) == story.fact_count
+
+  // The columns give every line the rules' verdicts or its label, and every heading its dominator.
   claim if succeeds {
     saved.is_index_of(writer.added, story) and saved.has_dominators(writer.added, story)
   }

@@ -150,6 +150,8 @@ fn advance(
       came_from[state] = before | ((visit.state + 1) * u32(is_new))
       queue[tail] = Visit { state, passages_left: graph.passage_counts[state / 2] }
       tail += is_new
+
+      // This is only for the proof, so it adds no branch.
       if is_new == 1 {
         proof seeing_a_state(graph, came_earlier, depths, waited, choice, queue[tail - 1])
         prove came_from == came_earlier.with_item_at(state, visit.state + 1)

@@ -1,5 +1,7 @@
 part of flow
 
+// Why the gates are gates, and why sorting by chapter keeps what's known of the survey.
+
 spec fn is_spine(survey: Survey, spine: [u32]) -> Bool {
   spine.first() == 0 and every depth in 1..spine.size {
     0 < spine[depth] < survey.ranked.size

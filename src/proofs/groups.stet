@@ -1,5 +1,7 @@
 part of groups
 
+// Why the counting sort puts each item in its key's group.
+
 spec fn count_below(pairs: [(u32, u32)], key: Int) -> Int { pairs.count(pair => pair.0 < key) }
 
 spec fn are_counted(pairs: [(u32, u32)], key_count: Int) -> Bool {

@@ -1,5 +1,7 @@
 part of indexer
 
+// Why the columns say the same as the records that they're written from.
+
 spec fn has_no_records(contents: Contents) -> Bool {
   contents.all(:deltas).size == 0 and contents.all(:snapshots).size == 0
 }

@@ -1,5 +1,7 @@
 part of playing
 
+// How a route's steps and the search's walks stand for each other.
+
 spec fn has_mark(steps: [Step]) -> Bool {
   any step in steps { step.reveals }
 }

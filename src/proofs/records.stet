@@ -1,5 +1,7 @@
 part of records
 
+// Why each line ends up with a record that has its verdicts, a scene at a time.
+
 spec fn Records.is_packed(self) -> Bool {
   (@records.last()?.delta_end else 0) <= @deltas.size
     and (every record in @records { 0 <= record.delta_end <= @deltas.size })

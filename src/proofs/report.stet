@@ -1,5 +1,7 @@
 part of report
 
+// What a listing has, partway through its route.
+
 spec fn Listing.is_of(self, verb: Str, steps: [Step], fact: Str, made: Quotes) -> Bool {
   @quotes.all.size <= steps.size
     and @rest == steps[@quotes.all.size..]

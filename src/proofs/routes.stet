@@ -1,5 +1,7 @@
 part of routes
 
+// Why the search's links can be traced back, and why it misses no state.
+
 // Each state is deeper than the one that led to it, so tracing a route back comes to an end.
 spec data Depths { of: List<Int> }
 

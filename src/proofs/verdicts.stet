@@ -1,5 +1,7 @@
 part of verdicts
 
+// Why a run that's added to a delta reads back, and leaves the earlier ones alone.
+
 // The bytes that `flush` writes.
 spec fn run_bytes(run: Run, after: Int) -> [u8] {
   require after <= run.start

@@ -1,5 +1,7 @@
 part of walks
 
+// The facts about walks that the other proofs use.
+
 pub proof fn arrives_at_the_start(choices: Groups, marks: [Bool]) {
   claim arrives(choices, marks, 0, false)
 }
