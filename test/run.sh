@@ -38,6 +38,11 @@ ln -s story link
 expect_exit 2 "$PROGRAM" index story -o link
 expect_text err 'would overwrite the story'
 
+# Nothing tells which file a pipe's story came from.
+cp story draft
+cat draft | expect_exit 2 "$PROGRAM" index /dev/stdin -o draft
+cmp story draft
+
 expect_exit 2 "$PROGRAM" ask missing inn dead
 expect_text err 'no such file or folder'
 
