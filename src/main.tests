@@ -228,6 +228,20 @@ test "the story is never overwritten" with scenarios {
   })
 }
 
+test "nor is any other writing, however the story gets to the program" (writing: Text)
+    with scenarios {
+  // A draft, a single chapter or a template needn't be a valid story, so any text file will do.
+  if writing.is_empty() or writing.contains("\u{0}") { return }
+
+  with_tool(() => {
+    write_file("draft", writing)
+    for source in ["draft", "story", "/dev/stdin"] {
+      expect run_command("index {source} -o draft", input: miller).exit_code == 2
+      expect read_file("draft") == writing
+    }
+  })
+}
+
 test "whatever fails, the index is the old one or the new one" with scenarios {
   with_tool(() => {
     check_all_or_nothing("index other -o index", reads: ["ask index inn:2 miller_dead"])
