@@ -8,6 +8,9 @@
   example route may be one that the game wouldn't allow.
 - **What of a fact that the story never names?** It's most likely a typo, so the question is refused
   rather than answered with *impossible*.
+- **May `index -o` replace a file that isn't an index?** It's refused, unless the file is empty, since
+  it may be a story, or the source of one that's piped in. The alternative is to replace any file,
+  as a compiler does.
 
 ## Rules that must always hold
 1. A fact is called certain exactly when every route from the opening reveals it before that line.
@@ -18,7 +21,7 @@
 5. Each line stores only what differs from its dominator, and a lookup never has to read a long
    chain of differences.
 6. A damaged index is refused, and never gives a wrong verdict.
-7. Indexing never overwrites the story, or leaves half an index behind.
+7. Indexing never overwrites the story or any other writing, or leaves half an index behind.
 
 ## Other rules
 - A line doesn't know its own facts: they count from the next line on.

@@ -64,7 +64,9 @@ pub table Strings | starts: Column     | sizes: Column     | bytes: Column {
   deltas          | :delta_starts      | :delta_sizes      | :deltas
 }
 
-pub const magic = "knows\u{0}\u{2}\n"
+// Every format of index begins with this, and no story can.
+pub const signature = "knows\u{0}"
+pub const magic = "{signature}\u{2}\n"
 
 // Seven bytes hold any size or position.
 const max_width = 7

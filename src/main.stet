@@ -76,9 +76,20 @@ fn save_index(story_file: cli.File, options: Indexing) {
     }
   }
 
+  // Nor is it to anything but an index.
+  claim before io.save_with(out, _, _) {
+    any would_lose_work(checked) returned false { checked.display() == out.display() }
+  }
+
   path = story_file.path()
   if io.is_same_file(path, options.out.path()) {
     fail Refused { message: "the index would overwrite the story" }
+  }
+
+  if would_lose_work(options.out.path()) {
+    fail Refused {
+      message: "{options.out.text()} isn't an index: remove it first, or choose another name",
+    }
   }
 
   summary = (index_in_pieces(path, options)
@@ -87,6 +98,15 @@ fn save_index(story_file: cli.File, options: Indexing) {
   }
 
   io.write_stdout(report.summary(summary))
+}
+
+// Says whether a path has a file that holds anything but an index. Comparing it with the story's
+// path isn't enough, since the story may come from that file through a pipe.
+fn would_lose_work(path: Path) -> Bool {
+  stat = io.stat(path) else return false
+  stat.kind is :file
+    and stat.size > 0
+    and io.open(path).read_exact(0, columns.signature.size) != columns.signature.bytes
 }
 
 // Indexes a story as it's read. Returns none if it isn't a plain file, or changes meanwhile.

@@ -242,6 +242,20 @@ test "nor is any other writing, however the story gets to the program" (writing:
   })
 }
 
+test "an old index, a damaged one or an empty file is replaced, and nothing else" with scenarios {
+  with_tool(() => {
+    index = read_file_bytes("index") else panic("with_tool makes the index")
+    for earlier in [first_format, index[..100], index[..0]] {
+      write_file("out", earlier)
+      expect run_command("index story -o out").exit_code == 0
+      expect read_file_bytes("out") == index
+    }
+
+    expect run_command("index story -o other")
+      == refusal("other isn't an index: remove it first, or choose another name")
+  })
+}
+
 test "whatever fails, the index is the old one or the new one" with scenarios {
   with_tool(() => {
     check_all_or_nothing("index other -o index", reads: ["ask index inn:2 miller_dead"])
