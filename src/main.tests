@@ -210,6 +210,20 @@ test "a story's escape codes don't reach the terminal" with scenarios {
   })
 }
 
+test "a character that can't be seen doesn't change what's certain" with scenarios {
+  with_tool(() => {
+    write_file(
+      "pasted",
+      each(
+        "== a\n\u{200f}-> c\n-> b\n== b\n+ key\n-> c\n== c",
+        "== a\nThe end.\n\u{feff}== cut\n+ key\nA second file, joined to the first.",
+        "== a\n-> b\n+ key\n-> b\n+ key\u{200b}\n== b",
+      ),
+    )
+    expect run_command("index pasted -o index").exit_code == 2
+  })
+}
+
 test "a mistake in the story leaves the old index alone" with scenarios {
   with_tool(() => {
     before = read_file_bytes("index")
