@@ -1,4 +1,6 @@
 import random
+import unicode
+import ./model { random_story }
 import ./v1/story as plain
 
 test "scenes, choices and reveals are numbered in the order of the text" {
@@ -133,6 +135,28 @@ test "stories and mistakes are read as the plain parser reads them" (seed: Int) 
     if rng.chance(0.1) { source.insert(rng.below(source.size + 1), 0xff) }
     expect read_in_pieces(source, 1 + rng.below(if rng.chance(0.5) { 40 } else { 400 }))
       == read_plainly(source)
+  }
+}
+
+// Returns none if the text is refused.
+fn graph_of(source: [u8]) -> Story? {
+  (story, _) = parse(source) catch _ { return none }
+  story
+}
+
+// Unicode has most of these below U+3200, and keeps the rest in a few blocks.
+const unseen: List<Char> = [(0, 0x3200), (0xfe00, 0x1_0000), (0xe_0000, 0xe_0200)]
+  .flat_map(((start, end)) => List.filled_by(end - start, n => start + n))
+  .filter_map(code => Char.of(u32(code)))
+  .filter(char => unicode.is_default_ignorable(char) or (Int(char) < 32 and not char.is_space()))
+
+test "an unseen character, wherever it is, is refused or changes nothing" (seed: Int) {
+  var rng = random.new(seed)
+  source = random_story(seed, max_scenes: 3).source() + "# The end.\n"
+  story = graph_of(source) else panic("a random story is valid")
+  for at in 0..=source.size {
+    read = graph_of("{source[..at]}{try rng.choice(unseen)}{source[at..]}")
+    expect read is none or read == story
   }
 }
 
