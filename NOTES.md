@@ -26,8 +26,11 @@
 ## Other rules
 - A line doesn't know its own facts: they count from the next line on.
 - A name is one word of letters, digits, `_`, `-` and `.` that starts with a letter. Any visible
-  character beyond ASCII counts as a letter. Names are compared byte for byte, so case matters.
+  character beyond ASCII counts as a letter, and a joiner or a variation selector may follow one.
+  Names are compared byte for byte, so case matters.
 - A line that starts with a single `=` is refused, as it's likely a mistyped heading or choice.
+- A line is refused if it looks like a heading, a choice, facts, a comment or a blank, but an
+  invisible character would make it prose. A byte-order mark at the start of the file is skipped.
 - Indexing stops at the first mistake in a story, and keeps the old index.
 - `SCENE:N` counts prose and choices, but not facts, comments or blank lines. The line numbers of
   those three are refused.

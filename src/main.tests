@@ -224,6 +224,16 @@ test "a character that can't be seen doesn't change what's certain" with scenari
   })
 }
 
+test "a refusal says which character it is" with scenarios {
+  with_tool(() => {
+    write_file("draft", "== a\n\u{feff}== b")
+    expect run_command("index draft -o index")
+      == refusal("draft:2: an invisible character, U+FEFF, makes this line prose: remove it")
+    write_file("draft", "== a\u{200b}")
+    expect run_command("index draft -o index").stderr.contains("\"a<U+200B>\" isn't a name")
+  })
+}
+
 test "a mistake in the story leaves the old index alone" with scenarios {
   with_tool(() => {
     before = read_file_bytes("index")

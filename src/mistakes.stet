@@ -1,4 +1,5 @@
 // The ways in which a text can fail to be a story.
+import ./syntax
 
 pub data Mistake { line_number: Int, problem: Problem }
 
@@ -6,6 +7,7 @@ pub type Problem =
   | not_utf8
   | no_scene
   | bad_heading
+  | disguised_line(Char)
   | bad_name(Text)
   | no_facts
   | repeated_scene(Text)
@@ -18,7 +20,9 @@ Problem is Shown {
       :not_utf8 => "this isn't UTF-8 text"
       :no_scene => "a story has to begin with a heading, such as \"== opening\""
       :bad_heading => "a heading has to begin with ==, and a choice with ->"
-      :bad_name(name) => "\"{name}\" isn't a name: use one word of letters, digits, _ - and . that starts with a letter"
+      :disguised_line(char) =>
+        "an invisible character, {code_of(char)}, makes this line prose: remove it"
+      :bad_name(name) => "\"{spelled_out(name)}\" isn't a name: use one word of letters, digits, _ - and . that starts with a letter"
       :no_facts => "+ has to be followed by the names of facts"
       :repeated_scene(name) => "there's already a scene named {name}"
       :unknown_scene(name) => "there's no scene named {name}"
@@ -26,3 +30,11 @@ Problem is Shown {
     }
   }
 }
+
+fn spelled_out(name: Str) -> Text {
+  name.chars
+    .map(char => if syntax.is_invisible(char) { "<{code_of(char)}>" } else { "{char}" })
+    .join("")
+}
+
+fn code_of(char: Char) -> Text { "U+{Int(char).hex(4).upper_ascii()}" }

@@ -325,6 +325,8 @@ inline fn Parser.add_line(edit self, rest: [u8], size: Size, edit mentions: List
 
   if text.strip_prefix("==") is some(name) {
     @add_heading(syntax.trimmed(name), edit mentions)
+  } else if syntax.disguise(text) is some(char) {
+    fail Problem.disguised_line(char)
   } else if @scenes.is_empty() {
     fail Problem.no_scene
   } else if text.strip_prefix("->") is some(choice) {

@@ -83,7 +83,9 @@ const good_lines: List<Text> = [
   "“Été”",
   "+ x",
   "+y é\tz",
-  "\u{feff}",
+  "\u{feff}Prose.",
+  "\u{200f}- dash",
+  "+ é\u{200d}x",
 ]
 
 const odd_lines: List<Text> = [
@@ -113,6 +115,15 @@ const odd_lines: List<Text> = [
   "+ x\u{b}y",
   "+ \u{2003}x",
   "-",
+  "\u{feff}",
+  "\u{feff}== c",
+  "\u{200f} \u{1}-> a",
+  "-\u{200b}> a",
+  "-\u{200b} > a",
+  "\u{ad}+ x",
+  "\u{2060}# c",
+  "+ x\u{200d}",
+  "+ é\u{200b}",
 ]
 
 const spaces: List<Text> = ["", "", " ", "\t", "\r", "\u{b}", "\u{a0}", " \u{3000}"]

@@ -2,6 +2,8 @@
 // lookups need them too.
 must only panic explicitly
 
+import unicode
+
 // Removes the white space around a line or a name, as `unicode.trim` does for text.
 pub inline fn trimmed(bytes: [u8]) -> [u8] {
   if bytes.size > 0 and is_visible_ascii(bytes[0]) and is_visible_ascii(bytes[bytes.size - 1]) {
@@ -22,11 +24,51 @@ pub fn is_name(name: [u8]) -> Bool {
   rest = name[name.skip(0, ascii_in_names)..]
   if rest.is_empty() { return true }
   text = rest.utf8() else return false
-  text.chars.all(char => if Int(char) < 128 {
-    ascii_in_names.has(u8(Int(char)))
-  } else {
-    not char.is_space() and not char.is_unsafe_to_print()
-  })
+  var follows_ascii = true
+  for char in text.chars {
+    is_allowed = if Int(char) < 128 {
+      ascii_in_names.has(u8(Int(char)))
+    } else if is_invisible(char) {
+      shapes_a_letter(char) and not follows_ascii
+    } else {
+      not char.is_space()
+    }
+
+    if not is_allowed { return false }
+    follows_ascii = Int(char) < 128
+  }
+
+  true
+}
+
+// Says whether an editor may show nothing at all for a character.
+pub fn is_invisible(char: Char) -> Bool {
+  not char.is_space() and (char.is_unsafe_to_print() or unicode.is_default_ignorable(char))
+}
+
+// The joiners and variation selectors, which some scripts and emoji are spelled with.
+fn shapes_a_letter(char: Char) -> Bool {
+  Int(char) is 0x180b..=0x180f | 0x200c | 0x200d | 0xfe00..=0xfe0f | 0xe_0100..=0xe_01ef
+}
+
+// If trimmed text would be read as prose, but looks like another kind of line, returns the first of
+// the invisible characters that are to blame.
+pub fn disguise(text: [u8]) -> Char? {
+  var first: Char? = none, has_dash = false, at = 0
+  while text.decode_char(at) is some((char, size)) {
+    at += size
+    if is_invisible(char) {
+      first = first else char
+    } else if has_dash {
+      return if char == '>' { first } else { none }
+    } else if char == '-' {
+      has_dash = true
+    } else if not char.is_space() {
+      return if char is '=' | '+' | '#' { first } else { none }
+    }
+  }
+
+  if has_dash { none } else { first }
 }
 
 const ascii_in_names =

@@ -19,3 +19,16 @@ test "what makes a name" {
     expect not is_name(name)
   }
 }
+
+test "a name's only invisible characters are those that its letters are spelled with" {
+  for name in ["نامه\u{200c}ها", "葛\u{e0100}", "key_🗝\u{fe0f}"] { expect is_name(name) }
+  for name in ["\u{200b}", "\u{200d}é", "key\u{200d}", "é\u{200b}", "mil\u{ad}ler", "\u{3164}"] {
+    expect not is_name(name)
+  }
+}
+
+test "prose may have invisible characters, as long as it looks like prose" {
+  for text in ["\u{200f}שלום", "\u{200f}- שלום", "\u{200b}-", "a\u{200b}-> b", "- \u{200b}> b"] {
+    expect disguise(text) is none
+  }
+}

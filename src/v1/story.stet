@@ -68,6 +68,9 @@ fn Draft.add(edit self, line: Line) {
 
   if line.text.strip_prefix("==") is some(name) {
     @add_heading(line, checked_name(name))
+  } else if not is_marked_up(line.text) and is_marked_up(visible_part(line.text)) {
+    char = line.text.chars.first_where(char => is_invisible(char)) else panic("the two differ")
+    fail mistakes.Problem.disguised_line(char)
   } else if @scenes.is_empty() {
     fail mistakes.Problem.no_scene
   } else if line.text.strip_prefix("->") is some(choice) {
@@ -80,6 +83,19 @@ fn Draft.add(edit self, line: Line) {
   } else {
     @add_prose(line)
   }
+}
+
+// Says whether trimmed text is anything but prose.
+fn is_marked_up(text: Str) -> Bool {
+  text.is_empty() or text[0] is '#' | '=' | '+' or text.starts_with("->")
+}
+
+fn visible_part(text: Str) -> Text {
+  unicode.trim(unicode.split_where(text, char => is_invisible(char)).join(""))
+}
+
+fn is_invisible(char: Char) -> Bool {
+  not char.is_space() and (char.is_unsafe_to_print() or unicode.is_default_ignorable(char))
 }
 
 fn Draft.add_heading(edit self, line: Line, name: Str) {
@@ -158,8 +174,14 @@ fn Draft.finish(take self) -> Story {
 // A name can't start with a digit or hold a colon, so "12" and "mill:2" can each mean one line.
 fn checked_name(untrimmed: Str) -> Str {
   name = unicode.trim(untrimmed)
-  if name.is_empty() or name[0] is '0'..='9' | '_' | '-' | '.' or not name.chars.all(is_name_char) {
+  if name.is_empty() or name[0] is '0'..='9' | '_' | '-' | '.' {
     fail mistakes.Problem.bad_name(name)
+  }
+
+  chars = name.char_list()
+  for at, char in chars {
+    is_spelling = is_joiner_or_selector(char) and at > 0 and Int(chars[at - 1]) >= 128
+    if not is_name_char(char) and not is_spelling { fail mistakes.Problem.bad_name(name) }
   }
 
   name
@@ -170,6 +192,10 @@ fn is_name_char(char: Char) -> Bool {
   if Int(char) < 128 {
     char is 'a'..='z' | 'A'..='Z' | '0'..='9' | '_' | '-' | '.'
   } else {
-    not char.is_space() and not char.is_unsafe_to_print()
+    not char.is_space() and not is_invisible(char)
   }
+}
+
+fn is_joiner_or_selector(char: Char) -> Bool {
+  Int(char) is 0x180b..=0x180f | 0x200c | 0x200d | 0xfe00..=0xfe0f | 0xe_0100..=0xe_01ef
 }
