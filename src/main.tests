@@ -234,6 +234,14 @@ test "a refusal says which character it is" with scenarios {
   })
 }
 
+test "a choice isn't lost behind another kind of line break" with scenarios {
+  with_tool(() => {
+    line_break = each("\r", "\u{2028}")
+    write_file("pasted", "== a\n-> b: Go{line_break}-> c: Skip it\n== b\n+ key\n-> c\n== c")
+    expect run_command("index pasted -o index").exit_code == 2
+  })
+}
+
 test "a mistake in the story leaves the old index alone" with scenarios {
   with_tool(() => {
     before = read_file_bytes("index")
