@@ -171,6 +171,19 @@ test "an unseen character, wherever it is, is refused or changes nothing" (seed:
   }
 }
 
+test "a story is refused, or has the same choices and reveals, however a line ends" (seed: Int) {
+  source = random_story(seed, max_scenes: 3).source().replace("\n\n", "\n")
+  story = graph_of(source) else panic("a random story is valid")
+  for ending in ["\r\n", "\r", "\u{b}", "\u{c}", "\u{85}", "\u{2028}", "\u{2029}"] {
+    for at in source.find_all_bytes("\n") {
+      read = graph_of("{source[..at]}{ending}{source[at + 1..]}") else continue
+      expect read.choices == story.choices
+      expect read.reveals.map(it => (it.scene, it.fact))
+        == story.reveals.map(it => (it.scene, it.fact))
+    }
+  }
+}
+
 test "the check passes what the parser makes, and refuses what the analysis couldn't use" {
   (whole, _) = parse("== a\n+ x\nProse.\n+ y\n-> b\n+ x\n== b\n== c\n+ y")
   expect whole.check()
