@@ -31,6 +31,8 @@
 - A line that starts with a single `=` is refused, as it's likely a mistyped heading or choice.
 - A line is refused if it looks like a heading, a choice, facts, a comment or a blank, but an
   invisible character would make it prose. A byte-order mark at the start of the file is skipped.
+- Lines end with LF or CR LF. Any other line break, such as a lone CR or U+2028, is refused if it
+  hides a heading, a choice or facts, or comes among facts. Otherwise it's part of its line.
 - Indexing stops at the first mistake in a story, and keeps the old index.
 - `SCENE:N` counts prose and choices, but not facts, comments or blank lines. The line numbers of
   those three are refused.

@@ -8,6 +8,7 @@ pub type Problem =
   | no_scene
   | bad_heading
   | disguised_line(Char)
+  | odd_break
   | bad_name(Text)
   | no_facts
   | repeated_scene(Text)
@@ -22,6 +23,7 @@ Problem is Shown {
       :bad_heading => "a heading has to begin with ==, and a choice with ->"
       :disguised_line(char) =>
         "an invisible character, {code_of(char)}, makes this line prose: remove it"
+      :odd_break => "this line has a break inside it, such as a lone CR: end lines with LF or CR LF"
       :bad_name(name) => "\"{spelled_out(name)}\" isn't a name: use one word of letters, digits, _ - and . that starts with a letter"
       :no_facts => "+ has to be followed by the names of facts"
       :repeated_scene(name) => "there's already a scene named {name}"

@@ -10,6 +10,7 @@
 // scene's heading, which has 0. The heading and the prose are the scene's *body*. Scenes, choices
 // and facts are numbered from 0, in the order of the text.
 import masks
+import ./odd_breaks
 import ./groups { Groups }
 import ./mistakes { Mistake, Problem }
 import ./names { Names }
@@ -218,16 +219,23 @@ pub fn Parser.finish(take self) -> (Story, Outline) {
 fn Parser.add_whole_lines(edit self, text: [u8]) {
   if @mistake?.problem is some(:not_utf8) { return }
 
-  if text.utf8() is none {
+  checked = text.utf8() else {
     bad_byte = text.find_invalid_utf8() else panic("the text isn't UTF-8")
     @mistake = Mistake { line_number: @number + count_breaks(text[..bad_byte]), problem: :not_utf8 }
+    return
   }
 
   if @mistake is none {
     first_number = @number
-    lines = if @offset == 0 { text.strip_prefix("\u{feff}") else text } else { text }
+    lines = if @offset == 0 { checked.trim_prefix("\u{feff}") } else { checked }
     @offset += text.size - lines.size
-    @add_lines(lines) catch mistake { (@mistake, @number) = (mistake, first_number) }
+    misread = odd_breaks.find_misread_line(lines)
+    {
+      @add_lines(lines[..misread else lines.size])
+      if misread is not none { fail Mistake { line_number: @number, problem: :odd_break } }
+    } catch mistake {
+      (@mistake, @number) = (mistake, first_number)
+    }
   }
 
   if @mistake is not none { @number += count_breaks(text) }

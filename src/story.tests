@@ -86,6 +86,7 @@ const good_lines: List<Text> = [
   "\u{feff}Prose.",
   "\u{200f}- dash",
   "+ é\u{200d}x",
+  "Soft\u{2028}break",
 ]
 
 const odd_lines: List<Text> = [
@@ -124,6 +125,9 @@ const odd_lines: List<Text> = [
   "\u{2060}# c",
   "+ x\u{200d}",
   "+ é\u{200b}",
+  "# c\r-> a",
+  "Prose.\u{85}\u{c} \u{200f}+ x",
+  "-> a: Go\u{2029}== c",
 ]
 
 const spaces: List<Text> = ["", "", " ", "\t", "\r", "\u{b}", "\u{a0}", " \u{3000}"]

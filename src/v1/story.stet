@@ -64,6 +64,15 @@ type Draft {
 fn Draft.add(edit self, line: Line) {
   from line
 
+  for (at, char) in unicode.char_indices(line.text) {
+    if char is '\u{b}' | '\u{c}' | '\r' | '\u{85}' | '\u{2028}' | '\u{2029}' {
+      below = visible_part(line.text[at..])
+      if line.text[0] == '+' or ["=", "->", "+"].any(mark => below.starts_with(mark)) {
+        fail mistakes.Problem.odd_break
+      }
+    }
+  }
+
   if line.text.is_empty() or line.text.starts_with("#") { return }
 
   if line.text.strip_prefix("==") is some(name) {

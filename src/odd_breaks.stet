@@ -1,0 +1,61 @@
+// Only a line feed ends one of a story's lines, but editors also start a new line at a few other
+// characters. This finds where one of those would make a story differ from how it looks.
+import unicode
+import ./syntax
+
+// Returns where the first line begins that such a break would change.
+pub fn find_misread_line(text: Str) -> Size? {
+  if not may_have_odd_break(text) { return none }
+
+  var start = 0
+  for line in text.split('\n') {
+    if is_misread(unicode.trim(line)) { return start }
+    start += line.size + 1
+  }
+
+  none
+}
+
+// Prose after a break would be read as facts in a line of those, and does no harm elsewhere.
+fn is_misread(line: Str) -> Bool {
+  parts = unicode.split_where(line, char => is_odd_break(char))
+  parts[1..].any(part => line.starts_with("+") or begins_with_markup(part))
+}
+
+fn is_odd_break(char: Char) -> Bool { Int(char) is 0x0b..=0x0d | 0x85 | 0x2028 | 0x2029 }
+
+fn begins_with_markup(part: Str) -> Bool {
+  seen = unicode.trim(unicode.split_where(part, char => syntax.is_invisible(char)).join(""))
+  seen.starts_with("=") or seen.starts_with("->") or seen.starts_with("+")
+}
+
+// Looks for the last two bytes of each kind of break, with no branch. Text with CR LF passes.
+simd fn may_have_odd_break(text: [u8]) -> Bool {
+  if text.is_empty() { return false }
+
+  var found = u8(0)
+  for at in 0..text.size - 1 {
+    (byte, next) = (text[at], text[at + 1])
+    found |= u8(
+      Int(
+        ((byte -% 0x0b < 3) & (next != '\n'))
+          | ((byte == 0xc2) & (next == 0x85))
+          | ((byte == 0x80) & (next | 1 == 0xa9))
+      )
+    )
+  }
+
+  found != 0
+}
+
+test "a break may come at either end of a line, or before prose or a comment" {
+  for line in ["\u{c}== a", "-> a\r\r", "One.\u{2028}Two.", "-> a: Go\u{b}- on", "One.\r# Two"] {
+    expect find_misread_line("== a\r\n{line}\n") is none
+  }
+}
+
+test "but not before a heading, a choice or facts, or among facts" {
+  for line in ["One.\r== b", "# One\u{85} -> a", "One.\u{2029}\r\u{200f}+ x", "+ x\rTwo"] {
+    expect find_misread_line("== a\r\n{line}\n") == 6
+  }
+}
