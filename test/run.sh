@@ -43,6 +43,16 @@ cp story draft
 cat draft | expect_exit 2 "$PROGRAM" index /dev/stdin -o draft
 cmp story draft
 
+# While `lines` waits for its reader, `cp` writes another index of the same size over its file.
+for way in b c; do
+  { echo '== a'; yes 'Some prose.' | head -n 30000; printf '%s\n' "-> $way" '== b' '== c'; } > long
+  "$PROGRAM" index long -o "to_$way" > out
+done
+touch -t 202001010000 to_b
+{ "$PROGRAM" lines to_b 2> err || echo "exit $?"; } | { read -r _; cp to_c to_b; cat > out; }
+expect_text out 'exit 2'
+expect_text err changed
+
 expect_exit 2 "$PROGRAM" ask missing inn dead
 expect_text err 'no such file or folder'
 
