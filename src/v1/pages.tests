@@ -49,3 +49,15 @@ test "pages that have changed places are refused" {
   var pages = open(concat([file[4096..], file[..4096]]))
   expect pages.read(0, 1) fails Damaged {}
 }
+
+test "a read never gives bytes that were written after the file was opened" (at: u16, extra: u16) {
+  contents = noise(10_000)
+  var pages = open(paged(contents))
+  Fs.time += 1_000_000_000
+  later = noise(10_001 + Int(extra)).first_items(each(10_000, 10_001 + Int(extra)))
+  io.open_to_write("file").write_at(0, paged(later))
+
+  start = Int(at) * 61 % 9_900
+  read = pages.read(start, 100) catch _ { return }
+  expect read == contents[start..start + 100]
+}
