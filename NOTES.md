@@ -41,6 +41,8 @@
   they part.
 - A lookup only notices damage in the pages that it reads, so one question may be refused while
   another is answered. `lines` may have printed some lines before it's refused.
+- A command stops with an error if its index is written to meanwhile, as by `cp`, judging by the
+  file's size and time. Running `index` again doesn't disturb it.
 - A story can have up to about two billion scenes, and four billion choices, reveals, or lines in one
   scene. Past that, the program panics.
 - An index in the first format gives the same answers as a new one. Earlier versions of the program

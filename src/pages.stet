@@ -9,6 +9,7 @@ must only panic explicitly
 import crc
 import io
 import ./damage { Damaged }
+import ./steady
 
 pub const page_size = 1024
 const checksum_size = 4
@@ -58,9 +59,10 @@ fn add_checksums(edit checksums: List<u8>, pages: [u8]) {
 }
 
 // `size` counts the contents alone.
-pub type Pages { file: io.File, pub readonly size: Size, checksums: List<u8> = [] }
+pub type Pages { file: steady.File, pub readonly size: Size, checksums: List<u8> = [] }
 
-pub fn Pages.open(take file: io.File) -> Pages {
+pub fn Pages.open(take opened: io.File) -> Pages {
+  file = steady.File.of(opened)
   file_size = file.size()
   page_count = file_size.ceil_div(page_size + checksum_size)
   size = Size.of(file_size - checksum_size * page_count) else fail Damaged {}
@@ -86,30 +88,18 @@ pub fn Pages.load(edit self, edit window: Window, start: Size, end: Size) {
   var bytes = window.bytes.take()
   first_page = start / page_size
   page_count = end.ceil_div(page_size) - first_page
-  read_exactly(
-    @file,
+  @file.read(
     first_page * page_size,
     min(page_count * page_size, @size - first_page * page_size),
     edit bytes,
   )
-  read_exactly(
-    @file,
-    @size + first_page * checksum_size,
-    page_count * checksum_size,
-    edit @checksums,
-  )
+  @file.read(@size + first_page * checksum_size, page_count * checksum_size, edit @checksums)
   for n in 0..page_count {
     page = bytes.slice(n * page_size, min((n + 1) * page_size, bytes.size)) else fail Damaged {}
     if @checksums.le32(n * checksum_size) != checksum(first_page + n, page) { fail Damaged {} }
   }
 
   window = Window { start: first_page * page_size, bytes }
-}
-
-fn read_exactly(file: io.File, at: Int, size: Size, edit bytes: List<u8>) {
-  bytes.truncate(size)
-  bytes.grow_to(size, 0)
-  if file.read_at(at, edit bytes) != size { fail Damaged {} }
 }
 
 fn checksum(page_number: Int, page: [u8]) -> u32 { crc.crc32c(u32.wrap(page_number), page) }

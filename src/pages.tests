@@ -69,13 +69,11 @@ test "pages that have changed places are refused, even with their checksums" {
 }
 
 test "a read never gives bytes that were written after the file was opened" (at: u16, extra: u16) {
-  contents = noise(10_000)
-  var pages = open(paged(contents))
+  var pages = open(paged(noise(10_000)))
   Fs.time += 1_000_000_000
   later = noise(10_001 + Int(extra)).first_items(each(10_000, 10_001 + Int(extra)))
   io.open_to_write("file").write_at(0, paged(later))
 
   start = Int(at) * 61 % 9_900
-  read = pages.read(start, start + 100) catch _ { return }
-  expect read == contents[start..start + 100]
+  expect pages.read(start, start + 100) fails io.Error { reason: :changed, .. }
 }

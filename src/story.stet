@@ -10,10 +10,10 @@
 // scene's heading, which has 0. The heading and the prose are the scene's *body*. Scenes, choices
 // and facts are numbered from 0, in the order of the text.
 import masks
-import ./odd_breaks
 import ./groups { Groups }
 import ./mistakes { Mistake, Problem }
 import ./names { Names }
+import ./odd_breaks
 import ./syntax
 
 pub data Scene { body_size: u32 = 0, first_reveal: u32 }

@@ -53,6 +53,11 @@ touch -t 202001010000 to_b
 expect_text out 'exit 2'
 expect_text err changed
 
+# `index` puts a new file in the old one's place, so a command that has begun can finish.
+"$PROGRAM" lines to_c > expected
+"$PROGRAM" lines to_c | { dd bs=1 count=1 2> err; "$PROGRAM" index story -o to_c > summary; cat; } > out
+cmp expected out
+
 expect_exit 2 "$PROGRAM" ask missing inn dead
 expect_text err 'no such file or folder'
 

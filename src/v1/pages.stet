@@ -8,6 +8,7 @@ must only panic explicitly
 import crc
 import io
 import ../damage { Damaged }
+import ../steady
 
 const page_size = 4096
 const checksum_size = 4
@@ -23,12 +24,13 @@ pub fn write<E>(contents: [u8], add: fn([u8]) fails E) {
 }
 
 // `size` counts the contents alone.
-pub type Pages { file: io.File, pub readonly size: Size, checked: Map<Int, List<u8>> = Map() }
+pub type Pages { file: steady.File, pub readonly size: Size, checked: Map<Int, List<u8>> = Map() }
   claim every number, page in @checked {
     page.size == min(room_per_page, @size - number * room_per_page)
   }
 
-pub fn Pages.open(take file: io.File) -> Pages {
+pub fn Pages.open(take opened: io.File) -> Pages {
+  file = steady.File.of(opened)
   file_size = file.size()
   size = Size.of(file_size - checksum_size * file_size.ceil_div(page_size)) else fail Damaged {}
   Pages { file, size }
@@ -52,14 +54,15 @@ pub fn Pages.read(edit self, start: Size, size: Size) -> List<u8> {
   bytes
 }
 
-fn load(file: io.File, contents_size: Size, number: Int) -> List<u8> {
+fn load(file: steady.File, contents_size: Size, number: Int) -> List<u8> {
   require 0 <= number <= contents_size / room_per_page
   claim if succeeds {
     result.size == min(room_per_page, contents_size - number * room_per_page)
   }
 
   size = min(room_per_page, contents_size - number * room_per_page)
-  var page = file.read_exact(number * page_size, size + checksum_size) else fail Damaged {}
+  var page = List<u8>()
+  file.read(number * page_size, size + checksum_size, edit page)
   saved = page.le32(size)
   page.truncate(size)
   if saved != checksum(number, page) { fail Damaged {} }
