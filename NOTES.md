@@ -11,6 +11,18 @@
 - **May `index -o` replace a file that isn't an index?** It's refused, unless the file is empty, since
   it may be a story, or the source of one that's piped in. The alternative is to replace any file,
   as a compiler does.
+- **Is a near miss of `->` a mistake?** `--> inn`, `- > inn` and `→ inn` are prose. As a scene's first
+  choice, one is lost with no warning, and a fact can then be called certain. Refusing them, as
+  `=> inn` is, would also refuse prose that starts that way.
+- **Whose are the facts below a comment?** They go to the nearest line above it. So commenting out a
+  choice, but not its `+` line, gives its facts to the line before. They could be refused.
+- **Are two spellings of `é` one name?** One character and `e` with an accent look the same, but make
+  two facts. Names could be normalized.
+- **Should a stale index be noticed?** After the story is edited, the old index answers with no
+  warning, by its old line numbers. It could keep the story's path and time.
+- **May an interrupted `index` leave a hidden file?** Ctrl-C or a kill leaves the old index whole, with
+  a `.NAME.….saving~` beside it until the next `index`. Catching Ctrl-C would need tasks, which
+  make every `ask` start more slowly.
 
 ## Rules that must always hold
 1. A fact is called certain exactly when every route from the opening reveals it before that line.
@@ -21,7 +33,8 @@
 5. Each line stores only what differs from its dominator, and a lookup never has to read a long
    chain of differences.
 6. A damaged index is refused, and never gives a wrong verdict.
-7. Indexing never overwrites the story or any other writing, or leaves half an index behind.
+7. Indexing never overwrites the story or any other writing, or leaves half an index in the old
+   one's place.
 
 ## Other rules
 - A line doesn't know its own facts: they count from the next line on.
