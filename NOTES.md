@@ -1,28 +1,11 @@
 # Notes
 
 ## Open questions about the spec
-- **Does a second visit count?** In a loop, a line can come after its own fact, or after a later
-  line's. A route may repeat lines here, so such a fact is *possible*, and not *impossible*.
-- **Can a choice depend on a fact, or a fact be forgotten?** The spec has neither, so every choice
-  is always open. If the game does lock choices, *certain* and *impossible* still hold, but an
-  example route may be one that the game wouldn't allow.
-- **What of a fact that the story never names?** It's most likely a typo, so the question is refused
-  rather than answered with *impossible*.
-- **May `index -o` replace a file that isn't an index?** It's refused, unless the file is empty, since
-  it may be a story, or the source of one that's piped in. The alternative is to replace any file,
-  as a compiler does.
 - **Is a near miss of `->` a mistake?** `--> inn`, `- > inn` and `→ inn` are prose. As a scene's first
   choice, one is lost with no warning, and a fact can then be called certain. Refusing them, as
   `=> inn` is, would also refuse prose that starts that way.
 - **Whose are the facts below a comment?** They go to the nearest line above it. So commenting out a
   choice, but not its `+` line, gives its facts to the line before. They could be refused.
-- **Are two spellings of `é` one name?** One character and `e` with an accent look the same, but make
-  two facts. Names could be normalized.
-- **Should a stale index be noticed?** After the story is edited, the old index answers with no
-  warning, by its old line numbers. It could keep the story's path and time.
-- **May an interrupted `index` leave a hidden file?** Ctrl-C or a kill leaves the old index whole, with
-  a `.NAME.….saving~` beside it until the next `index`. Catching Ctrl-C would need tasks, which
-  make every `ask` start more slowly.
 
 ## Rules that must always hold
 1. A fact is called certain exactly when every route from the opening reveals it before that line.
@@ -30,14 +13,22 @@
 3. An example route starts at the opening, follows real choices to the line, and misses or reveals
    the fact as it says.
 4. A line that no route reaches is labeled unreachable, and what it reveals counts for nothing.
-5. Each line stores only what differs from its dominator, and a lookup never has to read a long
-   chain of differences.
+5. Each line stores only what differs from its dominator. No lookup reads more lines' changes than
+   `--max-deltas`, or 64 if that wasn't given.
 6. A damaged index is refused, and never gives a wrong verdict.
-7. Indexing never overwrites the story or any other writing, or leaves half an index in the old
-   one's place.
+7. Indexing never overwrites the story or any other writing: an output file that's neither empty nor
+   an index is refused. A run that's refused or fails leaves no half index behind. Only an
+   interrupted or killed run may leave its hidden file. No command answers from an unfinished one,
+   and the next successful `index` to that output removes it.
 
 ## Other rules
 - A line doesn't know its own facts: they count from the next line on.
+- A second visit counts. A route may repeat lines, so in a loop a line's own fact, or a later
+  line's, is *possible* there.
+- Choices are always open, and facts are never forgotten.
+- A question about a fact that the story never names is refused.
+- An index stands alone, and answers for the story as it was when indexed, by its line numbers then.
+  It holds the story's whole text, comments included.
 - A name is one word of letters, digits, `_`, `-` and `.` that starts with a letter. Any visible
   character beyond ASCII counts as a letter, and a joiner or a variation selector may follow one.
   Names are compared byte for byte, so case matters.
