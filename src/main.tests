@@ -242,6 +242,28 @@ test "a choice isn't lost behind another kind of line break" with scenarios {
   })
 }
 
+// Checks that a story is refused, and that the old index is kept.
+fn expect_mistake(source: Str, line_number: Int, problem: Str) {
+  before = read_file_bytes("index")
+  write_file("draft", source)
+  expect run_command("index draft -o index") == refusal("draft:{line_number}: {problem}")
+  expect read_file_bytes("index") == before
+}
+
+test "a choice isn't lost to a mistyped arrow" with scenarios {
+  with_tool(() => {
+    for (source, line_number) in [
+      ("== road\n--> inn: Walk on\n-> mill\n== mill\n+ dead\n-> inn\n== inn\n", 2),
+      ("== road\n- > inn\n== inn\n", 2),
+      ("== road\nA fork.\n  → inn: Walk on\n== inn\n", 3),
+      ("== road\n# Two ways on.\n— > inn\n-> road\n== inn\n", 3),
+      ("== road\n-> road\n–> inn\n== inn\n", 3),
+    ] {
+      expect_mistake(source, line_number, "a choice has to begin with ->, and no other arrow")
+    }
+  })
+}
+
 test "a mistake in the story leaves the old index alone" with scenarios {
   with_tool(() => {
     before = read_file_bytes("index")
