@@ -188,6 +188,49 @@ test "a story is refused, or has the same choices and reveals, however a line en
   }
 }
 
+// An arrow as a writer or an editor might make it.
+fn random_arrow(edit rng: random.Rng) -> Text {
+  dashes = ["-", "–", "—"]
+  var parts: List<Text> = ["→"]
+  if rng.chance(0.8) {
+    shaft = ["-", "–", "—", " ", "\t", "\u{a0}", "\u{3000}"]
+    parts = [dashes[rng.below(dashes.size)]]
+    for _ in 0..rng.below(4) { parts.push(shaft[rng.below(shaft.size)]) }
+    parts.push(">")
+  }
+
+  parts
+    .map(part => if rng.chance(0.2) { "{unseen[rng.below(unseen.size)]} {part}" } else { part })
+    .join("")
+}
+
+test "a choice is refused or kept, however its arrow is drawn" (seed: Int) {
+  var rng = random.new(seed)
+  source = random_story(seed, max_scenes: 3).source()
+  story = graph_of(source) else panic("a random story is valid")
+  for at in source.find_all_bytes("->") {
+    for above in ["", "# A comment\n", "# A comment\u{2028}"] {
+      read = graph_of("{source[..at]}{above}{random_arrow(edit rng)}{source[at + 2..]}")
+      expect read is none or read == story
+    }
+  }
+}
+
+test "other prose with dashes and arrows stays prose" {
+  prose = each(
+    "— Who's there?",
+    "> LOOK",
+    "North → the mill.",
+    "- a list > a line",
+    "---",
+    "— → inn",
+    "<- back",
+    "⇒ inn",
+    "\u{200f}– שלום >",
+  )
+  expect graph_of("== a\n{prose}\n+ x") == graph_of("== a\nProse.\n+ x")
+}
+
 test "the check passes what the parser makes, and refuses what the analysis couldn't use" {
   (whole, _) = parse("== a\n+ x\nProse.\n+ y\n-> b\n+ x\n== b\n== c\n+ y")
   expect whole.check()
