@@ -1,9 +1,6 @@
 # Notes
 
 ## Open questions about the spec
-- **Is a near miss of `->` a mistake?** `--> inn`, `- > inn` and `→ inn` are prose. As a scene's first
-  choice, one is lost with no warning, and a fact can then be called certain. Refusing them, as
-  `=> inn` is, would also refuse prose that starts that way.
 - **Whose are the facts below a comment?** They go to the nearest line above it. So commenting out a
   choice, but not its `+` line, gives its facts to the line before. They could be refused.
 
@@ -36,7 +33,8 @@
 - A line is refused if it looks like a heading, a choice, facts, a comment or a blank, but an
   invisible character would make it prose. A byte-order mark at the start of the file is skipped.
 - Lines end with LF or CR LF. Any other line break, such as a lone CR or U+2028, is refused if it
-  hides a heading, a choice or facts, or comes among facts. Otherwise it's part of its line.
+  hides a heading, a choice, a mistyped arrow or facts, or comes among facts. Otherwise it's part of
+  its line.
 - Indexing stops at the first mistake in a story, and keeps the old index.
 - `SCENE:N` counts prose and choices, but not facts, comments or blank lines. The line numbers of
   those three are refused.

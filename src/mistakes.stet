@@ -7,6 +7,7 @@ pub type Problem =
   | not_utf8
   | no_scene
   | bad_heading
+  | bad_arrow
   | disguised_line(Char)
   | odd_break
   | bad_name(Text)
@@ -21,6 +22,7 @@ Problem is Shown {
       :not_utf8 => "this isn't UTF-8 text"
       :no_scene => "a story has to begin with a heading, such as \"== opening\""
       :bad_heading => "a heading has to begin with ==, and a choice with ->"
+      :bad_arrow => "a choice has to begin with ->, and no other arrow"
       :disguised_line(char) =>
         "an invisible character, {code_of(char)}, makes this line prose: remove it"
       :odd_break => "this line has a break inside it, such as a lone CR: end lines with LF or CR LF"

@@ -26,7 +26,7 @@ fn is_odd_break(char: Char) -> Bool { Int(char) is 0x0b..=0x0d | 0x85 | 0x2028 |
 
 fn begins_with_markup(part: Str) -> Bool {
   seen = unicode.trim(unicode.split_where(part, char => syntax.is_invisible(char)).join(""))
-  seen.starts_with("=") or seen.starts_with("->") or seen.starts_with("+")
+  seen.starts_with("=") or syntax.begins_with_arrow(seen) or seen.starts_with("+")
 }
 
 // Looks for the last two bytes of each kind of break, with no branch. Text with CR LF passes.

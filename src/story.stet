@@ -344,6 +344,8 @@ inline fn Parser.add_line(edit self, rest: [u8], size: Size, edit mentions: List
   } else if text[0] == '=' {
     // Reading a mistyped "= inn" or "=> inn" as prose would silently change the routes.
     fail Problem.bad_heading
+  } else if syntax.begins_with_arrow(text) {
+    fail Problem.bad_arrow
   } else if @is_in_body {
     @count_line()
   } else {

@@ -87,6 +87,9 @@ const good_lines: List<Text> = [
   "\u{200f}- dash",
   "+ é\u{200d}x",
   "Soft\u{2028}break",
+  "Two\u{2028}-\u{2028}> breaks",
+  "— Who > whom?",
+  "> LOOK → up",
 ]
 
 const odd_lines: List<Text> = [
@@ -128,6 +131,10 @@ const odd_lines: List<Text> = [
   "# c\r-> a",
   "Prose.\u{85}\u{c} \u{200f}+ x",
   "-> a: Go\u{2029}== c",
+  "--> a",
+  "\u{200f}→ a",
+  "–\u{a0}—\r>",
+  "Prose.\r— > a",
 ]
 
 const spaces: List<Text> = ["", "", " ", "\t", "\r", "\u{b}", "\u{a0}", " \u{3000}"]

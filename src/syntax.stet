@@ -71,6 +71,22 @@ pub fn disguise(text: [u8]) -> Char? {
   if has_dash { none } else { first }
 }
 
+// Says whether trimmed text begins with anything that may be meant for "->", such as "-->", "— >"
+// or "→". Invisible characters don't count.
+pub fn begins_with_arrow(text: [u8]) -> Bool {
+  var has_dash = false, at = 0
+  while text.decode_char(at) is some((char, size)) {
+    at += size
+    if char is '-' | '–' | '—' {
+      has_dash = true
+    } else if not char.is_space() and not is_invisible(char) {
+      return char == if has_dash { '>' } else { '→' }
+    }
+  }
+
+  false
+}
+
 const ascii_in_names =
   ascii_set_where(c => c is 'a'..='z' | 'A'..='Z' | '0'..='9' | '_' | '-' | '.')
 

@@ -64,12 +64,10 @@ type Draft {
 fn Draft.add(edit self, line: Line) {
   from line
 
-  for (at, char) in unicode.char_indices(line.text) {
-    if char is '\u{b}' | '\u{c}' | '\r' | '\u{85}' | '\u{2028}' | '\u{2029}' {
-      below = visible_part(line.text[at..])
-      if line.text[0] == '+' or ["=", "->", "+"].any(mark => below.starts_with(mark)) {
-        fail mistakes.Problem.odd_break
-      }
+  for part in unicode.split_where(line.text, char => is_break(char))[1..] {
+    below = visible_part(part)
+    if line.text[0] == '+' or below.starts_with("=") or below.starts_with("+") or is_arrow(below) {
+      fail mistakes.Problem.odd_break
     }
   }
 
@@ -89,14 +87,29 @@ fn Draft.add(edit self, line: Line) {
   } else if line.text.starts_with("=") {
     // Reading a mistyped "= inn" or "=> inn" as prose would silently change the routes.
     fail mistakes.Problem.bad_heading
+  } else if is_arrow(visible_part(line.text)) {
+    fail mistakes.Problem.bad_arrow
   } else {
     @add_prose(line)
   }
 }
 
+fn is_break(char: Char) -> Bool {
+  char is '\u{b}' | '\u{c}' | '\r' | '\u{85}' | '\u{2028}' | '\u{2029}'
+}
+
 // Says whether trimmed text is anything but prose.
 fn is_marked_up(text: Str) -> Bool {
   text.is_empty() or text[0] is '#' | '=' | '+' or text.starts_with("->")
+}
+
+// Says whether trimmed text begins with "→", or has just dashes and spaces before its first ">".
+fn is_arrow(text: Str) -> Bool {
+  (shaft, after) = text.cut('>')
+  text.starts_with("→")
+    or (after is not none
+      and not shaft.is_empty()
+      and shaft.chars.all(char => char is '-' | '–' | '—' or char.is_space()))
 }
 
 fn visible_part(text: Str) -> Text {
