@@ -264,6 +264,15 @@ test "a choice isn't lost to a mistyped arrow" with scenarios {
   })
 }
 
+test "a commented-out line's facts don't go to the line above it" with scenarios {
+  with_tool(() => {
+    problem = "these facts are below a comment: move the comment, or comment out the facts too"
+    expect_mistake("== road\n-> inn\n# -> mill\n  + dead\n== inn\n", 4, problem)
+    expect_mistake("== road\n-> inn\n# -> mill\n\n  + dead\n== inn\n", 5, problem)
+    expect_mistake("== road\n+ wet\n# Just a note.\n+ cold\n", 4, problem)
+  })
+}
+
 test "a mistake in the story leaves the old index alone" with scenarios {
   with_tool(() => {
     before = read_file_bytes("index")
