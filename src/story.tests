@@ -238,6 +238,41 @@ test "other prose with dashes and arrows stays prose" {
   expect graph_of("== a\n{prose}\n+ x") == graph_of("== a\nProse.\n+ x")
 }
 
+// For each reveal, returns the number that its line has among all of the story's.
+fn revealing_lines(story: Story) -> List<Int> {
+  sizes = List.filled_by(story.scenes.size, scene => story.scene_size(scene))
+  story.reveals.map(found => sizes[..found.scene].sum() + found.position)
+}
+
+test "whichever lines are commented out, facts stay with their own line" (seed: Int) {
+  var rng = random.new(seed)
+  model = random_story(seed, max_scenes: 3)
+  for _ in 0..20 {
+    var source = "", owners = List<Int>(), kept = 0, has_orphans = false, has_headings = true
+    for line in model.lines {
+      is_cut = rng.chance(0.15)
+      source.add("{if is_cut { " #" } else { "" }}{line.text}\n{" \r\n".repeat(rng.below(3))}")
+      if is_cut and line.text.starts_with("==") { has_headings = false }
+      if is_cut and rng.chance(0.5) {
+        for fact in line.facts { source.add("# + f{fact}\n") }
+      } else {
+        for fact in line.facts {
+          source.add("+ f{fact}\n")
+          if is_cut { has_orphans = true } else { owners.push(kept) }
+        }
+      }
+
+      if not is_cut { kept += 1 }
+    }
+
+    if graph_of(source) is some(story) {
+      expect revealing_lines(story) == owners
+    } else {
+      expect has_orphans or not has_headings
+    }
+  }
+}
+
 test "the check passes what the parser makes, and refuses what the analysis couldn't use" {
   (whole, _) = parse("== a\n+ x\nProse.\n+ y\n-> b\n+ x\n== b\n== c\n+ y")
   expect whole.check()
