@@ -1,8 +1,8 @@
 # Notes
 
 ## Open questions about the spec
-- **Whose are the facts below a comment?** They go to the nearest line above it. So commenting out a
-  choice, but not its `+` line, gives its facts to the line before. They could be refused.
+- **Does a `#` after a soft line break begin a comment?** An editor may show it on a line of its
+  own, but here it's more words of the line that it's in, and a `+` below gives facts to that line.
 
 ## Rules that must always hold
 1. A fact is called certain exactly when every route from the opening reveals it before that line.
@@ -17,6 +17,7 @@
    an index is refused. A run that's refused or fails leaves no half index behind. Only an
    interrupted or killed run may leave its hidden file. No command answers from an unfinished one,
    and the next successful `index` to that output removes it.
+8. A line's facts are never given to another line because it was commented out.
 
 ## Other rules
 - A line doesn't know its own facts: they count from the next line on.

@@ -273,6 +273,67 @@ test "a commented-out line's facts don't go to the line above it" with scenarios
   })
 }
 
+test "dashes, arrows and comments are welcome elsewhere" with scenarios {
+  with_tool(() => {
+    write_file(
+      "draft",
+      """
+        == road
+        — Who's there?
+        > LOOK
+        - a list > a line
+        North → the mill.
+
+          + seen
+        # A note below the facts.
+        -> inn
+        # -> mill
+        #   + dead
+        == inn
+
+        """,
+    )
+    expect run_command("index draft -o index") == CommandResult {
+      stdout: """
+        7 lines (0 unreachable), 2 scenes, 1 fact
+        1 byte of changes, and 0 bytes in 0 snapshots
+
+        """,
+    }
+
+    expect run_command("lines index").stdout == """
+           1  road          == road
+           2  road:1        — Who's there?
+           3  road:2        > LOOK
+           4  road:3        - a list > a line
+           5  road:4        North → the mill.
+           9  road:5        -> inn
+                              [since road:4: certain seen]
+          12  inn           == inn
+
+      """
+  })
+}
+
+// An earlier version made this from "== road", "--> inn", "-> inn", "# -> mill", "+ dead", "==
+// inn".
+const with_slips: [u8] = embed "slips.index"
+
+test "an index of a story that's now refused answers as it did" with scenarios {
+  with_tool(() => {
+    write_file("old", with_slips)
+    expect run_command("ask old inn dead").exit_code == 0
+    expect run_command("lines old").stdout == """
+           1  road          == road
+           2  road:1        --> inn
+           3  road:2        -> inn
+           6  inn           == inn
+                              [since road:2: certain dead]
+
+      """
+  })
+}
+
 test "a mistake in the story leaves the old index alone" with scenarios {
   with_tool(() => {
     before = read_file_bytes("index")

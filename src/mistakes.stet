@@ -12,6 +12,7 @@ pub type Problem =
   | odd_break
   | bad_name(Text)
   | no_facts
+  | facts_below_comment
   | repeated_scene(Text)
   | unknown_scene(Text)
   | prose_after_choice
@@ -28,6 +29,8 @@ Problem is Shown {
       :odd_break => "this line has a break inside it, such as a lone CR: end lines with LF or CR LF"
       :bad_name(name) => "\"{spelled_out(name)}\" isn't a name: use one word of letters, digits, _ - and . that starts with a letter"
       :no_facts => "+ has to be followed by the names of facts"
+      :facts_below_comment =>
+        "these facts are below a comment: move the comment, or comment out the facts too"
       :repeated_scene(name) => "there's already a scene named {name}"
       :unknown_scene(name) => "there's no scene named {name}"
       :prose_after_choice => "prose can't follow a scene's choices, so give it a heading"

@@ -158,7 +158,8 @@ pub type Parser {
   named_scenes: List<u32> = [],    // 0 until the name's heading is found
   first_mentions: List<Int> = [],  // each name's line number
   fact_names: Names = Names.new(),
-  scene_size: Int = 0,  // the lines so far in the last scene
+  scene_size: Int = 0,       // the lines so far in the last scene
+  size_at_comment: Int = 0,  // and those above its last comment, or 0 if it has none
   is_in_body: Bool = false,
   choice_count: u32 = 0,  // including those that are still to be looked up
   reveal_count: u32 = 0,
@@ -329,9 +330,11 @@ inline fn Parser.add_line(edit self, rest: [u8], size: Size, edit mentions: List
   }
 
   text = syntax.trimmed(rest[..size])
-  if text.is_empty() or text[0] == '#' { return }
+  if text.is_empty() { return }
 
-  if text.strip_prefix("==") is some(name) {
+  if text[0] == '#' {
+    @size_at_comment = @scene_size
+  } else if text.strip_prefix("==") is some(name) {
     @add_heading(syntax.trimmed(name), edit mentions)
   } else if syntax.disguise(text) is some(char) {
     fail Problem.disguised_line(char)
@@ -375,7 +378,7 @@ inline fn Parser.add_heading(edit self, name: [u8], edit mentions: List<Mention>
   @scenes.push(Scene { first_reveal: @reveal_count })
   @headings.push(Heading { offset: @offset, number: @number })
   @choice_starts.push(@choice_count)
-  @scene_size = 1
+  (@scene_size, @size_at_comment) = (1, 0)
   @is_in_body = true
   @next_mark = @offset + mark_spacing
   @plain_prose_until = @next_mark
@@ -399,6 +402,9 @@ fn Parser.add_reveals(edit self, names: [u8], edit mentions: List<Mention>) {
   from names
 
   if names.is_empty() { fail Problem.no_facts }
+
+  // The comment may be the line that these facts belong to.
+  if @size_at_comment == @scene_size { fail Problem.facts_below_comment }
 
   for word in names.words() {
     name = syntax.trimmed(word)

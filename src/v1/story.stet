@@ -59,6 +59,7 @@ type Draft {
   reveals: List<(Int, Int)> = [],  // (fact, passage)
   choices: List<(Int, Str)> = [],  // (passage, scene), since the scene may be further down
   scene_tail: Int = 0,             // the passage that this scene's choices follow
+  last_text: Str = "",             // the last line of the file that wasn't blank
 }
 
 fn Draft.add(edit self, line: Line) {
@@ -71,7 +72,10 @@ fn Draft.add(edit self, line: Line) {
     }
   }
 
-  if line.text.is_empty() or line.text.starts_with("#") { return }
+  if line.text.is_empty() { return }
+
+  above = replace(edit @last_text, line.text)
+  if line.text.starts_with("#") { return }
 
   if line.text.strip_prefix("==") is some(name) {
     @add_heading(line, checked_name(name))
@@ -83,7 +87,7 @@ fn Draft.add(edit self, line: Line) {
   } else if line.text.strip_prefix("->") is some(choice) {
     @add_choice(line, checked_name(choice.cut(':').0))
   } else if line.text.strip_prefix("+") is some(names) {
-    @add_reveals(names)
+    @add_reveals(names, above)
   } else if line.text.starts_with("=") {
     // Reading a mistyped "= inn" or "=> inn" as prose would silently change the routes.
     fail mistakes.Problem.bad_heading
@@ -149,10 +153,11 @@ fn Draft.add_prose(edit self, line: Line) {
   }
 }
 
-fn Draft.add_reveals(edit self, names: Str) {
+fn Draft.add_reveals(edit self, names: Str, above: Str) {
   from names
 
   if names.is_empty() { fail mistakes.Problem.no_facts }
+  if above.starts_with("#") { fail mistakes.Problem.facts_below_comment }
 
   for name in names.words() {
     fact = @facts.position_or_insert(checked_name(name), ())
