@@ -58,6 +58,19 @@ expect_text err changed
 "$PROGRAM" lines to_c | { dd bs=1 count=1 2> err; "$PROGRAM" index story -o to_c > summary; cat; } > out
 cmp expected out
 
+# Usage: expect_quiet_stop ARGUMENT...
+expect_quiet_stop() {
+  { "$PROGRAM" "$@" 2> err || echo "exit $?" >> err; } | head -n 1 > out
+  [ "$(cat err)" = 'exit 141' ] || { echo "$* | head: expected just exit 141, but got: $(cat err)"; exit 1; }
+}
+
+# Each of these answers is far more than a pipe holds.
+awk 'BEGIN { for (n = 0; n < 20000; n++) print "== s" n "\n+ f" n "\n-> s" n + 1; print "== s" n }' > long
+"$PROGRAM" index long -o many > out
+expect_quiet_stop lines many
+expect_quiet_stop facts many s20000
+expect_quiet_stop ask many s20000 f0 --route
+
 expect_exit 2 "$PROGRAM" ask missing inn dead
 expect_text err 'no such file or folder'
 
