@@ -1,7 +1,7 @@
 // These tests run the real main on a simulated machine.
 import server/scenarios {
   CommandResult, check_all_or_nothing, check_concurrent, read_file, read_file_bytes, run_command,
-  write_file,
+  start_command, write_file,
 }
 
 const miller: Str = embed "../examples/miller.story"
@@ -186,6 +186,23 @@ test "an index in the first format gives the same answers" with scenarios {
 
     write_file("old", first_format[..first_format.size - 1])
     expect run_command("lines old") == refusal("old is damaged: index the story again")
+  })
+}
+
+test "every command stops quietly once nobody reads its output" with scenarios {
+  with_tool(() => {
+    write_file("old", first_format)
+    arguments = each(
+      "ask INDEX inn:2 miller_dead",
+      "ask INDEX inn:2 miller_dead --route",
+      "facts INDEX square:2",
+      "facts INDEX cellar",
+      "lines INDEX",
+      "index story -o INDEX",
+    )
+    command = start_command(arguments.replace("INDEX", each("index", "old")))
+    command.close_output()
+    expect (command.wait_for_exit(5s), command.stderr()) == (141, "")
   })
 }
 

@@ -71,6 +71,14 @@ expect_quiet_stop lines many
 expect_quiet_stop facts many s20000
 expect_quiet_stop ask many s20000 f0 --route
 
+# Output that's lost in any other way is an error.
+if [ -w /dev/full ]; then
+  for command in 'lines many' 'facts many s9' 'ask many s9 f0 --route' 'index long -o many'; do
+    expect_exit 2 sh -c "\"\$PROGRAM\" $command > /dev/full"
+    expect_text err 'the disk is full'
+  done
+fi
+
 expect_exit 2 "$PROGRAM" ask missing inn dead
 expect_text err 'no such file or folder'
 
