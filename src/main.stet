@@ -10,6 +10,7 @@ import ./index { Index }
 import ./indexer { Indexer, Summary }
 import ./mistakes { Mistake }
 import ./pages
+import ./printing
 import ./refusals { Refused }
 import ./report
 import ./story
@@ -41,12 +42,14 @@ Indexing is cli.Cli { out as "-o --out INDEX" }
 
 const not_certain: u8 = 1
 const trouble: u8 = 2
+const output_closed: u8 = 141  // what a shell reports when a closed pipe ends a program
 
 fn main() -> u8 {
   command = cli.read<Command>("knows") catch e { return cli.report(e) }
   run(command) catch failure {
     return match failure {
       Refused(refused) => io.report(trouble, "knows: {system.unquoted_line(refused.message)}")
+      io.Error(e) if e.reason is :closed => output_closed
       io.Error(e) => io.report(trouble, "knows: {e}")
     }
   }
@@ -193,10 +196,7 @@ fn ask(path: Path, reference: Str, name: Str, options: Asking) -> Verdict? {
   }
 
   io.write_stdout(answer)
-  for route in routes {
-    if not route.is_empty() { io.write_stdout(route) }
-  }
-
+  for route in routes { printing.print(route) }
   verdict
 }
 

@@ -3,6 +3,7 @@
 // This folder has the whole first design. Its indexer is no longer part of the program, and is kept
 // as the plain version that tests compare the fast one with.
 import io
+import ../printing
 import ../refusals
 import ../verdicts { Verdict }
 import ./index { Index }
@@ -21,14 +22,14 @@ pub fn ask(path: Path, reference: Str, name: Str, with_routes: Bool) -> Verdict?
     }
   }
 
-  io.write_stdout(answer)
+  printing.print(answer)
   verdict
 }
 
 pub fn list_facts(path: Path, reference: Str) {
   var index = Index.open(path)
   line = index.find_line(reference) else fail refusals.unknown_line(reference)
-  io.write_stdout(report.facts(edit index, line))
+  printing.print(report.facts(edit index, line))
 }
 
 pub fn list_lines(path: Path) {
