@@ -57,6 +57,11 @@ fn main() -> u8 {
 
 // Returns the exit code.
 fn run(command: Command) -> u8 {
+  // However the story is read, the code that's proved to keep chains short gets the user's limit.
+  claim before indexer.add_analysis(max_deltas: limit) {
+    command is :index(_, options) and limit == options.max_deltas
+  }
+
   match command {
     :index(story_file, options) => save_index(story_file, options)
     :ask(file, line, fact, options) => {

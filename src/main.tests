@@ -38,6 +38,38 @@ test "a lower limit on deltas adds snapshots" with scenarios {
   })
 }
 
+// Indexes a story whose opening and each of `reveals` lines store a delta, all in one chain.
+fn index_chain(reveals: Int, options: Str) -> Text {
+  source = "== a\n" + List.filled_by(reveals, n => "x\n+ f{n}\n").join("") + "End.\n"
+  write_file("chain", source)
+  run_command("index chain -o index {options}").stdout
+}
+
+test "a chain gets its first snapshot just past the limit, which is 64 by default" with scenarios {
+  with_tool(() => {
+    expect index_chain(3, "--max-deltas 1") == """
+      5 lines (0 unreachable), 1 scene, 3 facts
+      3 bytes of changes, and 2 bytes in 2 snapshots
+
+      """
+    expect index_chain(63, "").ends_with(" in 0 snapshots\n")
+    expect index_chain(64, "") == """
+      66 lines (0 unreachable), 1 scene, 64 facts
+      96 bytes of changes, and 16 bytes in 1 snapshot
+
+      """
+  })
+}
+
+type Limit = Int where 2 <= it <= 1000
+
+test "so it does for any limit that's given" (limit: Limit) with scenarios {
+  with_tool(() => {
+    expect index_chain(limit - 1, "--max-deltas {limit}").ends_with(" in 0 snapshots\n")
+    expect index_chain(limit, "--max-deltas {limit}").ends_with(" in 1 snapshot\n")
+  })
+}
+
 test "each verdict, and its exit code" with scenarios {
   with_tool(() => {
     expect run_command("ask index square:2 miller_dead") == CommandResult {

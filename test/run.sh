@@ -31,6 +31,11 @@ cat story > pipe &
 expect_exit 0 "$PROGRAM" index pipe -o piped
 cmp index piped
 
+expect_exit 0 "$PROGRAM" index story -o index --max-deltas 1
+cat story | expect_exit 0 "$PROGRAM" index /dev/stdin -o piped --max-deltas 1
+expect_text out 'in 1 snapshot'
+cmp index piped
+
 expect_exit 0 "$PROGRAM" index story -o /dev/null
 expect_text out '3 scenes'
 
