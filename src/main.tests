@@ -1,7 +1,7 @@
 // These tests run the real main on a simulated machine.
 import server/scenarios {
   CommandResult, check_all_or_nothing, check_concurrent, read_file, read_file_bytes, run_command,
-  start_command, write_file,
+  main_host, start_command, write_file,
 }
 
 const miller: Str = embed "../examples/miller.story"
@@ -432,6 +432,57 @@ test "an old index, a damaged one or an empty file is replaced, and nothing else
 test "whatever fails, the index is the old one or the new one" with scenarios {
   with_tool(() => {
     check_all_or_nothing("index other -o index", reads: ["ask index inn:2 miller_dead"])
+  })
+}
+
+// Returns any files besides the stories and the index.
+fn hidden_files() -> List<Text> {
+  main_host()
+    .edit_disk(disk => disk.files.keys())
+    .filter(name => name is not "story" | "other" | "long" | "index")
+}
+
+// Adds a story whose index takes several writes.
+fn with_long_story(ending: Str, scene: fn()) {
+  prose = "Some prose. ".repeat(100) + "\n"
+  with_tool(() => {
+    write_file("long", "== inn\n+ miller_dead\n{prose.repeat(250)}{ending}")
+    scene()
+  })
+}
+
+test "a run that's refused leaves nothing behind, however far it got" with scenarios {
+  with_long_story(each("--> inn", "# Cut.\n+ x", "-> nowhere"), () => {
+    expect run_command("index long -o {each("index", "new")}").exit_code == 2
+    expect hidden_files() == []
+  })
+}
+
+test "nor does one that fills the disk" with scenarios {
+  with_long_story("", () => {
+    room = each(0, 1000, 200_000)
+    main_host().edit_disk(disk => { disk.free_bytes = room })
+    expect run_command("index long -o index") == refusal("\"index\": the disk is full")
+    expect hidden_files() == []
+  })
+}
+
+test "a killed run's file gives no answer unless it's whole, and the next run removes it"
+    with scenarios {
+  with_long_story("", () => {
+    expect run_command("index long -o index").exit_code == 0
+    whole = read_file_bytes("index")
+    simulate(only: [:crash], () => { _ = run_command("index long -o index") })
+    for name in hidden_files() {
+      if read_file_bytes(name) == whole { continue }
+      for question in ["ask {name} inn:1 miller_dead", "facts {name} inn", "lines {name}"] {
+        result = run_command(question)
+        expect result.exit_code == 2 and result.stdout == ""
+      }
+    }
+
+    expect run_command("index story -o index").exit_code == 0
+    expect hidden_files() == []
   })
 }
 
