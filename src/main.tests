@@ -1,7 +1,7 @@
 // These tests run the real main on a simulated machine.
 import server/scenarios {
   CommandResult, check_all_or_nothing, check_concurrent, read_file, read_file_bytes, run_command,
-  main_host, start_command, write_file,
+  HostProcess, main_host, set_disk_fault, start_command, wait, write_file,
 }
 
 const miller: Str = embed "../examples/miller.story"
@@ -481,6 +481,25 @@ test "a killed run's file gives no answer unless it's whole, and the next run re
       }
     }
 
+    expect run_command("index story -o index").exit_code == 0
+    expect hidden_files() == []
+  })
+}
+
+// Starts some runs, which each get as far as syncing their own hidden file.
+fn start_overlapping(count: Int) -> List<HostProcess> {
+  set_disk_fault(:slow(10s))
+  runs = List.filled_by(count, _ => start_command("index story -o index"))
+  wait(1s)
+  set_disk_fault(:ok)
+  expect hidden_files().size == count
+  runs
+}
+
+test "so it does the files of two runs that were killed together" with scenarios {
+  with_tool(() => {
+    for running in start_overlapping(2) { running.signal(:kill) }
+    wait(1s)
     expect run_command("index story -o index").exit_code == 0
     expect hidden_files() == []
   })
