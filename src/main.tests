@@ -458,6 +458,23 @@ test "a run that's refused leaves nothing behind, however far it got" with scena
   })
 }
 
+// The disk fails just once, since no program could clear up if the removal failed as well.
+test "nor does one that fails, at any of its calls to the disk" with scenarios {
+  with_long_story("", () => {
+    var passing_calls = 0, failures = 0
+    while main_host()
+        .edit_disk(disk => replace(edit disk.failing_calls, [passing_calls]))
+        .is_empty() {
+      code = run_command("index long -o index").exit_code
+      expect code is 0 | 2 and hidden_files() == []
+      failures += Int(code == 2)
+      passing_calls += 1
+    }
+
+    expect failures > 5
+  })
+}
+
 test "nor does one that fills the disk" with scenarios {
   with_long_story("", () => {
     room = each(0, 1000, 200_000)
@@ -501,6 +518,21 @@ test "so it does the files of two runs that were killed together" with scenarios
     for running in start_overlapping(2) { running.signal(:kill) }
     wait(1s)
     expect run_command("index story -o index").exit_code == 0
+    expect hidden_files() == []
+  })
+}
+
+test "whichever runs are killed, the next one removes just their files" with scenarios {
+  with_tool(() => {
+    var survivors = List<HostProcess>()
+    for running in start_overlapping(3) {
+      if each(true, false) { running.signal(:kill) } else { survivors.push(running) }
+    }
+
+    wait(1s)
+    expect run_command("index story -o index") is CommandResult { exit_code: 0, stderr: "", .. }
+    expect hidden_files().size == survivors.size
+    for running in survivors { expect running.wait_for_exit(60s) == 0 }
     expect hidden_files() == []
   })
 }

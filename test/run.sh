@@ -84,6 +84,21 @@ if [ -w /dev/full ]; then
   done
 fi
 
+# These have the names that killed runs leave. Only the output's own go, even by way of a link.
+mkdir saves
+ln -s saves/index shortcut
+touch saves/.index.notes saves/.index.fr.0123456789abcdef.saving~
+expect_exit 0 "$PROGRAM" index story -o saves/index
+[ ! -s err ] || { echo "another output's file caused a message: $(cat err)"; exit 1; }
+ls -A saves > expected
+for output in saves/index shortcut; do
+  touch saves/.index.83cf8e8f9081468b.saving~ saves/.index.83cf8e8f9081468b-3.saving~
+  expect_exit 0 "$PROGRAM" index story -o "$output"
+  ls -A saves | diff expected -
+done
+expect_text expected .index.notes
+expect_text expected .index.fr.
+
 expect_exit 2 "$PROGRAM" ask missing inn dead
 expect_text err 'no such file or folder'
 
