@@ -1,6 +1,9 @@
 # Notes
 
 ## Open questions about the spec
+- **Does a crash count as killed, in rule 7?** It does here. A run that's out of memory, or panics
+  past the limits on a story's size, ends at once and leaves its hidden file for the next `index`.
+  Avoiding that would take a second pass over the story, or a second copy of the index.
 - **Does a `#` after a soft line break begin a comment?** An editor may show it on a line of its
   own, but here it's more words of the line that it's in, and a `+` below gives facts to that line.
 
@@ -46,6 +49,11 @@
   another is answered. `lines` may have printed some lines before it's refused.
 - A command stops with an error if its index is written to meanwhile, as by `cp`, judging by the
   file's size and time. Running `index` again doesn't disturb it.
+- A run that's killed between its last write and its rename leaves a whole index as its hidden file,
+  and that one does answer.
+- A hidden file stays if the disk won't remove it, or if runs overlapped and the folder can't be
+  listed. Other outputs' hidden files always stay, but `index` may name them on standard error
+  while it clears up after overlapping runs.
 - A story can have up to about two billion scenes, and four billion choices, reveals, or lines in one
   scene. Past that, the program panics.
 - An index in the first format gives the same answers as a new one. Earlier versions of the program
