@@ -1,7 +1,7 @@
 // These tests run the real main on a simulated machine.
 import server/scenarios {
-  CommandResult, check_all_or_nothing, check_concurrent, read_file, read_file_bytes, run_command,
-  HostProcess, main_host, set_disk_fault, start_command, wait, write_file,
+  CommandResult, HostProcess, check_all_or_nothing, check_concurrent, main_host, read_file,
+  read_file_bytes, run_command, set_disk_fault, start_command, wait, write_file,
 }
 
 const miller: Str = embed "../examples/miller.story"

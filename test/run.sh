@@ -66,11 +66,14 @@ cmp expected out
 # Usage: expect_quiet_stop ARGUMENT...
 expect_quiet_stop() {
   { "$PROGRAM" "$@" 2> err || echo "exit $?" >> err; } | head -n 1 > out
-  [ "$(cat err)" = 'exit 141' ] || { echo "$* | head: expected just exit 141, but got: $(cat err)"; exit 1; }
+  [ "$(cat err)" = 'exit 141' ] || { echo "$* | head: expected a quiet 141: $(cat err)"; exit 1; }
 }
 
 # Each of these answers is far more than a pipe holds.
-awk 'BEGIN { for (n = 0; n < 20000; n++) print "== s" n "\n+ f" n "\n-> s" n + 1; print "== s" n }' > long
+awk 'BEGIN {
+  for (n = 0; n < 20000; n++) { print "== s" n; print "+ f" n; print "-> s" n + 1 }
+  print "== s" n
+}' > long
 "$PROGRAM" index long -o many > out
 expect_quiet_stop lines many
 expect_quiet_stop facts many s20000
