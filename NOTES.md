@@ -1,11 +1,8 @@
 # Notes
 
 ## Open questions about the spec
-- **Does a crash count as killed, in rule 7?** It does here. A run that's out of memory, or panics
-  past the limits on a story's size, ends at once and leaves its hidden file for the next `index`.
-  Avoiding that would take a second pass over the story, or a second copy of the index.
-- **Does a `#` after a soft line break begin a comment?** An editor may show it on a line of its
-  own, but here it's more words of the line that it's in, and a `+` below gives facts to that line.
+- **Should `check`'s last line have commas in its numbers?** It does here, as `index`'s summary does:
+  `100,000 checks: 98,500 passed, 1,500 failed, 0 unreachable`. Line numbers have none.
 
 ## Rules that must always hold
 1. A fact is called certain exactly when every route from the opening reveals it before that line.
@@ -17,10 +14,15 @@
    `--max-deltas`, or 64 if that wasn't given.
 6. A damaged index is refused, and never gives a wrong verdict.
 7. Indexing never overwrites the story or any other writing: an output file that's neither empty nor
-   an index is refused. A run that's refused or fails leaves no half index behind. Only an
-   interrupted or killed run may leave its hidden file. No command answers from an unfinished one,
-   and the next successful `index` to that output removes it.
+   an index is refused. A run that's refused or fails leaves no half index behind, except that a disk
+   error may leave its hidden file. So may an interrupted or killed run, and a crash counts as
+   killed. No command answers from an unfinished one. The next successful `index` to that output
+   removes it, but one from overlapping killed runs or a disk error may stay.
 8. A line's facts are never given to another line because it was commented out.
+9. A check passes exactly when its line is reachable and every route to it has revealed the `?` fact,
+   or none has revealed the `!` fact. No check is ever skipped or given to another line.
+10. Replacing a story's checks with blank lines changes nothing that `ask`, `facts` or `lines` prints.
+11. The program may read only what its command line names.
 
 ## Other rules
 - A line doesn't know its own facts: they count from the next line on.
@@ -34,14 +36,18 @@
   character beyond ASCII counts as a letter, and a joiner or a variation selector may follow one.
   Names are compared byte for byte, so case matters.
 - A line that starts with a single `=` is refused, as it's likely a mistyped heading or choice.
-- A line is refused if it looks like a heading, a choice, facts, a comment or a blank, but an
-  invisible character would make it prose. A byte-order mark at the start of the file is skipped.
+- A `?` or `!` begins a check if white space of any kind and more text follow it, or a letter in the
+  sense above. So `? 2` and `?…` are checks, and are likely to be refused, while `?2` is prose.
+- A line is refused if it looks like a heading, a choice, facts, a check, a comment or a blank, but
+  an invisible character would make it prose. A byte-order mark at the start of the file is skipped.
 - Lines end with LF or CR LF. Any other line break, such as a lone CR or U+2028, is refused if it
-  hides a heading, a choice, a mistyped arrow or facts, or comes among facts. Otherwise it's part of
-  its line.
-- Indexing stops at the first mistake in a story, and keeps the old index.
-- `SCENE:N` counts prose and choices, but not facts, comments or blank lines. The line numbers of
-  those three are refused.
+  hides a heading, a choice, a mistyped arrow, facts or a check, or comes among facts or in a check,
+  even just after its mark. Otherwise it's part of its line, so a `#` after it isn't a comment.
+- `index` and `check` stop at the first mistake in a story, and `index` keeps the old index. A choice
+  of an unknown scene, or a check on an unknown fact, is only reported if there's no other mistake.
+- `SCENE:N` counts prose and choices, but not facts, checks, comments or blank lines. The line
+  numbers of those four are refused.
+- A check that's repeated for a line is reported where it was first written.
 - An example route is a shortest one, counting each heading, each choice, and each line of prose
   that follows a reveal. Of two that are equally short, it's the one with the earlier choice where
   they part.
@@ -51,11 +57,8 @@
   file's size and time. Running `index` again doesn't disturb it.
 - A run that's killed between its last write and its rename leaves a whole index as its hidden file,
   and that one does answer.
-- A hidden file stays if the disk won't remove it, or if runs overlapped and the folder can't be
-  listed. Other outputs' hidden files always stay, but `index` may name them on standard error
-  while it clears up after overlapping runs.
 - A story can have up to about two billion scenes, and four billion choices, reveals, or lines in one
   scene. Past that, the program panics.
-- An index in the first format gives the same answers as a new one. Earlier versions of the program
-  say that a new one isn't an index.
+- An index that an earlier version made answers as it did, so any line in it that looks like a check
+  is prose. Earlier versions of the program say that a new one isn't an index.
 - Control characters in a story's text, tabs included, are shown as U+FFFD.
