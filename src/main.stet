@@ -2,14 +2,12 @@
 //
 // Nothing here uses threads or tasks, since linking them in makes every `ask` start more slowly.
 import cli
-import file_changes
 import io
 import system
 import ./columns
 import ./damage { Damaged }
 import ./index { Index }
 import ./indexer { Indexer, Summary }
-import ./leftovers
 import ./mistakes { Mistake }
 import ./pages
 import ./printing
@@ -78,9 +76,8 @@ fn run(command: Command) -> u8 {
 }
 
 fn save_index(story_file: cli.File, options: Indexing) {
-  // Apart from clearing up after earlier saves, the only change to any file is one that's made
-  // whole or not at all, and isn't to the story.
-  claim never uses files except [files.read, io.save_with, file_changes.remove_temps]
+  // The only change to any file is one that's made whole or not at all, and isn't to the story.
+  claim never uses files except [files.read, io.save_with]
   claim before io.save_with(out, is_durable, _) {
     is_durable and any io.is_same_file(a, b) returned false {
       a.display() == story_file.path().display() and b.display() == out.display()
@@ -159,12 +156,7 @@ fn save_from(
     var indexer = Indexer.new(add)
     read_story(edit indexer, add)
     summary = indexer.finish(options.max_deltas, add)
-  }) catch failure {
-    leftovers.remove(options.out.path())
-    fail failure
-  }
-
-  leftovers.remove(options.out.path())
+  })
 
   summary else panic("a save that succeeds has been filled")
 }

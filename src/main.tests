@@ -442,6 +442,10 @@ fn hidden_files() -> List<Text> {
     .filter(name => name is not "story" | "other" | "long" | "index")
 }
 
+fn delete(name: Str) {
+  main_host().edit_disk(disk => { _ = disk.files.swap_remove(name) })
+}
+
 // Adds a story whose index takes several writes.
 fn with_long_story(ending: Str, scene: fn()) {
   prose = "Some prose. ".repeat(100) + "\n"
@@ -458,29 +462,35 @@ test "a run that's refused leaves nothing behind, however far it got" with scena
   })
 }
 
-// The disk fails just once, since no program could clear up if the removal failed as well.
-test "nor does one that fails, at any of its calls to the disk" with scenarios {
-  with_long_story("", () => {
-    var passing_calls = 0, failures = 0
-    while main_host()
-        .edit_disk(disk => replace(edit disk.failing_calls, [passing_calls]))
-        .is_empty() {
-      code = run_command("index long -o index").exit_code
-      expect code is 0 | 2 and hidden_files() == []
-      failures += Int(code == 2)
-      passing_calls += 1
-    }
-
-    expect failures > 5
-  })
-}
-
 test "nor does one that fills the disk" with scenarios {
   with_long_story("", () => {
     room = each(0, 1000, 200_000)
     main_host().edit_disk(disk => { disk.free_bytes = room })
     expect run_command("index long -o index") == refusal("\"index\": the disk is full")
     expect hidden_files() == []
+  })
+}
+
+// The disk fails just once, since no program could clear up if the removal failed as well.
+test "one that fails, at any of its calls to the disk, leaves at most an empty file"
+    with scenarios {
+  with_long_story("", () => {
+    var passing_calls = 0, failures = 0
+    while main_host()
+        .edit_disk(disk => replace(edit disk.failing_calls, [passing_calls]))
+        .is_empty() {
+      code = run_command("index long -o index").exit_code
+      expect code is 0 | 2
+      for name in hidden_files() {
+        expect code == 2 and read_file(name) == ""
+        delete(name)
+      }
+
+      failures += Int(code == 2)
+      passing_calls += 1
+    }
+
+    expect failures > 5
   })
 }
 
@@ -513,16 +523,22 @@ fn start_overlapping(count: Int) -> List<HostProcess> {
   runs
 }
 
-test "so it does the files of two runs that were killed together" with scenarios {
+test "of two runs that were killed together, one's file stays, and is safe to delete"
+    with scenarios {
   with_tool(() => {
     for running in start_overlapping(2) { running.signal(:kill) }
     wait(1s)
+    expect run_command("index story -o index").exit_code == 0
+    expect hidden_files().size == 1
+
+    delete(hidden_files()[0])
+    expect run_command("ask index square:2 miller_dead").exit_code == 0
     expect run_command("index story -o index").exit_code == 0
     expect hidden_files() == []
   })
 }
 
-test "whichever runs are killed, the next one removes just their files" with scenarios {
+test "whichever runs are killed, the next one is silent and leaves the rest alone" with scenarios {
   with_tool(() => {
     var survivors = List<HostProcess>()
     for running in start_overlapping(3) {
@@ -531,9 +547,10 @@ test "whichever runs are killed, the next one removes just their files" with sce
 
     wait(1s)
     expect run_command("index story -o index") is CommandResult { exit_code: 0, stderr: "", .. }
-    expect hidden_files().size == survivors.size
+    left = hidden_files().size - survivors.size
+    expect 0 <= left <= 3 - survivors.size
     for running in survivors { expect running.wait_for_exit(60s) == 0 }
-    expect hidden_files() == []
+    expect hidden_files().size == left
   })
 }
 

@@ -87,16 +87,19 @@ if [ -w /dev/full ]; then
   done
 fi
 
-# These have the names that killed runs leave. Only the output's own go, even by way of a link.
+# These have the names that killed runs leave. The output's own goes, even by way of a link. One from
+# an overlapping run stays, and so does another output's, without a word.
 mkdir saves
 ln -s saves/index shortcut
 touch saves/.index.notes saves/.index.fr.0123456789abcdef.saving~
+touch saves/.index.83cf8e8f9081468b-3.saving~
 expect_exit 0 "$PROGRAM" index story -o saves/index
-[ ! -s err ] || { echo "another output's file caused a message: $(cat err)"; exit 1; }
+[ ! -s err ] || { echo "another run's file caused a message: $(cat err)"; exit 1; }
 ls -A saves > expected
 for output in saves/index shortcut; do
-  touch saves/.index.83cf8e8f9081468b.saving~ saves/.index.83cf8e8f9081468b-3.saving~
+  touch saves/.index.83cf8e8f9081468b.saving~
   expect_exit 0 "$PROGRAM" index story -o "$output"
+  [ ! -s err ] || { echo "clearing up caused a message: $(cat err)"; exit 1; }
   ls -A saves | diff expected -
 done
 expect_text expected .index.notes
