@@ -383,6 +383,38 @@ test "an index of a story that's now refused answers as it did" with scenarios {
   })
 }
 
+// An earlier version made this one too, in the second format.
+const with_marks: [u8] = embed "marks.index"
+
+test "so does one whose prose now looks like checks" with scenarios {
+  with_tool(() => {
+    write_file("old", with_marks)
+    expect run_command("lines old").stdout == """
+           1  road          == road
+           2  road:1        ? dead
+           3  road:2        !Hola
+           5  road:3        -> inn
+                              [since road:2: certain dead]
+           6  inn           == inn
+           7  inn:1         ! dead é
+           8  inn:2         The end.
+
+      """
+    expect run_command("ask old {each("7", "inn:1")} dead --route").stdout == """
+      certain: every route reveals dead before this line
+           7  inn:1         ! dead é
+
+      A route that reveals it:
+           1  road          == road
+           3  road:2        !Hola  [+ dead]
+           5  road:3        -> inn
+           7  inn:1         ! dead é
+
+      """
+    expect run_command("facts old 2").stdout == "impossible  dead\n"
+  })
+}
+
 test "a mistake in the story leaves the old index alone" with scenarios {
   with_tool(() => {
     before = read_file_bytes("index")
