@@ -66,7 +66,13 @@ pub table Strings | starts: Column     | sizes: Column     | bytes: Column {
 
 // Every format of index begins with this, and no story can.
 pub const signature = "knows\u{0}"
-pub const magic = "{signature}\u{2}\n"
+pub const magic = "{signature}\u{3}\n"
+
+// The second format is laid out as this one is, but a line that looks like a check is prose there.
+const second_magic = "{signature}\u{2}\n"
+
+// Says whether a file that begins with these bytes is for a `Reader`.
+pub fn is_magic(start: [u8]) -> Bool { start == magic.bytes or start == second_magic.bytes }
 
 // Seven bytes hold any size or position.
 const max_width = 7
@@ -190,7 +196,12 @@ pub fn Writer.finish<E>(take self, out: fn([u8]) fails E) {
 
 // Every read fails with `Damaged` if it's outside its column, since one column's numbers are the
 // positions in another.
-pub type Reader { pages: Pages, views: [View; Column.all.size], reads: ProofOnly<Reads> }
+pub type Reader {
+  pages: Pages,
+  views: [View; Column.all.size],
+  pub readonly has_checks: Bool,  // false in the second format
+  reads: ProofOnly<Reads>,
+}
 
 // All that a reader has given out.
 spec data Reads { all: List<Read> }
@@ -226,9 +237,14 @@ pub proof fn agreeing_on_counts(reader: Reader) {
 // A column, and the part of it that was read last.
 type View { entry: Entry, window: Window = Window.new(), bytes_loaded: Size = 0 }
 
-// The file has to begin with `magic`.
+// The file's first bytes have to pass `is_magic`.
 pub fn Reader.open(take file: io.File) -> Reader {
   var pages = Pages.open(file), window = Window.new()
+
+  // The version decides which lines count, so it's only taken from a page that has been checked.
+  pages.load(edit window, 0, magic.size)
+  has_checks = window.bytes.starts_with(magic)
+
   directory_start = Size.of(pages.size - directory_size) else fail Damaged {}
   pages.load(edit window, directory_start, pages.size)
   directory = window.bytes.last_items(directory_size)
@@ -247,7 +263,7 @@ pub fn Reader.open(take file: io.File) -> Reader {
     views[column].entry = entry
   }
 
-  Reader { pages, views, reads: proof_only(Reads { all: [] }) }
+  Reader { pages, views, has_checks, reads: proof_only(Reads { all: [] }) }
 }
 
 inline fn to_size(word: u64, width: Width) -> Size {

@@ -18,7 +18,7 @@ import ./walks
 
 pub type Index { pub columns: Reader }
 
-// The file has to begin with `columns.magic`.
+// The file's first bytes have to pass `columns.is_magic`.
 pub fn Index.open(take file: io.File) -> Index { Index { columns: Reader.open(file) } }
 
 pub fn Index.scene_count(self) -> Size { @columns.count(:scene_numbers) }

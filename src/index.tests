@@ -109,6 +109,12 @@ test "choices are found, however far below their heading they are" {
   }
 }
 
+test "damage to the version doesn't turn checks into prose" {
+  var file = file_of("== a\n{"A line of prose.\n".repeat(200)}== b\n? x\nOne.\n+ x\nTwo.\n")
+  file[columns.signature.size] = 2
+  expect open(file) fails Damaged {}
+}
+
 // Returns a file without its checksums.
 fn contents_of(file: [u8]) -> List<u8> {
   copy file[..file.size - 4 * file.size.ceil_div(pages.page_size + 4)]

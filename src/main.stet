@@ -175,10 +175,10 @@ fn blaming<T>(file: cli.File, use: fn() -> T fails NotAnIndex | Damaged | Refuse
   }
 }
 
-// Returns none if the file isn't in the current format.
+// Returns none if the file is in the first format, or isn't an index.
 fn open_index(path: Path) -> Index? {
   file = io.open(path)
-  if file.read_exact(0, columns.magic.size) == columns.magic.bytes {
+  if file.read_exact(0, columns.magic.size) is some(start) and columns.is_magic(start) {
     Index.open(file)
   } else {
     none

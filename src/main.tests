@@ -322,6 +322,34 @@ test "a commented-out line's facts don't go to the line above it" with scenarios
   })
 }
 
+test "`index` refuses a mistake in a check, at the check's own line" with scenarios {
+  with_tool(() => {
+    expect_mistake(
+      "== road\n  + dead\nYou walk on.\n# You mourn.\n  ? dead\n",
+      5,
+      "this check is below a comment: move the comment, or comment out the check too",
+    )
+    expect_mistake("== a\n+ dead\n! daed\n-> b\n? daed", 3, "no line reveals a fact named daed")
+    expect_mistake("== a\n+ dead\n-> b\n! daed", 3, "there's no scene named b")
+  })
+}
+
+test "it doesn't mind one that fails, and checks aren't lines" with scenarios {
+  with_tool(() => {
+    write_file("draft", "== a\n  ? key\n?!\n  + key\n  !key\nThe end.\n")
+    expect run_command("index draft -o index").stdout.starts_with("3 lines")
+    expect run_command("lines index").stdout == """
+           1  a             == a
+           3  a:1           ?!
+           6  a:2           The end.
+                              [since a:1: certain key]
+
+      """
+    expect run_command("ask index 5 key")
+      == refusal("5 isn't a heading, a line of prose or a choice")
+  })
+}
+
 test "dashes, arrows and comments are welcome elsewhere" with scenarios {
   with_tool(() => {
     write_file(

@@ -13,6 +13,8 @@ pub type Problem =
   | bad_name(Text)
   | no_facts
   | facts_below_comment
+  | check_below_comment
+  | unknown_fact(Text)
   | repeated_scene(Text)
   | unknown_scene(Text)
   | prose_after_choice
@@ -31,6 +33,9 @@ Problem is Shown {
       :no_facts => "+ has to be followed by the names of facts"
       :facts_below_comment =>
         "these facts are below a comment: move the comment, or comment out the facts too"
+      :check_below_comment =>
+        "this check is below a comment: move the comment, or comment out the check too"
+      :unknown_fact(name) => "no line reveals a fact named {name}"
       :repeated_scene(name) => "there's already a scene named {name}"
       :unknown_scene(name) => "there's no scene named {name}"
       :prose_after_choice => "prose can't follow a scene's choices, so give it a heading"

@@ -35,6 +35,17 @@ pub inline fn Names.number_of(edit self, name: [u8], hash: u32) -> u32 {
   }
 }
 
+// Like `number_of`, but doesn't add a name that's new.
+pub fn Names.find(self, name: [u8]) -> u32? {
+  var at = first_slot(name, @slots.size)
+  loop {
+    entry = @slots[at].entry
+    if entry == 0 { return none }
+    if @at(entry - 1) == name { return entry - 1 }
+    at = next_slot(at, @slots.size)
+  }
+}
+
 inline fn is_same(a: [u8], b: [u8]) -> Bool {
   if a.size != b.size or not 8 <= a.size <= 16 { return a == b }
   (a.load_le64(0) == b.load_le64(0)) & (a.load_le64(a.size - 8) == b.load_le64(a.size - 8))

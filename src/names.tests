@@ -3,7 +3,9 @@ fn Names.numbered(edit self, name: [u8]) -> u32 { @number_of(name, @prepare(name
 test "names are numbered as a Map would number them" (words: List<List<u8>>) {
   var names = Names.new(), plain = Map<List<u8>, ()>()
   for word in words + words {
+    expect (names.find(word) is not none) == plain.has(word)
     number = names.numbered(word)
+    expect names.find(word) == number
     expect number == plain.position_or_insert(word, ()) and names.at(number) == word
   }
 

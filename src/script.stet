@@ -100,14 +100,15 @@ pub inline fn next(edit columns: Reader, line: Line) -> Line {
   })
 }
 
-// Returns the first line at or after a mark, passing over any facts, comments and blanks.
+// Returns the first line at or after a mark, passing over any facts, checks, comments and blanks.
 inline fn line_from(edit columns: Reader, start: Mark) -> Line {
   scene = Size.of(start.scene) else fail Damaged {}
   position = Size.of(start.position) else fail Damaged {}
   var number = Size.of(start.number) else fail Damaged {}
   var offset = Size.of(start.offset) else fail Damaged {}
+  has_checks = columns.has_checks
   loop {
-    found = columns.with_bytes_from(:text, offset, 1, bytes => measure_short(bytes))
+    found = columns.with_bytes_from(:text, offset, 1, bytes => measure_short(bytes, has_checks))
       else measure(edit columns, offset)
     if found.is_line {
       return Line { scene, position, number, offset, size: found.size, is_plain: found.is_plain }
@@ -131,7 +132,7 @@ pub inline fn with_text<T: Owned, E>(
 data Measured { size: Size, is_line: Bool, is_plain: Bool }
 
 // Measures the line that `bytes` begin with, if it's printable ASCII and well before their end.
-inline fn measure_short(bytes: [u8]) -> Measured? {
+inline fn measure_short(bytes: [u8], has_checks: Bool) -> Measured? {
   var at: Size = 0
   loop {
     block = try bytes.slice(at, at + 64)
@@ -141,7 +142,11 @@ inline fn measure_short(bytes: [u8]) -> Measured? {
       if bytes.get(size) != '\n' { return none }
 
       text = syntax.trimmed(bytes[..size])
-      return Measured { size, is_line: syntax.is_line(text), is_plain: text.size == size }
+      return Measured {
+        size,
+        is_line: syntax.is_line(text, has_checks),
+        is_plain: text.size == size,
+      }
     }
 
     at += 64
@@ -150,6 +155,7 @@ inline fn measure_short(bytes: [u8]) -> Measured? {
 
 fn measure(edit columns: Reader, offset: Size) -> Measured {
   left = Size.of(columns.count(:text) - offset) else fail Damaged {}
+  has_checks = columns.has_checks
   var wanted: Size = 1
   loop {
     (found, is_whole) = columns.with_bytes_from(:text, offset, wanted, bytes => {
@@ -157,7 +163,7 @@ fn measure(edit columns: Reader, offset: Size) -> Measured {
       text = syntax.trimmed(bytes[..size])
       is_plain = text.size == size and is_printable(text)
       (
-        Measured { size, is_line: syntax.is_line(text), is_plain },
+        Measured { size, is_line: syntax.is_line(text, has_checks), is_plain },
         size < bytes.size or size == left,
       )
     })

@@ -3,6 +3,8 @@
 //     == mill                    a scene's heading. The first scene is the opening
 //     The wheel has stopped.     prose
 //       + wheel_stopped          the facts that the line above reveals
+//       ? rain                   a check, that a fact is certain before that line
+//       ! miller_dead            or that it's impossible there
 //     -> inn: Run for help       a choice, which leads to another scene
 //     # a comment
 //
@@ -10,6 +12,7 @@
 // scene's heading, which has 0. The heading and the prose are the scene's *body*. Scenes, choices
 // and facts are numbered from 0, in the order of the text.
 import masks
+import ./checks { Check, Gatherer, Wanted }
 import ./groups { Groups }
 import ./mistakes { Mistake, Problem }
 import ./names { Names }
@@ -45,13 +48,14 @@ pub data Story {
   fact_count: Size,
 }
 
-// What a lookup needs, to find a line or a name.
+// What a lookup needs, to find a line or a name, and the lookups that the story itself asks for.
 pub data Outline {
   headings: List<Heading>,
   marks: List<Mark>,
   scene_names: Names,       // numbered by their first mention, which may be in a choice
   named_scenes: List<u32>,  // 1 more than the scene that has each of those names
   fact_names: Names,
+  checks: List<Check>,
 }
 
 // What the analysis takes for granted.
@@ -158,6 +162,7 @@ pub type Parser {
   named_scenes: List<u32> = [],    // 0 until the name's heading is found
   first_mentions: List<Int> = [],  // each name's line number
   fact_names: Names = Names.new(),
+  checks: Gatherer = Gatherer.new(),
   scene_size: Int = 0,       // the lines so far in the last scene
   size_at_comment: Int = 0,  // and those above its last comment, or 0 if it has none
   is_in_body: Bool = false,
@@ -192,10 +197,17 @@ pub fn Parser.finish(take self) -> (Story, Outline) {
   if @scenes.is_empty() { fail Mistake { line_number: 1, problem: :no_scene } }
   @end_body()
 
-  if @named_scenes.find(0) is some(name) {
-    problem = Problem.unknown_scene(@scene_names.at(name).utf8_lossy())
-    fail Mistake { line_number: @first_mentions[name], problem }
+  unknown_scene = @named_scenes.find(0).map(name => Mistake {
+    line_number: @first_mentions[name],
+    problem: :unknown_scene(@scene_names.at(name).utf8_lossy()),
+  })
+
+  checks = @checks.finish(@fact_names) catch mistake {
+    if unknown_scene is some(other) and other.line_number < mistake.line_number { fail other }
+    fail mistake
   }
+
+  if unknown_scene is some(mistake) { fail mistake }
 
   for edit target in @targets { target = @named_scenes[target] - 1 }
   @choice_starts.push(u32(@targets.size))
@@ -212,6 +224,7 @@ pub fn Parser.finish(take self) -> (Story, Outline) {
     scene_names: @scene_names,
     named_scenes: @named_scenes,
     fact_names: @fact_names,
+    checks,
   }
 
   (story, outline)
@@ -280,8 +293,10 @@ fn Parser.add_lines(edit self, text: [u8]) {
 }
 
 // Says of each byte whether a line that begins with it has to be prose.
-const is_plain_prose: List<Bool> =
-  List.filled_by(256, byte => '!' <= u8(byte) <= '~' and u8(byte) is not '#' | '=' | '-' | '+')
+const is_plain_prose: List<Bool> = List.filled_by(
+  256,
+  byte => '!' <= u8(byte) <= '~' and u8(byte) is not '#' | '=' | '-' | '+' | '?' | '!',
+)
 
 // Lists where a block's line feeds are, and returns their count.
 simd fn find_breaks(block: [u8], edit breaks: [u16; block_size + 64]) -> Size {
@@ -344,6 +359,8 @@ inline fn Parser.add_line(edit self, rest: [u8], size: Size, edit mentions: List
     @add_choice(syntax.trimmed(choice.cut(':').0), edit mentions)
   } else if text.strip_prefix("+") is some(names) {
     @add_reveals(names, edit mentions)
+  } else if syntax.is_check(text) {
+    @add_checks(if text[0] == '?' { :certain } else { :impossible }, text[1..])
   } else if text[0] == '=' {
     // Reading a mistyped "= inn" or "=> inn" as prose would silently change the routes.
     fail Problem.bad_heading
@@ -411,6 +428,16 @@ fn Parser.add_reveals(edit self, names: [u8], edit mentions: List<Mention>) {
     kind = MentionKind.fact(u32(@scene_size - 1), u32(@scenes.size - 1))
     mentions.push(Mention { name, number: @number, hash: @fact_names.prepare(name), kind })
     @reveal_count += 1
+  }
+}
+
+fn Parser.add_checks(edit self, wanted: Wanted, names: [u8]) {
+  if @size_at_comment == @scene_size { fail Problem.check_below_comment }
+
+  for word in names.words() {
+    name = syntax.trimmed(word)
+    if not syntax.is_name(name) { fail Problem.bad_name(name.utf8_lossy()) }
+    @checks.add(@scenes.size - 1, @scene_size - 1, wanted, name, @number)
   }
 }
 

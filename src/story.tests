@@ -25,6 +25,30 @@ test "scenes, choices and reveals are numbered in the order of the text" {
   expect story.reveals_in(1) == [Reveal { position: 0, scene: 1, fact: 1 }]
 }
 
+test "checks belong to the line above, count once there, and don't number the facts" {
+  (story, outline) = parse("""
+    == road
+      !cold
+    ?!
+      ? cold rain cold
+      + rain cold
+      ! cold
+
+      ?rain
+    -> road
+      ? rain
+    """)
+
+  expect story.scene_size(0) == 3 and outline.fact_names.at(0) == "rain".bytes
+  expect outline.checks.map(check => (check.position, check.wanted, check.fact)) == [
+    (0, :impossible, 1),
+    (1, :certain, 1),
+    (1, :certain, 0),
+    (1, :impossible, 1),
+    (2, :certain, 0),
+  ]
+}
+
 test "a long scene has marks, which say where its lines are" {
   source = "\u{feff}== a\n" + "Some prose.\n\n".repeat(400) + "-> a: Again\n".repeat(400)
   (_, outline) = parse(source)
@@ -44,7 +68,9 @@ test "every line feed is found" (dense: List<Bool>, copies: u8) {
 }
 
 // What both parsers find, in the same terms.
-type Reading = story(scenes: List<(Text, Int, Int)>, facts: List<Text>) | mistake(Mistake)
+type Reading =
+  | story(scenes: List<(Text, Int, Int)>, facts: List<Text>, checks: List<(Int, Bool, Text)>)
+  | mistake(Mistake)
 
 fn read_plainly(source: [u8]) -> Reading {
   story = plain.parse(source) catch mistake { return :mistake(mistake) }
@@ -54,7 +80,8 @@ fn read_plainly(source: [u8]) -> Reading {
     scenes.push((story.scene_names[scene], story.lines[start].number, end - start))
   }
 
-  :story(scenes, story.fact_names.map(name => "{name}"))
+  checks = story.checks.map(check => (check.line, check.mark == '?', "{check.fact}"))
+  :story(scenes, story.fact_names.map(name => "{name}"), checks)
 }
 
 fn read_in_pieces(source: [u8], piece_size: Int) -> Reading {
@@ -72,7 +99,16 @@ fn read_in_pieces(source: [u8], piece_size: Int) -> Reading {
   })
 
   facts = outline.fact_names
-  :story(scenes, List.filled_by(facts.count(), fact => facts.at(fact).utf8_lossy()))
+  names = List.filled_by(facts.count(), fact => facts.at(fact).utf8_lossy())
+  checks = outline.checks.map(
+    it => (count_above(story, it.scene, it.position), it.wanted is :certain, names[it.fact])
+  )
+  :story(scenes, names, checks)
+}
+
+// Returns the number that a line has among all of the story's.
+fn count_above(story: Story, scene: Int, position: Int) -> Int {
+  List.filled_by(scene, earlier => story.scene_size(earlier)).sum() + position
 }
 
 const good_lines: List<Text> = [
@@ -90,6 +126,13 @@ const good_lines: List<Text> = [
   "Two\u{2028}-\u{2028}> breaks",
   "— Who > whom?",
   "> LOOK → up",
+  "? x",
+  "!x",
+  "?é\tx x\n+ x é",
+  "!\u{a0}y\n? z y\n+ z y",
+  "?!",
+  "?",
+  "!2",
 ]
 
 const odd_lines: List<Text> = [
@@ -135,6 +178,12 @@ const odd_lines: List<Text> = [
   "\u{200f}→ a",
   "–\u{a0}—\r>",
   "Prose.\r— > a",
+  "? 2",
+  "! x,",
+  "? x \u{a0} y",
+  "?…",
+  "! !",
+  "?-x",
 ]
 
 const spaces: List<Text> = ["", "", " ", "\t", "\r", "\u{b}", "\u{a0}", " \u{3000}"]
@@ -238,10 +287,8 @@ test "other prose with dashes and arrows stays prose" {
   expect graph_of("== a\n{prose}\n+ x") == graph_of("== a\nProse.\n+ x")
 }
 
-// For each reveal, returns the number that its line has among all of the story's.
 fn revealing_lines(story: Story) -> List<Int> {
-  sizes = List.filled_by(story.scenes.size, scene => story.scene_size(scene))
-  story.reveals.map(found => sizes[..found.scene].sum() + found.position)
+  story.reveals.map(found => count_above(story, found.scene, found.position))
 }
 
 test "whichever lines are commented out, facts stay with their own line" (seed: Int) {

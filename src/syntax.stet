@@ -13,8 +13,21 @@ pub inline fn trimmed(bytes: [u8]) -> [u8] {
   }
 }
 
-// Says whether trimmed text is a heading, prose or a choice, and not facts, a comment or a blank.
-pub inline fn is_line(text: [u8]) -> Bool { text.size > 0 and text[0] is not '#' | '+' }
+// Says whether trimmed text is a heading, prose or a choice, and not facts, a check, a comment or a
+// blank. In a story from before there were checks, what looks like one is prose.
+pub inline fn is_line(text: [u8], has_checks: Bool) -> Bool {
+  text.size > 0 and text[0] is not '#' | '+' and not (has_checks and is_check(text))
+}
+
+// Says whether trimmed text is a check, such as "? key" or "!key", and not prose such as "?!".
+pub inline fn is_check(text: [u8]) -> Bool {
+  text.size > 1 and text[0] is '?' | '!' and may_begin_names(text[1..])
+}
+
+fn may_begin_names(text: [u8]) -> Bool {
+  (char, size) = text.decode_char(0) else return false
+  char.is_space() or is_name(text[..size])
+}
 
 // A name can't start with a digit or hold a colon, so "12" and "mill:2" can each mean one line.
 pub fn is_name(name: [u8]) -> Bool {

@@ -32,3 +32,10 @@ test "prose may have invisible characters, as long as it looks like prose" {
     expect disguise(text) is none
   }
 }
+
+test "what makes a check" {
+  for text in ["? a", "!a", "?\ta b", "!\u{a0}a", "?é", "? 2"] { expect is_check(text) }
+  for text in ["", "?", "!", "?!", "!!a", "?2", "?_a", "!-a", "?.", "!\"Hi\"", "¿a", "a ? b"] {
+    expect not is_check(text)
+  }
+}

@@ -3,6 +3,7 @@
 //     == mill                    a scene's heading. The first scene is the opening
 //     The wheel has stopped.     prose
 //       + wheel_stopped          the facts that the line above reveals
+//       ? rain                   a check on that line, which may also begin with !
 //     -> inn: Run for help       a choice, which leads to another scene
 //     # a comment
 //
@@ -17,6 +18,9 @@ import ../mistakes
 // `number` is the line's place in the file, from 1, as an editor shows it.
 pub data Line { number: Int, text: Str }
 
+// `line` is the number of the line that's checked, among the story's.
+pub data Check { line: Int, mark: u8, fact: Str }
+
 pub data Story {
   lines: List<Line>,
   scene_names: List<Str>,
@@ -25,6 +29,7 @@ pub data Story {
   passage_starts: List<Int>,  // each passage's first line
   exits: Groups,              // for each passage, the passages that can come next
   revealers: Groups,          // for each fact, the passages that reveal it
+  checks: List<Check>,
 }
 
 // Returns the line after a passage's last.
@@ -55,11 +60,12 @@ type Draft {
   scenes: Map<Str, Int> = Map(),  // each scene's first passage
   facts: Map<Str, ()> = Map(),
   passage_starts: List<Int> = [],
-  exits: List<(Int, Int)> = [],    // (passage, next passage)
-  reveals: List<(Int, Int)> = [],  // (fact, passage)
-  choices: List<(Int, Str)> = [],  // (passage, scene), since the scene may be further down
-  scene_tail: Int = 0,             // the passage that this scene's choices follow
-  last_text: Str = "",             // the last line of the file that wasn't blank
+  exits: List<(Int, Int)> = [],     // (passage, next passage)
+  reveals: List<(Int, Int)> = [],   // (fact, passage)
+  choices: List<(Int, Str)> = [],   // (passage, scene), since the scene may be further down
+  checks: List<(Check, Int)> = [],  // each with the number of its own line in the file
+  scene_tail: Int = 0,              // the passage that this scene's choices follow
+  last_text: Str = "",              // the last line of the file that wasn't blank
 }
 
 fn Draft.add(edit self, line: Line) {
@@ -88,6 +94,8 @@ fn Draft.add(edit self, line: Line) {
     @add_choice(line, checked_name(choice.cut(':').0))
   } else if line.text.strip_prefix("+") is some(names) {
     @add_reveals(names, above)
+  } else if is_check(line.text) {
+    @add_checks(line, above)
   } else if line.text.starts_with("=") {
     // Reading a mistyped "= inn" or "=> inn" as prose would silently change the routes.
     fail mistakes.Problem.bad_heading
@@ -105,6 +113,12 @@ fn is_break(char: Char) -> Bool {
 // Says whether trimmed text is anything but prose.
 fn is_marked_up(text: Str) -> Bool {
   text.is_empty() or text[0] is '#' | '=' | '+' or text.starts_with("->")
+}
+
+// A mark is prose if it stands alone, or is followed at once by what can't begin a name.
+fn is_check(text: Str) -> Bool {
+  ['?' | '!', next, ..] = text.char_list() else return false
+  next.is_space() or (is_name_char(next) and next is not '0'..='9' | '_' | '-' | '.')
 }
 
 // Says whether trimmed text begins with "→", or has just dashes and spaces before its first ">".
@@ -165,6 +179,17 @@ fn Draft.add_reveals(edit self, names: Str, above: Str) {
   }
 }
 
+fn Draft.add_checks(edit self, line: Line, above: Str) {
+  from line
+
+  if above.starts_with("#") { fail mistakes.Problem.check_below_comment }
+
+  for name in line.text[1..].words() {
+    check = Check { line: @lines.size - 1, mark: line.text[0], fact: checked_name(name) }
+    if not @checks.any(earlier => earlier.0 == check) { @checks.push((check, line.number)) }
+  }
+}
+
 fn Draft.start_passage(edit self, line: Line) -> Int {
   from line
 
@@ -178,14 +203,23 @@ fn Draft.last_passage(self) -> Int { @passage_starts.size - 1 }
 fn Draft.finish(take self) -> Story {
   if @scenes.is_empty() { fail mistakes.Mistake { line_number: 1, problem: :no_scene } }
 
+  var unknown = List<mistakes.Mistake>()
   for (passage, scene) in @choices {
-    target = @scenes.get(scene) else {
+    if @scenes.get(scene) is some(target) {
+      @exits.push((passage, target))
+    } else {
       line_number = @lines[@passage_starts[passage]].number
-      fail mistakes.Mistake { line_number, problem: :unknown_scene(scene) }
+      unknown.push(mistakes.Mistake { line_number, problem: :unknown_scene(scene) })
     }
-
-    @exits.push((passage, target))
   }
+
+  for (check, line_number) in @checks {
+    if not @facts.has(check.fact) {
+      unknown.push(mistakes.Mistake { line_number, problem: :unknown_fact(check.fact) })
+    }
+  }
+
+  if unknown.min_by(mistake => mistake.line_number) is some(first) { fail first }
 
   Story {
     scene_names: @scenes.keys(),
@@ -195,6 +229,7 @@ fn Draft.finish(take self) -> Story {
     revealers: Groups.of_pairs(@facts.size, @reveals),
     passage_starts: @passage_starts,
     lines: @lines,
+    checks: @checks.map(found => found.0),
   }
 }
 
