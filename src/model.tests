@@ -67,6 +67,33 @@ pub fn Model.source(self) -> Text {
   source
 }
 
+// `number` is where the line that's checked is in the text.
+pub data Check { line: Int, number: Int, mark: Text, fact: Int }
+
+// Returns a text that also has random checks, before and after each line's facts, and lists them
+// without their repeats.
+pub fn Model.source_with_checks(self, seed: Int) -> (Text, List<Check>) {
+  var rng = random.new(seed), rows = List<Text>(), checks = List<Check>()
+  for line, written in @lines {
+    rows.push(written.text)
+    number = rows.size
+    for _ in 0..if @fact_count > 0 { rng.below(3) } else { 0 } {
+      mark = if rng.chance(0.5) { "?" } else { "!" }
+      facts = List.filled_by(1 + rng.below(3), _ => rng.below(@fact_count))
+      rows.push("{" ".repeat(rng.below(2))}{mark}{" ".repeat(rng.below(2))}{names_of(facts)}")
+      for fact in facts { checks.push_unique(Check { line, number, mark, fact }) }
+    }
+
+    if not written.facts.is_empty() {
+      rows.insert(rng.between(number, rows.size), "+ {names_of(written.facts)}")
+    }
+  }
+
+  (rows.join("\n") + "\n", checks)
+}
+
+fn names_of(facts: [Int]) -> Text { facts.map(fact => "f{fact}").join(" ") }
+
 // Returns the verdict on a fact at each line, or none for a line that's unreachable. It follows
 // every route, and notes at each line whether one has arrived with the fact, and one without.
 pub fn Model.verdicts(self, fact: Int) -> List<Verdict?> {

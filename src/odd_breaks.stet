@@ -16,18 +16,21 @@ pub fn find_misread_line(text: Str) -> Size? {
   none
 }
 
-// Prose after a break would be read as facts in a line of those, and does no harm elsewhere.
+// Prose after a break would be read as names in a line of facts or a check, and does no harm
+// elsewhere.
 fn is_misread(line: Str) -> Bool {
   parts = unicode.split_where(line, char => is_odd_break(char))
-  parts[1..].any(part => line.starts_with("+") or begins_with_markup(part))
+  parts[1..].any(part => lists_facts(line) or begins_with_markup(part))
 }
 
 fn is_odd_break(char: Char) -> Bool { Int(char) is 0x0b..=0x0d | 0x85 | 0x2028 | 0x2029 }
 
 fn begins_with_markup(part: Str) -> Bool {
-  seen = unicode.trim(unicode.split_where(part, char => syntax.is_invisible(char)).join(""))
-  seen.starts_with("=") or syntax.begins_with_arrow(seen) or seen.starts_with("+")
+  seen = syntax.visible_part(part)
+  seen.starts_with("=") or syntax.begins_with_arrow(seen) or lists_facts(seen)
 }
+
+fn lists_facts(text: Str) -> Bool { text.starts_with("+") or syntax.is_check(text) }
 
 // Looks for the last two bytes of each kind of break, with no branch. Text with CR LF passes.
 simd fn may_have_odd_break(text: [u8]) -> Bool {
@@ -58,4 +61,9 @@ test "but not before a heading, a choice or facts, or among facts" {
   for line in ["One.\r== b", "# One\u{85} -> a", "One.\u{2029}\r\u{200f}+ x", "+ x\rTwo"] {
     expect find_misread_line("== a\r\n{line}\n") == 6
   }
+}
+
+test "nor before a check or in one, though a mark that's prose does no harm" {
+  expect find_misread_line("== a\n{each("One.\r? x", "# One\u{85}!x", "? x\rTwo", "!\u{b}x")}") == 5
+  expect find_misread_line("== a\n{each("One.\r?", "One.\r?!", "?!\rTwo", "? x\r")}\n") is none
 }

@@ -184,6 +184,20 @@ const odd_lines: List<Text> = [
   "?…",
   "! !",
   "?-x",
+  "\u{200f}? x",
+  "!\u{200b}x",
+  "?\u{200b} x",
+  "? \u{200b}",
+  "\u{200f}?!",
+  "\u{200f}? \u{200f}",
+  "!\u{200b}",
+  "-\u{200b}?x",
+  "?\u{2028}x",
+  "? x\rProse.",
+  "Prose.\r!x",
+  "Prose.\r?!",
+  "Prose.\r?\rx",
+  "# c\u{85} \u{200f}?\u{200b} x",
 ]
 
 const spaces: List<Text> = ["", "", " ", "\t", "\r", "\u{b}", "\u{a0}", " \u{3000}"]
@@ -241,6 +255,47 @@ test "a story is refused, or has the same choices and reveals, however a line en
       expect read.reveals.map(it => (it.scene, it.fact))
         == story.reveals.map(it => (it.scene, it.fact))
     }
+  }
+}
+
+// For each check, returns the number that its line has among all of the story's, and what it asks.
+// Returns none if the text is refused.
+fn checks_of(source: [u8]) -> List<(Int, Bool, Int)>? {
+  (story, outline) = parse(source) catch _ { return none }
+  outline.checks.map(
+    it => (count_above(story, it.scene, it.position), it.wanted is :certain, it.fact)
+  )
+}
+
+test "no check is lost or moved by an unseen character, wherever it is" (seed: Int) {
+  var rng = random.new(seed)
+  (source, checks) = random_story(seed, max_scenes: 3).source_with_checks(seed)
+  expected = checks.map(check => (check.line, check.mark == "?", check.fact))
+  expect checks_of(source) == expected
+  for at in 0..=source.size {
+    read = checks_of("{source[..at]}{try rng.choice(unseen)}{source[at..]}")
+    expect read is none or read == expected
+  }
+}
+
+test "nor by an odd line break before it or in it" (seed: Int) {
+  (source, _) = random_story(seed, max_scenes: 3).source_with_checks(seed)
+  for line_break in ["\r", "\u{b}", "\u{c}", "\u{85}", "\u{2028}", "\u{2029}"] {
+    for mark in source.find_all_bytes("?") + source.find_all_bytes("!") {
+      start = try source[..mark].find_last('\n')
+      end = mark + source[mark..].find_or_end('\n')
+      expect checks_of("{source[..start]}{line_break}{source[start + 1..]}") is none
+      expect checks_of("{source[..end]}{line_break}f0{source[end..]}") is none
+    }
+  }
+}
+
+test "nor by commenting out its line" (seed: Int) {
+  (source, checks) = random_story(seed, max_scenes: 3).source_with_checks(seed)
+  for check in checks {
+    var rows = source.lines().map(row => "{row}")
+    rows[check.number - 1] = "# {rows[check.number - 1]}\n"
+    expect checks_of(rows.join("\n")) is none
   }
 }
 

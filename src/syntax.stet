@@ -76,12 +76,31 @@ pub fn disguise(text: [u8]) -> Char? {
       return if char == '>' { first } else { none }
     } else if char == '-' {
       has_dash = true
+    } else if char is '?' | '!' {
+      return disguise_of_check(text)
     } else if not char.is_space() {
       return if char is '=' | '+' | '#' { first } else { none }
     }
   }
 
   if has_dash { none } else { first }
+}
+
+// What follows the mark decides whether this is a check, so a character there may be to blame too.
+fn disguise_of_check(bytes: [u8]) -> Char? {
+  if is_check(bytes) { return none }
+
+  text = try bytes.utf8()
+  if is_check(visible_part(text)) {
+    text.chars.first_where(char => is_invisible(char))
+  } else {
+    none
+  }
+}
+
+// Returns text as it looks, and trimmed.
+pub fn visible_part(text: Str) -> Text {
+  unicode.trim(unicode.split_where(text, char => is_invisible(char)).join(""))
 }
 
 // Says whether trimmed text begins with anything that may be meant for "->", such as "-->", "— >"

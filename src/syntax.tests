@@ -39,3 +39,10 @@ test "what makes a check" {
     expect not is_check(text)
   }
 }
+
+test "an invisible character may hide a check from either side of its mark" {
+  for text in ["\u{200b}? a", "!\u{200b}a", "?\u{200b} a"] { expect disguise(text) == '\u{200b}' }
+  for text in ["\u{200f}?!", "\u{200f}?", "!\u{200f}", "?\u{200b}2"] {
+    expect disguise(text) is none
+  }
+}

@@ -73,7 +73,10 @@ fn Draft.add(edit self, line: Line) {
 
   for part in unicode.split_where(line.text, char => is_break(char))[1..] {
     below = visible_part(part)
-    if line.text[0] == '+' or below.starts_with("=") or below.starts_with("+") or is_arrow(below) {
+    if is_list_of_facts(line.text)
+        or is_list_of_facts(below)
+        or below.starts_with("=")
+        or is_arrow(below) {
       fail mistakes.Problem.odd_break
     }
   }
@@ -112,8 +115,10 @@ fn is_break(char: Char) -> Bool {
 
 // Says whether trimmed text is anything but prose.
 fn is_marked_up(text: Str) -> Bool {
-  text.is_empty() or text[0] is '#' | '=' | '+' or text.starts_with("->")
+  text.is_empty() or text[0] is '#' | '=' | '+' or text.starts_with("->") or is_check(text)
 }
+
+fn is_list_of_facts(text: Str) -> Bool { text.starts_with("+") or is_check(text) }
 
 // A mark is prose if it stands alone, or is followed at once by what can't begin a name.
 fn is_check(text: Str) -> Bool {
