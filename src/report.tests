@@ -67,3 +67,38 @@ test "and unusual text" {
     "-> {long_name}\u{a0}: Go\n+ b\n== {long_name}\n-> château",
   ]))
 }
+
+// Returns all that `lines`, `facts` and `ask --route` print about a story, for each line number.
+fn all_answers(source: Str) -> Text {
+  var index = index_of(source, 3), out = List<u8>()
+  lines(edit index, bytes => out.extend(bytes))
+  for number in 1..=source.count("\n") {
+    line = index.find_line("{number}") else {
+      out.extend("{number} is refused\n")
+      continue
+    }
+
+    facts(edit index, line, bytes => out.extend(bytes))
+    fact = index.find_fact("f0") else continue
+    verdict = index.verdict(line, fact)
+    out.extend(answer(edit index, line, "f0", verdict))
+    found = index.routes(line, fact)
+    out.extend(routes(edit index, found, "f0").join(""))
+  }
+
+  out.utf8_lossy()
+}
+
+test "a story's checks change no answer, any more than blank lines would" (seed: Int, indent: u8) {
+  // Indenting gives the scenes marks, and a CR takes a line the slower way.
+  (written, _) = random_story(seed).source_with_checks(seed)
+  source = written.replace("\n", each("\n", "\r\n") + "  ".repeat(indent)).replace("Prose.", "?!")
+  blanked = source.split('\n')
+    .map(row => if row.trim() != "?!" and row.trim().get(0) is some('?' | '!') {
+      ""
+    } else {
+      "{row}"
+    })
+
+  expect all_answers(source) == all_answers(blanked.join("\n"))
+}
