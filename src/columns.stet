@@ -238,8 +238,10 @@ pub proof fn agreeing_on_counts(reader: Reader) {
 type View { entry: Entry, window: Window = Window.new(), bytes_loaded: Size = 0 }
 
 // The file's first bytes have to pass `is_magic`.
-pub fn Reader.open(take file: io.File) -> Reader {
-  var pages = Pages.open(file), window = Window.new()
+pub fn Reader.open(take file: io.File) -> Reader { Reader.of(Pages.open(file)) }
+
+pub fn Reader.of(take pages: Pages) -> Reader {
+  var window = Window.new()
 
   // The version decides which lines count, so it's only taken from a page that has been checked.
   pages.load(edit window, 0, magic.size)

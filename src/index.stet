@@ -7,6 +7,7 @@ import ./columns { Column, Contents, Reader, Strings }
 import ./damage { Damaged }
 import ./groups { Groups }
 import ./names
+import ./pages { Pages }
 import ./playing { Plot, Routes, Spot }
 import ./saved
 import ./script { Line }
@@ -20,6 +21,11 @@ pub type Index { pub columns: Reader }
 
 // The file's first bytes have to pass `columns.is_magic`.
 pub fn Index.open(take file: io.File) -> Index { Index { columns: Reader.open(file) } }
+
+// Answers from the bytes of an index that was never saved.
+pub fn Index.in_memory(take file: List<u8>) -> Index {
+  Index { columns: Reader.of(Pages.in_memory(file)) }
+}
 
 pub fn Index.scene_count(self) -> Size { @columns.count(:scene_numbers) }
 

@@ -28,6 +28,15 @@ test "every lookup agrees with the model" (seed: Int, max_deltas: SmallLimit) {
   }
 }
 
+test "so it does in an index that was never saved" (seed: Int) {
+  model = random_story(seed)
+  var index = Index.in_memory(file_of(model.source().replace("Prose.", "Prose. ".repeat(100))))
+  lines = List.filled_by(model.lines.size, line => index.model_line(line))
+  for fact in 0..model.fact_count {
+    expect lines.map(line => index.verdict(line, fact)) == model.verdicts(fact)
+  }
+}
+
 test "so do all of a line's verdicts at once" (seed: Int, max_deltas: SmallLimit) {
   model = random_story(seed)
   var index = index_of(model.source(), max_deltas)

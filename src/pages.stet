@@ -58,11 +58,37 @@ fn add_checksums(edit checksums: List<u8>, pages: [u8]) {
   }
 }
 
-// `size` counts the contents alone.
-pub type Pages { file: steady.File, pub readonly size: Size, checksums: List<u8> = [] }
+// Where the file's bytes are.
+type Source = disk(steady.File) | memory(List<u8>)
 
-pub fn Pages.open(take opened: io.File) -> Pages {
-  file = steady.File.of(opened)
+fn Source.size(self) -> Size {
+  match self {
+    :disk(file) => file.size()
+    :memory(file) => file.size
+  }
+}
+
+fn Source.read(self, at: Size, size: Size, edit bytes: List<u8>) {
+  claim if succeeds { bytes.size == size }
+
+  match self {
+    :disk(file) => file.read(at, size, edit bytes)
+    :memory(file) => {
+      bytes.clear()
+      bytes.extend(file.slice(at, at + size) else fail Damaged {})
+    }
+  }
+}
+
+// `size` counts the contents alone.
+pub type Pages { file: Source, pub readonly size: Size, checksums: List<u8> = [] }
+
+pub fn Pages.open(take opened: io.File) -> Pages { Pages.of(:disk(steady.File.of(opened))) }
+
+// Reads the bytes of a file that was never saved.
+pub fn Pages.in_memory(take file: List<u8>) -> Pages { Pages.of(:memory(file)) }
+
+fn Pages.of(take file: Source) -> Pages {
   file_size = file.size()
   page_count = file_size.ceil_div(page_size + checksum_size)
   size = Size.of(file_size - checksum_size * page_count) else fail Damaged {}

@@ -27,9 +27,14 @@ fn Pages.read(edit self, start: Size, end: Size) -> List<u8> {
   copy window.bytes[start - window.start..end - window.start]
 }
 
-test "contents read back, whatever their size" {
+test "contents read back, whatever their size, from a file or from memory" {
   contents = noise(each(0, 1, 1023, 1024, 1025, 2048, 10_000))
-  var pages = open(paged(contents))
+  var pages = if each(true, false) {
+    open(paged(contents))
+  } else {
+    Pages.in_memory(paged(contents))
+  }
+
   expect pages.size == contents.size
   expect pages.read(0, contents.size) == contents
   expect pages.read(contents.size, contents.size + 1) fails Damaged {}
