@@ -2,6 +2,7 @@
 part proofs/indexer
 
 import ./analysis
+import ./checks { Check }
 import ./columns { Column, Contents, Writer }
 import ./dominators { nothing }
 import ./flow { Flow }
@@ -41,19 +42,24 @@ pub fn Indexer.add<E>(edit self, piece: [u8], out: fn([u8]) fails E) {
   @writer.add_bytes(:text, piece, out)
 }
 
-// No lookup in the index will read more than `max_deltas` deltas. Fails with a `Mistake` if the
-// text isn't a story.
-pub fn Indexer.finish<E>(take self, max_deltas: Size, out: fn([u8]) fails E) -> Summary {
+// No lookup in the index will read more than `max_deltas` deltas. Also returns the story's checks,
+// which an index doesn't list. Fails with a `Mistake` if the text isn't a story.
+pub fn Indexer.finish<E>(
+  take self,
+  max_deltas: Size,
+  out: fn([u8]) fails E,
+) -> (Summary, List<Check>) {
   Indexer { parser, writer: started } = take self
   var writer = started
   (story, outline) = parser.finish()
   if not story.check() { panic("the parser makes a whole story") }
 
+  checks = copy outline.checks
   add_outline(edit writer, outline, out)
   add_graph(edit writer, story, out)
   summary = add_analysis(edit writer, story, max_deltas, out)
   writer.finish(out)
-  summary
+  (summary, checks)
 }
 
 fn add_analysis<E>(

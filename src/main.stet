@@ -4,6 +4,7 @@
 import cli
 import io
 import system
+import ./checking
 import ./columns
 import ./damage { Damaged }
 import ./index { Index }
@@ -22,6 +23,7 @@ import ./verdicts { Verdict }
 // is a line number in the story's file, or SCENE:N for the Nth line below a scene's heading.
 type Command =
   | index(story: cli.File, Indexing)  // index a story
+  | check(story: cli.File)            // report each of a story's ? and ! checks that doesn't pass
   // say whether a fact is known before a line
   | ask(index: cli.File, line: Text, fact: Text, Asking)
   | facts(index: cli.File, line: Text)  // list every fact's verdict before a line
@@ -41,6 +43,7 @@ Asking is cli.Cli { route as "-r --route" }
 Indexing is cli.Cli { out as "-o --out INDEX" }
 
 const not_certain: u8 = 1
+const not_passed: u8 = 1
 const trouble: u8 = 2
 const output_closed: u8 = 141  // what a shell reports when a closed pipe ends a program
 
@@ -59,11 +62,12 @@ fn main() -> u8 {
 fn run(command: Command) -> u8 {
   // However the story is read, the code that's proved to keep chains short gets the user's limit.
   claim before indexer.add_analysis(max_deltas: limit) {
-    command is :index(_, options) and limit == options.max_deltas
+    command is :check(_) or (command is :index(_, options) and limit == options.max_deltas)
   }
 
   match command {
     :index(story_file, options) => save_index(story_file, options)
+    :check(story_file) => if not check(story_file) { return not_passed }
     :ask(file, line, fact, options) => {
       verdict = blaming(file, () => ask(file.path(), line, fact, options))
       if verdict is not some(:certain) { return not_certain }
@@ -102,7 +106,7 @@ fn save_index(story_file: cli.File, options: Indexing) {
 
   summary = (index_in_pieces(path, options)
       else index_whole(path, options)) catch Mistake(mistake) {
-    fail Refused { message: "{story_file.text()}:{mistake.line_number}: {mistake.problem}" }
+    fail refusals.mistake_in(story_file.text(), mistake)
   }
 
   io.write_stdout(report.summary(summary))
@@ -155,10 +159,29 @@ fn save_from(
   io.save_with(options.out.path(), add => {
     var indexer = Indexer.new(add)
     read_story(edit indexer, add)
-    summary = indexer.finish(options.max_deltas, add)
+    summary = indexer.finish(options.max_deltas, add).0
   })
 
   summary else panic("a save that succeeds has been filled")
+}
+
+// Says whether all of a story's checks passed.
+fn check(story_file: cli.File) -> Bool {
+  claim never uses files except [files.read]
+
+  name = story_file.text()
+  {
+    var (index, checks) = checking.read_story(io.read(story_file.path())) catch Mistake(mistake) {
+      fail refusals.mistake_in(name, mistake)
+    }
+
+    failures = checking.failures(edit index, checks)
+    report.failures(edit index, name, failures, text => printing.print(text))
+    io.write_stdout(report.tally(checks.size, failures))
+    failures.is_empty()
+  } catch Damaged(_) {
+    panic("an index that has just been made can be read")
+  }
 }
 
 // Words any failure of `use` that's the fault of an index file.

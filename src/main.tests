@@ -4,6 +4,8 @@ import server/scenarios {
   read_file_bytes, run_command, set_disk_fault, start_command, wait, write_file,
 }
 
+import ./model { Model, random_story }
+
 const miller: Str = embed "../examples/miller.story"
 
 // Runs a test's commands on a machine that has the example story, and its index.
@@ -231,6 +233,7 @@ test "every command stops quietly once nobody reads its output" with scenarios {
       "facts INDEX cellar",
       "lines INDEX",
       "index story -o INDEX",
+      "check story",
     )
     command = start_command(arguments.replace("INDEX", each("index", "old")))
     command.close_output()
@@ -295,7 +298,10 @@ test "a choice isn't lost behind another kind of line break" with scenarios {
 fn expect_mistake(source: Str, line_number: Int, problem: Str) {
   before = read_file_bytes("index")
   write_file("draft", source)
-  expect run_command("index draft -o index") == refusal("draft:{line_number}: {problem}")
+  for command in ["index draft -o index", "check draft"] {
+    expect run_command(command) == refusal("draft:{line_number}: {problem}")
+  }
+
   expect read_file_bytes("index") == before
 }
 
@@ -322,19 +328,24 @@ test "a commented-out line's facts don't go to the line above it" with scenarios
   })
 }
 
-test "`index` refuses a mistake in a check, at the check's own line" with scenarios {
+test "a mistake in a check is refused, at the check's own line" with scenarios {
   with_tool(() => {
     expect_mistake(
       "== road\n  + dead\nYou walk on.\n# You mourn.\n  ? dead\n",
       5,
       "this check is below a comment: move the comment, or comment out the check too",
     )
+    expect_mistake(
+      "== road\nAll is well.\n  ! daed\nThe miller lies murdered.\n  + dead\n",
+      3,
+      "no line reveals a fact named daed",
+    )
     expect_mistake("== a\n+ dead\n! daed\n-> b\n? daed", 3, "no line reveals a fact named daed")
     expect_mistake("== a\n+ dead\n-> b\n! daed", 3, "there's no scene named b")
   })
 }
 
-test "it doesn't mind one that fails, and checks aren't lines" with scenarios {
+test "`index` doesn't mind one that fails, and checks aren't lines" with scenarios {
   with_tool(() => {
     write_file("draft", "== a\n  ? key\n?!\n  + key\n  !key\nThe end.\n")
     expect run_command("index draft -o index").stdout.starts_with("3 lines")
@@ -347,6 +358,120 @@ test "it doesn't mind one that fails, and checks aren't lines" with scenarios {
       """
     expect run_command("ask index 5 key")
       == refusal("5 isn't a heading, a line of prose or a choice")
+  })
+}
+
+const inn_story = """
+  == road
+  Dusk falls.
+  -> mill: Go down to the mill
+  -> inn: Head for the inn
+  == mill
+  The miller lies murdered.
+    ! dead
+    + dead
+  -> inn: Run for help
+    ? dead
+  == inn
+  "So you've seen the miller."
+    ? dead
+  "All is well at the mill."
+    ! dead
+  -> square: Accuse the constable
+    ? guilty
+  == square
+  == cellar
+    ? dead
+  His coat is white with flour.
+    + guilty
+
+  """
+
+test "`check` reports each check that doesn't pass, and writes no file" with scenarios {
+  with_tool(() => {
+    write_file("inn.story", inn_story)
+    expect run_command("check inn.story") == CommandResult {
+      exit_code: 1,
+      stdout: """
+        inn.story:12: inn:1 needs dead to be certain, but it's possible
+        inn.story:14: inn:2 needs dead to be impossible, but it's possible
+        inn.story:16: inn:3 needs guilty to be certain, but it's impossible
+        inn.story:19: cellar needs dead to be certain, but the line is unreachable
+        6 checks: 2 passed, 3 failed, 1 unreachable
+
+        """,
+    }
+
+    expect hidden_files() == ["inn.story"]
+  })
+}
+
+test "it exits with 0 if they all pass, or there are none" with scenarios {
+  with_tool(() => {
+    for (source, tally) in [
+      (
+        "== road\n  ! key dead\n?!\n  + dead\n?\n  ? dead\n  + key\n!\n-> inn\n  ? key\n== inn\n",
+        "4 checks: 4 passed",
+      ),
+      ("== road\n  + dead\nYou mourn.\n  ? dead\n", "1 check: 1 passed"),
+      ("== road\n?!\n", "0 checks: 0 passed"),
+    ] {
+      write_file("draft", source)
+      expect run_command("check draft")
+        == CommandResult { stdout: "{tally}, 0 failed, 0 unreachable\n" }
+    }
+  })
+}
+
+test "no check passes on an unreachable line, and the file is named as it was given"
+    with scenarios {
+  with_tool(() => {
+    write_file("my draft", "== a\n== b\n! x\n+ x")
+    expect run_command("check './my draft'") == CommandResult {
+      exit_code: 1,
+      stdout: """
+        ./my draft:2: b needs x to be impossible, but the line is unreachable
+        1 check: 0 passed, 0 failed, 1 unreachable
+
+        """,
+    }
+  })
+}
+
+// Returns the SCENE or SCENE:N of one of a model's lines.
+fn label_of(model: Model, line: Int) -> Text {
+  heading = model.lines[..line + 1].find_last_where(above => above.text.starts_with("=="))
+    else panic("a story begins with a heading")
+  scene = model.lines[heading].text[3..]
+  if line == heading { scene } else { "{scene}:{line - heading}" }
+}
+
+test "`check` agrees with the model" (seed: Int) with scenarios {
+  model = random_story(seed)
+  (source, checks) = model.source_with_checks(seed)
+  var expected = "", passed = 0, failed = 0, unreachable = 0
+  for it in checks {
+    wanted = if it.mark == "?" { "certain" } else { "impossible" }
+    need = "draft:{it.number}: {label_of(model, it.line)} needs f{it.fact} to be {wanted}"
+    match model.verdicts(it.fact)[it.line] {
+      some(verdict) if verdict.name == wanted => passed += 1
+      some(verdict) => {
+        expected.add("{need}, but it's {verdict.name}\n")
+        failed += 1
+      }
+      none => {
+        expected.add("{need}, but the line is unreachable\n")
+        unreachable += 1
+      }
+    }
+  }
+
+  expected.add(if checks.size == 1 { "1 check" } else { "{checks.size} checks" })
+  expected.add(": {passed} passed, {failed} failed, {unreachable} unreachable\n")
+  with_tool(() => {
+    write_file("draft", source)
+    expect run_command("check draft")
+      == CommandResult { exit_code: if passed == checks.size { 0 } else { 1 }, stdout: expected }
   })
 }
 

@@ -1,3 +1,5 @@
+import ./mistakes { Mistake }
+
 // A command can't be carried out, for a reason that's worded for the user.
 pub data Refused { message: Text }
 
@@ -7,4 +9,8 @@ pub fn unknown_line(reference: Str) -> Refused {
 
 pub fn unknown_fact(name: Str) -> Refused {
   Refused { message: "no line reveals a fact named {name}" }
+}
+
+pub fn mistake_in(story_name: Str, mistake: Mistake) -> Refused {
+  Refused { message: "{story_name}:{mistake.line_number}: {mistake.problem}" }
 }

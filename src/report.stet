@@ -4,6 +4,7 @@ must only panic explicitly
 part proofs/report
 
 import printf
+import ./checking { Failure }
 import ./damage { Damaged }
 import ./index { Index }
 import ./indexer { Summary }
@@ -155,6 +156,36 @@ inline fn Listing.add_if_next(edit self, spot: Spot, quoted: [u8], fact: Str) {
   @text.push('\n')
   @rest = @rest[1..]
   @quotes = proof_only(Quotes { all: @quotes.all + [Quote { spot, text: quoted }] })
+}
+
+// Says what's wrong with each check that didn't pass.
+pub fn failures<E>(edit index: Index, story_name: Str, all: [Failure], print: fn([u8]) fails E) {
+  var out = List<u8>()
+  for Failure { check, line, verdict } in all {
+    out.extend("{story_name}:{line.number}: ")
+    index.columns.copy_name(:scene_names, line.scene, edit out)
+    add_position(edit out, line.position)
+    out.extend(" needs ")
+    index.columns.copy_name(:fact_names, check.fact, edit out)
+    out.extend(" to be {check.wanted.name}, but ")
+    if verdict is some(found) {
+      out.extend("it's {found.name}\n")
+    } else {
+      out.extend("the line is unreachable\n")
+    }
+
+    if out.size >= print_size { flush(edit out, print) }
+  }
+
+  flush(edit out, print)
+}
+
+pub fn tally(check_count: Size, all: [Failure]) -> Text {
+  checks = check_count.with_noun("check", "checks")
+  passed = (check_count - all.size).with_commas()
+  failed = all.count(failure => failure.verdict is not none).with_commas()
+  unreached = all.count(failure => failure.verdict is none).with_commas()
+  "{checks}: {passed} passed, {failed} failed, {unreached} unreachable\n"
 }
 
 // Lists every fact's verdict at a line, from the certain ones down. If the index is damaged, that's
