@@ -8,16 +8,19 @@ import ./verdicts { Verdict }
 // A check that didn't pass. `verdict` is none if its line is unreachable.
 pub data Failure { check: Check, line: Line, verdict: Verdict? }
 
-const max_deltas = 64
-
 // Fails with a `Mistake` if the text isn't a story.
 pub fn read_story(take source: List<u8>) -> (Index, List<Check>) {
   var file = List<u8>()
   var indexer = Indexer.new(bytes => file.extend(bytes))
   indexer.add(source, bytes => file.extend(bytes))
+  max_deltas = max_deltas_for(indexer.facts_so_far())
   (_, checks) = indexer.finish(max_deltas, bytes => file.extend(bytes))
   (Index.in_memory(file), checks)
 }
+
+// Many lookups want short chains, but each snapshot has every fact. This keeps the snapshots to
+// about 512 bytes for each delta at most. No answer depends on it.
+fn max_deltas_for(fact_count: Size) -> Size { max(8, fact_count / 2048) }
 
 // Returns the checks that don't pass, in their order.
 pub fn failures(edit index: Index, checks: [Check]) -> List<Failure> {

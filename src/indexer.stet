@@ -36,6 +36,8 @@ pub fn Indexer.new<E>(out: fn([u8]) fails E) -> Indexer {
 // Adding this many bytes next is quickest.
 pub fn Indexer.room(self) -> Size { @writer.room() }
 
+pub fn Indexer.facts_so_far(self) -> Size { @parser.facts_so_far() }
+
 // Adds the next bytes of the story's file.
 pub fn Indexer.add<E>(edit self, piece: [u8], out: fn([u8]) fails E) {
   @parser.add(piece)

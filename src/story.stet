@@ -174,6 +174,8 @@ pub type Parser {
 
 pub fn Parser.new() -> Parser { Parser {} }
 
+pub fn Parser.facts_so_far(self) -> Size { @fact_names.count() }
+
 // Reads the next bytes of the file, which may end anywhere. A mistake waits for `finish`, since
 // text that isn't UTF-8 is reported ahead of any other, even from further down.
 pub fn Parser.add(edit self, piece: [u8]) {

@@ -52,6 +52,18 @@ expect_count 1 '-> left777$' routes
 expect_count 20000 'since fork[0-9]*:14: certain both[0-9]*; possible left' lines
 expect_count 2 'unreachable' lines
 
+# The same story with 100,000 checks, five for each fork. One of those fails, at every other fork.
+awk '{ print }
+/^-> left/ { n = substr($2, 5); print "! both" n " left" n; print (n % 2 ? "?" : "!") "secret" }
+/^\+ both.* left/ { print "! " $3 }
+/^-> fork/ && last ~ /^\+ both[0-9]*$/ { print "? both" int(n / 2) }
+{ last = $0 }' story > checked
+started=$(date +%s)
+"$PROGRAM" check checked > report || [ $? = 1 ]
+[ $(($(date +%s) - started)) -lt 10 ] || fail "100,000 checks took over ten seconds"
+expect_count 1 '^100,000 checks: 90,000 passed, 10,000 failed, 0 unreachable$' report
+expect_count 10000 "^checked:[0-9]*: fork[0-9]*[13579]:15 needs secret to be certain, but it's imp" report
+
 # A map of 500 by 400 rooms with doors both ways, which is one huge loop with many ways round.
 # The middle column is a wall with one gate in it, and every tenth room has a clue.
 awk 'function door(x, y) {

@@ -36,6 +36,14 @@ cat story | expect_exit 0 "$PROGRAM" index /dev/stdin -o piped --max-deltas 1
 expect_text out 'in 1 snapshot'
 cmp index piped
 
+# `check` reads from either kind of pipe.
+{ cat story; echo '? dead'; } > checked
+cat checked > pipe &
+expect_exit 1 "$PROGRAM" check pipe
+expect_text out "pipe:7: inn needs dead to be certain, but it's possible"
+cat checked | expect_exit 1 "$PROGRAM" check /dev/stdin
+expect_text out '/dev/stdin:7: inn needs dead'
+
 expect_exit 0 "$PROGRAM" index story -o /dev/null
 expect_text out '3 scenes'
 
@@ -71,17 +79,19 @@ expect_quiet_stop() {
 
 # Each of these answers is far more than a pipe holds.
 awk 'BEGIN {
-  for (n = 0; n < 20000; n++) { print "== s" n; print "+ f" n; print "-> s" n + 1 }
+  for (n = 0; n < 20000; n++) { print "== s" n; print "+ f" n; print "? f" n; print "-> s" n + 1 }
   print "== s" n
 }' > long
 "$PROGRAM" index long -o many > out
+expect_quiet_stop check long
 expect_quiet_stop lines many
 expect_quiet_stop facts many s20000
 expect_quiet_stop ask many s20000 f0 --route
 
 # Output that's lost in any other way is an error.
 if [ -w /dev/full ]; then
-  for command in 'lines many' 'facts many s9' 'ask many s9 f0 --route' 'index long -o many'; do
+  for command in 'lines many' 'facts many s9' 'ask many s9 f0 --route' 'index long -o many' \
+    'check long'; do
     expect_exit 2 sh -c "\"\$PROGRAM\" $command > /dev/full"
     expect_text err 'the disk is full'
   done
