@@ -33,6 +33,10 @@ pub fn Index.fact_count(self) -> Size { @columns.count(:fact_name_starts) }
 
 pub fn Index.find_fact(edit self, name: Str) -> Size? { @find_name(:fact_names, :fact_slots, name) }
 
+pub fn Index.fact_name(edit self, fact: Size) -> Text {
+  @columns.with_string(:fact_names, fact, bytes => bytes.utf8_lossy())
+}
+
 // Finds a line by its number in the story's file, or as "mill:2", or as "mill" for the heading.
 pub fn Index.find_line(edit self, reference: Str) -> Line? {
   if reference.parse_digits(10) is some(number) { return script.numbered(edit @columns, number) }

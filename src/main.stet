@@ -23,7 +23,8 @@ import ./verdicts { Verdict }
 // is a line number in the story's file, or SCENE:N for the Nth line below a scene's heading.
 type Command =
   | index(story: cli.File, Indexing)  // index a story
-  | check(story: cli.File)            // report each of a story's ? and ! checks that doesn't pass
+  // report each of a story's ? and ! checks that doesn't pass
+  | check(story: cli.File, Checking)
   // say whether a fact is known before a line
   | ask(index: cli.File, line: Text, fact: Text, Asking)
   | facts(index: cli.File, line: Text)  // list every fact's verdict before a line
@@ -34,11 +35,16 @@ data Indexing {
   max_deltas: Size = 64,  // add snapshots so that no lookup reads more lines' changes than this
 }
 
+data Checking {
+  route: Bool,  // show a route against each check that fails
+}
+
 data Asking {
   route: Bool,  // show a route that misses the fact, and one that reveals it, if they exist
 }
 
 Command is cli.Cli
+Checking is cli.Cli { route as "-r --route" }
 Asking is cli.Cli { route as "-r --route" }
 Indexing is cli.Cli { out as "-o --out INDEX" }
 
@@ -62,12 +68,12 @@ fn main() -> u8 {
 fn run(command: Command) -> u8 {
   // However the story is read, the code that's proved to keep chains short gets the user's limit.
   claim before indexer.add_analysis(max_deltas: limit) {
-    command is :check(_) or (command is :index(_, options) and limit == options.max_deltas)
+    command is :check(_, _) or (command is :index(_, options) and limit == options.max_deltas)
   }
 
   match command {
     :index(story_file, options) => save_index(story_file, options)
-    :check(story_file) => if not check(story_file) { return not_passed }
+    :check(story_file, options) => if not check(story_file, options) { return not_passed }
     :ask(file, line, fact, options) => {
       verdict = blaming(file, () => ask(file.path(), line, fact, options))
       if verdict is not some(:certain) { return not_certain }
@@ -166,7 +172,7 @@ fn save_from(
 }
 
 // Says whether all of a story's checks passed.
-fn check(story_file: cli.File) -> Bool {
+fn check(story_file: cli.File, options: Checking) -> Bool {
   claim never uses files except [files.read]
 
   name = story_file.text()
@@ -176,7 +182,7 @@ fn check(story_file: cli.File) -> Bool {
     }
 
     failures = checking.failures(edit index, checks)
-    report.failures(edit index, name, failures, text => printing.print(text))
+    report.failures(edit index, name, failures, options.route, text => printing.print(text))
     io.write_stdout(report.tally(checks.size, failures))
     failures.is_empty()
   } catch Damaged(_) {

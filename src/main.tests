@@ -438,6 +438,80 @@ test "no check passes on an unreachable line, and the file is named as it was gi
   })
 }
 
+test "`check --route` shows a route against each check that fails" with scenarios {
+  with_tool(() => {
+    write_file("inn.story", inn_story)
+    expect run_command("check inn.story {each("--route", "-r")}") == CommandResult {
+      exit_code: 1,
+      stdout: """
+        inn.story:12: inn:1 needs dead to be certain, but it's possible
+             1  road          == road
+             4  road:3        -> inn: Head for the inn
+            12  inn:1         "So you've seen the miller."
+        inn.story:14: inn:2 needs dead to be impossible, but it's possible
+             1  road          == road
+             3  road:2        -> mill: Go down to the mill
+             6  mill:1        The miller lies murdered.  [+ dead]
+             9  mill:2        -> inn: Run for help
+            14  inn:2         "All is well at the mill."
+        inn.story:16: inn:3 needs guilty to be certain, but it's impossible
+             1  road          == road
+             4  road:3        -> inn: Head for the inn
+            16  inn:3         -> square: Accuse the constable
+        inn.story:19: cellar needs dead to be certain, but the line is unreachable
+        6 checks: 2 passed, 3 failed, 1 unreachable
+
+        """,
+    }
+  })
+}
+
+test "a route may go round a loop, and a repeated check counts once" with scenarios {
+  with_tool(() => {
+    write_file(
+      "hall.story",
+      """
+        == hall
+          !key
+        A key glints.
+          + key
+          ? key key
+          ! key
+          ?key
+        You pocket it.
+          ! key
+          ? key
+        -> hall: Look again
+
+        """,
+    )
+    expect run_command("check hall.story --route") == CommandResult {
+      exit_code: 1,
+      stdout: """
+        hall.story:1: hall needs key to be impossible, but it's possible
+             1  hall          == hall
+             3  hall:1        A key glints.  [+ key]
+            11  hall:3        -> hall: Look again
+             1  hall          == hall
+        hall.story:3: hall:1 needs key to be certain, but it's possible
+             1  hall          == hall
+             3  hall:1        A key glints.
+        hall.story:3: hall:1 needs key to be impossible, but it's possible
+             1  hall          == hall
+             3  hall:1        A key glints.  [+ key]
+            11  hall:3        -> hall: Look again
+             3  hall:1        A key glints.
+        hall.story:8: hall:2 needs key to be impossible, but it's certain
+             1  hall          == hall
+             3  hall:1        A key glints.  [+ key]
+             8  hall:2        You pocket it.
+        5 checks: 1 passed, 4 failed, 0 unreachable
+
+        """,
+    }
+  })
+}
+
 // Returns the SCENE or SCENE:N of one of a model's lines.
 fn label_of(model: Model, line: Int) -> Text {
   heading = model.lines[..line + 1].find_last_where(above => above.text.starts_with("=="))
@@ -472,6 +546,26 @@ test "`check` agrees with the model" (seed: Int) with scenarios {
     write_file("draft", source)
     expect run_command("check draft")
       == CommandResult { exit_code: if passed == checks.size { 0 } else { 1 }, stdout: expected }
+  })
+}
+
+test "its routes are the ones that `ask --route` shows" (seed: Int) with scenarios {
+  (source, _) = random_story(seed, max_scenes: 4).source_with_checks(seed)
+  with_tool(() => {
+    write_file("draft", source)
+    expect run_command("index draft -o index").exit_code == 0
+    plain = run_command("check draft")
+    var expected = ""
+    for row in plain.stdout.lines() {
+      expected.add("{row}\n")
+      [_, label, "needs", fact, _, _, wanted, "but", "it's", _] = row.words().list() else continue
+      title = "A route that {if wanted == "certain," { "misses" } else { "reveals" }} it:\n"
+      answer = run_command("ask index {label} {fact} --route").stdout
+      below = answer.cut_text(title).1 else panic("a check that fails has a route against it")
+      expected.add(below.cut_text("\nA route").0)
+    }
+
+    expect run_command("check draft --route") == CommandResult { ..plain, stdout: expected }
   })
 }
 

@@ -159,17 +159,24 @@ inline fn Listing.add_if_next(edit self, spot: Spot, quoted: [u8], fact: Str) {
 }
 
 // Says what's wrong with each check that didn't pass.
-pub fn failures<E>(edit index: Index, story_name: Str, all: [Failure], print: fn([u8]) fails E) {
+pub fn failures<E>(
+  edit index: Index,
+  story_name: Str,
+  all: [Failure],
+  with_routes: Bool,
+  print: fn([u8]) fails E,
+) {
   var out = List<u8>()
-  for Failure { check, line, verdict } in all {
+  for failure in all {
+    Failure { check, line, verdict } = failure
+    fact = index.fact_name(check.fact)
     out.extend("{story_name}:{line.number}: ")
     index.columns.copy_name(:scene_names, line.scene, edit out)
     add_position(edit out, line.position)
-    out.extend(" needs ")
-    index.columns.copy_name(:fact_names, check.fact, edit out)
-    out.extend(" to be {check.wanted.name}, but ")
+    out.extend(" needs {fact} to be {check.wanted.name}, but ")
     if verdict is some(found) {
       out.extend("it's {found.name}\n")
+      if with_routes { add_route_against(edit out, edit index, failure, fact) }
     } else {
       out.extend("the line is unreachable\n")
     }
@@ -178,6 +185,18 @@ pub fn failures<E>(edit index: Index, story_name: Str, all: [Failure], print: fn
   }
 
   flush(edit out, print)
+}
+
+// Adds one of the routes that `ask --route` shows, without its title.
+fn add_route_against(edit out: List<u8>, edit index: Index, failure: Failure, fact: Str) {
+  both = index.routes(failure.line, failure.check.fact)
+  against = match failure.check.wanted {
+    :certain => Routes { missing: both.missing }
+    :impossible => Routes { revealing: both.revealing }
+  }
+
+  text = routes(edit index, against, fact).join("")
+  out.extend(text.cut_text(":\n").1 else panic("a check that fails has a route against it"))
 }
 
 pub fn tally(check_count: Size, all: [Failure]) -> Text {

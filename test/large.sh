@@ -64,6 +64,11 @@ started=$(date +%s)
 expect_count 1 '^100,000 checks: 90,000 passed, 10,000 failed, 0 unreachable$' report
 expect_count 10000 "^checked:[0-9]*: fork[0-9]*[13579]:15 needs secret to be certain, but it's imp" report
 
+awk '{ print } $0 == "== fork20000" { print "? left777" }' story > checked
+"$PROGRAM" check checked --route > report || [ $? = 1 ]
+expect_count 20000 '-> fork' report
+expect_count 1 '-> right777$' report
+
 # A map of 500 by 400 rooms with doors both ways, which is one huge loop with many ways round.
 # The middle column is a wall with one gate in it, and every tenth room has a clue.
 awk 'function door(x, y) {

@@ -84,6 +84,7 @@ awk 'BEGIN {
 }' > long
 "$PROGRAM" index long -o many > out
 expect_quiet_stop check long
+expect_quiet_stop check long --route
 expect_quiet_stop lines many
 expect_quiet_stop facts many s20000
 expect_quiet_stop ask many s20000 f0 --route
