@@ -68,14 +68,14 @@ fn Source.size(self) -> Size {
   }
 }
 
-fn Source.read(self, at: Size, size: Size, edit bytes: List<u8>) {
+fn Source.read(self, at: Int, size: Size, edit bytes: List<u8>) {
   claim if succeeds { bytes.size == size }
 
   match self {
     :disk(file) => file.read(at, size, edit bytes)
     :memory(file) => {
       bytes.clear()
-      bytes.extend(file.slice(at, at + size) else fail Damaged {})
+      bytes.extend(file.slice(at, file.size)?.slice(0, size) else fail Damaged {})
     }
   }
 }
