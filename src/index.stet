@@ -77,6 +77,11 @@ pub fn Index.verdict(edit self, line: Line, fact: Size) -> Verdict? {
     }
   }
 
+  // So what's supposed after many lookups held for each of them.
+  claim every contents: Contents {
+    if succeeds and @columns.agrees_with(contents) { (old @columns).agrees_with(contents) }
+  }
+
   var record = try @record_at(line)
 
   // The nearest change is the one that stands.

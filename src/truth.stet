@@ -1,5 +1,6 @@
 // What the rules say of a fact at a line, in terms of the story's routes. The claims on the
 // analysis and on the records are held to this, and none of it is part of the program.
+import ./checks { Check }
 import ./story { Reveal, Story }
 import ./verdicts { Verdict }
 import ./walks { arrives, is_marked, is_reachable }
@@ -16,6 +17,16 @@ pub spec fn verdict(story: Story, scene: Int, position: Int, fact: Int) -> Verdi
   }
 
   if can_reveal(story, scene, fact) { :possible } else { :impossible }
+}
+
+// A check's line is reachable, and every route to it has revealed the fact, or else none has.
+pub spec fn is_met(story: Story, check: Check) -> Bool {
+  Check { scene, position, fact, wanted } = check
+  is_given = is_revealed_above(story, scene, position, fact)
+  is_reachable(story.choices, scene) and match wanted {
+    :certain => is_given or not can_miss(story, scene, fact)
+    :impossible => not is_given and not can_reveal(story, scene, fact)
+  }
 }
 
 // Some route gets to the scene's heading without the fact.
