@@ -8,7 +8,6 @@ import ./script { Line }
 import ./story { Story }
 import ./truth
 import ./verdicts { Verdict }
-import ./walks
 
 // A check that didn't pass. `verdict` is none if its line is unreachable.
 pub data Failure { check: Check, line: Line, verdict: Verdict? }
@@ -84,10 +83,6 @@ proof fn judging(check: Check) {
     if story.choices.forms_graph() and check.scene < story.choices.starts.size - 1 {
       truth.is_met(story, check)
         == (truth.answer(story, check.scene, check.position, check.fact) == check.wanted.verdict)
-    }
-  } by {
-    if story.choices.forms_graph() {
-      walks.marks_keep_reachability(story.choices, truth.revealing(story, check.fact))
     }
   }
 }
