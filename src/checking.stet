@@ -22,9 +22,9 @@ pub fn read_story(take source: List<u8>) -> (Index, List<Check>) {
   (Index.in_memory(file), checks)
 }
 
-// Many lookups want short chains, but each snapshot has every fact. This keeps the snapshots to
-// about 512 bytes for each delta at most. No answer depends on it.
-fn max_deltas_for(fact_count: Size) -> Size { max(8, fact_count / 2048) }
+// Many lookups want short chains, but each snapshot has every fact, so they're further apart in a
+// story with more of those, up to the usual limit. No answer depends on this.
+fn max_deltas_for(fact_count: Size) -> Size { (fact_count / 2048).clamp(8, 64) }
 
 // Supposes that these are the columns of a story's index, and checks on its lines and facts.
 spec fn are_of(contents: Contents, checks: [Check], story: Story) -> Bool {

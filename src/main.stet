@@ -67,8 +67,10 @@ fn main() -> u8 {
 // Returns the exit code.
 fn run(command: Command) -> u8 {
   // However the story is read, the code that's proved to keep chains short gets the user's limit.
+  // `check` takes none, and keeps within the default.
   claim before indexer.add_analysis(max_deltas: limit) {
-    command is :check(_, _) or (command is :index(_, options) and limit == options.max_deltas)
+    (command is :check(_, _) and limit <= 64)
+      or (command is :index(_, options) and limit == options.max_deltas)
   }
 
   match command {
