@@ -51,8 +51,9 @@
 - An example route is a shortest one, counting each heading, each choice, and each line of prose
   that follows a reveal. Of two that are equally short, it's the one with the earlier choice where
   they part.
-- A lookup only notices damage in the pages that it reads, so one question may be refused while
-  another is answered. `lines` may have printed some lines before it's refused.
+- A lookup only notices damage in the pages that it reads, which always include the first, so one
+  question may be refused while another is answered. `lines` may have printed some lines before it's
+  refused.
 - A command stops with an error if its index is written to meanwhile, as by `cp`, judging by the
   file's size and time. Running `index` again doesn't disturb it.
 - A run that's killed between its last write and its rename leaves a whole index as its hidden file,
