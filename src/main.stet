@@ -177,13 +177,13 @@ fn save_from(
 fn check(story_file: cli.File, options: Checking) -> Bool {
   claim never uses files except [files.read]
 
-  name = story_file.text()
   {
     var (index, checks) = checking.read_story(io.read(story_file.path())) catch Mistake(mistake) {
-      fail refusals.mistake_in(name, mistake)
+      fail refusals.mistake_in(story_file.text(), mistake)
     }
 
     failures = checking.failures(edit index, checks)
+    name = story_file.setting().exact_bytes()
     report.failures(edit index, name, failures, options.route, text => printing.print(text))
     io.write_stdout(report.tally(checks.size, failures))
     failures.is_empty()

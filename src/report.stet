@@ -158,10 +158,11 @@ inline fn Listing.add_if_next(edit self, spot: Spot, quoted: [u8], fact: Str) {
   @quotes = proof_only(Quotes { all: @quotes.all + [Quote { spot, text: quoted }] })
 }
 
-// Says what's wrong with each check that didn't pass.
+// Says what's wrong with each check that didn't pass. The story's name is printed byte for byte, so
+// this is the one answer that may not be UTF-8.
 pub fn failures<E>(
   edit index: Index,
-  story_name: Str,
+  story_name: [u8],
   all: [Failure],
   with_routes: Bool,
   print: fn([u8]) fails E,
@@ -170,7 +171,8 @@ pub fn failures<E>(
   for failure in all {
     Failure { check, line, verdict } = failure
     fact = index.fact_name(check.fact)
-    out.extend("{story_name}:{line.number}: ")
+    out.extend(story_name)
+    out.extend(":{line.number}: ")
     index.columns.copy_name(:scene_names, line.scene, edit out)
     add_position(edit out, line.position)
     out.extend(" needs {fact} to be {check.wanted.name}, but ")
@@ -181,10 +183,10 @@ pub fn failures<E>(
       out.extend("the line is unreachable\n")
     }
 
-    if out.size >= print_size { flush(edit out, print) }
+    if out.size >= print_size { print(out.take()) }
   }
 
-  flush(edit out, print)
+  print(out)
 }
 
 // Adds one of the routes that `ask --route` shows, without its title.

@@ -44,6 +44,13 @@ expect_text out "pipe:7: inn needs dead to be certain, but it's possible"
 cat checked | expect_exit 1 "$PROGRAM" check /dev/stdin
 expect_text out '/dev/stdin:7: inn needs dead'
 
+# It names the story as it was given, even in Latin-1, if the disk allows such a name.
+latin=$(printf 'caf\351')
+if cp checked "$latin" 2> err; then
+  expect_exit 1 "$PROGRAM" check "$latin"
+  [ "$(head -c 7 out)" = "$latin:7:" ] || { echo "the name was changed: $(cat out)"; exit 1; }
+fi
+
 expect_exit 0 "$PROGRAM" index story -o /dev/null
 expect_text out '3 scenes'
 
