@@ -1,14 +1,20 @@
 # Notes
 
 ## Open questions about the spec
-- **Should `check`'s last line have commas in its numbers?** It does here, as `index`'s summary does:
-  `100,000 checks: 98,500 passed, 1,500 failed, 0 unreachable`. Line numbers have none.
+- **Should `--brief` leave out small talk that decides the fact that was asked about?** The ticket
+  says that the player can pick any choice of small talk. But if "Run" reveals `winded` and "Walk"
+  doesn't, the route that misses `winded` and the one that reveals it would look the same, and
+  following either could do the opposite of what it says. That breaks rule 3, so such a row stays,
+  in just these two cases:
+  - A route that misses the fact keeps its choice in a scene where another choice would reveal it.
+  - A route that reveals the fact only in small talk keeps the first row that reveals it, even if
+    that's the scene's only choice. If a row that isn't small talk reveals it too, none is kept.
 
 ## Rules that must always hold
 1. A fact is called certain exactly when every route from the opening reveals it before that line.
 2. A fact is called impossible exactly when no route reveals it before that line.
 3. An example route starts at the opening, follows real choices to the line, and misses or reveals
-   the fact as it says.
+   the fact as it says. So does a brief one, whatever the player picks where a row is left out.
 4. A line that no route reaches is labeled unreachable, and what it reveals counts for nothing.
 5. Each line stores only what differs from its dominator. No lookup reads more lines' changes than
    `--max-deltas`, or 64 if that wasn't given.
@@ -23,6 +29,8 @@
    or none has revealed the `!` fact. No check is ever skipped or given to another line.
 10. Replacing a story's checks with blank lines changes nothing that `ask`, `facts` or `lines` prints.
 11. The program may read only what its command line names.
+12. A brief route has only rows of the full route, in the same order, and keeps every choice made in a
+    scene whose choices lead to different scenes.
 
 ## Other rules
 - A line doesn't know its own facts: they count from the next line on.
@@ -48,6 +56,7 @@
 - `SCENE:N` counts prose and choices, but not facts, checks, comments or blank lines. The line
   numbers of those four are refused.
 - A check that's repeated for a line is reported where it was first written.
+- The counts in `check`'s last line have commas, as in `100,000 checks`. Line numbers have none.
 - An example route is a shortest one, counting each heading, each choice, and each line of prose
   that follows a reveal. Of two that are equally short, it's the one with the earlier choice where
   they part.
