@@ -8,7 +8,7 @@ import ./damage { Damaged }
 import ./groups { Groups }
 import ./names
 import ./pages { Pages }
-import ./playing { Plot, Routes, Spot }
+import ./playing { Detail, Plot, Routes, Spot }
 import ./saved
 import ./script { Line }
 import ./snapshot
@@ -257,7 +257,7 @@ pub fn Index.delta(edit self, record: Size) -> List<Run> {
 }
 
 // Unlike a lookup, this reads all of the story's choices.
-pub fn Index.routes(edit self, line: Line, fact: Size) -> Routes {
+pub fn Index.routes(edit self, line: Line, fact: Size, detail: Detail = :full) -> Routes {
   verdict = @verdict(line, fact) else return Routes {}
   plot = Plot {
     choices: Groups {
@@ -273,7 +273,11 @@ pub fn Index.routes(edit self, line: Line, fact: Size) -> Routes {
   passages = passage_counts.sum(count => i128(count))
   if passages > passage_counts.size + @columns.count(:reveal_scenes) { fail Damaged {} }
 
-  plot.routes(passage_counts, Spot { scene: line.scene, position: line.position }, verdict)
+  found = plot.routes(passage_counts, Spot { scene: line.scene, position: line.position }, verdict)
+  match detail {
+    :full => found
+    :brief => Routes { missing: plot.brief(found.missing), revealing: plot.brief(found.revealing) }
+  }
 }
 
 // Returns the lines that reveal a fact, in the order of the text.

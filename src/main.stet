@@ -11,6 +11,7 @@ import ./index { Index }
 import ./indexer { Indexer, Summary }
 import ./mistakes { Mistake }
 import ./pages
+import ./playing { Detail }
 import ./printing
 import ./refusals { Refused }
 import ./report
@@ -41,12 +42,20 @@ data Checking {
 
 data Asking {
   route: Bool,  // show a route that misses the fact, and one that reveals it, if they exist
+  brief: Bool,  // show those routes without their small talk
 }
 
 Command is cli.Cli
 Checking is cli.Cli { route as "-r --route" }
-Asking is cli.Cli { route as "-r --route" }
+Asking is cli.Cli { route as "-r --route", brief as "-b --brief" }
 Indexing is cli.Cli { out as "-o --out INDEX" }
+
+// What `--route` and `--brief` ask for. It's none if no route is to be shown.
+table detail_for(route: Bool, brief: Bool) -> Detail? {
+  _     | true  => :brief
+  true  | false => :full
+  false | false => none
+}
 
 const not_certain: u8 = 1
 const not_passed: u8 = 1
@@ -220,14 +229,15 @@ fn ask(path: Path, reference: Str, name: Str, options: Asking) -> Verdict? {
   // No bytes in an index can crash this or the other two commands, even behind good checksums.
   claim never panics
 
-  var index = open_index(path) else return v1.ask(path, reference, name, options.route)
+  wanted = detail_for(options.route, options.brief)
+  var index = open_index(path) else return v1.ask(path, reference, name, wanted is not none)
   line = index.find_line(reference) else fail refusals.unknown_line(reference)
   fact = index.find_fact(name) else fail refusals.unknown_fact(name)
   verdict = index.verdict(line, fact)
   answer = report.answer(edit index, line, name, verdict)
   var routes: [Text; 2] = ["", ""]
-  if options.route {
-    found = index.routes(line, fact)
+  if wanted is some(detail) {
+    found = index.routes(line, fact, detail)
     routes = report.routes(edit index, found, name)
   }
 

@@ -223,12 +223,21 @@ test "an index in the first format gives the same answers" with scenarios {
   })
 }
 
+test "but its routes are never brief" with scenarios {
+  with_tool(() => {
+    write_file("old", first_format)
+    expect run_command("ask old inn:2 miller_dead --brief")
+      == run_command("ask index inn:2 miller_dead --route")
+  })
+}
+
 test "every command stops quietly once nobody reads its output" with scenarios {
   with_tool(() => {
     write_file("old", first_format)
     arguments = each(
       "ask INDEX inn:2 miller_dead",
       "ask INDEX inn:2 miller_dead --route",
+      "ask INDEX inn:2 miller_dead --brief",
       "facts INDEX square:2",
       "facts INDEX cellar",
       "lines INDEX",
@@ -569,6 +578,139 @@ test "its routes are the ones that `ask --route` shows" (seed: Int) with scenari
   })
 }
 
+const talk_story = """
+  == road
+  Dusk falls.
+  -> gate: Walk
+  -> gate: Run
+    + winded
+  == gate
+  -> mill: Go down to the mill
+  -> lane: Take the lane
+  == mill
+  The miller lies murdered.
+    + dead
+  -> lane: Run for help
+  == lane
+  -> inn: Knock
+  -> inn: Walk in
+  == inn
+  "So you've seen the miller."
+    ? dead
+  "All is well at the mill."
+    ! dead
+  -> square: Leave
+  == square
+  == cellar
+    ? dead
+
+  """
+
+test "`ask --brief` leaves the small talk out of its routes" with scenarios {
+  with_tool(() => {
+    write_file("inn.story", talk_story)
+    expect run_command("index inn.story -o index") == CommandResult {
+      stdout: """
+        19 lines (1 unreachable), 7 scenes, 2 facts
+        3 bytes of changes, and 0 bytes in 0 snapshots
+
+        """,
+    }
+
+    expect run_command("ask index inn:1 dead {each("-b", "--brief")}") == CommandResult {
+      exit_code: 1,
+      stdout: """
+        possible: only some routes reveal dead before this line
+            17  inn:1         "So you've seen the miller."
+
+        A route that misses it:
+             1  road          == road
+             8  gate:2        -> lane: Take the lane
+            17  inn:1         "So you've seen the miller."
+
+        A route that reveals it:
+             1  road          == road
+             7  gate:1        -> mill: Go down to the mill
+            10  mill:1        The miller lies murdered.  [+ dead]
+            17  inn:1         "So you've seen the miller."
+
+        """,
+    }
+
+    expect run_command("ask index cellar dead -b") == run_command("ask index cellar dead")
+  })
+}
+
+test "the line that was asked about stays, and `--route` changes nothing" with scenarios {
+  with_tool(() => {
+    write_file("inn.story", talk_story)
+    expect run_command("index inn.story -o index").exit_code == 0
+    expect run_command("ask index lane:2 dead --brief --route") == CommandResult {
+      exit_code: 1,
+      stdout: """
+        possible: only some routes reveal dead before this line
+            15  lane:2        -> inn: Walk in
+
+        A route that misses it:
+             1  road          == road
+             8  gate:2        -> lane: Take the lane
+            15  lane:2        -> inn: Walk in
+
+        A route that reveals it:
+             1  road          == road
+             7  gate:1        -> mill: Go down to the mill
+            10  mill:1        The miller lies murdered.  [+ dead]
+            15  lane:2        -> inn: Walk in
+
+        """,
+    }
+  })
+}
+
+test "small talk stays if it decides the fact" with scenarios {
+  with_tool(() => {
+    write_file("inn.story", talk_story)
+    expect run_command("index inn.story -o index").exit_code == 0
+    expect run_command("ask index inn winded -b").stdout == """
+      possible: only some routes reveal winded before this line
+          16  inn           == inn
+
+      A route that misses it:
+           1  road          == road
+           3  road:2        -> gate: Walk
+           8  gate:2        -> lane: Take the lane
+          16  inn           == inn
+
+      A route that reveals it:
+           1  road          == road
+           4  road:3        -> gate: Run  [+ winded]
+           8  gate:2        -> lane: Take the lane
+          16  inn           == inn
+
+      """
+  })
+}
+
+test "a route that reveals the fact keeps no more small talk than it needs to show that"
+    with scenarios {
+  with_tool(() => {
+    write_file("draft", "== a\n-> b\n+ x\n== b\n-> c\n+ x\n== c\nOne.\n+ x\nTwo.\n")
+    expect run_command("index draft -o index").exit_code == 0
+    expect run_command("ask index c:1 x -b").stdout.cut_text("reveals it:\n").1 == """
+           1  a             == a
+           2  a:1           -> b  [+ x]
+           8  c:1           One.
+
+      """
+    expect run_command("ask index c:2 x -b").stdout.cut_text("reveals it:\n").1 == """
+           1  a             == a
+           8  c:1           One.  [+ x]
+          10  c:2           Two.
+
+      """
+  })
+}
+
 test "dashes, arrows and comments are welcome elsewhere" with scenarios {
   with_tool(() => {
     write_file(
@@ -658,6 +800,9 @@ test "so does one whose prose now looks like checks" with scenarios {
            7  inn:1         ! dead é
 
       """
+    expect run_command("ask old inn:1 dead --brief").stdout
+      == run_command("ask old inn:1 dead --route").stdout
+        .replace("     5  road:3        -> inn\n", "")
     expect run_command("facts old 2").stdout == "impossible  dead\n"
   })
 }

@@ -1,5 +1,5 @@
 // Works out the lines that an example route lists, from the parts of an index that it's given.
-part proofs/playing
+part brief, proofs/playing
 
 import ./damage { Damaged }
 import ./groups { Groups }
