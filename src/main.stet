@@ -38,6 +38,7 @@ data Indexing {
 
 data Checking {
   route: Bool,  // show a route against each check that fails
+  brief: Bool,  // show those routes without their small talk
 }
 
 data Asking {
@@ -46,7 +47,7 @@ data Asking {
 }
 
 Command is cli.Cli
-Checking is cli.Cli { route as "-r --route" }
+Checking is cli.Cli { route as "-r --route", brief as "-b --brief" }
 Asking is cli.Cli { route as "-r --route", brief as "-b --brief" }
 Indexing is cli.Cli { out as "-o --out INDEX" }
 
@@ -193,7 +194,8 @@ fn check(story_file: cli.File, options: Checking) -> Bool {
 
     failures = checking.failures(edit index, checks)
     name = story_file.setting().exact_bytes()
-    report.failures(edit index, name, failures, options.route, text => printing.print(text))
+    detail = detail_for(options.route, options.brief)
+    report.failures(edit index, name, failures, detail, text => printing.print(text))
     io.write_stdout(report.tally(checks.size, failures))
     failures.is_empty()
   } catch Damaged(_) {

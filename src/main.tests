@@ -558,7 +558,8 @@ test "`check` agrees with the model" (seed: Int) with scenarios {
   })
 }
 
-test "its routes are the ones that `ask --route` shows" (seed: Int) with scenarios {
+test "its routes are the ones that `ask` shows" (seed: Int) with scenarios {
+  option = each("--route", "--brief")
   (source, _) = random_story(seed, max_scenes: 4).source_with_checks(seed)
   with_tool(() => {
     write_file("draft", source)
@@ -569,12 +570,12 @@ test "its routes are the ones that `ask --route` shows" (seed: Int) with scenari
       expected.add("{row}\n")
       [_, label, "needs", fact, _, _, wanted, "but", "it's", _] = row.words().list() else continue
       title = "A route that {if wanted == "certain," { "misses" } else { "reveals" }} it:\n"
-      answer = run_command("ask index {label} {fact} --route").stdout
+      answer = run_command("ask index {label} {fact} {option}").stdout
       below = answer.cut_text(title).1 else panic("a check that fails has a route against it")
       expected.add(below.cut_text("\nA route").0)
     }
 
-    expect run_command("check draft --route") == CommandResult { ..plain, stdout: expected }
+    expect run_command("check draft {option}") == CommandResult { ..plain, stdout: expected }
   })
 }
 
@@ -708,6 +709,115 @@ test "a route that reveals the fact keeps no more small talk than it needs to sh
           10  c:2           Two.
 
       """
+  })
+}
+
+test "`check --brief` leaves out small talk, which `--route` still shows" with scenarios {
+  with_tool(() => {
+    write_file("inn.story", talk_story)
+    expect run_command("check inn.story --brief") == CommandResult {
+      exit_code: 1,
+      stdout: """
+        inn.story:17: inn:1 needs dead to be certain, but it's possible
+             1  road          == road
+             8  gate:2        -> lane: Take the lane
+            17  inn:1         "So you've seen the miller."
+        inn.story:19: inn:2 needs dead to be impossible, but it's possible
+             1  road          == road
+             7  gate:1        -> mill: Go down to the mill
+            10  mill:1        The miller lies murdered.  [+ dead]
+            19  inn:2         "All is well at the mill."
+        inn.story:23: cellar needs dead to be certain, but the line is unreachable
+        3 checks: 0 passed, 2 failed, 1 unreachable
+
+        """,
+    }
+
+    expect run_command("check inn.story --route") == CommandResult {
+      exit_code: 1,
+      stdout: """
+        inn.story:17: inn:1 needs dead to be certain, but it's possible
+             1  road          == road
+             3  road:2        -> gate: Walk
+             8  gate:2        -> lane: Take the lane
+            14  lane:1        -> inn: Knock
+            17  inn:1         "So you've seen the miller."
+        inn.story:19: inn:2 needs dead to be impossible, but it's possible
+             1  road          == road
+             3  road:2        -> gate: Walk
+             7  gate:1        -> mill: Go down to the mill
+            10  mill:1        The miller lies murdered.  [+ dead]
+            12  mill:2        -> lane: Run for help
+            14  lane:1        -> inn: Knock
+            19  inn:2         "All is well at the mill."
+        inn.story:23: cellar needs dead to be certain, but the line is unreachable
+        3 checks: 0 passed, 2 failed, 1 unreachable
+
+        """,
+    }
+  })
+}
+
+test "no choice is small talk if any two of its scene's lead apart" with scenarios {
+  with_tool(() => {
+    write_file(
+      "yard.story",
+      """
+          == yard
+          -> hall: Nod
+          -> hall: Bow
+          -> well: Slip away
+          == hall
+          -> stair
+          == stair
+          You climb.
+            ? key
+          == well
+            + key
+          -> stair
+
+          """,
+    )
+    expect run_command("check yard.story -b") == CommandResult {
+      exit_code: 1,
+      stdout: """
+        yard.story:8: stair:1 needs key to be certain, but it's possible
+             1  yard          == yard
+             2  yard:1        -> hall: Nod
+             8  stair:1       You climb.
+        1 check: 0 passed, 1 failed, 0 unreachable
+
+        """,
+    }
+  })
+}
+
+test "the line that's checked is small talk when a loop passes it earlier" with scenarios {
+  with_tool(() => {
+    write_file(
+      "loop.story",
+      """
+          == hall
+          -> attic: Climb
+            ! key
+          == attic
+          A key glints.
+            + key
+          -> hall: Go down
+
+          """,
+    )
+    expect run_command("check loop.story -r -b") == CommandResult {
+      exit_code: 1,
+      stdout: """
+        loop.story:2: hall:1 needs key to be impossible, but it's possible
+             1  hall          == hall
+             5  attic:1       A key glints.  [+ key]
+             2  hall:1        -> attic: Climb
+        1 check: 0 passed, 1 failed, 0 unreachable
+
+        """,
+    }
   })
 }
 

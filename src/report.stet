@@ -9,7 +9,7 @@ import ./damage { Damaged }
 import ./index { Index }
 import ./indexer { Summary }
 import ./output
-import ./playing { Routes, Spot, Step }
+import ./playing { Detail, Routes, Spot, Step }
 import ./script { Line }
 import ./verdicts { Run, Verdict }
 
@@ -159,12 +159,12 @@ inline fn Listing.add_if_next(edit self, spot: Spot, quoted: [u8], fact: Str) {
 }
 
 // Says what's wrong with each check that didn't pass. The story's name is printed byte for byte, so
-// this is the one answer that may not be UTF-8.
+// this is the one answer that may not be UTF-8. `route_detail` is none if no route is to be shown.
 pub fn failures<E>(
   edit index: Index,
   story_name: [u8],
   all: [Failure],
-  with_routes: Bool,
+  route_detail: Detail?,
   print: fn([u8]) fails E,
 ) {
   var out = List<u8>()
@@ -178,7 +178,9 @@ pub fn failures<E>(
     out.extend(" needs {fact} to be {check.wanted.name}, but ")
     if verdict is some(found) {
       out.extend("it's {found.name}\n")
-      if with_routes { add_route_against(edit out, edit index, failure, fact) }
+      if route_detail is some(detail) {
+        add_route_against(edit out, edit index, failure, fact, detail)
+      }
     } else {
       out.extend("the line is unreachable\n")
     }
@@ -190,8 +192,14 @@ pub fn failures<E>(
 }
 
 // Adds one of the routes that `ask --route` shows, without its title.
-fn add_route_against(edit out: List<u8>, edit index: Index, failure: Failure, fact: Str) {
-  both = index.routes(failure.line, failure.check.fact)
+fn add_route_against(
+  edit out: List<u8>,
+  edit index: Index,
+  failure: Failure,
+  fact: Str,
+  detail: Detail,
+) {
+  both = index.routes(failure.line, failure.check.fact, detail)
   against = match failure.check.wanted {
     :certain => Routes { missing: both.missing }
     :impossible => Routes { revealing: both.revealing }
