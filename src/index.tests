@@ -2,6 +2,7 @@ import system { FakeDisk }
 import ./indexes { file_of, index_of, open }
 import ./model { Model, random_story }
 import ./pages
+import ./playing { Step }
 import ./report
 
 with Fs, Disk, FileInfo, FileControl = FakeDisk.new()
@@ -202,6 +203,38 @@ test "a route can be played, and exists just when the verdict says so" (seed: In
   }
 }
 
+// Returns the model's lines along a route.
+fn Index.model_lines(edit self, route: [Step]) -> List<Int> {
+  route.map(step => script.line_at(edit @columns, step.spot.scene, step.spot.position).number / 2)
+}
+
+test "a brief route agrees with the model, and does what it says whatever the player picks" (
+  seed: Int,
+) {
+  model = random_story(seed, max_facts: 1, near_chance: 0.8)
+  var index = index_of(model.source())
+  for number in 0..model.lines.size {
+    line = index.model_line(number)
+    for fact in 0..min(model.fact_count, 3) {
+      full = index.routes(line, fact)
+      found = index.routes(line, fact, :brief)
+      for (whole, brief, with_fact) in [
+        (full.missing, found.missing, false),
+        (full.revealing, found.revealing, true),
+      ] {
+        lines = index.model_lines(brief)
+        expect lines == model.brief(index.model_lines(whole), fact)
+        if whole.is_empty() { continue }
+
+        expect brief.any(step => step.reveals) == with_fact
+        for player in 0..4 {
+          expect model.learns_by_following(lines, fact, player) == with_fact
+        }
+      }
+    }
+  }
+}
+
 // Returns all that the commands print about a story whose first fact is "first".
 fn all_answers(file: [u8]) -> List<Text?> {
   var index = open(file) catch Damaged(_) { return List.filled(4, none) }
@@ -267,11 +300,13 @@ fn count_refusals(contents: [u8]) -> Int {
 
     _ = index.verdict(line, 1) catch _ { refusals += 1 }
     report.facts(edit index, line, _ => {}) catch _ { refusals += 1 }
-    {
-      found = index.routes(line, 1)
-      _ = report.routes(edit index, found, "y")
-    } catch _ {
-      refusals += 1
+    for detail in Detail.all {
+      {
+        found = index.routes(line, 1, detail)
+        _ = report.routes(edit index, found, "y")
+      } catch _ {
+        refusals += 1
+      }
     }
   }
 

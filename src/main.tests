@@ -821,6 +821,24 @@ test "the line that's checked is small talk when a loop passes it earlier" with 
   })
 }
 
+test "`--brief` changes nothing but which of a route's rows are printed" (seed: Int)
+    with scenarios {
+  (source, _) = random_story(seed).source_with_checks(seed)
+  with_tool(() => {
+    write_file("draft", source)
+    full = run_command("check draft --route")
+    brief = run_command("check draft --brief")
+    expect (brief.exit_code, brief.stderr) == (full.exit_code, "")
+
+    var left = brief.stdout.lines()
+    for row in full.stdout.lines() {
+      if left.first() == row { _ = left.remove(0) } else { expect row.contains("  -> ") }
+    }
+
+    expect left.is_empty()
+  })
+}
+
 test "dashes, arrows and comments are welcome elsewhere" with scenarios {
   with_tool(() => {
     write_file(

@@ -128,6 +128,51 @@ pub fn Model.dominator(self, line: Int) -> Int? {
   needed.first_where(last => needed.all(other => other == last or not @reaches(last, other)))
 }
 
+// Returns all of the choices in a choice's scene, or nothing for any other line.
+fn Model.choices_beside(self, line: Int) -> List<Line> {
+  if not @lines[line].text.starts_with("->") { return [] }
+
+  above = @lines.first_where(other => other.next.has(line)) else panic("a choice follows a line")
+  above.next.map(choice => @lines[choice])
+}
+
+// Returns the lines that a brief route lists, given those of the full one.
+pub fn Model.brief(self, route: [Int], fact: Int) -> List<Int> {
+  goal = route.last() else return []
+  way = route[..route.size - 1]
+  var stays = way.map(line => Set.of(@choices_beside(line).map(choice => choice.next)).size != 1)
+  reveals = List.filled_by(way.size, at => at).filter(at => @lines[way[at]].facts.has(fact))
+  if reveals.is_empty() {
+    for at, line in way {
+      if @choices_beside(line).any(choice => choice.facts.has(fact)) { stays[at] = true }
+    }
+  } else if not reveals.any(at => stays[at]) {
+    stays[reveals[0]] = true
+  }
+
+  List.filled_by(way.size, at => at).filter(at => stays[at]).map(at => way[at]) + [goal]
+}
+
+// Plays the story until all of these lines have been seen in order, picking any choice if the next
+// of them isn't on offer. Says whether the player knows the fact before the last.
+pub fn Model.learns_by_following(self, lines: [Int], fact: Int, seed: Int) -> Bool {
+  var rng = random.new(seed), line = 0, seen = 0, knows = false
+  for _ in 0..2 * @lines.size {
+    if line == lines[seen] { seen += 1 }
+    if seen == lines.size { return knows }
+
+    here = @lines[line]
+    knows = knows or here.facts.has(fact)
+    line = if here.next.has(lines[seen]) {
+      lines[seen]
+    } else {
+      rng.choice(here.next) else panic("the player came to an ending")
+    }
+  }
+
+  panic("the player is lost")
+}
+
 table verdict_of(some_miss: Bool, some_reveal: Bool) -> Verdict? {
   false | false => none
   false | true  => :certain

@@ -35,3 +35,16 @@ test "parts that can't be a story's are refused" {
   headless = Plot { ..plot_with([]), body_sizes: [0, 2] }
   expect headless.routes([1, 1], spot(1, 0), :possible) fails Damaged {}
 }
+
+// This runs out of time if each of the route's rows looks at all of its scene's choices.
+test "a brief route through a scene with many reveals and many choices is quick" {
+  count = 300_000
+  plot = Plot {
+    choices: graph_of(2, List.filled(count, (0, 1))),
+    body_sizes: [u32(count), 1],
+    reveals: List.filled_by(count, position => spot(0, position)),
+  }
+
+  route = plot.routes([1, 1], spot(1, 0), :certain).revealing
+  expect plot.brief(route).map(step => step.spot) == plot.reveals + [spot(1, 0)]
+}

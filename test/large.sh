@@ -48,6 +48,10 @@ expect_count 40000 '-> fork' routes
 expect_count 1 '-> right777$' routes
 expect_count 1 '-> left777$' routes
 
+# The only small talk is the way on from each side of a fork.
+"$PROGRAM" ask index fork20000 left777 --brief > brief || [ $? = 1 ]
+grep -v -- '-> fork' routes | cmp - brief || fail "ask --brief left out the wrong rows"
+
 "$PROGRAM" lines index > lines
 expect_count 20000 'since fork[0-9]*:14: certain both[0-9]*; possible left' lines
 expect_count 2 'unreachable' lines
@@ -68,6 +72,8 @@ awk '{ print } $0 == "== fork20000" { print "? left777" }' story > checked
 "$PROGRAM" check checked --route > report || [ $? = 1 ]
 expect_count 20000 '-> fork' report
 expect_count 1 '-> right777$' report
+"$PROGRAM" check checked --brief > brief || [ $? = 1 ]
+grep -v -- '-> fork' report | cmp - brief || fail "check --brief left out the wrong rows"
 
 # A map of 500 by 400 rooms with doors both ways, which is one huge loop with many ways round.
 # The middle column is a wall with one gate in it, and every tenth room has a clue.
