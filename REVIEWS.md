@@ -54,3 +54,81 @@ README.md or NOTES.md names each of these, and some were settled before. Each wa
 - Outputs that are links, pipes, folders or the story itself, six runs at once, a killed run, a closed
   standard output, the program piped into itself, and odd line numbers and limits.
 - Million-line stories in all five shapes, a hub with 100,000 choices, and a line of 50 MB.
+
+## 2027-01-09, at f111be2
+This review looked where the one above didn't. The code is the same, so that one's bug still stands.
+Two more bugs were found, and both are rare.
+
+### Bug: `check` can pass a story that's saved while it's being read, though both versions fail
+Input, where the edit moves a reveal from the end of a scene to its start, and adds a line:
+
+    story() { printf '== a\n%6s\n' "$1"; yes 'Some prose.' | head -n 1000000
+              printf '%6s\n-> b\n== b\n! dead\n== cut\n+ dead\n' "$2"; }
+    story '' '+ dead' > old; { story '+ dead' ''; echo 'More.'; } > new
+    for i in $(seq 100); do cp old s; knows check s & cat new 1<> s; wait; done
+
+**The right answer** is `b needs dead to be impossible, but it's certain` and exit code 1, which is
+what `old` and `new` each give, or else to exit with 2 and say that the story changed. By rule 9, a `!`
+check passes only if no route has revealed its fact, and here every route has, before and after.
+
+**The program** printed `1 check: 1 passed, 0 failed, 0 unreachable` and exited with 0, in 94 of 200
+tries. That's the answer for the start of `old` joined to the end of `new`, a story that was never in
+the file. The save has to come within milliseconds of the run's start, as when both are set off together.
+- That save writes over the file without emptying it. With an ordinary one, which empties it first, a
+  check passed in the same false way in 3 of 1,900 tries, on stories of 1 and 10 MB.
+- An ordinary save can also be taken for whole when it's half done, with exit code 0. `check` printed
+  `0 checks` in 2 of 1,500 tries on a story of 100 KB. With `cp new s` begun during `index s`, the old
+  index was replaced by one of just the first part of `new`, in 6 of 300 tries.
+- No wrong answer was seen when the save kept the file's size, or renamed a new file into place.
+
+### Bug: a line that's indented with U+2800 is prose, which gives a false "certain"
+U+2800, the Braille blank, shows as empty space, and people paste it to indent text where spaces would
+be stripped. Input:
+
+    printf '== road\n\342\240\200-> inn\n-> mill\n== mill\n+ dead\n-> inn\n== inn\n? dead\n' > s
+    knows check s
+
+**The right answer** is to refuse line 2 and exit with 2, as happens with U+3164, another blank that's
+used that way. NOTES.md says that a line is refused if it looks like a choice or a check, but an
+invisible character would make it prose. Reading it as a choice, and failing the check, would do too.
+
+**The program** loses the way round the mill. `check` prints `1 passed` and exits with 0, and `ask`
+says that `dead` is certain at the inn. Before `? dead`, the same character skips the check, and after
+`+ dead` it makes another fact that looks the same. U+FFFC and U+FFF9 to U+FFFB, which some editors
+don't show, also lose the choice.
+
+### Known gaps, for the owner to decide
+These follow from what README.md or NOTES.md says, and aren't in the list above. Each was tried.
+- **A choice in a list is prose.** With `* -> inn`, `• -> inn` or `1. -> inn` as a scene's first choice,
+  that way round the mill is lost, and `? dead` passes. Only `- -> inn` is refused.
+- **A reveal can be lost without a word,** so that a later `! dead` passes, if `dead` is revealed
+  somewhere else too. That happens with a full-width `＋ dead`, and with `+ dead.`, whose full stop is
+  part of the name.
+- **Only `#` comments a line out.** Below `// -> mill` or a full-width `＃ -> mill`, `+ dead` still
+  counts, and is certain from there on. That's the slip that rule 8 is about.
+- **A loop with many ways in can take 40 s,** where README.md says 15 s at that size. The story had
+  20,000 scenes in a row, each with a new fact and a way into the next part of a map. The map had
+  80,000 rooms, 10 wide, with 8 doors each. It took 2 s with the scenes in order, and 40 s shuffled.
+- **The order of the scenes can make an index 40 times as large.** A menu that skips to any of 100,000
+  scenes in a row, with 20,000 facts, gave 12 MB in order. Shuffled, it gave 489 MB, and took 1.1 GB of
+  memory.
+- **The first mistake isn't always the one reported,** though NOTES.md says so. Text that isn't UTF-8
+  on line 4 is reported ahead of a bad arrow on line 2. It does no harm.
+- **Direction marks are shown as U+FFFD,** as control characters are, which spoils quoted Hebrew or
+  Arabic that has them.
+
+### What was tried, and was right
+- 4,000 random stories against a new model that works line by line: all that `lines` prints, with each
+  dominator and its changes, the counts of lines, scenes and facts, and `ask` by label and by number,
+  including numbers that are refused. They had up to 1,300 facts, and names, lines and gaps of the
+  sizes at which the code changes its method.
+- One of 16 mistakes planted in each of those, often with another below it. `check`, and `index` from
+  a file and from a pipe, all named the right line, and the old index was kept.
+- Every control, format and space character before and inside an arrow, UTF-16, merge conflicts, and
+  a story joined to itself.
+- 3,000 indexes that were spliced with another, added to, or had blocks zeroed or swapped, or line ends
+  changed. Each was refused, or answered as a whole one does.
+- Outputs such as `story/`, `missing/../story`, links to those, hard links and names of 255 bytes.
+  Scenes, facts and files named `help`, and pipes that don't block.
+- A dozen more shapes of 100,000 scenes, such as a chapter menu and a shared game-over scene, and a
+  story of 4.6 GB with 141 million lines.
