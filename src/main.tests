@@ -967,6 +967,20 @@ test "nor is any other writing, however the story gets to the program" (writing:
   })
 }
 
+test "nor is writing that's saved to the output while a slow disk takes the index" with scenarios {
+  with_tool(() => {
+    set_disk_fault(:slow(10s))
+    running = start_command("index story -o out")
+    wait(1s)
+    write_file("out", "my new chapter\n")
+    expect running.wait_for_exit(60s) == 2
+    expect running.stderr()
+      == "knows: out isn't an index: remove it first, or choose another name\n"
+    expect running.stdout() == "" and hidden_files() == ["out"]
+    expect read_file("out") == "my new chapter\n"
+  })
+}
+
 test "an old index, a damaged one or an empty file is replaced, and nothing else" with scenarios {
   with_tool(() => {
     index = read_file_bytes("index") else panic("with_tool makes the index")

@@ -63,6 +63,13 @@ cp story draft
 cat draft | expect_exit 2 "$PROGRAM" index /dev/stdin -o draft
 cmp story draft
 
+# A chapter is saved to the output while the story is still arriving. The story is more than a pipe
+# holds, so `index` has begun to read it by then.
+{ cat story; yes 'Some prose.' | head -n 300000; echo 'my new chapter' > chapter; } |
+  expect_exit 2 "$PROGRAM" index /dev/stdin -o chapter
+expect_text err "chapter isn't an index"
+expect_text chapter 'my new chapter'
+
 # While `lines` waits for its reader, `cp` writes another index of the same size over its file.
 for way in b c; do
   { echo '== a'; yes 'Some prose.' | head -n 30000; printf '%s\n' "-> $way" '== b' '== c'; } > long
