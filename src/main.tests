@@ -4,6 +4,7 @@ import server/scenarios {
   read_file_bytes, run_command, set_disk_fault, start_command, wait, write_file,
 }
 
+import sim
 import ./model { Model, random_story }
 
 const miller: Str = embed "../examples/miller.story"
@@ -1076,6 +1077,43 @@ test "a killed run's file gives no answer unless it's whole, and the next run re
 
     expect run_command("index story -o index").exit_code == 0
     expect hidden_files() == []
+  })
+}
+
+// Runs a command, and calls `meddle` just before its nth file operation. Also returns what that
+// returned, or none if the command has fewer operations.
+fn interrupt<T>(arguments: Str, n: Int, meddle: concurrent fn() -> T) -> (CommandResult, T?) {
+  sim.pause_at_file_operation(n, 1m, () => run_command(arguments), _ => meddle())
+}
+
+test "writing that's saved to the output is kept, at any point but the instant of the rename"
+    with scenarios {
+  with_long_story("", () => {
+    expect run_command("index long -o index").exit_code == 0
+    whole = read_file_bytes("index") else panic("it has just been made")
+    earlier_size = each(none, 0, whole.size)
+    var operation = 0, losses = 0
+    loop {
+      operation += 1
+      delete("out")
+      if earlier_size is some(size) { write_file("out", whole[..size]) }
+      (result, some(was_written)) = interrupt("index long -o out", operation, () => {
+        is_written = hidden_files().any(name => name != "out" and read_file_bytes(name) == whole)
+        write_file("out", "my new chapter\n")
+        is_written
+      }) else break
+
+      expect hidden_files() == ["out"]
+      if read_file("out") != "my new chapter\n" {
+        expect was_written
+        losses += 1
+      } else if losses == 0 {
+        expect result == refusal("out isn't an index: remove it first, or choose another name")
+      }
+    }
+
+    // Those two are a sync that has nothing left to write, and the rename itself.
+    expect operation > 20 and losses <= 2
   })
 }
 
