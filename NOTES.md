@@ -20,10 +20,11 @@
    `--max-deltas`, or 64 if that wasn't given.
 6. A damaged index is refused, and never gives a wrong verdict.
 7. Indexing never overwrites the story or any other writing: an output file that's neither empty nor
-   an index is refused. A run that's refused or fails leaves no half index behind, except that a disk
-   error may leave its hidden file. So may an interrupted or killed run, and a crash counts as
-   killed. No command answers from an unfinished one. The next successful `index` to that output
-   removes it, but one from overlapping killed runs or a disk error may stay.
+   an index is refused, even if it was saved while the story was being read or indexed. A run that's
+   refused or fails leaves no half index behind, except that a disk error may leave its hidden file.
+   So may an interrupted or killed run, and a crash counts as killed. No command answers from an
+   unfinished one. The next successful `index` to that output removes it, but one from overlapping
+   killed runs or a disk error may stay.
 8. A line's facts are never given to another line because it was commented out.
 9. A check passes exactly when its line is reachable and every route to it has revealed the `?` fact,
    or none has revealed the `!` fact. No check is ever skipped or given to another line.

@@ -2,6 +2,7 @@
 //
 // Nothing here uses threads or tasks, since linking them in makes every `ask` start more slowly.
 import cli
+import file_changes
 import io
 import system
 import ./checking
@@ -99,16 +100,16 @@ fn run(command: Command) -> u8 {
 
 fn save_index(story_file: cli.File, options: Indexing) {
   // The only change to any file is one that's made whole or not at all, and isn't to the story.
-  claim never uses files except [files.read, io.save_with]
-  claim before io.save_with(out, is_durable, _) {
-    is_durable and any io.is_same_file(a, b) returned false {
-      a.display() == story_file.path().display() and b.display() == out.display()
+  claim never uses files except [files.read, save_output]
+  claim before save_output(saved, _) {
+    any io.is_same_file(a, b) returned false {
+      a.display() == story_file.path().display() and b.display() == saved.out.path().display()
     }
   }
 
   // Nor is it to anything but an index.
-  claim before io.save_with(out, _, _) {
-    any would_lose_work(checked) returned false { checked.display() == out.display() }
+  claim before save_output(saved, _) {
+    any would_lose_work(checked) returned false { checked.display() == saved.out.path().display() }
   }
 
   path = story_file.path()
@@ -116,11 +117,7 @@ fn save_index(story_file: cli.File, options: Indexing) {
     fail Refused { message: "the index would overwrite the story" }
   }
 
-  if would_lose_work(options.out.path()) {
-    fail Refused {
-      message: "{options.out.text()} isn't an index: remove it first, or choose another name",
-    }
-  }
+  refuse_to_lose_work(options)
 
   summary = (index_in_pieces(path, options)
       else index_whole(path, options)) catch Mistake(mistake) {
@@ -128,6 +125,14 @@ fn save_index(story_file: cli.File, options: Indexing) {
   }
 
   io.write_stdout(report.summary(summary))
+}
+
+fn refuse_to_lose_work(options: Indexing) {
+  if would_lose_work(options.out.path()) {
+    fail Refused {
+      message: "{options.out.text()} isn't an index: remove it first, or choose another name",
+    }
+  }
 }
 
 // Says whether a path has a file that holds anything but an index. Comparing it with the story's
@@ -174,7 +179,7 @@ fn save_from(
   read_story: fn(edit Indexer, fn([u8]) fails io.Error) fails io.Error,
 ) -> Summary {
   var summary: Summary? = none
-  io.save_with(options.out.path(), add => {
+  save_output(options, add => {
     var indexer = Indexer.new(add)
     read_story(edit indexer, add)
     summary = indexer.finish(options.max_deltas, add).0
@@ -182,6 +187,47 @@ fn save_from(
 
   summary else panic("a save that succeeds has been filled")
 }
+
+// Saves what `fill` adds, unless the output has come to hold some writing by then.
+fn save_output<E>(options: Indexing, fill: fn(fn([u8]) fails io.Error) fails E | io.Error) {
+  claim never uses files except [
+    files.read,
+    io.save_with,
+    file_changes.save_by_writer,
+    file_changes.Writer.add,
+    file_changes.Writer.sync,
+  ]
+  claim before file_changes.save_by_writer(out, is_durable, _) {
+    is_durable and out.display() == options.out.path().display()
+  }
+
+  // A save that doesn't test the output again is only for a device, which holds no writing.
+  claim before io.save_with(out, is_durable, _) {
+    is_durable
+      and out.display() == options.out.path().display()
+      and any is_device(checked) returned true { checked.display() == out.display() }
+  }
+
+  // `save_by_writer` doesn't take /dev/null.
+  if is_device(options.out.path()) { return io.save_with(options.out.path(), true, fill) }
+
+  file_changes.save_by_writer(options.out.path(), (edit writer) => {
+    // The disk may take longer than the indexing did, so the last test comes after that too.
+    claim if succeeds {
+      file_changes.Writer.sync returned _ and after file_changes.Writer.sync returned _ {
+        any would_lose_work(checked) returned false {
+          checked.display() == options.out.path().display()
+        }
+      }
+    }
+
+    fill(bytes => writer.add(bytes))
+    writer.sync()
+    refuse_to_lose_work(options)
+  })
+}
+
+fn is_device(path: Path) -> Bool { io.stat(path)?.kind is some(:char_device) }
 
 // Says whether all of a story's checks passed.
 fn check(story_file: cli.File, options: Checking) -> Bool {
