@@ -70,6 +70,26 @@ cmp story draft
 expect_text err "chapter isn't an index"
 expect_text chapter 'my new chapter'
 
+# A story is written over as it's read. Both versions fail their check, but the start of the old one
+# with the end of the new one would pass.
+version() {
+  printf '== a\n%6s\n' "$1"
+  yes 'Some prose.' | head -n 1000000
+  printf '%6s\n-> b\n== b\n! dead\n== cut\n+ dead\n' "$2"
+}
+version '' '+ dead' > old
+{ version '+ dead' ''; echo 'More.'; } > new
+for _ in $(seq 30); do
+  cp old saved
+  { "$PROGRAM" check saved > out 2>&1 || echo "exit $?" >> out; } &
+  cat new 1<> saved
+  wait
+  case $(cat out) in
+    *"but it's certain"*'exit 1' | *changed*'exit 2') ;;
+    *) echo "check answered for neither version: $(cat out)"; exit 1 ;;
+  esac
+done
+
 # While `lines` waits for its reader, `cp` writes another index of the same size over its file.
 for way in b c; do
   { echo '== a'; yes 'Some prose.' | head -n 30000; printf '%s\n' "-> $way" '== b' '== c'; } > long
