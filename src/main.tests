@@ -1117,6 +1117,54 @@ test "writing that's saved to the output is kept, at any point but the instant o
   })
 }
 
+// What a command printed, and the index that it left.
+data Outcome { result: CommandResult, index: List<u8>? }
+
+test "a story that's saved during a run is read as it was before or after, or else is refused"
+    with scenarios {
+  arguments = each("check long", "index long -o index", "index long -o nowhere/index")
+  prose = ("Some prose. ".repeat(100) + "\n").repeat(60)
+  before = "== a\n{prose}+ dead\n-> b\n== b\n! dead\n"
+  after = each(
+    "== a\n+ dead\n{prose}-> b\n== b\n? dead\n",
+    "== a\n+ dead\n{prose}More.\n-> b\n== b\n? dead\n",
+    "{before}? dead\n",
+    "== a\n{prose}",
+    "",
+  )
+
+  with_tool(() => {
+    old_index = read_file_bytes("index") else panic("with_tool makes the index")
+    refused = Outcome {
+      result: refusal("\"long\": it has changed since it was read"),
+      index: old_index,
+    }
+
+    wholes = [after, before].map(version => {
+      write_file("index", old_index)
+      write_file("long", version)
+      result = run_command(arguments)
+      Outcome { result, index: read_file_bytes("index") }
+    })
+
+    var outcomes = List<Outcome>()
+    loop {
+      write_file("index", old_index)
+      write_file("long", before)
+      wait(1s)
+      (result, some(_)) =
+        interrupt(arguments, outcomes.size + 1, () => write_file("long", after)) else break
+      expect hidden_files() == []
+      outcomes.push(Outcome { result, index: read_file_bytes("index") })
+    }
+
+    // A save comes ahead of the reading, during it or after it. Reading again wouldn't do for one
+    // that came during it, since that may be half done.
+    stages = outcomes.map(outcome => [wholes[0], refused, wholes[1]].find(outcome) else -1)
+    expect stages.is_sorted() and stages[0] == 0 and stages.has(1)
+  })
+}
+
 // Starts some runs, which each get as far as syncing their own hidden file.
 fn start_overlapping(count: Int) -> List<HostProcess> {
   set_disk_fault(:slow(10s))
