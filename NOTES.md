@@ -32,6 +32,7 @@
 11. The program may read only what its command line names.
 12. A brief route has only rows of the full route, in the same order, and keeps every choice made in a
     scene whose choices lead to different scenes.
+13. No answer comes from a story that was seen to change as it was read.
 
 ## Other rules
 - A line doesn't know its own facts: they count from the next line on.

@@ -16,6 +16,7 @@ import ./playing { Detail }
 import ./printing
 import ./refusals { Refused }
 import ./report
+import ./steady
 import ./story
 import ./v1/columns as v1_columns { NotAnIndex }
 import ./v1/commands as v1
@@ -144,7 +145,7 @@ fn would_lose_work(path: Path) -> Bool {
     and io.open(path).read_exact(0, columns.signature.size) != columns.signature.bytes
 }
 
-// Indexes a story as it's read. Returns none if it isn't a plain file, or changes meanwhile.
+// Indexes a story as it's read. Returns none if it isn't a plain file.
 fn index_in_pieces(path: Path, options: Indexing) -> Summary? {
   stat = try io.stat(path)
   if stat.kind is not :file or stat.size == 0 { return none }
@@ -159,16 +160,16 @@ fn index_in_pieces(path: Path, options: Indexing) -> Summary? {
       at += size
     }
   })) catch io.Error(e) {
-    if e.reason is :changed { return none }
+    if e.reason is :changed { fail e }
 
     // A mistake in the story is reported ahead of any trouble with saving its index.
-    _ = story.parse(io.read(path))
+    _ = story.parse(steady.read_all(path))
     fail e
   }
 }
 
 fn index_whole(path: Path, options: Indexing) -> Summary {
-  source = io.read(path)
+  source = steady.read_all(path)
   _ = story.parse(source)
   save_from(options, (edit indexer, add) => indexer.add(source, add))
 }
@@ -233,8 +234,9 @@ fn is_device(path: Path) -> Bool { io.stat(path)?.kind is some(:char_device) }
 fn check(story_file: cli.File, options: Checking) -> Bool {
   claim never uses files except [files.read]
 
+  source = steady.read_all(story_file.path())
   {
-    var (index, checks) = checking.read_story(io.read(story_file.path())) catch Mistake(mistake) {
+    var (index, checks) = checking.read_story(source) catch Mistake(mistake) {
       fail refusals.mistake_in(story_file.text(), mistake)
     }
 

@@ -5,6 +5,17 @@ must only panic explicitly
 import io
 import ./damage { Damaged }
 
+// Reads all of a file or a pipe. Fails with `changed` if a file is written to meanwhile, where
+// `io.read` would read on, or start again on what may be half of a save.
+pub fn read_all(path: Path) -> List<u8> {
+  file = io.open(path)
+  if file.stat().kind is :file {
+    file.fail_if_changed(() => file.read_all())
+  } else {
+    file.read_all()
+  }
+}
+
 pub type File { file: io.File, opened: io.Stat }
 
 pub fn File.of(take file: io.File) -> File {
