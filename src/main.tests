@@ -315,6 +315,27 @@ fn expect_mistake(source: Str, line_number: Int, problem: Str) {
   expect read_file_bytes("index") == before
 }
 
+test "a Braille blank or an object's placeholder doesn't hide a choice, a check or a fact"
+    with scenarios {
+  with_tool(() => {
+    expect_mistake(
+      "== road\n\u{2800}-> inn\n-> mill\n== mill\n+ dead\n-> inn\n== inn\n? dead\n",
+      2,
+      "an invisible character, U+2800, makes this line prose: remove it",
+    )
+    expect_mistake(
+      "== road\nYou mourn.\n\u{fffc}? dead\nThe miller lies murdered.\n  + dead\n",
+      3,
+      "an invisible character, U+FFFC, makes this line prose: remove it",
+    )
+    expect_mistake(
+      "== road\nThe miller lies murdered.\n  + dead\u{2800}\n",
+      3,
+      "\"dead<U+2800>\" isn't a name: use one word of letters, digits, _ - and . that starts with a letter",
+    )
+  })
+}
+
 test "a choice isn't lost to a mistyped arrow" with scenarios {
   with_tool(() => {
     for (source, line_number) in [
