@@ -229,11 +229,15 @@ fn graph_of(source: [u8]) -> Story? {
   story
 }
 
+// These show as nothing, though Unicode gives them no property that says so.
+const blanks: List<Char> = ['\u{2800}', '\u{fff9}', '\u{fffa}', '\u{fffb}', '\u{fffc}']
+
 // Unicode has most of these below U+3200, and keeps the rest in a few blocks.
 const unseen: List<Char> = [(0, 0x3200), (0xfe00, 0x1_0000), (0xe_0000, 0xe_0200)]
-  .flat_map(((start, end)) => List.filled_by(end - start, n => start + n))
-  .filter_map(code => Char.of(u32(code)))
-  .filter(char => unicode.is_default_ignorable(char) or (Int(char) < 32 and not char.is_space()))
+    .flat_map(((start, end)) => List.filled_by(end - start, n => start + n))
+    .filter_map(code => Char.of(u32(code)))
+    .filter(char => unicode.is_default_ignorable(char) or (Int(char) < 32 and not char.is_space()))
+  + blanks
 
 test "an unseen character, wherever it is, is refused or changes nothing" (seed: Int) {
   var rng = random.new(seed)
@@ -242,6 +246,25 @@ test "an unseen character, wherever it is, is refused or changes nothing" (seed:
   for at in 0..=source.size {
     read = graph_of("{source[..at]}{try rng.choice(unseen)}{source[at..]}")
     expect read is none or read == story
+  }
+}
+
+// Returns the story's graph, or the number of the line that's refused.
+fn graph_or_refusal(source: [u8]) -> (Story?, Int?) {
+  (story, _) = parse(source) catch mistake { return (none, mistake.line_number) }
+  (story, none)
+}
+
+test "a blank is read as any other unseen character is, at every place in every kind of line" {
+  blank = each(blanks)
+  for line in good_lines + odd_lines {
+    chars = line.chars.map(char => "{char}")
+    for at in 0..=chars.size {
+      above = "== a\n+ x\n{chars[..at].join("")}"
+      below = "{chars[at..].join("")}\n== b\n"
+      expect graph_or_refusal("{above}{blank}{below}") == graph_or_refusal("{above}\u{3164}{below}")
+      expect read_in_pieces("{above}{blank}{below}", 400) == read_plainly("{above}{blank}{below}")
+    }
   }
 }
 
