@@ -48,8 +48,7 @@
 - A line that starts with a single `=` is refused, as it's likely a mistyped heading or choice.
 - A `?` or `!` begins a check if white space of any kind and more text follow it, or a letter in the
   sense above. So `? 2` and `?…` are checks, and are likely to be refused, while `?2` is prose.
-- A line is refused if it looks like a heading, a choice, facts, a check, a comment or a blank, but
-  an invisible character would make it prose. A byte-order mark at the start of the file is skipped.
+- A byte-order mark at the start of the file is skipped.
 - Lines end with LF or CR LF. Any other line break, such as a lone CR or U+2028, is refused if it
   hides a heading, a choice, a mistyped arrow, facts or a check, or comes among facts or in a check,
   even just after its mark. Otherwise it's part of its line, so a `#` after it isn't a comment.
@@ -71,6 +70,6 @@
   and that one does answer.
 - A story can have up to about two billion scenes, and four billion choices, reveals, or lines in one
   scene. Past that, the program panics.
-- An index that an earlier version made answers as it did, so any line in it that looks like a check
-  is prose. Earlier versions of the program say that a new one isn't an index.
+- In an index from before there were checks, any line that looks like one is prose. Earlier versions
+  of the program say that a new index isn't one.
 - Control characters in a story's text, tabs included, are shown as U+FFFD.

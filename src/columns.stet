@@ -11,6 +11,7 @@ import io
 import ./damage { Damaged }
 import ./output
 import ./pages { Pages, Window, page_size }
+import ./syntax { Dialect }
 
 // A column whose comment begins "its" has a number for each of the things that its group is about.
 pub type Column =
@@ -66,13 +67,26 @@ pub table Strings | starts: Column     | sizes: Column     | bytes: Column {
 
 // Every format of index begins with this, and no story can.
 pub const signature = "knows\u{0}"
-pub const magic = "{signature}\u{3}\n"
+pub const magic = "{signature}\u{4}\n"
 
-// The second format is laid out as this one is, but a line that looks like a check is prose there.
+// These formats are laid out as this one is, and only differ in which lines of the text are checks.
 const second_magic = "{signature}\u{2}\n"
+const third_magic = "{signature}\u{3}\n"
 
 // Says whether a file that begins with these bytes is for a `Reader`.
-pub fn is_magic(start: [u8]) -> Bool { start == magic.bytes or start == second_magic.bytes }
+pub fn is_magic(start: [u8]) -> Bool {
+  start == magic.bytes or start == second_magic.bytes or start == third_magic.bytes
+}
+
+fn dialect_of(start: [u8]) -> Dialect {
+  if start.starts_with(second_magic) {
+    :no_checks
+  } else if start.starts_with(third_magic) {
+    :blanks_in_names
+  } else {
+    :current
+  }
+}
 
 // Seven bytes hold any size or position.
 const max_width = 7
@@ -199,7 +213,7 @@ pub fn Writer.finish<E>(take self, out: fn([u8]) fails E) {
 pub type Reader {
   pages: Pages,
   views: [View; Column.all.size],
-  pub readonly has_checks: Bool,  // false in the second format
+  pub readonly dialect: Dialect,
   reads: ProofOnly<Reads>,
 }
 
@@ -245,7 +259,7 @@ pub fn Reader.of(take pages: Pages) -> Reader {
 
   // The version decides which lines count, so it's only taken from a page that has been checked.
   pages.load(edit window, 0, magic.size)
-  has_checks = window.bytes.starts_with(magic)
+  dialect = dialect_of(window.bytes)
 
   directory_start = Size.of(pages.size - directory_size) else fail Damaged {}
   pages.load(edit window, directory_start, pages.size)
@@ -265,7 +279,7 @@ pub fn Reader.of(take pages: Pages) -> Reader {
     views[column].entry = entry
   }
 
-  Reader { pages, views, has_checks, reads: proof_only(Reads { all: [] }) }
+  Reader { pages, views, dialect, reads: proof_only(Reads { all: [] }) }
 }
 
 inline fn to_size(word: u64, width: Width) -> Size {

@@ -957,6 +957,45 @@ test "so does one whose prose now looks like checks" with scenarios {
   })
 }
 
+// This one is in the third format. Its lines 5 and 7 are "?\u{2800}2" and "!\u{fffc}".
+const with_blanks: [u8] = embed "blanks.index"
+
+test "and one whose checks now look like prose" with scenarios {
+  with_tool(() => {
+    write_file("old", with_blanks)
+    expect run_command("lines old").stdout == """
+           1  road          == road
+           2  road:1        \u{2800}-> inn
+           3  road:2        ＋ lost
+           6  road:3        One.
+                              [since road:2: certain \u{2800}2 \u{fffc} dead. a，b]
+           9  road:4        Two.
+          10  inn           == inn  [unreachable]
+
+      """
+    expect run_command("ask old {each("9", "road:4")} dead.").stdout == """
+      certain: every route reveals dead. before this line
+           9  road:4        Two.
+
+      """
+  })
+}
+
+test "in a new index, those same lines are prose" with scenarios {
+  with_tool(() => {
+    write_file("draft", "== a\n?\u{2800}2\n!\u{fffc}\n+ x\n\u{2800}The end.\n")
+    expect run_command("index draft -o index").exit_code == 0
+    expect run_command("lines index").stdout == """
+           1  a             == a
+           2  a:1           ?\u{2800}2
+           3  a:2           !\u{fffc}
+           5  a:3           \u{2800}The end.
+                              [since a:2: certain x]
+
+      """
+  })
+}
+
 test "a mistake in the story leaves the old index alone" with scenarios {
   with_tool(() => {
     before = read_file_bytes("index")

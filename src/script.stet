@@ -7,7 +7,7 @@ import masks
 import ./columns { Reader }
 import ./damage { Damaged }
 import ./story { Mark, mark_spacing }
-import ./syntax
+import ./syntax { Dialect }
 
 // `position` counts from the scene's heading, which has 0, and `number` is as an editor shows it.
 // `offset` and `size` give the line in the text, with its indentation but not its line feed.
@@ -106,9 +106,9 @@ inline fn line_from(edit columns: Reader, start: Mark) -> Line {
   position = Size.of(start.position) else fail Damaged {}
   var number = Size.of(start.number) else fail Damaged {}
   var offset = Size.of(start.offset) else fail Damaged {}
-  has_checks = columns.has_checks
+  dialect = columns.dialect
   loop {
-    found = columns.with_bytes_from(:text, offset, 1, bytes => measure_short(bytes, has_checks))
+    found = columns.with_bytes_from(:text, offset, 1, bytes => measure_short(bytes, dialect))
       else measure(edit columns, offset)
     if found.is_line {
       return Line { scene, position, number, offset, size: found.size, is_plain: found.is_plain }
@@ -132,7 +132,7 @@ pub inline fn with_text<T: Owned, E>(
 data Measured { size: Size, is_line: Bool, is_plain: Bool }
 
 // Measures the line that `bytes` begin with, if it's printable ASCII and well before their end.
-inline fn measure_short(bytes: [u8], has_checks: Bool) -> Measured? {
+inline fn measure_short(bytes: [u8], dialect: Dialect) -> Measured? {
   var at: Size = 0
   loop {
     block = try bytes.slice(at, at + 64)
@@ -142,11 +142,7 @@ inline fn measure_short(bytes: [u8], has_checks: Bool) -> Measured? {
       if bytes.get(size) != '\n' { return none }
 
       text = syntax.trimmed(bytes[..size])
-      return Measured {
-        size,
-        is_line: syntax.is_line(text, has_checks),
-        is_plain: text.size == size,
-      }
+      return Measured { size, is_line: syntax.is_line(text, dialect), is_plain: text.size == size }
     }
 
     at += 64
@@ -155,7 +151,7 @@ inline fn measure_short(bytes: [u8], has_checks: Bool) -> Measured? {
 
 fn measure(edit columns: Reader, offset: Size) -> Measured {
   left = Size.of(columns.count(:text) - offset) else fail Damaged {}
-  has_checks = columns.has_checks
+  dialect = columns.dialect
   var wanted: Size = 1
   loop {
     (found, is_whole) = columns.with_bytes_from(:text, offset, wanted, bytes => {
@@ -163,7 +159,7 @@ fn measure(edit columns: Reader, offset: Size) -> Measured {
       text = syntax.trimmed(bytes[..size])
       is_plain = text.size == size and is_printable(text)
       (
-        Measured { size, is_line: syntax.is_line(text, has_checks), is_plain },
+        Measured { size, is_line: syntax.is_line(text, dialect), is_plain },
         size < bytes.size or size == left,
       )
     })

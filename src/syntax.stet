@@ -13,10 +13,23 @@ pub inline fn trimmed(bytes: [u8]) -> [u8] {
   }
 }
 
+// Which lines were checks when a story was indexed.
+pub type Dialect =
+  | no_checks        // what looks like one is prose
+  | blanks_in_names  // a name could begin with a character that `looks_blank`
+  | current
+
 // Says whether trimmed text is a heading, prose or a choice, and not facts, a check, a comment or a
-// blank. In a story from before there were checks, what looks like one is prose.
-pub inline fn is_line(text: [u8], has_checks: Bool) -> Bool {
-  text.size > 0 and text[0] is not '#' | '+' and not (has_checks and is_check(text))
+// blank.
+pub inline fn is_line(text: [u8], dialect: Dialect) -> Bool {
+  if text.is_empty() or text[0] is '#' | '+' { return false }
+  if text[0] is not '?' | '!' { return true }
+
+  match dialect {
+    :no_checks => true
+    :blanks_in_names if text.decode_char(1) is some((char, _)) and looks_blank(char) => false
+    :blanks_in_names | :current => not is_check(text)
+  }
 }
 
 // Says whether trimmed text is a check, such as "? key" or "!key", and not prose such as "?!".
@@ -56,8 +69,13 @@ pub fn is_name(name: [u8]) -> Bool {
 
 // Says whether an editor may show nothing at all for a character.
 pub fn is_invisible(char: Char) -> Bool {
-  not char.is_space() and (char.is_unsafe_to_print() or unicode.is_default_ignorable(char))
+  not char.is_space()
+    and (char.is_unsafe_to_print() or unicode.is_default_ignorable(char) or looks_blank(char))
 }
+
+// The Braille blank, and the marks that stand for an annotation or an object. Unicode counts these
+// as visible.
+fn looks_blank(char: Char) -> Bool { Int(char) is 0x2800 | 0xfff9..=0xfffc }
 
 // The joiners and variation selectors, which some scripts and emoji are spelled with.
 fn shapes_a_letter(char: Char) -> Bool {

@@ -140,7 +140,8 @@ fn visible_part(text: Str) -> Text {
 }
 
 fn is_invisible(char: Char) -> Bool {
-  not char.is_space() and (char.is_unsafe_to_print() or unicode.is_default_ignorable(char))
+  char is '\u{2800}' | '\u{fff9}' | '\u{fffa}' | '\u{fffb}' | '\u{fffc}'
+    or (not char.is_space() and (char.is_unsafe_to_print() or unicode.is_default_ignorable(char)))
 }
 
 fn Draft.add_heading(edit self, line: Line, name: Str) {
