@@ -336,6 +336,56 @@ test "a Braille blank or an object's placeholder doesn't hide a choice, a check 
   })
 }
 
+test "a full-width mark doesn't hide a check, facts or a scene" with scenarios {
+  with_tool(() => {
+    for (source, line_number) in [
+      ("== road\nYou mourn.\n  ？ dead\nThe miller lies murdered.\n  + dead\n", 3),
+      ("== road\n+ dead\nAll is well.\n！dead\n", 4),
+      ("== road\n！？\nThe miller lies murdered.\n  ＋ dead\n", 4),
+      ("== road\n-> road\n＝＝ mill\n", 3),
+      ("＝＝ mill\n", 1),
+    ] {
+      expect_mistake(
+        source,
+        line_number,
+        "a full-width mark makes this line prose: retype the mark in ASCII",
+      )
+    }
+  })
+}
+
+test "other Chinese and Japanese prose is welcome, and so is Braille" with scenarios {
+  with_tool(() => {
+    write_file(
+      "prose.story",
+      """
+        == road
+        ！？
+        ？？？「誰だ」
+        ？
+        \u{2800}The mill is dark.
+        ⠓⠊\u{2800}⠞⠓⠑⠗⠑
+        ＊\u{3000}＊\u{3000}＊
+        一＋一＝二。
+          + mill.key 鍵
+        -> end.: 行く？
+          ? mill.key
+        == end.
+          ! 鍵
+
+        """,
+    )
+    expect run_command("check prose.story") == CommandResult {
+      exit_code: 1,
+      stdout: """
+        prose.story:12: end. needs 鍵 to be impossible, but it's certain
+        2 checks: 1 passed, 1 failed, 0 unreachable
+
+        """,
+    }
+  })
+}
+
 test "a choice isn't lost to a mistyped arrow" with scenarios {
   with_tool(() => {
     for (source, line_number) in [
