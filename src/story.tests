@@ -365,6 +365,54 @@ test "other prose with dashes and arrows stays prose" {
   expect graph_of("== a\n{prose}\n+ x") == graph_of("== a\nProse.\n+ x")
 }
 
+// Types some of a text's ASCII as a Chinese or Japanese keyboard would.
+fn widened(text: Str, edit rng: random.Rng) -> Text {
+  var wide = ""
+  for char in text.chars {
+    is_wide = char is '!'..='~' and rng.chance(0.5)
+    wide.push_char(
+      if is_wide { Char.of(u32(Int(char) + 0xfee0)) else panic("it has a twin") } else { char }
+    )
+  }
+
+  wide
+}
+
+test "a line that's typed in full width is refused, or means what it does in ASCII" (seed: Int) {
+  var rng = random.new(seed)
+  (source, _) = random_story(seed, max_scenes: 3).source_with_checks(seed)
+  rows = source.replace("Prose.", each("Prose.", "?!", "- Prose.\n# Note.\nProse.")).lines()
+  whole = rows.join("\n")
+  for at, row in rows {
+    // Only the marks are retyped, since a name in full width is another name.
+    size = row.bytes.skip(0, markup)
+    var retyped = rows.map(other => "{other}")
+    retyped[at] = widened(row[..size], edit rng) + row[size..]
+    read = graph_of(retyped.join("\n")) else continue
+    expect read == graph_of(whole) and checks_of(retyped.join("\n")) == checks_of(whole)
+  }
+}
+
+const markup = ascii_set(" #=+->?!")
+
+fn is_prose(line: Str) -> Bool {
+  graph_of("== a\n{line}\n+ x") == graph_of("== a\nProse.\n+ x")
+}
+
+test "prose with full-width characters is accepted just if it's prose in ASCII too" (seed: Int) {
+  var rng = random.new(seed)
+  for line in good_lines + odd_lines {
+    ascii = "{try rng.choice(spaces)}{line.cut('\n').0}"
+    wide = widened(ascii, edit rng)
+    if is_prose(wide) { expect is_prose(ascii) }
+
+    // After a mark that's still ASCII, any full-width character begins a name.
+    if is_prose(ascii) and not wide.contains("?") and not wide.contains("!") {
+      expect is_prose(wide)
+    }
+  }
+}
+
 fn revealing_lines(story: Story) -> List<Int> {
   story.reveals.map(found => count_above(story, found.scene, found.position))
 }
