@@ -9,6 +9,9 @@
   - A route that misses the fact keeps its choice in a scene where another choice would reveal it.
   - A route that reveals the fact only in small talk keeps the first row that reveals it, even if
     that's the scene's only choice. If a row that isn't small talk reveals it too, none is kept.
+- **Should a full-width mark be refused after an odd line break in a heading, a choice or a comment?**
+  The rule is for lines of prose, so `-> mill: Go`, U+2028, `－＞ inn` is one choice, though it looks like
+  two. With an ASCII arrow it's refused, and so is either arrow after a break in prose.
 
 ## Rules that must always hold
 1. A fact is called certain exactly when every route from the opening reveals it before that line.

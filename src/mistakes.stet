@@ -9,6 +9,7 @@ pub type Problem =
   | bad_heading
   | bad_arrow
   | disguised_line(Char)
+  | wide_mark
   | odd_break
   | bad_name(Text)
   | no_facts
@@ -28,6 +29,7 @@ Problem is Shown {
       :bad_arrow => "a choice has to begin with ->, and no other arrow"
       :disguised_line(char) =>
         "an invisible character, {code_of(char)}, makes this line prose: remove it"
+      :wide_mark => "a full-width mark makes this line prose: retype the mark in ASCII"
       :odd_break => "this line has a break inside it, such as a lone CR: end lines with LF or CR LF"
       :bad_name(name) => "\"{spelled_out(name)}\" isn't a name: use one word of letters, digits, _ - and . that starts with a letter"
       :no_facts => "+ has to be followed by the names of facts"

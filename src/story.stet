@@ -247,8 +247,8 @@ fn Parser.add_whole_lines(edit self, text: [u8]) {
     @offset += text.size - lines.size
     misread = odd_breaks.find_misread_line(lines)
     {
-      @add_lines(lines[..misread else lines.size])
-      if misread is not none { fail Mistake { line_number: @number, problem: :odd_break } }
+      @add_lines(lines[..misread?.start else lines.size])
+      if misread?.problem is some(problem) { fail Mistake { line_number: @number, problem } }
     } catch mistake {
       (@mistake, @number) = (mistake, first_number)
     }
@@ -355,6 +355,8 @@ inline fn Parser.add_line(edit self, rest: [u8], size: Size, edit mentions: List
     @add_heading(syntax.trimmed(name), edit mentions)
   } else if syntax.disguise(text) is some(char) {
     fail Problem.disguised_line(char)
+  } else if syntax.has_wide_mark(text) {
+    fail Problem.wide_mark
   } else if @scenes.is_empty() {
     fail Problem.no_scene
   } else if text.strip_prefix("->") is some(choice) {

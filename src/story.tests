@@ -208,7 +208,8 @@ test "stories and mistakes are read as the plain parser reads them" (seed: Int) 
     var source = copy ["", "== a\n", "\u{feff}== a\n"][rng.below(3)].bytes
     for _ in 0..rng.below(9) {
       lines = if rng.chance(0.3) { odd_lines[..] } else { good_lines[..] }
-      source.extend("{try rng.choice(spaces)}{try rng.choice(lines)}{try rng.choice(spaces)}\n")
+      line = "{try rng.choice(spaces)}{try rng.choice(lines)}{try rng.choice(spaces)}\n"
+      source.extend(if rng.chance(0.1) { widened(line, edit rng) } else { line })
     }
 
     // The parser has a quicker way with lines that aren't near the end of a piece.
@@ -409,6 +410,18 @@ test "prose with full-width characters is accepted just if it's prose in ASCII t
     // After a mark that's still ASCII, any full-width character begins a name.
     if is_prose(ascii) and not wide.contains("?") and not wide.contains("!") {
       expect is_prose(wide)
+    }
+  }
+}
+
+test "every short line of marks in either width is read as the plain parser reads it" {
+  marks = "#=+->?!a1.＃＝＋－＞？！ａ１．—→ \u{200b}\u{2028}".chars.map(char => "{char}")
+  above = each("== a\n", "== a\nProse.\u{2028}")
+  first = each(marks)
+  for second in marks {
+    for third in marks {
+      source = "{above}{first}{second}{third}\n"
+      expect read_in_pieces(source, 400) == read_plainly(source)
     }
   }
 }

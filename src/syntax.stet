@@ -127,7 +127,7 @@ pub fn begins_with_arrow(text: [u8]) -> Bool {
   var has_dash = false, at = 0
   while text.decode_char(at) is some((char, size)) {
     at += size
-    if char is '-' | '–' | '—' {
+    if is_dash(char) {
       has_dash = true
     } else if not char.is_space() and not is_invisible(char) {
       return char == if has_dash { '>' } else { '→' }
@@ -136,6 +136,49 @@ pub fn begins_with_arrow(text: [u8]) -> Bool {
 
   false
 }
+
+// Says whether trimmed text is prose, and isn't refused for how it begins.
+pub fn is_prose(text: [u8]) -> Bool {
+  is_line(text, :current)
+    and not text.starts_with("=")
+    and not begins_with_arrow(text)
+    and disguise(text) is none
+}
+
+// Says whether trimmed text is prose only because it begins with a full-width mark, as "？ key"
+// does.
+pub fn has_wide_mark(text: [u8]) -> Bool {
+  may_have_wide_mark(text) and is_prose(text) and not is_prose(narrowed(text.utf8_lossy()))
+}
+
+// Looks only at how text begins. Most Chinese or Japanese prose has full-width characters, and this
+// saves narrowing it.
+pub fn may_have_wide_mark(text: [u8]) -> Bool {
+  var at = 0
+  while text.decode_char(at) is some((char, size)) {
+    at += size
+    match char {
+      '＃' | '＝' | '＋' | '＞' | '>' => return true
+      '？' | '！' => return text.decode_char(at) is not some(('？' | '！', _))
+      '－' => {}
+      else => if not is_dash(char) and not char.is_space() and not is_invisible(char) { break }
+    }
+  }
+
+  false
+}
+
+// Replaces each full-width character with its ASCII twin.
+pub fn narrowed(text: Str) -> Text {
+  var narrow = ""
+  for char in text.chars {
+    narrow.push_char(if char is '！'..='～' { Char(u8(Int(char) - 0xfee0)) } else { char })
+  }
+
+  narrow
+}
+
+fn is_dash(char: Char) -> Bool { char is '-' | '–' | '—' }
 
 const ascii_in_names =
   ascii_set_where(c => c is 'a'..='z' | 'A'..='Z' | '0'..='9' | '_' | '-' | '.')

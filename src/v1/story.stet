@@ -71,16 +71,8 @@ type Draft {
 fn Draft.add(edit self, line: Line) {
   from line
 
-  for part in unicode.split_where(line.text, char => is_break(char))[1..] {
-    below = visible_part(part)
-    if is_list_of_facts(line.text)
-        or is_list_of_facts(below)
-        or below.starts_with("=")
-        or is_arrow(below) {
-      fail mistakes.Problem.odd_break
-    }
-  }
-
+  if has_misleading_break(line.text) { fail mistakes.Problem.odd_break }
+  if is_prose(line.text) and not is_prose(in_ascii(line.text)) { fail mistakes.Problem.wide_mark }
   if line.text.is_empty() { return }
 
   above = replace(edit @last_text, line.text)
@@ -107,6 +99,30 @@ fn Draft.add(edit self, line: Line) {
   } else {
     @add_prose(line)
   }
+}
+
+fn has_misleading_break(text: Str) -> Bool {
+  unicode.split_where(text, char => is_break(char))[1..].any(part => {
+    below = visible_part(part)
+    is_list_of_facts(text) or is_list_of_facts(below) or below.starts_with("=") or is_arrow(below)
+  })
+}
+
+// Says whether trimmed text would be accepted as prose.
+fn is_prose(text: Str) -> Bool {
+  seen = visible_part(text)
+  not (is_marked_up(text) or is_marked_up(seen) or is_arrow(seen) or has_misleading_break(text))
+}
+
+fn in_ascii(text: Str) -> Text {
+  text.chars
+    .map(char => if 0xff01 <= Int(char) <= 0xff5e {
+      Char(u8(Int(char) - 0xff01 + '!'))
+    } else {
+      char
+    })
+    .map(char => "{char}")
+    .join("")
 }
 
 fn is_break(char: Char) -> Bool {
