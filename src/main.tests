@@ -386,6 +386,26 @@ test "other Chinese and Japanese prose is welcome, and so is Braille" with scena
   })
 }
 
+test "punctuation doesn't turn a fact into another" with scenarios {
+  with_tool(() => {
+    for (source, line_number, name) in [
+      (
+        "== road\nThe miller lies murdered.\n  + dead，key\nAll is well.\n  ! dead\n  + dead\n",
+        3,
+        "dead，key",
+      ),
+      ("== road\n  + mill.key\nThe miller lies murdered.\n  + seen dead.\n", 4, "dead."),
+      ("== road\n  ! dead。\nThe miller lies murdered.\n  + dead。\n", 2, "dead。"),
+    ] {
+      expect_mistake(
+        source,
+        line_number,
+        "\"{name}\" isn't a fact's name: put only spaces between facts, and no full stop after them",
+      )
+    }
+  })
+}
+
 test "a choice isn't lost to a mistyped arrow" with scenarios {
   with_tool(() => {
     for (source, line_number) in [
