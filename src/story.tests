@@ -158,6 +158,12 @@ const odd_lines: List<Text> = [
   "== a_name_of_more_than_thirty_two_bytes",
   "+",
   "+ 2",
+  "+ x.",
+  "+ x.y x、y",
+  "+ 2。",
+  "! x，y",
+  "?。",
+  "== x.\n+ x.",
   "+ x \u{a0} y",
   "+ x\u{b}y",
   "+ \u{2003}x",
@@ -424,6 +430,34 @@ test "every short line of marks in either width is read as the plain parser read
       expect read_in_pieces(source, 400) == read_plainly(source)
     }
   }
+}
+
+test "facts and checks that are punctuated like a sentence are refused, at their own line" (
+  seed: Int,
+) {
+  var rng = random.new(seed)
+  (source, _) = random_story(seed, max_scenes: 3).source_with_checks(seed)
+  for at in source.find_all_bytes("f") {
+    end = at + (try source[at..].find_in(gaps))
+    is_last = source[end] == '\n'
+    for mark in [",", ";", ".", "...", "，", "、", "。"] {
+      // A full stop with no space after it would join two names into one, like "mill.key".
+      is_joined = not is_last and not mark.ends_with(".") and rng.chance(0.5)
+      expect graph_or_refusal("{source[..end]}{mark}{source[end + Int(is_joined)..]}")
+        == (none, 1 + count_breaks(source[..at]))
+    }
+  }
+}
+
+const gaps = ascii_set(" \n")
+
+test "a scene's name may have any of that punctuation, and a fact's a full stop inside it" {
+  scene = each("end.", "a，b", "、", "終。")
+  expect graph_of("== {scene}\n+ mill.key\n? mill.key\n-> {scene}") == graph_of("== a\n+ x\n-> a")
+}
+
+test "a mark with such punctuation after it is still a check, and so is refused" {
+  expect graph_or_refusal("== a\n{each("?", "!")}{each("，", "、", "。")}") == (none, 2)
 }
 
 fn revealing_lines(story: Story) -> List<Int> {
