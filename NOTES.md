@@ -47,7 +47,7 @@
   It holds the story's whole text, comments included.
 - A name is one word of letters, digits, `_`, `-` and `.` that starts with a letter. Any visible
   character beyond ASCII counts as a letter, and a joiner or a variation selector may follow one.
-  Names are compared byte for byte, so case matters.
+  Names are compared byte for byte, so case matters. README.md has what a fact's name can't hold.
 - A line that starts with a single `=` is refused, as it's likely a mistyped heading or choice.
 - A `?` or `!` begins a check if white space of any kind and more text follow it, or a letter in the
   sense above. So `? 2` and `?…` are checks, and are likely to be refused, while `?2` is prose.

@@ -12,6 +12,7 @@ pub type Problem =
   | wide_mark
   | odd_break
   | bad_name(Text)
+  | punctuated_fact(Text)
   | no_facts
   | facts_below_comment
   | check_below_comment
@@ -32,6 +33,8 @@ Problem is Shown {
       :wide_mark => "a full-width mark makes this line prose: retype the mark in ASCII"
       :odd_break => "this line has a break inside it, such as a lone CR: end lines with LF or CR LF"
       :bad_name(name) => "\"{spelled_out(name)}\" isn't a name: use one word of letters, digits, _ - and . that starts with a letter"
+      :punctuated_fact(name) =>
+        "\"{name}\" isn't a fact's name: put only spaces between facts, and no full stop after them"
       :no_facts => "+ has to be followed by the names of facts"
       :facts_below_comment =>
         "these facts are below a comment: move the comment, or comment out the facts too"

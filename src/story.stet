@@ -440,7 +440,7 @@ fn Parser.add_checks(edit self, wanted: Wanted, names: [u8]) {
 
   for word in names.words() {
     name = syntax.trimmed(word)
-    if not syntax.is_name(name) { fail Problem.bad_name(name.utf8_lossy()) }
+    check_fact_name(name)
     @checks.add(@scenes.size - 1, @scene_size - 1, wanted, name, @number)
   }
 }
@@ -482,7 +482,12 @@ fn Parser.look_up(edit self, mentions: [Mention]) {
       :fact(position, scene) => {
         old_count = @fact_names.count()
         fact = @fact_names.number_of(mention.name, mention.hash)
-        if fact == old_count { check_name(mention) }
+        if fact == old_count {
+          check_fact_name(mention.name) catch problem {
+            fail Mistake { line_number: mention.number, problem }
+          }
+        }
+
         @reveals.push(Reveal { position, scene, fact })
       }
     }
@@ -492,7 +497,7 @@ fn Parser.look_up(edit self, mentions: [Mention]) {
 inline fn Parser.scene_name(edit self, mention: Mention) -> u32 {
   name = @scene_names.number_of(mention.name, mention.hash)
   if name == @named_scenes.size {
-    check_name(mention)
+    check_name(mention.name) catch problem { fail Mistake { line_number: mention.number, problem } }
     @named_scenes.push(0)
     @first_mentions.push(mention.number)
   }
@@ -500,8 +505,11 @@ inline fn Parser.scene_name(edit self, mention: Mention) -> u32 {
   name
 }
 
-fn check_name(mention: Mention) {
-  if not syntax.is_name(mention.name) {
-    fail Mistake { line_number: mention.number, problem: :bad_name(mention.name.utf8_lossy()) }
-  }
+fn check_name(name: [u8]) {
+  if not syntax.is_name(name) { fail Problem.bad_name(name.utf8_lossy()) }
+}
+
+fn check_fact_name(name: [u8]) {
+  check_name(name)
+  if syntax.is_punctuated(name) { fail Problem.punctuated_fact(name.utf8_lossy()) }
 }

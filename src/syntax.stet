@@ -67,6 +67,11 @@ pub fn is_name(name: [u8]) -> Bool {
   true
 }
 
+// Says whether a name has what a sentence would put between facts or after them. A scene's may.
+pub fn is_punctuated(name: [u8]) -> Bool {
+  name.ends_with(".") or name.contains("，") or name.contains("、") or name.contains("。")
+}
+
 // Says whether an editor may show nothing at all for a character.
 pub fn is_invisible(char: Char) -> Bool {
   not char.is_space()

@@ -196,7 +196,7 @@ fn Draft.add_reveals(edit self, names: Str, above: Str) {
   if above.starts_with("#") { fail mistakes.Problem.facts_below_comment }
 
   for name in names.words() {
-    fact = @facts.position_or_insert(checked_name(name), ())
+    fact = @facts.position_or_insert(checked_fact(name), ())
     @reveals.push((fact, @last_passage()))
   }
 }
@@ -207,7 +207,7 @@ fn Draft.add_checks(edit self, line: Line, above: Str) {
   if above.starts_with("#") { fail mistakes.Problem.check_below_comment }
 
   for name in line.text[1..].words() {
-    check = Check { line: @lines.size - 1, mark: line.text[0], fact: checked_name(name) }
+    check = Check { line: @lines.size - 1, mark: line.text[0], fact: checked_fact(name) }
     if not @checks.any(earlier => earlier.0 == check) { @checks.push((check, line.number)) }
   }
 }
@@ -266,6 +266,15 @@ fn checked_name(untrimmed: Str) -> Str {
   for at, char in chars {
     is_spelling = is_joiner_or_selector(char) and at > 0 and Int(chars[at - 1]) >= 128
     if not is_name_char(char) and not is_spelling { fail mistakes.Problem.bad_name(name) }
+  }
+
+  name
+}
+
+fn checked_fact(untrimmed: Str) -> Str {
+  name = checked_name(untrimmed)
+  if name.ends_with(".") or name.chars.any(char => char is '，' | '、' | '。') {
+    fail mistakes.Problem.punctuated_fact(name)
   }
 
   name
