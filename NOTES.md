@@ -1,14 +1,6 @@
 # Notes
 
 ## Open questions about the spec
-- **Should `--brief` leave out small talk that decides the fact that was asked about?** The ticket
-  says that the player can pick any choice of small talk. But if "Run" reveals `winded` and "Walk"
-  doesn't, the route that misses `winded` and the one that reveals it would look the same, and
-  following either could do the opposite of what it says. That breaks rule 3, so such a row stays,
-  in just these two cases:
-  - A route that misses the fact keeps its choice in a scene where another choice would reveal it.
-  - A route that reveals the fact only in small talk keeps the first row that reveals it, even if
-    that's the scene's only choice. If a row that isn't small talk reveals it too, none is kept.
 - **Should a full-width mark be refused after an odd line break in a heading, a choice or a comment?**
   The rule is for lines of prose, so `-> mill: Go`, U+2028, `－＞ inn` is one choice, though it looks like
   two. With an ASCII arrow it's refused, and so is either arrow after a break in prose.
