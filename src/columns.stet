@@ -9,9 +9,9 @@ must only panic explicitly
 
 import io
 import ./damage { Damaged }
+import ./line_kinds { Dialect }
 import ./output
 import ./pages { Pages, Window, page_size }
-import ./syntax { Dialect }
 
 // A column whose comment begins "its" has a number for each of the things that its group is about.
 pub type Column =

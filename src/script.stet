@@ -6,8 +6,9 @@ must only panic explicitly
 import masks
 import ./columns { Reader }
 import ./damage { Damaged }
+import ./line_kinds { Dialect }
 import ./story { Mark, mark_spacing }
-import ./syntax { Dialect }
+import ./syntax
 
 // `position` counts from the scene's heading, which has 0, and `number` is as an editor shows it.
 // `offset` and `size` give the line in the text, with its indentation but not its line feed.
@@ -142,7 +143,11 @@ inline fn measure_short(bytes: [u8], dialect: Dialect) -> Measured? {
       if bytes.get(size) != '\n' { return none }
 
       text = syntax.trimmed(bytes[..size])
-      return Measured { size, is_line: syntax.is_line(text, dialect), is_plain: text.size == size }
+      return Measured {
+        size,
+        is_line: line_kinds.is_line(text, dialect),
+        is_plain: text.size == size,
+      }
     }
 
     at += 64
@@ -159,7 +164,7 @@ fn measure(edit columns: Reader, offset: Size) -> Measured {
       text = syntax.trimmed(bytes[..size])
       is_plain = text.size == size and is_printable(text)
       (
-        Measured { size, is_line: syntax.is_line(text, dialect), is_plain },
+        Measured { size, is_line: line_kinds.is_line(text, dialect), is_plain },
         size < bytes.size or size == left,
       )
     })

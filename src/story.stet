@@ -14,6 +14,7 @@
 import masks
 import ./checks { Check, Gatherer, Wanted }
 import ./groups { Groups }
+import ./line_kinds { Place, is_plain_prose }
 import ./mistakes { Mistake, Problem }
 import ./names { Names }
 import ./odd_breaks
@@ -275,6 +276,7 @@ fn Parser.add_lines(edit self, text: [u8]) {
     for at in breaks[..count] {
       end = block + at
       if is_plain_prose[text[start]] and first_offset + start < @plain_prose_until {
+        // This shortcut does all that `add_line` would.
         @scene_size += 1
       } else if start < end {
         (@offset, @number) = (first_offset + start, number)
@@ -293,12 +295,6 @@ fn Parser.add_lines(edit self, text: [u8]) {
 
   (@offset, @number) = (first_offset + start, number)
 }
-
-// Says of each byte whether a line that begins with it has to be prose.
-const is_plain_prose: List<Bool> = List.filled_by(
-  256,
-  byte => '!' <= u8(byte) <= '~' and u8(byte) is not '#' | '=' | '-' | '+' | '?' | '!',
-)
 
 // Lists where a block's line feeds are, and returns their count.
 simd fn find_breaks(block: [u8], edit breaks: [u16; block_size + 64]) -> Size {
@@ -335,7 +331,8 @@ simd fn find_breaks(block: [u8], edit breaks: [u16; block_size + 64]) -> Size {
 inline fn Parser.add_line(edit self, rest: [u8], size: Size, edit mentions: List<Mention>) {
   from rest
 
-  if usual_name_size(rest) is some(name_size) and not @scenes.is_empty() {
+  // This is a shortcut for most headings and choices.
+  if line_kinds.usual_name_size(rest) is some(name_size) and not @scenes.is_empty() {
     name = rest[3..3 + name_size]
     if rest[0] == '-' {
       @add_choice(name, edit mentions)
@@ -347,47 +344,27 @@ inline fn Parser.add_line(edit self, rest: [u8], size: Size, edit mentions: List
   }
 
   text = syntax.trimmed(rest[..size])
-  if text.is_empty() { return }
+  kind = line_kinds.kind_of(text)
+  if line_kinds.refusal(text, kind, @place()) is some(problem) { fail problem }
 
-  if text[0] == '#' {
-    @size_at_comment = @scene_size
-  } else if text.strip_prefix("==") is some(name) {
-    @add_heading(syntax.trimmed(name), edit mentions)
-  } else if syntax.disguise(text) is some(char) {
-    fail Problem.disguised_line(char)
-  } else if syntax.has_wide_mark(text) {
-    fail Problem.wide_mark
-  } else if @scenes.is_empty() {
-    fail Problem.no_scene
-  } else if text.strip_prefix("->") is some(choice) {
-    @add_choice(syntax.trimmed(choice.cut(':').0), edit mentions)
-  } else if text.strip_prefix("+") is some(names) {
-    @add_reveals(names, edit mentions)
-  } else if syntax.is_check(text) {
-    @add_checks(if text[0] == '?' { :certain } else { :impossible }, text[1..])
-  } else if text[0] == '=' {
-    // Reading a mistyped "= inn" or "=> inn" as prose would silently change the routes.
-    fail Problem.bad_heading
-  } else if syntax.begins_with_arrow(text) {
-    fail Problem.bad_arrow
-  } else if @is_in_body {
-    @count_line()
-  } else {
-    fail Problem.prose_after_choice
+  after_mark = text[kind.mark_size..]
+  match kind {
+    :blank => {}
+    :comment => @size_at_comment = @scene_size
+    :heading => @add_heading(syntax.trimmed(after_mark), edit mentions)
+    :choice => @add_choice(syntax.trimmed(after_mark.cut(':').0), edit mentions)
+    :facts => @add_reveals(after_mark, edit mentions)
+    :check => @add_checks(if text[0] == '?' { :certain } else { :impossible }, after_mark)
+    :prose => @count_line()
   }
 }
 
-// If text begins with a line like "== inn", "-> inn" or "-> inn: Go", returns the name's size.
-inline fn usual_name_size(text: [u8]) -> Size? {
-  if text.size < 3 + 32 + 1 { return none }
-
-  opening = text.load_le32(0) & 0xff_ffff
-  is_choice = opening == "-> ".bytes.load_le64_padded()
-  if not is_choice and opening != "== ".bytes.load_le64_padded() { return none }
-
-  size = masks.bitmask_x32(k => text[3 + k] == ':' or text[3 + k] is not '!'..='~').trailing_zeros()
-  after = text[3 + size]
-  if after == '\n' or (after == ':' and is_choice) { size } else { none }
+inline fn Parser.place(self) -> Place {
+  Place {
+    is_in_scene: not @scenes.is_empty(),
+    is_below_choice: not @is_in_body,
+    is_below_comment: @size_at_comment == @scene_size,
+  }
 }
 
 inline fn Parser.add_heading(edit self, name: [u8], edit mentions: List<Mention>) {
@@ -422,11 +399,6 @@ inline fn Parser.add_choice(edit self, name: [u8], edit mentions: List<Mention>)
 fn Parser.add_reveals(edit self, names: [u8], edit mentions: List<Mention>) {
   from names
 
-  if names.is_empty() { fail Problem.no_facts }
-
-  // The comment may be the line that these facts belong to.
-  if @size_at_comment == @scene_size { fail Problem.facts_below_comment }
-
   for word in names.words() {
     name = syntax.trimmed(word)
     kind = MentionKind.fact(u32(@scene_size - 1), u32(@scenes.size - 1))
@@ -436,8 +408,6 @@ fn Parser.add_reveals(edit self, names: [u8], edit mentions: List<Mention>) {
 }
 
 fn Parser.add_checks(edit self, wanted: Wanted, names: [u8]) {
-  if @size_at_comment == @scene_size { fail Problem.check_below_comment }
-
   for word in names.words() {
     name = syntax.trimmed(word)
     check_fact_name(name)

@@ -26,23 +26,3 @@ test "a name's only invisible characters are those that its letters are spelled 
     expect not is_name(name)
   }
 }
-
-test "prose may have invisible characters, as long as it looks like prose" {
-  for text in ["\u{200f}שלום", "\u{200f}- שלום", "\u{200b}-", "a\u{200b}-> b", "- \u{200b}> b"] {
-    expect disguise(text) is none
-  }
-}
-
-test "what makes a check" {
-  for text in ["? a", "!a", "?\ta b", "!\u{a0}a", "?é", "? 2"] { expect is_check(text) }
-  for text in ["", "?", "!", "?!", "!!a", "?2", "?_a", "!-a", "?.", "!\"Hi\"", "¿a", "a ? b"] {
-    expect not is_check(text)
-  }
-}
-
-test "an invisible character may hide a check from either side of its mark" {
-  for text in ["\u{200b}? a", "!\u{200b}a", "?\u{200b} a"] { expect disguise(text) == '\u{200b}' }
-  for text in ["\u{200f}?!", "\u{200f}?", "!\u{200f}", "?\u{200b}2"] {
-    expect disguise(text) is none
-  }
-}
