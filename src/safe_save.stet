@@ -31,8 +31,13 @@ pub fn save_index(story_file: cli.File, out: cli.File, max_deltas: Size) -> Summ
 
   refuse_to_lose_work(out)
 
-  (index_in_pieces(path, out, max_deltas)
-      else index_whole(path, out, max_deltas)) catch Mistake(mistake) {
+  {
+    if can_be_read_twice(path) {
+      index_in_pieces(path, out, max_deltas)
+    } else {
+      index_whole(path, out, max_deltas)
+    }
+  } catch Mistake(mistake) {
     fail refusals.mistake_in(story_file.text(), mistake)
   }
 }
@@ -52,34 +57,37 @@ fn would_lose_work(path: Path) -> Bool {
     and io.open(path).read_exact(0, columns.signature.size) != columns.signature.bytes
 }
 
-// Indexes a story as it's read. Returns none if it isn't a plain file.
-fn index_in_pieces(path: Path, out: cli.File, max_deltas: Size) -> Summary? {
-  stat = try io.stat(path)
-  if stat.kind is not :file or stat.size == 0 { return none }
+// A pipe can't be. Nor, perhaps, can a file of size 0, since that's the size given for one whose
+// text is made as it's read, as in /proc. If it's really empty, reading it whole costs nothing.
+fn can_be_read_twice(path: Path) -> Bool {
+  stat = io.stat(path) else return false
+  stat.kind is :file and stat.size > 0
+}
 
+// Indexes a story as it's read, so that it's never all in memory.
+fn index_in_pieces(path: Path, out: cli.File, max_deltas: Size) -> Summary {
   file = io.open(path)
-  save_from(out, max_deltas, (edit indexer, add) => file.fail_if_changed(() => {
-    var buffer = List.filled(pages.piece_size, u8(0)), at = 0
-    loop {
-      size = file.read_at(at, edit buffer[..indexer.room()])
-      if size == 0 { break }
-      indexer.add(buffer[..size], add)
-      at += size
-    }
-  })) catch io.Error(e) {
-    if e.reason is :changed { fail e }
-
-    // A mistake in the story is reported ahead of any trouble with saving its index.
-    _ = story.parse(steady.read_all(path))
+  save_from(out, max_deltas, (edit indexer, add) => {
+    steady.read_in_pieces(file, pages.piece_size, indexer.room(), piece => {
+      indexer.add(piece, add)
+      indexer.room()
+    })
+  }) catch io.Error(e) {
+    // Reading a story again after it has changed might catch half of a save.
+    if e.reason is not :changed { refuse_any_mistake(steady.read_all(path)) }
     fail e
   }
 }
 
 fn index_whole(path: Path, out: cli.File, max_deltas: Size) -> Summary {
   source = steady.read_all(path)
-  _ = story.parse(source)
+  refuse_any_mistake(source)
   save_from(out, max_deltas, (edit indexer, add) => indexer.add(source, add))
 }
+
+// A mistake in the story is reported ahead of any trouble with saving its index. The indexer only
+// reports one at the end, which a save that fails never gets to, so this parses the story apart.
+fn refuse_any_mistake(source: [u8]) { _ = story.parse(source) }
 
 // Saves the index of the story that `read_story` gives to an indexer.
 fn save_from(

@@ -1,12 +1,12 @@
-// Reads a file only for as long as it stays as it was when it was opened. Checksums can't show
-// that: if `cp` writes another index over the file, each new page comes with its own.
+// Reads a story or an index only for as long as its file stays the same, judging by its size and
+// time. Everything here fails with `changed` otherwise.
 must only panic explicitly
 
 import io
 import ./damage { Damaged }
 
-// Reads all of a file or a pipe. Fails with `changed` if a file is written to meanwhile, where
-// `io.read` would read on, or start again on what may be half of a save.
+// Reads all of a file or a pipe. If a file is written to meanwhile, `io.read` would read on, or
+// start again on what may be half of a save.
 pub fn read_all(path: Path) -> List<u8> {
   file = io.open(path)
   if file.stat().kind is :file {
@@ -16,6 +16,27 @@ pub fn read_all(path: Path) -> List<u8> {
   }
 }
 
+// Passes all of a plain file to `use`, which returns how many bytes it would like next. No piece
+// has more than `max_size`.
+pub fn read_in_pieces<E>(
+  file: io.File,
+  max_size: Size,
+  first_size: Size,
+  use: fn([u8]) -> Size fails E | io.Error,
+) {
+  file.fail_if_changed(() => {
+    var buffer = List.filled(max_size, u8(0)), at: Size = 0, wanted = first_size
+    loop {
+      size = file.read_at(at, edit buffer.first_items(wanted))
+      if size == 0 { break }
+      wanted = use(buffer[..size])
+      at = Size.of(at + size) else panic("a file's size is a Size")
+    }
+  })
+}
+
+// A file that's read here and there, as an index is. Checksums can't show that it has changed: if
+// `cp` writes another index over it, each new page comes with its own.
 pub type File { file: io.File, opened: io.Stat }
 
 pub fn File.of(take file: io.File) -> File {
