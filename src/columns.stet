@@ -1,7 +1,7 @@
 // The index file: a set of *columns*, each a list of numbers that can be read one at a time. A
 // column's numbers all take as many bytes as its largest needs. All are little-endian.
 //
-//     8 bytes     "knows", a zero, the format's version and a line feed
+//     8 bytes     the format's magic, from the module `formats`
 //     most        the columns, starting with the story's text
 //     15 each     for each column, where it starts (7), its count of numbers (7), their width (1)
 //     the rest    the checksums that the module `pages` adds
@@ -9,6 +9,7 @@ must only panic explicitly
 
 import io
 import ./damage { Damaged }
+import ./formats { magic_size }
 import ./line_kinds { Dialect }
 import ./output
 import ./pages { Pages, Window, page_size }
@@ -65,29 +66,6 @@ pub table Strings | starts: Column     | sizes: Column     | bytes: Column {
   deltas          | :delta_starts      | :delta_sizes      | :deltas
 }
 
-// Every format of index begins with this, and no story can.
-pub const signature = "knows\u{0}"
-pub const magic = "{signature}\u{4}\n"
-
-// These formats are laid out as this one is, and only differ in which lines of the text are checks.
-const second_magic = "{signature}\u{2}\n"
-const third_magic = "{signature}\u{3}\n"
-
-// Says whether a file that begins with these bytes is for a `Reader`.
-pub fn is_magic(start: [u8]) -> Bool {
-  start == magic.bytes or start == second_magic.bytes or start == third_magic.bytes
-}
-
-fn dialect_of(start: [u8]) -> Dialect {
-  if start.starts_with(second_magic) {
-    :no_checks
-  } else if start.starts_with(third_magic) {
-    :blanks_in_names
-  } else {
-    :current
-  }
-}
-
 // Seven bytes hold any size or position.
 const max_width = 7
 const entry_size = 2 * max_width + 1
@@ -141,7 +119,7 @@ pub fn Writer.new<E>(out: fn([u8]) fails E) -> Writer {
   }
 
   var writer = Writer {}
-  writer.pages.add(magic, out)
+  writer.pages.add(formats.current.magic, out)
   writer
 }
 
@@ -251,15 +229,15 @@ pub proof fn agreeing_on_counts(reader: Reader) {
 // A column, and the part of it that was read last.
 type View { entry: Entry, window: Window = Window.new(), bytes_loaded: Size = 0 }
 
-// The file's first bytes have to pass `is_magic`.
+// The file has to be an index in any format but the first.
 pub fn Reader.open(take file: io.File) -> Reader { Reader.of(Pages.open(file)) }
 
 pub fn Reader.of(take pages: Pages) -> Reader {
   var window = Window.new()
 
   // The version decides which lines count, so it's only taken from a page that has been checked.
-  pages.load(edit window, 0, magic.size)
-  dialect = dialect_of(window.bytes)
+  pages.load(edit window, 0, magic_size)
+  dialect = (formats.of_bytes(window.bytes) else formats.current).dialect
 
   directory_start = Size.of(pages.size - directory_size) else fail Damaged {}
   pages.load(edit window, directory_start, pages.size)

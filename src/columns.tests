@@ -20,7 +20,7 @@ test "numbers read back, at the edges of every width" {
   width = each(1..=7)
   numbers = [0, (1 << (8 * width)) - 1, 1 << (8 * width - 8)]
   file = file_with(numbers)
-  expect file.size == magic.size + 3 * width + directory_size + 4
+  expect file.size == magic_size + 3 * width + directory_size + 4
 
   var reader = open(file)
   expect reader.count(:scene_numbers) == 3 and reader.count(:body_sizes) == 0
@@ -70,7 +70,7 @@ test "a search finds where a number belongs" (unsorted: List<u8>, wanted: u8) {
 
 test "a file that has lost or gained bytes is refused" {
   file = file_with(List.filled(10_000, 1))
-  change = each(1, 4, 1024, 1028, file.size - magic.size)
+  change = each(1, 4, 1024, 1028, file.size - magic_size)
   expect open(file[..file.size - change]) fails Damaged {}
   expect open(file + List.filled(change, u8(0))) fails Damaged {}
 }

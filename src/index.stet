@@ -19,7 +19,7 @@ import ./walks
 
 pub type Index { pub columns: Reader }
 
-// The file's first bytes have to pass `columns.is_magic`.
+// The file has to be an index in any format but the first.
 pub fn Index.open(take file: io.File) -> Index { Index { columns: Reader.open(file) } }
 
 // Answers from the bytes of an index that was never saved.

@@ -4,6 +4,7 @@ import ./model { Model, random_story }
 import ./pages
 import ./playing { Step }
 import ./report
+import ./formats
 
 with Fs, Disk, FileInfo, FileControl = FakeDisk.new()
 
@@ -121,7 +122,7 @@ test "choices are found, however far below their heading they are" {
 
 test "damage to the version doesn't turn checks into prose" {
   var file = file_of("== a\n{"A line of prose.\n".repeat(200)}== b\n? x\nOne.\n+ x\nTwo.\n")
-  file[columns.signature.size] = 2
+  file[formats.signature.size] = 2
   expect open(file) fails Damaged {}
 }
 

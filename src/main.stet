@@ -5,8 +5,8 @@ import cli
 import io
 import system
 import ./checking
-import ./columns
 import ./damage { Damaged }
+import ./formats { NotAnIndex }
 import ./index { Index }
 import ./indexer
 import ./mistakes { Mistake }
@@ -16,7 +16,6 @@ import ./refusals { Refused }
 import ./report
 import ./safe_save
 import ./steady
-import ./v1/columns as v1_columns { NotAnIndex }
 import ./v1/commands as v1
 import ./verdicts { Verdict }
 
@@ -135,14 +134,10 @@ fn blaming<T>(file: cli.File, use: fn() -> T fails NotAnIndex | Damaged | Refuse
   }
 }
 
-// Returns none if the file is in the first format, or isn't an index.
+// Returns none if the file is in the first format, which src/v1 reads.
 fn open_index(path: Path) -> Index? {
   file = io.open(path)
-  if file.read_exact(0, columns.magic.size) is some(start) and columns.is_magic(start) {
-    Index.open(file)
-  } else {
-    none
-  }
+  if formats.of_file(file) is :first { none } else { Index.open(file) }
 }
 
 fn ask(path: Path, reference: Str, name: Str, options: Asking) -> Verdict? {

@@ -2,7 +2,7 @@
 import cli
 import file_changes
 import io
-import ./columns
+import ./formats
 import ./indexer { Indexer, Summary }
 import ./mistakes { Mistake }
 import ./pages
@@ -54,7 +54,7 @@ fn would_lose_work(path: Path) -> Bool {
   stat = io.stat(path) else return false
   stat.kind is :file
     and stat.size > 0
-    and io.open(path).read_exact(0, columns.signature.size) != columns.signature.bytes
+    and io.open(path).read_exact(0, formats.signature.size) != formats.signature.bytes
 }
 
 // A pipe can't be. Nor, perhaps, can a file of size 0, since that's the size given for one whose

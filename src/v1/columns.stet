@@ -1,7 +1,7 @@
 // The index file: a set of *columns*, each a list of numbers that can be read one at a time. A
 // column's numbers all take as many bytes as its largest needs. All are little-endian.
 //
-//     8 bytes     "knows", a zero, the format's version and a line feed
+//     8 bytes     the first format's magic, from the module `formats`
 //     7 bytes     the size of all this, which the module `pages` then divides into pages
 //     15 each     for each column, where it starts (7), how many numbers it has (7), their width (1)
 //     the rest    the columns
@@ -9,6 +9,7 @@ must only panic explicitly
 
 import io
 import ../damage { Damaged }
+import ../formats { Format, NotAnIndex, magic_size }
 import ./pages { Pages }
 
 pub type Column =
@@ -44,15 +45,10 @@ pub table Strings | starts: Column     | bytes: Column {
   snapshots       | :snapshot_starts   | :snapshots
 }
 
-// The file isn't an index, or is one in another version of the format.
-pub data NotAnIndex {}
-
-const magic = "knows\u{0}\u{1}\n"
-
 // Seven bytes hold any size or position.
 const max_width = 7
 const entry_size = 2 * max_width + 1
-const entries_start = magic.size + max_width
+const entries_start = magic_size + max_width
 const header_size = entries_start + Column.all.size * entry_size
 
 type Width = Int where 1 <= it <= max_width
@@ -88,7 +84,7 @@ pub fn Writer.add_strings(edit self, strings: Strings, items: [[u8]]) {
 
 // Returns the file's contents, for `pages.write`.
 pub fn Writer.finish(take self) -> List<u8> {
-  var header = copy magic.bytes
+  var header = copy Format.first.magic.bytes
   put_number(edit header, @contents.size, max_width)
   for entry in @entries {
     put_number(edit header, entry.start, max_width)
@@ -116,10 +112,10 @@ pub type Reader { pages: Pages, entries: [Entry; Column.all.size] }
   claim every entry in @entries { entry.start + entry.count * entry.width <= @pages.size }
 
 pub fn Reader.open(take file: io.File) -> Reader {
-  if file.read_exact(0, magic.size) != magic.bytes { fail NotAnIndex {} }
+  if formats.of_file(file) is not :first { fail NotAnIndex {} }
 
   var pages = Pages.open(file), entries = [Entry {}; Column.all.size]
-  if to_number(pages.read(magic.size, max_width)) != pages.size { fail Damaged {} }
+  if to_number(pages.read(magic_size, max_width)) != pages.size { fail Damaged {} }
 
   for column in 0..entries.size {
     bytes = pages.read(entries_start + column * entry_size, entry_size)
