@@ -1,8 +1,8 @@
 import ./model { Model, random_story }
+import ./plain/analysis as plain_analysis
+import ./plain/flow as plain_flow
+import ./plain/story as plain_story
 import ./story
-import ./v1/analysis as plain_analysis
-import ./v1/flow as plain_flow
-import ./v1/story as plain_story
 
 // Checks each heading's delta against the plain analysis, and each reveal against the model.
 fn check_against(model: Model) {

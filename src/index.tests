@@ -1,10 +1,10 @@
 import system { FakeDisk }
+import ./formats
 import ./indexes { file_of, index_of, open }
 import ./model { Model, random_story }
 import ./pages
 import ./playing { Step }
 import ./report
-import ./formats
 
 with Fs, Disk, FileInfo, FileControl = FakeDisk.new()
 

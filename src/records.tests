@@ -1,7 +1,7 @@
 import ./model { random_story }
+import ./plain/indexer as plain_indexer
+import ./plain/story as plain_story
 import ./story
-import ./v1/indexer as plain_indexer
-import ./v1/story as plain_story
 
 // Counts the deltas that a lookup reads, if it starts at `start` and finds its fact in none.
 fn chain_length(bases: [Int], chosen: [Int], start: Int) -> Int {

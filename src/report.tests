@@ -2,11 +2,11 @@ import io
 import system { FakeDisk }
 import ./indexes { index_of }
 import ./model { random_story }
+import ./plain/indexer as plain_indexer
+import ./plain/story as plain_story
+import ./plain/writer as plain_writer
 import ./v1/index as plain_index
-import ./v1/indexer as plain_indexer
-import ./v1/pages as plain_pages
 import ./v1/report as plain_report
-import ./v1/story as plain_story
 
 with Fs, Disk, FileInfo, FileControl = FakeDisk.new()
 
@@ -14,7 +14,7 @@ const miller: [u8] = embed "../examples/miller.story"
 
 fn plain_index_of(source: [u8]) -> plain_index.Index {
   built = plain_indexer.build(plain_story.parse(source), 3)
-  io.save_with("plain", add => plain_pages.write(built.contents, bytes => add(bytes)))
+  io.save_with("plain", add => plain_writer.write_pages(built.contents, bytes => add(bytes)))
   plain_index.Index.open("plain")
 }
 

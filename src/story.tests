@@ -1,7 +1,7 @@
 import random
 import unicode
 import ./model { random_story }
-import ./v1/story as plain
+import ./plain/story as plain
 
 test "scenes, choices and reveals are numbered in the order of the text" {
   (story, outline) = parse("""

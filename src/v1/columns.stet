@@ -1,5 +1,6 @@
-// The index file: a set of *columns*, each a list of numbers that can be read one at a time. A
-// column's numbers all take as many bytes as its largest needs. All are little-endian.
+// The file of an index in the first format: a set of *columns*, each a list of numbers that can be
+// read one at a time. A column's numbers all take as many bytes as its largest needs. All are
+// little-endian.
 //
 //     8 bytes     the first format's magic, from the module `formats`
 //     7 bytes     the size of all this, which the module `pages` then divides into pages
@@ -9,7 +10,7 @@ must only panic explicitly
 
 import io
 import ../damage { Damaged }
-import ../formats { Format, NotAnIndex, magic_size }
+import ../formats { NotAnIndex, magic_size }
 import ./pages { Pages }
 
 pub type Column =
@@ -46,61 +47,13 @@ pub table Strings | starts: Column     | bytes: Column {
 }
 
 // Seven bytes hold any size or position.
-const max_width = 7
-const entry_size = 2 * max_width + 1
-const entries_start = magic_size + max_width
-const header_size = entries_start + Column.all.size * entry_size
+pub const max_width = 7
+pub const entry_size = 2 * max_width + 1
+pub const entries_start = magic_size + max_width
 
-type Width = Int where 1 <= it <= max_width
+pub type Width = Int where 1 <= it <= max_width
 
-data Entry { start: Size = 0, count: Size = 0, width: Width = 1 }
-
-// Columns can be added in any order. One that isn't added is empty.
-pub type Writer {
-  contents: List<u8> = [0; header_size],
-  entries: [Entry; Column.all.size] = [Entry {}; Column.all.size],
-}
-
-pub fn Writer.new() -> Writer { Writer {} }
-
-pub fn Writer.add_numbers(edit self, column: Column, numbers: [Int]) {
-  largest = u64.of(numbers.max() else 0) else panic("a column has no negative numbers")
-  width = Width.of(max(largest.bit_width().ceil_div(8), 1)) else panic("a number fits in 7 bytes")
-  @entries[Int(column)] = Entry { start: @contents.size, count: numbers.size, width }
-  for number in numbers { put_number(edit @contents, number, width) }
-}
-
-pub fn Writer.add_strings(edit self, strings: Strings, items: [[u8]]) {
-  start = @contents.size
-  var starts: List<Int> = [0]
-  for item in items {
-    @contents.extend(item)
-    starts.push(@contents.size - start)
-  }
-
-  @entries[Int(strings.bytes)] = Entry { start, count: @contents.size - start }
-  @add_numbers(strings.starts, starts)
-}
-
-// Returns the file's contents, for `pages.write`.
-pub fn Writer.finish(take self) -> List<u8> {
-  var header = copy Format.first.magic.bytes
-  put_number(edit header, @contents.size, max_width)
-  for entry in @entries {
-    put_number(edit header, entry.start, max_width)
-    put_number(edit header, entry.count, max_width)
-    put_number(edit header, entry.width, 1)
-  }
-
-  if header.size > @contents.size { panic("room was left for the header") }
-  @contents[..header.size].copy_from(header)
-  @contents
-}
-
-inline fn put_number(edit bytes: List<u8>, number: Int, width: Width) {
-  word = u64.of(number) else panic("a column has no negative numbers")
-  bytes.extend(word.le_bytes()[..width])
-}
+pub data Entry { start: Size = 0, count: Size = 0, width: Width = 1 }
 
 fn to_number(bytes: [u8]) -> Size {
   Size.of(bytes.load_le64_padded()) else panic("a number has at most 7 bytes")

@@ -1,11 +1,11 @@
 import system { FakeDisk }
-import ./pages
+import ../plain/writer { Writer, header_size, write_pages }
 
 with Fs, Disk, FileInfo, FileControl = FakeDisk.new()
 
 fn open(contents: [u8]) -> Reader {
   var file = List<u8>()
-  pages.write(contents, bytes => file.extend(bytes))
+  write_pages(contents, bytes => file.extend(bytes))
   Fs.files["index"] = file
   Reader.open(io.open("index"))
 }

@@ -1,13 +1,13 @@
 // Answers from an index in the first format, which earlier versions of `knows` wrote.
 //
-// This folder has the whole first design. Its indexer is no longer part of the program, and is kept
-// as the plain version that tests compare the fast one with.
+// This folder is part of the program, and only reads that format. Tests make such indexes with the
+// plain design in src/plain, and compare these answers with those from the current format.
 import io
+import ./index { Index }
 import ../printing
 import ../refusals
-import ../verdicts { Verdict }
-import ./index { Index }
 import ./report
+import ../verdicts { Verdict }
 
 pub fn ask(path: Path, reference: Str, name: Str, with_routes: Bool) -> Verdict? {
   var index = Index.open(path)

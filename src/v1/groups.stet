@@ -5,7 +5,8 @@
 pub type Groups { pub readonly starts: List<Int>, pub readonly items: List<Int> }
   where starts.size > 0
 
-// Groups (key, item) pairs by a counting sort. Each key's items keep their order.
+// Groups (key, item) pairs by a counting sort. Each key's items keep their order. Only src/plain
+// and tests call this, but no other module can build a `Groups`.
 pub fn Groups.of_pairs(key_count: Size, pairs: [(Int, Int)]) -> Groups {
   var starts = List.filled(key_count + 1, 0), items = List.filled(pairs.size, 0)
   for (key, _) in pairs { starts[key] += 1 }

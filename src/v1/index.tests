@@ -1,14 +1,14 @@
 import system { FakeDisk }
-import ./indexer
 import ../model { Model, random_story }
-import ./pages
-import ./story
+import ../plain/indexer
+import ../plain/story
+import ../plain/writer { write_pages }
 
 with Fs, Disk, FileInfo, FileControl = FakeDisk.new()
 
 fn open(contents: [u8]) -> Index {
   var file = List<u8>()
-  pages.write(contents, bytes => file.extend(bytes))
+  write_pages(contents, bytes => file.extend(bytes))
   Fs.files["index"] = file
   Index.open("index")
 }

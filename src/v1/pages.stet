@@ -12,16 +12,7 @@ import ../steady
 
 const page_size = 4096
 const checksum_size = 4
-const room_per_page = page_size - checksum_size
-
-// Passes the file's bytes to `add`.
-pub fn write<E>(contents: [u8], add: fn([u8]) fails E) {
-  for number in 0..contents.size.ceil_div(room_per_page) {
-    page = contents[number * room_per_page..].first_items(room_per_page)
-    add(page)
-    add(checksum(number, page).le_bytes())
-  }
-}
+pub const room_per_page = page_size - checksum_size
 
 // `size` counts the contents alone.
 pub type Pages { file: steady.File, pub readonly size: Size, checked: Map<Int, List<u8>> = Map() }
@@ -69,4 +60,4 @@ fn load(file: steady.File, contents_size: Size, number: Int) -> List<u8> {
   page
 }
 
-fn checksum(page_number: Int, page: [u8]) -> u32 { crc.crc32c(u32.wrap(page_number), page) }
+pub fn checksum(page_number: Int, page: [u8]) -> u32 { crc.crc32c(u32.wrap(page_number), page) }

@@ -1,5 +1,6 @@
 import random
 import system { FakeDisk }
+import ../plain/writer { write_pages }
 
 with Fs, Disk, FileInfo, FileControl = FakeDisk.new()
 
@@ -10,7 +11,7 @@ fn noise(size: Size) -> List<u8> {
 
 fn paged(contents: [u8]) -> List<u8> {
   var file = List<u8>()
-  write(contents, bytes => file.extend(bytes))
+  write_pages(contents, bytes => file.extend(bytes))
   file
 }
 

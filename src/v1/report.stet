@@ -1,8 +1,6 @@
-// Words the program's answers.
+// Words the answers from an index in the first format.
 import printf
 import ./index { Changes, Index, Line, Step }
-import ./indexer { Built }
-import ./story { Story }
 import ../verdicts { Verdict }
 
 const number_width = 6
@@ -10,20 +8,6 @@ const label_width = 12
 const text_column = number_width + 2 + label_width + 2
 
 const unreachable = "unreachable: no route leads to this line"
-
-pub fn summary(story: Story, built: Built) -> Text {
-  lines = story.lines.size.with_noun("line", "lines")
-  scenes = story.scene_names.size.with_noun("scene", "scenes")
-  facts = story.fact_names.size.with_noun("fact", "facts")
-  changes = built.delta_bytes.with_noun("byte", "bytes")
-  snapshots = built.snapshot_count.with_noun("snapshot", "snapshots")
-  snapshot_bytes = built.snapshot_bytes.with_noun("byte", "bytes")
-  """
-    {lines} ({built.unreachable_lines.with_commas()} unreachable), {scenes}, {facts}
-    {changes} of changes, and {snapshot_bytes} in {snapshots}
-
-    """
-}
 
 // The first word is the verdict, for scripts. `verdict` is none if the line is unreachable.
 pub fn answer(line: Line, fact: Str, verdict: Verdict?) -> Text {

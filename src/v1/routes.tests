@@ -1,4 +1,4 @@
-import ./graphs { random_graph }
+import ../plain/graphs { random_graph }
 
 // Counts the passages of a shortest route, by trying all routes of each length in turn.
 fn shortest_size(exits: Groups, goal: Goal) -> Int? {

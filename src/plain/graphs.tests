@@ -1,6 +1,6 @@
 // Graphs for tests, and a slow, plain way to ask about them.
 import random
-import ./groups { Groups }
+import ../v1/groups { Groups }
 
 // Most edges are short, which gives deep trees of dominators, and loops with several ways in.
 pub fn random_graph(seed: Int) -> Groups {

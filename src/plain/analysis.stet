@@ -4,7 +4,7 @@
 // The whole table of passages and facts is never in memory. Facts are taken in batches of 512, so
 // that a set of them fills one cache line, and each batch takes one sweep through the story.
 import ./flow { Flow }
-import ./groups { Groups }
+import ../v1/groups { Groups }
 import ../verdicts { DeltaWriter, Run }
 
 const set_words = 8

@@ -1,4 +1,5 @@
-// Reads a story's text into a graph.
+// Reads a story's text into a graph, for tests to compare the real parser with. It has all of
+// today's rules, including checks and refusals that came after the first format.
 //
 //     == mill                    a scene's heading. The first scene is the opening
 //     The wheel has stopped.     prose
@@ -12,8 +13,8 @@
 // knows the same at every line of a passage. Lines, passages, scenes and facts are all numbered
 // from 0, in the order of the text, and passage 0 is the opening.
 import unicode
-import ./groups { Groups }
 import ../mistakes
+import ../v1/groups { Groups }
 
 // `number` is the line's place in the file, from 1, as an editor shows it.
 pub data Line { number: Int, text: Str }

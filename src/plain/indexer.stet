@@ -1,18 +1,17 @@
-// Makes a story's index. The module `index` reads it.
+// Makes a story's index in the first format, which src/v1 reads.
+//
+// This folder is the *plain design*, and only tests use it. It's slow and simple, so they compare
+// the program with it, and it has to stay apart from the code that it checks. It began as the first
+// indexer, but its parser is kept up to date with today's rules.
 import ./analysis
-import ./columns { Column, Strings, Writer }
 import ./flow { Flow }
 import ./records { Records }
 import ./story { Story }
+import ../v1/columns { Column, Strings }
+import ./writer { Writer }
 
-// `contents` is for `pages.write`, and the rest is for the person who asked.
-pub data Built {
-  contents: List<u8>,
-  unreachable_lines: Int,
-  delta_bytes: Int,
-  snapshot_count: Int,
-  snapshot_bytes: Int,
-}
+// `contents` is for `writer.write_pages`, and the rest says how much was stored.
+pub data Built { contents: List<u8>, delta_bytes: Int, snapshot_count: Int, snapshot_bytes: Int }
 
 // No lookup in the index will read more than `max_deltas` deltas.
 pub fn build(story: Story, max_deltas: Size) -> Built {
@@ -28,7 +27,6 @@ pub fn build(story: Story, max_deltas: Size) -> Built {
   writer.add_strings(:snapshots, snapshots.map(snapshot => snapshot[..]))
   Built {
     contents: writer.finish(),
-    unreachable_lines: count_unreachable_lines(story, flow),
     delta_bytes: records.deltas.sum(delta => delta.size),
     snapshot_count: snapshots.count(snapshot => not snapshot.is_empty()),
     snapshot_bytes: snapshots.sum(snapshot => snapshot.size),
@@ -75,13 +73,4 @@ fn add_records(edit writer: Writer, flow: Flow, records: Records) {
 
   writer.add_numbers(:record_bases, records.bases)
   writer.add_strings(:deltas, records.deltas.map(delta => delta[..]))
-}
-
-fn count_unreachable_lines(story: Story, flow: Flow) -> Int {
-  var count = 0
-  for passage, start in story.passage_starts {
-    if flow.places[passage] is none { count += story.passage_end(passage) - start }
-  }
-
-  count
 }

@@ -1,6 +1,6 @@
 // Finds each node's dominator: the last node that every route to it has to pass. Routes start at
 // node 0. Nothing here recurses, since a story can be a million passages deep.
-import ./groups { Groups }
+import ../v1/groups { Groups }
 
 // A depth-first search. It gives each node that it reaches a *rank*, in the order that it enters
 // them, and everything else here is in terms of ranks.

@@ -5,7 +5,7 @@
 // consecutive, no edge leads back to an earlier region, and a dominator comes before all that it
 // dominates. So the opening has place 0.
 import ./dominators { Search, search }
-import ./groups { Groups }
+import ../v1/groups { Groups }
 
 pub data Flow {
   passages: List<Int>,       // the passage at each place
