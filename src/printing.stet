@@ -3,8 +3,8 @@ must only panic explicitly
 
 import io
 
-// This is a little less than a pipe holds.
-const piece_size = 60 * 1024
+// How much to print at once. This is a little less than a pipe holds.
+pub const piece_size = 60 * 1024
 
 // A single large write would make the pipe grow to fit it, so that a reader who stops early, as
 // `head` does, would only sometimes be noticed.

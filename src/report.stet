@@ -1,4 +1,5 @@
-// Words the program's answers. Each is checked to be UTF-8, as its parts come from a file.
+// Words the program's answers. One whose parts come from an index file is tested to be UTF-8. What
+// `failures` prints isn't, since it has the name of the story's file byte for byte.
 must only panic explicitly
 
 part proofs/report
@@ -10,6 +11,7 @@ import ./index { Index }
 import ./indexer { Summary }
 import ./output
 import ./playing { Detail, Routes, Spot, Step }
+import ./printing
 import ./script { Line }
 import ./verdicts { Run, Verdict }
 
@@ -46,23 +48,35 @@ pub fn answer(edit index: Index, line: Line, fact: Str, verdict: Verdict?) -> Te
   var quoter = Quoter {}
   quoter.add(edit out, edit index, line)
   out.push('\n')
-  checked(out)
+  as_text(out)
 }
 
 // Shows the route that misses a fact and the one that reveals it. A missing route has no text.
 pub fn routes(edit index: Index, found: Routes, fact: Str) -> [Text; 2] {
   var quoter = Quoter {}
-  list_routes(edit index, edit quoter, found, fact)
+  list_routes(edit index, edit quoter, found, fact, with_titles: true)
 }
 
-simd fn list_routes(edit index: Index, edit quoter: Quoter, found: Routes, fact: Str) -> [Text; 2] {
+simd fn list_routes(
+  edit index: Index,
+  edit quoter: Quoter,
+  found: Routes,
+  fact: Str,
+  with_titles: Bool,
+) -> [Text; 2] {
   claim if succeeds {
-    is_listing(result[0], "misses", found.missing, fact, quoter.made)
-      and is_listing(result[1], "reveals", found.revealing, fact, quoter.made)
+    is_listing(result[0], title_of("misses", with_titles), found.missing, fact, quoter.made)
+      and is_listing(
+        result[1],
+        title_of("reveals", with_titles),
+        found.revealing,
+        fact,
+        quoter.made,
+      )
   }
 
-  var missing = Listing.new(found.missing, "misses")
-  var revealing = Listing.new(found.revealing, "reveals")
+  var missing = Listing.new(found.missing, "misses", with_titles)
+  var revealing = Listing.new(found.revealing, "reveals", with_titles)
 
   // Both routes mostly run down the story's text and share their lines, so listing them side by
   // side reads that text once.
@@ -82,15 +96,20 @@ simd fn list_routes(edit index: Index, edit quoter: Quoter, found: Routes, fact:
     quoter.add(edit quoted, edit index, line)
     missing.add_if_next(spot, quoted, fact)
     revealing.add_if_next(spot, quoted, fact)
-    proof listing_a_step(was_missing, missing, "misses", found.missing, fact, earlier, Quote {
-      spot,
-      text: quoted,
-    })
+    proof listing_a_step(
+      was_missing,
+      missing,
+      title_of("misses", with_titles),
+      found.missing,
+      fact,
+      earlier,
+      Quote { spot, text: quoted },
+    )
 
     proof listing_a_step(
       was_revealing,
       revealing,
-      "reveals",
+      title_of("reveals", with_titles),
       found.revealing,
       fact,
       earlier,
@@ -98,7 +117,7 @@ simd fn list_routes(edit index: Index, edit quoter: Quoter, found: Routes, fact:
     )
   }
 
-  [checked(missing.text), checked(revealing.text)]
+  [as_text(missing.text), as_text(revealing.text)]
 }
 
 // How a `Quoter` showed a line.
@@ -106,12 +125,13 @@ spec data Quote { spot: Spot, text: List<u8> }
 
 spec data Quotes { all: List<Quote> }
 
-// The text has each of a route's steps once, in order, as it was quoted, and nothing else.
-spec fn is_listing(text: [u8], verb: Str, steps: [Step], fact: Str, made: Quotes) -> Bool {
+// Below its title, the text has each of a route's steps once, in order, as it was quoted, and
+// nothing else.
+spec fn is_listing(text: [u8], title: [u8], steps: [Step], fact: Str, made: Quotes) -> Bool {
   any quotes: Quotes {
     quotes.all.size == steps.size
       and are_quotes(quotes.all, steps, made)
-      and text == listed(verb, steps, quotes.all, fact)
+      and text == listed(title, steps, quotes.all, fact)
   }
 }
 
@@ -119,14 +139,18 @@ spec fn are_quotes(quotes: [Quote], steps: [Step], made: Quotes) -> Bool {
   every at, quote in quotes { made.all.has(quote) and steps.get(at)?.spot == quote.spot }
 }
 
-spec fn listed(verb: Str, steps: [Step], quotes: [Quote], fact: Str) -> [u8] {
+spec fn listed(title: [u8], steps: [Step], quotes: [Quote], fact: Str) -> [u8] {
   decreases quotes.size
 
   if steps.size == 0 { return [] }
-  last = quotes.last() else return "\nA route that ".bytes + verb.bytes + " it:\n".bytes
-  listed(verb, steps, quotes[..quotes.size - 1], fact)
+  last = quotes.last() else return title
+  listed(title, steps, quotes[..quotes.size - 1], fact)
     + last.text
     + ending(steps.get(quotes.size - 1)?.reveals == true, fact)
+}
+
+spec fn title_of(verb: Str, is_shown: Bool) -> [u8] {
+  if is_shown { "\nA route that ".bytes + verb.bytes + " it:\n".bytes } else { [] }
 }
 
 spec fn ending(reveals: Bool, fact: Str) -> [u8] {
@@ -136,12 +160,12 @@ spec fn ending(reveals: Bool, fact: Str) -> [u8] {
 // A route's text so far, and the steps that are left.
 type Listing { text: List<u8>, rest: [Step], quotes: ProofOnly<Quotes> }
 
-fn Listing.new(steps: [Step], verb: Str) -> Listing {
+fn Listing.new(steps: [Step], verb: Str, with_title: Bool) -> Listing {
   from steps
 
   var text = List<u8>()
   text.reserve(steps.size * 128)
-  if not steps.is_empty() { text.extend("\nA route that {verb} it:\n") }
+  if with_title and not steps.is_empty() { text.extend("\nA route that {verb} it:\n") }
   Listing { text, rest: steps, quotes: proof_only(Quotes { all: [] }) }
 }
 
@@ -158,8 +182,8 @@ inline fn Listing.add_if_next(edit self, spot: Spot, quoted: [u8], fact: Str) {
   @quotes = proof_only(Quotes { all: @quotes.all + [Quote { spot, text: quoted }] })
 }
 
-// Says what's wrong with each check that didn't pass. The story's name is printed byte for byte, so
-// this is the one answer that may not be UTF-8. `route_detail` is none if no route is to be shown.
+// Says what's wrong with each check that didn't pass. `route_detail` is none if no route is to be
+// shown.
 pub fn failures<E>(
   edit index: Index,
   story_name: [u8],
@@ -185,7 +209,7 @@ pub fn failures<E>(
       out.extend("the line is unreachable\n")
     }
 
-    if out.size >= print_size { print(out.take()) }
+    if out.size >= printing.piece_size { print(out.take()) }
   }
 
   print(out)
@@ -205,8 +229,12 @@ fn add_route_against(
     :impossible => Routes { revealing: both.revealing }
   }
 
-  text = routes(edit index, against, fact).join("")
-  out.extend(text.cut_text(":\n").1 else panic("a check that fails has a route against it"))
+  if against == Routes {} { panic("a check that fails has a route against it") }
+
+  var quoter = Quoter {}
+  for rows in list_routes(edit index, edit quoter, against, fact, with_titles: false) {
+    out.extend(rows)
+  }
 }
 
 pub fn tally(check_count: Size, all: [Failure]) -> Text {
@@ -224,7 +252,7 @@ pub fn facts<E>(edit index: Index, line: Line, print: fn([u8]) fails E) {
   index.columns.load_all(:fact_names)
 
   var out = List<u8>()
-  out.reserve(print_size + 1024)
+  out.reserve(printing.piece_size + 1024)
   for wanted in reverse Verdict.all {
     label = wanted.name.pad_end(16)
     for fact, verdict in verdicts {
@@ -233,14 +261,12 @@ pub fn facts<E>(edit index: Index, line: Line, print: fn([u8]) fails E) {
       output.add_first(edit out, label, 12, 16)
       index.columns.copy_name(:fact_names, fact, edit out)
       out.push('\n')
-      if out.size >= print_size { flush(edit out, print) }
+      if out.size >= printing.piece_size { flush(edit out, print) }
     }
   }
 
   flush(edit out, print)
 }
-
-const print_size = 60 * 1024
 
 fn flush<E>(edit out: List<u8>, print: fn([u8]) fails E) {
   print(out.utf8() else fail Damaged {})
@@ -264,7 +290,7 @@ pub simd fn lines<E>(edit index: Index, print: fn([u8]) fails E) {
         record += 1
       }
 
-      if out.size >= print_size { flush(edit out, print) }
+      if out.size >= printing.piece_size { flush(edit out, print) }
       if line.position + 1 >= size { break }
       line = script.next(edit index.columns, line)
     }
@@ -367,4 +393,4 @@ fn add_text(edit out: List<u8>, edit index: Index, line: Line) {
   })
 }
 
-fn checked(take bytes: List<u8>) -> Text { bytes.into_text() else fail Damaged {} }
+fn as_text(take bytes: List<u8>) -> Text { bytes.into_text() else fail Damaged {} }

@@ -2,11 +2,11 @@ part of report
 
 // What a listing has, partway through its route.
 
-spec fn Listing.is_of(self, verb: Str, steps: [Step], fact: Str, made: Quotes) -> Bool {
+spec fn Listing.is_of(self, title: [u8], steps: [Step], fact: Str, made: Quotes) -> Bool {
   @quotes.all.size <= steps.size
     and @rest == steps[@quotes.all.size..]
     and are_quotes(@quotes.all, steps, made)
-    and @text == listed(verb, steps, @quotes.all, fact)
+    and @text == listed(title, steps, @quotes.all, fact)
 }
 
 // What `add_if_next` does.
@@ -23,12 +23,12 @@ spec fn Listing.becomes(self, after: Listing, quote: Quote, fact: Str) -> Bool {
 proof fn listing_a_step(
   before: Listing,
   after: Listing,
-  verb: Str,
+  title: [u8],
   steps: [Step],
   fact: Str,
   made: Quotes,
   quote: Quote,
 ) {
-  require before.is_of(verb, steps, fact, made) and before.becomes(after, quote, fact)
-  claim after.is_of(verb, steps, fact, Quotes { all: made.all + [quote] })
+  require before.is_of(title, steps, fact, made) and before.becomes(after, quote, fact)
+  claim after.is_of(title, steps, fact, Quotes { all: made.all + [quote] })
 }
