@@ -36,11 +36,11 @@ pub type Column =
   | scene_slots  // a hash table of 1 more than each scene, as the module `names` lays it out
   // Choices
   | choice_targets
-  // Marks, in the order of the text
-  | mark_scenes
-  | mark_positions
-  | mark_offsets
-  | mark_numbers
+  // Waypoints, in the order of the text
+  | waypoint_scenes
+  | waypoint_positions
+  | waypoint_offsets
+  | waypoint_numbers
   // Facts
   | fact_name_starts
   | fact_name_sizes

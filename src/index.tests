@@ -79,7 +79,7 @@ test "a line stores just what differs from its dominator" (seed: Int) {
 }
 
 test "every line is found by its number, and by its scene" (seed: Int, indent: u8) {
-  // Indenting the lines gives the scenes marks, and makes some lines longer than a page.
+  // Indenting the lines gives the scenes waypoints, and makes some lines longer than a page.
   model = random_story(seed)
   var index = index_of(model.source().replace("\n", "\n" + "     ".repeat(indent)))
   var scene = "", position: Size = 0

@@ -119,10 +119,10 @@ fn add_outline<E>(edit writer: Writer, take outline: Outline, out: fn([u8]) fail
   add_each(edit writer, :bytes_to_choices, headings, heading => heading.bytes_to_choices, out)
   add_each(edit writer, :numbers_to_choices, headings, heading => heading.numbers_to_choices, out)
 
-  add_each(edit writer, :mark_scenes, outline.marks, mark => mark.scene, out)
-  add_each(edit writer, :mark_positions, outline.marks, mark => mark.position, out)
-  add_each(edit writer, :mark_offsets, outline.marks, mark => mark.offset, out)
-  add_each(edit writer, :mark_numbers, outline.marks, mark => mark.number, out)
+  add_each(edit writer, :waypoint_scenes, outline.waypoints, waypoint => waypoint.scene, out)
+  add_each(edit writer, :waypoint_positions, outline.waypoints, waypoint => waypoint.position, out)
+  add_each(edit writer, :waypoint_offsets, outline.waypoints, waypoint => waypoint.offset, out)
+  add_each(edit writer, :waypoint_numbers, outline.waypoints, waypoint => waypoint.number, out)
 
   // A free slot has entry 0, so looking the entries up in this list needs no branch.
   outline.named_scenes.insert(0, 0)

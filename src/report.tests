@@ -90,7 +90,7 @@ fn all_answers(source: Str) -> Text {
 }
 
 test "a story's checks change no answer, any more than blank lines would" (seed: Int, indent: u8) {
-  // Indenting gives the scenes marks, and a CR takes a line the slower way.
+  // Indenting gives the scenes waypoints, and a CR takes a line the slower way.
   (written, _) = random_story(seed).source_with_checks(seed)
   source = written.replace("\n", each("\n", "\r\n") + "  ".repeat(indent)).replace("Prose.", "?!")
   blanked = source.split('\n')

@@ -1,5 +1,5 @@
 // Finds lines in the copy of the story's text that an index has. Only headings, first choices and
-// marks have their places saved, so any other line is found by reading on from the nearest one
+// waypoints have their places saved, so any other line is found by reading on from the nearest one
 // above it.
 must only panic explicitly
 
@@ -7,7 +7,7 @@ import masks
 import ./columns { Reader }
 import ./damage { Damaged }
 import ./line_kinds { Dialect }
-import ./story { Mark, mark_spacing }
+import ./story { Waypoint, waypoint_spacing }
 import ./syntax
 
 // `position` counts from the scene's heading, which has 0, and `number` is as an editor shows it.
@@ -26,9 +26,9 @@ pub inline fn heading(edit columns: Reader, scene: Size) -> Line {
   line_from(edit columns, start)
 }
 
-inline fn heading_start(edit columns: Reader, scene: Size) -> Mark {
+inline fn heading_start(edit columns: Reader, scene: Size) -> Waypoint {
   offset = columns.number(:scene_offsets, scene)
-  Mark { scene, position: 0, offset, number: columns.number(:scene_numbers, scene) }
+  Waypoint { scene, position: 0, offset, number: columns.number(:scene_numbers, scene) }
 }
 
 // Counts a scene's lines.
@@ -43,22 +43,24 @@ pub simd fn line_at(edit columns: Reader, scene: Size, position: Size) -> Line {
   claim if succeeds { result.scene == scene and result.position == position }
 
   var start = heading_start(edit columns, scene)
-  may_have_marks = is_long(edit columns, start)
+  may_have_waypoints = is_long(edit columns, start)
   body_size = columns.number(:body_sizes, scene)
   bytes = if position >= body_size { columns.number(:bytes_to_choices, scene) } else { 0 }
   if bytes > 0 {
     number = start.number + columns.number(:numbers_to_choices, scene)
-    start = Mark { scene, position: body_size, offset: start.offset + bytes, number }
+    start = Waypoint { scene, position: body_size, offset: start.offset + bytes, number }
   }
 
-  if may_have_marks and start.position < position {
+  if may_have_waypoints and start.position < position {
     passed = columns.partition_point(
       0,
-      columns.count(:mark_scenes),
-      (edit it, mark) => (it.number(:mark_scenes, mark), it.number(:mark_positions, mark))
-        <= (scene, position),
+      columns.count(:waypoint_scenes),
+      (edit it, waypoint) => (
+        it.number(:waypoint_scenes, waypoint),
+        it.number(:waypoint_positions, waypoint),
+      ) <= (scene, position),
     )
-    start = later_mark(edit columns, passed, start)
+    start = later_waypoint(edit columns, passed, start)
   }
 
   var line = line_from(edit columns, start)
@@ -79,10 +81,10 @@ pub fn numbered(edit columns: Reader, number: Int) -> Line? {
   if is_long(edit columns, start) {
     passed = columns.partition_point(
       0,
-      columns.count(:mark_numbers),
-      (edit it, mark) => it.number(:mark_numbers, mark) <= number,
+      columns.count(:waypoint_numbers),
+      (edit it, waypoint) => it.number(:waypoint_numbers, waypoint) <= number,
     )
-    start = later_mark(edit columns, passed, start)
+    start = later_waypoint(edit columns, passed, start)
   }
 
   var line = line_from(edit columns, start)
@@ -93,7 +95,7 @@ pub fn numbered(edit columns: Reader, number: Int) -> Line? {
 
 // Returns the line after one that isn't its scene's last.
 pub inline fn next(edit columns: Reader, line: Line) -> Line {
-  line_from(edit columns, Mark {
+  line_from(edit columns, Waypoint {
     scene: line.scene,
     position: line.position + 1,
     offset: line.offset + line.size + 1,
@@ -101,8 +103,9 @@ pub inline fn next(edit columns: Reader, line: Line) -> Line {
   })
 }
 
-// Returns the first line at or after a mark, passing over any facts, checks, comments and blanks.
-inline fn line_from(edit columns: Reader, start: Mark) -> Line {
+// Returns the first line at or after a waypoint, passing over any facts, checks, comments and
+// blanks.
+inline fn line_from(edit columns: Reader, start: Waypoint) -> Line {
   scene = Size.of(start.scene) else fail Damaged {}
   position = Size.of(start.position) else fail Damaged {}
   var number = Size.of(start.number) else fail Damaged {}
@@ -178,8 +181,8 @@ pub inline fn is_printable(text: [u8]) -> Bool { text.skip(0, printable) == text
 
 const printable = ascii_set_where(byte => byte is ' '..='~')
 
-// Says whether a heading's scene may have marks.
-inline fn is_long(edit columns: Reader, heading: Mark) -> Bool {
+// Says whether a heading's scene may have waypoints.
+inline fn is_long(edit columns: Reader, heading: Waypoint) -> Bool {
   is_last = heading.scene + 1 == columns.count(:scene_offsets)
   end = if is_last {
     columns.count(:text)
@@ -187,16 +190,22 @@ inline fn is_long(edit columns: Reader, heading: Mark) -> Bool {
     columns.number(:scene_offsets, heading.scene + 1)
   }
 
-  end - heading.offset > mark_spacing
+  end - heading.offset > waypoint_spacing
 }
 
-// Returns the last of the first `count` marks, if that's further down the same scene than `start`.
-fn later_mark(edit columns: Reader, count: Size, start: Mark) -> Mark {
-  if count == 0 or columns.number(:mark_scenes, count - 1) != start.scene { return start }
+// Returns the last of the first `count` waypoints, if that's further down the same scene than
+// `start`.
+fn later_waypoint(edit columns: Reader, count: Size, start: Waypoint) -> Waypoint {
+  if count == 0 or columns.number(:waypoint_scenes, count - 1) != start.scene { return start }
 
-  position = columns.number(:mark_positions, count - 1)
+  position = columns.number(:waypoint_positions, count - 1)
   if position <= start.position { return start }
 
-  offset = columns.number(:mark_offsets, count - 1)
-  Mark { scene: start.scene, position, offset, number: columns.number(:mark_numbers, count - 1) }
+  offset = columns.number(:waypoint_offsets, count - 1)
+  Waypoint {
+    scene: start.scene,
+    position,
+    offset,
+    number: columns.number(:waypoint_numbers, count - 1),
+  }
 }

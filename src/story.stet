@@ -36,10 +36,10 @@ pub data Heading {
 pub data Reveal { position: u32, scene: u32, fact: u32 }
 
 // Where a line of a long scene is, so that a lookup doesn't have to read on from the heading.
-pub data Mark { scene: Int, position: Int, offset: Int, number: Int }
+pub data Waypoint { scene: Int, position: Int, offset: Int, number: Int }
 
-// Every line begins within this many bytes of a heading or a mark.
-pub const mark_spacing = 2048
+// Every line begins within this many bytes of a heading or a waypoint.
+pub const waypoint_spacing = 2048
 
 // What the analysis needs.
 pub data Story {
@@ -52,7 +52,7 @@ pub data Story {
 // What a lookup needs, to find a line or a name, and the lookups that the story itself asks for.
 pub data Outline {
   headings: List<Heading>,
-  marks: List<Mark>,
+  waypoints: List<Waypoint>,
   scene_names: Names,       // numbered by their first mention, which may be in a choice
   named_scenes: List<u32>,  // 1 more than the scene that has each of those names
   fact_names: Names,
@@ -158,7 +158,7 @@ pub type Parser {
   choice_starts: List<u32> = [],
   targets: List<u32> = [],  // names, since the scene may be further down
   reveals: List<Reveal> = [],
-  marks: List<Mark> = [],
+  waypoints: List<Waypoint> = [],
   scene_names: Names = Names.new(),
   named_scenes: List<u32> = [],    // 0 until the name's heading is found
   first_mentions: List<Int> = [],  // each name's line number
@@ -169,8 +169,8 @@ pub type Parser {
   is_in_body: Bool = false,
   choice_count: u32 = 0,  // including those that are still to be looked up
   reveal_count: u32 = 0,
-  next_mark: Int = 0,
-  plain_prose_until: Int = 0,  // prose before this offset is allowed, and needs no mark
+  next_waypoint: Int = 0,
+  plain_prose_until: Int = 0,  // prose before this offset is allowed, and needs no waypoint
 }
 
 pub fn Parser.new() -> Parser { Parser {} }
@@ -223,7 +223,7 @@ pub fn Parser.finish(take self) -> (Story, Outline) {
 
   outline = Outline {
     headings: @headings,
-    marks: @marks,
+    waypoints: @waypoints,
     scene_names: @scene_names,
     named_scenes: @named_scenes,
     fact_names: @fact_names,
@@ -378,8 +378,8 @@ inline fn Parser.add_heading(edit self, name: [u8], edit mentions: List<Mention>
   @choice_starts.push(@choice_count)
   (@scene_size, @size_at_comment) = (1, 0)
   @is_in_body = true
-  @next_mark = @offset + mark_spacing
-  @plain_prose_until = @next_mark
+  @next_waypoint = @offset + waypoint_spacing
+  @plain_prose_until = @next_waypoint
 }
 
 inline fn Parser.add_choice(edit self, name: [u8], edit mentions: List<Mention>) {
@@ -416,11 +416,11 @@ fn Parser.add_checks(edit self, wanted: Wanted, names: [u8]) {
 }
 
 inline fn Parser.count_line(edit self) {
-  if @offset >= @next_mark {
+  if @offset >= @next_waypoint {
     scene = @scenes.size - 1
-    @marks.push(Mark { scene, position: @scene_size, offset: @offset, number: @number })
-    @next_mark = @offset + mark_spacing
-    if @is_in_body { @plain_prose_until = @next_mark }
+    @waypoints.push(Waypoint { scene, position: @scene_size, offset: @offset, number: @number })
+    @next_waypoint = @offset + waypoint_spacing
+    if @is_in_body { @plain_prose_until = @next_waypoint }
   }
 
   @scene_size += 1

@@ -49,13 +49,14 @@ test "checks belong to the line above, count once there, and don't number the fa
   ]
 }
 
-test "a long scene has marks, which say where its lines are" {
+test "a long scene has waypoints, which say where its lines are" {
   source = "\u{feff}== a\n" + "Some prose.\n\n".repeat(400) + "-> a: Again\n".repeat(400)
   (_, outline) = parse(source)
-  expect outline.headings[0].offset == 3 and outline.marks.size == source.size / mark_spacing
-  for mark in outline.marks {
-    expect mark.number == 1 + count_breaks(source[..mark.offset])
-    expect mark.position == source[..mark.offset].lines().count(line => not line.is_empty())
+  expect outline.headings[0].offset == 3
+    and outline.waypoints.size == source.size / waypoint_spacing
+  for waypoint in outline.waypoints {
+    expect waypoint.number == 1 + count_breaks(source[..waypoint.offset])
+    expect waypoint.position == source[..waypoint.offset].lines().count(line => not line.is_empty())
   }
 }
 
