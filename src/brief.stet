@@ -27,7 +27,7 @@ spec fn Plot.leaves_out(self, route: [Step], at: Int) -> Bool {
 // this scene's choices does.
 spec fn Plot.decides_fact(self, route: [Step], at: Int) -> Bool {
   here = route.get(at) else return false
-  if has_mark(route) {
+  if has_reveal(route) {
     here.reveals and every other, step in route {
       if step.reveals { at <= other and @leads_one_way(step.spot) }
     }
@@ -55,7 +55,7 @@ pub fn Plot.brief(self, route: [Step]) -> List<Step> {
   claim result.filter(step => @is_fork(step.spot.scene))
     == route.filter(step => @is_fork(step.spot.scene))
   claim result.last() == route.last()
-  claim has_mark(result) == has_mark(route)
+  claim has_reveal(result) == has_reveal(route)
 
   shown_reveal = route.find_where(step => step.reveals and not @is_small_talk(step.spot))
     else route.find_where(step => step.reveals)
@@ -66,8 +66,8 @@ pub fn Plot.brief(self, route: [Step]) -> List<Step> {
     invariant kept.filter(it => @is_fork(it.spot.scene))
       == route[..at].filter(it => @is_fork(it.spot.scene))
     invariant if at == route.size { kept.last() == route.last() }
-    invariant if has_mark(kept) { has_mark(route) }
-    invariant if shown_reveal is some(shown) and shown < at { has_mark(kept) }
+    invariant if has_reveal(kept) { has_reveal(route) }
+    invariant if shown_reveal is some(shown) and shown < at { has_reveal(kept) }
 
     if at == route.size - 1
         or not @is_small_talk(step.spot)

@@ -5,7 +5,7 @@ import ./damage { Damaged }
 import ./groups { Groups }
 import ./routes { Graph, Search }
 import ./verdicts { Verdict }
-import ./walks { Hop, arrives, is_marked, is_walk, scene_before, takes_mark }
+import ./walks { Hop, arrives, is_tagged, is_walk, scene_before, takes_tag }
 
 // Which line is meant. `position` counts from the scene's heading, which has 0.
 pub data Spot { scene: Size, position: Size }
@@ -36,8 +36,9 @@ pub spec fn Plot.is_route(self, steps: [Step], goal: Spot, with_fact: Bool) -> B
     and with_fact == any step in steps { step.reveals }
 }
 
-// A step is marked just if it reveals the fact. The next is further down its scene, or if it's a
-// choice, in the scene that it leads to. No line between them is a choice, or reveals the fact.
+// A step says that it reveals the fact just if it does. The next is further down its scene, or if
+// it's a choice, in the scene that it leads to. No line between them is a choice, or reveals the
+// fact.
 spec fn Plot.can_follow(self, step: Step, next: Spot) -> Bool {
   Spot { scene, position } = step.spot
   if step.reveals != @reveals.has(step.spot) or not @has_line(step.spot) { return false }
@@ -119,8 +120,8 @@ pub fn Plot.routes(self, take passage_counts: List<u32>, goal: Spot, verdict: Ve
   // If the line's own scene reveals the fact above it, then every route does, by any way there.
   above = min(goal.position, @body_sizes[goal.scene])
   is_given = @reveals.any(spot => spot.scene == goal.scene and spot.position < above)
-  marks = if is_given { List.filled(@choices.items.size, false) } else { @revealing_choices() }
-  graph = Graph { choices: @choices, passage_counts, reveals: marks }
+  tags = if is_given { List.filled(@choices.items.size, false) } else { @revealing_choices() }
+  graph = Graph { choices: @choices, passage_counts, reveals: tags }
   proof routes_are_walks(self, graph.reveals, goal)
 
   var search = Search.new(graph), found = Routes {}
@@ -160,9 +161,9 @@ fn Plot.check_line(self, spot: Spot) -> Bool {
 // Says of each choice whether it or its scene's body reveals the fact.
 fn Plot.revealing_choices(self) -> List<Bool> {
   proved require @is_whole()
-  claim result.size == @choices.items.size and @is_marking(result, @reveals)
+  claim result.size == @choices.items.size and @is_tagging(result, @reveals)
 
-  var marks = List.filled(@choices.items.size, false)
+  var tags = List.filled(@choices.items.size, false)
   var last_body: Size? = none
   for done, spot in @reveals {
     invariant if last_body is some(scene) {
@@ -172,13 +173,13 @@ fn Plot.revealing_choices(self) -> List<Bool> {
     first = Int(@choices.starts[spot.scene])
     choice = spot.position - @body_sizes[spot.scene]
     if choice >= 0 {
-      marks[first + choice] = true
+      tags[first + choice] = true
     } else if replace(edit last_body, spot.scene) != spot.scene {
-      marks[first..@choices.starts[spot.scene + 1]].fill(true)
+      tags[first..@choices.starts[spot.scene + 1]].fill(true)
     }
   }
 
-  marks
+  tags
 }
 
 fn Plot.steps(self, hops: [Hop], goal: Spot) -> List<Step> {
@@ -189,7 +190,7 @@ fn Plot.steps(self, hops: [Hop], goal: Spot) -> List<Step> {
   steps.reserve(hops.size + 2)
   for done, hop in hops {
     invariant @leads_to(steps, scene_before(hops, done, goal.scene))
-    invariant has_mark(steps) == @is_learned(hops[..done])
+    invariant has_reveal(steps) == @is_learned(hops[..done])
 
     position = Int(@body_sizes[hop.scene]) + hop.choice - @choices.starts[hop.scene]
     spot = Spot { scene: hop.scene, position }
@@ -217,7 +218,7 @@ inline fn Plot.add_reveals(self, edit steps: List<Step>, here: [Spot], end: Spot
   proved require @is_whole() and @has_line(end)
   proved require is_scene_of(here, @reveals, end.scene) and @leads_to(steps, end.scene)
   claim @can_end_at(steps, end)
-  claim has_mark(steps) == (has_mark(old steps) or not @is_quiet(0, end))
+  claim has_reveal(steps) == (has_reveal(old steps) or not @is_quiet(0, end))
 
   opening = Spot { scene: 0, position: 0 }
   if steps.is_empty() and end != opening and here.first() != opening {
@@ -226,7 +227,7 @@ inline fn Plot.add_reveals(self, edit steps: List<Step>, here: [Spot], end: Spot
 
   above = min(end.position, @body_sizes[end.scene])
   spec entered = steps
-  prove has_mark(entered) == has_mark(old steps)
+  prove has_reveal(entered) == has_reveal(old steps)
   for done, spot in here {
     invariant @is_trail(steps)
     invariant if done == 0 {

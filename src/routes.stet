@@ -2,7 +2,7 @@
 part proofs/routes
 
 import ./groups { Groups }
-import ./walks { Bound, Hop, arrives, is_walk, takes_mark }
+import ./walks { Bound, Hop, arrives, is_walk, takes_tag }
 
 // A route's length counts its choices, and the passages of the scenes that it leaves.
 pub data Graph {
@@ -57,7 +57,7 @@ pub fn Search.find(edit self, graph: Graph, goal: u32, with_fact: Bool) -> List<
 
   // It only takes the story's choices, and passes the fact just if that was asked for.
   claim if result is some(route) {
-    is_walk(graph.choices, route, goal) and takes_mark(graph.reveals, route) == with_fact
+    is_walk(graph.choices, route, goal) and takes_tag(graph.reveals, route) == with_fact
   }
 
   state = state_of(goal, with_fact)
@@ -173,12 +173,12 @@ fn Search.trace_back(self, graph: Graph, last: u32) -> List<Hop> {
   proved require is_traceable(graph, @came_from, @depths)
   proved require last < @came_from.size and @came_from[last] != 0
   claim is_walk(graph.choices, result, last / 2)
-  claim takes_mark(graph.reveals, result) == (last % 2 == 1)
+  claim takes_tag(graph.reveals, result) == (last % 2 == 1)
 
   var route = List<Hop>(), state = last
   while state != 0 {
     invariant is_walk_back(graph, route, state / 2, last / 2)
-    invariant (state % 2 == 1 or takes_mark(graph.reveals, route)) == (last % 2 == 1)
+    invariant (state % 2 == 1 or takes_tag(graph.reveals, route)) == (last % 2 == 1)
     decreases @depths.of[state]
 
     before = @came_from[state] - 1

@@ -3,7 +3,7 @@
 import ./checks { Check }
 import ./story { Reveal, Story }
 import ./verdicts { Verdict }
-import ./walks { arrives, is_marked, is_reachable }
+import ./walks { arrives, is_tagged, is_reachable }
 
 // What a lookup should answer, which is none if no route reaches the line.
 pub spec fn answer(story: Story, scene: Int, position: Int, fact: Int) -> Verdict? {
@@ -48,11 +48,11 @@ pub spec fn is_revealed_above(story: Story, scene: Int, position: Int, fact: Int
   }
 }
 
-// Marks each choice that reveals a fact, or whose scene's body does.
+// Tags each choice that reveals a fact, or whose scene's body does.
 pub spec fn revealing(story: Story, fact: Int) -> [Bool] {
   opaque
 
-  claim every choice: Int { is_marked(result, choice) == reveals(story, choice, fact) }
+  claim every choice: Int { is_tagged(result, choice) == reveals(story, choice, fact) }
 
   range_list(0, story.choices.items.size).map(choice => reveals(story, choice, fact))
 }

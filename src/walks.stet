@@ -1,9 +1,8 @@
 // What the claims mean by a route through the scenes. Only `Hop` is part of the program.
 //
 // A *walk* starts at the opening, scene 0, and may repeat scenes and choices. A question about
-// every walk is put by
-// *marking* some choices, such as those that reveal a fact, and asking whether a walk can
-// arrive having taken one, or having taken none.
+// every walk is put by *tagging* some choices, such as those that reveal a fact, and asking whether
+// a walk can arrive having taken one, or having taken none.
 part proofs/walks
 
 import ./groups { Groups }
@@ -24,21 +23,21 @@ pub spec fn scene_before(hops: [Hop], position: Int, end: Int) -> Int {
   if 0 <= position < hops.size { hops[position].scene } else { end }
 }
 
-pub spec fn is_marked(marks: [Bool], choice: Int) -> Bool {
-  0 <= choice < marks.size and marks[choice]
+pub spec fn is_tagged(tags: [Bool], choice: Int) -> Bool {
+  0 <= choice < tags.size and tags[choice]
 }
 
-pub spec fn takes_mark(marks: [Bool], hops: [Hop]) -> Bool {
-  any hop in hops { is_marked(marks, hop.choice) }
+pub spec fn takes_tag(tags: [Bool], hops: [Hop]) -> Bool {
+  any hop in hops { is_tagged(tags, hop.choice) }
 }
 
-// Says whether some walk arrives at a scene having taken a marked choice, or else having taken
+// Says whether some walk arrives at a scene having taken a tagged choice, or else having taken
 // none.
-pub spec fn arrives(choices: Groups, marks: [Bool], scene: Int, with_mark: Bool) -> Bool {
+pub spec fn arrives(choices: Groups, tags: [Bool], scene: Int, with_tag: Bool) -> Bool {
   opaque
 
   any walk: Walk {
-    is_walk(choices, walk.hops, scene) and takes_mark(marks, walk.hops) == with_mark
+    is_walk(choices, walk.hops, scene) and takes_tag(tags, walk.hops) == with_tag
   }
 }
 
@@ -57,9 +56,9 @@ pub spec fn dominates(choices: Groups, passed: Int, scene: Int) -> Bool {
   passed == scene or not arrives(choices, leaving(choices, passed), scene, false)
 }
 
-// Marks the choices of one scene.
+// Tags the choices of one scene.
 spec fn leaving(choices: Groups, scene: Int) -> [Bool] {
-  claim every choice: Int { is_marked(result, choice) == choices.has(scene, choice) }
+  claim every choice: Int { is_tagged(result, choice) == choices.has(scene, choice) }
 
   range_list(0, choices.items.size).map(choice => choices.has(scene, choice))
 }
@@ -101,13 +100,13 @@ pub spec fn is_entered_by(choices: Groups, passed: Int, way_in: u32, scene: Int)
     }
 }
 
-pub spec data Marks { of: List<Bool> }
+pub spec data Tags { of: List<Bool> }
 
-// Whatever can have been marked on the way to one scene can have been on the way to the other.
+// Whatever can have been tagged on the way to one scene can have been on the way to the other.
 pub spec fn feeds(choices: Groups, source: Int, target: Int) -> Bool {
   opaque
 
-  every marks: Marks {
-    if arrives(choices, marks.of, source, true) { arrives(choices, marks.of, target, true) }
+  every tags: Tags {
+    if arrives(choices, tags.of, source, true) { arrives(choices, tags.of, target, true) }
   }
 }

@@ -22,8 +22,8 @@ spec fn Scope.has(self, place: Int, choice: Int) -> Bool {
 
 spec fn Scope.target(self, choice: Int) -> Int { @place(@story.choices.items.get(choice) else -1) }
 
-spec fn Scope.marks(self, choice: Int, fact: Int) -> Bool {
-  walks.is_marked(truth.revealing(@story, fact), choice)
+spec fn Scope.is_revealed_by(self, choice: Int, fact: Int) -> Bool {
+  walks.is_tagged(truth.revealing(@story, fact), choice)
 }
 
 spec fn Scope.at_heading(self, place: Int, fact: Int) -> Verdict {
@@ -68,8 +68,8 @@ spec fn Scope.is_followed(self, place: Int, choice: Int, fact: Int) -> Bool {
     and @flow.leads(@story.choices, place, target)
     and @story.choices.items.get(choice) is some(scene)
     and @flow.scene(target) == scene
-    and (if @misses(place, fact) and not @marks(choice, fact) { @misses(target, fact) })
-    and if @reveals(place, fact) or @marks(choice, fact) { @reveals(target, fact) }
+    and (if @misses(place, fact) and not @is_revealed_by(choice, fact) { @misses(target, fact) })
+    and if @reveals(place, fact) or @is_revealed_by(choice, fact) { @reveals(target, fact) }
 }
 
 spec fn Scope.has_basics(self, fact: Int) -> Bool {
@@ -90,22 +90,22 @@ proof fn the_basics(scope: Scope, fact: Int) {
   require scope.holds()
   claim scope.has_basics(fact)
 
-  (choices, flow, marks) = (scope.story.choices, scope.flow, truth.revealing(scope.story, fact))
-  walks.arrivals_are_closed(choices, marks)
-  walks.marks_keep_reachability(choices, marks)
+  (choices, flow, tags) = (scope.story.choices, scope.flow, truth.revealing(scope.story, fact))
+  walks.arrivals_are_closed(choices, tags)
+  walks.tags_keep_reachability(choices, tags)
   prove every place in 0..flow.places.size {
     (scope.misses(place, fact) or scope.reveals(place, fact))
       and scope.reveals(place, fact) == scope.reveals(flow.region(place), fact)
   } by {
-    walks.feeding_a_mark(
+    walks.feeding_a_tag(
       choices,
-      walks.Marks { of: marks },
+      walks.Tags { of: tags },
       flow.scene(place),
       flow.scene(flow.region(place)),
     )
-    walks.feeding_a_mark(
+    walks.feeding_a_tag(
       choices,
-      walks.Marks { of: marks },
+      walks.Tags { of: tags },
       flow.scene(flow.region(place)),
       flow.scene(place),
     )
@@ -127,9 +127,9 @@ proof fn verdicts_rise(scope: Scope, passed: Int, place: Int, fact: Int) {
       )
   }
 
-  (choices, flow, marks) = (scope.story.choices, scope.flow, truth.revealing(scope.story, fact))
-  walks.feeding_a_mark(choices, walks.Marks { of: marks }, flow.scene(passed), flow.scene(place))
-  walks.unmarked_past_a_dominator(choices, marks, flow.scene(passed), flow.scene(place))
+  (choices, flow, tags) = (scope.story.choices, scope.flow, truth.revealing(scope.story, fact))
+  walks.feeding_a_tag(choices, walks.Tags { of: tags }, flow.scene(passed), flow.scene(place))
+  walks.untagged_past_a_dominator(choices, tags, flow.scene(passed), flow.scene(place))
 }
 
 spec fn Scope.is_fed(self, region: Int, fact: Int) -> Bool {
@@ -137,7 +137,7 @@ spec fn Scope.is_fed(self, region: Int, fact: Int) -> Bool {
     any choice in 0..@story.choices.items.size {
       @has(source, choice)
         and @flow.region(@target(choice)) == region
-        and (@reveals(source, fact) or @marks(choice, fact))
+        and (@reveals(source, fact) or @is_revealed_by(choice, fact))
     }
   }
 }
@@ -158,8 +158,8 @@ proof fn revealing_in_a_region(scope: Scope, region: Int, fact: Int) {
 
   if not scope.loops(region, fact) and not scope.is_fed(region, fact) {
     bound = walks.Bound {
-      without_mark: flow.scene_places.map(place => place != nothing),
-      with_mark: flow.scene_places.map(
+      without_tag: flow.scene_places.map(place => place != nothing),
+      with_tag: flow.scene_places.map(
         place => place != nothing and scope.reveals(place, fact) and flow.region(place) != region
       ),
     }
@@ -168,7 +168,7 @@ proof fn revealing_in_a_region(scope: Scope, region: Int, fact: Int) {
       every choice in 0..choices.items.size {
         if choices.has(scene, choice) and bound.has(scene, false) {
           bound.has(choices.items[choice], false)
-            and if bound.has(scene, true) or scope.marks(choice, fact) {
+            and if bound.has(scene, true) or scope.is_revealed_by(choice, fact) {
               bound.has(choices.items[choice], true)
             }
         }
@@ -196,12 +196,12 @@ spec fn Span.holds(self) -> Bool {
 
 // No choice of the chapter takes a route that misses the fact out of these nodes.
 spec fn Span.is_closed(self, nodes: [Bool], fact: Int) -> Bool {
-  walks.is_marked(nodes, 0) and every place in @gate..@end {
+  walks.is_tagged(nodes, 0) and every place in @gate..@end {
     every choice in 0..@scope.story.choices.items.size {
       if @scope.has(place, choice)
-          and walks.is_marked(nodes, place - @gate)
-          and not @scope.marks(choice, fact) {
-        walks.is_marked(nodes, max(@scope.target(choice) - @gate, 0))
+          and walks.is_tagged(nodes, place - @gate)
+          and not @scope.is_revealed_by(choice, fact) {
+        walks.is_tagged(nodes, max(@scope.target(choice) - @gate, 0))
       }
     }
   }
@@ -210,7 +210,7 @@ spec fn Span.is_closed(self, nodes: [Bool], fact: Int) -> Bool {
 spec fn Span.has_dominators_in(self, nodes: [Bool], place: Int) -> Bool {
   every passed in @gate..@last() + 1 {
     if @scope.flow.dominates(@scope.story.choices, passed, place) {
-      walks.is_marked(nodes, passed - @gate)
+      walks.is_tagged(nodes, passed - @gate)
     }
   }
 }
@@ -220,7 +220,7 @@ spec fn Span.has_dominators_in(self, nodes: [Bool], place: Int) -> Bool {
 proof fn missing_in_a_chapter(span: Span, nodes: [Bool], fact: Int) {
   require span.holds() and span.is_closed(nodes, fact)
   claim every place in span.gate..span.last() + 1 {
-    if span.scope.misses(place, fact) { walks.is_marked(nodes, place - span.gate) }
+    if span.scope.misses(place, fact) { walks.is_tagged(nodes, place - span.gate) }
   }
 
   scope = span.scope
@@ -229,15 +229,17 @@ proof fn missing_in_a_chapter(span: Span, nodes: [Bool], fact: Int) {
   prove every place in 0..flow.places.size { flow.dominates(choices, place, place) }
 
   bound = walks.Bound {
-    without_mark: flow.scene_places.map(
+    without_tag: flow.scene_places.map(
       place => place != nothing and span.has_dominators_in(nodes, place)
     ),
-    with_mark: flow.scene_places.map(_ => true),
+    with_tag: flow.scene_places.map(_ => true),
   }
 
   prove every scene in 0..choices.starts.size {
     every choice in 0..choices.items.size {
-      if choices.has(scene, choice) and bound.has(scene, false) and not scope.marks(choice, fact) {
+      if choices.has(scene, choice)
+          and bound.has(scene, false)
+          and not scope.is_revealed_by(choice, fact) {
         bound.has(choices.items[choice], false)
       }
     }
@@ -246,7 +248,7 @@ proof fn missing_in_a_chapter(span: Span, nodes: [Bool], fact: Int) {
     prove scope.is_followed(place, choice, fact)
     walks.following_a_choice(choices, scene, choices.items[choice])
     prove span.has_dominators_in(nodes, place)
-    prove if span.gate <= target <= span.last() { walks.is_marked(nodes, target - span.gate) }
+    prove if span.gate <= target <= span.last() { walks.is_tagged(nodes, target - span.gate) }
     prove span.has_dominators_in(nodes, target)
   }
 
@@ -258,7 +260,7 @@ spec fn Span.is_silent(self, fact: Int) -> Bool {
   (every place in @gate + 1..@last() + 1 { not @scope.loops(place, fact) })
     and every place in @gate..@end {
       every choice in 0..@scope.story.choices.items.size {
-        if @scope.has(place, choice) { not @scope.marks(choice, fact) }
+        if @scope.has(place, choice) { not @scope.is_revealed_by(choice, fact) }
       }
     }
 }

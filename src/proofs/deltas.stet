@@ -598,7 +598,7 @@ proof fn having_no_bit(chapter: Chapter, fact: Int) {
 
     prove every place in span.gate..span.end {
       every choice in 0..scope.story.choices.items.size {
-        if scope.has(place, choice) { not scope.marks(choice, fact) }
+        if scope.has(place, choice) { not scope.is_revealed_by(choice, fact) }
       }
     } by {
       walks.a_choice_has_one_scene(scope.story.choices, scope.flow.scene(place), choice)

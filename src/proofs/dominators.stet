@@ -258,12 +258,12 @@ proof fn a_guard_dominates(
   free = ranks.map(own => own != nothing and (own == top or not tree.guards(semis, top, own)))
   prove every node in 0..exits.starts.size {
     every edge in 0..exits.items.size {
-      if exits.has(node, edge) and walks.is_marked(free, node) and node != tree.at(top).node {
-        walks.is_marked(free, exits.items[edge])
+      if exits.has(node, edge) and walks.is_tagged(free, node) and node != tree.at(top).node {
+        walks.is_tagged(free, exits.items[edge])
       }
     }
   } by {
-    if exits.has(node, edge) and walks.is_marked(free, node) {
+    if exits.has(node, edge) and walks.is_tagged(free, node) {
       prove tree.arc(edge) == Arc { source: ranks[node], target: ranks[exits.items[edge]] }
       if top != tree.arc(edge).target and tree.guards(semis, top, tree.arc(edge).target) {
         a_guard_keeps_out(exits, tree, semis, top, edge)
@@ -444,13 +444,13 @@ proof fn one_way_in_dominates(exits: Groups, tree: Tree, ranks: [u32], rank: Int
   prove every node in 0..exits.starts.size {
     every edge in 0..exits.items.size {
       if exits.has(node, edge)
-          and walks.is_marked(free, node)
+          and walks.is_tagged(free, node)
           and node != tree.at(tree.at(rank).parent).node {
-        walks.is_marked(free, exits.items[edge])
+        walks.is_tagged(free, exits.items[edge])
       }
     }
   } by {
-    if exits.has(node, edge) and walks.is_marked(free, node) { an_edge_covers(exits, tree, edge) }
+    if exits.has(node, edge) and walks.is_tagged(free, node) { an_edge_covers(exits, tree, edge) }
   }
 
   walks.dominating_the_rest(exits, tree.at(tree.at(rank).parent).node, free)

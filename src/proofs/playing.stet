@@ -2,7 +2,7 @@ part of playing
 
 // How a route's steps and the search's walks stand for each other.
 
-spec fn has_mark(steps: [Step]) -> Bool {
+spec fn has_reveal(steps: [Step]) -> Bool {
   any step in steps { step.reveals }
 }
 
@@ -19,11 +19,11 @@ spec fn Plot.is_learned(self, hops: [Hop]) -> Bool {
   any hop in hops { @is_revealed_by(@reveals, hop.scene, hop.choice) }
 }
 
-spec fn Plot.is_marking(self, marks: [Bool], reveals: [Spot]) -> Bool {
+spec fn Plot.is_tagging(self, tags: [Bool], reveals: [Spot]) -> Bool {
   every scene in 0..@body_sizes.size {
     every choice in 0..@choices.items.size {
       if @choices.has(scene, choice) {
-        is_marked(marks, choice) == @is_revealed_by(reveals, scene, choice)
+        is_tagged(tags, choice) == @is_revealed_by(reveals, scene, choice)
       }
     }
   }
@@ -54,61 +54,61 @@ spec fn Plot.can_end_at(self, steps: [Step], end: Spot) -> Bool {
 }
 
 // Whatever line a route gets to, the search can get to its scene.
-proof fn routes_are_walks(plot: Plot, marks: [Bool], goal: Spot) {
+proof fn routes_are_walks(plot: Plot, tags: [Bool], goal: Spot) {
   require plot.is_whole()
   require if plot.is_quiet(0, goal) {
-    plot.is_marking(marks, plot.reveals)
+    plot.is_tagging(tags, plot.reveals)
   } else {
-    not marks.has(true)
+    not tags.has(true)
   }
 
   claim every steps: List<Step> {
     if plot.is_route(steps, goal, false) {
-      plot.is_quiet(0, goal) and arrives(plot.choices, marks, goal.scene, false)
+      plot.is_quiet(0, goal) and arrives(plot.choices, tags, goal.scene, false)
     }
   }
 
   claim every steps: List<Step> {
     if plot.is_route(steps, goal, true) {
-      arrives(plot.choices, marks, goal.scene, plot.is_quiet(0, goal))
+      arrives(plot.choices, tags, goal.scene, plot.is_quiet(0, goal))
     }
   }
 
   prove every steps: List<Step> {
     if plot.is_route(steps, goal, false) or plot.is_route(steps, goal, true) {
-      is_walked(plot, marks, steps[..steps.size - 1], goal)
-        and has_mark(steps) == has_mark(steps[..steps.size - 1])
+      is_walked(plot, tags, steps[..steps.size - 1], goal)
+        and has_reveal(steps) == has_reveal(steps[..steps.size - 1])
     }
   } by {
-    a_trail_is_walked(plot, marks, steps[..steps.size - 1], goal)
+    a_trail_is_walked(plot, tags, steps[..steps.size - 1], goal)
   }
 }
 
-spec fn is_walked(plot: Plot, marks: [Bool], steps: [Step], end: Spot) -> Bool {
-  (plot.is_quiet(0, end) or has_mark(steps))
-    and (if not marks.has(true) { arrives(plot.choices, marks, end.scene, false) })
-    and if plot.is_marking(marks, plot.reveals) {
+spec fn is_walked(plot: Plot, tags: [Bool], steps: [Step], end: Spot) -> Bool {
+  (plot.is_quiet(0, end) or has_reveal(steps))
+    and (if not tags.has(true) { arrives(plot.choices, tags, end.scene, false) })
+    and if plot.is_tagging(tags, plot.reveals) {
       if plot.is_quiet(0, end) {
-        arrives(plot.choices, marks, end.scene, has_mark(steps))
+        arrives(plot.choices, tags, end.scene, has_reveal(steps))
       } else {
-        arrives(plot.choices, marks, end.scene, false)
-          or arrives(plot.choices, marks, end.scene, true)
+        arrives(plot.choices, tags, end.scene, false)
+          or arrives(plot.choices, tags, end.scene, true)
       }
     }
 }
 
-proof fn a_trail_is_walked(plot: Plot, marks: [Bool], steps: [Step], end: Spot) {
+proof fn a_trail_is_walked(plot: Plot, tags: [Bool], steps: [Step], end: Spot) {
   require plot.is_whole() and plot.can_end_at(steps, end)
-  claim is_walked(plot, marks, steps, end)
+  claim is_walked(plot, tags, steps, end)
   decreases steps.size
 
   if steps.last() is some(last) {
     earlier = steps[..steps.size - 1]
-    a_trail_is_walked(plot, marks, earlier, last.spot)
+    a_trail_is_walked(plot, tags, earlier, last.spot)
     Spot { scene, position } = last.spot
     if not plot.is_in_body(last.spot) {
       choice = plot.choices.starts[scene] + position - plot.body_sizes[scene]
-      walks.arrives_one_hop_on(plot.choices, marks, scene, choice)
+      walks.arrives_one_hop_on(plot.choices, tags, scene, choice)
     }
   }
 }

@@ -18,7 +18,7 @@ pub spec fn Search.is_for(self, graph: Graph) -> Bool {
 
 spec fn next_state(graph: Graph, state: Int, choice: Int) -> Int {
   if not 0 <= choice < graph.choices.items.size { return 0 }
-  2 * graph.choices.items[choice] + Int(state % 2 == 1 or walks.is_marked(graph.reveals, choice))
+  2 * graph.choices.items[choice] + Int(state % 2 == 1 or walks.is_tagged(graph.reveals, choice))
 }
 
 spec fn is_seen(came_from: [u32], state: Int) -> Bool {
@@ -151,8 +151,8 @@ proof fn finds_all(graph: Graph, came_from: [u32]) {
 
   scenes = range_list(0, graph.passage_counts.size)
   bound = Bound {
-    without_mark: scenes.map(scene => is_seen(came_from, 2 * scene)),
-    with_mark: scenes.map(scene => is_seen(came_from, 2 * scene + 1)),
+    without_tag: scenes.map(scene => is_seen(came_from, 2 * scene)),
+    with_tag: scenes.map(scene => is_seen(came_from, 2 * scene + 1)),
   }
 
   walks.arrives_only_within(graph.choices, graph.reveals, bound)

@@ -599,5 +599,5 @@ proof fn ranked_are_reachable(exits: Groups, tree: Tree, ranks: [u32]) {
   }
 
   ranked = ranks.map(rank => rank != nothing)
-  walks.arrives_only_within(exits, [], walks.Bound { without_mark: ranked, with_mark: [] })
+  walks.arrives_only_within(exits, [], walks.Bound { without_tag: ranked, with_tag: [] })
 }

@@ -11,7 +11,7 @@ spec fn Chapter.in_body(self, node: Int, fact: Int) -> Bool {
   has_event(@events, :before_last_prose, node, fact) or has_event(@events, :last_prose, node, fact)
 }
 
-spec fn Chapter.marks(self, node: Int, edge: Int, fact: Int) -> Bool {
+spec fn Chapter.is_revealed_by(self, node: Int, edge: Int, fact: Int) -> Bool {
   @in_body(node, fact) or has_event(@events, :choice, edge, fact)
 }
 
@@ -34,7 +34,7 @@ spec fn Chapter.is_fed(self, region: Int, fact: Int) -> Bool {
     any edge in 0..@exits.items.size {
       @exits.has(source, edge)
         and @region(@target(edge)) == region
-        and (@reveals(source, fact) or @marks(source, edge, fact))
+        and (@reveals(source, fact) or @is_revealed_by(source, edge, fact))
     }
   }
 }
@@ -60,8 +60,12 @@ spec fn Chapter.is_true_at(self, node: Int, fact: Int) -> Bool {
 }
 
 spec fn Chapter.is_true_along(self, node: Int, edge: Int, fact: Int) -> Bool {
-  (if @misses(node, fact) and not @marks(node, edge, fact) { @misses(@target(edge), fact) })
-    and if @reveals(node, fact) or @marks(node, edge, fact) { @reveals(@target(edge), fact) }
+  (if @misses(node, fact) and not @is_revealed_by(node, edge, fact) {
+    @misses(@target(edge), fact)
+  })
+    and if @reveals(node, fact) or @is_revealed_by(node, edge, fact) {
+      @reveals(@target(edge), fact)
+    }
 }
 
 proof fn edges_are_choices(chapter: Chapter, node: Int, edge: Int) {
@@ -109,10 +113,10 @@ spec fn Scope.is_in_body(self, place: Int, left_out: Int, fact: Int) -> Bool {
   truth.is_revealed_above(@story, scene, truth.body_size(@story, scene) - left_out, fact)
 }
 
-proof fn marks_are_events(chapter: Chapter, node: Int, edge: Int, fact: Int) {
+proof fn revealing_choices_are_events(chapter: Chapter, node: Int, edge: Int, fact: Int) {
   require chapter.is_loaded() and chapter.misses(0, fact) and chapter.exits.has(node, edge)
-  claim chapter.marks(node, edge, fact)
-    == chapter.span.scope.marks(chapter.choice(node, edge), fact)
+  claim chapter.is_revealed_by(node, edge, fact)
+    == chapter.span.scope.is_revealed_by(chapter.choice(node, edge), fact)
 
   (span, choice) = (chapter.span, chapter.choice(node, edge))
   (story, scene) = (span.scope.story, span.scope.flow.scene(span.gate + node))
@@ -181,7 +185,7 @@ proof fn a_chapter_is_true(chapter: Chapter, fact: Int) {
     }
   } by {
     edges_are_choices(chapter, node, edge)
-    marks_are_events(chapter, node, edge, fact)
+    revealing_choices_are_events(chapter, node, edge, fact)
     prove scope.is_followed(span.gate + node, chapter.choice(node, edge), fact)
   }
 
@@ -192,7 +196,7 @@ proof fn a_chapter_is_true(chapter: Chapter, fact: Int) {
         if node > 0
             and scope.has(source, choice)
             and scope.flow.region(scope.target(choice)) == span.gate + node
-            and (scope.reveals(source, fact) or scope.marks(choice, fact)) {
+            and (scope.reveals(source, fact) or scope.is_revealed_by(choice, fact)) {
           chapter.is_fed(node, fact)
         }
       }
@@ -228,8 +232,8 @@ proof fn nothing_reveals_a_spare_bit(scope: Scope, place: Int) {
   the_basics(scope, -1)
   all = scope.flow.scene_places.map(_ => true)
   walks.arrives_only_within(scope.story.choices, truth.revealing(scope.story, -1), walks.Bound {
-    without_mark: all,
-    with_mark: [],
+    without_tag: all,
+    with_tag: [],
   })
 }
 
@@ -405,7 +409,7 @@ spec fn Sweep.is_sound(self, chapter: Chapter) -> Bool {
 spec fn Sweep.is_pushed(self, chapter: Chapter, node: Int, edge: Int, certain: FactSet) -> Bool {
   every bit in 0..batch_size {
     if has(@certain(chapter.target(edge)), bit) {
-      has(certain, bit) or chapter.marks(node, edge, chapter.fact(@batch, bit))
+      has(certain, bit) or chapter.is_revealed_by(node, edge, chapter.fact(@batch, bit))
     }
   }
 }
@@ -430,7 +434,7 @@ spec fn Sweep.is_narrowing(self, chapter: Chapter, swept: Int, busy: Int) -> Boo
     and @is_sound(chapter)
     and @has_queue(swept)
     and every node in 0..swept {
-      node == busy or walks.is_marked(@is_queued, node) or @is_settled(chapter, node)
+      node == busy or walks.is_tagged(@is_queued, node) or @is_settled(chapter, node)
     }
 }
 
@@ -445,7 +449,7 @@ spec fn Sweep.is_pushing(
 ) -> Bool {
   @is_narrowing(chapter, swept, node)
     and 0 <= node < swept
-    and (walks.is_marked(@is_queued, node) or @certain(node) == certain)
+    and (walks.is_tagged(@is_queued, node) or @certain(node) == certain)
     and (every bit in 0..batch_size {
       has(certain, bit) or chapter.misses(node, chapter.fact(@batch, bit))
     })
@@ -464,9 +468,9 @@ spec fn Sweep.narrows_to(self, after: Sweep, target: Int, arriving: FactSet, swe
     })
     and every node in 0..@known.size {
       after.possible(node) == @possible(node)
-        and (if walks.is_marked(@is_queued, node) { walks.is_marked(after.is_queued, node) })
+        and (if walks.is_tagged(@is_queued, node) { walks.is_tagged(after.is_queued, node) })
         and (after.certain(node) == @certain(node)
-          or (node == target and (node >= swept or walks.is_marked(after.is_queued, node))))
+          or (node == target and (node >= swept or walks.is_tagged(after.is_queued, node))))
     }
 }
 
@@ -485,7 +489,7 @@ proof fn pushing_an_edge(
   require before.narrows_to(after, chapter.target(edge), arriving, swept)
   require every bit in 0..batch_size {
     has(arriving, bit)
-      == (has(certain, bit) or chapter.marks(node, edge, chapter.fact(before.batch, bit)))
+      == (has(certain, bit) or chapter.is_revealed_by(node, edge, chapter.fact(before.batch, bit)))
   }
 
   claim after.is_pushing(chapter, swept, node, certain, edge + 1)
@@ -519,7 +523,7 @@ spec fn Sweep.is_gathering_bit(
     and every node in 0..done {
       every edge in 0..next_edge {
         if chapter.exits.has(node, edge)
-            and (chapter.reveals(node, fact) or chapter.marks(node, edge, fact)) {
+            and (chapter.reveals(node, fact) or chapter.is_revealed_by(node, edge, fact)) {
           has(@possible(chapter.region(chapter.target(edge))), bit)
         }
       }
@@ -556,7 +560,7 @@ proof fn gathering_an_edge(chapter: Chapter, before: Sweep, after: Sweep, node: 
     has(after.possible(region), bit)
       == (has(before.possible(region), bit)
         or chapter.reveals(node, fact)
-        or chapter.marks(node, edge, fact))
+        or chapter.is_revealed_by(node, edge, fact))
   }
 
   claim after.is_gathering(chapter, node + 1, edge + 1)
@@ -603,15 +607,15 @@ proof fn missing_no_more(chapter: Chapter, sweep: Sweep, bit: Int) {
   prove every place in span.gate..span.end {
     every choice in 0..span.scope.story.choices.items.size {
       if span.scope.has(place, choice)
-          and walks.is_marked(nodes, place - span.gate)
-          and not span.scope.marks(choice, fact) {
-        walks.is_marked(nodes, max(span.scope.target(choice) - span.gate, 0))
+          and walks.is_tagged(nodes, place - span.gate)
+          and not span.scope.is_revealed_by(choice, fact) {
+        walks.is_tagged(nodes, max(span.scope.target(choice) - span.gate, 0))
       }
     }
   } by {
     (node, edge) = (place - span.gate, edge_of(chapter, place, choice))
     edges_are_choices(chapter, node, edge)
-    marks_are_events(chapter, node, edge, fact)
+    revealing_choices_are_events(chapter, node, edge, fact)
   }
 
   missing_in_a_chapter(span, nodes, fact)
