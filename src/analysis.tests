@@ -5,7 +5,7 @@ import ./plain/story as plain_story
 import ./story
 
 // Checks each heading's delta against the plain analysis, and each reveal against the model.
-fn check_against(model: Model) {
+fn compare_with_model(model: Model) {
   source = model.source()
   (parsed, _) = story.parse(source)
   flow = Flow.of(parsed.choices)
@@ -30,22 +30,24 @@ fn check_against(model: Model) {
   }
 }
 
-test "the deltas are those of the plain analysis" (seed: Int) { check_against(random_story(seed)) }
+test "the deltas are those of the plain analysis" (seed: Int) {
+  compare_with_model(random_story(seed))
+}
 
 test "so they are with several batches of facts" {
   set_time_limit(120s)
   models = List.filled_by(12, seed => random_story(seed, max_facts: 300))
   expect models.any(model => model.fact_count > 2 * batch_size)
-  for model in models { check_against(model) }
+  for model in models { compare_with_model(model) }
 }
 
 test "and in large tangles of loops" {
-  for seed in 0..20 { check_against(random_story(seed, max_scenes: 80)) }
+  for seed in 0..20 { compare_with_model(random_story(seed, max_scenes: 80)) }
 }
 
 test "and in long stories with many chapters" {
   set_time_limit(120s)
   models = List.filled_by(60, seed => random_story(seed, max_scenes: 60, near_chance: 0.95))
   expect models.count(model => Flow.of(story.parse(model.source()).0.choices).gates.size > 3) > 10
-  for model in models { check_against(model) }
+  for model in models { compare_with_model(model) }
 }

@@ -54,7 +54,7 @@ pub fn Indexer.finish<E>(
   Indexer { parser, writer: started } = take self
   var writer = started
   (story, outline) = parser.finish()
-  if not story.check() { panic("the parser makes a whole story") }
+  if not story.fits_together() { panic("the parser makes a whole story") }
 
   checks = copy outline.checks
   add_outline(edit writer, outline, out)

@@ -1,17 +1,17 @@
-fn check_number(number: Size, width: Int) {
+fn expect_same_digits(number: Size, width: Int) {
   var out: List<u8> = ['x']
   add_number(edit out, number, width)
   expect out == "x{"{number}".pad_start(width)}".bytes
 }
 
 test "a number is written as an interpolation writes it" (number: Size) {
-  for width in 1..=8 { check_number(number, width) }
+  for width in 1..=8 { expect_same_digits(number, width) }
 }
 
 test "so is every value of either half of its digits" {
   width = each(1, 6)
   for half in 0..=10_000 {
-    for number in [half, half * 10_000, half * 10_000 + 9999] { check_number(number, width) }
+    for number in [half, half * 10_000, half * 10_000 + 9999] { expect_same_digits(number, width) }
   }
 }
 

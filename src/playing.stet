@@ -113,7 +113,7 @@ pub fn Plot.routes(self, take passage_counts: List<u32>, goal: Spot, verdict: Ve
     }
   }
 
-  if not @check() or not @check_line(goal) or passage_counts.size != @body_sizes.size {
+  if not @fits_together() or not @contains(goal) or passage_counts.size != @body_sizes.size {
     fail Damaged {}
   }
 
@@ -137,20 +137,20 @@ pub fn Plot.routes(self, take passage_counts: List<u32>, goal: Spot, verdict: Ve
   found
 }
 
-fn Plot.check(self) -> Bool {
+fn Plot.fits_together(self) -> Bool {
   claim result == @is_whole()
 
   if not @choices.is_graph() or @body_sizes.size != @choices.key_count() { return false }
   if @body_sizes.min() == 0 { return false }
 
   for at, spot in @reveals {
-    if not @check_line(spot) or (at > 0 and @reveals[at - 1] >= spot) { return false }
+    if not @contains(spot) or (at > 0 and @reveals[at - 1] >= spot) { return false }
   }
 
   true
 }
 
-fn Plot.check_line(self, spot: Spot) -> Bool {
+fn Plot.contains(self, spot: Spot) -> Bool {
   proved require @choices.forms_graph() and @body_sizes.size == @choices.starts.size - 1
   claim result == @has_line(spot)
 

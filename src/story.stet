@@ -90,7 +90,7 @@ pub spec fn Story.has_scene(self, scene: Int) -> Bool {
 }
 
 // The parser isn't proved, so this tests what it made.
-pub fn Story.check(self) -> Bool {
+pub fn Story.fits_together(self) -> Bool {
   claim if result { @is_whole() }
 
   if not @choices.is_graph() or @scenes.size != @choices.key_count() { return false }
@@ -410,7 +410,7 @@ fn Parser.add_reveals(edit self, names: [u8], edit mentions: List<Mention>) {
 fn Parser.add_checks(edit self, wanted: Wanted, names: [u8]) {
   for word in names.words() {
     name = syntax.trimmed(word)
-    check_fact_name(name)
+    refuse_bad_fact_name(name)
     @checks.add(@scenes.size - 1, @scene_size - 1, wanted, name, @number)
   }
 }
@@ -453,7 +453,7 @@ fn Parser.look_up(edit self, mentions: [Mention]) {
         old_count = @fact_names.count()
         fact = @fact_names.number_of(mention.name, mention.hash)
         if fact == old_count {
-          check_fact_name(mention.name) catch problem {
+          refuse_bad_fact_name(mention.name) catch problem {
             fail Mistake { line_number: mention.number, problem }
           }
         }
@@ -467,7 +467,10 @@ fn Parser.look_up(edit self, mentions: [Mention]) {
 inline fn Parser.scene_name(edit self, mention: Mention) -> u32 {
   name = @scene_names.number_of(mention.name, mention.hash)
   if name == @named_scenes.size {
-    check_name(mention.name) catch problem { fail Mistake { line_number: mention.number, problem } }
+    refuse_bad_name(mention.name) catch problem {
+      fail Mistake { line_number: mention.number, problem }
+    }
+
     @named_scenes.push(0)
     @first_mentions.push(mention.number)
   }
@@ -475,11 +478,11 @@ inline fn Parser.scene_name(edit self, mention: Mention) -> u32 {
   name
 }
 
-fn check_name(name: [u8]) {
+fn refuse_bad_name(name: [u8]) {
   if not syntax.is_name(name) { fail Problem.bad_name(name.utf8_lossy()) }
 }
 
-fn check_fact_name(name: [u8]) {
-  check_name(name)
+fn refuse_bad_fact_name(name: [u8]) {
+  refuse_bad_name(name)
   if syntax.is_punctuated(name) { fail Problem.punctuated_fact(name.utf8_lossy()) }
 }

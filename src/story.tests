@@ -494,9 +494,9 @@ test "whichever lines are commented out, facts stay with their own line" (seed: 
   }
 }
 
-test "the check passes what the parser makes, and refuses what the analysis couldn't use" {
+test "`fits_together` passes what the parser makes, and refuses what the analysis couldn't use" {
   (whole, _) = parse("== a\n+ x\nProse.\n+ y\n-> b\n+ x\n== b\n== c\n+ y")
-  expect whole.check()
+  expect whole.fits_together()
 
   var broken = whole
   match each(0..7) {
@@ -509,5 +509,5 @@ test "the check passes what the parser makes, and refuses what the analysis coul
     else => broken.choices.items[0] = 3
   }
 
-  expect not broken.check()
+  expect not broken.fits_together()
 }

@@ -21,7 +21,7 @@ fn replay(parsed: story.Story) -> List<List<Verdict>?> {
   flow.places.map(place => place.map(found => copy rows[found]))
 }
 
-fn check_against(model: Model) {
+fn compare_with_model(model: Model) {
   source = model.source()
   parsed = story.parse(source)
   rows = replay(parsed)
@@ -33,16 +33,18 @@ fn check_against(model: Model) {
   }
 }
 
-test "the deltas add up to the model's verdicts" (seed: Int) { check_against(random_story(seed)) }
+test "the deltas add up to the model's verdicts" (seed: Int) {
+  compare_with_model(random_story(seed))
+}
 
 test "so they do with several batches of facts" {
   models = List.filled_by(12, seed => random_story(seed, max_facts: 300))
   expect models.any(model => model.fact_count > 2 * batch_size)
-  for model in models { check_against(model) }
+  for model in models { compare_with_model(model) }
 }
 
 test "and in large tangles of loops" {
-  for seed in 0..20 { check_against(random_story(seed, max_scenes: 80)) }
+  for seed in 0..20 { compare_with_model(random_story(seed, max_scenes: 80)) }
 }
 
 test "a route that misses a fact is found when it enters a loop from the far end" {

@@ -1,7 +1,7 @@
 import ./graphs { random_graph, reached_from }
 
 // Checks the search and the dominators against their definitions.
-fn check_graph(exits: Groups) {
+fn expect_right_dominators(exits: Groups) {
   found = search(exits)
   reached = reached_from(exits, 0)
   expect found.nodes.sorted() == List.filled_by(reached.size, n => n).filter(n => reached[n])
@@ -21,14 +21,14 @@ fn check_graph(exits: Groups) {
 }
 
 test "a dominator is the last node that every route passes" (seed: Int) {
-  check_graph(random_graph(seed))
+  expect_right_dominators(random_graph(seed))
 }
 
 test "every graph of four nodes" {
   for mask in 0..1 << 12 {
     // Edges to node 0 can't change any dominator, so these have none.
     edges = List.filled_by(12, bit => bit).filter(bit => (mask >> bit) & 1 == 1)
-    check_graph(Groups.of_pairs(4, edges.map(bit => (bit / 3, 1 + bit % 3))))
+    expect_right_dominators(Groups.of_pairs(4, edges.map(bit => (bit / 3, 1 + bit % 3))))
   }
 }
 
