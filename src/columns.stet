@@ -9,9 +9,9 @@ must only panic explicitly
 
 import io
 import ./damage { Damaged }
+import ./fast_append
 import ./formats { magic_size }
 import ./line_kinds { Dialect }
-import ./output
 import ./pages { Pages, Window, page_size }
 
 // A column whose comment begins "its" has a number for each of the things that its group is about.
@@ -363,7 +363,7 @@ pub inline fn Reader.copy_bytes(
     column,
     start,
     size,
-    bytes => output.add_first(edit out, bytes, size, usual_size),
+    bytes => fast_append.add_first(edit out, bytes, size, usual_size),
   )
 }
 

@@ -2,7 +2,7 @@
 part proofs/indexer
 
 import ./analysis
-import ./checks { Check }
+import ./check_list { Check }
 import ./columns { Column, Contents, Writer }
 import ./dominators { nothing }
 import ./flow { Flow }

@@ -4,7 +4,7 @@
 import cli
 import io
 import system
-import ./checking
+import ./check_runner
 import ./damage { Damaged }
 import ./formats { NotAnIndex }
 import ./index { Index }
@@ -105,11 +105,11 @@ fn check(story_file: cli.File, options: Checking) -> Bool {
 
   source = steady.read_all(story_file.path())
   {
-    var (index, checks) = checking.read_story(source) catch Mistake(mistake) {
+    var (index, checks) = check_runner.read_story(source) catch Mistake(mistake) {
       fail refusals.mistake_in(story_file.text(), mistake)
     }
 
-    failures = checking.failures(edit index, checks)
+    failures = check_runner.failures(edit index, checks)
     name = story_file.setting().exact_bytes()
     detail = detail_for(options.route, options.brief)
     report.failures(edit index, name, failures, detail, text => printing.print(text))

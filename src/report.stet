@@ -5,11 +5,11 @@ must only panic explicitly
 part proofs/report
 
 import printf
-import ./checking { Failure }
+import ./check_runner { Failure }
 import ./damage { Damaged }
+import ./fast_append
 import ./index { Index }
 import ./indexer { Summary }
-import ./output
 import ./playing { Detail, Routes, Spot, Step }
 import ./printing
 import ./script { Line }
@@ -258,7 +258,7 @@ pub fn facts<E>(edit index: Index, line: Line, print: fn([u8]) fails E) {
     for fact, verdict in verdicts {
       if verdict != wanted { continue }
 
-      output.add_first(edit out, label, 12, 16)
+      fast_append.add_first(edit out, label, 12, 16)
       index.columns.copy_name(:fact_names, fact, edit out)
       out.push('\n')
       if out.size >= printing.piece_size { flush(edit out, print) }
@@ -354,12 +354,12 @@ inline fn Quoter.add(edit self, edit out: List<u8>, edit index: Index, line: Lin
   spec start = out.size
   if @scene != line.scene { @enter(edit index, line.scene) }
 
-  output.add_number(edit out, line.number, number_width)
+  fast_append.add_number(edit out, line.number, number_width)
   out.extend("  ")
-  output.add_first(edit out, @name, @name_size, 32)
+  fast_append.add_first(edit out, @name, @name_size, 32)
   name_end = out.size
   add_position(edit out, line.position)
-  output.add_spaces(edit out, max(label_width - @name_width - (out.size - name_end), 0) + 2)
+  fast_append.add_spaces(edit out, max(label_width - @name_width - (out.size - name_end), 0) + 2)
   if line.is_plain {
     index.columns.copy_bytes(:text, line.offset, line.size, 96, edit out)
   } else {
@@ -381,7 +381,7 @@ inline fn Quoter.enter(edit self, edit index: Index, scene: Size) {
 inline fn add_position(edit out: List<u8>, position: Size) {
   if position > 0 {
     out.push(':')
-    output.add_number(edit out, position, 1)
+    fast_append.add_number(edit out, position, 1)
   }
 }
 

@@ -12,7 +12,7 @@
 // scene's heading, which has 0. The heading and the prose are the scene's *body*. Scenes, choices
 // and facts are numbered from 0, in the order of the text.
 import masks
-import ./checks { Check, Gatherer, Wanted }
+import ./check_list { Check, Gatherer, Wanted }
 import ./groups { Groups }
 import ./line_kinds { Place, is_plain_prose }
 import ./mistakes { Mistake, Problem }

@@ -1,6 +1,6 @@
 // What the rules say of a fact at a line, in terms of the story's routes. The claims on the
 // analysis and on the records are held to this, and none of it is part of the program.
-import ./checks { Check }
+import ./check_list { Check }
 import ./story { Reveal, Story }
 import ./verdicts { Verdict }
 import ./walks { arrives, is_tagged, is_reachable }

@@ -1,5 +1,5 @@
 // Runs a story's checks. It makes the story's index in memory, and asks that what `ask` would.
-import ./checks { Check }
+import ./check_list { Check }
 import ./columns { Contents }
 import ./index { Index }
 import ./indexer { Indexer }
