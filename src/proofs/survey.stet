@@ -93,15 +93,6 @@ pub spec fn Survey.is_passed(self, exits: Groups, passed: Int, rank: Int) -> Boo
     and (@region(passed) == @region(rank) or @dominates(exits, passed, @region(rank)))
 }
 
-pub proof fn dominating_the_root(exits: Groups, survey: Survey) {
-  require survey.is_ranking(exits)
-  claim every rank in 0..survey.ranked.size {
-    survey.dominates(exits, rank, rank) and survey.dominates(exits, rank, 0) == (rank == 0)
-  } by {
-    walks.dominating_the_start(exits, survey.node(rank))
-  }
-}
-
 spec fn Survey.follows(self, exits: Groups, tree: Tree, regions: Regions) -> Bool {
   size = @ranked.size
   tree.is_whole(exits, @ranks)

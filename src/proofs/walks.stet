@@ -2,10 +2,6 @@ part of walks
 
 // The facts about walks that the other proofs use.
 
-pub proof fn arrives_at_the_start(choices: Groups, tags: [Bool]) {
-  claim arrives(choices, tags, 0, false)
-}
-
 pub proof fn arrives_one_hop_on(choices: Groups, tags: [Bool], scene: Int, choice: Int) {
   require choices.has(scene, choice) and scene <= u32.max_value()
   claim if arrives(choices, tags, scene, false) {
@@ -32,11 +28,6 @@ proof fn one_hop_on(choices: Groups, tags: [Bool], scene: Int, choice: Int, had:
     longer = Walk { hops: walk.hops + [Hop { scene: u32(scene), choice: u32(choice) }] }
     prove takes_tag(tags, longer.hops) == (had or is_tagged(tags, choice))
   }
-}
-
-pub proof fn arrives_by(choices: Groups, tags: [Bool], walk: Walk, end: Int) {
-  require is_walk(choices, walk.hops, end)
-  claim arrives(choices, tags, end, takes_tag(tags, walk.hops))
 }
 
 // Some scenes where a walk might be without a tag, and some where it might be with one.
@@ -187,13 +178,6 @@ pub proof fn dominating_in_turn(choices: Groups, first: Int, second: Int, third:
     untagged_past_a_dominator(choices, leaving(choices, first), second, third)
   }
 }
-
-pub proof fn the_unreachable_are_dominated(choices: Groups, passed: Int, scene: Int) {
-  require choices.forms_graph() and 0 <= scene < choices.starts.size - 1
-  claim is_reachable(choices, scene) or dominates(choices, passed, scene)
-}
-
-pub proof fn feeding_itself(choices: Groups, scene: Int) { claim feeds(choices, scene, scene) }
 
 pub proof fn feeding_a_target(choices: Groups, scene: Int, choice: Int) {
   require choices.forms_graph() and choices.has(scene, choice)
