@@ -201,7 +201,7 @@ test "a question that has no answer is refused" with scenarios {
   })
 }
 
-const first_format: [u8] = embed "v1/miller.index"
+const first_format: [u8] = embed "../test/old_indexes/miller.index"
 
 test "an index in the first format gives the same answers" with scenarios {
   with_tool(() => {
@@ -975,11 +975,11 @@ test "dashes, arrows and comments are welcome elsewhere" with scenarios {
 
 // An earlier version made this from "== road", "--> inn", "-> inn", "# -> mill", "+ dead", "==
 // inn".
-const with_slips: [u8] = embed "slips.index"
+const slips_now_refused: [u8] = embed "../test/old_indexes/slips_now_refused.index"
 
 test "an index of a story that's now refused answers as it did" with scenarios {
   with_tool(() => {
-    write_file("old", with_slips)
+    write_file("old", slips_now_refused)
     expect run_command("ask old inn dead").exit_code == 0
     expect run_command("lines old").stdout == """
            1  road          == road
@@ -993,11 +993,11 @@ test "an index of a story that's now refused answers as it did" with scenarios {
 }
 
 // An earlier version made this one too, in the second format.
-const with_marks: [u8] = embed "marks.index"
+const prose_like_checks: [u8] = embed "../test/old_indexes/prose_like_checks.index"
 
 test "so does one whose prose now looks like checks" with scenarios {
   with_tool(() => {
-    write_file("old", with_marks)
+    write_file("old", prose_like_checks)
     expect run_command("lines old").stdout == """
            1  road          == road
            2  road:1        ? dead
@@ -1028,11 +1028,11 @@ test "so does one whose prose now looks like checks" with scenarios {
 }
 
 // This one is in the third format. Its lines 5 and 7 are "?\u{2800}2" and "!\u{fffc}".
-const with_blanks: [u8] = embed "blanks.index"
+const checks_like_prose: [u8] = embed "../test/old_indexes/checks_like_prose.index"
 
 test "and one whose checks now look like prose" with scenarios {
   with_tool(() => {
-    write_file("old", with_blanks)
+    write_file("old", checks_like_prose)
     expect run_command("lines old").stdout == """
            1  road          == road
            2  road:1        \u{2800}-> inn
