@@ -491,6 +491,7 @@ const inn_story = """
 test "`check` reports each check that doesn't pass, and writes no file" with scenarios {
   with_tool(() => {
     write_file("inn.story", inn_story)
+    before = file_names()
     expect run_command("check inn.story") == CommandResult {
       exit_code: 1,
       stdout: """
@@ -503,7 +504,7 @@ test "`check` reports each check that doesn't pass, and writes no file" with sce
         """,
     }
 
-    expect hidden_files() == ["inn.story"]
+    expect file_names() == before
   })
 }
 
@@ -1107,7 +1108,7 @@ test "nor is writing that's saved to the output while a slow disk takes the inde
     expect running.wait_for_exit(60s) == 2
     expect running.stderr()
       == "knows: out isn't an index: remove it first, or choose another name\n"
-    expect running.stdout() == "" and hidden_files() == ["out"]
+    expect running.stdout() == "" and file_names() == ["index", "other", "out", "story"]
     expect read_file("out") == "my new chapter\n"
   })
 }
@@ -1132,12 +1133,12 @@ test "whatever fails, the index is the old one or the new one" with scenarios {
   })
 }
 
-// Returns any files besides the stories and the index.
-fn hidden_files() -> List<Text> {
-  main_host()
-    .edit_disk(disk => disk.files.keys())
-    .filter(name => name is not "story" | "other" | "long" | "index")
-}
+// Lists all of the machine's files, in order.
+fn file_names() -> List<Text> { main_host().edit_disk(disk => disk.files.keys()).sorted() }
+
+fn hidden_files() -> List<Text> { file_names().filter(name => name.starts_with(".")) }
+
+fn visible_files() -> List<Text> { file_names().filter(name => not name.starts_with(".")) }
 
 fn delete(name: Str) {
   main_host().edit_disk(disk => { _ = disk.files.swap_remove(name) })
@@ -1154,17 +1155,19 @@ fn with_long_story(ending: Str, scene: fn()) {
 
 test "a run that's refused leaves nothing behind, however far it got" with scenarios {
   with_long_story(each("--> inn", "# Cut.\n+ x", "-> nowhere"), () => {
+    before = file_names()
     expect run_command("index long -o {each("index", "new")}").exit_code == 2
-    expect hidden_files() == []
+    expect file_names() == before
   })
 }
 
 test "nor does one that fills the disk" with scenarios {
   with_long_story("", () => {
+    before = file_names()
     room = each(0, 1000, 200_000)
     main_host().edit_disk(disk => { disk.free_bytes = room })
     expect run_command("index long -o index") == refusal("\"index\": the disk is full")
-    expect hidden_files() == []
+    expect file_names() == before
   })
 }
 
@@ -1172,6 +1175,7 @@ test "nor does one that fills the disk" with scenarios {
 test "one that fails, at any of its calls to the disk, leaves at most an empty file"
     with scenarios {
   with_long_story("", () => {
+    before = file_names()
     var passing_calls = 0, failures = 0
     while main_host()
         .edit_disk(disk => replace(edit disk.failing_calls, [passing_calls]))
@@ -1183,6 +1187,7 @@ test "one that fails, at any of its calls to the disk, leaves at most an empty f
         delete(name)
       }
 
+      expect file_names() == before
       failures += Int(code == 2)
       passing_calls += 1
     }
@@ -1196,7 +1201,9 @@ test "a killed run's file gives no answer unless it's whole, and the next run re
   with_long_story("", () => {
     expect run_command("index long -o index").exit_code == 0
     whole = read_file_bytes("index")
+    before = file_names()
     simulate(only: [:crash], () => { _ = run_command("index long -o index") })
+    expect visible_files() == before
     for name in hidden_files() {
       if read_file_bytes(name) == whole { continue }
       for question in ["ask {name} inn:1 miller_dead", "facts {name} inn", "lines {name}"] {
@@ -1206,7 +1213,7 @@ test "a killed run's file gives no answer unless it's whole, and the next run re
     }
 
     expect run_command("index story -o index").exit_code == 0
-    expect hidden_files() == []
+    expect file_names() == before
   })
 }
 
@@ -1228,12 +1235,12 @@ test "writing that's saved to the output is kept, at any point but the instant o
       delete("out")
       if earlier_size is some(size) { write_file("out", whole[..size]) }
       (result, some(was_written)) = interrupt("index long -o out", operation, () => {
-        is_written = hidden_files().any(name => name != "out" and read_file_bytes(name) == whole)
+        is_written = hidden_files().any(name => read_file_bytes(name) == whole)
         write_file("out", "my new chapter\n")
         is_written
       }) else break
 
-      expect hidden_files() == ["out"]
+      expect file_names() == ["index", "long", "other", "out", "story"]
       if read_file("out") != "my new chapter\n" {
         expect was_written
         losses += 1
@@ -1284,7 +1291,7 @@ test "a story that's saved during a run is read as it was before or after, or el
       wait(1s)
       (result, some(_)) =
         interrupt(arguments, outcomes.size + 1, () => write_file("long", after)) else break
-      expect hidden_files() == []
+      expect file_names() == ["index", "long", "other", "story"]
       outcomes.push(Outcome { result, index: read_file_bytes("index") })
     }
 
@@ -1297,31 +1304,34 @@ test "a story that's saved during a run is read as it was before or after, or el
 
 // Starts some runs, which each get as far as syncing their own hidden file.
 fn start_overlapping(count: Int) -> List<HostProcess> {
+  before = file_names()
   set_disk_fault(:slow(10s))
   runs = List.filled_by(count, _ => start_command("index story -o index"))
   wait(1s)
   set_disk_fault(:ok)
-  expect hidden_files().size == count
+  expect hidden_files().size == count and visible_files() == before
   runs
 }
 
 test "of two runs that were killed together, one's file stays, and is safe to delete"
     with scenarios {
   with_tool(() => {
+    before = file_names()
     for running in start_overlapping(2) { running.signal(:kill) }
     wait(1s)
     expect run_command("index story -o index").exit_code == 0
-    expect hidden_files().size == 1
+    expect hidden_files().size == 1 and visible_files() == before
 
     delete(hidden_files()[0])
     expect run_command("ask index square:2 miller_dead").exit_code == 0
     expect run_command("index story -o index").exit_code == 0
-    expect hidden_files() == []
+    expect file_names() == before
   })
 }
 
 test "whichever runs are killed, the next one is silent and leaves the rest alone" with scenarios {
   with_tool(() => {
+    before = file_names()
     var survivors = List<HostProcess>()
     for running in start_overlapping(3) {
       if each(true, false) { running.signal(:kill) } else { survivors.push(running) }
@@ -1330,9 +1340,9 @@ test "whichever runs are killed, the next one is silent and leaves the rest alon
     wait(1s)
     expect run_command("index story -o index") is CommandResult { exit_code: 0, stderr: "", .. }
     left = hidden_files().size - survivors.size
-    expect 0 <= left <= 3 - survivors.size
+    expect 0 <= left <= 3 - survivors.size and visible_files() == before
     for running in survivors { expect running.wait_for_exit(60s) == 0 }
-    expect hidden_files().size == left
+    expect hidden_files().size == left and visible_files() == before
   })
 }
 
