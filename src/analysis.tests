@@ -34,18 +34,18 @@ test "the deltas are those of the plain analysis" (seed: Int) {
   compare_with_model(random_story(seed))
 }
 
-test "so they are with several batches of facts" {
+test "the deltas are the plain analysis's with several batches of facts" {
   set_time_limit(120s)
   models = List.filled_by(12, seed => random_story(seed, max_facts: 300))
   expect models.any(model => model.fact_count > 2 * batch_size)
   for model in models { compare_with_model(model) }
 }
 
-test "and in large tangles of loops" {
+test "the deltas are the plain analysis's in large tangles of loops" {
   for seed in 0..20 { compare_with_model(random_story(seed, max_scenes: 80)) }
 }
 
-test "and in long stories with many chapters" {
+test "the deltas are the plain analysis's in long stories with many chapters" {
   set_time_limit(120s)
   models = List.filled_by(60, seed => random_story(seed, max_scenes: 60, near_chance: 0.95))
   expect models.count(model => Flow.of(story.parse(model.source()).0.choices).gates.size > 3) > 10

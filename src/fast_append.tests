@@ -8,7 +8,7 @@ test "a number is written as an interpolation writes it" (number: Size) {
   for width in 1..=8 { expect_same_digits(number, width) }
 }
 
-test "so is every value of either half of its digits" {
+test "every value of either half of a number's digits is written correctly" {
   width = each(1, 6)
   for half in 0..=10_000 {
     for number in [half, half * 10_000, half * 10_000 + 9999] { expect_same_digits(number, width) }

@@ -30,7 +30,7 @@ test "every lookup agrees with the model" (seed: Int, max_deltas: SmallLimit) {
   }
 }
 
-test "so it does in an index that was never saved" (seed: Int) {
+test "every lookup agrees with the model in an index that was never saved" (seed: Int) {
   model = random_story(seed)
   var index = Index.in_memory(file_of(model.source().replace("Prose.", "Prose. ".repeat(100))))
   lines = List.filled_by(model.lines.size, line => index.model_line(line))
@@ -39,7 +39,7 @@ test "so it does in an index that was never saved" (seed: Int) {
   }
 }
 
-test "so do all of a line's verdicts at once" (seed: Int, max_deltas: SmallLimit) {
+test "all of a line's verdicts at once agree with the model" (seed: Int, max_deltas: SmallLimit) {
   model = random_story(seed)
   var index = index_of(model.source(), max_deltas)
   by_fact = List.filled_by(model.fact_count, fact => model.verdicts(fact))

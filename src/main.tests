@@ -22,7 +22,7 @@ fn refusal(message: Str) -> CommandResult {
   CommandResult { exit_code: 2, stderr: "knows: {message}\n" }
 }
 
-test "indexing says what it found" with scenarios {
+test "`index` says what it found" with scenarios {
   with_tool(() => {
     expect run_command("index story -o index") == CommandResult {
       stdout: """
@@ -66,14 +66,15 @@ test "a chain gets its first snapshot just past the limit, which is 64 by defaul
 
 type Limit = Int where 2 <= it <= 1000
 
-test "so it does for any limit that's given" (limit: Limit) with scenarios {
+test "a chain gets its first snapshot just past any limit that's given" (limit: Limit)
+    with scenarios {
   with_tool(() => {
     expect index_chain(limit - 1, "--max-deltas {limit}").ends_with(" in 0 snapshots\n")
     expect index_chain(limit, "--max-deltas {limit}").ends_with(" in 1 snapshot\n")
   })
 }
 
-test "each verdict, and its exit code" with scenarios {
+test "`ask` gives each verdict, with its exit code" with scenarios {
   with_tool(() => {
     expect run_command("ask index square:2 miller_dead") == CommandResult {
       stdout: """
@@ -112,7 +113,7 @@ test "each verdict, and its exit code" with scenarios {
   })
 }
 
-test "the routes behind a verdict" with scenarios {
+test "`ask --route` shows the routes behind a verdict" with scenarios {
   with_tool(() => {
     expect run_command("ask index inn:2 miller_dead --route").stdout == """
       possible: only some routes reveal miller_dead before this line
@@ -137,7 +138,7 @@ test "the routes behind a verdict" with scenarios {
   })
 }
 
-test "all of the facts at a line" with scenarios {
+test "`facts` lists every fact's verdict at a line" with scenarios {
   with_tool(() => {
     expect run_command("facts index square:2") == CommandResult {
       stdout: """
@@ -154,7 +155,7 @@ test "all of the facts at a line" with scenarios {
   })
 }
 
-test "every line, with its changes" with scenarios {
+test "`lines` lists every line, with its changes" with scenarios {
   with_tool(() => {
     write_file("loop", "== a\n+ x\n-> b\n-> c\n== b\n+ y z\n-> c\n== c\n-> a\n== d\n+ w\n-> a")
     expect run_command("index loop -o index").exit_code == 0
@@ -224,7 +225,7 @@ test "an index in the first format gives the same answers" with scenarios {
   })
 }
 
-test "but its routes are never brief" with scenarios {
+test "an index in the first format never has brief routes" with scenarios {
   with_tool(() => {
     write_file("old", first_format)
     expect run_command("ask old inn:2 miller_dead --brief")
@@ -286,7 +287,7 @@ test "a character that can't be seen doesn't change what's certain" with scenari
   })
 }
 
-test "a refusal says which character it is" with scenarios {
+test "a refusal for an invisible character says which it is" with scenarios {
   with_tool(() => {
     write_file("draft", "== a\n\u{feff}== b")
     expect run_command("index draft -o index")
@@ -354,7 +355,7 @@ test "a full-width mark doesn't hide a check, facts or a scene" with scenarios {
   })
 }
 
-test "other Chinese and Japanese prose is welcome, and so is Braille" with scenarios {
+test "Chinese, Japanese and Braille prose is welcome" with scenarios {
   with_tool(() => {
     write_file(
       "prose.story",
@@ -446,7 +447,7 @@ test "a mistake in a check is refused, at the check's own line" with scenarios {
   })
 }
 
-test "`index` doesn't mind one that fails, and checks aren't lines" with scenarios {
+test "`index` doesn't mind a check that fails, and checks aren't lines" with scenarios {
   with_tool(() => {
     write_file("draft", "== a\n  ? key\n?!\n  + key\n  !key\nThe end.\n")
     expect run_command("index draft -o index").stdout.starts_with("3 lines")
@@ -508,7 +509,7 @@ test "`check` reports each check that doesn't pass, and writes no file" with sce
   })
 }
 
-test "it exits with 0 if they all pass, or there are none" with scenarios {
+test "`check` exits with 0 if all checks pass, or there are none" with scenarios {
   with_tool(() => {
     for (source, tally) in [
       (
@@ -651,7 +652,7 @@ test "`check` agrees with the model" (seed: Int) with scenarios {
   })
 }
 
-test "its routes are the ones that `ask` shows" (seed: Int) with scenarios {
+test "`check` shows the same routes as `ask`" (seed: Int) with scenarios {
   option = each("--route", "--brief")
   (source, _) = random_story(seed, max_scenes: 4).source_with_checks(seed)
   with_tool(() => {
@@ -735,7 +736,8 @@ test "`ask --brief` leaves the small talk out of its routes" with scenarios {
   })
 }
 
-test "the line that was asked about stays, and `--route` changes nothing" with scenarios {
+test "a brief route keeps the line that was asked about, and `--route` changes nothing"
+    with scenarios {
   with_tool(() => {
     write_file("inn.story", talk_story)
     expect run_command("index inn.story -o index").exit_code == 0
@@ -761,7 +763,7 @@ test "the line that was asked about stays, and `--route` changes nothing" with s
   })
 }
 
-test "small talk stays if it decides the fact" with scenarios {
+test "a brief route keeps small talk that decides the fact" with scenarios {
   with_tool(() => {
     write_file("inn.story", talk_story)
     expect run_command("index inn.story -o index").exit_code == 0
@@ -932,7 +934,7 @@ test "`--brief` changes nothing but which of a route's rows are printed" (seed: 
   })
 }
 
-test "dashes, arrows and comments are welcome elsewhere" with scenarios {
+test "dashes, arrows and comments are welcome where they hide nothing" with scenarios {
   with_tool(() => {
     write_file(
       "draft",
@@ -996,7 +998,7 @@ test "an index of a story that's now refused answers as it did" with scenarios {
 // An earlier version made this one too, in the second format.
 const prose_like_checks: [u8] = embed "../test/old_indexes/prose_like_checks.index"
 
-test "so does one whose prose now looks like checks" with scenarios {
+test "an index whose prose now looks like checks answers as it did" with scenarios {
   with_tool(() => {
     write_file("old", prose_like_checks)
     expect run_command("lines old").stdout == """
@@ -1031,7 +1033,7 @@ test "so does one whose prose now looks like checks" with scenarios {
 // This one is in the third format. Its lines 5 and 7 are "?\u{2800}2" and "!\u{fffc}".
 const checks_like_prose: [u8] = embed "../test/old_indexes/checks_like_prose.index"
 
-test "and one whose checks now look like prose" with scenarios {
+test "an index whose checks now look like prose answers as it did" with scenarios {
   with_tool(() => {
     write_file("old", checks_like_prose)
     expect run_command("lines old").stdout == """
@@ -1052,7 +1054,8 @@ test "and one whose checks now look like prose" with scenarios {
   })
 }
 
-test "in a new index, those same lines are prose" with scenarios {
+test "a mark with a blank after it is prose in a new index, though it once was a check"
+    with scenarios {
   with_tool(() => {
     write_file("draft", "== a\n?\u{2800}2\n!\u{fffc}\n+ x\n\u{2800}The end.\n")
     expect run_command("index draft -o index").exit_code == 0
@@ -1085,7 +1088,7 @@ test "the story is never overwritten" with scenarios {
   })
 }
 
-test "nor is any other writing, however the story gets to the program" (writing: Text)
+test "no writing is overwritten, however the story gets to the program" (writing: Text)
     with scenarios {
   // A draft, a single chapter or a template needn't be a valid story, so any text file will do.
   if writing.is_empty() or writing.contains("\u{0}") { return }
@@ -1099,7 +1102,8 @@ test "nor is any other writing, however the story gets to the program" (writing:
   })
 }
 
-test "nor is writing that's saved to the output while a slow disk takes the index" with scenarios {
+test "writing is kept if it's saved to the output while a slow disk takes the index"
+    with scenarios {
   with_tool(() => {
     set_disk_fault(:slow(10s))
     running = start_command("index story -o out")
@@ -1161,7 +1165,7 @@ test "a run that's refused leaves nothing behind, however far it got" with scena
   })
 }
 
-test "nor does one that fills the disk" with scenarios {
+test "a run that fills the disk leaves nothing behind" with scenarios {
   with_long_story("", () => {
     before = file_names()
     room = each(0, 1000, 200_000)
@@ -1172,7 +1176,7 @@ test "nor does one that fills the disk" with scenarios {
 }
 
 // The disk fails just once, since no program could clear up if the removal failed as well.
-test "one that fails, at any of its calls to the disk, leaves at most an empty file"
+test "a run that fails, at any of its calls to the disk, leaves at most an empty file"
     with scenarios {
   with_long_story("", () => {
     before = file_names()

@@ -49,16 +49,18 @@ fn compare_with_plain(source: [u8], max_facts: Int = 3) {
 
 test "the example reads as it does in the plain design" { compare_with_plain(miller, max_facts: 4) }
 
-test "so do random stories" (seed: Int) { compare_with_plain(random_story(seed).source()) }
+test "random stories read as they do in the plain design" (seed: Int) {
+  compare_with_plain(random_story(seed).source())
+}
 
-test "and larger ones, where many routes are equally short" {
+test "stories with many equally short routes read as they do in the plain design" {
   set_time_limit(120s)
   for seed in 0..6 {
     compare_with_plain(random_story(seed, max_scenes: 40, near_chance: 0.9).source(), max_facts: 2)
   }
 }
 
-test "and unusual text" {
+test "unusual text reads as it does in the plain design" {
   long_name = "a_scene_with_a_name_that_is_much_longer_than_its_column"
   compare_with_plain(concat([
     "\u{feff}==château\r\n\u{a0} “Été”\u{3000}\r\n\t+ 秘密 秘密 b\r\n",

@@ -309,7 +309,7 @@ test "no check is lost or moved by an unseen character, wherever it is" (seed: I
   }
 }
 
-test "nor by an odd line break before it or in it" (seed: Int) {
+test "no check is lost or moved by an odd line break before it or in it" (seed: Int) {
   (source, _) = random_story(seed, max_scenes: 3).source_with_checks(seed)
   for line_break in ["\r", "\u{b}", "\u{c}", "\u{85}", "\u{2028}", "\u{2029}"] {
     for mark in source.find_all_bytes("?") + source.find_all_bytes("!") {
@@ -321,7 +321,7 @@ test "nor by an odd line break before it or in it" (seed: Int) {
   }
 }
 
-test "nor by commenting out its line" (seed: Int) {
+test "no check is moved by commenting out its line" (seed: Int) {
   (source, checks) = random_story(seed, max_scenes: 3).source_with_checks(seed)
   for check in checks {
     var rows = source.lines().map(row => "{row}")
@@ -358,7 +358,7 @@ test "a choice is refused or kept, however its arrow is drawn" (seed: Int) {
   }
 }
 
-test "other prose with dashes and arrows stays prose" {
+test "prose with dashes and arrows that aren't meant for a choice stays prose" {
   prose = each(
     "— Who's there?",
     "> LOOK",
@@ -452,12 +452,12 @@ test "facts and checks that are punctuated like a sentence are refused, at their
 
 const gaps = ascii_set(" \n")
 
-test "a scene's name may have any of that punctuation, and a fact's a full stop inside it" {
+test "a scene's name may have a sentence's punctuation, and a fact's a full stop inside it" {
   scene = each("end.", "a，b", "、", "終。")
   expect graph_of("== {scene}\n+ mill.key\n? mill.key\n-> {scene}") == graph_of("== a\n+ x\n-> a")
 }
 
-test "a mark with such punctuation after it is still a check, and so is refused" {
+test "a mark with full-width punctuation after it is still a check, and so is refused" {
   expect graph_or_refusal("== a\n{each("?", "!")}{each("，", "、", "。")}") == (none, 2)
 }
 

@@ -4,7 +4,7 @@ test "trimming agrees with unicode.trim" (text: Text) {
   expect trimmed(text) == unicode.trim(text).bytes
 }
 
-test "so it does for each character up to the last kind of space" {
+test "trimming agrees with unicode.trim for each character up to the last kind of space" {
   for code in 0..=0x3001 {
     char = try Char.of(u32(code))
     for text in ["{char}", "{char}a", "é{char}", " {char} a {char}\r"] {

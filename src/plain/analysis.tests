@@ -37,13 +37,13 @@ test "the deltas add up to the model's verdicts" (seed: Int) {
   compare_with_model(random_story(seed))
 }
 
-test "so they do with several batches of facts" {
+test "the deltas agree with the model with several batches of facts" {
   models = List.filled_by(12, seed => random_story(seed, max_facts: 300))
   expect models.any(model => model.fact_count > 2 * batch_size)
   for model in models { compare_with_model(model) }
 }
 
-test "and in large tangles of loops" {
+test "the deltas agree with the model in large tangles of loops" {
   for seed in 0..20 { compare_with_model(random_story(seed, max_scenes: 80)) }
 }
 

@@ -29,7 +29,7 @@ test "every lookup agrees with the model" (seed: Int, max_deltas: SmallLimit) {
   }
 }
 
-test "so do all of a line's verdicts at once" (seed: Int, max_deltas: SmallLimit) {
+test "all of a line's verdicts at once agree with the model" (seed: Int, max_deltas: SmallLimit) {
   model = random_story(seed)
   var index = index_of(model.source(), max_deltas)
   by_fact = List.filled_by(model.fact_count, fact => model.verdicts(fact))
