@@ -1,16 +1,16 @@
-// These tests run the real main on a simulated machine.
+// Runs the real main on a simulated machine. The tests that do so are in src/scenarios, by subject,
+// and this has the helpers that they share.
+import sim
 import server/scenarios {
   CommandResult, HostProcess, check_all_or_nothing, check_concurrent, main_host, read_file,
   read_file_bytes, run_command, set_disk_fault, start_command, wait, write_file,
 }
-
-import sim
 import ./model { Model, random_story }
 
-const miller: Str = embed "../examples/miller.story"
+pub const miller: Str = embed "../examples/miller.story"
 
 // Runs a test's commands on a machine that has the example story, and its index.
-fn with_tool(scene: fn()) {
+pub fn with_tool(scene: fn()) {
   files = [("story", miller.bytes), ("other", "== inn\n+ miller_dead\nOne.\nTwo.\n".bytes)]
   scenarios.run(main, autostart: false, files: files, () => {
     expect run_command("index story -o index").exit_code == 0
@@ -18,60 +18,8 @@ fn with_tool(scene: fn()) {
   })
 }
 
-fn refusal(message: Str) -> CommandResult {
+pub fn refusal(message: Str) -> CommandResult {
   CommandResult { exit_code: 2, stderr: "knows: {message}\n" }
-}
-
-test "`index` says what it found" with scenarios {
-  with_tool(() => {
-    expect run_command("index story -o index") == CommandResult {
-      stdout: """
-        22 lines (3 unreachable), 6 scenes, 4 facts
-        11 bytes of changes, and 0 bytes in 0 snapshots
-
-        """,
-    }
-  })
-}
-
-test "a lower limit on deltas adds snapshots" with scenarios {
-  with_tool(() => {
-    expect run_command("index story -o index --max-deltas 0").stdout.ends_with(" in 9 snapshots\n")
-    expect run_command("index story -o index --max-deltas -1").exit_code == 2
-  })
-}
-
-// Indexes a story whose opening and each of `reveals` lines store a delta, all in one chain.
-fn index_chain(reveals: Int, options: Str) -> Text {
-  source = "== a\n" + List.filled_by(reveals, n => "x\n+ f{n}\n").join("") + "End.\n"
-  write_file("chain", source)
-  run_command("index chain -o index {options}").stdout
-}
-
-test "a chain gets its first snapshot just past the limit, which is 64 by default" with scenarios {
-  with_tool(() => {
-    expect index_chain(3, "--max-deltas 1") == """
-      5 lines (0 unreachable), 1 scene, 3 facts
-      3 bytes of changes, and 2 bytes in 2 snapshots
-
-      """
-    expect index_chain(63, "").ends_with(" in 0 snapshots\n")
-    expect index_chain(64, "") == """
-      66 lines (0 unreachable), 1 scene, 64 facts
-      96 bytes of changes, and 16 bytes in 1 snapshot
-
-      """
-  })
-}
-
-type Limit = Int where 2 <= it <= 1000
-
-test "a chain gets its first snapshot just past any limit that's given" (limit: Limit)
-    with scenarios {
-  with_tool(() => {
-    expect index_chain(limit - 1, "--max-deltas {limit}").ends_with(" in 0 snapshots\n")
-    expect index_chain(limit, "--max-deltas {limit}").ends_with(" in 1 snapshot\n")
-  })
 }
 
 test "`ask` gives each verdict, with its exit code" with scenarios {
@@ -202,7 +150,7 @@ test "a question that has no answer is refused" with scenarios {
   })
 }
 
-const first_format: [u8] = embed "../test/old_indexes/miller.index"
+pub const first_format: [u8] = embed "../test/old_indexes/miller.index"
 
 test "an index in the first format gives the same answers" with scenarios {
   with_tool(() => {
@@ -444,22 +392,6 @@ test "a mistake in a check is refused, at the check's own line" with scenarios {
     )
     expect_mistake("== a\n+ dead\n! daed\n-> b\n? daed", 3, "no line reveals a fact named daed")
     expect_mistake("== a\n+ dead\n-> b\n! daed", 3, "there's no scene named b")
-  })
-}
-
-test "`index` doesn't mind a check that fails, and checks aren't lines" with scenarios {
-  with_tool(() => {
-    write_file("draft", "== a\n  ? key\n?!\n  + key\n  !key\nThe end.\n")
-    expect run_command("index draft -o index").stdout.starts_with("3 lines")
-    expect run_command("lines index").stdout == """
-           1  a             == a
-           3  a:1           ?!
-           6  a:2           The end.
-                              [since a:1: certain key]
-
-      """
-    expect run_command("ask index 5 key")
-      == refusal("5 isn't a heading, a line of prose or a choice")
   })
 }
 
@@ -1138,18 +1070,18 @@ test "whatever fails, the index is the old one or the new one" with scenarios {
 }
 
 // Lists all of the machine's files, in order.
-fn file_names() -> List<Text> { main_host().edit_disk(disk => disk.files.keys()).sorted() }
+pub fn file_names() -> List<Text> { main_host().edit_disk(disk => disk.files.keys()).sorted() }
 
-fn hidden_files() -> List<Text> { file_names().filter(name => name.starts_with(".")) }
+pub fn hidden_files() -> List<Text> { file_names().filter(name => name.starts_with(".")) }
 
-fn visible_files() -> List<Text> { file_names().filter(name => not name.starts_with(".")) }
+pub fn visible_files() -> List<Text> { file_names().filter(name => not name.starts_with(".")) }
 
-fn delete(name: Str) {
+pub fn delete(name: Str) {
   main_host().edit_disk(disk => { _ = disk.files.swap_remove(name) })
 }
 
 // Adds a story whose index takes several writes.
-fn with_long_story(ending: Str, scene: fn()) {
+pub fn with_long_story(ending: Str, scene: fn()) {
   prose = "Some prose. ".repeat(100) + "\n"
   with_tool(() => {
     write_file("long", "== inn\n+ miller_dead\n{prose.repeat(250)}{ending}")
