@@ -231,10 +231,25 @@ test "stories and mistakes are read as the plain parser reads them" (seed: Int) 
   }
 }
 
-// Returns none if the text is refused.
-fn graph_of(source: [u8]) -> Story? {
-  (story, _) = parse(source) catch _ { return none }
-  story
+// What the parser makes of a text. It has either a story and its checks, or the line that's
+// refused.
+data Parsed {
+  story: Story? = none,
+
+  // For each check, the number that its line has among all of the story's, and what it asks.
+  checks: List<(Int, Bool, Int)>? = none,
+  refused_line: Int? = none,
+}
+
+fn parsed(source: [u8]) -> Parsed {
+  (story, outline) = parse(source) catch mistake {
+    return Parsed { refused_line: mistake.line_number }
+  }
+
+  checks = outline.checks.map(
+    it => (count_above(story, it.scene, it.position), it.wanted is :certain, Int(it.fact))
+  )
+  Parsed { story, checks }
 }
 
 // These show as nothing, though Unicode gives them no property that says so.
@@ -250,17 +265,11 @@ const unseen: List<Char> = [(0, 0x3200), (0xfe00, 0x1_0000), (0xe_0000, 0xe_0200
 test "an unseen character, wherever it is, is refused or changes nothing" (seed: Int) {
   var rng = random.new(seed)
   source = random_story(seed, max_scenes: 3).source() + "# The end.\n"
-  story = graph_of(source) else panic("a random story is valid")
+  story = parsed(source).story else panic("a random story is valid")
   for at in 0..=source.size {
-    read = graph_of("{source[..at]}{try rng.choice(unseen)}{source[at..]}")
+    read = parsed("{source[..at]}{try rng.choice(unseen)}{source[at..]}").story
     expect read is none or read == story
   }
-}
-
-// Returns the story's graph, or the number of the line that's refused.
-fn graph_or_refusal(source: [u8]) -> (Story?, Int?) {
-  (story, _) = parse(source) catch mistake { return (none, mistake.line_number) }
-  (story, none)
 }
 
 test "a blank is read as any other unseen character is, at every place in every kind of line" {
@@ -270,7 +279,7 @@ test "a blank is read as any other unseen character is, at every place in every 
     for at in 0..=chars.size {
       above = "== a\n+ x\n{chars[..at].join("")}"
       below = "{chars[at..].join("")}\n== b\n"
-      expect graph_or_refusal("{above}{blank}{below}") == graph_or_refusal("{above}\u{3164}{below}")
+      expect parsed("{above}{blank}{below}") == parsed("{above}\u{3164}{below}")
       expect read_in_pieces("{above}{blank}{below}", 400) == read_plainly("{above}{blank}{below}")
     }
   }
@@ -278,10 +287,10 @@ test "a blank is read as any other unseen character is, at every place in every 
 
 test "a story is refused, or has the same choices and reveals, however a line ends" (seed: Int) {
   source = random_story(seed, max_scenes: 3).source().replace("\n\n", "\n")
-  story = graph_of(source) else panic("a random story is valid")
+  story = parsed(source).story else panic("a random story is valid")
   for ending in ["\r\n", "\r", "\u{b}", "\u{c}", "\u{85}", "\u{2028}", "\u{2029}"] {
     for at in source.find_all_bytes("\n") {
-      read = graph_of("{source[..at]}{ending}{source[at + 1..]}") else continue
+      read = parsed("{source[..at]}{ending}{source[at + 1..]}").story else continue
       expect read.choices == story.choices
       expect read.reveals.map(it => (it.scene, it.fact))
         == story.reveals.map(it => (it.scene, it.fact))
@@ -289,22 +298,13 @@ test "a story is refused, or has the same choices and reveals, however a line en
   }
 }
 
-// For each check, returns the number that its line has among all of the story's, and what it asks.
-// Returns none if the text is refused.
-fn checks_of(source: [u8]) -> List<(Int, Bool, Int)>? {
-  (story, outline) = parse(source) catch _ { return none }
-  outline.checks.map(
-    it => (count_above(story, it.scene, it.position), it.wanted is :certain, it.fact)
-  )
-}
-
 test "no check is lost or moved by an unseen character, wherever it is" (seed: Int) {
   var rng = random.new(seed)
   (source, checks) = random_story(seed, max_scenes: 3).source_with_checks(seed)
   expected = checks.map(check => (check.line, check.mark == "?", check.fact))
-  expect checks_of(source) == expected
+  expect parsed(source).checks == expected
   for at in 0..=source.size {
-    read = checks_of("{source[..at]}{try rng.choice(unseen)}{source[at..]}")
+    read = parsed("{source[..at]}{try rng.choice(unseen)}{source[at..]}").checks
     expect read is none or read == expected
   }
 }
@@ -315,8 +315,8 @@ test "no check is lost or moved by an odd line break before it or in it" (seed: 
     for mark in source.find_all_bytes("?") + source.find_all_bytes("!") {
       start = try source[..mark].find_last('\n')
       end = mark + source[mark..].find_or_end('\n')
-      expect checks_of("{source[..start]}{line_break}{source[start + 1..]}") is none
-      expect checks_of("{source[..end]}{line_break}f0{source[end..]}") is none
+      expect parsed("{source[..start]}{line_break}{source[start + 1..]}").checks is none
+      expect parsed("{source[..end]}{line_break}f0{source[end..]}").checks is none
     }
   }
 }
@@ -326,7 +326,7 @@ test "no check is moved by commenting out its line" (seed: Int) {
   for check in checks {
     var rows = source.lines().map(row => "{row}")
     rows[check.number - 1] = "# {rows[check.number - 1]}\n"
-    expect checks_of(rows.join("\n")) is none
+    expect parsed(rows.join("\n")).checks is none
   }
 }
 
@@ -349,10 +349,10 @@ fn random_arrow(edit rng: random.Rng) -> Text {
 test "a choice is refused or kept, however its arrow is drawn" (seed: Int) {
   var rng = random.new(seed)
   source = random_story(seed, max_scenes: 3).source()
-  story = graph_of(source) else panic("a random story is valid")
+  story = parsed(source).story else panic("a random story is valid")
   for at in source.find_all_bytes("->") {
     for above in ["", "# A comment\n", "# A comment\u{2028}"] {
-      read = graph_of("{source[..at]}{above}{random_arrow(edit rng)}{source[at + 2..]}")
+      read = parsed("{source[..at]}{above}{random_arrow(edit rng)}{source[at + 2..]}").story
       expect read is none or read == story
     }
   }
@@ -370,7 +370,7 @@ test "prose with dashes and arrows that aren't meant for a choice stays prose" {
     "⇒ inn",
     "\u{200f}– שלום >",
   )
-  expect graph_of("== a\n{prose}\n+ x") == graph_of("== a\nProse.\n+ x")
+  expect parsed("== a\n{prose}\n+ x").story == parsed("== a\nProse.\n+ x").story
 }
 
 // Types some of a text's ASCII as a Chinese or Japanese keyboard would.
@@ -396,15 +396,15 @@ test "a line that's typed in full width is refused, or means what it does in ASC
     size = row.bytes.skip(0, markup)
     var retyped = rows.map(other => "{other}")
     retyped[at] = widened(row[..size], edit rng) + row[size..]
-    read = graph_of(retyped.join("\n")) else continue
-    expect read == graph_of(whole) and checks_of(retyped.join("\n")) == checks_of(whole)
+    read = parsed(retyped.join("\n"))
+    expect read.story is none or read == parsed(whole)
   }
 }
 
 const markup = ascii_set(" #=+->?!")
 
 fn is_prose(line: Str) -> Bool {
-  graph_of("== a\n{line}\n+ x") == graph_of("== a\nProse.\n+ x")
+  parsed("== a\n{line}\n+ x").story == parsed("== a\nProse.\n+ x").story
 }
 
 test "prose with full-width characters is accepted just if it's prose in ASCII too" (seed: Int) {
@@ -444,8 +444,8 @@ test "facts and checks that are punctuated like a sentence are refused, at their
     for mark in [",", ";", ".", "...", "，", "、", "。"] {
       // A full stop with no space after it would join two names into one, like "mill.key".
       is_joined = not is_last and not mark.ends_with(".") and rng.chance(0.5)
-      expect graph_or_refusal("{source[..end]}{mark}{source[end + Int(is_joined)..]}")
-        == (none, 1 + count_breaks(source[..at]))
+      expect parsed("{source[..end]}{mark}{source[end + Int(is_joined)..]}").refused_line
+        == 1 + count_breaks(source[..at])
     }
   }
 }
@@ -454,11 +454,12 @@ const gaps = ascii_set(" \n")
 
 test "a scene's name may have a sentence's punctuation, and a fact's a full stop inside it" {
   scene = each("end.", "a，b", "、", "終。")
-  expect graph_of("== {scene}\n+ mill.key\n? mill.key\n-> {scene}") == graph_of("== a\n+ x\n-> a")
+  expect parsed("== {scene}\n+ mill.key\n? mill.key\n-> {scene}").story
+    == parsed("== a\n+ x\n-> a").story
 }
 
 test "a mark with full-width punctuation after it is still a check, and so is refused" {
-  expect graph_or_refusal("== a\n{each("?", "!")}{each("，", "、", "。")}") == (none, 2)
+  expect parsed("== a\n{each("?", "!")}{each("，", "、", "。")}").refused_line == 2
 }
 
 fn revealing_lines(story: Story) -> List<Int> {
@@ -486,7 +487,7 @@ test "whichever lines are commented out, facts stay with their own line" (seed: 
       if not is_cut { kept += 1 }
     }
 
-    if graph_of(source) is some(story) {
+    if parsed(source).story is some(story) {
       expect revealing_lines(story) == owners
     } else {
       expect has_orphans or not has_headings
