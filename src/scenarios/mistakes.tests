@@ -193,6 +193,36 @@ test "dashes, arrows and comments are welcome where they hide nothing" {
   })
 }
 
+test "a mark that doesn't begin its line, or a doubled `?`, is prose" {
+  with_tool(() => {
+    write_file(
+      "prose.story",
+      """
+        == road
+        * -> inn
+        1. -> inn
+        ?? dead
+        // -> mill
+          + dead
+        -> mill: Go\u{2028}－＞ inn
+        == mill
+          ? dead
+        == inn
+          ? dead
+
+        """,
+    )
+    expect run_command("check prose.story") == CommandResult {
+      exit_code: 1,
+      stdout: """
+        prose.story:10: inn needs dead to be certain, but the line is unreachable
+        2 checks: 1 passed, 0 failed, 1 unreachable
+
+        """,
+    }
+  })
+}
+
 test "a commented-out line's facts don't go to the line above it" {
   with_tool(() => {
     problem = "these facts are below a comment: move the comment, or comment out the facts too"
@@ -227,5 +257,13 @@ test "a mistake in the story leaves the old index alone" {
     expect read_file_bytes("index") == before
     expect run_command("index draft -o nowhere/index")
       == refusal("draft:2: there's no scene named b")
+  })
+}
+
+test "text that isn't UTF-8 is reported ahead of an earlier mistake" {
+  with_tool(() => {
+    write_file("draft", concat(["== a\n--> a\nProse.\n", [0xff]]))
+    expect run_command(each("check draft", "index draft -o index"))
+      == refusal("draft:4: this isn't UTF-8 text")
   })
 }
