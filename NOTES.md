@@ -43,8 +43,6 @@
   scene. Past that, the program panics.
 
 ### Answers
-- A line doesn't know its own facts: they count from the next line on.
-- Choices are always open, and facts are never forgotten.
 - A second visit counts. A route may repeat lines, so in a loop a line's own fact, or a later
   line's, is *possible* there.
 - A question about a fact that the story never names is refused.
@@ -58,7 +56,6 @@
 - Control characters in a story's text, including tabs and direction marks, are shown as U+FFFD.
 
 ### Index files
-- An index stands alone, and answers for the story as it was when indexed, by its line numbers then.
 - A lookup only notices damage in the pages that it reads, which always include the first, so one
   question may be refused while another is answered. `lines` may have printed some lines before it's
   refused.

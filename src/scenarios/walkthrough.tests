@@ -1,4 +1,4 @@
-// Every command in turn on one small story, as a writer would use them.
+// Commands run in turn on a small story, as a writer would use them.
 import server/scenarios { CommandResult, read_file, run_command, write_file }
 import ../main { refusal, with_tool }
 
@@ -89,5 +89,32 @@ test "a story with a loop, small talk and an unreachable scene is indexed and as
     expect run_command("index gate.story -o notes.txt")
       == refusal("notes.txt isn't an index: remove it first, or choose another name")
     expect read_file("notes.txt") == "my new chapter\n"
+  })
+}
+
+const readme: Str = embed "../../README.md"
+const inn_story: Str = embed "../../examples/inn.story"
+
+// Returns text as README.md shows it in a block.
+fn indented(text: Str) -> Text {
+  text.lines().map(line => if line.is_empty() { "\n" } else { "    {line}\n" }).join("")
+}
+
+test "the examples in README.md run as shown" {
+  expect readme.contains("\n\n{indented(inn_story)}\n")
+
+  with_tool(() => {
+    write_file("examples/inn.story", inn_story)
+    write_file("tmp/knows", "")
+    examples = readme.split_text("    $ tmp/knows ")[1..]
+    expect examples.size == 4
+    for example in examples {
+      (arguments, below) = example.cut('\n')
+      result = run_command(arguments)
+      rest = below?.strip_prefix(indented(result.stdout))
+      expect result.stderr == ""
+        and rest is some(after)
+        and not after.trim_prefix("\n").starts_with("    ")
+    }
   })
 }
